@@ -1,0 +1,65 @@
+// Everyone who can be tried, with their names checked and turned into ids.
+
+import ./rules { Person, Rule, Span }
+
+internal type Id = index of Directory.parties
+
+// Where a rule leads, once its target's name has been looked up.
+internal type Destination = party(Id)
+
+// A route's number is its position among all of the directory's rules.
+internal data Route { rule: Rule, destination: Destination, number: Size }
+
+internal type Kind = person(Span)
+
+internal data Party { name: Text, kind: Kind, routes: List<Route> }
+
+pub type Directory {
+  internal readonly parties: List<Party> = [],
+  internal readonly route_count: Size = 0,
+  ids: Map<Text, Id> = Map(),
+}
+
+pub type DirectoryError = duplicate_name(Text) | unknown_name(UnknownName)
+pub data UnknownName { name: Text, used_by: Text }
+
+pub DirectoryError is Shown {
+  fn text(self) -> Text {
+    match self {
+      :duplicate_name(name) => "the name {name} is used twice"
+      :unknown_name(use) => "{use.used_by} refers to {use.name}, who isn't in the directory"
+    }
+  }
+}
+
+// Rules may refer to anyone in the directory, in any order, and may form loops.
+pub fn Directory.new(people: [Person]) -> Directory fails DirectoryError {
+  var directory = Directory {}
+  for person in people { directory.add(person.name, :person(person.rings_for)) }
+  for person in people { directory.add_rules(person.name, person.rules) }
+  directory
+}
+
+internal fn Directory.find(self, name: Str) -> Id? { try @ids.get(name) }
+
+fn Directory.add(edit self, name: Str, take kind: Kind) {
+  if @ids.has(name) { fail DirectoryError.duplicate_name(name) }
+  @parties.push(Party { name, kind, routes: [] })
+  @ids[name] = Id.at(@parties, @parties.size - 1)
+}
+
+fn Directory.add_rules(edit self, owner: Str, rules: [Rule]) {
+  id = @find(owner) else panic("a party is added before its rules")
+  for rule in rules {
+    destination: Destination = match rule.to {
+      :party(name) => :party(@resolve(name, owner))
+    }
+
+    @parties[id].routes.push(Route { rule, destination, number: @route_count })
+    @route_count += 1
+  }
+}
+
+fn Directory.resolve(self, name: Str, used_by: Str) -> Id {
+  @find(name) else fail DirectoryError.unknown_name(UnknownName { name, used_by })
+}

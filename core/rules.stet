@@ -1,0 +1,49 @@
+// What users supply: people, their forwarding rules, and the item that arrives.
+
+pub type Span = Duration where it > 0s
+
+// Why a party didn't take the item.
+pub type Cause = absent | busy | unanswered
+
+// Why the item arrived at a party: it was addressed to them, they're a member of a group that had
+// it, or a rule forwarded it for one of the three causes.
+pub type Reason = direct | member | absent | busy | unanswered
+
+internal table reason_for(cause: Cause) -> Reason {
+  :absent     => :absent
+  :busy       => :busy
+  :unanswered => :unanswered
+}
+
+// Senders are compared exactly as they're spelled. An anonymous sender is on no list.
+pub type Senders = anyone | only(List<Text>) | except(List<Text>)
+
+pub type Target = party(Text)
+
+// A rule applies if all three of its conditions hold. One that's left out always does.
+pub data Rule {
+  when: List<Cause> = Cause.all,
+  from: Senders = :anyone,
+  arrived: List<Reason> = Reason.all,
+  to: Target,
+}
+
+pub data Person { name: Text, rings_for: Span, rules: List<Rule> = [] }
+
+pub data Item {
+  to: Text,
+  from: Text?,               // This is none for an anonymous sender.
+  reason: Reason = :direct,  // Set this if another system has forwarded the item already.
+}
+
+pub fn Rule.applies(self, cause: Cause, sender: Text?, reason: Reason) -> Bool {
+  @when.has(cause) and @arrived.has(reason) and @from.includes(sender)
+}
+
+fn Senders.includes(self, sender: Text?) -> Bool {
+  match self {
+    :anyone => true
+    :only(names) => sender is some(name) and names.has(name)
+    :except(names) => not (sender is some(name) and names.has(name))
+  }
+}

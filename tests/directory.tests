@@ -1,0 +1,17 @@
+import forwarding { Directory, UnknownName }
+import ./helpers { person, to }
+
+test "rules can name people who are listed later, and can loop" {
+  _ = Directory([person("ann", [to("bob"), to("ann")]), person("bob", [to("ann")])])
+}
+
+test "a name can't be used twice" {
+  expect Directory([person("ann"), person("ann")]) fails :duplicate_name("ann")
+}
+
+test "a rule can't forward to someone who doesn't exist" {
+  expect Directory([person("ann", [to("bbo")]), person("bob")]) fails :unknown_name(UnknownName {
+    name: "bbo",
+    used_by: "ann",
+  })
+}
