@@ -2,6 +2,7 @@
 
 pub module
 
+import ./core/chain
 import ./core/directory
 import ./core/rules
 
@@ -17,3 +18,6 @@ pub type Item = rules.Item
 pub type Directory = directory.Directory
 pub type DirectoryError = directory.DirectoryError
 pub type UnknownName = directory.UnknownName
+
+pub type Chain = chain.Chain
+pub type Hop = chain.Hop
