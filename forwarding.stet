@@ -4,7 +4,10 @@ pub module
 
 import ./core/chain
 import ./core/directory
+import ./core/plan as plans
+import ./core/planner
 import ./core/rules
+import ./core/status
 
 pub type Person = rules.Person
 pub type Rule = rules.Rule
@@ -21,3 +24,19 @@ pub type UnknownName = directory.UnknownName
 
 pub type Chain = chain.Chain
 pub type Hop = chain.Hop
+
+pub type Status = status.Status
+pub type PlanError = planner.PlanError
+
+pub type Plan = plans.Plan
+pub type Offer = plans.Offer
+pub type Skip = plans.Skip
+pub type SkipReason = plans.SkipReason
+pub type Ending = plans.Ending
+pub type Failure = plans.Failure
+
+// Returns what becomes of an item. A person with no status is there, and doesn't answer.
+pub fn plan(directory: Directory, item: Item, statuses: Map<Text, Status> = Map()) -> Plan
+    fails PlanError {
+  planner.make_plan(directory, item, statuses)
+}

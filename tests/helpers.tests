@@ -1,5 +1,17 @@
-import forwarding { Person, Rule }
+import forwarding { Directory, Item, Person, Plan, Rule, Status }
 
 pub fn person(name: Str, rules: [Rule] = []) -> Person { Person { name, rings_for: 20s, rules } }
 
 pub fn to(name: Str) -> Rule { Rule { to: :party(name) } }
+
+pub fn call(directory: Directory, name: Str, statuses: [(Text, Status)] = []) -> Plan {
+  forwarding.plan(directory, Item { to: name, from: "caller" }, Map.of_pairs(statuses))
+}
+
+pub fn offers(plan: Plan) -> Text {
+  plan.offers.map(offer => "{offer.person} {offer.starts}-{offer.ends}").join(", ")
+}
+
+pub fn skips(plan: Plan) -> Text {
+  plan.skips.map(skip => "{skip.name} {skip.at} {skip.why.name}").join(", ")
+}

@@ -1,0 +1,36 @@
+// Checks a request, and puts its plan together.
+
+import ./directory { Directory }
+import ./plan { Plan }
+import ./rules { Item }
+import ./status { Status, causes }
+import ./unfold { unfold }
+
+pub type PlanError = unknown_recipient(Text) | unknown_person(Text)
+
+pub PlanError is Shown {
+  fn text(self) -> Text {
+    match self {
+      :unknown_recipient(name) => "the item is for {name}, who isn't in the directory"
+      :unknown_person(name) => "there's a status for {name}, who isn't a person in the directory"
+    }
+  }
+}
+
+pub fn make_plan(directory: Directory, item: Item, statuses: Map<Text, Status>) -> Plan
+    fails PlanError {
+  recipient = directory.find(item.to) else fail :unknown_recipient(item.to)
+
+  // A misspelled name would otherwise leave someone who's absent to be offered the item.
+  for name, _ in statuses {
+    if directory.find(name) is none { fail :unknown_person(name) }
+  }
+
+  unfolded = unfold(directory, item, recipient, causes(directory, statuses))
+  Plan {
+    offers: unfolded.timeline.offers,
+    skips: unfolded.skips,
+    ending: unfolded.ending,
+    ends: unfolded.ends,
+  }
+}

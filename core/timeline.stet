@@ -1,0 +1,15 @@
+// The offers that have been made. Every offer goes through here, so none can be made twice.
+
+import ./plan { Offer }
+
+internal type Timeline { internal readonly offers: List<Offer> = [], offered: Set<Text> = Set() }
+
+internal fn Timeline.new() -> Timeline { Timeline {} }
+
+// Returns false, and adds nothing, if the person has had an offer already.
+internal fn Timeline.add(edit self, take offer: Offer) -> Bool {
+  if @offered.has(offer.person) { return false }
+  @offered.add(offer.person)
+  @offers.push(offer)
+  true
+}
