@@ -10,6 +10,8 @@ import ./core/rules
 import ./core/status
 
 pub type Person = rules.Person
+pub type Group = rules.Group
+pub type Order = rules.Order
 pub type Rule = rules.Rule
 pub type Cause = rules.Cause
 pub type Reason = rules.Reason

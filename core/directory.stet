@@ -1,6 +1,6 @@
 // Everyone who can be tried, with their names checked and turned into ids.
 
-import ./rules { Person, Rule, Span }
+import ./rules { Group, Order, Person, Rule, Span }
 
 internal type Id = index of Directory.parties
 
@@ -10,9 +10,11 @@ internal type Destination = party(Id)
 // A route's number is its position among all of the directory's rules.
 internal data Route { rule: Rule, destination: Destination, number: Size }
 
-internal type Kind = person(Span)
+internal data Team { order: Order, members: List<Id> = [] }
 
-internal data Party { name: Text, kind: Kind, routes: List<Route> }
+internal type Kind = person(Span) | group(Team)
+
+internal data Party { name: Text, kind: Kind, routes: List<Route> = [], member_of: List<Id> = [] }
 
 pub type Directory {
   internal readonly parties: List<Party> = [],
@@ -32,11 +34,20 @@ pub DirectoryError is Shown {
   }
 }
 
-// Rules may refer to anyone in the directory, in any order, and may form loops.
-pub fn Directory.new(people: [Person]) -> Directory fails DirectoryError {
+// Rules and groups may refer to anyone in the directory, in any order, and may form loops.
+pub fn Directory.new(people: [Person], groups: [Group] = []) -> Directory fails DirectoryError {
   var directory = Directory {}
   for person in people { directory.add(person.name, :person(person.rings_for)) }
+  for group in groups {
+    directory.add(group.name, :group(Team { order: group.order }))
+  }
+
   for person in people { directory.add_rules(person.name, person.rules) }
+  for group in groups {
+    directory.add_members(group)
+    directory.add_rules(group.name, group.rules)
+  }
+
   directory
 }
 
@@ -44,8 +55,16 @@ internal fn Directory.find(self, name: Str) -> Id? { try @ids.get(name) }
 
 fn Directory.add(edit self, name: Str, take kind: Kind) {
   if @ids.has(name) { fail DirectoryError.duplicate_name(name) }
-  @parties.push(Party { name, kind, routes: [] })
+  @parties.push(Party { name, kind })
   @ids[name] = Id.at(@parties, @parties.size - 1)
+}
+
+fn Directory.add_members(edit self, group: Group) {
+  id = @find(group.name) else panic("a group is added before its members")
+  members = group.members.map(name => @resolve(name, group.name))
+  for member in members { @parties[member].member_of.push(id) }
+  :group(team) = edit @parties[id].kind else panic("a name belongs to one party")
+  team.members = members
 }
 
 fn Directory.add_rules(edit self, owner: Str, rules: [Rule]) {

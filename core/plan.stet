@@ -8,7 +8,8 @@ pub type SkipReason =
   | busy
   | absent
   | already_offered
-  | circular  // The item came back to a party on its own chain.
+  | circular     // The item came back to a party on its own chain.
+  | in_progress  // The party is being tried at this moment, by another way.
 
 // The item arrived somewhere, and wasn't offered there.
 pub data Skip { name: Text, at: Duration, why: SkipReason, chain: Chain }

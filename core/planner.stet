@@ -23,7 +23,8 @@ pub fn make_plan(directory: Directory, item: Item, statuses: Map<Text, Status>) 
 
   // A misspelled name would otherwise leave someone who's absent to be offered the item.
   for name, _ in statuses {
-    if directory.find(name) is none { fail :unknown_person(name) }
+    party = directory.find(name) else fail :unknown_person(name)
+    if directory.parties[party].kind is :group(_) { fail :unknown_person(name) }
   }
 
   unfolded = unfold(directory, item, recipient, causes(directory, statuses))

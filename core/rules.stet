@@ -1,4 +1,4 @@
-// What users supply: people, their forwarding rules, and the item that arrives.
+// What users supply: people, groups, their forwarding rules, and the item that arrives.
 
 pub type Span = Duration where it > 0s
 
@@ -29,6 +29,11 @@ pub data Rule {
 }
 
 pub data Person { name: Text, rings_for: Span, rules: List<Rule> = [] }
+
+pub type Order = together | in_turn
+
+// A member can be a person or another group. The group's rules apply once its members are done.
+pub data Group { name: Text, order: Order, members: List<Text>, rules: List<Rule> = [] }
 
 pub data Item {
   to: Text,

@@ -12,8 +12,32 @@ table cause_of(status: Status) -> Cause {
 }
 
 // Returns the cause that each party's rules are matched against, should they not take the item.
+// A group is unanswered if any member is, or else busy if any member is, or else absent.
 internal fn causes(directory: Directory, statuses: Map<Text, Status>) -> SideTable<Id, Cause> {
-  SideTable<Id, Cause>.filled_by(directory.parties, party => {
-    cause_of(statuses.get(party.name) else :no_answer)
+  var found = SideTable<Id, Cause>.filled_by(directory.parties, party => match party.kind {
+    :person(_) => cause_of(statuses.get(party.name) else :no_answer)
+    :group(_) => :absent
   })
+
+  spread(directory, :unanswered, edit found)
+  spread(directory, :busy, edit found)
+  found
+}
+
+// Passes a cause up to each group that has none but absent yet. Going up from the people gives the
+// right answer even where groups contain each other.
+fn spread(directory: Directory, cause: Cause, edit found: SideTable<Id, Cause>) {
+  var pending = List<Id>()
+  for party: Id, _ in directory.parties {
+    if found[party] == cause { pending.push(party) }
+  }
+
+  while pending.pop() is some(member) {
+    for group in directory.parties[member].member_of {
+      if found[group] == :absent {
+        found[group] = cause
+        pending.push(group)
+      }
+    }
+  }
 }

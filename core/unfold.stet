@@ -2,10 +2,11 @@
 //
 // A party that the item arrives at holds it until their own turn, and all that they pass it on to,
 // are over. It can arrive there again after that, since other rules may apply to the new reason.
-// But no rule is followed twice, which is why this ends, and takes no longer for a loop.
+// But no rule or membership is followed twice, which is why this ends, and takes no longer for a
+// loop.
 
 import ./chain { Chain }
-import ./directory { Directory, Id, Route }
+import ./directory { Directory, Id, Team }
 import ./plan { Ending, Offer, Skip, SkipReason }
 import ./rules { Cause, Item, Reason, Span, reason_for }
 import ./timeline { Timeline }
@@ -14,6 +15,7 @@ import ./timeline { Timeline }
 type Visit {
   chain: Chain,
   parent: Id?,  // The party that passed the item here, and is waiting for this visit to end.
+  waiting_for: Size = 0,  // The number of visits that this one has started, and that go on.
   next_route: Size = 0,
 }
 
@@ -28,6 +30,7 @@ type Run {
   causes: read SideTable<Id, Cause>,
   sender: Text?,
   is_followed: List<Bool>,  // This has an entry for each route's number.
+  members_left: SideTable<Id, Size>,
   visits: Map<Id, Visit> = Map(),
   agenda: Heap<Wakeup> = Heap(),
   wakeup_count: Int = 0,
@@ -50,6 +53,10 @@ internal fn unfold(
     causes,
     sender: item.from,
     is_followed: List.filled(directory.route_count, false),
+    members_left: SideTable<Id, Size>.filled_by(directory.parties, party => match party.kind {
+      :person(_) => 0
+      :group(team) => team.members.size
+    }),
   }
 
   run.arrive(recipient, Visit { chain: Chain.start(item.to, item.reason), parent: none })
@@ -81,6 +88,7 @@ fn Run.visit(self, party: Id) -> edit Visit {
 fn Run.arrive(edit self, party: Id, take visit: Visit) {
   ready_at = match @directory.parties[party].kind {
     :person(rings_for) => @try_person(party, rings_for, visit.chain)
+    :group(_) => @now
   }
 
   @visits[party] = visit
@@ -107,13 +115,35 @@ fn Run.skip(edit self, take chain: Chain, why: SkipReason) {
 }
 
 fn Run.step(edit self, party: Id) {
-  index = @find_route(party) else return @leave(party)
+  if @directory.parties[party].kind is :group(team) and @members_left[party] > 0 {
+    @try_members(party, team)
+  } else if @find_route(party) is some(index) {
+    @follow(party, index)
+  } else {
+    return @leave(party)
+  }
+
+  if @visit(party).waiting_for == 0 { @wake(party, @now) }
+}
+
+// Members who are tried together all get the item before any of them can forward it, so that each
+// is tried as a member, and not as someone's stand-in.
+fn Run.try_members(edit self, party: Id, team: Team) {
+  first = team.members.size - @members_left[party]
+  count = match team.order {
+    :together => @members_left[party]
+    :in_turn => 1
+  }
+
+  @members_left[party] -= count
+  for index in first..first + count { @pass_on(party, team.members[index], :member) }
+}
+
+fn Run.follow(edit self, party: Id, index: Size) {
   route = @directory.parties[party].routes[index]
   @is_followed[route.number] = true
   match route.destination {
-    :party(target) => if not @pass_on(party, target, reason_for(@causes[party])) {
-      @wake(party, @now)
-    }
+    :party(target) => @pass_on(party, target, reason_for(@causes[party]))
   }
 }
 
@@ -132,19 +162,21 @@ fn Run.find_route(edit self, party: Id) -> Size? {
   none
 }
 
-// Returns false if the target is holding the item already.
-fn Run.pass_on(edit self, party: Id, target: Id, reason: Reason) -> Bool {
-  chain = @visit(party).chain.extended(@directory.parties[target].name, reason, @now)
+fn Run.pass_on(edit self, party: Id, target: Id, reason: Reason) {
+  name = @directory.parties[target].name
+  chain = @visit(party).chain.extended(name, reason, @now)
   if @visits.has(target) {
-    @skip(chain, :circular)
-    return false
+    is_circular = @visit(party).chain.passes_through(name)
+    return @skip(chain, if is_circular { :circular } else { :in_progress })
   }
 
+  @visit(party).waiting_for += 1
   @arrive(target, Visit { chain, parent: party })
-  true
 }
 
 fn Run.leave(edit self, party: Id) {
   visit = @visits.swap_remove(party) else panic("a visit ends once")
-  if visit.parent is some(parent) { @wake(parent, @now) }
+  parent = visit.parent else return
+  @visit(parent).waiting_for -= 1
+  if @visit(parent).waiting_for == 0 { @wake(parent, @now) }
 }

@@ -1,5 +1,5 @@
 import forwarding { Directory, UnknownName }
-import ./helpers { person, to }
+import ./helpers { in_turn, person, to }
 
 test "rules can name people who are listed later, and can loop" {
   _ = Directory([person("ann", [to("bob"), to("ann")]), person("bob", [to("ann")])])
@@ -13,5 +13,13 @@ test "a rule can't forward to someone who doesn't exist" {
   expect Directory([person("ann", [to("bbo")]), person("bob")]) fails :unknown_name(UnknownName {
     name: "bbo",
     used_by: "ann",
+  })
+}
+
+test "a group can't share a person's name, or have a member who doesn't exist" {
+  expect Directory([person("ann")], [in_turn("ann", [])]) fails :duplicate_name("ann")
+  expect Directory([], [in_turn("desk", ["ann"])]) fails :unknown_name(UnknownName {
+    name: "ann",
+    used_by: "desk",
   })
 }

@@ -1,6 +1,16 @@
-import forwarding { Directory, Item, Person, Plan, Rule, Status }
+import forwarding { Directory, Group, Item, Person, Plan, Rule, Status }
 
 pub fn person(name: Str, rules: [Rule] = []) -> Person { Person { name, rings_for: 20s, rules } }
+
+pub fn people(names: [Str]) -> List<Person> { names.map(name => person(name)) }
+
+pub fn together(name: Str, members: [Text], rules: [Rule] = []) -> Group {
+  Group { name, order: :together, members, rules }
+}
+
+pub fn in_turn(name: Str, members: [Text], rules: [Rule] = []) -> Group {
+  Group { name, order: :in_turn, members, rules }
+}
 
 pub fn to(name: Str) -> Rule { Rule { to: :party(name) } }
 
