@@ -20,18 +20,24 @@ pub type Target = rules.Target
 pub type Span = rules.Span
 pub type Item = rules.Item
 
+pub const forever: rules.Span = rules.forever
+
 pub type Directory = directory.Directory
 pub type DirectoryError = directory.DirectoryError
 pub type UnknownName = directory.UnknownName
 
 pub type Chain = chain.Chain
 pub type Hop = chain.Hop
+pub type Cutoff = chain.Cutoff
+pub type Limit = chain.Limit
+pub type RuleId = chain.RuleId
 
 pub type Status = status.Status
 pub type PlanError = planner.PlanError
 
 pub type Plan = plans.Plan
 pub type Offer = plans.Offer
+pub type Outcome = plans.Outcome
 pub type Skip = plans.Skip
 pub type SkipReason = plans.SkipReason
 pub type Ending = plans.Ending

@@ -1,19 +1,41 @@
 // The way that an item came to a party.
 
-import ./rules { Reason }
+import ./rules { Item, Reason }
+
+// Which time limit is meant. The Text is the name of the group, or of the rule's owner.
+pub type Limit = item | group(Text) | member(Text) | rule(RuleId)
+
+// The index is the rule's position in its owner's list, from 0.
+pub data RuleId { owner: Text, index: Size }
+
+// A time at which a limit runs out.
+pub data Cutoff { at: Duration, limit: Limit }
+
+// A tie goes to the outer limit, since a longer inner one would change nothing.
+internal fn Cutoff.narrowed(self, inner: Cutoff) -> Cutoff {
+  if inner.at < @at { inner } else { self }
+}
 
 // The item's arrival at one party. Times are counted from its first arrival.
-pub data Hop { name: Text, reason: Reason, at: Duration }
+pub data Hop {
+  name: Text,
+  reason: Reason,
+  at: Duration,
+  cutoff: Cutoff,  // Of all the limits above this hop, the first to run out.
+}
 
 // Chains share the hops that they have in common, so a plan's size doesn't grow with their length.
 pub type Chain { pub readonly last: Hop, before: Frozen<Chain>? }
 
-internal fn Chain.start(name: Str, reason: Reason) -> Chain {
-  Chain { last: Hop { name, reason, at: 0s }, before: none }
+internal fn Chain.start(item: Item) -> Chain {
+  cutoff = Cutoff { at: item.limit, limit: :item }
+  Chain { last: Hop { name: item.to, reason: item.reason, at: 0s, cutoff }, before: none }
 }
 
-internal fn Chain.extended(self, name: Str, reason: Reason, at: Duration) -> Chain {
-  Chain { last: Hop { name, reason, at }, before: Frozen.of(self) }
+// The new hop stays under the limits that the chain has already, as well as its own.
+internal fn Chain.extended(self, name: Str, reason: Reason, at: Duration, own: Cutoff) -> Chain {
+  cutoff = @last.cutoff.narrowed(own)
+  Chain { last: Hop { name, reason, at, cutoff }, before: Frozen.of(self) }
 }
 
 // Returns every hop, starting with the party that the item was addressed to.

@@ -10,7 +10,7 @@ internal type Destination = party(Id)
 // A route's number is its position among all of the directory's rules.
 internal data Route { rule: Rule, destination: Destination, number: Size }
 
-internal data Team { order: Order, members: List<Id> = [] }
+internal data Team { order: Order, limit: Span, member_limit: Span, members: List<Id> = [] }
 
 internal type Kind = person(Span) | group(Team)
 
@@ -39,7 +39,8 @@ pub fn Directory.new(people: [Person], groups: [Group] = []) -> Directory fails 
   var directory = Directory {}
   for person in people { directory.add(person.name, :person(person.rings_for)) }
   for group in groups {
-    directory.add(group.name, :group(Team { order: group.order }))
+    team = Team { order: group.order, limit: group.limit, member_limit: group.member_limit }
+    directory.add(group.name, :group(team))
   }
 
   for person in people { directory.add_rules(person.name, person.rules) }

@@ -2,7 +2,11 @@
 
 import ./chain { Chain }
 
-pub data Offer { person: Text, starts: Duration, ends: Duration, chain: Chain }
+pub type Outcome =
+  | unanswered
+  | cut_off  // A limit ended the offer early. It's the cutoff of the chain's last hop.
+
+pub data Offer { person: Text, starts: Duration, ends: Duration, outcome: Outcome, chain: Chain }
 
 pub type SkipReason =
   | busy
@@ -14,7 +18,9 @@ pub type SkipReason =
 // The item arrived somewhere, and wasn't offered there.
 pub data Skip { name: Text, at: Duration, why: SkipReason, chain: Chain }
 
-pub type Failure = nobody_left
+pub type Failure =
+  | nobody_left
+  | out_of_time  // The item's own limit ran out.
 
 pub type Ending = failed(Failure)
 

@@ -2,6 +2,9 @@
 
 pub type Span = Duration where it > 0s
 
+// The longest Duration, which is about 36,000 years. A sum of times stops there.
+pub const forever: Span = Duration.from_seconds(Int.max_value())
+
 // Why a party didn't take the item.
 pub type Cause = absent | busy | unanswered
 
@@ -26,6 +29,7 @@ pub data Rule {
   from: Senders = :anyone,
   arrived: List<Reason> = Reason.all,
   to: Target,
+  limit: Span = forever,  // This covers the target, and all that it forwards to.
 }
 
 pub data Person { name: Text, rings_for: Span, rules: List<Rule> = [] }
@@ -33,12 +37,20 @@ pub data Person { name: Text, rings_for: Span, rules: List<Rule> = [] }
 pub type Order = together | in_turn
 
 // A member can be a person or another group. The group's rules apply once its members are done.
-pub data Group { name: Text, order: Order, members: List<Text>, rules: List<Rule> = [] }
+pub data Group {
+  name: Text,
+  order: Order,
+  members: List<Text>,
+  limit: Span = forever,         // This covers all of the members, and not the group's own rules.
+  member_limit: Span = forever,  // This covers one member, and all that they forward to.
+  rules: List<Rule> = [],
+}
 
 pub data Item {
   to: Text,
   from: Text?,               // This is none for an anonymous sender.
   reason: Reason = :direct,  // Set this if another system has forwarded the item already.
+  limit: Span = forever,     // This covers the whole plan.
 }
 
 pub fn Rule.applies(self, cause: Cause, sender: Text?, reason: Reason) -> Bool {

@@ -5,9 +5,9 @@
 // But no rule or membership is followed twice, which is why this ends, and takes no longer for a
 // loop.
 
-import ./chain { Chain }
+import ./chain { Chain, Cutoff, Hop, RuleId }
 import ./directory { Directory, Id, Team }
-import ./plan { Ending, Offer, Skip, SkipReason }
+import ./plan { Ending, Failure, Offer, Skip, SkipReason }
 import ./rules { Cause, Item, Reason, Span, reason_for }
 import ./timeline { Timeline }
 
@@ -59,14 +59,11 @@ internal fn unfold(
     }),
   }
 
-  run.arrive(recipient, Visit { chain: Chain.start(item.to, item.reason), parent: none })
+  run.arrive(recipient, Visit { chain: Chain.start(item), parent: none })
   run.finish_agenda()
-  Unfolded {
-    timeline: run.timeline,
-    skips: run.skips,
-    ending: :failed(:nobody_left),
-    ends: run.now,
-  }
+
+  failure: Failure = if run.now >= item.limit { :out_of_time } else { :nobody_left }
+  Unfolded { timeline: run.timeline, skips: run.skips, ending: :failed(failure), ends: run.now }
 }
 
 fn Run.finish_agenda(edit self) {
@@ -101,8 +98,9 @@ fn Run.try_person(edit self, party: Id, rings_for: Span, chain: Chain) -> Durati
     :absent => @skip(chain, :absent)
     :busy => @skip(chain, :busy)
     :unanswered => {
-      ends = @now + rings_for
-      if @timeline.add(Offer { person: chain.last.name, starts: @now, ends, chain }) { return ends }
+      offer = ring(chain, rings_for)
+      ends = offer.ends
+      if @timeline.add(offer) { return ends }
       @skip(chain, :already_offered)
     }
   }
@@ -110,20 +108,44 @@ fn Run.try_person(edit self, party: Id, rings_for: Span, chain: Chain) -> Durati
   @now
 }
 
+// Returns an offer to the person at the end of the chain.
+fn ring(chain: Chain, rings_for: Span) -> Offer {
+  hop = chain.last
+  rung_out = hop.at + rings_for
+  Offer {
+    person: hop.name,
+    starts: hop.at,
+    ends: min(rung_out, hop.cutoff.at),
+    outcome: if hop.cutoff.at < rung_out { :cut_off } else { :unanswered },
+    chain,
+  }
+}
+
 fn Run.skip(edit self, take chain: Chain, why: SkipReason) {
   @skips.push(Skip { name: chain.last.name, at: @now, why, chain })
 }
 
 fn Run.step(edit self, party: Id) {
-  if @directory.parties[party].kind is :group(team) and @members_left[party] > 0 {
+  hop = @visit(party).chain.last
+  if @directory.parties[party].kind is :group(team)
+      and @members_left[party] > 0
+      and @has_time(members_cutoff(hop, team)) {
     @try_members(party, team)
-  } else if @find_route(party) is some(index) {
+  } else if @find_route(party) is some(index) and @has_time(hop.cutoff) {
     @follow(party, index)
   } else {
     return @leave(party)
   }
 
   if @visit(party).waiting_for == 0 { @wake(party, @now) }
+}
+
+// Nothing starts at the instant that its limit runs out.
+fn Run.has_time(self, cutoff: Cutoff) -> Bool { @now < cutoff.at }
+
+// Returns when a group that got the item at this hop has to stop trying its members.
+fn members_cutoff(hop: Hop, team: Team) -> Cutoff {
+  hop.cutoff.narrowed(Cutoff { at: hop.at + team.limit, limit: :group(hop.name) })
 }
 
 // Members who are tried together all get the item before any of them can forward it, so that each
@@ -135,15 +157,21 @@ fn Run.try_members(edit self, party: Id, team: Team) {
     :in_turn => 1
   }
 
+  hop = @visit(party).chain.last
+  cutoff = members_cutoff(hop, team)
+    .narrowed(Cutoff { at: @now + team.member_limit, limit: :member(hop.name) })
+
   @members_left[party] -= count
-  for index in first..first + count { @pass_on(party, team.members[index], :member) }
+  for index in first..first + count { @pass_on(party, team.members[index], :member, cutoff) }
 }
 
 fn Run.follow(edit self, party: Id, index: Size) {
   route = @directory.parties[party].routes[index]
   @is_followed[route.number] = true
+  owner = @directory.parties[party].name
+  cutoff = Cutoff { at: @now + route.rule.limit, limit: :rule(RuleId { owner, index }) }
   match route.destination {
-    :party(target) => @pass_on(party, target, reason_for(@causes[party]))
+    :party(target) => @pass_on(party, target, reason_for(@causes[party]), cutoff)
   }
 }
 
@@ -162,9 +190,9 @@ fn Run.find_route(edit self, party: Id) -> Size? {
   none
 }
 
-fn Run.pass_on(edit self, party: Id, target: Id, reason: Reason) {
+fn Run.pass_on(edit self, party: Id, target: Id, reason: Reason, cutoff: Cutoff) {
   name = @directory.parties[target].name
-  chain = @visit(party).chain.extended(name, reason, @now)
+  chain = @visit(party).chain.extended(name, reason, @now, cutoff)
   if @visits.has(target) {
     is_circular = @visit(party).chain.passes_through(name)
     return @skip(chain, if is_circular { :circular } else { :in_progress })
