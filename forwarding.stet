@@ -41,6 +41,7 @@ pub type Outcome = plans.Outcome
 pub type Skip = plans.Skip
 pub type SkipReason = plans.SkipReason
 pub type Ending = plans.Ending
+pub type Fallback = plans.Fallback
 pub type Failure = plans.Failure
 
 // Returns what becomes of an item. A person with no status is there, and doesn't answer.

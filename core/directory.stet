@@ -5,7 +5,7 @@ import ./rules { Group, Order, Person, Rule, Span }
 internal type Id = index of Directory.parties
 
 // Where a rule leads, once its target's name has been looked up.
-internal type Destination = party(Id)
+internal type Destination = party(Id) | fallback(Text)
 
 // A route's number is its position among all of the directory's rules.
 internal data Route { rule: Rule, destination: Destination, number: Size }
@@ -73,6 +73,7 @@ fn Directory.add_rules(edit self, owner: Str, rules: [Rule]) {
   for rule in rules {
     destination: Destination = match rule.to {
       :party(name) => :party(@resolve(name, owner))
+      :fallback(name) => :fallback(name)
     }
 
     @parties[id].routes.push(Route { rule, destination, number: @route_count })

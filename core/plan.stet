@@ -14,6 +14,7 @@ pub type SkipReason =
   | already_offered
   | circular     // The item came back to a party on its own chain.
   | in_progress  // The party is being tried at this moment, by another way.
+  | passed_over  // This is a fallback beneath a member, or beneath a party with rules left to try.
 
 // The item arrived somewhere, and wasn't offered there.
 pub data Skip { name: Text, at: Duration, why: SkipReason, chain: Chain }
@@ -22,7 +23,10 @@ pub type Failure =
   | nobody_left
   | out_of_time  // The item's own limit ran out.
 
-pub type Ending = failed(Failure)
+// The chain ends at the fallback, or is none if that's the item's own.
+pub data Fallback { name: Text, chain: Chain? }
+
+pub type Ending = fallback(Fallback) | failed(Failure)
 
 // Offers are in order of their start, and skips in order of their time.
 pub data Plan { offers: List<Offer>, skips: List<Skip>, ending: Ending, ends: Duration }

@@ -21,7 +21,9 @@ internal table reason_for(cause: Cause) -> Reason {
 // Senders are compared exactly as they're spelled. An anonymous sender is on no list.
 pub type Senders = anyone | only(List<Text>) | except(List<Text>)
 
-pub type Target = party(Text)
+// A party is a person or a group. A fallback is somewhere that always takes the item, such as a
+// voicemail box, and its name is just handed back in the plan.
+pub type Target = party(Text) | fallback(Text)
 
 // A rule applies if all three of its conditions hold. One that's left out always does.
 pub data Rule {
@@ -51,6 +53,7 @@ pub data Item {
   from: Text?,               // This is none for an anonymous sender.
   reason: Reason = :direct,  // Set this if another system has forwarded the item already.
   limit: Span = forever,     // This covers the whole plan.
+  fallback: Text? = none,    // This takes the item if nothing else does.
 }
 
 pub fn Rule.applies(self, cause: Cause, sender: Text?, reason: Reason) -> Bool {

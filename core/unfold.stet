@@ -7,7 +7,7 @@
 
 import ./chain { Chain, Cutoff, Hop, RuleId }
 import ./directory { Directory, Id, Team }
-import ./plan { Ending, Failure, Offer, Skip, SkipReason }
+import ./plan { Ending, Fallback, Offer, Skip, SkipReason }
 import ./rules { Cause, Item, Reason, Span, reason_for }
 import ./timeline { Timeline }
 
@@ -15,6 +15,7 @@ import ./timeline { Timeline }
 type Visit {
   chain: Chain,
   parent: Id?,  // The party that passed the item here, and is waiting for this visit to end.
+  may_fall_back: Bool,  // Whether nobody above has anything to try after this visit.
   waiting_for: Size = 0,  // The number of visits that this one has started, and that go on.
   next_route: Size = 0,
 }
@@ -37,6 +38,7 @@ type Run {
   now: Duration = 0s,
   timeline: Timeline = Timeline(),
   skips: List<Skip> = [],
+  fallback: Fallback? = none,
 }
 
 internal data Unfolded { timeline: Timeline, skips: List<Skip>, ending: Ending, ends: Duration }
@@ -59,11 +61,16 @@ internal fn unfold(
     }),
   }
 
-  run.arrive(recipient, Visit { chain: Chain.start(item), parent: none })
+  run.arrive(recipient, Visit { chain: Chain.start(item), parent: none, may_fall_back: true })
   run.finish_agenda()
+  ending = run.ending(item)
+  Unfolded { timeline: run.timeline, skips: run.skips, ending, ends: run.now }
+}
 
-  failure: Failure = if run.now >= item.limit { :out_of_time } else { :nobody_left }
-  Unfolded { timeline: run.timeline, skips: run.skips, ending: :failed(failure), ends: run.now }
+fn Run.ending(self, item: Item) -> Ending {
+  if @fallback is some(fallback) { return :fallback(fallback) }
+  if item.fallback is some(name) { return :fallback(Fallback { name, chain: none }) }
+  :failed(if @now >= item.limit { :out_of_time } else { :nobody_left })
 }
 
 fn Run.finish_agenda(edit self) {
@@ -132,7 +139,14 @@ fn Run.step(edit self, party: Id) {
       and @has_time(members_cutoff(hop, team)) {
     @try_members(party, team)
   } else if @find_route(party) is some(index) and @has_time(hop.cutoff) {
-    @follow(party, index)
+    route = @directory.parties[party].routes[index]
+    match route.destination {
+      :party(target) => @forward(party, index, target)
+      :fallback(name) => {
+        @fall_back(party, name)
+        return @leave(party)
+      }
+    }
   } else {
     return @leave(party)
   }
@@ -162,16 +176,29 @@ fn Run.try_members(edit self, party: Id, team: Team) {
     .narrowed(Cutoff { at: @now + team.member_limit, limit: :member(hop.name) })
 
   @members_left[party] -= count
-  for index in first..first + count { @pass_on(party, team.members[index], :member, cutoff) }
+  for index in first..first + count {
+    @pass_on(party, team.members[index], :member, cutoff, may_fall_back: false)
+  }
 }
 
-fn Run.follow(edit self, party: Id, index: Size) {
+fn Run.forward(edit self, party: Id, index: Size, target: Id) {
   route = @directory.parties[party].routes[index]
   @is_followed[route.number] = true
   owner = @directory.parties[party].name
   cutoff = Cutoff { at: @now + route.rule.limit, limit: :rule(RuleId { owner, index }) }
-  match route.destination {
-    :party(target) => @pass_on(party, target, reason_for(@causes[party]), cutoff)
+  may_fall_back = @visit(party).may_fall_back and @find_route(party) is none
+  @pass_on(party, target, reason_for(@causes[party]), cutoff, may_fall_back)
+}
+
+// The rule isn't marked as followed, since a later visit may be able to use a fallback that this
+// one has to pass over.
+fn Run.fall_back(edit self, party: Id, name: Str) {
+  visit = @visit(party)
+  chain = visit.chain.extended(name, reason_for(@causes[party]), @now, visit.chain.last.cutoff)
+  if visit.may_fall_back {
+    @fallback = Fallback { name, chain }
+  } else {
+    @skip(chain, :passed_over)
   }
 }
 
@@ -190,7 +217,14 @@ fn Run.find_route(edit self, party: Id) -> Size? {
   none
 }
 
-fn Run.pass_on(edit self, party: Id, target: Id, reason: Reason, cutoff: Cutoff) {
+fn Run.pass_on(
+  edit self,
+  party: Id,
+  target: Id,
+  reason: Reason,
+  cutoff: Cutoff,
+  may_fall_back: Bool,
+) {
   name = @directory.parties[target].name
   chain = @visit(party).chain.extended(name, reason, @now, cutoff)
   if @visits.has(target) {
@@ -199,7 +233,7 @@ fn Run.pass_on(edit self, party: Id, target: Id, reason: Reason, cutoff: Cutoff)
   }
 
   @visit(party).waiting_for += 1
-  @arrive(target, Visit { chain, parent: party })
+  @arrive(target, Visit { chain, parent: party, may_fall_back })
 }
 
 fn Run.leave(edit self, party: Id) {

@@ -14,6 +14,8 @@ pub fn in_turn(name: Str, members: [Text], rules: [Rule] = []) -> Group {
 
 pub fn to(name: Str) -> Rule { Rule { to: :party(name) } }
 
+pub fn fallback(name: Str) -> Rule { Rule { to: :fallback(name) } }
+
 pub fn call(directory: Directory, name: Str, statuses: [(Text, Status)] = []) -> Plan {
   forwarding.plan(directory, Item { to: name, from: "caller" }, Map.of_pairs(statuses))
 }
