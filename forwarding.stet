@@ -33,6 +33,7 @@ pub type Limit = chain.Limit
 pub type RuleId = chain.RuleId
 
 pub type Status = status.Status
+pub type Delay = status.Delay
 pub type PlanError = planner.PlanError
 
 pub type Plan = plans.Plan

@@ -3,6 +3,8 @@
 import ./chain { Chain }
 
 pub type Outcome =
+  | accepted
+  | withdrawn  // Someone else accepted while this offer was open.
   | unanswered
   | cut_off  // A limit ended the offer early. It's the cutoff of the chain's last hop.
 
@@ -26,7 +28,7 @@ pub type Failure =
 // The chain ends at the fallback, or is none if that's the item's own.
 pub data Fallback { name: Text, chain: Chain? }
 
-pub type Ending = fallback(Fallback) | failed(Failure)
+pub type Ending = accepted(Text) | fallback(Fallback) | failed(Failure)
 
 // Offers are in order of their start, and skips in order of their time.
 pub data Plan { offers: List<Offer>, skips: List<Skip>, ending: Ending, ends: Duration }

@@ -1,5 +1,6 @@
 // Checks a request, and puts its plan together.
 
+import ./answer { first_answer, offers_until }
 import ./directory { Directory }
 import ./plan { Plan }
 import ./rules { Item }
@@ -28,10 +29,14 @@ pub fn make_plan(directory: Directory, item: Item, statuses: Map<Text, Status>) 
   }
 
   unfolded = unfold(directory, item, recipient, causes(directory, statuses))
+  offers = unfolded.timeline.offers
+  answer = first_answer(offers, statuses)
+    else return Plan { offers, skips: unfolded.skips, ending: unfolded.ending, ends: unfolded.ends }
+
   Plan {
-    offers: unfolded.timeline.offers,
-    skips: unfolded.skips,
-    ending: unfolded.ending,
-    ends: unfolded.ends,
+    offers: offers_until(offers, answer),
+    skips: unfolded.skips.filter(skip => skip.at <= answer.at),
+    ending: :accepted(answer.person),
+    ends: answer.at,
   }
 }

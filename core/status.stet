@@ -3,12 +3,16 @@
 import ./directory { Directory, Id }
 import ./rules { Cause }
 
-pub type Status = no_answer | busy | absent
+// A delay is counted from the start of that person's offer.
+pub type Delay = Duration where it >= 0s
+
+pub type Status = answers_after(Delay) | no_answer | busy | absent
 
 table cause_of(status: Status) -> Cause {
-  :absent    => :absent
-  :busy      => :busy
-  :no_answer => :unanswered
+  :absent           => :absent
+  :busy             => :busy
+  :no_answer        => :unanswered
+  :answers_after(_) => :unanswered
 }
 
 // Returns the cause that each party's rules are matched against, should they not take the item.
