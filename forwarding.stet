@@ -41,6 +41,7 @@ pub type Offer = plans.Offer
 pub type Outcome = plans.Outcome
 pub type Skip = plans.Skip
 pub type SkipReason = plans.SkipReason
+pub type Unreachable = plans.Unreachable
 pub type Ending = plans.Ending
 pub type Fallback = plans.Fallback
 pub type Failure = plans.Failure

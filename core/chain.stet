@@ -20,7 +20,7 @@ internal fn Cutoff.narrowed(self, inner: Cutoff) -> Cutoff {
 pub data Hop {
   name: Text,
   reason: Reason,
-  at: Duration,
+  at: Duration,    // For a hop that a limit prevented, this is when that limit ran out.
   cutoff: Cutoff,  // Of all the limits above this hop, the first to run out.
 }
 
@@ -35,7 +35,7 @@ internal fn Chain.start(item: Item) -> Chain {
 // The new hop stays under the limits that the chain has already, as well as its own.
 internal fn Chain.extended(self, name: Str, reason: Reason, at: Duration, own: Cutoff) -> Chain {
   cutoff = @last.cutoff.narrowed(own)
-  Chain { last: Hop { name, reason, at, cutoff }, before: Frozen.of(self) }
+  Chain { last: Hop { name, reason, at: min(at, cutoff.at), cutoff }, before: Frozen.of(self) }
 }
 
 // Returns every hop, starting with the party that the item was addressed to.

@@ -1,6 +1,6 @@
 // What becomes of an item. Times are counted from its first arrival.
 
-import ./chain { Chain }
+import ./chain { Chain, Cutoff }
 
 pub type Outcome =
   | accepted
@@ -21,6 +21,10 @@ pub type SkipReason =
 // The item arrived somewhere, and wasn't offered there.
 pub data Skip { name: Text, at: Duration, why: SkipReason, chain: Chain }
 
+// Someone who's free, and gets no offer even if nobody answers, because a limit runs out first. The
+// chain is the way that the item would have come.
+pub data Unreachable { person: Text, cutoff: Cutoff, chain: Chain }
+
 pub type Failure =
   | nobody_left
   | out_of_time  // The item's own limit ran out.
@@ -31,4 +35,10 @@ pub data Fallback { name: Text, chain: Chain? }
 pub type Ending = accepted(Text) | fallback(Fallback) | failed(Failure)
 
 // Offers are in order of their start, and skips in order of their time.
-pub data Plan { offers: List<Offer>, skips: List<Skip>, ending: Ending, ends: Duration }
+pub data Plan {
+  offers: List<Offer>,
+  skips: List<Skip>,
+  ending: Ending,
+  ends: Duration,
+  unreachable: List<Unreachable>,
+}

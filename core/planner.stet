@@ -30,13 +30,19 @@ pub fn make_plan(directory: Directory, item: Item, statuses: Map<Text, Status>) 
 
   unfolded = unfold(directory, item, recipient, causes(directory, statuses))
   offers = unfolded.timeline.offers
-  answer = first_answer(offers, statuses)
-    else return Plan { offers, skips: unfolded.skips, ending: unfolded.ending, ends: unfolded.ends }
+  answer = first_answer(offers, statuses) else return Plan {
+    offers,
+    skips: unfolded.skips,
+    ending: unfolded.ending,
+    ends: unfolded.ends,
+    unreachable: unfolded.unreachable,
+  }
 
   Plan {
     offers: offers_until(offers, answer),
     skips: unfolded.skips.filter(skip => skip.at <= answer.at),
     ending: :accepted(answer.person),
     ends: answer.at,
+    unreachable: unfolded.unreachable,
   }
 }

@@ -6,6 +6,8 @@ internal type Timeline { internal readonly offers: List<Offer> = [], offered: Se
 
 internal fn Timeline.new() -> Timeline { Timeline {} }
 
+internal fn Timeline.has(self, person: Str) -> Bool { @offered.has(person) }
+
 // Returns false, and adds nothing, if the person has had an offer already.
 internal fn Timeline.add(edit self, take offer: Offer) -> Bool {
   if @offered.has(offer.person) { return false }

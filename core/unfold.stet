@@ -7,7 +7,7 @@
 
 import ./chain { Chain, Cutoff, Hop, RuleId }
 import ./directory { Directory, Id, Team }
-import ./plan { Ending, Fallback, Offer, Skip, SkipReason }
+import ./plan { Ending, Fallback, Offer, Skip, SkipReason, Unreachable }
 import ./rules { Cause, Item, Reason, Span, reason_for }
 import ./timeline { Timeline }
 
@@ -32,6 +32,7 @@ type Run {
   sender: Text?,
   is_followed: List<Bool>,  // This has an entry for each route's number.
   members_left: SideTable<Id, Size>,
+  was_visited: SideTable<Id, Bool>,
   visits: Map<Id, Visit> = Map(),
   agenda: Heap<Wakeup> = Heap(),
   wakeup_count: Int = 0,
@@ -39,9 +40,18 @@ type Run {
   timeline: Timeline = Timeline(),
   skips: List<Skip> = [],
   fallback: Fallback? = none,
+  unfinished: List<(Id, Visit)> = [],  // The visits that ended with members or rules left.
+  ignores_limits: Bool = false,
+  unreachable: Map<Text, Unreachable> = Map(),
 }
 
-internal data Unfolded { timeline: Timeline, skips: List<Skip>, ending: Ending, ends: Duration }
+internal data Unfolded {
+  timeline: Timeline,
+  skips: List<Skip>,
+  ending: Ending,
+  ends: Duration,
+  unreachable: List<Unreachable>,
+}
 
 // Returns all that happens if nobody answers.
 internal fn unfold(
@@ -59,18 +69,39 @@ internal fn unfold(
       :person(_) => 0
       :group(team) => team.members.size
     }),
+    was_visited: SideTable<Id, Bool>.filled(directory.parties, false),
   }
 
   run.arrive(recipient, Visit { chain: Chain.start(item), parent: none, may_fall_back: true })
   run.finish_agenda()
   ending = run.ending(item)
-  Unfolded { timeline: run.timeline, skips: run.skips, ending, ends: run.now }
+  skips = replace(edit run.skips, [])
+
+  run.resume_unfinished()
+  Unfolded {
+    timeline: run.timeline,
+    skips,
+    ending,
+    ends: run.now,
+    unreachable: run.unreachable.values(),
+  }
 }
 
 fn Run.ending(self, item: Item) -> Ending {
   if @fallback is some(fallback) { return :fallback(fallback) }
   if item.fallback is some(name) { return :fallback(Fallback { name, chain: none }) }
   :failed(if @now >= item.limit { :out_of_time } else { :nobody_left })
+}
+
+// Finds whom the limits kept from an offer, by taking up each visit where it was stopped. The clock
+// stands still meanwhile, so each new hop inherits the cutoff that stopped the visit.
+fn Run.resume_unfinished(edit self) {
+  @ignores_limits = true
+  for (party, visit) in replace(edit @unfinished, []) {
+    @visits[party] = Visit { ..visit, parent: none }
+    @wake(party, @now)
+    @finish_agenda()
+  }
 }
 
 fn Run.finish_agenda(edit self) {
@@ -95,6 +126,7 @@ fn Run.arrive(edit self, party: Id, take visit: Visit) {
     :group(_) => @now
   }
 
+  @was_visited[party] = true
   @visits[party] = visit
   @wake(party, ready_at)
 }
@@ -104,6 +136,7 @@ fn Run.try_person(edit self, party: Id, rings_for: Span, chain: Chain) -> Durati
   match @causes[party] {
     :absent => @skip(chain, :absent)
     :busy => @skip(chain, :busy)
+    :unanswered if @ignores_limits => @flag(chain)
     :unanswered => {
       offer = ring(chain, rings_for)
       ends = offer.ends
@@ -126,6 +159,12 @@ fn ring(chain: Chain, rings_for: Span) -> Offer {
     outcome: if hop.cutoff.at < rung_out { :cut_off } else { :unanswered },
     chain,
   }
+}
+
+fn Run.flag(edit self, chain: Chain) {
+  person = chain.last.name
+  if @timeline.has(person) or @unreachable.has(person) { return }
+  @unreachable[person] = Unreachable { person, cutoff: chain.last.cutoff, chain }
 }
 
 fn Run.skip(edit self, take chain: Chain, why: SkipReason) {
@@ -155,7 +194,7 @@ fn Run.step(edit self, party: Id) {
 }
 
 // Nothing starts at the instant that its limit runs out.
-fn Run.has_time(self, cutoff: Cutoff) -> Bool { @now < cutoff.at }
+fn Run.has_time(self, cutoff: Cutoff) -> Bool { @ignores_limits or @now < cutoff.at }
 
 // Returns when a group that got the item at this hop has to stop trying its members.
 fn members_cutoff(hop: Hop, team: Team) -> Cutoff {
@@ -227,17 +266,23 @@ fn Run.pass_on(
 ) {
   name = @directory.parties[target].name
   chain = @visit(party).chain.extended(name, reason, @now, cutoff)
-  if @visits.has(target) {
-    is_circular = @visit(party).chain.passes_through(name)
-    return @skip(chain, if is_circular { :circular } else { :in_progress })
+
+  // Searching the chain only for those who've had the item keeps a long chain quick.
+  if @was_visited[target] and @visit(party).chain.passes_through(name) {
+    return @skip(chain, :circular)
   }
+
+  if @visits.has(target) { return @skip(chain, :in_progress) }
 
   @visit(party).waiting_for += 1
   @arrive(target, Visit { chain, parent: party, may_fall_back })
 }
 
 fn Run.leave(edit self, party: Id) {
+  is_unfinished = @members_left[party] > 0 or @find_route(party) is not none
   visit = @visits.swap_remove(party) else panic("a visit ends once")
+  if is_unfinished { @unfinished.push((party, visit)) }
+
   parent = visit.parent else return
   @visit(parent).waiting_for -= 1
   if @visit(parent).waiting_for == 0 { @wake(parent, @now) }
