@@ -7,10 +7,11 @@ internal type Id = index of Directory.parties
 // Where a rule leads, once its target's name has been looked up.
 internal type Destination = party(Id) | fallback(Text)
 
-// A route's number is its position among all of the directory's rules.
-internal data Route { rule: Rule, destination: Destination, number: Size }
+// Each rule and each membership is a link, and has a number of its own across the directory.
+internal data Route { rule: Rule, destination: Destination, link: Size }
+internal data Member { party: Id, link: Size }
 
-internal data Team { order: Order, limit: Span, member_limit: Span, members: List<Id> = [] }
+internal data Team { order: Order, limit: Span, member_limit: Span, members: List<Member> = [] }
 
 internal type Kind = person(Span) | group(Team)
 
@@ -18,7 +19,7 @@ internal data Party { name: Text, kind: Kind, routes: List<Route> = [], member_o
 
 pub type Directory {
   internal readonly parties: List<Party> = [],
-  internal readonly route_count: Size = 0,
+  internal readonly link_count: Size = 0,
   ids: Map<Text, Id> = Map(),
 }
 
@@ -62,8 +63,13 @@ fn Directory.add(edit self, name: Str, take kind: Kind) {
 
 fn Directory.add_members(edit self, group: Group) {
   id = @find(group.name) else panic("a group is added before its members")
-  members = group.members.map(name => @resolve(name, group.name))
-  for member in members { @parties[member].member_of.push(id) }
+  var members = List<Member>()
+  for name in group.members {
+    party = @resolve(name, group.name)
+    @parties[party].member_of.push(id)
+    members.push(Member { party, link: @add_link() })
+  }
+
   :group(team) = edit @parties[id].kind else panic("a name belongs to one party")
   team.members = members
 }
@@ -76,9 +82,14 @@ fn Directory.add_rules(edit self, owner: Str, rules: [Rule]) {
       :fallback(name) => :fallback(name)
     }
 
-    @parties[id].routes.push(Route { rule, destination, number: @route_count })
-    @route_count += 1
+    link = @add_link()
+    @parties[id].routes.push(Route { rule, destination, link })
   }
+}
+
+fn Directory.add_link(edit self) -> Size {
+  @link_count += 1
+  @link_count - 1
 }
 
 fn Directory.resolve(self, name: Str, used_by: Str) -> Id {

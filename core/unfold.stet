@@ -2,21 +2,26 @@
 //
 // A party that the item arrives at holds it until their own turn, and all that they pass it on to,
 // are over. It can arrive there again after that, since other rules may apply to the new reason.
-// But no rule or membership is followed twice, which is why this ends, and takes no longer for a
-// loop.
+// links.stet says why that comes to an end.
 
 import ./chain { Chain, Cutoff, Hop, RuleId }
-import ./directory { Directory, Id, Team }
+import ./directory { Directory, Id, Party, Team }
+import ./links { Links }
 import ./plan { Ending, Fallback, Offer, Skip, SkipReason, Unreachable }
 import ./rules { Cause, Item, Reason, Span, reason_for }
 import ./timeline { Timeline }
 
+// The party that passed the item on, and the link that it followed.
+type Origin { party: Id, link: Size }
+
 // One party's hold on the item.
 type Visit {
   chain: Chain,
-  parent: Id?,  // The party that passed the item here, and is waiting for this visit to end.
+  origin: Origin?,
   may_fall_back: Bool,  // Whether nobody above has anything to try after this visit.
   waiting_for: Size = 0,  // The number of visits that this one has started, and that go on.
+  has_stopped_beneath: Bool = false,  // Whether a limit has stopped a visit beneath this one.
+  next_member: Size = 0,
   next_route: Size = 0,
 }
 
@@ -30,8 +35,7 @@ type Run {
   directory: read Directory,
   causes: read SideTable<Id, Cause>,
   sender: Text?,
-  is_followed: List<Bool>,  // This has an entry for each route's number.
-  members_left: SideTable<Id, Size>,
+  links: Links,
   was_visited: SideTable<Id, Bool>,
   visits: Map<Id, Visit> = Map(),
   agenda: Heap<Wakeup> = Heap(),
@@ -40,7 +44,7 @@ type Run {
   timeline: Timeline = Timeline(),
   skips: List<Skip> = [],
   fallback: Fallback? = none,
-  unfinished: List<(Id, Visit)> = [],  // The visits that ended with members or rules left.
+  stopped: List<(Id, Visit)> = [],  // The visits that a limit ended with members or rules left.
   ignores_limits: Bool = false,
   unreachable: Map<Text, Unreachable> = Map(),
 }
@@ -64,20 +68,16 @@ internal fn unfold(
     directory,
     causes,
     sender: item.from,
-    is_followed: List.filled(directory.route_count, false),
-    members_left: SideTable<Id, Size>.filled_by(directory.parties, party => match party.kind {
-      :person(_) => 0
-      :group(team) => team.members.size
-    }),
+    links: Links(directory.link_count),
     was_visited: SideTable<Id, Bool>.filled(directory.parties, false),
   }
 
-  run.arrive(recipient, Visit { chain: Chain.start(item), parent: none, may_fall_back: true })
+  run.arrive(recipient, Visit { chain: Chain.start(item), origin: none, may_fall_back: true })
   run.finish_agenda()
   ending = run.ending(item)
   skips = replace(edit run.skips, [])
 
-  run.resume_unfinished()
+  run.resume_stopped()
   Unfolded {
     timeline: run.timeline,
     skips,
@@ -95,10 +95,10 @@ fn Run.ending(self, item: Item) -> Ending {
 
 // Finds whom the limits kept from an offer, by taking up each visit where it was stopped. The clock
 // stands still meanwhile, so each new hop inherits the cutoff that stopped the visit.
-fn Run.resume_unfinished(edit self) {
+fn Run.resume_stopped(edit self) {
   @ignores_limits = true
-  for (party, visit) in replace(edit @unfinished, []) {
-    @visits[party] = Visit { ..visit, parent: none }
+  for (party, visit) in replace(edit @stopped, []) {
+    @visits[party] = Visit { ..visit, origin: none }
     @wake(party, @now)
     @finish_agenda()
   }
@@ -174,12 +174,11 @@ fn Run.skip(edit self, take chain: Chain, why: SkipReason) {
 fn Run.step(edit self, party: Id) {
   hop = @visit(party).chain.last
   if @directory.parties[party].kind is :group(team)
-      and @members_left[party] > 0
-      and @has_time(members_cutoff(hop, team)) {
+      and @has_time(members_cutoff(hop, team))
+      and @find_member(party) is not none {
     @try_members(party, team)
   } else if @find_route(party) is some(index) and @has_time(hop.cutoff) {
-    route = @directory.parties[party].routes[index]
-    match route.destination {
+    match @directory.parties[party].routes[index].destination {
       :party(target) => @forward(party, index, target)
       :fallback(name) => {
         @fall_back(party, name)
@@ -204,33 +203,36 @@ fn members_cutoff(hop: Hop, team: Team) -> Cutoff {
 // Members who are tried together all get the item before any of them can forward it, so that each
 // is tried as a member, and not as someone's stand-in.
 fn Run.try_members(edit self, party: Id, team: Team) {
-  first = team.members.size - @members_left[party]
-  count = match team.order {
-    :together => @members_left[party]
-    :in_turn => 1
-  }
-
   hop = @visit(party).chain.last
   cutoff = members_cutoff(hop, team)
     .narrowed(Cutoff { at: @now + team.member_limit, limit: :member(hop.name) })
 
-  @members_left[party] -= count
-  for index in first..first + count {
-    @pass_on(party, team.members[index], :member, cutoff, may_fall_back: false)
+  while @find_member(party) is some(index) {
+    member = team.members[index]
+    @visit(party).next_member = index + 1
+    @pass_on(
+      Origin { party, link: member.link },
+      member.party,
+      :member,
+      cutoff,
+      may_fall_back: false,
+    )
+    if team.order == :in_turn { return }
   }
 }
 
 fn Run.forward(edit self, party: Id, index: Size, target: Id) {
-  route = @directory.parties[party].routes[index]
-  @is_followed[route.number] = true
-  owner = @directory.parties[party].name
+  Party { name: owner, routes, .. } = @directory.parties[party]
+  route = routes[index]
   cutoff = Cutoff { at: @now + route.rule.limit, limit: :rule(RuleId { owner, index }) }
+  @visit(party).next_route = index + 1
   may_fall_back = @visit(party).may_fall_back and @find_route(party) is none
-  @pass_on(party, target, reason_for(@causes[party]), cutoff, may_fall_back)
+  reason = reason_for(@causes[party])
+  @pass_on(Origin { party, link: route.link }, target, reason, cutoff, may_fall_back)
 }
 
-// The rule isn't marked as followed, since a later visit may be able to use a fallback that this
-// one has to pass over.
+// The rule's link stays open, since a later visit may be able to use a fallback that this one has
+// to pass over.
 fn Run.fall_back(edit self, party: Id, name: Str) {
   visit = @visit(party)
   chain = visit.chain.extended(name, reason_for(@causes[party]), @now, visit.chain.last.cutoff)
@@ -241,16 +243,28 @@ fn Run.fall_back(edit self, party: Id, name: Str) {
   }
 }
 
-// Returns the position of the party's next rule that applies and hasn't been followed.
+// Returns the position of the party's next member whose link is open.
+fn Run.find_member(edit self, party: Id) -> Size? {
+  :group(team) = @directory.parties[party].kind else return none
+  for index in @visit(party).next_member..team.members.size {
+    if @links.is_open(team.members[index].link, @now) { return index }
+    @visit(party).next_member = index + 1
+  }
+
+  none
+}
+
+// Returns the position of the party's next rule that applies, and whose link is open.
 fn Run.find_route(edit self, party: Id) -> Size? {
   routes = @directory.parties[party].routes
   reason = @visit(party).chain.last.reason
   for index in @visit(party).next_route..routes.size {
     route = routes[index]
-    if not @is_followed[route.number] and route.rule.applies(@causes[party], @sender, reason) {
-      @visit(party).next_route = index
+    if @links.is_open(route.link, @now) and route.rule.applies(@causes[party], @sender, reason) {
       return index
     }
+
+    @visit(party).next_route = index + 1
   }
 
   none
@@ -258,32 +272,44 @@ fn Run.find_route(edit self, party: Id) -> Size? {
 
 fn Run.pass_on(
   edit self,
-  party: Id,
+  origin: Origin,
   target: Id,
   reason: Reason,
   cutoff: Cutoff,
   may_fall_back: Bool,
 ) {
-  name = @directory.parties[target].name
-  chain = @visit(party).chain.extended(name, reason, @now, cutoff)
-
-  // Searching the chain only for those who've had the item keeps a long chain quick.
-  if @was_visited[target] and @visit(party).chain.passes_through(name) {
-    return @skip(chain, :circular)
+  @links.follow(origin.link, @now)
+  chain = @visit(origin.party).chain.extended(@directory.parties[target].name, reason, @now, cutoff)
+  if @refusal(origin.party, target) is some(why) {
+    @links.close(origin.link)
+    return @skip(chain, why)
   }
 
-  if @visits.has(target) { return @skip(chain, :in_progress) }
+  @visit(origin.party).waiting_for += 1
+  @arrive(target, Visit { chain, origin, may_fall_back })
+}
 
-  @visit(party).waiting_for += 1
-  @arrive(target, Visit { chain, parent: party, may_fall_back })
+// Returns why the party can't pass the item to the target just now.
+fn Run.refusal(self, party: Id, target: Id) -> SkipReason? {
+  if not @was_visited[target] { return none }  // This spares a long chain a search at every hop.
+  if @visit(party).chain.passes_through(@directory.parties[target].name) { return :circular }
+  if @visits.has(target) { :in_progress } else { none }
 }
 
 fn Run.leave(edit self, party: Id) {
-  is_unfinished = @members_left[party] > 0 or @find_route(party) is not none
-  visit = @visits.swap_remove(party) else panic("a visit ends once")
-  if is_unfinished { @unfinished.push((party, visit)) }
+  was_stopped = @find_member(party) is not none
+    or (@find_route(party) is not none and not @has_time(@visit(party).chain.last.cutoff))
 
-  parent = visit.parent else return
-  @visit(parent).waiting_for -= 1
-  if @visit(parent).waiting_for == 0 { @wake(parent, @now) }
+  visit = @visits.swap_remove(party) else panic("a visit ends once")
+  if was_stopped { @stopped.push((party, visit)) }
+
+  origin = visit.origin else return
+  if was_stopped or visit.has_stopped_beneath {
+    @visit(origin.party).has_stopped_beneath = true
+  } else {
+    @links.close(origin.link)
+  }
+
+  @visit(origin.party).waiting_for -= 1
+  if @visit(origin.party).waiting_for == 0 { @wake(origin.party, @now) }
 }

@@ -57,6 +57,18 @@ test "a group that's reached again goes on with the members that it hadn't got t
   expect offers(plan) == "ann 0s-20s, bob 20s-25s, cat 25s-45s" and skips(plan) == ""
 }
 
+test "what a limit cut off can be reached again from further up" {
+  directory = Directory(
+    [person("ann", [Rule { to: :party("all"), limit: 25s }, to("all")])]
+      + people(["bob", "cat", "dan", "eve"]),
+    [in_turn("all", ["east", "eve"]), in_turn("east", ["bob", "cat", "dan"])],
+  )
+
+  plan = call(directory, "ann")
+  expect offers(plan) == "ann 0s-20s, bob 20s-40s, cat 40s-45s, dan 45s-65s, eve 65s-85s"
+  expect plan.unreachable.is_empty()
+}
+
 test "someone who rings forever runs the item out of time" {
   directory = Directory([
     person("ann", [to("bob")]),

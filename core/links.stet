@@ -1,0 +1,22 @@
+// Which links can still be followed. A link is one rule, or one membership of a group.
+//
+// A link that has been followed to its end has nobody new to offer, so it's closed. One that a
+// limit cut short can be followed again later, by another way. That can't go on for ever, since
+// time only passes while somebody has an offer.
+
+import ./rules { forever }
+
+// Each link can be followed at any time after its entry.
+internal type Links { open_after: List<Duration> }
+
+internal fn Links.new(count: Size) -> Links { Links { open_after: List.filled(count, -1us) } }
+
+internal fn Links.is_open(self, link: Size, now: Duration) -> Bool { @open_after[link] < now }
+
+internal fn Links.follow(edit self, link: Size, now: Duration) {
+  require @is_open(link, now)
+
+  @open_after[link] = now
+}
+
+internal fn Links.close(edit self, link: Size) { @open_after[link] = forever }
