@@ -11,6 +11,19 @@ pub data RuleId { owner: Text, index: Size }
 // A time at which a limit runs out.
 pub data Cutoff { at: Duration, limit: Limit }
 
+pub Cutoff is Shown {
+  fn text(self) -> Text {
+    name = match @limit {
+      :item => "the item's limit"
+      :group(group) => "the limit of {group}"
+      :member(group) => "the member limit of {group}"
+      :rule(id) => "the limit of {id.owner}'s rule {id.index + 1}"
+    }
+
+    "{name} at {@at}"
+  }
+}
+
 // A tie goes to the outer limit, since a longer inner one would change nothing.
 internal fn Cutoff.narrowed(self, inner: Cutoff) -> Cutoff {
   if inner.at < @at { inner } else { self }

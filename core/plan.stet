@@ -42,3 +42,42 @@ pub data Plan {
   ends: Duration,
   unreachable: List<Unreachable>,
 }
+
+// Prints a line for each offer and skip in order of time, then the ending, and then the flags. The
+// wording is for people, so a program should read the fields.
+pub Plan is Shown {
+  fn text(self) -> Text {
+    // The sort is stable, so the skips of an instant come before the offers that they led to.
+    var events = @skips.map(skip => (skip.at, skip.line()))
+      + @offers.map(offer => (offer.starts, offer.line()))
+    events.sort_by(((at, _)) => at)
+    events.push((@ends, @ending.line()))
+
+    lines = events.map(((at, line)) => "{at}".pad_start(5) + "  " + line)
+    (lines + @unreachable.map(flag => flag.line())).join("\n")
+  }
+}
+
+fn Offer.line(self) -> Text {
+  outcome = match @outcome {
+    :accepted => "accepted at {@ends}"
+    :withdrawn => "withdrawn at {@ends}"
+    :unanswered => "unanswered at {@ends}"
+    :cut_off => "cut off by {@chain.last.cutoff}"
+  }
+
+  "offer to {@person}: {outcome} [{@chain}]"
+}
+
+fn Skip.line(self) -> Text { "skip {@name}: {@why.name.replace("_", " ")} [{@chain}]" }
+
+fn Ending.line(self) -> Text {
+  match self {
+    :accepted(person) => "accepted by {person}"
+    :fallback(Fallback { name, chain: some(chain) }) => "falls back to {name} [{chain}]"
+    :fallback(Fallback { name, chain: none }) => "falls back to {name}, the item's own fallback"
+    :failed(failure) => "failed: {failure.name.replace("_", " ")}"
+  }
+}
+
+fn Unreachable.line(self) -> Text { "never reached: {@person}, because of {@cutoff} [{@chain}]" }

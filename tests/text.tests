@@ -1,0 +1,42 @@
+import forwarding { Directory, Group, Item, Rule }
+import ./helpers { call, fallback, in_turn, people, person, to, together }
+
+test "a plan prints its events in order, then its ending, and then its flags" {
+  desk = Group { ..in_turn("desk", ["ann", "bob", "cat"], [fallback("box")]), limit: 30s }
+  directory = Directory([person("ann", [to("desk")])] + people(["bob", "cat"]), [desk])
+  expect "{call(directory, "desk")}".lines() == [
+    "   0s  offer to ann: unanswered at 20s [desk -member-> ann]",
+    "  20s  skip desk: circular [desk -member-> ann -unanswered-> desk]",
+    "  20s  offer to bob: cut off by the limit of desk at 30s [desk -member-> bob]",
+    "  30s  falls back to box [desk -unanswered-> box]",
+    "never reached: cat, because of the limit of desk at 30s [desk -member-> cat]",
+  ]
+}
+
+test "an acceptance prints with the offers that it withdraws" {
+  directory = Directory(people(["ann", "bob"]), [together("desk", ["ann", "bob"])])
+  expect "{call(directory, "desk", [("bob", :answers_after(2s))])}".lines() == [
+    "   0s  offer to ann: withdrawn at 2s [desk -member-> ann]",
+    "   0s  offer to bob: accepted at 2s [desk -member-> bob]",
+    "   2s  accepted by bob",
+  ]
+}
+
+test "a failure and the item's own fallback print too" {
+  directory = Directory([person("ann")])
+  item = Item { to: "ann", from: none, limit: 5s }
+  expect "{forwarding.plan(directory, item)}".lines() == [
+    "   0s  offer to ann: cut off by the item's limit at 5s [ann]",
+    "   5s  failed: out of time",
+  ]
+
+  expect "{forwarding.plan(directory, Item { ..item, fallback: "box" })}".ends_with(
+    "   5s  falls back to box, the item's own fallback"
+  )
+}
+
+test "a rule is numbered from 1 in text" {
+  directory = Directory([person("ann", [Rule { to: :party("bob"), limit: 5s }]), person("bob")])
+  expect "{call(directory, "ann").offers[1].chain.last.cutoff}"
+    == "the limit of ann's rule 1 at 25s"
+}
