@@ -1,0 +1,119 @@
+// A slow, plain version of the rules, which calls none of the package's code. It tries each branch
+// to its end by recursion, so it's only right where branches that run together share nobody.
+import forwarding { Cause, Reason, Rule }
+import ./worlds { World, make_world }
+
+pub fn model_cause(world: World, name: Str) -> Cause {
+  var within_reach: List<Text> = [name], index = 0
+  while index < within_reach.size {
+    if world.group(within_reach[index]) is some(group) {
+      for member in group.members { within_reach.push_unique(member) }
+    }
+
+    index += 1
+  }
+
+  statuses = within_reach
+    .filter(each => world.person(each) is not none)
+    .map(person => world.statuses.get(person) else :no_answer)
+
+  if statuses.all(status => status == :absent) { return :absent }
+  if statuses.all(status => status is :absent | :busy) { :busy } else { :unanswered }
+}
+
+pub fn model_reason(world: World, name: Str) -> Reason {
+  Reason.from_name(model_cause(world, name).name) else panic("each cause is a reason")
+}
+
+// Returns the party's rules that apply, as far as the first fallback.
+pub fn model_rules(world: World, name: Str, reason: Reason) -> List<Rule> {
+  var rules = List<Rule>()
+  for rule in world.rules(name) {
+    is_sender = match rule.from {
+      :anyone => true
+      :only(names) => names.any(each => world.item.from == some(each))
+      :except(names) => names.all(each => world.item.from != some(each))
+    }
+
+    if is_sender and rule.arrived.has(reason) and rule.when.has(model_cause(world, name)) {
+      rules.push(rule)
+      if rule.to is :fallback(_) { break }
+    }
+  }
+
+  rules
+}
+
+type Model { world: World, offers: List<(Text, Duration, Duration)> = [], fallback: Text? = none }
+
+// Returns when the party, and all that they forward to, are done.
+fn Model.try_party(
+  edit self,
+  name: Str,
+  reason: Reason,
+  start: Duration,
+  stop: Duration,
+  is_last: Bool,
+) -> Duration {
+  if start >= stop { return start }
+
+  var now = start
+  if @world.person(name) is some(person) {
+    if model_cause(@world, name) == :unanswered and not @offers.any(offer => offer.0 == name) {
+      now = min(start + person.rings_for, stop)
+      @offers.push((name, start, now))
+    }
+  }
+
+  if @world.group(name) is some(group) {
+    for member in group.members {
+      from = if group.order == :together { start } else { now }
+      until = min(stop, min(start + group.limit, from + group.member_limit))
+      now = max(now, @try_party(member, :member, from, until, false))
+    }
+  }
+
+  rules = model_rules(@world, name, reason)
+  for index, rule in rules {
+    match rule.to {
+      :party(target) => {
+        until = min(stop, now + rule.limit)
+        now = @try_party(
+          target,
+          model_reason(@world, name),
+          now,
+          until,
+          is_last and index == rules.size - 1,
+        )
+      }
+      :fallback(box) => if is_last and now < stop { @fallback = box }
+    }
+  }
+
+  now
+}
+
+fn expect_same_offers(world: World) -> Model {
+  var model = Model { world }
+  ends = model.try_party(world.item.to, world.item.reason, 0s, world.item.limit, true)
+  plan = world.plan()
+  expect plan.offers.map(offer => (offer.person, offer.starts, offer.ends)).sorted()
+    == model.offers.sorted()
+  expect plan.ends == ends
+  model
+}
+
+test "groups in turn that share people make the model's offers" (seed: u64) {
+  for n in 0..20 {
+    _ = expect_same_offers(make_world(seed +% u64(n), :in_turn_without_loops).with_no_answers())
+  }
+}
+
+test "a tree makes the model's offers, and ends at its fallback" (seed: u64) {
+  for n in 0..20 {
+    world = make_world(seed +% u64(n), :tree).with_no_answers()
+    model = expect_same_offers(world)
+    taken_by: Text? = if world.plan().ending is :fallback(found) { found.name } else { none }
+    expect taken_by == (model.fallback else world.item.fallback)
+  }
+}

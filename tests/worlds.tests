@@ -1,0 +1,129 @@
+// Random directories. They're small and use few different times, so that loops and ties are common.
+import forwarding {
+  Cause, Directory, Group, Item, Person, Plan, Reason, Rule, Span, Status, forever,
+}
+import random
+
+pub data World {
+  people: List<Person>,
+  groups: List<Group>,
+  item: Item,
+  statuses: Map<Text, Status>,
+}
+
+pub type Shape =
+  | tangled                // Anyone can lead to anyone.
+  | in_turn_without_loops  // Many ways can lead to one party.
+  | tree                   // One way at most leads to each party.
+
+pub fn World.plan(self) -> Plan {
+  forwarding.plan(Directory(@people, @groups), @item, @statuses)
+}
+
+pub fn World.person(self, name: Str) -> Person? {
+  try @people.first_where(each => each.name == name)
+}
+
+pub fn World.group(self, name: Str) -> Group? { try @groups.first_where(each => each.name == name) }
+
+pub fn World.rules(self, name: Str) -> List<Rule> {
+  if @person(name) is some(person) { return person.rules }
+  (@group(name) else panic("a name is a person's or a group's")).rules
+}
+
+pub fn World.with_no_answers(self) -> World {
+  var world = copy self
+  world.statuses.retain((_, status) => status is not :answers_after(_))
+  world
+}
+
+const party_count = 10
+
+type Maker { rng: random.Rng, shape: Shape, used: Set<Int> = Set() }
+
+pub fn make_world(seed: u64, shape: Shape) -> World {
+  var maker = Maker { rng: random.new(seed), shape }
+  var people = List<Person>(), groups = List<Group>(), statuses = Map<Text, Status>()
+  for index in 0..party_count {
+    name = "p{index}"
+    if maker.one_in(3) {
+      groups.push(Group {
+        name,
+        order: if shape == :in_turn_without_loops or maker.one_in(2) {
+          :in_turn
+        } else {
+          :together
+        },
+        members: maker.targets(index, 4),
+        limit: maker.limit(),
+        member_limit: maker.limit(),
+        rules: maker.rules(index),
+      })
+    } else {
+      people.push(Person { name, rings_for: maker.span(3), rules: maker.rules(index) })
+      if maker.status() is some(status) { statuses[name] = status }
+    }
+  }
+
+  item = Item {
+    to: "p0",
+    from: if maker.one_in(3) { none } else if maker.one_in(2) { "boss" } else { "caller" },
+    reason: if maker.one_in(4) { :busy } else { :direct },
+    limit: if maker.one_in(3) { maker.span(12) } else { forever },
+    fallback: if maker.one_in(4) { "last resort" } else { none },
+  }
+
+  World { people, groups, item, statuses }
+}
+
+fn Maker.one_in(edit self, n: Int) -> Bool { @rng.below(n) == 0 }
+
+fn Maker.span(edit self, longest: Int) -> Span { 1s * (1 + @rng.below(longest)) }
+
+fn Maker.limit(edit self) -> Span {
+  if @one_in(3) { @span(6) } else { forever }
+}
+
+fn Maker.status(edit self) -> Status? {
+  match @rng.below(10) {
+    0 | 1 => :busy
+    2 => :absent
+    3 | 4 => :answers_after(1s * @rng.below(4))
+    5 => :no_answer
+    else => none
+  }
+}
+
+fn Maker.targets(edit self, owner: Int, most: Int) -> List<Text> {
+  var names = List<Text>()
+  for _ in 0..if @one_in(8) { 0 } else { 1 + @rng.below(most) } {
+    target = match @shape {
+      :tangled => @rng.below(party_count)
+      :in_turn_without_loops => owner + 1 + @rng.below(4)
+      :tree => max(owner, @used.size) + 1
+    }
+
+    if target >= party_count or (@shape == :tree and @used.has(target)) { continue }
+    @used.add(target)
+    names.push("p{target}")
+  }
+
+  names
+}
+
+fn Maker.rules(edit self, owner: Int) -> List<Rule> {
+  var rules = @targets(owner, 3).map(name => Rule { to: :party(name), limit: @limit() })
+  if @one_in(3) {
+    rules.insert(@rng.below(rules.size + 1), Rule { to: :fallback("box{owner}") })
+  }
+
+  for edit rule in rules {
+    if @one_in(4) { rule.when = Cause.all.filter(_ => @one_in(2)) }
+    if @one_in(5) { rule.arrived = Reason.all.filter(_ => @one_in(2)) }
+    if @one_in(6) {
+      rule.from = if @one_in(2) { :only(["boss"]) } else { :except(["boss"]) }
+    }
+  }
+
+  rules
+}
