@@ -46,7 +46,7 @@ pub fn make_world(seed: u64, shape: Shape) -> World {
   var people = List<Person>(), groups = List<Group>(), statuses = Map<Text, Status>()
   for index in 0..party_count {
     name = "p{index}"
-    if maker.one_in(3) {
+    if (index == 0 and maker.one_in(2)) or maker.one_in(3) {
       groups.push(Group {
         name,
         order: if shape == :in_turn_without_loops or maker.one_in(2) {
@@ -88,7 +88,7 @@ fn Maker.status(edit self) -> Status? {
   match @rng.below(10) {
     0 | 1 => :busy
     2 => :absent
-    3 | 4 => :answers_after(1s * @rng.below(4))
+    3 | 4 => :answers_after(500ms * @rng.below(6))
     5 => :no_answer
     else => none
   }

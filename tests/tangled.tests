@@ -1,0 +1,187 @@
+// Checks the rules in NOTES.md on directories where anyone can lead to anyone. What's expected is
+// worked out from the people and groups that went in.
+import forwarding { Chain, Hop, Reason }
+import ./model { model_cause, model_reason, model_rules }
+import ./worlds { World, make_world }
+
+fn tangled(seed: u64) -> List<World> {
+  List.filled_by(20, n => make_world(seed +% u64(n), :tangled))
+}
+
+// Returns the cutoffs that a step could have, with one for each membership or rule that allows it.
+fn allowed_cutoffs(world: World, from: Hop, to: Hop) -> List<Duration> {
+  if to.reason == :member {
+    group = world.group(from.name) else return []
+    if not group.members.has(to.name) { return [] }
+    return [min(from.cutoff.at, min(from.at + group.limit, to.at + group.member_limit))]
+  }
+
+  if to.reason != model_reason(world, from.name) { return [] }
+  model_rules(world, from.name, from.reason)
+    .filter(rule => rule.to == :party(to.name) or rule.to == :fallback(to.name))
+    .map(rule => min(from.cutoff.at, to.at + rule.limit))
+}
+
+fn expect_true_chain(world: World, chain: Chain, last: Str) {
+  hops = chain.hops()
+  expect hops[0].name == world.item.to and hops[0].reason == world.item.reason
+  expect hops[0].at == 0s and hops[0].cutoff.at == world.item.limit
+  expect chain.last.name == last
+  expect Set.of(hops.map(hop => hop.name)).size == hops.size
+  for index in 1..hops.size {
+    expect hops[index - 1].at <= hops[index].at or hops[index].at == hops[index].cutoff.at
+    expect not allowed_cutoffs(world, hops[index - 1], hops[index]).is_empty()
+  }
+}
+
+// Each hop comes before its cutoff, which is the first of the limits on the way there.
+fn expect_in_time(world: World, chain: Chain) {
+  hops = chain.hops()
+  for index in 1..hops.size {
+    expect allowed_cutoffs(world, hops[index - 1], hops[index]).has(hops[index].cutoff.at)
+    expect hops[index].at < hops[index].cutoff.at
+  }
+}
+
+test "each offer is to a different free person, by a true chain, and within its limits" (
+  seed: u64,
+) {
+  for world in tangled(seed) {
+    plan = world.plan()
+    expect Set.of(plan.offers.map(offer => offer.person)).size == plan.offers.size
+    expect plan.offers.map(offer => offer.starts).is_sorted()
+    for offer in plan.offers {
+      expect_true_chain(world, offer.chain, offer.person)
+      expect_in_time(world, offer.chain)
+      expect model_cause(world, offer.person) == :unanswered
+
+      rung_out =
+        offer.starts + (world.person(offer.person) else panic("a group got an offer")).rings_for
+      expect offer.starts == offer.chain.last.at
+      expect offer.ends == min(plan.ends, min(rung_out, offer.chain.last.cutoff.at))
+      expect (offer.outcome == :unanswered) == (offer.ends == rung_out)
+    }
+  }
+}
+
+test "the item never waits with nobody being tried" (seed: u64) {
+  for world in tangled(seed) {
+    plan = world.plan()
+    var covered = 0s
+    for offer in plan.offers {
+      expect offer.starts <= covered
+      covered = max(covered, offer.ends)
+    }
+
+    expect plan.ends == covered
+  }
+}
+
+test "a plan ends at the first answer, or else at a fallback or a failure" (seed: u64) {
+  for world in tangled(seed) {
+    plan = world.plan()
+    answers = world.with_no_answers().plan().offers.filter_map(offer => {
+      :answers_after(delay) = try world.statuses.get(offer.person) else return none
+      if offer.starts + delay < offer.ends {
+        some((offer.starts + delay, offer.person))
+      } else {
+        none
+      }
+    })
+
+    accepted = plan.offers.filter(offer => offer.outcome == :accepted).map(offer => offer.person)
+    expect answers.is_empty() == (plan.ending is not :accepted(_))
+    expect answers.is_empty() == accepted.is_empty()
+    match plan.ending {
+      :accepted(person) => {
+        expect accepted == [person] and answers.has((plan.ends, person))
+        expect answers.all(((at, _)) => plan.ends <= at)
+      }
+      :fallback(found) => if found.chain is some(chain) {
+        expect_true_chain(world, chain, found.name)
+        expect_in_time(world, chain)
+        expect chain.last.at == plan.ends and not chain.hops().any(hop => hop.reason == :member)
+      } else {
+        expect world.item.fallback == found.name
+      }
+      :failed(why) => {
+        expect world.item.fallback is none
+        expect (why == :out_of_time) == (plan.ends == world.item.limit)
+      }
+    }
+  }
+}
+
+test "a flagged person is free, gets no offer, and has a true chain with a limit that ran out" (
+  seed: u64,
+) {
+  for world in tangled(seed) {
+    unanswered = world.with_no_answers().plan()
+    expect world.plan().unreachable == unanswered.unreachable
+    for flag in unanswered.unreachable {
+      expect_true_chain(world, flag.chain, flag.person)
+      expect model_cause(world, flag.person) == :unanswered
+      expect not unanswered.offers.any(offer => offer.person == flag.person)
+      expect flag.cutoff.at <= unanswered.ends
+    }
+  }
+}
+
+// Which way the item first comes to a party doesn't matter once no rule asks why it arrived.
+fn for_any_reason(take world: World) -> World {
+  for edit person in world.people {
+    for edit rule in person.rules { rule.arrived = Reason.all }
+  }
+
+  for edit group in world.groups {
+    for edit rule in group.rules { rule.arrived = Reason.all }
+  }
+
+  world
+}
+
+// Returns the free people that memberships and rules lead to, however long that takes.
+fn free_people_in_reach(world: World) -> List<Text> {
+  var found: List<Text> = [world.item.to], index = 0
+  while index < found.size {
+    name = found[index]
+    if world.group(name) is some(group) {
+      for member in group.members { found.push_unique(member) }
+    }
+
+    for rule in model_rules(world, name, :direct) {
+      if rule.to is :party(target) { found.push_unique(target) }
+    }
+
+    index += 1
+  }
+
+  found.filter(name => world.person(name) is not none and model_cause(world, name) == :unanswered)
+}
+
+test "every free person that the rules lead to is offered the item or flagged, once" (seed: u64) {
+  for each_world in tangled(seed) {
+    world = for_any_reason(each_world.with_no_answers())
+    plan = world.plan()
+    listed = plan.offers.map(offer => offer.person) + plan.unreachable.map(flag => flag.person)
+    expect listed.sorted() == free_people_in_reach(world).sorted()
+  }
+}
+
+test "the random directories reach every kind of outcome, skip and ending" {
+  plans = List.filled_by(500, n => make_world(u64(n), :tangled).plan())
+  for outcome in forwarding.Outcome.all {
+    expect plans.count(plan => plan.offers.any(offer => offer.outcome == outcome)) >= 10
+  }
+
+  for why in forwarding.SkipReason.all {
+    expect plans.count(plan => plan.skips.any(skip => skip.why == why)) >= 10
+  }
+
+  for why in forwarding.Failure.all {
+    expect plans.count(plan => plan.ending == :failed(why)) >= 10
+  }
+
+  expect plans.count(plan => plan.ending is :fallback(_)) >= 10
+  expect plans.count(plan => not plan.unreachable.is_empty()) >= 10
+}
