@@ -1,0 +1,75 @@
+// Plans for directories that are large, deep or full of loops, and logs how long each takes.
+import forwarding { Directory, Group, Item, Person, Rule, Span, forever }
+
+const many = 100_000
+
+data Case { title: Text, directory: Directory, limit: Span = forever, offers: Int, flags: Int = 0 }
+
+fn person(number: Int, targets: [Text] = []) -> Person {
+  Person { name: "p{number}", rings_for: 1s, rules: targets.map(name => Rule { to: :party(name) }) }
+}
+
+fn names(count: Size) -> List<Text> { List.filled_by(count, n => "p{n}") }
+
+fn start(order: forwarding.Order, members: [Text]) -> Group {
+  Group { name: "start", order, members }
+}
+
+fn ring() -> Case {
+  people = List.filled_by(many, n => person(n, ["p{(n + 1) % many}"]))
+  directory = Directory(people, [start(:in_turn, ["p0"])])
+  Case {
+    title: "a ring, cut off halfway",
+    directory,
+    limit: 1s * (many / 2),
+    offers: many / 2,
+    flags: many / 2,
+  }
+}
+
+fn crowd(order: forwarding.Order) -> Case {
+  people = List.filled_by(many, n => person(n, ["start", "p0"]))
+  directory = Directory(people, [start(order, names(many))])
+  Case { title: "a group {order.name}, whose members forward to it", directory, offers: many }
+}
+
+fn clique() -> Case {
+  everyone = names(500)
+  directory = Directory(List.filled_by(500, n => person(n, everyone)), [start(:in_turn, ["p0"])])
+  Case { title: "500 people who all forward to each other", directory, offers: 500 }
+}
+
+// There are 2^1000 ways to the bottom, and each finds time for one more person.
+fn diamonds() -> Case {
+  var groups = List.filled_by(1000, n => Group {
+    name: "g{n}",
+    order: :in_turn,
+    members: ["g{n + 1}", "g{n + 1}"],
+  })
+
+  groups.push(Group { name: "g1000", order: :in_turn, members: names(1000), limit: 1s })
+  groups.push(start(:in_turn, ["g0"]))
+  Case {
+    title: "nested groups that double at each level",
+    directory: Directory(List.filled_by(1000, n => person(n)), groups),
+    offers: 1000,
+  }
+}
+
+fn check(case: Case) {
+  started = Clock.monotonic()
+  plan = forwarding.plan(case.directory, Item { to: "start", from: none, limit: case.limit })
+  Log.line("{case.title}: {Clock.monotonic() - started}")
+
+  if plan.offers.size != case.offers or plan.unreachable.size != case.flags {
+    panic("{case.title}: {plan.offers.size} offers and {plan.unreachable.size} flags")
+  }
+}
+
+fn main() {
+  check(ring())
+  check(crowd(:together))
+  check(crowd(:in_turn))
+  check(clique())
+  check(diamonds())
+}
