@@ -63,14 +63,13 @@ pub fn Chain.hops(self) -> List<Hop> {
 }
 
 internal fn Chain.passes_through(self, name: Str) -> Bool {
-  if @last.name == name { return true }
-  var rest = @before
-  while rest is some(chain) {
-    if chain.last.name == name { return true }
-    rest = chain.before
+  var chain: read Chain = self
+  while chain.last.name != name {
+    before = chain.before else return false
+    chain = before.value
   }
 
-  false
+  true
 }
 
 // Prints as "ann -busy-> bob -unanswered-> cat".
