@@ -49,5 +49,21 @@ pub type Failure = plans.Failure
 // Returns what becomes of an item. A person with no status is there, and doesn't answer.
 pub fn plan(directory: Directory, item: Item, statuses: Map<Text, Status> = Map()) -> Plan
     fails PlanError {
+  // Nobody is offered the item twice.
+  claim if succeeds { plans.nobody_twice(result.offers) }
+
+  // Each offer's chain leads to its person, and the offer outlasts no cutoff along it.
+  claim if succeeds {
+    every offer in result.offers {
+      offer.chain.last.name == offer.person
+        and every hop in offer.chain.hops() { offer.ends <= hop.cutoff.at }
+    }
+  }
+
+  // Nothing goes on after an acceptance.
+  claim if succeeds and result.ending is :accepted(_) {
+    every offer in result.offers { offer.ends <= result.ends }
+  }
+
   planner.make_plan(directory, item, statuses)
 }

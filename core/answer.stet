@@ -1,13 +1,23 @@
 // Cuts a timeline short at its first answer. An answer changes nothing that came before it, so the
 // timeline can be worked out as if nobody answered.
 
-import ./plan { Offer }
+import ./plan { Offer, fits_its_chain, nobody_twice }
 import ./status { Status }
 
 internal data Answer { person: Text, at: Duration }
 
 // Of two answers at one instant, the one to the earlier offer wins.
 internal fn first_answer(offers: [Offer], statuses: Map<Text, Status>) -> Answer? {
+  claim if result is some(answer) {
+    any offer in offers {
+      offer.person == answer.person and answer_time(offer, statuses) == answer.at
+    }
+  }
+
+  claim every offer in offers {
+    if answer_time(offer, statuses) is some(at) { result is some(answer) and answer.at <= at }
+  }
+
   var first: Answer? = none
   for offer in offers {
     at = answer_time(offer, statuses) else continue
@@ -27,8 +37,21 @@ fn answer_time(offer: Offer, statuses: Map<Text, Status>) -> Duration? {
 
 // Returns the offers that are made before the answer, and ends those that are still open then.
 internal fn offers_until(offers: [Offer], answer: Answer) -> List<Offer> {
+  proved require nobody_twice(offers)
+  proved require every offer in offers {
+    fits_its_chain(offer) and if offer.person == answer.person { answer.at <= offer.ends }
+  }
+
+  claim nobody_twice(result)
+  claim every offer in result { fits_its_chain(offer) and offer.ends <= answer.at }
+
   var made = List<Offer>()
-  for offer in offers {
+  for index, offer in offers {
+    invariant nobody_twice(made)
+    invariant every kept in made {
+      any i in 0..index { offers[i].person == kept.person }
+    }
+
     if offer.person == answer.person {
       made.push(Offer { ..offer, ends: answer.at, outcome: :accepted })
     } else if offer.ends <= answer.at {

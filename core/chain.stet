@@ -39,6 +39,8 @@ pub data Hop {
 
 // Chains share the hops that they have in common, so a plan's size doesn't grow with their length.
 pub type Chain { pub readonly last: Hop, before: Frozen<Chain>? }
+  // A hop never has more time than the one above it.
+  claim if @before is some(above) { @last.cutoff.at <= above.last.cutoff.at }
 
 internal fn Chain.start(item: Item) -> Chain {
   cutoff = Cutoff { at: item.limit, limit: :item }
@@ -47,14 +49,20 @@ internal fn Chain.start(item: Item) -> Chain {
 
 // The new hop stays under the limits that the chain has already, as well as its own.
 internal fn Chain.extended(self, name: Str, reason: Reason, at: Duration, own: Cutoff) -> Chain {
+  claim result.last.cutoff.at == min(@last.cutoff.at, own.at)
+
   cutoff = @last.cutoff.narrowed(own)
   Chain { last: Hop { name, reason, at: min(at, cutoff.at), cutoff }, before: Frozen.of(self) }
 }
 
 // Returns every hop, starting with the party that the item was addressed to.
 pub fn Chain.hops(self) -> List<Hop> {
+  claim every hop in result { @last.cutoff.at <= hop.cutoff.at }
+
   var hops: List<Hop> = [@last], rest = @before
   while rest is some(chain) {
+    invariant if rest is some(next) { @last.cutoff.at <= next.last.cutoff.at }
+
     hops.push(chain.last)
     rest = chain.before
   }

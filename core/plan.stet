@@ -10,6 +10,17 @@ pub type Outcome =
 
 pub data Offer { person: Text, starts: Duration, ends: Duration, outcome: Outcome, chain: Chain }
 
+// The offer's chain leads to its person, and the offer is over by that chain's cutoff.
+pub spec fn fits_its_chain(offer: Offer) -> Bool {
+  offer.chain.last.name == offer.person and offer.ends <= offer.chain.last.cutoff.at
+}
+
+pub spec fn nobody_twice(offers: [Offer]) -> Bool {
+  every j in 0..offers.size {
+    every i in 0..j { offers[i].person != offers[j].person }
+  }
+}
+
 pub type SkipReason =
   | busy
   | absent

@@ -2,7 +2,7 @@
 
 import ./answer { first_answer, offers_until }
 import ./directory { Directory }
-import ./plan { Plan }
+import ./plan { Plan, fits_its_chain, nobody_twice }
 import ./rules { Item }
 import ./status { Status, causes }
 import ./unfold { unfold }
@@ -20,6 +20,11 @@ pub PlanError is Shown {
 
 pub fn make_plan(directory: Directory, item: Item, statuses: Map<Text, Status>) -> Plan
     fails PlanError {
+  claim if succeeds { nobody_twice(result.offers) }
+  claim if succeeds {
+    every offer in result.offers { fits_its_chain(offer) }
+  }
+
   recipient = directory.find(item.to) else fail :unknown_recipient(item.to)
 
   // A misspelled name would otherwise leave someone who's absent to be offered the item.
