@@ -49,6 +49,8 @@ pub type Failure = plans.Failure
 // Returns what becomes of an item. A person with no status is there, and doesn't answer.
 pub fn plan(directory: Directory, item: Item, statuses: Map<Text, Status> = Map()) -> Plan
     fails PlanError {
+  claim terminates
+
   // Nobody is offered the item twice.
   claim if succeeds { plans.nobody_twice(result.offers) }
 

@@ -9,6 +9,13 @@ import ./rules { forever }
 // Each link can be followed at any time after its entry.
 internal type Links { open_after: List<Duration> }
 
+// This falls each time that a link is followed, and never rises.
+internal spec fn Links.room(self) -> Int {
+  claim result >= 0
+
+  @open_after.sum(time => forever.micros() - time.micros())
+}
+
 internal fn Links.new(count: Size) -> Links { Links { open_after: List.filled(count, -1us) } }
 
 internal fn Links.is_open(self, link: Size, now: Duration) -> Bool { @open_after[link] < now }
@@ -16,7 +23,13 @@ internal fn Links.is_open(self, link: Size, now: Duration) -> Bool { @open_after
 internal fn Links.follow(edit self, link: Size, now: Duration) {
   require @is_open(link, now)
 
+  claim @room() < (old self).room()
+
   @open_after[link] = now
 }
 
-internal fn Links.close(edit self, link: Size) { @open_after[link] = forever }
+internal fn Links.close(edit self, link: Size) {
+  claim @room() <= (old self).room()
+
+  @open_after[link] = forever
+}

@@ -31,12 +31,16 @@ internal fn causes(directory: Directory, statuses: Map<Text, Status>) -> SideTab
 // Passes a cause up to each group that has none but absent yet. Going up from the people gives the
 // right answer even where groups contain each other.
 fn spread(directory: Directory, cause: Cause, edit found: SideTable<Id, Cause>) {
+  proved require cause != :absent
+
   var pending = List<Id>()
   for party: Id, _ in directory.parties {
     if found[party] == cause { pending.push(party) }
   }
 
   while pending.pop() is some(member) {
+    decreases pending.size + found.items.count(each => each == :absent)
+
     for group in directory.parties[member].member_of {
       if found[group] == :absent {
         found[group] = cause

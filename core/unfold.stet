@@ -49,6 +49,10 @@ type Run {
   unreachable: Map<Text, Unreachable> = Map(),
 }
 
+// This falls with each wakeup, so the agenda runs out. Following a link adds at most a visit and
+// two wakeups, and ending a visit adds at most one.
+spec fn Run.work_left(self) -> Int { 3 * @links.room() + @visits.size + @agenda.size }
+
 internal data Unfolded {
   timeline: Timeline,
   skips: List<Skip>,
@@ -106,6 +110,8 @@ fn Run.resume_stopped(edit self) {
 
 fn Run.finish_agenda(edit self) {
   while @agenda.pop(is_earlier) is some(wakeup) {
+    decreases @work_left()
+
     @now = wakeup.at
     @step(wakeup.party)
   }
@@ -172,11 +178,13 @@ fn Run.skip(edit self, take chain: Chain, why: SkipReason) {
 }
 
 fn Run.step(edit self, party: Id) {
+  claim @work_left() <= (old self).work_left()
+
   hop = @visit(party).chain.last
   if @directory.parties[party].kind is :group(team)
       and @has_time(members_cutoff(hop, team))
-      and @find_member(party) is not none {
-    @try_members(party, team)
+      and @find_member(party) is some(first) {
+    @try_members(party, team, first)
   } else if @find_route(party) is some(index) and @has_time(hop.cutoff) {
     match @directory.parties[party].routes[index].destination {
       :party(target) => @forward(party, index, target)
@@ -202,12 +210,18 @@ fn members_cutoff(hop: Hop, team: Team) -> Cutoff {
 
 // Members who are tried together all get the item before any of them can forward it, so that each
 // is tried as a member, and not as someone's stand-in.
-fn Run.try_members(edit self, party: Id, team: Team) {
+fn Run.try_members(edit self, party: Id, team: Team, first: Size) {
+  claim @work_left() < (old self).work_left()
+
   hop = @visit(party).chain.last
   cutoff = members_cutoff(hop, team)
     .narrowed(Cutoff { at: @now + team.member_limit, limit: :member(hop.name) })
 
-  while @find_member(party) is some(index) {
+  var index = first
+  loop {
+    invariant @work_left() <= (old self).work_left()
+    decreases @work_left()
+
     member = team.members[index]
     @visit(party).next_member = index + 1
     @pass_on(
@@ -218,6 +232,7 @@ fn Run.try_members(edit self, party: Id, team: Team) {
       may_fall_back: false,
     )
     if team.order == :in_turn { return }
+    index = @find_member(party) else return
   }
 }
 
@@ -278,6 +293,8 @@ fn Run.pass_on(
   cutoff: Cutoff,
   may_fall_back: Bool,
 ) {
+  claim @work_left() < (old self).work_left()
+
   @links.follow(origin.link, @now)
   chain = @visit(origin.party).chain.extended(@directory.parties[target].name, reason, @now, cutoff)
   if @refusal(origin.party, target) is some(why) {
