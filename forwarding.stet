@@ -62,9 +62,22 @@ pub fn plan(directory: Directory, item: Item, statuses: Map<Text, Status> = Map(
     }
   }
 
-  // Nothing goes on after an acceptance.
-  claim if succeeds and result.ending is :accepted(_) {
-    every offer in result.offers { offer.ends <= result.ends }
+  // An acceptance is that person's answer to an offer, and nothing goes on after it.
+  claim if succeeds and result.ending is :accepted(person) {
+    statuses.get(person) is some(:answers_after(delay))
+      and (any offer in result.offers {
+        offer.person == person and offer.starts + delay == result.ends
+      })
+      and every offer in result.offers { offer.ends <= result.ends }
+  }
+
+  // No offer stays open after its person has answered.
+  claim if succeeds {
+    every offer in result.offers {
+      if statuses.get(offer.person) is some(:answers_after(delay)) {
+        offer.ends <= offer.starts + delay
+      }
+    }
   }
 
   planner.make_plan(directory, item, statuses)

@@ -44,12 +44,21 @@ internal fn offers_until(offers: [Offer], answer: Answer) -> List<Offer> {
 
   claim nobody_twice(result)
   claim every offer in result { fits_its_chain(offer) and offer.ends <= answer.at }
+  claim every kept in result {
+    any offer in offers { is_shortened(kept, offer) }
+  }
+
+  claim every offer in offers {
+    if offer.person == answer.person {
+      any kept in result { is_shortened(kept, offer) }
+    }
+  }
 
   var made = List<Offer>()
   for index, offer in offers {
     invariant nobody_twice(made)
     invariant every kept in made {
-      any i in 0..index { offers[i].person == kept.person }
+      any i in 0..index { is_shortened(kept, offers[i]) }
     }
 
     if offer.person == answer.person {
@@ -62,4 +71,8 @@ internal fn offers_until(offers: [Offer], answer: Answer) -> List<Offer> {
   }
 
   made
+}
+
+spec fn is_shortened(kept: Offer, offer: Offer) -> Bool {
+  kept.person == offer.person and kept.starts == offer.starts and kept.ends <= offer.ends
 }
