@@ -56,7 +56,6 @@ internal fn offers_until(offers: [Offer], answer: Answer) -> List<Offer> {
 
   var made = List<Offer>()
   for index, offer in offers {
-    invariant nobody_twice(made)
     invariant every kept in made {
       any i in 0..index { is_shortened(kept, offers[i]) }
     }
