@@ -20,3 +20,24 @@
 5. Nobody who is busy or absent is offered anything.
 6. The first person to answer gets the item, and nobody is tried after that.
 7. Someone whom only a time limit keeps from an offer is flagged, and nobody who gets one is.
+
+## Other rules that a user would notice
+- Nothing starts at the instant that its limit runs out, not even a fallback rule. An answer at the
+  instant that an offer ends is too late. The item's own fallback isn't subject to any limit.
+- Of two answers at one instant, the one to the earlier offer wins, and so in a group, the member
+  who's listed first. No other offer starts at that instant, though a skip may be listed there.
+- Members who are tried together all get the item before any of them forwards it.
+- Where two ways lead to a party at once, the first to arrive has it, under that way's limits. The
+  other is skipped as `in_progress`, and goes on without waiting.
+- A rule or a membership that has been followed to its end, or skipped as `circular` or
+  `in_progress`, isn't followed again for that item. One that a limit cut short can be, so a group
+  that's reached again goes on with the members that it hadn't got to, with its limit started afresh.
+- An offer that was cut off still counts as that person's one offer.
+- A group's cause comes from its members' own statuses, through any nested groups, and not from
+  those that they forward to. A group with no members is absent.
+- Someone who's busy or absent is never flagged, since no longer limit would get them an offer.
+- When two limits run out together, the outer one is blamed.
+- Names and senders are compared exactly as they're spelled. An anonymous sender is on no list, and
+  an empty `when`, `arrived` or `:only` list matches nothing.
+- A limit that's left out is `forever`, the longest Duration. A plan that gets that far is out of
+  time.
