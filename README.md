@@ -93,7 +93,8 @@ NOTES.md has the finer points, such as ties.
 
 ## What's proved, and what's tested
 These are proved of `plan`, for every directory, item and set of statuses:
-- It doesn't run for ever, however the rules loop.
+- It doesn't run for ever, however the rules loop, and a name is all that it refuses: an unknown
+  recipient, or a status for anyone but a known person.
 - Nobody gets two offers.
 - Each offer's chain ends at its person, and the offer is over by the cutoff of every hop on that
   chain. That those cutoffs are worked out from the right limits is only tested.

@@ -50,6 +50,7 @@ pub type Failure = plans.Failure
 pub fn plan(directory: Directory, item: Item, statuses: Map<Text, Status> = Map()) -> Plan
     fails PlanError {
   claim terminates
+  claim succeeds == planner.names_are_known(directory, item, statuses)
 
   // Nobody is offered the item twice.
   claim if succeeds { plans.nobody_twice(result.offers) }

@@ -57,17 +57,24 @@ internal fn Chain.extended(self, name: Str, reason: Reason, at: Duration, own: C
 
 // Returns every hop, starting with the party that the item was addressed to.
 pub fn Chain.hops(self) -> List<Hop> {
+  claim result.reversed() == newest_first(self)
   claim every hop in result { @last.cutoff.at <= hop.cutoff.at }
 
   var hops: List<Hop> = [@last], rest = @before
   while rest is some(chain) {
     invariant if rest is some(next) { @last.cutoff.at <= next.last.cutoff.at }
+    invariant newest_first(self)
+      == hops + if rest is some(next) { newest_first(next.value) } else { [] }
 
     hops.push(chain.last)
     rest = chain.before
   }
 
   hops.reversed()
+}
+
+spec fn newest_first(chain: Chain) -> [Hop] {
+  [chain.last] + if chain.before is some(above) { newest_first(above.value) } else { [] }
 }
 
 internal fn Chain.passes_through(self, name: Str) -> Bool {

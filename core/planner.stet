@@ -18,8 +18,17 @@ pub PlanError is Shown {
   }
 }
 
+pub spec fn names_are_known(directory: Directory, item: Item, statuses: Map<Text, Status>) -> Bool {
+  directory.find(item.to) is not none and every name, _ in statuses {
+    directory.find(name) is some(id)
+      and directory.parties.get(Int(id)) is some(party)
+      and party.kind is :person(_)
+  }
+}
+
 pub fn make_plan(directory: Directory, item: Item, statuses: Map<Text, Status>) -> Plan
     fails PlanError {
+  claim succeeds == names_are_known(directory, item, statuses)
   claim if succeeds { nobody_twice(result.offers) }
   claim if succeeds {
     every offer in result.offers { fits_its_chain(offer) }
