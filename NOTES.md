@@ -4,6 +4,11 @@
 - **What does "can never be reached" range over?** It's taken to mean: for this item, with these
   people busy or absent, whoever answers or doesn't. It isn't a check of the directory over all
   statuses, since nearly anyone is reached in time when everyone before them is busy.
+- **Which limits are lifted, to tell that only a limit keeps someone out (rule 7)?** All of them.
+  Whoever would then get an offer is flagged, and so is whoever is found by going on from where a
+  limit stopped the item. With `arrived` conditions, it matters which way comes first, so lifting
+  just some limits can very rarely reach a person whom neither finds. Flagging those too would take
+  a plan for each set of limits.
 - **Whose fallback is the final one, when several people on the way have one?** A fallback is used
   only when nobody above it has anything left to try, and never from beneath a group's member. So a
   member's voicemail can't take the group's call. The price is that a plan can fail after passing a
@@ -36,6 +41,8 @@
 - A group's cause comes from its members' own statuses, through any nested groups, and not from
   those that they forward to. A group with no members is absent.
 - Someone who's busy or absent is never flagged, since no longer limit would get them an offer.
+- A flag blames the limit that stopped the item on its way to that person. If none did, and a limit
+  elsewhere changed which way came first, it blames the first limit to run out.
 - When two limits run out together, the outer one is blamed.
 - Names and senders are compared exactly as they're spelled. An anonymous sender is on no list, and
   an empty `when`, `arrived` or `:only` list matches nothing.

@@ -55,6 +55,10 @@ pub fn Directory.new(people: [Person], groups: [Group] = []) -> Directory fails 
 
 internal fn Directory.find(self, name: Str) -> Id? { try @ids.get(name) }
 
+internal fn Directory.asks_why_items_arrive(self) -> Bool {
+  @parties.any(party => party.routes.any(route => route.rule.asks_why_it_arrived()))
+}
+
 fn Directory.add(edit self, name: Str, take kind: Kind) {
   if @ids.has(name) { fail DirectoryError.duplicate_name(name) }
   @parties.push(Party { name, kind })

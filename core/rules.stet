@@ -60,6 +60,10 @@ pub fn Rule.applies(self, cause: Cause, sender: Text?, reason: Reason) -> Bool {
   @when.has(cause) and @arrived.has(reason) and @from.includes(sender)
 }
 
+internal fn Rule.asks_why_it_arrived(self) -> Bool {
+  Reason.all.any(reason => not @arrived.has(reason))
+}
+
 fn Senders.includes(self, sender: Text?) -> Bool {
   match self {
     :anyone => true

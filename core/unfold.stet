@@ -6,6 +6,7 @@
 
 import ./chain { Chain, Cutoff, Hop, RuleId }
 import ./directory { Directory, Id, Party, Team }
+import ./expiries { Expiries }
 import ./links { Links }
 import ./plan { Ending, Fallback, Offer, Skip, SkipReason, Unreachable }
 import ./rules { Cause, Item, Reason, Span, reason_for }
@@ -45,7 +46,7 @@ type Run {
   skips: List<Skip> = [],
   fallback: Fallback? = none,
   stopped: List<(Id, Visit)> = [],  // The visits that a limit ended with members or rules left.
-  ignores_limits: Bool = false,
+  ignores_limits: Bool,             // If so, people are flagged where they would have had an offer.
   unreachable: Map<Text, Unreachable> = Map(),
 }
 
@@ -68,27 +69,42 @@ internal fn unfold(
   recipient: Id,
   causes: SideTable<Id, Cause>,
 ) -> Unfolded {
+  var run = play(directory, item, recipient, causes, ignores_limits: false)
+  ending = run.ending(item)
+  ends = run.now
+  skips = replace(edit run.skips, [])
+
+  run.resume_stopped()
+
+  // Resuming finds everyone, unless it matters by which way the item first comes to a party.
+  if directory.asks_why_items_arrive() and Expiries.of(run.timeline.offers) is some(expiries) {
+    for _, found in play(directory, item, recipient, causes, ignores_limits: true).unreachable {
+      _ = run.flag(found.chain, expiries.blame(found.chain))
+    }
+  }
+
+  Unfolded { timeline: run.timeline, skips, ending, ends, unreachable: run.unreachable.values() }
+}
+
+fn play(
+  directory: Directory,
+  item: Item,
+  recipient: Id,
+  causes: SideTable<Id, Cause>,
+  ignores_limits: Bool,
+) -> Run {
   var run = Run {
     directory,
     causes,
     sender: item.from,
     links: Links(directory.link_count),
     was_visited: SideTable<Id, Bool>.filled(directory.parties, false),
+    ignores_limits,
   }
 
   run.arrive(recipient, Visit { chain: Chain.start(item), origin: none, may_fall_back: true })
   run.finish_agenda()
-  ending = run.ending(item)
-  skips = replace(edit run.skips, [])
-
-  run.resume_stopped()
-  Unfolded {
-    timeline: run.timeline,
-    skips,
-    ending,
-    ends: run.now,
-    unreachable: run.unreachable.values(),
-  }
+  run
 }
 
 fn Run.ending(self, item: Item) -> Ending {
@@ -98,7 +114,7 @@ fn Run.ending(self, item: Item) -> Ending {
 }
 
 // Finds whom the limits kept from an offer, by taking up each visit where it was stopped. The clock
-// stands still meanwhile, so each new hop inherits the cutoff that stopped the visit.
+// is past the cutoff that stopped the visit, so each new hop inherits that one.
 fn Run.resume_stopped(edit self) {
   @ignores_limits = true
   for (party, visit) in replace(edit @stopped, []) {
@@ -142,7 +158,7 @@ fn Run.try_person(edit self, party: Id, rings_for: Span, chain: Chain) -> Durati
   match @causes[party] {
     :absent => @skip(chain, :absent)
     :busy => @skip(chain, :busy)
-    :unanswered if @ignores_limits => @flag(chain)
+    :unanswered if @ignores_limits => if @flag(chain, chain.last.cutoff) { return @now + rings_for }
     :unanswered => {
       offer = ring(chain, rings_for)
       ends = offer.ends
@@ -167,10 +183,12 @@ fn ring(chain: Chain, rings_for: Span) -> Offer {
   }
 }
 
-fn Run.flag(edit self, chain: Chain) {
+// Returns false, and adds nothing, if the person has an offer or a flag already.
+fn Run.flag(edit self, chain: Chain, cutoff: Cutoff) -> Bool {
   person = chain.last.name
-  if @timeline.has(person) or @unreachable.has(person) { return }
-  @unreachable[person] = Unreachable { person, cutoff: chain.last.cutoff, chain }
+  if @timeline.has(person) or @unreachable.has(person) { return false }
+  @unreachable[person] = Unreachable { person, cutoff, chain }
+  true
 }
 
 fn Run.skip(edit self, take chain: Chain, why: SkipReason) {

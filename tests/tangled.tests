@@ -1,6 +1,7 @@
 // Checks the rules in NOTES.md on directories where anyone can lead to anyone. What's expected is
 // worked out from the people and groups that went in.
-import forwarding { Chain, Hop, Reason }
+import forwarding { Chain, Hop, Reason, Rule }
+import random
 import ./model { model_cause, model_reason, model_rules }
 import ./worlds { World, make_world }
 
@@ -112,19 +113,22 @@ test "a plan ends at the first answer, or else at a fallback or a failure" (seed
   }
 }
 
+fn expect_true_flags(world: World) {
+  unanswered = world.with_no_answers().plan()
+  expect world.plan().unreachable == unanswered.unreachable
+  for flag in unanswered.unreachable {
+    expect_true_chain(world, flag.chain, flag.person)
+    expect model_cause(world, flag.person) == :unanswered
+    expect not unanswered.offers.any(offer => offer.person == flag.person)
+    expect flag.cutoff.at <= unanswered.ends
+    expect unanswered.offers.any(offer => offer.ends == flag.cutoff.at)
+  }
+}
+
 test "a flagged person is free, gets no offer, and has a true chain with a limit that ran out" (
   seed: u64,
 ) {
-  for world in tangled(seed) {
-    unanswered = world.with_no_answers().plan()
-    expect world.plan().unreachable == unanswered.unreachable
-    for flag in unanswered.unreachable {
-      expect_true_chain(world, flag.chain, flag.person)
-      expect model_cause(world, flag.person) == :unanswered
-      expect not unanswered.offers.any(offer => offer.person == flag.person)
-      expect flag.cutoff.at <= unanswered.ends
-    }
-  }
+  for world in tangled(seed) { expect_true_flags(world) }
 }
 
 // Which way the item first comes to a party doesn't matter once no rule asks why it arrived.
@@ -165,6 +169,42 @@ test "every free person that the rules lead to is offered the item or flagged, o
     plan = world.plan()
     listed = plan.offers.map(offer => offer.person) + plan.unreachable.map(flag => flag.person)
     expect listed.sorted() == free_people_in_reach(world).sorted()
+  }
+}
+
+// Returns rules that often ask why the item arrived, and often have a short limit.
+fn particular(rules: [Rule], edit rng: random.Rng) -> List<Rule> {
+  rules.filter(rule => rule.to is :party(_)).map(rule => Rule {
+    to: rule.to,
+    limit: if rng.below(2) == 0 { 1s } else { rule.limit },
+    arrived: match rng.below(4) {
+      0 => [:direct, :member]
+      1 => [:direct, :unanswered]
+      else => Reason.all
+    },
+  })
+}
+
+// Everyone is free, and it often matters by which way the item first comes to a party.
+fn order_matters(take world: World, edit rng: random.Rng) -> World {
+  world.statuses.clear()
+  for edit person in world.people { person.rules = particular(person.rules, edit rng) }
+  for edit group in world.groups { group.rules = particular(group.rules, edit rng) }
+  world
+}
+
+test "whoever would get an offer if there were no limits gets one or is flagged" (seed: u64) {
+  var rng = random.new(~seed)
+  for each_world in tangled(seed) {
+    for world in [each_world.with_no_answers(), order_matters(copy each_world, edit rng)] {
+      plan = world.plan()
+      listed = plan.offers.map(offer => offer.person) + plan.unreachable.map(flag => flag.person)
+      for offer in world.with_no_limits().plan().offers {
+        expect listed.count(name => name == offer.person) == 1
+      }
+
+      expect_true_flags(world)
+    }
   }
 }
 

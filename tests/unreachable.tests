@@ -1,4 +1,4 @@
-import forwarding { Cutoff, Directory, Group, Item, Plan, Rule }
+import forwarding { Cutoff, Directory, Group, Item, Person, Plan, Rule, Span, forever }
 import ./helpers { call, fallback, in_turn, offers, people, person, to, together }
 
 fn flagged(plan: Plan) -> Text { plan.unreachable.map(flag => flag.person).join(", ") }
@@ -58,4 +58,68 @@ test "someone who's out of reach for another reason isn't flagged" {
 
   plan = call(directory, "ann")
   expect flagged(plan) == "" and plan.ending == :failed(:nobody_left)
+}
+
+fn unanswered_to(name: Str) -> Rule { Rule { arrived: [:unanswered], to: :party(name) } }
+
+// At the desk, Bob's rule finds Cat in progress as a member, and so it isn't followed again.
+fn stand_in_at_a_desk(limit: Span) -> Directory {
+  Directory(
+    [
+      person("ann", [Rule { to: :party("bob"), limit }, to("desk")]),
+      person("bob", [to("cat")]),
+      person("cat", [unanswered_to("dan")]),
+      person("dan"),
+    ],
+    [together("desk", ["bob", "cat"])],
+  )
+}
+
+test "someone is flagged even if the way that was cut off is skipped later on" {
+  expect offers(call(stand_in_at_a_desk(forever), "ann")).ends_with("dan 60s-80s")
+
+  plan = call(stand_in_at_a_desk(10s), "ann")
+  expect offers(plan) == "ann 0s-20s, bob 20s-30s, cat 30s-50s" and flagged(plan) == "dan"
+  expect "{plan.unreachable[0].cutoff}" == "the limit of ann's rule 1 at 30s"
+  expect "{plan.unreachable[0].chain}"
+    == "ann -unanswered-> bob -unanswered-> cat -unanswered-> dan"
+}
+
+test "a flag blames the limit on its own way, and not one that ran out before that" {
+  directory = Directory(
+    [
+      person("ann", [
+        Rule { to: :party("eve"), limit: 1s },
+        Rule { to: :party("bob"), limit: 10s },
+        to("desk"),
+      ]),
+      person("bob", [to("cat")]),
+      person("cat", [unanswered_to("dan")]),
+    ] + people(["dan", "eve"]),
+    [together("desk", ["bob", "cat"])],
+  )
+
+  expect call(directory, "ann").unreachable.map(flag => "{flag.person}: {flag.cutoff}")
+    == ["dan: the limit of ann's rule 2 at 31s"]
+}
+
+test "someone is flagged if a limit elsewhere sends the item past them" {
+  // Cut short, Ann lets the queue get to Cat before Bob does, and as a member.
+  for member_limit in [5s, forever] {
+    directory = Directory(
+      [
+        Person { name: "bob", rings_for: 10s, rules: [to("cat")] },
+        Person { name: "cat", rings_for: 5s, rules: [unanswered_to("dan")] },
+      ] + people(["ann", "dan"]),
+      [
+        together("all", ["bob", "queue"]),
+        Group { ..in_turn("queue", ["ann", "cat"]), member_limit },
+      ],
+    )
+
+    plan = call(directory, "all")
+    expect plan.offers.any(offer => offer.person == "dan") == (member_limit == forever)
+    expect plan.unreachable.map(flag => "{flag.person}: {flag.cutoff}")
+      == if member_limit == forever { [] } else { ["dan: the member limit of queue at 5s"] }
+  }
 }

@@ -37,6 +37,21 @@ pub fn World.with_no_answers(self) -> World {
   world
 }
 
+pub fn World.with_no_limits(self) -> World {
+  var world = copy self
+  world.item.limit = forever
+  for edit person in world.people {
+    for edit rule in person.rules { rule.limit = forever }
+  }
+
+  for edit group in world.groups {
+    (group.limit, group.member_limit) = (forever, forever)
+    for edit rule in group.rules { rule.limit = forever }
+  }
+
+  world
+}
+
 const party_count = 10
 
 type Maker { rng: random.Rng, shape: Shape, used: Set<Int> = Set() }
