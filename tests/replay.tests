@@ -1,0 +1,253 @@
+// A slow, plain model for directories of any shape, which calls none of the package's code. It
+// follows README.md and NOTES.md by names alone, and stops at an answer as that comes.
+import forwarding { Cutoff, Hop, Outcome, Plan, RuleId, SkipReason }
+import ./model { model_cause, model_reason, model_rules }
+import ./worlds { World, make_world }
+
+// A membership or a rule, by its position in its owner's list.
+type Link = member(Text, Size) | rule(Text, Size)
+
+// A party that has the item just now.
+type Holder {
+  hops: List<Hop>,
+  came_by: Link?,
+  may_fall_back: Bool,
+  untried: List<Link>,
+  was_cut_short: Bool = false,
+}
+
+data Offered { hops: List<Hop>, ends: Duration, outcome: Outcome }
+
+// All that a plan says, apart from its flags.
+data Story {
+  offers: List<Offered> = [],
+  skips: List<(List<Hop>, SkipReason)> = [],
+  ending: Text = "",
+  fallback: List<Hop> = [],
+  ends: Duration = 0s,
+}
+
+type Replay {
+  world: World,
+  story: Story = Story {},
+  now: Duration = 0s,
+  holders: Map<Text, Holder> = Map(),
+  turns: List<(Duration, Text)> = [],  // When each holder acts next, oldest first.
+  finished: Set<Link> = Set(),
+}
+
+fn owner(link: Link) -> Text {
+  match link {
+    :member(name, _) | :rule(name, _) => name
+  }
+}
+
+// Of limits that run out together, the outer one is listed first.
+fn earliest(cutoffs: [Cutoff]) -> Cutoff {
+  cutoffs.min_by(cutoff => cutoff.at) else panic("there's always the item's limit")
+}
+
+fn Replay.hop(self, name: Str) -> Hop { @holders[name].hops[@holders[name].hops.size - 1] }
+
+fn Replay.links(self, hop: Hop) -> List<Link> {
+  members = (@world.group(hop.name)?.members else []).size
+  var links = List.filled_by(members, index => Link.member(hop.name, index))
+  var rules = model_rules(@world, hop.name, hop.reason)
+  for index, rule in @world.rules(hop.name) {
+    if rules.first() == some(rule) {
+      links.push(:rule(hop.name, index))
+      rules.remove(0)
+    }
+  }
+
+  links.filter(link => not @finished.has(link))
+}
+
+fn Replay.arrive(edit self, hops: [Hop], came_by: Link?, may_fall_back: Bool) {
+  hop = hops[hops.size - 1]
+  var ready = @now
+  if @world.person(hop.name) is some(person) {
+    status = @world.statuses.get(hop.name) else :no_answer
+    if status == :busy {
+      @story.skips.push((hops, :busy))
+    } else if status == :absent {
+      @story.skips.push((hops, :absent))
+    } else if @story.offers.any(offer => offer.hops.last()?.name == hop.name) {
+      @story.skips.push((hops, :already_offered))
+    } else {
+      ready = min(@now + person.rings_for, hop.cutoff.at)
+      outcome: Outcome = if ready - @now < person.rings_for { :cut_off } else { :unanswered }
+      @story.offers.push(Offered { hops, ends: ready, outcome })
+    }
+  }
+
+  @holders[hop.name] = Holder { hops, came_by, may_fall_back, untried: @links(hop) }
+  @turns.push((ready, hop.name))
+}
+
+// Returns the hop that a link would lead to now.
+fn Replay.next_hop(self, link: Link) -> Hop {
+  from = @hop(owner(link))
+  match link {
+    :member(name, index) => {
+      group = @world.group(name) else panic("only a group has members")
+      cutoff = earliest([
+        from.cutoff,
+        Cutoff { at: from.at + group.limit, limit: :group(name) },
+        Cutoff { at: @now + group.member_limit, limit: :member(name) },
+      ])
+
+      Hop { name: group.members[index], reason: :member, at: @now, cutoff }
+    }
+    :rule(name, index) => {
+      rule = @world.rules(name)[index]
+      own = Cutoff { at: @now + rule.limit, limit: :rule(RuleId { owner: name, index }) }
+      (target, cutoff) = match rule.to {
+        :party(party) => (party, earliest([from.cutoff, own]))
+        :fallback(box) => (box, from.cutoff)
+      }
+
+      Hop { name: target, reason: model_reason(@world, name), at: @now, cutoff }
+    }
+  }
+}
+
+fn Replay.is_fallback(self, link: Link) -> Bool {
+  link is :rule(name, index) and @world.rules(name)[index].to is :fallback(_)
+}
+
+fn Replay.follow(edit self, link: Link) {
+  from = copy @holders[owner(link)]
+  hop = @next_hop(link)
+  hops = from.hops + [hop]
+  if @is_fallback(link) {
+    if from.may_fall_back {
+      @story.fallback = hops
+    } else {
+      @story.skips.push((hops, :passed_over))
+    }
+  } else if @holders.has(hop.name) {
+    is_loop = from.hops.any(above => above.name == hop.name)
+    @story.skips.push((hops, if is_loop { :circular } else { :in_progress }))
+    @finished.add(link)
+  } else {
+    @arrive(hops, link, from.may_fall_back and link is :rule(_, _) and from.untried.is_empty())
+  }
+}
+
+// The holder acts again once all those that it has passed the item to are done.
+fn Replay.go_on_if_alone(edit self, name: Str) {
+  if not @holders.any((_, other) => other.came_by is some(link) and owner(link) == name) {
+    @turns.push((@now, name))
+  }
+}
+
+fn Replay.act(edit self, name: Str) {
+  in_time = @holders[name].untried.filter(link => @now < @next_hop(link).cutoff.at)
+  if in_time.size < @holders[name].untried.size { @holders[name].was_cut_short = true }
+
+  is_together = @world.group(name) is some(group) and group.order == :together
+  batch = in_time.first_items(
+    max(1, if is_together { in_time.count(link => link is :member(_, _)) } else { 0 })
+  )
+
+  @holders[name].untried = copy in_time[batch.size..]
+  for link in batch { @follow(link) }
+  if not batch.all(link => @is_fallback(link)) { return @go_on_if_alone(name) }
+
+  done = @holders.swap_remove(name) else panic("only a holder acts")
+  link = done.came_by else return
+  if done.was_cut_short { @holders[owner(link)].was_cut_short = true } else { @finished.add(link) }
+  @go_on_if_alone(owner(link))
+}
+
+// Returns the position of the offer that's answered first, and when.
+fn Replay.first_answer(self) -> (Size, Duration)? {
+  var answers = List<(Size, Duration)>()
+  for index, offer in @story.offers {
+    hop = offer.hops[offer.hops.size - 1]
+    if @world.statuses.get(hop.name) is some(:answers_after(delay))
+        and hop.at + delay < offer.ends {
+      answers.push((index, hop.at + delay))
+    }
+  }
+
+  try answers.min_by(((_, at)) => at)
+}
+
+fn Story.accept(edit self, taker: Size, at: Duration) {
+  for index, edit offer in @offers {
+    if offer.ends <= at { continue }
+    offer.ends = at
+    offer.outcome = if index == taker { :accepted } else { :withdrawn }
+  }
+
+  @ending = "accepted by {@offers[taker].hops.last()?.name else ""}"
+  @ends = at
+  @fallback = []
+  @offers.retain(offer => offer.outcome == :accepted or offer.hops.last()?.at != at)
+}
+
+fn replay(world: World) -> Story {
+  item = world.item
+  var run = Replay { world }
+  cutoff = Cutoff { at: item.limit, limit: :item }
+  run.arrive([Hop { name: item.to, reason: item.reason, at: 0s, cutoff }], none, true)
+  while run.turns.find_min_by(((at, _)) => at) is some(next) {
+    (at, name) = run.turns.remove(next)
+    if run.first_answer() is some((_, answered)) and answered < at { break }
+    run.now = at
+    run.act(name)
+  }
+
+  var story = copy run.story
+  story.ends = run.now
+  story.ending = if (story.fallback.last()?.name else item.fallback) is some(box) {
+    "taken by {box}"
+  } else if run.now == item.limit {
+    "out_of_time"
+  } else {
+    "nobody_left"
+  }
+
+  if run.first_answer() is some((taker, at)) { story.accept(taker, at) }
+  story
+}
+
+fn story_of(plan: Plan) -> Story {
+  for offer in plan.offers {
+    expect offer.person == offer.chain.last.name and offer.starts == offer.chain.last.at
+  }
+
+  for skip in plan.skips {
+    expect skip.name == skip.chain.last.name and skip.at == skip.chain.last.at
+  }
+
+  Story {
+    offers: plan.offers.map(offer => Offered {
+      hops: offer.chain.hops(),
+      ends: offer.ends,
+      outcome: offer.outcome,
+    }),
+    skips: plan.skips.map(skip => (skip.chain.hops(), skip.why)),
+    ending: match plan.ending {
+      :accepted(person) => "accepted by {person}"
+      :fallback(found) => "taken by {found.name}"
+      :failed(why) => why.name
+    },
+    fallback: if plan.ending is :fallback(found) and found.chain is some(chain) {
+      chain.hops()
+    } else {
+      []
+    },
+    ends: plan.ends,
+  }
+}
+
+test "a plan full of loops has the replay's offers, skips, chains and ending" (seed: u64) {
+  for n in 0..20 {
+    world = make_world(seed +% u64(n), :tangled)
+    expect story_of(world.plan()) == replay(world)
+    expect story_of(world.with_no_answers().plan()) == replay(world.with_no_answers())
+  }
+}
