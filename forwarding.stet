@@ -6,6 +6,7 @@ import ./core/chain
 import ./core/directory
 import ./core/plan as plans
 import ./core/planner
+import ./core/roster
 import ./core/rules
 import ./core/status
 
@@ -25,6 +26,7 @@ pub const forever: rules.Span = rules.forever
 pub type Directory = directory.Directory
 pub type DirectoryError = directory.DirectoryError
 pub type UnknownName = directory.UnknownName
+pub type Roster = roster.Roster  // This is only for claims.
 
 pub type Chain = chain.Chain
 pub type Hop = chain.Hop

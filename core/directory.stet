@@ -1,5 +1,6 @@
 // Everyone who can be tried, with their names checked and turned into ids.
 
+import ./roster { Roster, are_distinct }
 import ./rules { Group, Order, Person, Rule, Span }
 
 internal type Id = index of Directory.parties
@@ -11,16 +12,81 @@ internal type Destination = party(Id) | fallback(Text)
 internal data Route { rule: Rule, destination: Destination, link: Size }
 internal data Member { party: Id, link: Size }
 
-internal data Team { order: Order, limit: Span, member_limit: Span, members: List<Member> = [] }
+internal data Team { order: Order, limit: Span, member_limit: Span, members: List<Member> }
 
 internal type Kind = person(Span) | group(Team)
 
-internal data Party { name: Text, kind: Kind, routes: List<Route> = [], member_of: List<Id> = [] }
+internal data Party { name: Text, kind: Kind, routes: List<Route> }
+
+internal spec fn Party.members(self) -> [Member] {
+  if @kind is :group(team) { team.members } else { [] }
+}
 
 pub type Directory {
-  internal readonly parties: List<Party> = [],
-  internal readonly link_count: Size = 0,
-  ids: Map<Text, Id> = Map(),
+  pub readonly roster: ProofOnly<Roster>,
+  internal readonly parties: List<Party>,
+  internal readonly member_of: SideTable<Id, List<Id>>,
+  internal readonly link_count: Size,
+  ids: Map<Text, Id>,
+}
+  claim @parties.size == @ids.size
+  claim every name, id in @ids { Int(id) < @parties.size and @parties[id].name == name }
+  claim every index, party in @parties { @ids.get(party.name) is some(id) and Int(id) == index }
+  claim every name: Text { @ids.has(name) == @roster.has(name) }
+  claim every party in @parties {
+    is_as_given(party, @roster, @ids) and has_links_below(party, @link_count)
+  }
+  claim lists_groups(@member_of, @parties)
+
+// The party has the ring time, limits, members and rules that the user gave it.
+spec fn is_as_given(party: Party, roster: Roster, ids: Map<Text, Id>) -> Bool {
+  are_routes_for(party.routes, roster.rules(party.name), ids) and match party.kind {
+    :person(rings_for) => roster.group(party.name) is none
+      and roster.person(party.name) is some(person)
+      and person.rings_for == rings_for
+    :group(team) => roster.person(party.name) is none
+      and roster.group(party.name) is some(group)
+      and is_team_for(team, group, ids)
+  }
+}
+
+spec fn are_routes_for(routes: [Route], rules: [Rule], ids: Map<Text, Id>) -> Bool {
+  routes.size == rules.size and every index, route in routes {
+    route.rule == rules[index] and match route.destination {
+      :party(id) => route.rule.to is :party(name) and ids.get(name) == id
+      :fallback(name) => route.rule.to == :fallback(name)
+    }
+  }
+}
+
+spec fn is_team_for(team: Team, group: Group, ids: Map<Text, Id>) -> Bool {
+  team.order == group.order
+    and team.limit == group.limit
+    and team.member_limit == group.member_limit
+    and team.members.size == group.members.size
+    and every index, member in team.members { ids.get(group.members[index]) == member.party }
+}
+
+spec fn has_links_below(party: Party, count: Int) -> Bool {
+  (every route in party.routes { route.link < count })
+    and every member in party.members() { member.link < count }
+}
+
+// Each party's list has the groups that it's a member of, and no others.
+spec fn lists_groups(member_of: SideTable<Id, List<Id>>, parties: [Party]) -> Bool {
+  member_of.size == parties.size
+    and (every index, groups in member_of.items {
+      every group in groups {
+        Int(group) < parties.size
+          and any member in parties[Int(group)].members() { Int(member.party) == index }
+      }
+    })
+    and every index, party in parties {
+      every member in party.members() {
+        Int(member.party) < parties.size
+          and any group in member_of[member.party] { Int(group) == index }
+      }
+    }
 }
 
 pub type DirectoryError = duplicate_name(Text) | unknown_name(UnknownName)
@@ -37,20 +103,57 @@ pub DirectoryError is Shown {
 
 // Rules and groups may refer to anyone in the directory, in any order, and may form loops.
 pub fn Directory.new(people: [Person], groups: [Group] = []) -> Directory fails DirectoryError {
-  var directory = Directory {}
-  for person in people { directory.add(person.name, :person(person.rings_for)) }
-  for group in groups {
-    team = Team { order: group.order, limit: group.limit, member_limit: group.member_limit }
-    directory.add(group.name, :group(team))
+  claim succeeds == Roster { people, groups }.is_consistent()
+  claim if succeeds {
+    result.roster.people == people and result.roster.groups == groups
   }
 
-  for person in people { directory.add_rules(person.name, person.rules) }
-  for group in groups {
-    directory.add_members(group)
-    directory.add_rules(group.name, group.rules)
+  var linker = Linker {
+    ids: ids_for(people.map(person => person.name) + groups.map(group => group.name)),
   }
 
-  directory
+  spec roster = Roster { people, groups }
+  spec ids = linker.ids
+  prove every name: Text { ids.has(name) == roster.has(name) }
+
+  var parties = List<Party>()
+  for at, person in people {
+    invariant identical(linker.ids, ids) and parties.size == at
+    invariant every index, party in parties { party.name == people[index].name }
+    invariant every party in parties {
+      is_as_given(party, roster, ids) and has_links_below(party, linker.count)
+    }
+
+    routes = linker.routes(person.name, person.rules)
+    prove roster.person(person.name) == person and roster.group(person.name) is none
+    parties.push(Party { name: person.name, kind: :person(person.rings_for), routes })
+  }
+
+  for at, group in groups {
+    invariant identical(linker.ids, ids) and parties.size == people.size + at
+    invariant every index, party in parties {
+      party.name
+        == if index < people.size { people[index].name } else { groups[index - people.size].name }
+    }
+
+    invariant every party in parties {
+      is_as_given(party, roster, ids) and has_links_below(party, linker.count)
+    }
+
+    team = linker.team(group)
+    routes = linker.routes(group.name, group.rules)
+    prove roster.group(group.name) == group and roster.person(group.name) is none
+    parties.push(Party { name: group.name, kind: :group(team), routes })
+  }
+
+  member_of = groups_of(parties)
+  Directory {
+    roster: proof_only(roster),
+    parties,
+    member_of,
+    link_count: linker.count,
+    ids: linker.ids,
+  }
 }
 
 internal fn Directory.find(self, name: Str) -> Id? { try @ids.get(name) }
@@ -59,43 +162,92 @@ internal fn Directory.asks_why_items_arrive(self) -> Bool {
   @parties.any(party => party.routes.any(route => route.rule.asks_why_it_arrived()))
 }
 
-fn Directory.add(edit self, name: Str, take kind: Kind) {
-  if @ids.has(name) { fail DirectoryError.duplicate_name(name) }
-  @parties.push(Party { name, kind })
-  @ids[name] = Id.at(@parties, @parties.size - 1)
-}
-
-fn Directory.add_members(edit self, group: Group) {
-  id = @find(group.name) else panic("a group is added before its members")
-  var members = List<Member>()
-  for name in group.members {
-    party = @resolve(name, group.name)
-    @parties[party].member_of.push(id)
-    members.push(Member { party, link: @add_link() })
+// Gives each name its position as its id.
+fn ids_for(names: [Text]) -> Map<Text, Id> fails DirectoryError {
+  claim succeeds == are_distinct(names)
+  claim if succeeds {
+    result.size == names.size
+      and (every name, id in result { Int(id) < names.size and names[Int(id)] == name })
+      and every index, name in names { result.get(name) is some(id) and Int(id) == index }
   }
 
-  :group(team) = edit @parties[id].kind else panic("a name belongs to one party")
-  team.members = members
+  var ids = Map<Text, Id>()
+  for index, name in names {
+    invariant ids.size == index
+    invariant every known, id in ids { Int(id) < index and names[Int(id)] == known }
+    invariant every i in 0..index { ids.get(names[i]) is some(id) and Int(id) == i }
+
+    if ids.has(name) { fail :duplicate_name(name) }
+    ids[name] = Id(index)
+  }
+
+  ids
 }
 
-fn Directory.add_rules(edit self, owner: Str, rules: [Rule]) {
-  id = @find(owner) else panic("a party is added before its rules")
+fn groups_of(parties: [Party]) -> SideTable<Id, List<Id>> {
+  proved require parties.size < 1 << 32
+  proved require every party in parties {
+    every member in party.members() { Int(member.party) < parties.size }
+  }
+
+  claim lists_groups(result, parties)
+
+  var member_of = SideTable<Id, List<Id>>.filled(parties, [])
+  for index, party in parties {
+    :group(team) = party.kind else continue
+    for member in team.members { member_of[member.party].push(Id(index)) }
+  }
+
+  member_of
+}
+
+// Looks up the names in rules and memberships, and numbers their links.
+type Linker { ids: Map<Text, Id>, count: Size = 0 }
+
+fn Linker.routes(edit self, owner: Str, rules: [Rule]) -> List<Route> fails DirectoryError {
+  claim succeeds == every rule in rules {
+    if rule.to is :party(name) { @ids.has(name) }
+  }
+
+  claim identical(@ids, old @ids) and @count >= old @count
+  claim if succeeds {
+    are_routes_for(result, rules, @ids) and every route in result { route.link < @count }
+  }
+
+  var routes = List<Route>()
   for rule in rules {
     destination: Destination = match rule.to {
       :party(name) => :party(@resolve(name, owner))
       :fallback(name) => :fallback(name)
     }
 
-    link = @add_link()
-    @parties[id].routes.push(Route { rule, destination, link })
+    routes.push(Route { rule, destination, link: @add_link() })
   }
+
+  routes
 }
 
-fn Directory.add_link(edit self) -> Size {
-  @link_count += 1
-  @link_count - 1
+fn Linker.team(edit self, group: Group) -> Team fails DirectoryError {
+  claim succeeds == every name in group.members { @ids.has(name) }
+  claim identical(@ids, old @ids) and @count >= old @count
+  claim if succeeds {
+    is_team_for(result, group, @ids) and every member in result.members { member.link < @count }
+  }
+
+  var members = List<Member>()
+  for name in group.members {
+    party = @resolve(name, group.name)
+    members.push(Member { party, link: @add_link() })
+  }
+
+  Team { order: group.order, limit: group.limit, member_limit: group.member_limit, members }
 }
 
-fn Directory.resolve(self, name: Str, used_by: Str) -> Id {
-  @find(name) else fail DirectoryError.unknown_name(UnknownName { name, used_by })
+fn Linker.add_link(edit self) -> Size {
+  @count += 1
+  @count - 1
+}
+
+fn Linker.resolve(self, name: Str, used_by: Str) -> Id {
+  @ids.get(name) else fail DirectoryError.unknown_name(UnknownName { name, used_by })
 }

@@ -19,11 +19,8 @@ pub PlanError is Shown {
 }
 
 pub spec fn names_are_known(directory: Directory, item: Item, statuses: Map<Text, Status>) -> Bool {
-  directory.find(item.to) is not none and every name, _ in statuses {
-    directory.find(name) is some(id)
-      and directory.parties.get(Int(id)) is some(party)
-      and party.kind is :person(_)
-  }
+  directory.roster.has(item.to)
+    and every name, _ in statuses { directory.roster.person(name) is not none }
 }
 
 pub fn make_plan(directory: Directory, item: Item, statuses: Map<Text, Status>) -> Plan

@@ -41,7 +41,7 @@ fn spread(directory: Directory, cause: Cause, edit found: SideTable<Id, Cause>) 
   while pending.pop() is some(member) {
     decreases pending.size + found.items.count(each => each == :absent)
 
-    for group in directory.parties[member].member_of {
+    for group in directory.member_of[member] {
       if found[group] == :absent {
         found[group] = cause
         pending.push(group)

@@ -1,4 +1,4 @@
-import forwarding { Directory, UnknownName }
+import forwarding { Directory, DirectoryError, PlanError, UnknownName }
 import ./helpers { in_turn, person, to }
 
 test "rules can name people who are listed later, and can loop" {
@@ -22,4 +22,13 @@ test "a group can't share a person's name, or have a member who doesn't exist" {
     name: "ann",
     used_by: "desk",
   })
+}
+
+test "an error says which name is at fault" {
+  expect "{DirectoryError.duplicate_name("ann")}" == "the name ann is used twice"
+  expect "{DirectoryError.unknown_name(UnknownName { name: "bbo", used_by: "ann" })}"
+    == "ann refers to bbo, who isn't in the directory"
+  expect "{PlanError.unknown_recipient("zed")}" == "the item is for zed, who isn't in the directory"
+  expect "{PlanError.unknown_person("desk")}"
+    == "there's a status for desk, who isn't a person in the directory"
 }
