@@ -1,6 +1,9 @@
 // What each person would do with the item, and so why each party doesn't take it.
 
+part proofs/status
+
 import ./directory { Directory, Id }
+import ./roster { Roster }
 import ./rules { Cause }
 
 // A delay is counted from the start of that person's offer.
@@ -15,34 +18,125 @@ table cause_of(status: Status) -> Cause {
   :answers_after(_) => :unanswered
 }
 
-// Returns the cause that each party's rules are matched against, should they not take the item.
-// A group is unanswered if any member is, or else busy if any member is, or else absent.
+// The cause that a party's rules are matched against, should they not take the item.
+pub spec fn true_cause(roster: Roster, statuses: Map<Text, Status>, name: Str) -> Cause {
+  opaque
+
+  if includes(roster, statuses, name, :unanswered) { return :unanswered }
+  if includes(roster, statuses, name, :busy) { :busy } else { :absent }
+}
+
+// The party is a person with this cause, or a group that has one, through any nested groups.
+spec fn includes(roster: Roster, statuses: Map<Text, Status>, name: Str, cause: Cause) -> Bool {
+  any depth: Depth { includes_within(roster, statuses, name, cause, depth.levels) }
+}
+
+spec data Depth { levels: Int }
+
+spec fn includes_within(
+  roster: Roster,
+  statuses: Map<Text, Status>,
+  name: Str,
+  cause: Cause,
+  levels: Int,
+) -> Bool {
+  decreases max(levels, 0)
+
+  if roster.person(name) is not none { return own_cause(statuses, name) == cause }
+  levels > 0 and any member in roster.members(name) {
+    includes_within(roster, statuses, member, cause, levels - 1)
+  }
+}
+
+pub spec fn own_cause(statuses: Map<Text, Status>, person: Str) -> Cause {
+  match statuses.get(person) {
+    some(:absent) => :absent
+    some(:busy) => :busy
+    else => :unanswered
+  }
+}
+
+// Returns each party's cause. A group is unanswered if any member is, or else busy if any member
+// is, or else absent.
 internal fn causes(directory: Directory, statuses: Map<Text, Status>) -> SideTable<Id, Cause> {
+  claim never panics
+  claim result.size == directory.parties.size
+  claim every index, party in directory.parties {
+    result.items[index] == true_cause(directory.roster, statuses, party.name)
+      and if party.kind is :person(_) { result.items[index] == own_cause(statuses, party.name) }
+  }
+
   var found = SideTable<Id, Cause>.filled_by(directory.parties, party => match party.kind {
     :person(_) => cause_of(statuses.get(party.name) else :no_answer)
     :group(_) => :absent
   })
 
-  spread(directory, :unanswered, edit found)
-  spread(directory, :busy, edit found)
+  prove is_justified(directory, statuses, found.items) by {
+    people_are_justified(directory, statuses, found.items)
+  }
+
+  spread(directory, proof_only(statuses), :unanswered, edit found)
+  spread(directory, proof_only(statuses), :busy, edit found)
+  proof causes_are_true(directory, statuses, found.items)
   found
 }
 
 // Passes a cause up to each group that has none but absent yet. Going up from the people gives the
 // right answer even where groups contain each other.
-fn spread(directory: Directory, cause: Cause, edit found: SideTable<Id, Cause>) {
-  proved require cause != :absent
+fn spread(
+  directory: Directory,
+  statuses: ProofOnly<Map<Text, Status>>,
+  cause: Cause,
+  edit found: SideTable<Id, Cause>,
+) {
+  proved require cause != :absent and found.size == directory.parties.size
+  proved require is_justified(directory, statuses, found.items)
+
+  claim never panics
+  claim fills_in(directory, old found.items, found.items, cause)
+  claim is_justified(directory, statuses, found.items)
+  claim every index in 0..found.size {
+    if found.items[index] == cause { is_passed_up(directory, found.items, index) }
+  }
 
   var pending = List<Id>()
   for party: Id, _ in directory.parties {
+    invariant every id in pending { Int(id) < found.size and found[id] == cause }
+    invariant every index in 0..Int(party) {
+      if found.items[index] == cause {
+        any id in pending { Int(id) == index }
+      }
+    }
+
     if found[party] == cause { pending.push(party) }
   }
 
   while pending.pop() is some(member) {
     decreases pending.size + found.items.count(each => each == :absent)
+    invariant fills_in(directory, old found.items, found.items, cause)
+    invariant is_justified(directory, statuses, found.items)
+    invariant every id in pending { Int(id) < found.size and found[id] == cause }
+    invariant every index in 0..found.size {
+      if found.items[index] == cause {
+        is_passed_up(directory, found.items, index) or any id in pending { Int(id) == index }
+      }
+    }
 
-    for group in directory.member_of[member] {
+    spec work = pending.size + found.items.count(each => each == :absent)
+    for at, group in directory.member_of[member] {
+      invariant pending.size + found.items.count(each => each == :absent) == work
+      invariant fills_in(directory, old found.items, found.items, cause)
+      invariant is_justified(directory, statuses, found.items) and found[member] == cause
+      invariant every id in pending { Int(id) < found.size and found[id] == cause }
+      invariant every done in directory.member_of[member][..at] { found[done] != :absent }
+      invariant every index in 0..found.size {
+        if found.items[index] == cause and index != Int(member) {
+          is_passed_up(directory, found.items, index) or any id in pending { Int(id) == index }
+        }
+      }
+
       if found[group] == :absent {
+        proof group_includes(directory, statuses, member, group, cause)
         found[group] = cause
         pending.push(group)
       }
