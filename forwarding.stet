@@ -2,6 +2,9 @@
 
 pub module
 
+must only panic explicitly
+
+import ./core/agenda
 import ./core/chain
 import ./core/directory
 import ./core/plan as plans
@@ -52,6 +55,7 @@ pub type Failure = plans.Failure
 pub fn plan(directory: Directory, item: Item, statuses: Map<Text, Status> = Map()) -> Plan
     fails PlanError {
   claim terminates
+  claim never panics except [agenda.out_of_steps]
   claim succeeds == planner.names_are_known(directory, item, statuses)
 
   // Nobody is offered the item twice.

@@ -50,6 +50,7 @@ internal fn Chain.start(item: Item) -> Chain {
 // The new hop stays under the limits that the chain has already, as well as its own.
 internal fn Chain.extended(self, name: Str, reason: Reason, at: Duration, own: Cutoff) -> Chain {
   claim result.last.cutoff.at == min(@last.cutoff.at, own.at)
+  claim result.length() == @length() + 1
 
   cutoff = @last.cutoff.narrowed(own)
   Chain { last: Hop { name, reason, at: min(at, cutoff.at), cutoff }, before: Frozen.of(self) }
@@ -72,6 +73,8 @@ pub fn Chain.hops(self) -> List<Hop> {
 
   hops.reversed()
 }
+
+internal spec fn Chain.length(self) -> Int { newest_first(self).size }
 
 spec fn newest_first(chain: Chain) -> [Hop] {
   [chain.last] + if chain.before is some(above) { newest_first(above.value) } else { [] }

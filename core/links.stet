@@ -7,7 +7,7 @@
 import ./rules { forever }
 
 // Each link can be followed at any time after its entry.
-internal type Links { open_after: List<Duration> }
+internal type Links { internal readonly open_after: List<Duration> }
 
 // This falls each time that a link is followed, and never rises.
 internal spec fn Links.room(self) -> Int {
@@ -18,10 +18,14 @@ internal spec fn Links.room(self) -> Int {
 
 internal fn Links.new(count: Size) -> Links { Links { open_after: List.filled(count, -1us) } }
 
-internal fn Links.is_open(self, link: Size, now: Duration) -> Bool { @open_after[link] < now }
+internal fn Links.is_open(self, link: Size, now: Duration) -> Bool {
+  proved require link < @open_after.size
+
+  @open_after[link] < now
+}
 
 internal fn Links.follow(edit self, link: Size, now: Duration) {
-  require @is_open(link, now)
+  proved require link < @open_after.size and @is_open(link, now)
 
   claim @room() < (old self).room()
 
@@ -29,6 +33,8 @@ internal fn Links.follow(edit self, link: Size, now: Duration) {
 }
 
 internal fn Links.close(edit self, link: Size) {
+  proved require link < @open_after.size
+
   claim @room() <= (old self).room()
 
   @open_after[link] = forever

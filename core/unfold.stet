@@ -4,6 +4,9 @@
 // are over. It can arrive there again after that, since other rules may apply to the new reason.
 // links.stet says why that comes to an end.
 
+part proofs/unfold
+
+import ./agenda { Agenda, out_of_steps }
 import ./chain { Chain, Cutoff, Hop, RuleId }
 import ./directory { Directory, Id, Party, Team }
 import ./expiries { Expiries }
@@ -11,26 +14,7 @@ import ./links { Links }
 import ./plan { Ending, Fallback, Offer, Skip, SkipReason, Unreachable }
 import ./rules { Cause, Item, Reason, Span, reason_for }
 import ./timeline { Timeline }
-
-// The party that passed the item on, and the link that it followed.
-type Origin { party: Id, link: Size }
-
-// One party's hold on the item.
-type Visit {
-  chain: Chain,
-  origin: Origin?,
-  may_fall_back: Bool,  // Whether nobody above has anything to try after this visit.
-  waiting_for: Size = 0,  // The number of visits that this one has started, and that go on.
-  has_stopped_beneath: Bool = false,  // Whether a limit has stopped a visit beneath this one.
-  next_member: Size = 0,
-  next_route: Size = 0,
-}
-
-// A time at which a visit has nothing left to wait for, and takes its next step.
-type Wakeup { at: Duration, sequence: Int, party: Id }
-
-// Wakeups for the same instant are taken in the order that they were made.
-fn is_earlier(a: Wakeup, b: Wakeup) -> Bool { (a.at, a.sequence) < (b.at, b.sequence) }
+import ./visits { Origin, Visit, Visits, someone_is_alone }
 
 type Run {
   directory: read Directory,
@@ -38,21 +22,34 @@ type Run {
   sender: Text?,
   links: Links,
   was_visited: SideTable<Id, Bool>,
-  visits: Map<Id, Visit> = Map(),
-  agenda: Heap<Wakeup> = Heap(),
-  wakeup_count: Int = 0,
-  now: Duration = 0s,
+  visits: Visits = Visits(),
+  agenda: Agenda = Agenda(),  // When each visit that has nothing to wait for takes its next step.
   timeline: Timeline = Timeline(),
   skips: List<Skip> = [],
   fallback: Fallback? = none,
   stopped: List<(Id, Visit)> = [],  // The visits that a limit ended with members or rules left.
   ignores_limits: Bool,             // If so, people are flagged where they would have had an offer.
   unreachable: Map<Text, Unreachable> = Map(),
+  acting: ProofOnly<Id?> = proof_only(none),  // The party that's in the middle of a step.
 }
+  claim @causes.size == @was_visited.size == @directory.parties.size
+  claim @links.open_after.size == @directory.link_count
+  claim every party: Id {
+    if @visits.get(party) is some(visit) {
+      is_at(@directory, party, visit, @agenda.now) and @was_visited[party]
+    }
+  }
+  claim every (party, visit) in @stopped {
+    is_at(@directory, party, visit, @agenda.now) and @was_visited[party]
+  }
+  // A visit that has nothing to wait for has one wakeup, unless it's acting. No other has any.
+  claim every party: Id {
+    @agenda.count_for(party) == Int(@visits.is_alone(party) and @acting != party)
+  }
 
 // This falls with each wakeup, so the agenda runs out. Following a link adds at most a visit and
 // two wakeups, and ending a visit adds at most one.
-spec fn Run.work_left(self) -> Int { 3 * @links.room() + @visits.size + @agenda.size }
+spec fn Run.work_left(self) -> Int { 3 * @links.room() + @visits.count() + @agenda.wakeups.size }
 
 internal data Unfolded {
   timeline: Timeline,
@@ -62,6 +59,15 @@ internal data Unfolded {
   unreachable: List<Unreachable>,
 }
 
+internal spec fn is_ready(
+  directory: Directory,
+  item: Item,
+  recipient: Id,
+  causes: SideTable<Id, Cause>,
+) -> Bool {
+  directory.parties.get(Int(recipient))?.name == item.to and causes.size == directory.parties.size
+}
+
 // Returns all that happens if nobody answers.
 internal fn unfold(
   directory: Directory,
@@ -69,9 +75,13 @@ internal fn unfold(
   recipient: Id,
   causes: SideTable<Id, Cause>,
 ) -> Unfolded {
+  proved require is_ready(directory, item, recipient, causes)
+
+  claim never panics except [out_of_steps]
+
   var run = play(directory, item, recipient, causes, ignores_limits: false)
   ending = run.ending(item)
-  ends = run.now
+  ends = run.agenda.now
   skips = replace(edit run.skips, [])
 
   run.resume_stopped()
@@ -93,6 +103,11 @@ fn play(
   causes: SideTable<Id, Cause>,
   ignores_limits: Bool,
 ) -> Run {
+  proved require is_ready(directory, item, recipient, causes)
+
+  claim never panics except [out_of_steps]
+  claim result.is_idle()
+
   var run = Run {
     directory,
     causes,
@@ -110,55 +125,80 @@ fn play(
 fn Run.ending(self, item: Item) -> Ending {
   if @fallback is some(fallback) { return :fallback(fallback) }
   if item.fallback is some(name) { return :fallback(Fallback { name, chain: none }) }
-  :failed(if @now >= item.limit { :out_of_time } else { :nobody_left })
+  :failed(if @agenda.now >= item.limit { :out_of_time } else { :nobody_left })
 }
 
 // Finds whom the limits kept from an offer, by taking up each visit where it was stopped. The clock
 // is past the cutoff that stopped the visit, so each new hop inherits that one.
 fn Run.resume_stopped(edit self) {
+  proved require @is_idle()
+
+  claim never panics except [out_of_steps]
+
   @ignores_limits = true
   for (party, visit) in replace(edit @stopped, []) {
-    @visits[party] = Visit { ..visit, origin: none }
-    @wake(party, @now)
+    invariant @is_idle() and @agenda.now >= old @agenda.now
+    invariant every id: Id {
+      if (old @was_visited).get(id) == true { @was_visited.get(id) == true }
+    }
+
+    @visits.start(party, Visit { ..visit, origin: none })
+    @agenda.add(party, @agenda.now)
     @finish_agenda()
   }
 }
 
 fn Run.finish_agenda(edit self) {
-  while @agenda.pop(is_earlier) is some(wakeup) {
+  proved require @acting is none
+
+  claim never panics except [out_of_steps]
+  claim @is_idle() and @follows(old self)
+
+  while @agenda.advance() is some(party) {
+    invariant @acting is none and @follows(old self)
     decreases @work_left()
 
-    @now = wakeup.at
-    @step(wakeup.party)
+    @acting = proof_only(party)
+    @step(party)
   }
-}
 
-fn Run.wake(edit self, party: Id, at: Duration) {
-  @agenda.push(Wakeup { at, sequence: @wakeup_count, party }, is_earlier)
-  @wakeup_count += 1
-}
-
-fn Run.visit(self, party: Id) -> edit Visit {
-  @visits.get(party) else panic("a party takes steps only while it holds the item")
+  proof someone_is_alone(@visits)
 }
 
 fn Run.arrive(edit self, party: Id, take visit: Visit) {
+  proved require is_at(@directory, party, visit, @agenda.now) and @is_now(visit.chain.last)
+  proved require @visits.get(party) is none and @acting == visit.origin?.party
+  proved require if visit.origin is some(origin) {
+    @visits.get(origin.party) is some(above) and above.chain.length() < visit.chain.length()
+  }
+
+  claim never panics except [out_of_steps]
+  claim @follows(old self) and @keeps_acting(old self)
+  claim @work_left() == (old self).work_left() + 2
+
   ready_at = match @directory.parties[party].kind {
     :person(rings_for) => @try_person(party, rings_for, visit.chain)
-    :group(_) => @now
+    :group(_) => @agenda.now
   }
 
   @was_visited[party] = true
-  @visits[party] = visit
-  @wake(party, ready_at)
+  @visits.start(party, visit)
+  @agenda.add(party, ready_at)
 }
 
 // Offers the item if the person can have it, and returns when their rules take over.
 fn Run.try_person(edit self, party: Id, rings_for: Span, chain: Chain) -> Duration {
+  proved require Int(party) < @directory.parties.size and @is_now(chain.last)
+
+  claim never panics
+  claim result >= @agenda.now
+
   match @causes[party] {
     :absent => @skip(chain, :absent)
     :busy => @skip(chain, :busy)
-    :unanswered if @ignores_limits => if @flag(chain, chain.last.cutoff) { return @now + rings_for }
+    :unanswered if @ignores_limits => {
+      if @flag(chain, chain.last.cutoff) { return @agenda.now + rings_for }
+    }
     :unanswered => {
       offer = ring(chain, rings_for)
       ends = offer.ends
@@ -167,7 +207,7 @@ fn Run.try_person(edit self, party: Id, rings_for: Span, chain: Chain) -> Durati
     }
   }
 
-  @now
+  @agenda.now
 }
 
 // Returns an offer to the person at the end of the chain.
@@ -192,13 +232,17 @@ fn Run.flag(edit self, chain: Chain, cutoff: Cutoff) -> Bool {
 }
 
 fn Run.skip(edit self, take chain: Chain, why: SkipReason) {
-  @skips.push(Skip { name: chain.last.name, at: @now, why, chain })
+  @skips.push(Skip { name: chain.last.name, at: @agenda.now, why, chain })
 }
 
 fn Run.step(edit self, party: Id) {
+  proved require @is_acting(party) and @visits.is_alone(party)
+
+  claim never panics except [out_of_steps]
+  claim @acting is none and @follows(old self)
   claim @work_left() <= (old self).work_left()
 
-  hop = @visit(party).chain.last
+  hop = @visits.at(party).chain.last
   if @directory.parties[party].kind is :group(team)
       and @has_time(members_cutoff(hop, team))
       and @find_member(party) is some(first) {
@@ -215,11 +259,12 @@ fn Run.step(edit self, party: Id) {
     return @leave(party)
   }
 
-  if @visit(party).waiting_for == 0 { @wake(party, @now) }
+  @acting = proof_only(none)
+  if not @visits.is_waiting(party) { @agenda.add(party, @agenda.now) }
 }
 
 // Nothing starts at the instant that its limit runs out.
-fn Run.has_time(self, cutoff: Cutoff) -> Bool { @ignores_limits or @now < cutoff.at }
+fn Run.has_time(self, cutoff: Cutoff) -> Bool { @ignores_limits or @agenda.now < cutoff.at }
 
 // Returns when a group that got the item at this hop has to stop trying its members.
 fn members_cutoff(hop: Hop, team: Team) -> Cutoff {
@@ -229,19 +274,27 @@ fn members_cutoff(hop: Hop, team: Team) -> Cutoff {
 // Members who are tried together all get the item before any of them can forward it, so that each
 // is tried as a member, and not as someone's stand-in.
 fn Run.try_members(edit self, party: Id, team: Team, first: Size) {
+  proved require @is_acting(party) and @directory.parties[party].kind == :group(team)
+  proved require first < team.members.size and @links.is_open(team.members[first].link, @agenda.now)
+  proved require @has_time(members_cutoff(@visits.at(party).chain.last, team))
+
+  claim never panics except [out_of_steps]
+  claim @follows(old self) and @keeps_acting(old self)
   claim @work_left() < (old self).work_left()
 
-  hop = @visit(party).chain.last
+  hop = @visits.at(party).chain.last
   cutoff = members_cutoff(hop, team)
-    .narrowed(Cutoff { at: @now + team.member_limit, limit: :member(hop.name) })
+    .narrowed(Cutoff { at: @agenda.now + team.member_limit, limit: :member(hop.name) })
 
   var index = first
   loop {
+    invariant @follows(old self) and @keeps_acting(old self)
+    invariant index < team.members.size and @links.is_open(team.members[index].link, @agenda.now)
     invariant @work_left() <= (old self).work_left()
     decreases @work_left()
 
     member = team.members[index]
-    @visit(party).next_member = index + 1
+    @visits.move_on(party, index + 1, @visits.at(party).next_route)
     @pass_on(
       Origin { party, link: member.link },
       member.party,
@@ -255,11 +308,19 @@ fn Run.try_members(edit self, party: Id, team: Team, first: Size) {
 }
 
 fn Run.forward(edit self, party: Id, index: Size, target: Id) {
+  proved require @is_acting(party) and @can_follow(party, index)
+  proved require @directory.parties[party].routes[index].destination == :party(target)
+  proved require @has_time(@visits.at(party).chain.last.cutoff)
+
+  claim never panics except [out_of_steps]
+  claim @follows(old self) and @keeps_acting(old self)
+  claim @work_left() < (old self).work_left()
+
   Party { name: owner, routes, .. } = @directory.parties[party]
   route = routes[index]
-  cutoff = Cutoff { at: @now + route.rule.limit, limit: :rule(RuleId { owner, index }) }
-  @visit(party).next_route = index + 1
-  may_fall_back = @visit(party).may_fall_back and @find_route(party) is none
+  cutoff = Cutoff { at: @agenda.now + route.rule.limit, limit: :rule(RuleId { owner, index }) }
+  @visits.move_on(party, @visits.at(party).next_member, index + 1)
+  may_fall_back = @visits.at(party).may_fall_back and @find_route(party) is none
   reason = reason_for(@causes[party])
   @pass_on(Origin { party, link: route.link }, target, reason, cutoff, may_fall_back)
 }
@@ -267,8 +328,13 @@ fn Run.forward(edit self, party: Id, index: Size, target: Id) {
 // The rule's link stays open, since a later visit may be able to use a fallback that this one has
 // to pass over.
 fn Run.fall_back(edit self, party: Id, name: Str) {
-  visit = @visit(party)
-  chain = visit.chain.extended(name, reason_for(@causes[party]), @now, visit.chain.last.cutoff)
+  proved require @is_acting(party)
+
+  claim never panics
+
+  visit = @visits.at(party)
+  chain =
+    visit.chain.extended(name, reason_for(@causes[party]), @agenda.now, visit.chain.last.cutoff)
   if visit.may_fall_back {
     @fallback = Fallback { name, chain }
   } else {
@@ -278,29 +344,46 @@ fn Run.fall_back(edit self, party: Id, name: Str) {
 
 // Returns the position of the party's next member whose link is open.
 fn Run.find_member(edit self, party: Id) -> Size? {
-  :group(team) = @directory.parties[party].kind else return none
-  for index in @visit(party).next_member..team.members.size {
-    if @links.is_open(team.members[index].link, @now) { return index }
-    @visit(party).next_member = index + 1
+  proved require @is_acting(party)
+
+  claim never panics
+  claim @only_moves_on(old self, party)
+  claim if result is some(index) {
+    @directory.parties[party].members().get(index) is some(member)
+      and @links.is_open(member.link, @agenda.now)
   }
 
-  none
+  :group(team) = @directory.parties[party].kind else return none
+  Visit { next_member, next_route, .. } = @visits.at(party)
+  var index = next_member
+  while index < team.members.size and not @links.is_open(team.members[index].link, @agenda.now) {
+    index += 1
+  }
+
+  if index > next_member { @visits.move_on(party, index, next_route) }
+  if index < team.members.size { index } else { none }
 }
 
 // Returns the position of the party's next rule that applies, and whose link is open.
 fn Run.find_route(edit self, party: Id) -> Size? {
-  routes = @directory.parties[party].routes
-  reason = @visit(party).chain.last.reason
-  for index in @visit(party).next_route..routes.size {
-    route = routes[index]
-    if @links.is_open(route.link, @now) and route.rule.applies(@causes[party], @sender, reason) {
-      return index
-    }
+  proved require @is_acting(party)
 
-    @visit(party).next_route = index + 1
+  claim never panics
+  claim @only_moves_on(old self, party)
+  claim if result is some(index) { @can_follow(party, index) }
+
+  routes = @directory.parties[party].routes
+  Visit { next_member, next_route, .. } = @visits.at(party)
+  reason = @visits.at(party).chain.last.reason
+  var index = next_route
+  while index < routes.size
+      and not (@links.is_open(routes[index].link, @agenda.now)
+        and routes[index].rule.applies(@causes[party], @sender, reason)) {
+    index += 1
   }
 
-  none
+  if index > next_route { @visits.move_on(party, next_member, index) }
+  if index < routes.size { index } else { none }
 }
 
 fn Run.pass_on(
@@ -311,40 +394,50 @@ fn Run.pass_on(
   cutoff: Cutoff,
   may_fall_back: Bool,
 ) {
+  proved require @is_acting(origin.party) and Int(target) < @directory.parties.size
+  proved require origin.link < @directory.link_count and @links.is_open(origin.link, @agenda.now)
+  proved require @has_time(@visits.at(origin.party).chain.last.cutoff) and @has_time(cutoff)
+
+  claim never panics except [out_of_steps]
+  claim @follows(old self) and @keeps_acting(old self)
   claim @work_left() < (old self).work_left()
 
-  @links.follow(origin.link, @now)
-  chain = @visit(origin.party).chain.extended(@directory.parties[target].name, reason, @now, cutoff)
+  @links.follow(origin.link, @agenda.now)
+  chain = @visits.at(origin.party).chain
+    .extended(@directory.parties[target].name, reason, @agenda.now, cutoff)
   if @refusal(origin.party, target) is some(why) {
     @links.close(origin.link)
     return @skip(chain, why)
   }
 
-  @visit(origin.party).waiting_for += 1
   @arrive(target, Visit { chain, origin, may_fall_back })
 }
 
 // Returns why the party can't pass the item to the target just now.
 fn Run.refusal(self, party: Id, target: Id) -> SkipReason? {
+  proved require @is_acting(party) and Int(target) < @directory.parties.size
+
   if not @was_visited[target] { return none }  // This spares a long chain a search at every hop.
-  if @visit(party).chain.passes_through(@directory.parties[target].name) { return :circular }
+  if @visits.at(party).chain.passes_through(@directory.parties[target].name) { return :circular }
   if @visits.has(target) { :in_progress } else { none }
 }
 
 fn Run.leave(edit self, party: Id) {
+  proved require @is_acting(party) and @visits.is_alone(party)
+
+  claim never panics except [out_of_steps]
+  claim @acting is none and @follows(old self)
+  claim @work_left() <= (old self).work_left()
+
   was_stopped = @find_member(party) is not none
-    or (@find_route(party) is not none and not @has_time(@visit(party).chain.last.cutoff))
+    or (@find_route(party) is not none and not @has_time(@visits.at(party).chain.last.cutoff))
 
-  visit = @visits.swap_remove(party) else panic("a visit ends once")
-  if was_stopped { @stopped.push((party, visit)) }
+  if was_stopped { @stopped.push((party, @visits.at(party))) }
 
-  origin = visit.origin else return
-  if was_stopped or visit.has_stopped_beneath {
-    @visit(origin.party).has_stopped_beneath = true
-  } else {
-    @links.close(origin.link)
-  }
-
-  @visit(origin.party).waiting_for -= 1
-  if @visit(origin.party).waiting_for == 0 { @wake(origin.party, @now) }
+  came_by = @visits.at(party).origin
+  is_cut_short = @visits.end(party, was_stopped)
+  @acting = proof_only(none)
+  origin = came_by else return
+  if not is_cut_short { @links.close(origin.link) }
+  if not @visits.is_waiting(origin.party) { @agenda.add(origin.party, @agenda.now) }
 }

@@ -1,0 +1,169 @@
+// The parties that hold the item. Each visit lasts until all those that it has started are over.
+
+part proofs/visits
+
+import ./chain { Chain }
+import ./directory { Id }
+
+// The party that passed the item on, and the link that it followed.
+internal data Origin { party: Id, link: Size }
+
+// One party's hold on the item.
+internal data Visit {
+  chain: Chain,
+  origin: Origin?,
+  may_fall_back: Bool,  // Whether nobody above has anything to try after this visit.
+  next_member: Size = 0,
+  next_route: Size = 0,
+}
+
+type Node {
+  visit: Visit,
+  waiting_for: Size = 0,  // The number of visits that this one has started, and that go on.
+  has_stopped_beneath: Bool = false,  // Whether a limit has stopped a visit beneath this one.
+}
+
+internal type Visits { nodes: Map<Id, Node> = Map() }
+  claim every _, node in @nodes { is_beneath_origin(@nodes, node.visit) }
+  claim every party: Id { started_by(@nodes, party) == waiting_for(@nodes, party) }
+
+internal spec fn Visits.get(self, party: Id) -> Visit? {
+  opaque
+
+  @nodes.get(party)?.visit
+}
+
+internal spec fn Visits.count(self) -> Int { @nodes.size }
+
+// The party holds the item, and has no visit to wait for.
+internal spec fn Visits.is_alone(self, party: Id) -> Bool {
+  opaque
+
+  claim if result { @get(party) is not none }
+
+  @nodes.get(party)?.waiting_for == 0
+}
+
+internal fn Visits.new() -> Visits {
+  claim result.count() == 0 and every party: Id { result.get(party) is none }
+
+  Visits {}
+}
+
+internal fn Visits.has(self, party: Id) -> Bool {
+  claim result == (@get(party) is not none)
+
+  @nodes.has(party)
+}
+
+internal fn Visits.at(self, party: Id) -> read Visit {
+  proved require @get(party) is not none
+
+  claim never panics
+  claim @get(party) == result
+
+  @nodes[party].visit
+}
+
+internal fn Visits.is_waiting(self, party: Id) -> Bool {
+  proved require @get(party) is not none
+
+  claim never panics
+  claim result == not @is_alone(party)
+
+  @nodes[party].waiting_for > 0
+}
+
+internal fn Visits.start(edit self, party: Id, take visit: Visit) {
+  proved require @get(party) is none
+  proved require if visit.origin is some(origin) {
+    @get(origin.party) is some(above) and above.chain.length() < visit.chain.length()
+  }
+
+  claim never panics
+  claim @count() == (old self).count() + 1
+  claim @get(party) == old visit and @is_alone(party)
+  claim every other: Id {
+    other == party
+      or (@get(other) == (old self).get(other)
+        and @is_alone(other) == ((old self).is_alone(other) and (old visit).origin?.party != other))
+  }
+
+  if visit.origin is some(origin) {
+    prove started_by(@nodes, origin.party) <= @nodes.size
+    @nodes[origin.party].waiting_for += 1
+  }
+
+  prove every other: Id { started_by(@nodes, other) == started_by(old @nodes, other) }
+  @nodes[party] = Node { visit }
+}
+
+// Returns whether a limit has stopped this visit, or any beneath it.
+internal fn Visits.end(edit self, party: Id, was_stopped: Bool) -> Bool {
+  proved require @is_alone(party)
+
+  spec above = (old self).get(party)?.origin?.party
+  claim never panics
+  claim @count() == (old self).count() - 1
+  claim @get(party) is none
+  claim if above is some(id) { @get(id) is not none and not (old self).is_alone(id) }
+  claim every other: Id {
+    other == party
+      or (@get(other) == (old self).get(other)
+        and (above == other or @is_alone(other) == (old self).is_alone(other)))
+  }
+
+  prove started_by(@nodes, party) == 0
+  prove every _, node in @nodes { node.visit.origin?.party != party }
+  origin = @nodes[party].visit.origin
+  is_cut_short = was_stopped or @nodes[party].has_stopped_beneath
+  @nodes.swap_remove(party)
+  prove every other: Id {
+    started_by(@nodes, other) == started_by(old @nodes, other) - Int(above == other)
+  }
+
+  prove every _, node in @nodes { is_beneath_origin(@nodes, node.visit) }
+  if origin is some(from) {
+    spec rest = @nodes
+    prove started_by(@nodes, from.party) >= 0
+    edit node = @nodes[from.party]
+    node.waiting_for -= 1
+    if is_cut_short { node.has_stopped_beneath = true }
+    prove every other: Id { started_by(@nodes, other) == started_by(rest, other) }
+  }
+
+  is_cut_short
+}
+
+// Moves the party on in its lists of members and rules.
+internal fn Visits.move_on(edit self, party: Id, next_member: Size, next_route: Size) {
+  proved require @get(party) is not none
+
+  claim never panics
+  claim @count() == (old self).count()
+  claim (old self).get(party) is some(was)
+    and @get(party) == Visit { ..was, next_member, next_route }
+  claim every other: Id {
+    (other == party or @get(other) == (old self).get(other))
+      and @is_alone(other) == (old self).is_alone(other)
+  }
+
+  edit visit = @nodes[party].visit
+  (visit.next_member, visit.next_route) = (next_member, next_route)
+  prove every other: Id { started_by(@nodes, other) == started_by(old @nodes, other) }
+}
+
+// Visits can't all be waiting, since the deepest has nothing to wait for.
+internal proof fn someone_is_alone(visits: Visits) {
+  require every party: Id { not visits.is_alone(party) }
+
+  claim visits.count() == 0 and every party: Id { visits.get(party) is none }
+
+  entries = visits.nodes.entry_list()
+  if entries.size > 0 {
+    deepest = entries[find_greatest(entries.map(entry => entry.value.visit.chain.length()))]
+    prove every entry in entries { entry.value.visit.origin?.party != deepest.key }
+    prove started_by(visits.nodes, deepest.key) == 0
+    prove visits.is_alone(deepest.key)
+  }
+}
