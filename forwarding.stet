@@ -11,6 +11,7 @@ import ./core/plan as plans
 import ./core/planner
 import ./core/roster
 import ./core/rules
+import ./core/situation as situations
 import ./core/status
 
 pub type Person = rules.Person
@@ -29,7 +30,6 @@ pub const forever: rules.Span = rules.forever
 pub type Directory = directory.Directory
 pub type DirectoryError = directory.DirectoryError
 pub type UnknownName = directory.UnknownName
-pub type Roster = roster.Roster  // This is only for claims.
 
 pub type Chain = chain.Chain
 pub type Hop = chain.Hop
@@ -51,9 +51,15 @@ pub type Ending = plans.Ending
 pub type Fallback = plans.Fallback
 pub type Failure = plans.Failure
 
+// These are only for claims.
+pub type Roster = roster.Roster
+pub type Situation = situations.Situation
+
 // Returns what becomes of an item. A person with no status is there, and doesn't answer.
 pub fn plan(directory: Directory, item: Item, statuses: Map<Text, Status> = Map()) -> Plan
     fails PlanError {
+  spec situation = Situation { roster: directory.roster, item, statuses }
+
   claim terminates
   claim never panics except [agenda.out_of_steps]
   claim succeeds == planner.names_are_known(directory, item, statuses)
@@ -67,6 +73,22 @@ pub fn plan(directory: Directory, item: Item, statuses: Map<Text, Status> = Map(
       offer.chain.last.name == offer.person
         and every hop in offer.chain.hops() { offer.ends <= hop.cutoff.at }
     }
+  }
+
+  // Each offer follows from the user's own rules, memberships and limits.
+  claim if succeeds {
+    every offer in result.offers { situation.is_true_offer(offer, result.ends) }
+  }
+
+  // Nobody who's busy or absent is offered anything.
+  claim if succeeds {
+    every offer in result.offers { statuses.get(offer.person) is not some(:busy | :absent) }
+  }
+
+  // Nothing outlasts the plan, which ends by the item's limit.
+  claim if succeeds {
+    0s <= result.ends <= item.limit
+      and every offer in result.offers { 0s <= offer.starts <= offer.ends <= result.ends }
   }
 
   // An acceptance is that person's answer to an offer, and nothing goes on after it.

@@ -39,25 +39,30 @@ fn answer_time(offer: Offer, statuses: Map<Text, Status>) -> Duration? {
 internal fn offers_until(offers: [Offer], answer: Answer) -> List<Offer> {
   proved require nobody_twice(offers)
   proved require every offer in offers {
-    fits_its_chain(offer) and if offer.person == answer.person { answer.at <= offer.ends }
+    fits_its_chain(offer)
+      and if offer.person == answer.person { offer.starts <= answer.at <= offer.ends }
+      and offer.starts <= offer.ends
   }
 
   claim nobody_twice(result)
-  claim every offer in result { fits_its_chain(offer) and offer.ends <= answer.at }
+  claim every offer in result {
+    fits_its_chain(offer) and offer.starts <= offer.ends <= answer.at
+  }
+
   claim every kept in result {
-    any offer in offers { is_shortened(kept, offer) }
+    any offer in offers { is_shortened(kept, offer, answer.at) }
   }
 
   claim every offer in offers {
     if offer.person == answer.person {
-      any kept in result { is_shortened(kept, offer) }
+      any kept in result { is_shortened(kept, offer, answer.at) }
     }
   }
 
   var made = List<Offer>()
   for index, offer in offers {
     invariant every kept in made {
-      any i in 0..index { is_shortened(kept, offers[i]) }
+      any i in 0..index { is_shortened(kept, offers[i], answer.at) }
     }
 
     if offer.person == answer.person {
@@ -72,6 +77,6 @@ internal fn offers_until(offers: [Offer], answer: Answer) -> List<Offer> {
   made
 }
 
-spec fn is_shortened(kept: Offer, offer: Offer) -> Bool {
-  kept.person == offer.person and kept.starts == offer.starts and kept.ends <= offer.ends
+spec fn is_shortened(kept: Offer, offer: Offer, at: Duration) -> Bool {
+  kept == Offer { ..offer, ends: min(offer.ends, at), outcome: kept.outcome }
 }

@@ -43,6 +43,8 @@ pub type Chain { pub readonly last: Hop, before: Frozen<Chain>? }
   claim if @before is some(above) { @last.cutoff.at <= above.last.cutoff.at }
 
 internal fn Chain.start(item: Item) -> Chain {
+  claim result.all_hops() == [result.last]
+
   cutoff = Cutoff { at: item.limit, limit: :item }
   Chain { last: Hop { name: item.to, reason: item.reason, at: 0s, cutoff }, before: none }
 }
@@ -50,7 +52,7 @@ internal fn Chain.start(item: Item) -> Chain {
 // The new hop stays under the limits that the chain has already, as well as its own.
 internal fn Chain.extended(self, name: Str, reason: Reason, at: Duration, own: Cutoff) -> Chain {
   claim result.last.cutoff.at == min(@last.cutoff.at, own.at)
-  claim result.length() == @length() + 1
+  claim result.all_hops() == @all_hops() + [result.last]
 
   cutoff = @last.cutoff.narrowed(own)
   Chain { last: Hop { name, reason, at: min(at, cutoff.at), cutoff }, before: Frozen.of(self) }
@@ -58,7 +60,7 @@ internal fn Chain.extended(self, name: Str, reason: Reason, at: Duration, own: C
 
 // Returns every hop, starting with the party that the item was addressed to.
 pub fn Chain.hops(self) -> List<Hop> {
-  claim result.reversed() == newest_first(self)
+  claim result.reversed() == newest_first(self) and result == @all_hops()
   claim every hop in result { @last.cutoff.at <= hop.cutoff.at }
 
   var hops: List<Hop> = [@last], rest = @before
@@ -74,15 +76,30 @@ pub fn Chain.hops(self) -> List<Hop> {
   hops.reversed()
 }
 
-internal spec fn Chain.length(self) -> Int { newest_first(self).size }
+// What `hops` returns.
+pub spec fn Chain.all_hops(self) -> [Hop] {
+  opaque
+
+  claim result.size > 0 and result[result.size - 1] == @last
+
+  newest_first(self).reversed()
+}
+
+internal spec fn Chain.length(self) -> Int { @all_hops().size }
 
 spec fn newest_first(chain: Chain) -> [Hop] {
   [chain.last] + if chain.before is some(above) { newest_first(above.value) } else { [] }
 }
 
 internal fn Chain.passes_through(self, name: Str) -> Bool {
+  claim result == any hop in @all_hops() { hop.name == name }
+
+  prove @all_hops().reversed() == newest_first(self)
   var chain: read Chain = self
   while chain.last.name != name {
+    invariant newest_first(chain).any(hop => hop.name == name)
+      == newest_first(self).any(hop => hop.name == name)
+
     before = chain.before else return false
     chain = before.value
   }

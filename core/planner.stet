@@ -4,6 +4,7 @@ import ./answer { first_answer, offers_until }
 import ./directory { Directory }
 import ./plan { Plan, fits_its_chain, nobody_twice }
 import ./rules { Item }
+import ./situation { Situation }
 import ./status { Status, causes }
 import ./unfold { unfold }
 
@@ -25,10 +26,31 @@ pub spec fn names_are_known(directory: Directory, item: Item, statuses: Map<Text
 
 pub fn make_plan(directory: Directory, item: Item, statuses: Map<Text, Status>) -> Plan
     fails PlanError {
+  spec situation = Situation { roster: directory.roster, item, statuses }
   claim succeeds == names_are_known(directory, item, statuses)
   claim if succeeds { nobody_twice(result.offers) }
   claim if succeeds {
     every offer in result.offers { fits_its_chain(offer) }
+  }
+
+  claim if succeeds { 0s <= result.ends <= item.limit }
+  claim if succeeds {
+    every offer in result.offers { situation.is_true_offer(offer, result.ends) }
+  }
+
+  claim if succeeds {
+    every offer in result.offers {
+      0s <= offer.starts <= offer.ends
+        and if statuses.get(offer.person) is some(:answers_after(delay)) {
+          offer.ends <= offer.starts + delay
+        }
+    }
+  }
+
+  claim if succeeds and result.ending is :accepted(person) {
+    statuses.get(person) is some(:answers_after(delay)) and any offer in result.offers {
+      offer.person == person and offer.starts + delay == result.ends
+    }
   }
 
   recipient = directory.find(item.to) else fail :unknown_recipient(item.to)
@@ -39,7 +61,7 @@ pub fn make_plan(directory: Directory, item: Item, statuses: Map<Text, Status>) 
     if directory.parties[party].kind is :group(_) { fail :unknown_person(name) }
   }
 
-  unfolded = unfold(directory, item, recipient, causes(directory, statuses))
+  unfolded = unfold(directory, item, recipient, causes(directory, statuses), proof_only(situation))
   offers = unfolded.timeline.offers
   answer = first_answer(offers, statuses) else return Plan {
     offers,
@@ -47,6 +69,11 @@ pub fn make_plan(directory: Directory, item: Item, statuses: Map<Text, Status>) 
     ending: unfolded.ending,
     ends: unfolded.ends,
     unreachable: unfolded.unreachable,
+  }
+
+  prove 0s <= answer.at <= unfolded.ends
+  prove every offer in offers {
+    if offer.person == answer.person { offer.starts <= answer.at <= offer.ends }
   }
 
   Plan {

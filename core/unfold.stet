@@ -12,7 +12,8 @@ import ./directory { Directory, Id, Party, Team }
 import ./expiries { Expiries }
 import ./links { Links }
 import ./plan { Ending, Fallback, Offer, Skip, SkipReason, Unreachable }
-import ./rules { Cause, Item, Reason, Span, reason_for }
+import ./rules { Cause, Item, Reason, Span, forever, reason_for }
+import ./situation { Situation }
 import ./timeline { Timeline }
 import ./visits { Origin, Visit, Visits, someone_is_alone }
 
@@ -30,18 +31,28 @@ type Run {
   stopped: List<(Id, Visit)> = [],  // The visits that a limit ended with members or rules left.
   ignores_limits: Bool,             // If so, people are flagged where they would have had an offer.
   unreachable: Map<Text, Unreachable> = Map(),
+  situation: ProofOnly<Situation>,
   acting: ProofOnly<Id?> = proof_only(none),  // The party that's in the middle of a step.
 }
+  claim describes(@situation, @directory, @causes) and @sender == @situation.item.from
   claim @causes.size == @was_visited.size == @directory.parties.size
   claim @links.open_after.size == @directory.link_count
   claim every party: Id {
     if @visits.get(party) is some(visit) {
-      is_at(@directory, party, visit, @agenda.now) and @was_visited[party]
+      is_at(@situation, @directory, party, visit, @agenda.now)
+        and has_visited(@directory, @was_visited, visit.chain)
+        and @was_visited[party]
     }
   }
   claim every (party, visit) in @stopped {
-    is_at(@directory, party, visit, @agenda.now) and @was_visited[party]
+    is_at(@situation, @directory, party, visit, @agenda.now)
+      and has_visited(@directory, @was_visited, visit.chain)
+      and @was_visited[party]
   }
+  claim every offer in @timeline.offers {
+    @situation.is_true_offer(offer, forever) and 0s <= offer.starts
+  }
+  claim @ignores_limits or @agenda.ends_by(@situation.item.limit)
   // A visit that has nothing to wait for has one wakeup, unless it's acting. No other has any.
   claim every party: Id {
     @agenda.count_for(party) == Int(@visits.is_alone(party) and @acting != party)
@@ -59,27 +70,24 @@ internal data Unfolded {
   unreachable: List<Unreachable>,
 }
 
-internal spec fn is_ready(
-  directory: Directory,
-  item: Item,
-  recipient: Id,
-  causes: SideTable<Id, Cause>,
-) -> Bool {
-  directory.parties.get(Int(recipient))?.name == item.to and causes.size == directory.parties.size
-}
-
 // Returns all that happens if nobody answers.
 internal fn unfold(
   directory: Directory,
   item: Item,
   recipient: Id,
   causes: SideTable<Id, Cause>,
+  situation: ProofOnly<Situation>,
 ) -> Unfolded {
-  proved require is_ready(directory, item, recipient, causes)
+  proved require describes(situation, directory, causes) and situation.item == item
+  proved require directory.parties.get(Int(recipient))?.name == item.to
 
   claim never panics except [out_of_steps]
+  claim 0s <= result.ends <= item.limit and result.ending is not :accepted(_)
+  claim every offer in result.timeline.offers {
+    situation.is_true_offer(offer, forever) and 0s <= offer.starts <= offer.ends <= result.ends
+  }
 
-  var run = play(directory, item, recipient, causes, ignores_limits: false)
+  var run = play(directory, item, recipient, causes, situation, ignores_limits: false)
   ending = run.ending(item)
   ends = run.agenda.now
   skips = replace(edit run.skips, [])
@@ -88,7 +96,14 @@ internal fn unfold(
 
   // Resuming finds everyone, unless it matters by which way the item first comes to a party.
   if directory.asks_why_items_arrive() and Expiries.of(run.timeline.offers) is some(expiries) {
-    for _, found in play(directory, item, recipient, causes, ignores_limits: true).unreachable {
+    for _, found in play(
+      directory,
+      item,
+      recipient,
+      causes,
+      situation,
+      ignores_limits: true,
+    ).unreachable {
       _ = run.flag(found.chain, expiries.blame(found.chain))
     }
   }
@@ -101,12 +116,16 @@ fn play(
   item: Item,
   recipient: Id,
   causes: SideTable<Id, Cause>,
+  situation: ProofOnly<Situation>,
   ignores_limits: Bool,
 ) -> Run {
-  proved require is_ready(directory, item, recipient, causes)
+  proved require describes(situation, directory, causes) and situation.item == item
+  proved require directory.parties.get(Int(recipient))?.name == item.to
 
   claim never panics except [out_of_steps]
-  claim result.is_idle()
+  claim result.is_idle() and result.outlasts_offers()
+  claim identical(result.situation, situation) and result.ignores_limits == ignores_limits
+  claim identical(result.directory, directory)
 
   var run = Run {
     directory,
@@ -115,9 +134,12 @@ fn play(
     links: Links(directory.link_count),
     was_visited: SideTable<Id, Bool>.filled(directory.parties, false),
     ignores_limits,
+    situation,
   }
 
-  run.arrive(recipient, Visit { chain: Chain.start(item), origin: none, may_fall_back: true })
+  chain = Chain.start(item)
+  prove situation.is_true_way(chain.all_hops())
+  run.arrive(recipient, Visit { chain, origin: none, may_fall_back: true })
   run.finish_agenda()
   run
 }
@@ -134,13 +156,12 @@ fn Run.resume_stopped(edit self) {
   proved require @is_idle()
 
   claim never panics except [out_of_steps]
+  claim identical(@timeline, old @timeline)
 
   @ignores_limits = true
   for (party, visit) in replace(edit @stopped, []) {
-    invariant @is_idle() and @agenda.now >= old @agenda.now
-    invariant every id: Id {
-      if (old @was_visited).get(id) == true { @was_visited.get(id) == true }
-    }
+    invariant @is_idle() and @agenda.now >= old @agenda.now and identical(@timeline, old @timeline)
+    invariant has_grown(old @was_visited, @was_visited)
 
     @visits.start(party, Visit { ..visit, origin: none })
     @agenda.add(party, @agenda.now)
@@ -166,7 +187,9 @@ fn Run.finish_agenda(edit self) {
 }
 
 fn Run.arrive(edit self, party: Id, take visit: Visit) {
-  proved require is_at(@directory, party, visit, @agenda.now) and @is_now(visit.chain.last)
+  proved require is_at(@situation, @directory, party, visit, @agenda.now)
+    and @is_now(visit.chain.last)
+  proved require has_visited_before(@directory, @was_visited, visit.chain)
   proved require @visits.get(party) is none and @acting == visit.origin?.party
   proved require if visit.origin is some(origin) {
     @visits.get(origin.party) is some(above) and above.chain.length() < visit.chain.length()
@@ -188,11 +211,17 @@ fn Run.arrive(edit self, party: Id, take visit: Visit) {
 
 // Offers the item if the person can have it, and returns when their rules take over.
 fn Run.try_person(edit self, party: Id, rings_for: Span, chain: Chain) -> Duration {
-  proved require Int(party) < @directory.parties.size and @is_now(chain.last)
+  proved require leads_to(@situation, @directory, party, chain) and @is_now(chain.last)
+  proved require @directory.parties[party].kind == :person(rings_for)
 
   claim never panics
-  claim result >= @agenda.now
+  claim result >= @agenda.now and (@ignores_limits or result <= @situation.item.limit)
+  claim if @ignores_limits { identical(@timeline, old @timeline) }
+  claim every index in old @timeline.offers.size..@timeline.offers.size {
+    @timeline.offers[index].ends == result
+  }
 
+  proof person_is_described(@situation, @directory, @causes, party)
   match @causes[party] {
     :absent => @skip(chain, :absent)
     :busy => @skip(chain, :busy)
@@ -286,6 +315,7 @@ fn Run.try_members(edit self, party: Id, team: Team, first: Size) {
   cutoff = members_cutoff(hop, team)
     .narrowed(Cutoff { at: @agenda.now + team.member_limit, limit: :member(hop.name) })
 
+  spec from = hop
   var index = first
   loop {
     invariant @follows(old self) and @keeps_acting(old self)
@@ -295,13 +325,11 @@ fn Run.try_members(edit self, party: Id, team: Team, first: Size) {
 
     member = team.members[index]
     @visits.move_on(party, index + 1, @visits.at(party).next_route)
-    @pass_on(
-      Origin { party, link: member.link },
-      member.party,
-      :member,
-      cutoff,
-      may_fall_back: false,
+    chain = @chain_to(party, member.party, :member, cutoff)
+    proof membership_is_a_step(
+      @situation, @directory, @causes, party, index, from, chain.last, @agenda.now,
     )
+    @pass_on(Origin { party, link: member.link }, member.party, chain, may_fall_back: false)
     if team.order == :in_turn { return }
     index = @find_member(party) else return
   }
@@ -321,8 +349,18 @@ fn Run.forward(edit self, party: Id, index: Size, target: Id) {
   cutoff = Cutoff { at: @agenda.now + route.rule.limit, limit: :rule(RuleId { owner, index }) }
   @visits.move_on(party, @visits.at(party).next_member, index + 1)
   may_fall_back = @visits.at(party).may_fall_back and @find_route(party) is none
-  reason = reason_for(@causes[party])
-  @pass_on(Origin { party, link: route.link }, target, reason, cutoff, may_fall_back)
+  chain = @chain_to(party, target, reason_for(@causes[party]), cutoff)
+  proof rule_is_a_step(
+    @situation,
+    @directory,
+    @causes,
+    party,
+    index,
+    @visits.at(party).chain.last,
+    chain.last,
+    @agenda.now,
+  )
+  @pass_on(Origin { party, link: route.link }, target, chain, may_fall_back)
 }
 
 // The rule's link stays open, since a later visit may be able to use a fallback that this one has
@@ -386,36 +424,44 @@ fn Run.find_route(edit self, party: Id) -> Size? {
   if index < routes.size { index } else { none }
 }
 
-fn Run.pass_on(
-  edit self,
-  origin: Origin,
-  target: Id,
-  reason: Reason,
-  cutoff: Cutoff,
-  may_fall_back: Bool,
-) {
+fn Run.chain_to(self, party: Id, target: Id, reason: Reason, cutoff: Cutoff) -> Chain {
+  proved require @is_acting(party) and Int(target) < @directory.parties.size
+
+  @visits.at(party).chain.extended(@directory.parties[target].name, reason, @agenda.now, cutoff)
+}
+
+fn Run.pass_on(edit self, origin: Origin, target: Id, take chain: Chain, may_fall_back: Bool) {
   proved require @is_acting(origin.party) and Int(target) < @directory.parties.size
   proved require origin.link < @directory.link_count and @links.is_open(origin.link, @agenda.now)
-  proved require @has_time(@visits.at(origin.party).chain.last.cutoff) and @has_time(cutoff)
+  proved require chain.all_hops() == @visits.at(origin.party).chain.all_hops() + [chain.last]
+  proved require @situation.is_step(@visits.at(origin.party).chain.last, chain.last)
+  proved require chain.last.name == @directory.parties[target].name
+  proved require chain.last.at <= @agenda.now and @is_now(chain.last)
 
   claim never panics except [out_of_steps]
   claim @follows(old self) and @keeps_acting(old self)
   claim @work_left() < (old self).work_left()
 
   @links.follow(origin.link, @agenda.now)
-  chain = @visits.at(origin.party).chain
-    .extended(@directory.parties[target].name, reason, @agenda.now, cutoff)
   if @refusal(origin.party, target) is some(why) {
     @links.close(origin.link)
     return @skip(chain, why)
   }
 
+  proof one_more_step(@situation, @visits.at(origin.party).chain, chain)
   @arrive(target, Visit { chain, origin, may_fall_back })
 }
 
 // Returns why the party can't pass the item to the target just now.
 fn Run.refusal(self, party: Id, target: Id) -> SkipReason? {
   proved require @is_acting(party) and Int(target) < @directory.parties.size
+
+  claim never panics
+  claim if result is none {
+    @visits.get(target) is none and every hop in @visits.at(party).chain.all_hops() {
+      hop.name != @directory.parties[target].name
+    }
+  }
 
   if not @was_visited[target] { return none }  // This spares a long chain a search at every hop.
   if @visits.at(party).chain.passes_through(@directory.parties[target].name) { return :circular }

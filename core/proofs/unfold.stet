@@ -2,12 +2,72 @@
 
 part of unfold
 
-// The visit's chain has come to this party by now.
-spec fn is_at(directory: Directory, party: Id, visit: Visit, now: Duration) -> Bool {
+// The directory and the causes are those of the situation.
+internal spec fn describes(
+  situation: Situation,
+  directory: Directory,
+  causes: SideTable<Id, Cause>,
+) -> Bool {
+  opaque
+
+  claim if result { causes.size == directory.parties.size }
+
+  identical(situation.roster, directory.roster)
+    and causes.size == directory.parties.size
+    and every index, party in directory.parties {
+      causes.items[index] == situation.cause(party.name)
+        and if party.kind is :person(_) {
+          (causes.items[index] == :unanswered) == situation.is_free(party.name)
+        }
+    }
+}
+
+spec fn leads_to(situation: Situation, directory: Directory, party: Id, chain: Chain) -> Bool {
   Int(party) < directory.parties.size
-    and visit.chain.last.name == directory.parties[party].name
+    and chain.last.name == directory.parties[party].name
+    and 0s <= chain.last.at <= chain.last.cutoff.at <= situation.item.limit
+    and situation.is_true_way(chain.all_hops())
+}
+
+// The visit's chain has come to this party by now.
+spec fn is_at(
+  situation: Situation,
+  directory: Directory,
+  party: Id,
+  visit: Visit,
+  now: Duration,
+) -> Bool {
+  leads_to(situation, directory, party, visit.chain)
     and visit.chain.last.at <= now
     and if visit.origin is some(origin) { origin.link < directory.link_count }
+}
+
+spec fn is_marked(directory: Directory, was_visited: SideTable<Id, Bool>, name: Str) -> Bool {
+  directory.find(name) is some(id) and was_visited.get(id) == true
+}
+
+spec fn has_visited(directory: Directory, was_visited: SideTable<Id, Bool>, chain: Chain) -> Bool {
+  every hop in chain.all_hops() { is_marked(directory, was_visited, hop.name) }
+}
+
+spec fn has_visited_before(
+  directory: Directory,
+  was_visited: SideTable<Id, Bool>,
+  chain: Chain,
+) -> Bool {
+  every hop in chain.all_hops() {
+    hop.name == chain.last.name or is_marked(directory, was_visited, hop.name)
+  }
+}
+
+spec fn has_grown(earlier: SideTable<Id, Bool>, later: SideTable<Id, Bool>) -> Bool {
+  earlier.size == later.size and every index, was in earlier.items {
+    if was { later.items[index] }
+  }
+}
+
+spec fn Run.outlasts_offers(self) -> Bool {
+  every offer in @timeline.offers { @agenda.reaches(offer.ends) }
 }
 
 spec fn Run.is_acting(self, party: Id) -> Bool {
@@ -26,15 +86,16 @@ spec fn Run.can_follow(self, party: Id, index: Int) -> Bool {
   @directory.parties.get(Int(party)) is some(owner)
     and owner.routes.get(index) is some(route)
     and @links.is_open(route.link, @agenda.now)
+    and @visits.get(party) is some(visit)
+    and route.rule.applies(@causes[party], @sender, visit.chain.last.reason)
 }
 
 // This is a later state of the same run.
 spec fn Run.follows(self, earlier: Run) -> Bool {
   @agenda.now >= earlier.agenda.now
-    and @was_visited.size == earlier.was_visited.size
-    and every index, was in earlier.was_visited.items {
-      if was { @was_visited.items[index] }
-    }
+    and has_grown(earlier.was_visited, @was_visited)
+    and (if @ignores_limits { identical(@timeline, earlier.timeline) })
+    and if earlier.outlasts_offers() { @outlasts_offers() }
 }
 
 // The same party is still in the middle of the same step.
@@ -55,4 +116,83 @@ spec fn Run.only_moves_on(self, earlier: Run, party: Id) -> Bool {
     and @visits.get(party) is some(visit)
     and earlier.visits.get(party) is some(was)
     and visit == Visit { ..was, next_member: visit.next_member, next_route: visit.next_route }
+}
+
+proof fn person_is_described(
+  situation: Situation,
+  directory: Directory,
+  causes: SideTable<Id, Cause>,
+  id: Id,
+) {
+  require describes(situation, directory, causes) and Int(id) < directory.parties.size
+
+  spec party = directory.parties[id]
+  claim if party.kind is :person(rings_for) {
+    situation.roster.person(party.name)?.rings_for == rings_for
+      and (causes[id] == :unanswered) == situation.is_free(party.name)
+  }
+}
+
+proof fn membership_is_a_step(
+  situation: Situation,
+  directory: Directory,
+  causes: SideTable<Id, Cause>,
+  party: Id,
+  index: Size,
+  from: Hop,
+  to: Hop,
+  now: Duration,
+) {
+  require describes(situation, directory, causes)
+    and directory.parties.get(Int(party))?.name == from.name
+  require 0s <= from.at <= min(now, from.cutoff.at)
+    and to.at == min(now, to.cutoff.at)
+    and to.reason == :member
+  require directory.parties[party].kind is :group(team)
+    and index < team.members.size
+    and to.name == directory.parties[team.members[index].party].name
+    and to.cutoff == from.cutoff.narrowed(members_cutoff(from, team)
+      .narrowed(Cutoff { at: now + team.member_limit, limit: :member(from.name) }))
+
+  claim situation.is_step(from, to)
+
+  prove situation.is_membership(from, to)
+}
+
+proof fn rule_is_a_step(
+  situation: Situation,
+  directory: Directory,
+  causes: SideTable<Id, Cause>,
+  party: Id,
+  index: Size,
+  from: Hop,
+  to: Hop,
+  now: Duration,
+) {
+  require describes(situation, directory, causes)
+    and directory.parties.get(Int(party))?.name == from.name
+  require 0s <= from.at <= min(now, from.cutoff.at)
+    and to.at == min(now, to.cutoff.at)
+    and to.reason == reason_for(causes[party])
+  require directory.parties[party].routes.get(index) is some(route)
+    and route.destination is :party(target)
+    and to.name == directory.parties[target].name
+    and route.rule.applies(causes[party], situation.item.from, from.reason)
+    and to.cutoff == from.cutoff.narrowed(Cutoff {
+      at: now + route.rule.limit,
+      limit: :rule(RuleId { owner: from.name, index }),
+    })
+
+  claim situation.is_step(from, to)
+
+  prove situation.is_rule(from, index, to)
+}
+
+proof fn one_more_step(situation: Situation, chain: Chain, longer: Chain) {
+  require situation.is_true_way(chain.all_hops()) and situation.is_step(chain.last, longer.last)
+  require longer.all_hops() == chain.all_hops() + [longer.last]
+  require every hop in chain.all_hops() { hop.name != longer.last.name }
+
+  claim situation.is_true_way(longer.all_hops())
+  claim chain.last.at <= longer.last.at <= longer.last.cutoff.at <= chain.last.cutoff.at
 }

@@ -1,0 +1,89 @@
+// What it means for a plan to be true to what the user gave. Only claims use this, and it calls
+// none of the planner's code.
+
+import ./chain { Cutoff, Hop, RuleId }
+import ./plan { Offer }
+import ./roster { Roster, are_distinct }
+import ./rules { Cause, Item, Reason, Rule }
+import ./status { Status, true_cause }
+
+pub spec data Situation { roster: Roster, item: Item, statuses: Map<Text, Status> }
+
+pub spec fn Situation.cause(self, name: Str) -> Cause { true_cause(@roster, @statuses, name) }
+
+// This is a person who's neither busy nor absent.
+pub spec fn Situation.is_free(self, name: Str) -> Bool {
+  @roster.person(name) is not none and @statuses.get(name) is not some(:busy | :absent)
+}
+
+pub spec fn Situation.applies(self, rule: Rule, owner: Str, arrived: Reason) -> Bool {
+  rule.when.has(@cause(owner)) and rule.arrived.has(arrived) and match rule.from {
+    :anyone => true
+    :only(names) => any name in names { @item.from == name }
+    :except(names) => every name in names { @item.from != name }
+  }
+}
+
+spec fn Situation.is_forwarded(self, from: Hop, to: Hop) -> Bool {
+  match @cause(from.name) {
+    :absent => to.reason == :absent
+    :busy => to.reason == :busy
+    :unanswered => to.reason == :unanswered
+  }
+}
+
+// A tie goes to the outer limit.
+spec fn first_of(outer: Cutoff, inner: Cutoff) -> Cutoff {
+  if outer.at <= inner.at { outer } else { inner }
+}
+
+// A group's limit starts when the group gets the item, and its member limit when the member does.
+pub spec fn Situation.is_membership(self, from: Hop, to: Hop) -> Bool {
+  group = @roster.group(from.name) else return false
+  for_all = Cutoff { at: from.at + group.limit, limit: :group(from.name) }
+  for_one = Cutoff { at: to.at + group.member_limit, limit: :member(from.name) }
+  group.members.has(to.name)
+    and to.reason == :member
+    and to.cutoff == first_of(first_of(from.cutoff, for_all), for_one)
+}
+
+// A rule's limit starts when the rule is followed.
+pub spec fn Situation.is_rule(self, from: Hop, index: Size, to: Hop) -> Bool {
+  rule = @roster.rules(from.name).get(index) else return false
+  own = Cutoff { at: to.at + rule.limit, limit: :rule(RuleId { owner: from.name, index }) }
+  @applies(rule, from.name, from.reason)
+    and rule.to == :party(to.name)
+    and @is_forwarded(from, to)
+    and to.cutoff == first_of(from.cutoff, own)
+}
+
+pub spec fn Situation.is_step(self, from: Hop, to: Hop) -> Bool {
+  opaque
+
+  from.at <= to.at <= to.cutoff.at <= from.cutoff.at
+    and (@is_membership(from, to) or any index: Size { @is_rule(from, index, to) })
+}
+
+// The hops start with the item's arrival, under its limit. Each later one is by a membership or by
+// a rule that applies, and is under that one's limits as well. They never come back to a party.
+pub spec fn Situation.is_true_way(self, hops: [Hop]) -> Bool {
+  opaque
+
+  claim if result { hops.size > 0 }
+
+  cutoff = Cutoff { at: @item.limit, limit: :item }
+  hops.first() == Hop { name: @item.to, reason: @item.reason, at: 0s, cutoff }
+    and (every index in 1..hops.size { @is_step(hops[index - 1], hops[index]) })
+    and are_distinct(hops.map(hop => hop.name))
+}
+
+// The offer is to a free person, by a true chain, and starts in time. It lasts until their ringing
+// ends, a limit above it runs out or the plan ends, whichever is first.
+pub spec fn Situation.is_true_offer(self, offer: Offer, plan_ends: Duration) -> Bool {
+  hop = offer.chain.last
+  person = @roster.person(offer.person) else return false
+  @is_free(offer.person)
+    and @is_true_way(offer.chain.all_hops())
+    and offer.starts == hop.at < hop.cutoff.at
+    and offer.ends == min(min(offer.starts + person.rings_for, hop.cutoff.at), plan_ends)
+}
