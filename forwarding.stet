@@ -109,5 +109,15 @@ pub fn plan(directory: Directory, item: Item, statuses: Map<Text, Status> = Map(
     }
   }
 
+  // A fallback is one that applies, and a failure says why.
+  claim if succeeds { situation.is_true_ending(result.ending, result.ends) }
+
+  // Only a free person whom the rules lead to is flagged, and nobody who has an offer.
+  claim if succeeds {
+    every flag in result.unreachable {
+      situation.is_true_flag(flag) and every offer in result.offers { offer.person != flag.person }
+    }
+  }
+
   planner.make_plan(directory, item, statuses)
 }

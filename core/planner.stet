@@ -53,6 +53,13 @@ pub fn make_plan(directory: Directory, item: Item, statuses: Map<Text, Status>) 
     }
   }
 
+  claim if succeeds { situation.is_true_ending(result.ending, result.ends) }
+  claim if succeeds {
+    every flag in result.unreachable {
+      situation.is_true_flag(flag) and every offer in result.offers { offer.person != flag.person }
+    }
+  }
+
   recipient = directory.find(item.to) else fail :unknown_recipient(item.to)
 
   // A misspelled name would otherwise leave someone who's absent to be offered the item.

@@ -2,7 +2,7 @@
 // none of the planner's code.
 
 import ./chain { Cutoff, Hop, RuleId }
-import ./plan { Offer }
+import ./plan { Ending, Fallback, Offer, Unreachable }
 import ./roster { Roster, are_distinct }
 import ./rules { Cause, Item, Reason, Rule }
 import ./status { Status, true_cause }
@@ -86,4 +86,47 @@ pub spec fn Situation.is_true_offer(self, offer: Offer, plan_ends: Duration) -> 
     and @is_true_way(offer.chain.all_hops())
     and offer.starts == hop.at < hop.cutoff.at
     and offer.ends == min(min(offer.starts + person.rings_for, hop.cutoff.at), plan_ends)
+}
+
+// The flag is for a free person, and a true chain leads to them.
+pub spec fn Situation.is_true_flag(self, flag: Unreachable) -> Bool {
+  @is_free(flag.person)
+    and flag.chain.last.name == flag.person
+    and @is_true_way(flag.chain.all_hops())
+}
+
+// A plan fails only if the item has no fallback, and is out of time only at the item's limit.
+pub spec fn Situation.is_true_ending(self, ending: Ending, at: Duration) -> Bool {
+  match ending {
+    :accepted(person) => @is_free(person)
+    :fallback(fallback) => @is_true_fallback(fallback)
+    :failed(why) => @item.fallback is none and (why == :out_of_time) == (at == @item.limit)
+  }
+}
+
+// The fallback is the item's own, or else that of a rule that applies at the end of a true chain,
+// where it's reached in time and isn't beneath a member.
+pub spec fn Situation.is_true_fallback(self, fallback: Fallback) -> Bool {
+  opaque
+
+  chain = fallback.chain else return @item.fallback == fallback.name
+  hops = chain.all_hops()
+  if hops.size < 2 { return false }
+
+  above = hops[..hops.size - 1]
+  (from, to) = (hops[hops.size - 2], chain.last)
+  @is_true_way(above)
+    and has_no_member(above)
+    and to.name == fallback.name
+    and @is_forwarded(from, to)
+    and to.cutoff == from.cutoff
+    and from.at <= to.at < to.cutoff.at
+    and any rule in @roster.rules(from.name) {
+      rule.to == :fallback(fallback.name) and @applies(rule, from.name, from.reason)
+    }
+}
+
+// The first hop's reason is whatever the user said, and isn't a membership in this directory.
+pub spec fn has_no_member(hops: [Hop]) -> Bool {
+  every index in 1..hops.size { hops[index].reason != :member }
 }

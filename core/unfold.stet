@@ -13,7 +13,7 @@ import ./expiries { Expiries }
 import ./links { Links }
 import ./plan { Ending, Fallback, Offer, Skip, SkipReason, Unreachable }
 import ./rules { Cause, Item, Reason, Span, forever, reason_for }
-import ./situation { Situation }
+import ./situation { Situation, has_no_member }
 import ./timeline { Timeline }
 import ./visits { Origin, Visit, Visits, someone_is_alone }
 
@@ -53,6 +53,13 @@ type Run {
     @situation.is_true_offer(offer, forever) and 0s <= offer.starts
   }
   claim @ignores_limits or @agenda.ends_by(@situation.item.limit)
+  claim @ignores_limits or if @fallback is some(fallback) { @situation.is_true_fallback(fallback) }
+  claim every person, flag in @unreachable {
+    @ignores_limits
+      and flag.person == person
+      and @situation.is_true_flag(flag)
+      and not @timeline.has(person)
+  }
   // A visit that has nothing to wait for has one wakeup, unless it's acting. No other has any.
   claim every party: Id {
     @agenda.count_for(party) == Int(@visits.is_alone(party) and @acting != party)
@@ -85,6 +92,12 @@ internal fn unfold(
   claim 0s <= result.ends <= item.limit and result.ending is not :accepted(_)
   claim every offer in result.timeline.offers {
     situation.is_true_offer(offer, forever) and 0s <= offer.starts <= offer.ends <= result.ends
+  }
+
+  claim situation.is_true_ending(result.ending, result.ends)
+  claim every flag in result.unreachable {
+    situation.is_true_flag(flag)
+      and every offer in result.timeline.offers { offer.person != flag.person }
   }
 
   var run = play(directory, item, recipient, causes, situation, ignores_limits: false)
@@ -156,7 +169,7 @@ fn Run.resume_stopped(edit self) {
   proved require @is_idle()
 
   claim never panics except [out_of_steps]
-  claim identical(@timeline, old @timeline)
+  claim identical(@timeline, old @timeline) and @ignores_limits
 
   @ignores_limits = true
   for (party, visit) in replace(edit @stopped, []) {
@@ -254,6 +267,9 @@ fn ring(chain: Chain, rings_for: Span) -> Offer {
 
 // Returns false, and adds nothing, if the person has an offer or a flag already.
 fn Run.flag(edit self, chain: Chain, cutoff: Cutoff) -> Bool {
+  proved require @ignores_limits and @situation.is_free(chain.last.name)
+  proved require @situation.is_true_way(chain.all_hops())
+
   person = chain.last.name
   if @timeline.has(person) or @unreachable.has(person) { return false }
   @unreachable[person] = Unreachable { person, cutoff, chain }
@@ -280,7 +296,7 @@ fn Run.step(edit self, party: Id) {
     match @directory.parties[party].routes[index].destination {
       :party(target) => @forward(party, index, target)
       :fallback(name) => {
-        @fall_back(party, name)
+        @fall_back(party, index, name)
         return @leave(party)
       }
     }
@@ -365,8 +381,10 @@ fn Run.forward(edit self, party: Id, index: Size, target: Id) {
 
 // The rule's link stays open, since a later visit may be able to use a fallback that this one has
 // to pass over.
-fn Run.fall_back(edit self, party: Id, name: Str) {
-  proved require @is_acting(party)
+fn Run.fall_back(edit self, party: Id, index: Size, name: Str) {
+  proved require @is_acting(party) and @can_follow(party, index)
+  proved require @directory.parties[party].routes[index].destination == :fallback(name)
+  proved require @has_time(@visits.at(party).chain.last.cutoff)
 
   claim never panics
 
@@ -374,6 +392,10 @@ fn Run.fall_back(edit self, party: Id, name: Str) {
   chain =
     visit.chain.extended(name, reason_for(@causes[party]), @agenda.now, visit.chain.last.cutoff)
   if visit.may_fall_back {
+    prove if not @ignores_limits { @situation.is_true_fallback(Fallback { name, chain }) } by {
+      fallback_is_true(@situation, @directory, @causes, party, index, visit.chain, chain)
+    }
+
     @fallback = Fallback { name, chain }
   } else {
     @skip(chain, :passed_over)
@@ -435,6 +457,10 @@ fn Run.pass_on(edit self, origin: Origin, target: Id, take chain: Chain, may_fal
   proved require origin.link < @directory.link_count and @links.is_open(origin.link, @agenda.now)
   proved require chain.all_hops() == @visits.at(origin.party).chain.all_hops() + [chain.last]
   proved require @situation.is_step(@visits.at(origin.party).chain.last, chain.last)
+  proved require if may_fall_back {
+    @visits.at(origin.party).may_fall_back and chain.last.reason != :member
+  }
+
   proved require chain.last.name == @directory.parties[target].name
   proved require chain.last.at <= @agenda.now and @is_now(chain.last)
 

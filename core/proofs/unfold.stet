@@ -39,6 +39,7 @@ spec fn is_at(
 ) -> Bool {
   leads_to(situation, directory, party, visit.chain)
     and visit.chain.last.at <= now
+    and (if visit.may_fall_back { has_no_member(visit.chain.all_hops()) })
     and if visit.origin is some(origin) { origin.link < directory.link_count }
 }
 
@@ -186,6 +187,33 @@ proof fn rule_is_a_step(
   claim situation.is_step(from, to)
 
   prove situation.is_rule(from, index, to)
+}
+
+proof fn fallback_is_true(
+  situation: Situation,
+  directory: Directory,
+  causes: SideTable<Id, Cause>,
+  party: Id,
+  index: Size,
+  above: Chain,
+  chain: Chain,
+) {
+  spec from = above.last
+  spec to = chain.last
+
+  require describes(situation, directory, causes) and leads_to(situation, directory, party, above)
+  require has_no_member(above.all_hops()) and chain.all_hops() == above.all_hops() + [to]
+  require from.at <= to.at < to.cutoff.at
+    and to.cutoff == from.cutoff
+    and to.reason == reason_for(causes[party])
+  require directory.parties[party].routes.get(index) is some(route)
+    and route.destination == :fallback(to.name)
+    and route.rule.applies(causes[party], situation.item.from, from.reason)
+
+  claim situation.is_true_fallback(Fallback { name: to.name, chain })
+
+  prove chain.all_hops()[..above.length()] == above.all_hops()
+  prove situation.applies(situation.roster.rules(from.name)[index], from.name, from.reason)
 }
 
 proof fn one_more_step(situation: Situation, chain: Chain, longer: Chain) {
