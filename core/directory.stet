@@ -27,14 +27,15 @@ pub type Directory {
   internal readonly parties: List<Party>,
   internal readonly member_of: SideTable<Id, List<Id>>,
   internal readonly link_count: Size,
+  internal readonly destinations: ProofOnly<List<Destination>>,  // Where each link leads.
   ids: Map<Text, Id>,
 }
-  claim @parties.size == @ids.size
+  claim @parties.size == @ids.size and @destinations.size == @link_count
   claim every name, id in @ids { Int(id) < @parties.size and @parties[id].name == name }
   claim every index, party in @parties { @ids.get(party.name) is some(id) and Int(id) == index }
   claim every name: Text { @ids.has(name) == @roster.has(name) }
   claim every party in @parties {
-    is_as_given(party, @roster, @ids) and has_links_below(party, @link_count)
+    is_as_given(party, @roster, @ids) and has_links_in(party, @destinations)
   }
   claim lists_groups(@member_of, @parties)
 
@@ -67,9 +68,11 @@ spec fn is_team_for(team: Team, group: Group, ids: Map<Text, Id>) -> Bool {
     and every index, member in team.members { ids.get(group.members[index]) == member.party }
 }
 
-spec fn has_links_below(party: Party, count: Int) -> Bool {
-  (every route in party.routes { route.link < count })
-    and every member in party.members() { member.link < count }
+spec fn has_links_in(party: Party, destinations: [Destination]) -> Bool {
+  (every route in party.routes { destinations.get(route.link) == route.destination })
+    and every member in party.members() {
+      destinations.get(member.link) == Destination.party(member.party)
+    }
 }
 
 // Each party's list has the groups that it's a member of, and no others.
@@ -121,7 +124,7 @@ pub fn Directory.new(people: [Person], groups: [Group] = []) -> Directory fails 
     invariant identical(linker.ids, ids) and parties.size == at
     invariant every index, party in parties { party.name == people[index].name }
     invariant every party in parties {
-      is_as_given(party, roster, ids) and has_links_below(party, linker.count)
+      is_as_given(party, roster, ids) and has_links_in(party, linker.destinations)
     }
 
     routes = linker.routes(person.name, person.rules)
@@ -137,7 +140,7 @@ pub fn Directory.new(people: [Person], groups: [Group] = []) -> Directory fails 
     }
 
     invariant every party in parties {
-      is_as_given(party, roster, ids) and has_links_below(party, linker.count)
+      is_as_given(party, roster, ids) and has_links_in(party, linker.destinations)
     }
 
     team = linker.team(group)
@@ -152,6 +155,7 @@ pub fn Directory.new(people: [Person], groups: [Group] = []) -> Directory fails 
     parties,
     member_of,
     link_count: linker.count,
+    destinations: linker.destinations,
     ids: linker.ids,
   }
 }
@@ -202,16 +206,22 @@ fn groups_of(parties: [Party]) -> SideTable<Id, List<Id>> {
 }
 
 // Looks up the names in rules and memberships, and numbers their links.
-type Linker { ids: Map<Text, Id>, count: Size = 0 }
+type Linker {
+  ids: Map<Text, Id>,
+  count: Size = 0,
+  destinations: ProofOnly<List<Destination>> = proof_only([]),
+}
+  claim @destinations.size == @count
 
 fn Linker.routes(edit self, owner: Str, rules: [Rule]) -> List<Route> fails DirectoryError {
   claim succeeds == every rule in rules {
     if rule.to is :party(name) { @ids.has(name) }
   }
 
-  claim identical(@ids, old @ids) and @count >= old @count
+  claim identical(@ids, old @ids) and (old @destinations).is_prefix_of(@destinations)
   claim if succeeds {
-    are_routes_for(result, rules, @ids) and every route in result { route.link < @count }
+    are_routes_for(result, rules, @ids)
+      and every route in result { @destinations.get(route.link) == route.destination }
   }
 
   var routes = List<Route>()
@@ -221,7 +231,8 @@ fn Linker.routes(edit self, owner: Str, rules: [Rule]) -> List<Route> fails Dire
       :fallback(name) => :fallback(name)
     }
 
-    routes.push(Route { rule, destination, link: @add_link() })
+    link = @add_link(proof_only(destination))
+    routes.push(Route { rule, destination, link })
   }
 
   routes
@@ -229,21 +240,24 @@ fn Linker.routes(edit self, owner: Str, rules: [Rule]) -> List<Route> fails Dire
 
 fn Linker.team(edit self, group: Group) -> Team fails DirectoryError {
   claim succeeds == every name in group.members { @ids.has(name) }
-  claim identical(@ids, old @ids) and @count >= old @count
+  claim identical(@ids, old @ids) and (old @destinations).is_prefix_of(@destinations)
   claim if succeeds {
-    is_team_for(result, group, @ids) and every member in result.members { member.link < @count }
+    is_team_for(result, group, @ids) and every member in result.members {
+      @destinations.get(member.link) == Destination.party(member.party)
+    }
   }
 
   var members = List<Member>()
   for name in group.members {
     party = @resolve(name, group.name)
-    members.push(Member { party, link: @add_link() })
+    members.push(Member { party, link: @add_link(proof_only(:party(party))) })
   }
 
   Team { order: group.order, limit: group.limit, member_limit: group.member_limit, members }
 }
 
-fn Linker.add_link(edit self) -> Size {
+fn Linker.add_link(edit self, destination: ProofOnly<Destination>) -> Size {
+  @destinations = proof_only(@destinations + [destination])
   @count += 1
   @count - 1
 }

@@ -17,10 +17,20 @@ pub spec fn Situation.is_free(self, name: Str) -> Bool {
 }
 
 pub spec fn Situation.applies(self, rule: Rule, owner: Str, arrived: Reason) -> Bool {
+  opaque
+
   rule.when.has(@cause(owner)) and rule.arrived.has(arrived) and match rule.from {
     :anyone => true
     :only(names) => any name in names { @item.from == name }
     :except(names) => every name in names { @item.from != name }
+  }
+}
+
+// The rule applies, and no fallback has ended its owner's list before it.
+pub spec fn Situation.is_in_force(self, owner: Str, index: Int, arrived: Reason) -> Bool {
+  rules = @roster.rules(owner)
+  0 <= index < rules.size and @applies(rules[index], owner, arrived) and every earlier in 0..index {
+    not (rules[earlier].to is :fallback(_) and @applies(rules[earlier], owner, arrived))
   }
 }
 
@@ -51,7 +61,7 @@ pub spec fn Situation.is_membership(self, from: Hop, to: Hop) -> Bool {
 pub spec fn Situation.is_rule(self, from: Hop, index: Size, to: Hop) -> Bool {
   rule = @roster.rules(from.name).get(index) else return false
   own = Cutoff { at: to.at + rule.limit, limit: :rule(RuleId { owner: from.name, index }) }
-  @applies(rule, from.name, from.reason)
+  @is_in_force(from.name, index, from.reason)
     and rule.to == :party(to.name)
     and @is_forwarded(from, to)
     and to.cutoff == first_of(from.cutoff, own)
@@ -121,8 +131,8 @@ pub spec fn Situation.is_true_fallback(self, fallback: Fallback) -> Bool {
     and @is_forwarded(from, to)
     and to.cutoff == from.cutoff
     and from.at <= to.at < to.cutoff.at
-    and any rule in @roster.rules(from.name) {
-      rule.to == :fallback(fallback.name) and @applies(rule, from.name, from.reason)
+    and any index, rule in @roster.rules(from.name) {
+      rule.to == :fallback(fallback.name) and @is_in_force(from.name, index, from.reason)
     }
 }
 

@@ -8,7 +8,7 @@ part proofs/unfold
 
 import ./agenda { Agenda, out_of_steps }
 import ./chain { Chain, Cutoff, Hop, RuleId }
-import ./directory { Directory, Id, Party, Team }
+import ./directory { Directory, Id, Party, Route, Team }
 import ./expiries { Expiries }
 import ./links { Links }
 import ./plan { Ending, Fallback, Offer, Skip, SkipReason, Unreachable }
@@ -37,17 +37,16 @@ type Run {
   claim describes(@situation, @directory, @causes) and @sender == @situation.item.from
   claim @causes.size == @was_visited.size == @directory.parties.size
   claim @links.open_after.size == @directory.link_count
+  claim lead_to_visited(@links, @directory, @was_visited)
   claim every party: Id {
     if @visits.get(party) is some(visit) {
       is_at(@situation, @directory, party, visit, @agenda.now)
-        and has_visited(@directory, @was_visited, visit.chain)
-        and @was_visited[party]
+        and has_visited(@situation, @directory, @was_visited, party, visit)
     }
   }
   claim every (party, visit) in @stopped {
     is_at(@situation, @directory, party, visit, @agenda.now)
-      and has_visited(@directory, @was_visited, visit.chain)
-      and @was_visited[party]
+      and has_visited(@situation, @directory, @was_visited, party, visit)
   }
   claim every offer in @timeline.offers {
     @situation.is_true_offer(offer, forever) and 0s <= offer.starts
@@ -203,14 +202,15 @@ fn Run.arrive(edit self, party: Id, take visit: Visit) {
   proved require is_at(@situation, @directory, party, visit, @agenda.now)
     and @is_now(visit.chain.last)
   proved require has_visited_before(@directory, @was_visited, visit.chain)
+  proved require visit.next_member == 0 and visit.next_route == 0
   proved require @visits.get(party) is none and @acting == visit.origin?.party
   proved require if visit.origin is some(origin) {
     @visits.get(origin.party) is some(above) and above.chain.length() < visit.chain.length()
   }
 
   claim never panics except [out_of_steps]
-  claim @follows(old self) and @keeps_acting(old self)
-  claim @work_left() == (old self).work_left() + 2
+  claim @follows(old self) and @keeps_acting(old self) and @keeps_its_place(old self)
+  claim @work_left() == (old self).work_left() + 2 and @was_visited[party]
 
   ready_at = match @directory.parties[party].kind {
     :person(rings_for) => @try_person(party, rings_for, visit.chain)
@@ -320,7 +320,7 @@ fn members_cutoff(hop: Hop, team: Team) -> Cutoff {
 // is tried as a member, and not as someone's stand-in.
 fn Run.try_members(edit self, party: Id, team: Team, first: Size) {
   proved require @is_acting(party) and @directory.parties[party].kind == :group(team)
-  proved require first < team.members.size and @links.is_open(team.members[first].link, @agenda.now)
+  proved require @is_next_member(party, first)
   proved require @has_time(members_cutoff(@visits.at(party).chain.last, team))
 
   claim never panics except [out_of_steps]
@@ -335,24 +335,24 @@ fn Run.try_members(edit self, party: Id, team: Team, first: Size) {
   var index = first
   loop {
     invariant @follows(old self) and @keeps_acting(old self)
-    invariant index < team.members.size and @links.is_open(team.members[index].link, @agenda.now)
+    invariant @is_next_member(party, index)
     invariant @work_left() <= (old self).work_left()
     decreases @work_left()
 
     member = team.members[index]
-    @visits.move_on(party, index + 1, @visits.at(party).next_route)
     chain = @chain_to(party, member.party, :member, cutoff)
     proof membership_is_a_step(
       @situation, @directory, @causes, party, index, from, chain.last, @agenda.now,
     )
     @pass_on(Origin { party, link: member.link }, member.party, chain, may_fall_back: false)
+    @visits.move_on(party, index + 1, @visits.at(party).next_route)
     if team.order == :in_turn { return }
     index = @find_member(party) else return
   }
 }
 
 fn Run.forward(edit self, party: Id, index: Size, target: Id) {
-  proved require @is_acting(party) and @can_follow(party, index)
+  proved require @is_acting(party) and @is_next_route(party, index)
   proved require @directory.parties[party].routes[index].destination == :party(target)
   proved require @has_time(@visits.at(party).chain.last.cutoff)
 
@@ -363,8 +363,8 @@ fn Run.forward(edit self, party: Id, index: Size, target: Id) {
   Party { name: owner, routes, .. } = @directory.parties[party]
   route = routes[index]
   cutoff = Cutoff { at: @agenda.now + route.rule.limit, limit: :rule(RuleId { owner, index }) }
-  @visits.move_on(party, @visits.at(party).next_member, index + 1)
-  may_fall_back = @visits.at(party).may_fall_back and @find_route(party) is none
+  may_fall_back = @visits.at(party).may_fall_back and @route_from(party, index + 1) >= routes.size
+  proof next_rule_is_in_force(@situation, @directory, @was_visited, party, @visits.at(party))
   chain = @chain_to(party, target, reason_for(@causes[party]), cutoff)
   proof rule_is_a_step(
     @situation,
@@ -377,12 +377,13 @@ fn Run.forward(edit self, party: Id, index: Size, target: Id) {
     @agenda.now,
   )
   @pass_on(Origin { party, link: route.link }, target, chain, may_fall_back)
+  @visits.move_on(party, @visits.at(party).next_member, index + 1)
 }
 
 // The rule's link stays open, since a later visit may be able to use a fallback that this one has
 // to pass over.
 fn Run.fall_back(edit self, party: Id, index: Size, name: Str) {
-  proved require @is_acting(party) and @can_follow(party, index)
+  proved require @is_acting(party) and @is_next_route(party, index)
   proved require @directory.parties[party].routes[index].destination == :fallback(name)
   proved require @has_time(@visits.at(party).chain.last.cutoff)
 
@@ -393,6 +394,7 @@ fn Run.fall_back(edit self, party: Id, index: Size, name: Str) {
     visit.chain.extended(name, reason_for(@causes[party]), @agenda.now, visit.chain.last.cutoff)
   if visit.may_fall_back {
     prove if not @ignores_limits { @situation.is_true_fallback(Fallback { name, chain }) } by {
+      next_rule_is_in_force(@situation, @directory, @was_visited, party, visit)
       fallback_is_true(@situation, @directory, @causes, party, index, visit.chain, chain)
     }
 
@@ -408,15 +410,16 @@ fn Run.find_member(edit self, party: Id) -> Size? {
 
   claim never panics
   claim @only_moves_on(old self, party)
-  claim if result is some(index) {
-    @directory.parties[party].members().get(index) is some(member)
-      and @links.is_open(member.link, @agenda.now)
-  }
+  claim if result is some(index) { @is_next_member(party, index) }
 
   :group(team) = @directory.parties[party].kind else return none
   Visit { next_member, next_route, .. } = @visits.at(party)
   var index = next_member
   while index < team.members.size and not @links.is_open(team.members[index].link, @agenda.now) {
+    invariant every passed in next_member..index {
+      passed < team.members.size and @was_visited[team.members[passed].party]
+    }
+
     index += 1
   }
 
@@ -430,20 +433,46 @@ fn Run.find_route(edit self, party: Id) -> Size? {
 
   claim never panics
   claim @only_moves_on(old self, party)
-  claim if result is some(index) { @can_follow(party, index) }
+  claim if result is some(index) { @is_next_route(party, index) }
+
+  Visit { next_member, next_route, .. } = @visits.at(party)
+  index = @route_from(party, next_route)
+  if index > next_route { @visits.move_on(party, next_member, index) }
+  if index < @directory.parties[party].routes.size { index } else { none }
+}
+
+// Returns the position of the first such rule from `start` on, which is past the end if there's
+// none.
+fn Run.route_from(self, party: Id, start: Size) -> Size {
+  proved require @is_acting(party)
+
+  spec hop = @visits.at(party).chain.last
+  claim never panics
+  claim result >= start
+    and if @directory.parties[party].routes.get(result) is some(route) {
+      @links.is_open(route.link, @agenda.now)
+        and @situation.applies(route.rule, hop.name, hop.reason)
+    }
+
+  claim every index, route in @directory.parties[party].routes {
+    if start <= index < result { is_behind(@situation, @was_visited, route, hop) }
+  }
 
   routes = @directory.parties[party].routes
-  Visit { next_member, next_route, .. } = @visits.at(party)
   reason = @visits.at(party).chain.last.reason
-  var index = next_route
+  proof rules_apply_alike(@situation, @directory, @causes, party, reason)
+  var index = start
   while index < routes.size
       and not (@links.is_open(routes[index].link, @agenda.now)
         and routes[index].rule.applies(@causes[party], @sender, reason)) {
+    invariant index >= start and every passed in start..index {
+      passed < routes.size and is_behind(@situation, @was_visited, routes[passed], hop)
+    }
+
     index += 1
   }
 
-  if index > next_route { @visits.move_on(party, next_member, index) }
-  if index < routes.size { index } else { none }
+  index
 }
 
 fn Run.chain_to(self, party: Id, target: Id, reason: Reason, cutoff: Cutoff) -> Chain {
@@ -454,7 +483,8 @@ fn Run.chain_to(self, party: Id, target: Id, reason: Reason, cutoff: Cutoff) -> 
 
 fn Run.pass_on(edit self, origin: Origin, target: Id, take chain: Chain, may_fall_back: Bool) {
   proved require @is_acting(origin.party) and Int(target) < @directory.parties.size
-  proved require origin.link < @directory.link_count and @links.is_open(origin.link, @agenda.now)
+  proved require @directory.destinations.get(origin.link) is some(:party(id)) and id == target
+  proved require @links.is_open(origin.link, @agenda.now)
   proved require chain.all_hops() == @visits.at(origin.party).chain.all_hops() + [chain.last]
   proved require @situation.is_step(@visits.at(origin.party).chain.last, chain.last)
   proved require if may_fall_back {
@@ -465,17 +495,18 @@ fn Run.pass_on(edit self, origin: Origin, target: Id, take chain: Chain, may_fal
   proved require chain.last.at <= @agenda.now and @is_now(chain.last)
 
   claim never panics except [out_of_steps]
-  claim @follows(old self) and @keeps_acting(old self)
-  claim @work_left() < (old self).work_left()
+  claim @follows(old self) and @keeps_acting(old self) and @keeps_its_place(old self)
+  claim @work_left() < (old self).work_left() and @was_visited[target]
 
-  @links.follow(origin.link, @agenda.now)
   if @refusal(origin.party, target) is some(why) {
+    @links.follow(origin.link, @agenda.now)
     @links.close(origin.link)
     return @skip(chain, why)
   }
 
   proof one_more_step(@situation, @visits.at(origin.party).chain, chain)
   @arrive(target, Visit { chain, origin, may_fall_back })
+  @links.follow(origin.link, @agenda.now)
 }
 
 // Returns why the party can't pass the item to the target just now.
@@ -483,6 +514,7 @@ fn Run.refusal(self, party: Id, target: Id) -> SkipReason? {
   proved require @is_acting(party) and Int(target) < @directory.parties.size
 
   claim never panics
+  claim if result is not none { @was_visited[target] }
   claim if result is none {
     @visits.get(target) is none and every hop in @visits.at(party).chain.all_hops() {
       hop.name != @directory.parties[target].name

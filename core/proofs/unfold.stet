@@ -10,7 +10,9 @@ internal spec fn describes(
 ) -> Bool {
   opaque
 
-  claim if result { causes.size == directory.parties.size }
+  claim if result {
+    causes.size == directory.parties.size and identical(situation.roster, directory.roster)
+  }
 
   identical(situation.roster, directory.roster)
     and causes.size == directory.parties.size
@@ -40,15 +42,57 @@ spec fn is_at(
   leads_to(situation, directory, party, visit.chain)
     and visit.chain.last.at <= now
     and (if visit.may_fall_back { has_no_member(visit.chain.all_hops()) })
-    and if visit.origin is some(origin) { origin.link < directory.link_count }
+    and if visit.origin is some(origin) {
+      directory.destinations.get(origin.link) is some(:party(id)) and id == party
+    }
 }
 
 spec fn is_marked(directory: Directory, was_visited: SideTable<Id, Bool>, name: Str) -> Bool {
   directory.find(name) is some(id) and was_visited.get(id) == true
 }
 
-spec fn has_visited(directory: Directory, was_visited: SideTable<Id, Bool>, chain: Chain) -> Bool {
-  every hop in chain.all_hops() { is_marked(directory, was_visited, hop.name) }
+// The item has been to each party on the visit's chain, and to those whose links it has passed.
+spec fn has_visited(
+  situation: Situation,
+  directory: Directory,
+  was_visited: SideTable<Id, Bool>,
+  party: Id,
+  visit: Visit,
+) -> Bool {
+  owner = directory.parties.get(Int(party)) else return false
+  was_visited.get(party) == true
+    and (every hop in visit.chain.all_hops() { is_marked(directory, was_visited, hop.name) })
+    and (every index, member in owner.members() {
+      if index < visit.next_member { was_visited.get(member.party) == true }
+    })
+    and every index, route in owner.routes {
+      if index < visit.next_route { is_behind(situation, was_visited, route, visit.chain.last) }
+    }
+}
+
+// The rule doesn't apply at this hop, or else it leads to a party that has had the item.
+spec fn is_behind(
+  situation: Situation,
+  was_visited: SideTable<Id, Bool>,
+  route: Route,
+  hop: Hop,
+) -> Bool {
+  if situation.applies(route.rule, hop.name, hop.reason) {
+    route.destination is :party(target) and was_visited.get(target) == true
+  }
+}
+
+// A link has never been followed or closed, unless it leads to a party that has had the item.
+spec fn lead_to_visited(
+  links: Links,
+  directory: Directory,
+  was_visited: SideTable<Id, Bool>,
+) -> Bool {
+  every link, time in links.open_after {
+    time < 0s
+      or (directory.destinations.get(link) is some(:party(target))
+        and was_visited.get(target) == true)
+  }
 }
 
 spec fn has_visited_before(
@@ -83,12 +127,20 @@ spec fn Run.is_now(self, hop: Hop) -> Bool {
   @ignores_limits or hop.at == @agenda.now < hop.cutoff.at
 }
 
-spec fn Run.can_follow(self, party: Id, index: Int) -> Bool {
-  @directory.parties.get(Int(party)) is some(owner)
+spec fn Run.is_next_member(self, party: Id, index: Int) -> Bool {
+  @visits.get(party)?.next_member == index
+    and @directory.parties.get(Int(party)) is some(owner)
+    and owner.members().get(index) is some(member)
+    and @links.is_open(member.link, @agenda.now)
+}
+
+spec fn Run.is_next_route(self, party: Id, index: Int) -> Bool {
+  @visits.get(party) is some(visit)
+    and visit.next_route == index
+    and @directory.parties.get(Int(party)) is some(owner)
     and owner.routes.get(index) is some(route)
     and @links.is_open(route.link, @agenda.now)
-    and @visits.get(party) is some(visit)
-    and route.rule.applies(@causes[party], @sender, visit.chain.last.reason)
+    and @situation.applies(route.rule, visit.chain.last.name, visit.chain.last.reason)
 }
 
 // This is a later state of the same run.
@@ -108,6 +160,10 @@ spec fn Run.keeps_acting(self, earlier: Run) -> Bool {
         and earlier.visits.get(party) is some(was)
         and visit.chain == was.chain
     }
+}
+
+spec fn Run.keeps_its_place(self, earlier: Run) -> Bool {
+  if @acting is some(party) { @visits.get(party) == earlier.visits.get(party) }
 }
 
 // Of the visits, all that has changed is the party's place in its lists of members and rules.
@@ -132,6 +188,39 @@ proof fn person_is_described(
     situation.roster.person(party.name)?.rings_for == rings_for
       and (causes[id] == :unanswered) == situation.is_free(party.name)
   }
+}
+
+proof fn rules_apply_alike(
+  situation: Situation,
+  directory: Directory,
+  causes: SideTable<Id, Cause>,
+  party: Id,
+  reason: Reason,
+) {
+  require describes(situation, directory, causes) and Int(party) < directory.parties.size
+
+  claim every route in directory.parties[party].routes {
+    route.rule.applies(causes[party], situation.item.from, reason)
+      == situation.applies(route.rule, directory.parties[party].name, reason)
+  }
+}
+
+proof fn next_rule_is_in_force(
+  situation: Situation,
+  directory: Directory,
+  was_visited: SideTable<Id, Bool>,
+  party: Id,
+  visit: Visit,
+) {
+  spec hop = visit.chain.last
+
+  require identical(situation.roster, directory.roster)
+    and directory.parties.get(Int(party))?.name == hop.name
+  require has_visited(situation, directory, was_visited, party, visit)
+  require directory.parties[party].routes.get(visit.next_route) is some(route)
+    and situation.applies(route.rule, hop.name, hop.reason)
+
+  claim situation.is_in_force(hop.name, visit.next_route, hop.reason)
 }
 
 proof fn membership_is_a_step(
@@ -178,7 +267,7 @@ proof fn rule_is_a_step(
   require directory.parties[party].routes.get(index) is some(route)
     and route.destination is :party(target)
     and to.name == directory.parties[target].name
-    and route.rule.applies(causes[party], situation.item.from, from.reason)
+    and situation.is_in_force(from.name, index, from.reason)
     and to.cutoff == from.cutoff.narrowed(Cutoff {
       at: now + route.rule.limit,
       limit: :rule(RuleId { owner: from.name, index }),
@@ -208,12 +297,12 @@ proof fn fallback_is_true(
     and to.reason == reason_for(causes[party])
   require directory.parties[party].routes.get(index) is some(route)
     and route.destination == :fallback(to.name)
-    and route.rule.applies(causes[party], situation.item.from, from.reason)
+    and situation.is_in_force(from.name, index, from.reason)
 
   claim situation.is_true_fallback(Fallback { name: to.name, chain })
 
   prove chain.all_hops()[..above.length()] == above.all_hops()
-  prove situation.applies(situation.roster.rules(from.name)[index], from.name, from.reason)
+  prove situation.roster.rules(from.name)[index].to == :fallback(to.name)
 }
 
 proof fn one_more_step(situation: Situation, chain: Chain, longer: Chain) {
