@@ -119,5 +119,12 @@ pub fn plan(directory: Directory, item: Item, statuses: Map<Text, Status> = Map(
     }
   }
 
+  // Unless someone accepts, each free person whom the rules are sure to lead to is offered the item
+  // or flagged. That leaves out the ways that depend on why the item arrived, which are only
+  // tested.
+  claim if succeeds and result.ending is not :accepted(_) {
+    situation.leaves_nobody_out(result.offers, result.unreachable)
+  }
+
   planner.make_plan(directory, item, statuses)
 }

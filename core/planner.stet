@@ -60,6 +60,10 @@ pub fn make_plan(directory: Directory, item: Item, statuses: Map<Text, Status>) 
     }
   }
 
+  claim if succeeds and result.ending is not :accepted(_) {
+    situation.leaves_nobody_out(result.offers, result.unreachable)
+  }
+
   recipient = directory.find(item.to) else fail :unknown_recipient(item.to)
 
   // A misspelled name would otherwise leave someone who's absent to be offered the item.

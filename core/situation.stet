@@ -140,3 +140,29 @@ pub spec fn Situation.is_true_fallback(self, fallback: Fallback) -> Bool {
 pub spec fn has_no_member(hops: [Hop]) -> Bool {
   every index in 1..hops.size { hops[index].reason != :member }
 }
+
+// The item goes from one party to the other, whatever the reason that it came to the first for.
+pub spec fn Situation.always_leads(self, from: Str, to: Str) -> Bool {
+  opaque
+
+  @roster.members(from).has(to) or any index, rule in @roster.rules(from) {
+    rule.to == :party(to) and every arrived: Reason { @is_in_force(from, index, arrived) }
+  }
+}
+
+// The names start with the item's recipient, and each always leads to the next. They may loop.
+pub spec fn Situation.is_sure_way(self, names: [Text]) -> Bool {
+  names.first() == @item.to
+    and every index in 1..names.size { @always_leads(names[index - 1], names[index]) }
+}
+
+// Each free person at the end of a sure way has an offer or a flag.
+pub spec fn Situation.leaves_nobody_out(self, offers: [Offer], flags: [Unreachable]) -> Bool {
+  opaque
+
+  every way: List<Text> {
+    if @is_sure_way(way) and way.last() is some(name) and @is_free(name) {
+      offers.any(offer => offer.person == name) or flags.any(flag => flag.person == name)
+    }
+  }
+}

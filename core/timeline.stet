@@ -5,6 +5,9 @@ import ./plan { Offer, fits_its_chain, nobody_twice }
 internal type Timeline { internal readonly offers: List<Offer> = [], offered: Set<Text> = Set() }
   claim nobody_twice(@offers)
   claim every offer in @offers { @offered.has(offer.person) and fits_its_chain(offer) }
+  claim every person in @offered {
+    any offer in @offers { offer.person == person }
+  }
 
 internal fn Timeline.new() -> Timeline { Timeline {} }
 

@@ -4,7 +4,7 @@
 // are over. It can arrive there again after that, since other rules may apply to the new reason.
 // links.stet says why that comes to an end.
 
-part proofs/unfold
+part proofs/coverage, proofs/unfold
 
 import ./agenda { Agenda, out_of_steps }
 import ./chain { Chain, Cutoff, Hop, RuleId }
@@ -28,8 +28,9 @@ type Run {
   timeline: Timeline = Timeline(),
   skips: List<Skip> = [],
   fallback: Fallback? = none,
-  stopped: List<(Id, Visit)> = [],  // The visits that a limit ended with members or rules left.
-  ignores_limits: Bool,             // If so, people are flagged where they would have had an offer.
+  // The visits that a limit ended with members or rules left.
+  stopped: Deque<(Id, Visit)> = Deque(),
+  ignores_limits: Bool,  // If so, people are flagged where they would have had an offer.
   unreachable: Map<Text, Unreachable> = Map(),
   situation: ProofOnly<Situation>,
   acting: ProofOnly<Id?> = proof_only(none),  // The party that's in the middle of a step.
@@ -44,9 +45,22 @@ type Run {
         and has_visited(@situation, @directory, @was_visited, party, visit)
     }
   }
-  claim every (party, visit) in @stopped {
+  claim every (party, visit) in @stopped.items() {
     is_at(@situation, @directory, party, visit, @agenda.now)
       and has_visited(@situation, @directory, @was_visited, party, visit)
+  }
+  // A party that has had the item has been dealt with in full, or else still will be.
+  claim every party: Id {
+    if @was_visited.get(party) == true {
+      is_done(@situation, @directory, @was_visited, party)
+        or @visits.get(party) is not none
+        or @stopped.items().any(entry => entry.0 == party)
+    }
+  }
+  claim every index, party in @directory.parties {
+    if @was_visited.items[index] and @situation.is_free(party.name) {
+      @timeline.has(party.name) or @unreachable.has(party.name)
+    }
   }
   claim every offer in @timeline.offers {
     @situation.is_true_offer(offer, forever) and 0s <= offer.starts
@@ -99,6 +113,8 @@ internal fn unfold(
       and every offer in result.timeline.offers { offer.person != flag.person }
   }
 
+  claim situation.leaves_nobody_out(result.timeline.offers, result.unreachable)
+
   var run = play(directory, item, recipient, causes, situation, ignores_limits: false)
   ending = run.ending(item)
   ends = run.agenda.now
@@ -108,19 +124,13 @@ internal fn unfold(
 
   // Resuming finds everyone, unless it matters by which way the item first comes to a party.
   if directory.asks_why_items_arrive() and Expiries.of(run.timeline.offers) is some(expiries) {
-    for _, found in play(
-      directory,
-      item,
-      recipient,
-      causes,
-      situation,
-      ignores_limits: true,
-    ).unreachable {
-      _ = run.flag(found.chain, expiries.blame(found.chain))
-    }
+    unlimited = play(directory, item, recipient, causes, situation, ignores_limits: true)
+    for _, found in unlimited.unreachable { _ = run.flag(found.chain, expiries.blame(found.chain)) }
   }
 
-  Unfolded { timeline: run.timeline, skips, ending, ends, unreachable: run.unreachable.values() }
+  unreachable = run.unreachable.values()
+  proof nobody_is_left_out(run, recipient, unreachable)
+  Unfolded { timeline: run.timeline, skips, ending, ends, unreachable }
 }
 
 fn play(
@@ -137,7 +147,7 @@ fn play(
   claim never panics except [out_of_steps]
   claim result.is_idle() and result.outlasts_offers()
   claim identical(result.situation, situation) and result.ignores_limits == ignores_limits
-  claim identical(result.directory, directory)
+  claim identical(result.directory, directory) and result.was_visited[recipient]
 
   var run = Run {
     directory,
@@ -169,11 +179,13 @@ fn Run.resume_stopped(edit self) {
 
   claim never panics except [out_of_steps]
   claim identical(@timeline, old @timeline) and @ignores_limits
+  claim @is_idle() and @stopped.size == 0 and has_grown(old @was_visited, @was_visited)
 
   @ignores_limits = true
-  for (party, visit) in replace(edit @stopped, []) {
-    invariant @is_idle() and @agenda.now >= old @agenda.now and identical(@timeline, old @timeline)
+  while @stopped.pop_front() is some((party, visit)) {
+    invariant @is_idle() and identical(@timeline, old @timeline)
     invariant has_grown(old @was_visited, @was_visited)
+    decreases @stopped.size
 
     @visits.start(party, Visit { ..visit, origin: none })
     @agenda.add(party, @agenda.now)
@@ -230,6 +242,10 @@ fn Run.try_person(edit self, party: Id, rings_for: Span, chain: Chain) -> Durati
   claim never panics
   claim result >= @agenda.now and (@ignores_limits or result <= @situation.item.limit)
   claim if @ignores_limits { identical(@timeline, old @timeline) }
+  claim if @situation.is_free(chain.last.name) {
+    @timeline.has(chain.last.name) or @unreachable.has(chain.last.name)
+  }
+
   claim every index in old @timeline.offers.size..@timeline.offers.size {
     @timeline.offers[index].ends == result
   }
@@ -288,20 +304,22 @@ fn Run.step(edit self, party: Id) {
   claim @work_left() <= (old self).work_left()
 
   hop = @visits.at(party).chain.last
-  if @directory.parties[party].kind is :group(team)
-      and @has_time(members_cutoff(hop, team))
-      and @find_member(party) is some(first) {
+  member = @find_member(party)
+  if member is some(first)
+      and @directory.parties[party].kind is :group(team)
+      and @has_time(members_cutoff(hop, team)) {
     @try_members(party, team, first)
-  } else if @find_route(party) is some(index) and @has_time(hop.cutoff) {
+  } else {
+    index = @find_route(party) else return @leave(party, was_stopped: member is not none)
+    if not @has_time(hop.cutoff) { return @leave(party, was_stopped: true) }
+
     match @directory.parties[party].routes[index].destination {
       :party(target) => @forward(party, index, target)
       :fallback(name) => {
         @fall_back(party, index, name)
-        return @leave(party)
+        return @leave(party, was_stopped: member is not none)
       }
     }
-  } else {
-    return @leave(party)
   }
 
   @acting = proof_only(none)
@@ -410,7 +428,12 @@ fn Run.find_member(edit self, party: Id) -> Size? {
 
   claim never panics
   claim @only_moves_on(old self, party)
-  claim if result is some(index) { @is_next_member(party, index) }
+  claim @visits.at(party).next_route == (old @visits).at(party).next_route
+  claim if result is some(index) {
+    @is_next_member(party, index)
+  } else {
+    has_no_members_left(@directory.parties[party], @visits.at(party))
+  }
 
   :group(team) = @directory.parties[party].kind else return none
   Visit { next_member, next_route, .. } = @visits.at(party)
@@ -433,7 +456,12 @@ fn Run.find_route(edit self, party: Id) -> Size? {
 
   claim never panics
   claim @only_moves_on(old self, party)
-  claim if result is some(index) { @is_next_route(party, index) }
+  claim @visits.at(party).next_member == (old @visits).at(party).next_member
+  claim if result is some(index) {
+    @is_next_route(party, index)
+  } else {
+    has_no_rules_left(@situation, @directory.parties[party], @visits.at(party))
+  }
 
   Visit { next_member, next_route, .. } = @visits.at(party)
   index = @route_from(party, next_route)
@@ -526,17 +554,27 @@ fn Run.refusal(self, party: Id, target: Id) -> SkipReason? {
   if @visits.has(target) { :in_progress } else { none }
 }
 
-fn Run.leave(edit self, party: Id) {
+// A visit was stopped if a limit has left it with members or rules to try.
+fn Run.leave(edit self, party: Id, was_stopped: Bool) {
   proved require @is_acting(party) and @visits.is_alone(party)
+  proved require if was_stopped {
+    not @ignores_limits
+  } else {
+    has_no_members_left(@directory.parties[party], @visits.at(party))
+      and has_no_rules_left(@situation, @directory.parties[party], @visits.at(party))
+  }
 
   claim never panics except [out_of_steps]
   claim @acting is none and @follows(old self)
   claim @work_left() <= (old self).work_left()
 
-  was_stopped = @find_member(party) is not none
-    or (@find_route(party) is not none and not @has_time(@visits.at(party).chain.last.cutoff))
+  prove was_stopped or is_done(@situation, @directory, @was_visited, party) by {
+    if not was_stopped {
+      nothing_left_is_done(@situation, @directory, @was_visited, party, @visits.at(party))
+    }
+  }
 
-  if was_stopped { @stopped.push((party, @visits.at(party))) }
+  if was_stopped { @stopped.push_back((party, @visits.at(party))) }
 
   came_by = @visits.at(party).origin
   is_cut_short = @visits.end(party, was_stopped)

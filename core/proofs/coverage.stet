@@ -1,0 +1,93 @@
+// Why everyone whom the rules lead to ends up with an offer or a flag.
+
+part of unfold
+
+spec fn has_no_members_left(party: Party, visit: Visit) -> Bool {
+  visit.next_member >= party.members().size
+}
+
+// The visit has come to the end of its rules, or to a fallback that ends them.
+spec fn has_no_rules_left(situation: Situation, party: Party, visit: Visit) -> Bool {
+  if party.routes.get(visit.next_route) is some(route) {
+    route.destination is :fallback(_)
+      and situation.applies(route.rule, party.name, visit.chain.last.reason)
+  }
+}
+
+// The item has been to everyone that this party always leads to.
+spec fn is_done(
+  situation: Situation,
+  directory: Directory,
+  was_visited: SideTable<Id, Bool>,
+  party: Id,
+) -> Bool {
+  directory.parties.get(Int(party)) is some(owner) and every name: Text {
+    if situation.always_leads(owner.name, name) { is_marked(directory, was_visited, name) }
+  }
+}
+
+proof fn nothing_left_is_done(
+  situation: Situation,
+  directory: Directory,
+  was_visited: SideTable<Id, Bool>,
+  party: Id,
+  visit: Visit,
+) {
+  require identical(situation.roster, directory.roster)
+    and directory.parties.get(Int(party))?.name == visit.chain.last.name
+  require has_visited(situation, directory, was_visited, party, visit)
+  require has_no_members_left(directory.parties[party], visit)
+    and has_no_rules_left(situation, directory.parties[party], visit)
+
+  claim is_done(situation, directory, was_visited, party)
+
+  owner = directory.parties[party]
+  prove every index, name in situation.roster.members(owner.name) {
+    directory.find(name) == owner.members()[index].party and is_marked(directory, was_visited, name)
+  }
+
+  prove every index, rule in situation.roster.rules(owner.name) {
+    if rule.to is :party(name)
+        and situation.is_in_force(owner.name, index, visit.chain.last.reason) {
+      owner.routes[index].rule == rule
+        and index < visit.next_route
+        and is_marked(directory, was_visited, name)
+    }
+  }
+}
+
+// No visit is going on, and none is still to be taken up.
+spec fn Run.is_over(self, recipient: Id) -> Bool {
+  @is_idle()
+    and @stopped.size == 0
+    and @was_visited.get(recipient) == true
+    and @directory.parties.get(Int(recipient))?.name == @situation.item.to
+}
+
+proof fn sure_ways_are_visited(run: Run, recipient: Id, way: [Text], index: Int) {
+  require run.is_over(recipient) and run.situation.is_sure_way(way) and 0 <= index < way.size
+  decreases index
+
+  claim is_marked(run.directory, run.was_visited, way[index])
+
+  if index > 0 {
+    sure_ways_are_visited(run, recipient, way, index - 1)
+    if run.directory.find(way[index - 1]) is some(party) {
+      prove is_done(run.situation, run.directory, run.was_visited, party)
+    }
+  }
+}
+
+proof fn nobody_is_left_out(run: Run, recipient: Id, flags: [Unreachable]) {
+  require run.is_over(recipient) and every _, flag in run.unreachable { flags.has(flag) }
+
+  claim run.situation.leaves_nobody_out(run.timeline.offers, flags)
+
+  prove every way: List<Text> {
+    if run.situation.is_sure_way(way) and way.last() is some(name) and run.situation.is_free(name) {
+      run.timeline.has(name) or run.unreachable.has(name)
+    }
+  } by {
+    sure_ways_are_visited(run, recipient, way, way.size - 1)
+  }
+}
