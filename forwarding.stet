@@ -126,5 +126,12 @@ pub fn plan(directory: Directory, item: Item, statuses: Map<Text, Status> = Map(
     situation.leaves_nobody_out(result.offers, result.unreachable)
   }
 
+  // A flag is no way out of an offer: its limit ran out, and the time that took went on offers.
+  claim if succeeds and result.ending is not :accepted(_) {
+    (every flag in result.unreachable {
+      situations.blames_a_limit(flag, result.offers, result.ends)
+    }) and (result.ends == 0s or any offer in result.offers { offer.ends == result.ends })
+  }
+
   planner.make_plan(directory, item, statuses)
 }

@@ -5,11 +5,26 @@ import ./plan { Offer }
 
 internal type Expiries { first: Cutoff, by_limit: Map<Limit, Cutoff> }
 
+spec fn ended_an_offer(cutoff: Cutoff, offers: [Offer]) -> Bool {
+  any offer in offers {
+    offer.chain.last.cutoff == cutoff and cutoff.at <= offer.ends
+  }
+}
+
+internal spec fn Expiries.are_from(self, offers: [Offer]) -> Bool {
+  ended_an_offer(@first, offers) and every _, cutoff in @by_limit { ended_an_offer(cutoff, offers) }
+}
+
 // Returns none if no limit ran out. Time only passes during an offer, so a limit that runs out is
 // the cutoff of one that ends then.
 internal fn Expiries.of(offers: [Offer]) -> Expiries? {
+  claim if result is some(expiries) { expiries.are_from(offers) }
+
   var first: Cutoff? = none, by_limit = Map<Limit, Cutoff>()
   for offer in offers {
+    invariant if first is some(cutoff) { ended_an_offer(cutoff, offers) }
+    invariant every _, cutoff in by_limit { ended_an_offer(cutoff, offers) }
+
     cutoff = offer.chain.last.cutoff
     if offer.ends < cutoff.at { continue }
     if not by_limit.has(cutoff.limit) { by_limit[cutoff.limit] = cutoff }

@@ -4,7 +4,7 @@ import ./answer { first_answer, offers_until }
 import ./directory { Directory }
 import ./plan { Plan, fits_its_chain, nobody_twice }
 import ./rules { Item }
-import ./situation { Situation }
+import ./situation { Situation, blames_a_limit }
 import ./status { Status, causes }
 import ./unfold { unfold }
 
@@ -62,6 +62,8 @@ pub fn make_plan(directory: Directory, item: Item, statuses: Map<Text, Status>) 
 
   claim if succeeds and result.ending is not :accepted(_) {
     situation.leaves_nobody_out(result.offers, result.unreachable)
+      and (every flag in result.unreachable { blames_a_limit(flag, result.offers, result.ends) })
+      and (result.ends == 0s or any offer in result.offers { offer.ends == result.ends })
   }
 
   recipient = directory.find(item.to) else fail :unknown_recipient(item.to)
@@ -69,6 +71,7 @@ pub fn make_plan(directory: Directory, item: Item, statuses: Map<Text, Status>) 
   // A misspelled name would otherwise leave someone who's absent to be offered the item.
   for name, _ in statuses {
     party = directory.find(name) else fail :unknown_person(name)
+    prove Int(party) < directory.parties.size
     if directory.parties[party].kind is :group(_) { fail :unknown_person(name) }
   }
 

@@ -105,6 +105,13 @@ pub spec fn Situation.is_true_flag(self, flag: Unreachable) -> Bool {
     and @is_true_way(flag.chain.all_hops())
 }
 
+// The limit that's blamed had run out by this time, and is one above the flag or above an offer.
+pub spec fn blames_a_limit(flag: Unreachable, offers: [Offer], time: Duration) -> Bool {
+  flag.cutoff.at <= time
+    and (flag.cutoff == flag.chain.last.cutoff
+      or any offer in offers { flag.cutoff == offer.chain.last.cutoff })
+}
+
 // A plan fails only if the item has no fallback, and is out of time only at the item's limit.
 pub spec fn Situation.is_true_ending(self, ending: Ending, at: Duration) -> Bool {
   match ending {

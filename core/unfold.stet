@@ -13,7 +13,7 @@ import ./expiries { Expiries }
 import ./links { Links }
 import ./plan { Ending, Fallback, Offer, Skip, SkipReason, Unreachable }
 import ./rules { Cause, Item, Reason, Span, forever, reason_for }
-import ./situation { Situation, has_no_member }
+import ./situation { Situation, blames_a_limit, has_no_member }
 import ./timeline { Timeline }
 import ./visits { Origin, Visit, Visits, someone_is_alone }
 
@@ -33,7 +33,8 @@ type Run {
   ignores_limits: Bool,  // If so, people are flagged where they would have had an offer.
   unreachable: Map<Text, Unreachable> = Map(),
   situation: ProofOnly<Situation>,
-  acting: ProofOnly<Id?> = proof_only(none),  // The party that's in the middle of a step.
+  ended: ProofOnly<Duration> = proof_only(forever),  // When the plan ended, once it's resumed.
+  acting: ProofOnly<Id?> = proof_only(none),         // The party that's in the middle of a step.
 }
   claim describes(@situation, @directory, @causes) and @sender == @situation.item.from
   claim @causes.size == @was_visited.size == @directory.parties.size
@@ -65,13 +66,36 @@ type Run {
   claim every offer in @timeline.offers {
     @situation.is_true_offer(offer, forever) and 0s <= offer.starts
   }
-  claim @ignores_limits or @agenda.ends_by(@situation.item.limit)
+  // Time passes only during an offer.
+  claim every time: Duration {
+    if not @ignores_limits
+        and time >= 0s
+        and every offer in @timeline.offers { offer.ends <= time } {
+      @agenda.ends_by(time)
+    }
+  }
+  // A visit is stopped, and later resumed, only where a limit has run out.
+  claim every (party, visit) in @stopped.items() {
+    is_late(
+      @situation,
+      @directory,
+      party,
+      visit,
+      if @ignores_limits { @ended } else { @agenda.now },
+    )
+  }
+  claim every party: Id {
+    if @ignores_limits and @visits.get(party) is some(visit) {
+      is_late(@situation, @directory, party, visit, @ended)
+    }
+  }
   claim @ignores_limits or if @fallback is some(fallback) { @situation.is_true_fallback(fallback) }
   claim every person, flag in @unreachable {
     @ignores_limits
       and flag.person == person
       and @situation.is_true_flag(flag)
       and not @timeline.has(person)
+      and blames_a_limit(flag, @timeline.offers, @ended)
   }
   // A visit that has nothing to wait for has one wakeup, unless it's acting. No other has any.
   claim every party: Id {
@@ -113,19 +137,27 @@ internal fn unfold(
       and every offer in result.timeline.offers { offer.person != flag.person }
   }
 
+  claim every flag in result.unreachable {
+    blames_a_limit(flag, result.timeline.offers, result.ends)
+  }
+
+  claim result.ends == 0s or any offer in result.timeline.offers { offer.ends == result.ends }
   claim situation.leaves_nobody_out(result.timeline.offers, result.unreachable)
 
   var run = play(directory, item, recipient, causes, situation, ignores_limits: false)
+  prove run.agenda.ends_by(item.limit)
+  prove run.agenda.now == 0s or not run.agenda.ends_by(run.agenda.now - 1us)
   ending = run.ending(item)
   ends = run.agenda.now
   skips = replace(edit run.skips, [])
 
+  prove every offer in run.timeline.offers { offer.ends <= ends }
   run.resume_stopped()
 
   // Resuming finds everyone, unless it matters by which way the item first comes to a party.
   if directory.asks_why_items_arrive() and Expiries.of(run.timeline.offers) is some(expiries) {
     unlimited = play(directory, item, recipient, causes, situation, ignores_limits: true)
-    for _, found in unlimited.unreachable { _ = run.flag(found.chain, expiries.blame(found.chain)) }
+    run.flag_the_rest(unlimited, expiries)
   }
 
   unreachable = run.unreachable.values()
@@ -175,13 +207,14 @@ fn Run.ending(self, item: Item) -> Ending {
 // Finds whom the limits kept from an offer, by taking up each visit where it was stopped. The clock
 // is past the cutoff that stopped the visit, so each new hop inherits that one.
 fn Run.resume_stopped(edit self) {
-  proved require @is_idle()
+  proved require @is_idle() and not @ignores_limits
 
   claim never panics except [out_of_steps]
-  claim identical(@timeline, old @timeline) and @ignores_limits
+  claim identical(@timeline, old @timeline) and @ignores_limits and @ended == old @agenda.now
   claim @is_idle() and @stopped.size == 0 and has_grown(old @was_visited, @was_visited)
 
   @ignores_limits = true
+  @ended = proof_only(@agenda.now)
   while @stopped.pop_front() is some((party, visit)) {
     invariant @is_idle() and identical(@timeline, old @timeline)
     invariant has_grown(old @was_visited, @was_visited)
@@ -191,6 +224,17 @@ fn Run.resume_stopped(edit self) {
     @agenda.add(party, @agenda.now)
     @finish_agenda()
   }
+}
+
+// Flags whoever has neither an offer nor a flag yet, and is reached in the run without limits.
+fn Run.flag_the_rest(edit self, unlimited: Run, expiries: Expiries) {
+  proved require @ignores_limits and identical(unlimited.situation, @situation)
+  proved require expiries.are_from(@timeline.offers)
+    and every offer in @timeline.offers { offer.ends <= @ended }
+
+  claim never panics
+
+  for _, found in unlimited.unreachable { _ = @flag(found.chain, expiries.blame(found.chain)) }
 }
 
 fn Run.finish_agenda(edit self) {
@@ -240,7 +284,10 @@ fn Run.try_person(edit self, party: Id, rings_for: Span, chain: Chain) -> Durati
   proved require @directory.parties[party].kind == :person(rings_for)
 
   claim never panics
-  claim result >= @agenda.now and (@ignores_limits or result <= @situation.item.limit)
+  claim result >= @agenda.now
+  claim @ignores_limits
+    or result == @agenda.now
+    or any offer in @timeline.offers { offer.ends == result }
   claim if @ignores_limits { identical(@timeline, old @timeline) }
   claim if @situation.is_free(chain.last.name) {
     @timeline.has(chain.last.name) or @unreachable.has(chain.last.name)
@@ -285,6 +332,11 @@ fn ring(chain: Chain, rings_for: Span) -> Offer {
 fn Run.flag(edit self, chain: Chain, cutoff: Cutoff) -> Bool {
   proved require @ignores_limits and @situation.is_free(chain.last.name)
   proved require @situation.is_true_way(chain.all_hops())
+  proved require blames_a_limit(
+    Unreachable { person: chain.last.name, cutoff, chain },
+    @timeline.offers,
+    @ended,
+  )
 
   person = chain.last.name
   if @timeline.has(person) or @unreachable.has(person) { return false }
@@ -558,7 +610,7 @@ fn Run.refusal(self, party: Id, target: Id) -> SkipReason? {
 fn Run.leave(edit self, party: Id, was_stopped: Bool) {
   proved require @is_acting(party) and @visits.is_alone(party)
   proved require if was_stopped {
-    not @ignores_limits
+    not @ignores_limits and is_late(@situation, @directory, party, @visits.at(party), @agenda.now)
   } else {
     has_no_members_left(@directory.parties[party], @visits.at(party))
       and has_no_rules_left(@situation, @directory.parties[party], @visits.at(party))

@@ -14,6 +14,22 @@ spec fn has_no_rules_left(situation: Situation, party: Party, visit: Visit) -> B
   }
 }
 
+// All that the visit has left to try is under a limit that has run out by this time.
+spec fn is_late(
+  situation: Situation,
+  directory: Directory,
+  party: Id,
+  visit: Visit,
+  time: Duration,
+) -> Bool {
+  owner = directory.parties.get(Int(party)) else return false
+  hop = visit.chain.last
+  hop.cutoff.at <= time
+    or (has_no_rules_left(situation, owner, visit)
+      and (has_no_members_left(owner, visit)
+        or (owner.kind is :group(team) and hop.at + team.limit <= time)))
+}
+
 // The item has been to everyone that this party always leads to.
 spec fn is_done(
   situation: Situation,

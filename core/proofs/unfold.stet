@@ -124,7 +124,7 @@ spec fn Run.is_idle(self) -> Bool {
 }
 
 spec fn Run.is_now(self, hop: Hop) -> Bool {
-  @ignores_limits or hop.at == @agenda.now < hop.cutoff.at
+  if @ignores_limits { hop.cutoff.at <= @ended } else { hop.at == @agenda.now < hop.cutoff.at }
 }
 
 spec fn Run.is_next_member(self, party: Id, index: Int) -> Bool {
