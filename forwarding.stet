@@ -80,6 +80,11 @@ pub fn plan(directory: Directory, item: Item, statuses: Map<Text, Status> = Map(
     every offer in result.offers { situation.is_true_offer(offer, result.ends) }
   }
 
+  // Only an acceptance can end the plan during an offer.
+  claim if succeeds and result.ending is not :accepted(_) {
+    every offer in result.offers { situation.is_true_offer(offer, forever) }
+  }
+
   // Nobody who's busy or absent is offered anything.
   claim if succeeds {
     every offer in result.offers { statuses.get(offer.person) is not some(:busy | :absent) }
@@ -95,7 +100,7 @@ pub fn plan(directory: Directory, item: Item, statuses: Map<Text, Status> = Map(
   claim if succeeds and result.ending is :accepted(person) {
     statuses.get(person) is some(:answers_after(delay))
       and (any offer in result.offers {
-        offer.person == person and offer.starts + delay == result.ends
+        offer.person == person and offer.starts + delay == offer.ends == result.ends
       })
       and every offer in result.offers { offer.ends <= result.ends }
   }

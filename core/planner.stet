@@ -3,7 +3,7 @@
 import ./answer { first_answer, offers_until }
 import ./directory { Directory }
 import ./plan { Plan, fits_its_chain, nobody_twice }
-import ./rules { Item }
+import ./rules { Item, forever }
 import ./situation { Situation, blames_a_limit }
 import ./status { Status, causes }
 import ./unfold { unfold }
@@ -49,7 +49,7 @@ pub fn make_plan(directory: Directory, item: Item, statuses: Map<Text, Status>) 
 
   claim if succeeds and result.ending is :accepted(person) {
     statuses.get(person) is some(:answers_after(delay)) and any offer in result.offers {
-      offer.person == person and offer.starts + delay == result.ends
+      offer.person == person and offer.starts + delay == offer.ends == result.ends
     }
   }
 
@@ -62,6 +62,7 @@ pub fn make_plan(directory: Directory, item: Item, statuses: Map<Text, Status>) 
 
   claim if succeeds and result.ending is not :accepted(_) {
     situation.leaves_nobody_out(result.offers, result.unreachable)
+      and (every offer in result.offers { situation.is_true_offer(offer, forever) })
       and (every flag in result.unreachable { blames_a_limit(flag, result.offers, result.ends) })
       and (result.ends == 0s or any offer in result.offers { offer.ends == result.ends })
   }
