@@ -27,6 +27,22 @@ fn ring() -> Case {
   }
 }
 
+// A rule that asks why the item arrived has the planner play the ring again, without the limit.
+fn particular_ring() -> Case {
+  people = List.filled_by(many, n => Person {
+    ..person(n),
+    rules: [Rule { arrived: [:member, :unanswered], to: :party("p{(n + 1) % many}") }],
+  })
+
+  Case {
+    title: "a ring whose rules ask why the item arrived, cut off halfway",
+    directory: Directory(people, [start(:in_turn, ["p0"])]),
+    limit: 1s * (many / 2),
+    offers: many / 2,
+    flags: many / 2,
+  }
+}
+
 fn crowd(order: forwarding.Order) -> Case {
   people = List.filled_by(many, n => person(n, ["start", "p0"]))
   directory = Directory(people, [start(order, names(many))])
@@ -68,6 +84,7 @@ fn check(case: Case) {
 
 fn main() {
   check(ring())
+  check(particular_ring())
   check(crowd(:together))
   check(crowd(:in_turn))
   check(clique())

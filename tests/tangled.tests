@@ -208,6 +208,22 @@ test "whoever would get an offer if there were no limits gets one or is flagged"
   }
 }
 
+test "in a tree, the flags are for just those who would get an offer if there were no limits" (
+  seed: u64,
+) {
+  for n in 0..20 {
+    world = make_world(seed +% u64(n), :tree).with_no_answers()
+    plan = world.plan()
+    listed =
+      plan.offers.map(offer => "{offer.chain}") + plan.unreachable.map(flag => "{flag.chain}")
+    expect listed.sorted()
+      == world.with_no_limits().plan().offers.map(offer => "{offer.chain}").sorted()
+    for flag in plan.unreachable {
+      expect flag.cutoff == flag.chain.last.cutoff and flag.chain.last.at == flag.cutoff.at
+    }
+  }
+}
+
 test "the random directories reach every kind of outcome, skip and ending" {
   plans = List.filled_by(500, n => make_world(u64(n), :tangled).plan())
   for outcome in forwarding.Outcome.all {

@@ -35,6 +35,12 @@ test "a failure and the item's own fallback print too" {
   )
 }
 
+test "a member limit is named as such in text" {
+  desk = Group { ..together("desk", ["ann"]), member_limit: 5s }
+  expect "{call(Directory([person("ann")], [desk]), "desk").offers[0].chain.last.cutoff}"
+    == "the member limit of desk at 5s"
+}
+
 test "a rule is numbered from 1 in text" {
   directory = Directory([person("ann", [Rule { to: :party("bob"), limit: 5s }]), person("bob")])
   expect "{call(directory, "ann").offers[1].chain.last.cutoff}"
