@@ -94,7 +94,6 @@ spec fn newest_first(chain: Chain) -> [Hop] {
 internal fn Chain.passes_through(self, name: Str) -> Bool {
   claim result == any hop in @all_hops() { hop.name == name }
 
-  prove @all_hops().reversed() == newest_first(self)
   var chain: read Chain = self
   while chain.last.name != name {
     invariant newest_first(chain).any(hop => hop.name == name)

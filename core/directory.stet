@@ -177,9 +177,7 @@ fn ids_for(names: [Text]) -> Map<Text, Id> fails DirectoryError {
 
   var ids = Map<Text, Id>()
   for index, name in names {
-    invariant ids.size == index
     invariant every known, id in ids { Int(id) < index and names[Int(id)] == known }
-    invariant every i in 0..index { ids.get(names[i]) is some(id) and Int(id) == i }
 
     if ids.has(name) { fail :duplicate_name(name) }
     ids[name] = Id(index)

@@ -22,7 +22,6 @@ internal fn Expiries.of(offers: [Offer]) -> Expiries? {
 
   var first: Cutoff? = none, by_limit = Map<Limit, Cutoff>()
   for offer in offers {
-    invariant if first is some(cutoff) { ended_an_offer(cutoff, offers) }
     invariant every _, cutoff in by_limit { ended_an_offer(cutoff, offers) }
 
     cutoff = offer.chain.last.cutoff

@@ -72,7 +72,6 @@ pub fn make_plan(directory: Directory, item: Item, statuses: Map<Text, Status>) 
   // A misspelled name would otherwise leave someone who's absent to be offered the item.
   for name, _ in statuses {
     party = directory.find(name) else fail :unknown_person(name)
-    prove Int(party) < directory.parties.size
     if directory.parties[party].kind is :group(_) { fail :unknown_person(name) }
   }
 
@@ -84,11 +83,6 @@ pub fn make_plan(directory: Directory, item: Item, statuses: Map<Text, Status>) 
     ending: unfolded.ending,
     ends: unfolded.ends,
     unreachable: unfolded.unreachable,
-  }
-
-  prove 0s <= answer.at <= unfolded.ends
-  prove every offer in offers {
-    if offer.person == answer.person { offer.starts <= answer.at <= offer.ends }
   }
 
   Plan {

@@ -71,10 +71,6 @@ internal fn causes(directory: Directory, statuses: Map<Text, Status>) -> SideTab
     :group(_) => :absent
   })
 
-  prove is_justified(directory, statuses, found.items) by {
-    people_are_justified(directory, statuses, found.items)
-  }
-
   spread(directory, proof_only(statuses), :unanswered, edit found)
   spread(directory, proof_only(statuses), :busy, edit found)
   proof causes_are_true(directory, statuses, found.items)

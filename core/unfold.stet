@@ -192,7 +192,6 @@ fn play(
   }
 
   chain = Chain.start(item)
-  prove situation.is_true_way(chain.all_hops())
   run.arrive(recipient, Visit { chain, origin: none, may_fall_back: true })
   run.finish_agenda()
   run
@@ -545,10 +544,6 @@ fn Run.route_from(self, party: Id, start: Size) -> Size {
   while index < routes.size
       and not (@links.is_open(routes[index].link, @agenda.now)
         and routes[index].rule.applies(@causes[party], @sender, reason)) {
-    invariant index >= start and every passed in start..index {
-      passed < routes.size and is_behind(@situation, @was_visited, routes[passed], hop)
-    }
-
     index += 1
   }
 

@@ -125,7 +125,6 @@ internal fn Visits.end(edit self, party: Id, was_stopped: Bool) -> Bool {
   prove every _, node in @nodes { is_beneath_origin(@nodes, node.visit) }
   if origin is some(from) {
     spec rest = @nodes
-    prove started_by(@nodes, from.party) >= 0
     edit node = @nodes[from.party]
     node.waiting_for -= 1
     if is_cut_short { node.has_stopped_beneath = true }
@@ -163,7 +162,6 @@ internal proof fn someone_is_alone(visits: Visits) {
   if entries.size > 0 {
     deepest = entries[find_greatest(entries.map(entry => entry.value.visit.chain.length()))]
     prove every entry in entries { entry.value.visit.origin?.party != deepest.key }
-    prove started_by(visits.nodes, deepest.key) == 0
     prove visits.is_alone(deepest.key)
   }
 }

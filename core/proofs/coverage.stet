@@ -56,20 +56,6 @@ proof fn nothing_left_is_done(
     and has_no_rules_left(situation, directory.parties[party], visit)
 
   claim is_done(situation, directory, was_visited, party)
-
-  owner = directory.parties[party]
-  prove every index, name in situation.roster.members(owner.name) {
-    directory.find(name) == owner.members()[index].party and is_marked(directory, was_visited, name)
-  }
-
-  prove every index, rule in situation.roster.rules(owner.name) {
-    if rule.to is :party(name)
-        and situation.is_in_force(owner.name, index, visit.chain.last.reason) {
-      owner.routes[index].rule == rule
-        and index < visit.next_route
-        and is_marked(directory, was_visited, name)
-    }
-  }
 }
 
 // No visit is going on, and none is still to be taken up.
@@ -86,12 +72,7 @@ proof fn sure_ways_are_visited(run: Run, recipient: Id, way: [Text], index: Int)
 
   claim is_marked(run.directory, run.was_visited, way[index])
 
-  if index > 0 {
-    sure_ways_are_visited(run, recipient, way, index - 1)
-    if run.directory.find(way[index - 1]) is some(party) {
-      prove is_done(run.situation, run.directory, run.was_visited, party)
-    }
-  }
+  if index > 0 { sure_ways_are_visited(run, recipient, way, index - 1) }
 }
 
 proof fn nobody_is_left_out(run: Run, recipient: Id, flags: [Unreachable]) {

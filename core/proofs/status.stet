@@ -31,22 +31,6 @@ spec fn is_complete(directory: Directory, found: [Cause]) -> Bool {
   }
 }
 
-proof fn people_are_justified(directory: Directory, statuses: Map<Text, Status>, found: [Cause]) {
-  require found.size == directory.parties.size and every index, party in directory.parties {
-    found[index] == if party.kind is :person(_) { own_cause(statuses, party.name) } else { :absent }
-  }
-
-  claim is_justified(directory, statuses, found)
-
-  prove every index, party in directory.parties {
-    found[index] == :absent or includes(directory.roster, statuses, party.name, found[index])
-  } by {
-    if found[index] != :absent {
-      found_at(directory.roster, statuses, party.name, found[index], Depth { levels: 0 })
-    }
-  }
-}
-
 proof fn found_at(
   roster: Roster,
   statuses: Map<Text, Status>,

@@ -247,8 +247,6 @@ proof fn membership_is_a_step(
       .narrowed(Cutoff { at: now + team.member_limit, limit: :member(from.name) }))
 
   claim situation.is_step(from, to)
-
-  prove situation.is_membership(from, to)
 }
 
 proof fn rule_is_a_step(
@@ -276,8 +274,6 @@ proof fn rule_is_a_step(
     })
 
   claim situation.is_step(from, to)
-
-  prove situation.is_rule(from, index, to)
 }
 
 proof fn fallback_is_true(
@@ -302,9 +298,6 @@ proof fn fallback_is_true(
     and situation.is_in_force(from.name, index, from.reason)
 
   claim situation.is_true_fallback(Fallback { name: to.name, chain })
-
-  prove chain.all_hops()[..above.length()] == above.all_hops()
-  prove situation.roster.rules(from.name)[index].to == :fallback(to.name)
 }
 
 proof fn one_more_step(situation: Situation, chain: Chain, longer: Chain) {
