@@ -3,6 +3,7 @@
 import ./chain { Chain, Cutoff, Limit }
 import ./plan { Offer }
 
+// A limit can run out more than once, and then this has the cutoff of its earliest offer.
 internal type Expiries { first: Cutoff, by_limit: Map<Limit, Cutoff> }
 
 spec fn ended_an_offer(cutoff: Cutoff, offers: [Offer]) -> Bool {

@@ -19,3 +19,10 @@ test "an anonymous sender is on no list" {
   expect not Senders.only(["", "boss"]).includes(none)
   expect Senders.except(["", "boss"]).includes(none)
 }
+
+test "a rule asks why the item arrived if it leaves out any reason, however long its list is" {
+  left_out = each(Reason.all)
+  others = Reason.all.filter(reason => reason != left_out)
+  expect Rule { arrived: others + others, to: :party("bob") }.asks_why_it_arrived()
+  expect not Rule { arrived: others + [left_out], to: :party("bob") }.asks_why_it_arrived()
+}

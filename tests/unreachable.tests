@@ -123,3 +123,38 @@ test "someone is flagged if a limit elsewhere sends the item past them" {
       == if member_limit == forever { [] } else { ["dan: the member limit of queue at 5s"] }
   }
 }
+
+test "a limit above a flag isn't blamed if it left time for the offer" {
+  directory = Directory(
+    [
+      Person { name: "bob", rings_for: 10s, rules: [to("cat")] },
+      Person { name: "cat", rings_for: 5s, rules: [unanswered_to("dan")] },
+    ] + people(["ann", "dan", "eve"]),
+    [
+      together("all", ["bob", "queue", "eve"]),
+      Group { ..in_turn("queue", ["ann", "cat"]), member_limit: 5s },
+    ],
+  )
+
+  plan = forwarding.plan(directory, Item { to: "all", from: none, limit: 16s })
+  expect plan.ending == :failed(:out_of_time) and plan.unreachable[0].chain.last.at == 15s
+  expect plan.unreachable.map(flag => "{flag.person}: {flag.cutoff}")
+    == ["dan: the member limit of queue at 5s"]
+}
+
+test "a flag from the plan without limits gives the first time that its limit ran out" {
+  directory = Directory(
+    [
+      person("ann", [to("queue"), to("desk")]),
+      person("bob", [to("cat")]),
+      person("cat", [unanswered_to("dan")]),
+    ] + people(["dan", "eve"]),
+    [
+      Group { ..in_turn("queue", ["bob", "eve"]), member_limit: 5s },
+      together("desk", ["bob", "cat"]),
+    ],
+  )
+
+  expect call(directory, "ann").unreachable.map(flag => "{flag.person}: {flag.cutoff}")
+    == ["dan: the member limit of queue at 25s"]
+}
