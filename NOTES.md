@@ -7,8 +7,9 @@
 - **Which limits are lifted, to tell that only a limit keeps someone out (rule 7)?** All of them.
   Whoever would then get an offer is flagged, and so is whoever is found by going on from where a
   limit stopped the item. With `arrived` conditions, it matters which way comes first, so lifting
-  just some limits can very rarely reach a person whom neither finds. Flagging those too would take
-  a plan for each set of limits.
+  just some limits can very rarely reach a person whom neither finds, and someone who's found by
+  going on may be one whom no longer limit would reach. Being exact would take a plan for each set of
+  limits.
 - **Whose fallback is the final one, when several people on the way have one?** A fallback is used
   only when nobody above it has anything left to try, and never from beneath a group's member. So a
   member's voicemail can't take the group's call. The price is that a plan can fail after passing a

@@ -92,22 +92,48 @@ reason, the time, and the first limit above it to run out.
 NOTES.md has the finer points, such as ties.
 
 ## What's proved, and what's tested
-These are proved of `plan`, for every directory, item and set of statuses:
-- It doesn't run for ever, however the rules loop, and a name is all that it refuses: an unknown
-  recipient, or a status for anyone but a known person.
-- Nobody gets two offers.
-- Each offer's chain ends at its person, and the offer is over by the cutoff of every hop on that
-  chain. That those cutoffs are worked out from the right limits is only tested.
-- An acceptance is that person's answer to an offer, and no offer outlasts it. No offer stays open
-  past the time when its person would answer.
+These are proved of `plan`, for every directory, item and set of statuses. The claims are in
+forwarding.stet, and core/situation.stet defines their terms from the people and groups that you
+gave, without calling the planner.
+- **It returns.** It doesn't run for ever, however the rules loop, and doesn't panic, short of
+  running out of memory or taking 2^63 steps. A name is all that it refuses: an unknown recipient, or
+  a status for anyone but a known person.
+- **Nobody gets two offers,** and nobody who's busy or absent gets one.
+- **Each offer's chain is true.** It runs from the recipient to that person without a loop, and each
+  step is a membership, or a rule that applies and comes after no fallback that does. That includes
+  a group's cause, however groups nest.
+- **Limits hold.** Each cutoff on that chain is the first to run out of the limits that you set above
+  it. The offer starts before then, and lasts until its ringing ends, its cutoff comes or someone
+  accepts, whichever is first. The plan ends by the item's limit, and no offer outlasts the plan.
+- **An acceptance is that person's answer,** during their offer. No offer stays open past the time
+  when its person would answer.
+- **A fallback is the item's own, or that of a rule that applies** at the end of a true chain, in time
+  and beneath no member. A plan fails only if the item has no fallback, and is out of time just when
+  it fails at the item's limit.
+- **A flag is for a free person who has no offer,** at the end of a true chain.
+- **Nobody is left out,** in a plan that nobody accepts. Each free person whom the rules lead to has
+  an offer or a flag, each flag blames a limit that had run out by the end, and the plan ends when its
+  last offer does, or at once if it has none. This proof leaves out the ways that depend on an
+  `arrived` condition.
 
-The rest is tested, by examples, against a plain recursive model, and on random directories full of
-loops: that the right people are offered the item at the right times, that nobody busy or absent is,
-that each step of a chain is a rule or a membership that applies, the choice of fallback, and the
-flags. Lookups in the planner's own tables are checked at run time, and aren't proved not to panic.
+`Directory` is proved to refuse just the names that are used twice or aren't defined, and to hold
+what you gave it. It and the package's other calls are proved to pass their bounds checks, unless a
+count overflows, as with 2^32 parties. `stet add` still mentions those counts, the `panic` for a
+2^63rd step, and the four loops whose end takes a claim to prove.
+
+These are only tested:
+
+| What | How |
+|-|-|
+| The order of offers and when each starts, together or in turn, and each one's `outcome`. Who is offered where an `arrived` condition decides it, and before an acceptance. Ties, skips, and which fallback is used or passed over | Examples, and a plain replay of the rules (tests/replay.tests), which has to give the same plan, apart from flags, on random directories full of loops. A second, recursive model checks those without loops |
+| That whoever would get an offer without the limits is flagged, whatever the `arrived` conditions, and that an answer changes no flag | Random directories full of loops |
+| That a flagged person would get an offer without the limits | Random trees, and random loops with no `arrived` conditions. Otherwise it can very rarely be false (NOTES.md) |
+| Which of the limits that ran out a flag blames | Examples, and random trees |
+| The text of a plan or an error | Examples |
 
 ## Size
 The package sets no limit. test/large.stet plans for a group or a chain of 100,000 people in about
-0.2 s, and for 500 people who all forward to each other in about 2 s. Printing a plan spells out
-every chain, and `==` on a chain recurses, so with chains tens of thousands of hops long, read the
-fields instead.
+0.2 s, and for 500 people who all forward to each other in about 1 s. If any rule has an `arrived`
+condition and a limit runs out, the flags take a second pass, which about doubles the time. Printing
+a plan spells out every chain, and `==` on a chain recurses, so with chains tens of thousands of hops
+long, read the fields instead.

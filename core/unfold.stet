@@ -39,6 +39,7 @@ type Run {
   claim describes(@situation, @directory, @causes) and @sender == @situation.item.from
   claim @causes.size == @was_visited.size == @directory.parties.size
   claim @links.open_after.size == @directory.link_count
+  // Each visit, whether it goes on or was stopped, came by a true chain and has left nothing out.
   claim lead_to_visited(@links, @directory, @was_visited)
   claim every party: Id {
     if @visits.get(party) is some(visit) {

@@ -114,7 +114,6 @@ internal fn Visits.end(edit self, party: Id, was_stopped: Bool) -> Bool {
   }
 
   prove started_by(@nodes, party) == 0
-  prove every _, node in @nodes { node.visit.origin?.party != party }
   origin = @nodes[party].visit.origin
   is_cut_short = was_stopped or @nodes[party].has_stopped_beneath
   @nodes.swap_remove(party)

@@ -123,6 +123,7 @@ spec fn Run.is_idle(self) -> Bool {
   @acting is none and @agenda.wakeups.size == 0 and every party: Id { @visits.get(party) is none }
 }
 
+// The hop is happening now, and in time. Once limits are ignored, it's under one that had run out.
 spec fn Run.is_now(self, hop: Hop) -> Bool {
   if @ignores_limits { hop.cutoff.at <= @ended } else { hop.at == @agenda.now < hop.cutoff.at }
 }
