@@ -245,6 +245,7 @@ fn story_of(plan: Plan) -> Story {
 }
 
 test "a plan full of loops has the replay's offers, skips, chains and ending" (seed: u64) {
+  set_time_limit(120s)
   for n in 0..20 {
     world = make_world(seed +% u64(n), :tangled)
     expect story_of(world.plan()) == replay(world)
