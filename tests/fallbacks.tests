@@ -42,6 +42,17 @@ test "a member's fallback is used when the group overflows to that member" {
   expect taken_by(plan) == "desk -unanswered-> ann -unanswered-> box at 20s"
 }
 
+test "an overflow gets to the fallback of a member's stand-in" {
+  directory = Directory(
+    [person("ann", [to("mobile")]), person("mobile", [fallback("box")])],
+    [together("desk", ["ann"], [to("ann")])],
+  )
+
+  plan = call(directory, "desk")
+  expect offers(plan) == "ann 0s-20s, mobile 20s-40s"
+  expect taken_by(plan) == "desk -unanswered-> ann -unanswered-> mobile -unanswered-> box at 40s"
+}
+
 test "a group's own fallback follows its limit" {
   desk = Group { ..in_turn("desk", ["ann"], [fallback("queue")]), limit: 5s }
   plan = call(Directory([person("ann")], [desk]), "desk")
