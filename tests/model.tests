@@ -93,27 +93,28 @@ fn Model.try_party(
   now
 }
 
-fn expect_same_offers(world: World) -> Model {
+fn expect_same_plan(world: World) {
   var model = Model { world }
   ends = model.try_party(world.item.to, world.item.reason, 0s, world.item.limit, true)
   plan = world.plan()
   expect plan.offers.map(offer => (offer.person, offer.starts, offer.ends)).sorted()
     == model.offers.sorted()
   expect plan.ends == ends
-  model
+
+  taken_by: Text? = if plan.ending is :fallback(found) { found.name } else { none }
+  expect taken_by == (model.fallback else world.item.fallback)
 }
 
-test "groups in turn that share people make the model's offers" (seed: u64) {
+test "groups in turn that share people make the model's offers, and end at its fallback" (
+  seed: u64,
+) {
   for n in 0..20 {
-    _ = expect_same_offers(make_world(seed +% u64(n), :in_turn_without_loops).with_no_answers())
+    expect_same_plan(make_world(seed +% u64(n), :in_turn_without_loops).with_no_answers())
   }
 }
 
 test "a tree makes the model's offers, and ends at its fallback" (seed: u64) {
   for n in 0..20 {
-    world = make_world(seed +% u64(n), :tree).with_no_answers()
-    model = expect_same_offers(world)
-    taken_by: Text? = if world.plan().ending is :fallback(found) { found.name } else { none }
-    expect taken_by == (model.fallback else world.item.fallback)
+    expect_same_plan(make_world(seed +% u64(n), :tree).with_no_answers())
   }
 }

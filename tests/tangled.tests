@@ -113,6 +113,32 @@ test "a plan ends at the first answer, or else at a fallback or a failure" (seed
   }
 }
 
+// Returns the fallback that each party's last rule leads to, unless those rules loop or run out.
+fn last_resort(world: World) -> Text? {
+  var way: List<Text> = [], name = world.item.to, reason = world.item.reason
+  while not way.has(name) {
+    way.push(name)
+    rules = model_rules(world, name, reason)
+    reason = model_reason(world, name)
+    match (try rules.last()).to {
+      :party(target) => name = target
+      :fallback(box) => return box
+    }
+  }
+
+  none
+}
+
+test "given time, an item ends at the fallback that the last rules lead to, whatever came before" (
+  seed: u64,
+) {
+  for each_world in tangled(seed) {
+    world = each_world.with_no_answers().with_no_limits()
+    taken_by: Text? = if world.plan().ending is :fallback(found) { found.name } else { none }
+    expect taken_by == (last_resort(world) else world.item.fallback)
+  }
+}
+
 fn expect_true_flags(world: World) {
   unanswered = world.with_no_answers().plan()
   expect world.plan().unreachable == unanswered.unreachable
