@@ -38,6 +38,9 @@
 - A rule or a membership that has been followed to its end, or skipped as `circular` or
   `in_progress`, isn't followed again for that item. One that a limit cut short can be, so a group
   that's reached again goes on with the members that it hadn't got to, with its limit started afresh.
+- A party that's beneath no member, with nobody above it who has a rule left to try, goes through all
+  of its rules that apply, even those that were followed before. So an overflow can get to a
+  fallback that was passed over earlier.
 - An offer that was cut off still counts as that person's one offer.
 - A group's cause comes from its members' own statuses, through any nested groups, and not from
   those that they forward to. A group with no members is absent.

@@ -8,9 +8,15 @@ internal type Id = index of Directory.parties
 // Where a rule leads, once its target's name has been looked up.
 internal type Destination = party(Id) | fallback(Text)
 
-// Each rule and each membership is a link, and has a number of its own across the directory.
-internal data Route { rule: Rule, destination: Destination, link: Size }
+// Each link has a number of its own across the directory.
+internal data Route { rule: Rule, destination: Destination, link: Size, final_link: Size }
 internal data Member { party: Id, link: Size }
+
+// A visit that may fall back follows its rules by links of their own, since they can lead to a
+// fallback that earlier visits had to pass over. A party has one such visit at most.
+internal fn Route.link_for(self, may_fall_back: Bool) -> Size {
+  if may_fall_back { @final_link } else { @link }
+}
 
 internal data Team { order: Order, limit: Span, member_limit: Span, members: List<Member> }
 
@@ -69,10 +75,15 @@ spec fn is_team_for(team: Team, group: Group, ids: Map<Text, Id>) -> Bool {
 }
 
 spec fn has_links_in(party: Party, destinations: [Destination]) -> Bool {
-  (every route in party.routes { destinations.get(route.link) == route.destination })
+  (every route in party.routes { is_linked(route, destinations) })
     and every member in party.members() {
       destinations.get(member.link) == Destination.party(member.party)
     }
+}
+
+spec fn is_linked(route: Route, destinations: [Destination]) -> Bool {
+  destinations.get(route.link) == route.destination
+    and destinations.get(route.final_link) == route.destination
 }
 
 // Each party's list has the groups that it's a member of, and no others.
@@ -219,7 +230,7 @@ fn Linker.routes(edit self, owner: Str, rules: [Rule]) -> List<Route> fails Dire
   claim identical(@ids, old @ids) and (old @destinations).is_prefix_of(@destinations)
   claim if succeeds {
     are_routes_for(result, rules, @ids)
-      and every route in result { @destinations.get(route.link) == route.destination }
+      and every route in result { is_linked(route, @destinations) }
   }
 
   var routes = List<Route>()
@@ -230,7 +241,8 @@ fn Linker.routes(edit self, owner: Str, rules: [Rule]) -> List<Route> fails Dire
     }
 
     link = @add_link(proof_only(destination))
-    routes.push(Route { rule, destination, link })
+    final_link = @add_link(proof_only(destination))
+    routes.push(Route { rule, destination, link, final_link })
   }
 
   routes

@@ -1,8 +1,8 @@
-// Which links can still be followed. A link is one rule, or one membership of a group.
+// Which links can still be followed. Each membership has a link, and each rule has two (Route).
 //
-// A link that has been followed to its end has nobody new to offer, so it's closed. One that a
-// limit cut short can be followed again later, by another way. That can't go on for ever, since
-// time only passes while somebody has an offer.
+// A link is closed once it has been followed to its end, or skipped. One that a limit cut short can
+// be followed again later, by another way. That can't go on for ever, since time only passes while
+// somebody has an offer.
 
 import ./rules { forever }
 

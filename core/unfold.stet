@@ -446,12 +446,12 @@ fn Run.forward(edit self, party: Id, index: Size, target: Id) {
     chain.last,
     @agenda.now,
   )
-  @pass_on(Origin { party, link: route.link }, target, chain, may_fall_back)
+  link = route.link_for(@visits.at(party).may_fall_back)
+  @pass_on(Origin { party, link }, target, chain, may_fall_back)
   @visits.move_on(party, @visits.at(party).next_member, index + 1)
 }
 
-// The rule's link stays open, since a later visit may be able to use a fallback that this one has
-// to pass over.
+// The rule's link stays open, so that it ends the list for each later visit too.
 fn Run.fall_back(edit self, party: Id, index: Size, name: Str) {
   proved require @is_acting(party) and @is_next_route(party, index)
   proved require @directory.parties[party].routes[index].destination == :fallback(name)
@@ -530,7 +530,7 @@ fn Run.route_from(self, party: Id, start: Size) -> Size {
   claim never panics
   claim result >= start
     and if @directory.parties[party].routes.get(result) is some(route) {
-      @links.is_open(route.link, @agenda.now)
+      @links.is_open(route.link_for(@visits.at(party).may_fall_back), @agenda.now)
         and @situation.applies(route.rule, hop.name, hop.reason)
     }
 
@@ -540,10 +540,11 @@ fn Run.route_from(self, party: Id, start: Size) -> Size {
 
   routes = @directory.parties[party].routes
   reason = @visits.at(party).chain.last.reason
+  may_fall_back = @visits.at(party).may_fall_back
   proof rules_apply_alike(@situation, @directory, @causes, party, reason)
   var index = start
   while index < routes.size
-      and not (@links.is_open(routes[index].link, @agenda.now)
+      and not (@links.is_open(routes[index].link_for(may_fall_back), @agenda.now)
         and routes[index].rule.applies(@causes[party], @sender, reason)) {
     index += 1
   }

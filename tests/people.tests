@@ -1,5 +1,5 @@
 import forwarding { Directory, Item, Rule }
-import ./helpers { call, offers, person, skips, to }
+import ./helpers { call, fallback, offers, person, skips, to }
 
 fn by_cause() -> Directory {
   Directory([
@@ -84,17 +84,22 @@ test "a loop in which no time passes ends too" {
 }
 
 test "someone who's reached again gets no second offer, but rules for the new reason apply" {
-  directory = Directory([
-    person("ann", [to("bob"), to("cat")]),
+  others = [
     person("bob", [to("dan"), Rule { arrived: [:busy], to: :party("eve") }]),
     person("cat", [to("bob")]),
     person("dan"),
     person("eve"),
-  ])
+  ]
 
-  plan = call(directory, "ann", [("cat", :busy)])
+  ann = person("ann", [to("bob"), to("cat"), fallback("box")])
+  plan = call(Directory([ann] + others), "ann", [("cat", :busy)])
   expect offers(plan) == "ann 0s-20s, bob 20s-40s, dan 40s-60s, eve 60s-80s"
   expect skips(plan) == "cat 60s busy, bob 60s already_offered"
+
+  // With nothing left to try above him, Bob goes through the rule that he has followed before too.
+  last = call(Directory([person("ann", [to("bob"), to("cat")])] + others), "ann", [("cat", :busy)])
+  expect offers(last) == offers(plan)
+  expect skips(last) == "cat 60s busy, bob 60s already_offered, dan 60s already_offered"
 }
 
 test "a name that isn't in the directory is refused" {

@@ -49,7 +49,7 @@ fn earliest(cutoffs: [Cutoff]) -> Cutoff {
 
 fn Replay.hop(self, name: Str) -> Hop { @holders[name].hops[@holders[name].hops.size - 1] }
 
-fn Replay.links(self, hop: Hop) -> List<Link> {
+fn Replay.links(self, hop: Hop, may_fall_back: Bool) -> List<Link> {
   members = (@world.group(hop.name)?.members else []).size
   var links = List.filled_by(members, index => Link.member(hop.name, index))
   var rules = model_rules(@world, hop.name, hop.reason)
@@ -60,7 +60,7 @@ fn Replay.links(self, hop: Hop) -> List<Link> {
     }
   }
 
-  links.filter(link => not @finished.has(link))
+  links.filter(link => not @finished.has(link) or (may_fall_back and link is :rule(_, _)))
 }
 
 fn Replay.arrive(edit self, hops: [Hop], came_by: Link?, may_fall_back: Bool) {
@@ -81,7 +81,7 @@ fn Replay.arrive(edit self, hops: [Hop], came_by: Link?, may_fall_back: Bool) {
     }
   }
 
-  @holders[hop.name] = Holder { hops, came_by, may_fall_back, untried: @links(hop) }
+  @holders[hop.name] = Holder { hops, came_by, may_fall_back, untried: @links(hop, may_fall_back) }
   @turns.push((ready, hop.name))
 }
 

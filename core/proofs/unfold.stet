@@ -140,7 +140,7 @@ spec fn Run.is_next_route(self, party: Id, index: Int) -> Bool {
     and visit.next_route == index
     and @directory.parties.get(Int(party)) is some(owner)
     and owner.routes.get(index) is some(route)
-    and @links.is_open(route.link, @agenda.now)
+    and @links.is_open(route.link_for(visit.may_fall_back), @agenda.now)
     and @situation.applies(route.rule, visit.chain.last.name, visit.chain.last.reason)
 }
 
