@@ -29,6 +29,21 @@ test "a member who is also a colleague's stand-in is tried as a member" {
   expect skips(plan) == "ann 0s busy, bob 0s in_progress"
 }
 
+test "a member whose ringing ends as a colleague forwards to them is no longer in progress" {
+  members: List<Text> = each(["ann", "bob"], ["bob", "ann"])
+  directory = Directory(
+    [
+      person("ann", [to("bob")]),
+      person("bob", [Rule { arrived: [:unanswered], to: :party("cat") }]),
+      person("cat"),
+    ],
+    [together("desk", members)],
+  )
+
+  plan = call(directory, "desk")
+  expect offers(plan).ends_with("cat 20s-40s") and skips(plan) == "bob 20s already_offered"
+}
+
 test "of two ways to one person, the one that arrives first makes the offer" {
   directory = Directory(
     [person("ann"), Person { name: "bob", rings_for: 5s }, person("cat")],

@@ -69,6 +69,17 @@ test "what a limit cut off can be reached again from further up" {
   expect plan.unreachable.is_empty()
 }
 
+test "a group can be reached again at the instant that a limit cuts it off" {
+  directory = Directory(
+    [person("ann", [Rule { to: :party("support"), limit: 20s }]), person("bob", [to("support")])]
+      + people(["cat", "dan"]),
+    [together("desk", ["ann", "bob"]), in_turn("support", ["cat", "dan"])],
+  )
+
+  plan = call(directory, "desk", [("ann", :busy)])
+  expect offers(plan) == "bob 0s-20s, cat 0s-20s, dan 20s-40s" and plan.unreachable.is_empty()
+}
+
 test "someone who rings forever runs the item out of time" {
   directory = Directory([
     person("ann", [to("bob")]),
