@@ -127,6 +127,7 @@ fn Replay.follow(edit self, link: Link) {
       @story.skips.push((hops, :passed_over))
     }
   } else if @holders.has(hop.name) {
+    expect @now < @hop(hop.name).cutoff.at  // Nobody is in the way once their limit has run out.
     is_loop = from.hops.any(above => above.name == hop.name)
     @story.skips.push((hops, if is_loop { :circular } else { :in_progress }))
     @finished.add(link)
@@ -142,8 +143,21 @@ fn Replay.go_on_if_alone(edit self, name: Str) {
   }
 }
 
+fn Replay.links_in_time(self, name: Str) -> List<Link> {
+  @holders[name].untried.filter(link => @now < @next_hop(link).cutoff.at)
+}
+
+// Whoever is done lets go of the item before anyone passes it on.
+fn Replay.take_turn(edit self) -> Text {
+  next = @turns.find_min_by(((at, name)) => {
+    (at, at == @now and not @links_in_time(name).all(link => @is_fallback(link)))
+  }) else panic("someone has a turn")
+
+  @turns.remove(next).1
+}
+
 fn Replay.act(edit self, name: Str) {
-  in_time = @holders[name].untried.filter(link => @now < @next_hop(link).cutoff.at)
+  in_time = @links_in_time(name)
   if in_time.size < @holders[name].untried.size { @holders[name].was_cut_short = true }
 
   is_together = @world.group(name) is some(group) and group.order == :together
@@ -193,10 +207,10 @@ fn replay(world: World) -> Story {
   var run = Replay { world }
   cutoff = Cutoff { at: item.limit, limit: :item }
   run.arrive([Hop { name: item.to, reason: item.reason, at: 0s, cutoff }], none, true)
-  while run.turns.find_min_by(((at, _)) => at) is some(next) {
-    (at, name) = run.turns.remove(next)
+  while run.turns.map(((at, _)) => at).min() is some(at) {
     if run.first_answer() is some((_, answered)) and answered < at { break }
     run.now = at
+    name = run.take_turn()
     run.act(name)
   }
 
