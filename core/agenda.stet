@@ -2,10 +2,13 @@
 
 import ./directory { Id }
 
-internal data Wakeup { at: Duration, sequence: Int, party: Id }
+internal data Wakeup { at: Duration, passes_on: Bool, sequence: Int, party: Id }
 
-// Wakeups for the same instant are taken in the order that they were made.
-fn is_earlier(a: Wakeup, b: Wakeup) -> Bool { (a.at, a.sequence) < (b.at, b.sequence) }
+// At one instant, parties that are done let go of the item before any passes it on, so that they
+// aren't in its way. Otherwise wakeups are taken in the order that they were made.
+fn is_earlier(a: Wakeup, b: Wakeup) -> Bool {
+  (a.at, a.passes_on, a.sequence) < (b.at, b.passes_on, b.sequence)
+}
 
 internal type Agenda {
   internal readonly now: Duration = 0s,
@@ -30,7 +33,7 @@ internal spec fn Agenda.reaches(self, time: Duration) -> Bool {
 
 internal fn Agenda.new() -> Agenda { Agenda {} }
 
-internal fn Agenda.add(edit self, party: Id, at: Duration) {
+internal fn Agenda.add(edit self, party: Id, at: Duration, passes_on: Bool) {
   proved require @now <= at
 
   claim @now == old @now and @wakeups.size == old @wakeups.size + 1
@@ -43,7 +46,7 @@ internal fn Agenda.add(edit self, party: Id, at: Duration) {
 
   sequence = @added
   @added = @added.checked_add(1) else out_of_steps()
-  @wakeups.push(Wakeup { at, sequence, party }, is_earlier)
+  @wakeups.push(Wakeup { at, passes_on, sequence, party }, is_earlier)
 }
 
 // At a step a nanosecond, a plan would get here after 292 years.

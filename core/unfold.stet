@@ -221,7 +221,8 @@ fn Run.resume_stopped(edit self) {
     decreases @stopped.size
 
     @visits.start(party, Visit { ..visit, origin: none })
-    @agenda.add(party, @agenda.now)
+    @acting = proof_only(party)
+    @go_on(party)
     @finish_agenda()
   }
 }
@@ -275,7 +276,10 @@ fn Run.arrive(edit self, party: Id, take visit: Visit) {
 
   @was_visited[party] = true
   @visits.start(party, visit)
-  @agenda.add(party, ready_at)
+  spec above = @acting
+  @acting = proof_only(party)
+  @agenda.add(party, ready_at, @passes_on(party, ready_at))
+  @acting = proof_only(above)
 }
 
 // Offers the item if the person can have it, and returns when their rules take over.
@@ -374,12 +378,46 @@ fn Run.step(edit self, party: Id) {
     }
   }
 
+  @go_on(party)
+}
+
+// Has the party take its next step now, unless it has a visit to wait for.
+fn Run.go_on(edit self, party: Id) {
+  proved require @is_acting(party)
+
+  claim never panics except [out_of_steps]
+  claim @acting is none and @follows(old self)
+  claim @work_left() <= (old self).work_left() + Int((old @visits).is_alone(party))
+
+  if not @visits.is_waiting(party) {
+    @agenda.add(party, @agenda.now, @passes_on(party, @agenda.now))
+  }
+
   @acting = proof_only(none)
-  if not @visits.is_waiting(party) { @agenda.add(party, @agenda.now) }
+}
+
+// Returns whether the party's next step, at this time, will be to another party.
+fn Run.passes_on(self, party: Id, at: Duration) -> Bool {
+  proved require @visits.get(party) is not none
+
+  claim never panics
+
+  Visit { chain, next_member, next_route, .. } = @visits.at(party)
+  Party { kind, routes, .. } = @directory.parties[party]
+  if kind is :group(team)
+      and @is_in_time(at, members_cutoff(chain.last, team))
+      and @member_from(party, next_member) < team.members.size {
+    return true
+  }
+
+  @is_in_time(at, chain.last.cutoff)
+    and routes.get(@route_from(party, next_route))?.destination is some(:party(_))
 }
 
 // Nothing starts at the instant that its limit runs out.
-fn Run.has_time(self, cutoff: Cutoff) -> Bool { @ignores_limits or @agenda.now < cutoff.at }
+fn Run.is_in_time(self, at: Duration, cutoff: Cutoff) -> Bool { @ignores_limits or at < cutoff.at }
+
+fn Run.has_time(self, cutoff: Cutoff) -> Bool { @is_in_time(@agenda.now, cutoff) }
 
 // Returns when a group that got the item at this hop has to stop trying its members.
 fn members_cutoff(hop: Hop, team: Team) -> Cutoff {
@@ -489,17 +527,35 @@ fn Run.find_member(edit self, party: Id) -> Size? {
 
   :group(team) = @directory.parties[party].kind else return none
   Visit { next_member, next_route, .. } = @visits.at(party)
-  var index = next_member
+  index = @member_from(party, next_member)
+  if index > next_member { @visits.move_on(party, index, next_route) }
+  if index < team.members.size { index } else { none }
+}
+
+// Returns the position of the first such member from `start` on, which is past the end if there's
+// none.
+fn Run.member_from(self, party: Id, start: Size) -> Size {
+  proved require @visits.get(party) is not none
+
+  spec members = @directory.parties[party].members()
+  claim never panics
+  claim result >= start
+    and if members.get(result) is some(member) { @links.is_open(member.link, @agenda.now) }
+  claim every passed in start..result {
+    passed < members.size and @was_visited[members[passed].party]
+  }
+
+  :group(team) = @directory.parties[party].kind else return start
+  var index = start
   while index < team.members.size and not @links.is_open(team.members[index].link, @agenda.now) {
-    invariant every passed in next_member..index {
+    invariant every passed in start..index {
       passed < team.members.size and @was_visited[team.members[passed].party]
     }
 
     index += 1
   }
 
-  if index > next_member { @visits.move_on(party, index, next_route) }
-  if index < team.members.size { index } else { none }
+  index
 }
 
 // Returns the position of the party's next rule that applies, and whose link is open.
@@ -524,7 +580,7 @@ fn Run.find_route(edit self, party: Id) -> Size? {
 // Returns the position of the first such rule from `start` on, which is past the end if there's
 // none.
 fn Run.route_from(self, party: Id, start: Size) -> Size {
-  proved require @is_acting(party)
+  proved require @visits.get(party) is not none
 
   spec hop = @visits.at(party).chain.last
   claim never panics
@@ -627,8 +683,8 @@ fn Run.leave(edit self, party: Id, was_stopped: Bool) {
 
   came_by = @visits.at(party).origin
   is_cut_short = @visits.end(party, was_stopped)
-  @acting = proof_only(none)
+  @acting = proof_only(came_by?.party)
   origin = came_by else return
   if not is_cut_short { @links.close(origin.link) }
-  if not @visits.is_waiting(origin.party) { @agenda.add(origin.party, @agenda.now) }
+  @go_on(origin.party)
 }

@@ -108,7 +108,7 @@ test "someone is flagged if a limit elsewhere sends the item past them" {
   for member_limit in [5s, forever] {
     directory = Directory(
       [
-        Person { name: "bob", rings_for: 10s, rules: [to("cat")] },
+        Person { name: "bob", rings_for: 9s, rules: [to("cat")] },
         Person { name: "cat", rings_for: 5s, rules: [unanswered_to("dan")] },
       ] + people(["ann", "dan"]),
       [
@@ -127,7 +127,7 @@ test "someone is flagged if a limit elsewhere sends the item past them" {
 test "a limit above a flag isn't blamed if it left time for the offer" {
   directory = Directory(
     [
-      Person { name: "bob", rings_for: 10s, rules: [to("cat")] },
+      Person { name: "bob", rings_for: 9s, rules: [to("cat")] },
       Person { name: "cat", rings_for: 5s, rules: [unanswered_to("dan")] },
     ] + people(["ann", "dan", "eve"]),
     [
@@ -137,7 +137,7 @@ test "a limit above a flag isn't blamed if it left time for the offer" {
   )
 
   plan = forwarding.plan(directory, Item { to: "all", from: none, limit: 16s })
-  expect plan.ending == :failed(:out_of_time) and plan.unreachable[0].chain.last.at == 15s
+  expect plan.ending == :failed(:out_of_time) and plan.unreachable[0].chain.last.at == 14s
   expect plan.unreachable.map(flag => "{flag.person}: {flag.cutoff}")
     == ["dan: the member limit of queue at 5s"]
 }
