@@ -1,6 +1,18 @@
 # Notes
 
 ## Open questions about the spec
+- **Should a way wait for a party that another way is trying?** It doesn't. If sales and support are
+  tried together and Ann is the only member of both, support's `unanswered` rule applies at 0s, and
+  its overflow can take the item while Ann is still ringing. Nor does that way take over later: if
+  the first way's limit cuts a group off, its other members are flagged, though the second way has no
+  limit. And a rule for the second way's reason isn't tried. The alternative is to wait and then go
+  on, which delays the rest of that way, and needs a rule for two ways that wait for each other.
+- **Should a rule that was skipped as `circular` or `in_progress` get another try?** It gets one only
+  where a fallback could be used (below). Say that reception tries sales for 25s, then Bob, and then
+  voicemail, and that Bob is the first member of sales and forwards to it. His rule is skipped as
+  circular while he's a member. When reception comes to him it isn't tried again, so the members
+  that sales hadn't got to are flagged. Trying such rules again would reach them, at the price of
+  far more steps and skips where loops are dense.
 - **What does "can never be reached" range over?** It's taken to mean: for this item, with these
   people busy or absent, whoever answers or doesn't. It isn't a check of the directory over all
   statuses, since nearly anyone is reached in time when everyone before them is busy.
@@ -13,7 +25,9 @@
 - **Whose fallback is the final one, when several people on the way have one?** A fallback is used
   only when nobody above it has anything left to try, and never from beneath a group's member. So a
   member's voicemail can't take the group's call. The price is that a plan can fail after passing a
-  fallback over, unless the item has a fallback of its own.
+  fallback over, unless the item has a fallback of its own. That happens even if the rule that was
+  left leads only to someone who has had their offer. The alternative is to go back to the last
+  fallback that was passed over and is beneath no member.
 - **Does only the first matching rule apply?** All of them do, in turn, so that a rule that loops or
   runs out of time leaves the next one to try.
 
@@ -30,19 +44,22 @@
 ## Other rules that a user would notice
 - Nothing starts at the instant that its limit runs out, not even a fallback rule. An answer at the
   instant that an offer ends is too late. The item's own fallback isn't subject to any limit.
-- Of two answers at one instant, the one to the earlier offer wins, and so in a group, the member
-  who's listed first. No other offer starts at that instant, though a skip may be listed there.
+- Of two answers at one instant, the one to the earlier offer wins. In a group that's the person
+  who's listed first, and its own people come before those of a group inside it. No other offer
+  starts at that instant, though a skip may be listed there.
 - Members who are tried together all get the item before any of them forwards it.
 - Where two ways lead to a party at once, the first to arrive has it, under that way's limits. The
   other is skipped as `in_progress`, and goes on without waiting.
 - A party that's done, or whose limit runs out, lets go of the item before anyone passes it on at
-  that instant. So a way that comes just then isn't skipped as `in_progress`.
+  that instant. So a way that comes just then isn't skipped as `in_progress`, unless the party has a
+  rule of its own to follow.
 - A rule or a membership that has been followed to its end, or skipped as `circular` or
-  `in_progress`, isn't followed again for that item. One that a limit cut short can be, so a group
-  that's reached again goes on with the members that it hadn't got to, with its limit started afresh.
-- A party that's beneath no member, with nobody above it who has a rule left to try, goes through all
-  of its rules that apply, even those that were followed before. So an overflow can get to a
-  fallback that was passed over earlier.
+  `in_progress`, isn't followed again for that item, with the exception in the next line. One that a
+  limit cut short can be, so a group that's reached again goes on with the members that it hadn't got
+  to, with its limit started afresh.
+- A party that could use a fallback, since it's beneath no member and nobody above it has a rule
+  left, goes through all of its rules that apply, even those that were followed before. So an
+  overflow can get to a fallback that was passed over earlier.
 - An offer that was cut off still counts as that person's one offer.
 - A group's cause comes from its members' own statuses, through any nested groups, and not from
   those that they forward to. A group with no members is absent.

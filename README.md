@@ -87,7 +87,10 @@ reason, the time, and the first limit above it to run out.
 - A limit covers everything beneath it, however far that's forwarded. Then whoever set it goes on to
   their next member or rule.
 - A rule that leads back up its own chain is skipped. Someone who's reached again by another way
-  gets no second offer, but their rules for the new reason apply.
+  gets no second offer, but their rules for the new reason apply. A rule that has been followed or
+  skipped before usually isn't tried again.
+- A way that comes to a party while another way is trying it skips that party, and doesn't wait. So
+  if groups that are tried together share members, one's rules can apply while those still ring.
 
 NOTES.md has the finer points, such as ties.
 
@@ -114,7 +117,8 @@ gave, without calling the planner.
 - **Nobody is left out,** in a plan that nobody accepts. Each free person whom the rules lead to has
   an offer or a flag, each flag blames a limit that had run out by the end, and the plan ends when its
   last offer does, or at once if it has none. This proof leaves out the ways that depend on an
-  `arrived` condition.
+  `arrived` condition. It doesn't say that every way to a flagged person runs out of time, and where
+  ways meet or loop, one may not (NOTES.md).
 
 `Directory` is proved to refuse just the names that are used twice or aren't defined, and to hold
 what you gave it. It and the package's other calls are proved to pass their bounds checks, unless a
@@ -125,7 +129,7 @@ These are only tested:
 
 | What | How |
 |-|-|
-| The order of offers and when each starts, together or in turn, and each one's `outcome`. Who is offered where an `arrived` condition decides it, and before an acceptance. Ties, skips, and which fallback is used or passed over | Examples, and a plain replay of the rules (tests/replay.tests), which has to give the same plan, apart from flags, on random directories full of loops. A second, recursive model checks those without loops |
+| The order of offers and when each starts, together or in turn, and each one's `outcome`. Who is offered where an `arrived` condition decides it, and before an acceptance. Ties and skips. That a rule's fallback is used when it's due, and which are passed over | Examples, and a plain replay of the rules (tests/replay.tests), which has to give the same plan, apart from flags, on random directories full of loops. A second, recursive model checks those without loops |
 | That whoever would get an offer without the limits is flagged, whatever the `arrived` conditions, and that an answer changes no flag | Random directories full of loops |
 | That a flagged person would get an offer without the limits | Random trees, and random loops with no `arrived` conditions. Otherwise it can very rarely be false (NOTES.md) |
 | Which of the limits that ran out a flag blames | Examples, and random trees |
@@ -134,6 +138,9 @@ These are only tested:
 ## Size
 The package sets no limit. test/large.stet plans for a group or a chain of 100,000 people in about
 0.2 s, and for 500 people who all forward to each other in about 1 s. If any rule has an `arrived`
-condition and a limit runs out, the flags take a second pass, which about doubles the time. Printing
-a plan spells out every chain, and `==` on a chain recurses, so with chains tens of thousands of hops
-long, read the fields instead.
+condition and a limit runs out, the flags take a second pass, which about doubles the time.
+
+Coming to a party again takes time in proportion to the chain's length, and to that party's members
+and rules. So a chain whose people all forward to one operator as well takes 0.2 s for 10,000 people,
+and 40 s for 100,000. Printing a plan spells out every chain, and `==` on a chain recurses, so with
+chains tens of thousands of hops long, read the fields instead.
