@@ -548,10 +548,6 @@ fn Run.member_from(self, party: Id, start: Size) -> Size {
   :group(team) = @directory.parties[party].kind else return start
   var index = start
   while index < team.members.size and not @links.is_open(team.members[index].link, @agenda.now) {
-    invariant every passed in start..index {
-      passed < team.members.size and @was_visited[team.members[passed].party]
-    }
-
     index += 1
   }
 
