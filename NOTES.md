@@ -51,8 +51,8 @@
 - Where two ways lead to a party at once, the first to arrive has it, under that way's limits. The
   other is skipped as `in_progress`, and goes on without waiting.
 - A party that's done, or whose limit runs out, lets go of the item before anyone passes it on at
-  that instant. So a way that comes just then isn't skipped as `in_progress`, unless the party has a
-  rule of its own to follow.
+  that instant. So a way that comes as someone's ringing ends finds them `in_progress` only if they
+  have a rule to follow, and time for it.
 - A rule or a membership that has been followed to its end, or skipped as `circular` or
   `in_progress`, isn't followed again for that item, with the exception in the next line. One that a
   limit cut short can be, so a group that's reached again goes on with the members that it hadn't got
