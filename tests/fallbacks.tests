@@ -1,4 +1,4 @@
-import forwarding { Directory, Fallback, Group, Item, Plan, Rule }
+import forwarding { Directory, Fallback, Group, Hop, Item, Plan, Rule, Span, forever }
 import ./helpers { call, fallback, in_turn, offers, person, skips, to, together }
 
 fn taken_by(plan: Plan) -> Text {
@@ -75,4 +75,82 @@ test "the item's fallback takes it when nothing else does" {
   expect taken_by(forwarding.plan(directory, Item { ..item, limit: 5s })) == "the item's desk at 5s"
   expect taken_by(forwarding.plan(directory, Item { ..item, to: "bob" }))
     == "the item's desk at 20s"
+}
+
+fn past_bob_to_cat() -> Directory {
+  Directory([
+    person("ann", [to("bob"), to("cat")]),
+    person("bob", [fallback("bob_vm")]),
+    person("cat"),
+  ])
+}
+
+test "a plan goes back to a fallback that it passed over, before the item's own" {
+  item = Item {
+    to: "ann",
+    from: none,
+    reason: each(:direct, :member),  // A group in another system doesn't count.
+    fallback: each(none, some("desk")),
+  }
+
+  plan = forwarding.plan(past_bob_to_cat(), item, Map.of_pairs([("cat", :absent)]))
+  expect offers(plan) == "ann 0s-20s, bob 20s-40s"
+  expect skips(plan) == "bob_vm 40s passed_over, cat 40s absent"
+  expect taken_by(plan) == "ann -unanswered-> bob -unanswered-> bob_vm at 40s"
+}
+
+fn past_two_voicemails(limit_for_cat: Span) -> Plan {
+  directory = Directory([
+    person("ann", [to("bob"), Rule { to: :party("cat"), limit: limit_for_cat }, to("dan")]),
+    person("bob", [fallback("bob_vm")]),
+    person("cat", [fallback("cat_vm")]),
+    person("dan"),
+  ])
+
+  call(directory, "ann")
+}
+
+test "a plan goes back to the last fallback whose limits haven't run out" {
+  limit = each(forever, 41s, 40s)
+  plan = past_two_voicemails(limit)
+  expect offers(plan) == "ann 0s-20s, bob 20s-40s, cat 40s-60s, dan 60s-80s"
+  expect skips(plan) == "bob_vm 40s passed_over, cat_vm 60s passed_over"
+
+  owner = if limit == 40s { "bob" } else { "cat" }
+  expect taken_by(plan) == "ann -unanswered-> {owner} -unanswered-> {owner}_vm at 80s"
+}
+
+test "the fallback keeps its chain, but its own step is at the plan's end" {
+  plan = past_two_voicemails(41s)
+  passed = plan.skips[1].chain.hops()
+  expect passed.map(hop => hop.at) == [0s, 40s, 60s]
+  expect plan.ending is :fallback(found)
+    and found.name == "cat_vm"
+    and found.chain?.hops() == some([passed[0], passed[1], Hop { ..passed[2], at: 80s }])
+}
+
+test "a plan doesn't go back once the item's limit has run out" {
+  item = Item { to: "ann", from: none, limit: 50s }
+  plan = forwarding.plan(past_bob_to_cat(), item)
+  expect offers(plan) == "ann 0s-20s, bob 20s-40s, cat 40s-50s"
+  expect plan.offers[2].outcome == :cut_off and plan.ending == :failed(:out_of_time)
+  expect taken_by(forwarding.plan(past_bob_to_cat(), Item { ..item, fallback: "desk" }))
+    == "the item's desk at 50s"
+}
+
+fn past_a_desk(desk_rules: [Rule]) -> Plan {
+  directory = Directory(
+    [person("ann", [to("desk"), to("cat")]), person("bob", [fallback("bob_vm")]), person("cat")],
+    [together("desk", ["bob"], desk_rules)],
+  )
+
+  call(directory, "ann", [("cat", :busy)])
+}
+
+test "a plan goes back to a group's fallback, and never to a member's" {
+  expect taken_by(past_a_desk([fallback("desk_vm")]))
+    == "ann -unanswered-> desk -unanswered-> desk_vm at 40s"
+
+  plan = past_a_desk([])
+  expect plan.ending == :failed(:nobody_left) and plan.ends == 40s
 }
