@@ -117,6 +117,11 @@ pub fn plan(directory: Directory, item: Item, statuses: Map<Text, Status> = Map(
   // A fallback is one that applies, and a failure says why.
   claim if succeeds { situation.is_true_ending(result.ending, result.ends) }
 
+  // The caller isn't dropped while a fallback that was passed over could still take the item.
+  claim if succeeds {
+    situations.wastes_no_fallback(result.ending, result.skips, result.ends)
+  }
+
   // Only a free person whom the rules lead to is flagged, and nobody who has an offer.
   claim if succeeds {
     every flag in result.unreachable {

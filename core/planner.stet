@@ -4,7 +4,7 @@ import ./answer { first_answer, offers_until }
 import ./directory { Directory }
 import ./plan { Plan, fits_its_chain, nobody_twice }
 import ./rules { Item, forever }
-import ./situation { Situation, blames_a_limit }
+import ./situation { Situation, blames_a_limit, wastes_no_fallback }
 import ./status { Status, causes }
 import ./unfold { unfold }
 
@@ -54,6 +54,7 @@ pub fn make_plan(directory: Directory, item: Item, statuses: Map<Text, Status>) 
   }
 
   claim if succeeds { situation.is_true_ending(result.ending, result.ends) }
+  claim if succeeds { wastes_no_fallback(result.ending, result.skips, result.ends) }
   claim if succeeds {
     every flag in result.unreachable {
       situation.is_true_flag(flag) and every offer in result.offers { offer.person != flag.person }

@@ -2,7 +2,7 @@
 // none of the planner's code.
 
 import ./chain { Cutoff, Hop, RuleId }
-import ./plan { Ending, Fallback, Offer, Unreachable }
+import ./plan { Ending, Fallback, Offer, Skip, Unreachable }
 import ./roster { Roster, are_distinct }
 import ./rules { Cause, Item, Reason, Rule }
 import ./status { Status, true_cause }
@@ -141,6 +141,21 @@ pub spec fn Situation.is_true_fallback(self, fallback: Fallback) -> Bool {
     and any index, rule in @roster.rules(from.name) {
       rule.to == :fallback(fallback.name) and @is_in_force(from.name, index, from.reason)
     }
+}
+
+// The skip is of a fallback beneath no member, and no limit above it has run out by this time.
+pub spec fn could_still_take_it(skip: Skip, time: Duration) -> Bool {
+  skip.why == :passed_over
+    and has_no_member(skip.chain.all_hops())
+    and time < skip.chain.last.cutoff.at
+}
+
+// The plan fails, or uses the item's own fallback, only if none that it passed over could take the
+// item.
+pub spec fn wastes_no_fallback(ending: Ending, skips: [Skip], ends: Duration) -> Bool {
+  if ending is :failed(_) | :fallback(Fallback { chain: none, .. }) {
+    every skip in skips { not could_still_take_it(skip, ends) }
+  }
 }
 
 // The first hop's reason is whatever the user said, and isn't a membership in this directory.

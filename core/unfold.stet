@@ -13,7 +13,7 @@ import ./expiries { Expiries }
 import ./links { Links }
 import ./plan { Ending, Fallback, Offer, Skip, SkipReason, Unreachable }
 import ./rules { Cause, Item, Reason, Span, forever, reason_for }
-import ./situation { Situation, blames_a_limit, has_no_member }
+import ./situation { Situation, blames_a_limit, has_no_member, wastes_no_fallback }
 import ./timeline { Timeline }
 import ./visits { Origin, Visit, Visits, someone_is_alone }
 
@@ -133,6 +133,7 @@ internal fn unfold(
   }
 
   claim situation.is_true_ending(result.ending, result.ends)
+  claim wastes_no_fallback(result.ending, result.skips, result.ends)
   claim every flag in result.unreachable {
     situation.is_true_flag(flag)
       and every offer in result.timeline.offers { offer.person != flag.person }

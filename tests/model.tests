@@ -1,6 +1,6 @@
 // A slow, plain version of the rules, which calls none of the package's code. It tries each branch
 // to its end by recursion, so it's only right where branches that run together share nobody.
-import forwarding { Cause, Reason, Rule }
+import forwarding { Cause, Plan, Reason, Rule }
 import ./worlds { World, make_world }
 
 pub fn model_cause(world: World, name: Str) -> Cause {
@@ -42,6 +42,18 @@ pub fn model_rules(world: World, name: Str, reason: Reason) -> List<Rule> {
   }
 
   rules
+}
+
+// Returns the last fallback that the plan lists as passed over, beneath no member and still in
+// time. Which ones it lists is for the replay to check, since that depends on what was followed
+// before.
+pub fn model_going_back(plan: Plan) -> Text? {
+  plan.skips.last_where(skip => {
+    hops = skip.chain.hops()
+    skip.why == :passed_over
+      and hops[1..].all(hop => hop.reason != :member)
+      and hops.all(hop => plan.ends < hop.cutoff.at)
+  })?.name
 }
 
 type Model { world: World, offers: List<(Text, Duration, Duration)> = [], fallback: Text? = none }
@@ -102,7 +114,7 @@ fn expect_same_plan(world: World) {
   expect plan.ends == ends
 
   taken_by: Text? = if plan.ending is :fallback(found) { found.name } else { none }
-  expect taken_by == (model.fallback else world.item.fallback)
+  expect taken_by == (model.fallback else model_going_back(plan) else world.item.fallback)
 }
 
 test "groups in turn that share people make the model's offers, and end at its fallback" (

@@ -202,6 +202,18 @@ fn Story.accept(edit self, taker: Size, at: Duration) {
   @offers.retain(offer => offer.outcome == :accepted or offer.hops.last()?.at != at)
 }
 
+// Takes up each fallback that was passed over and could still take the item, so the last one stays.
+fn Story.go_back(edit self) {
+  for (hops, why) in @skips {
+    if why == :passed_over
+        and hops[1..].all(hop => hop.reason != :member)
+        and hops.all(hop => @ends < hop.cutoff.at) {
+      @fallback = hops
+      @fallback[hops.size - 1].at = @ends
+    }
+  }
+}
+
 fn replay(world: World) -> Story {
   item = world.item
   var run = Replay { world }
@@ -216,6 +228,7 @@ fn replay(world: World) -> Story {
 
   var story = copy run.story
   story.ends = run.now
+  if story.fallback.is_empty() { story.go_back() }
   story.ending = if (story.fallback.last()?.name else item.fallback) is some(box) {
     "taken by {box}"
   } else if run.now == item.limit {

@@ -2,7 +2,7 @@
 // worked out from the people and groups that went in.
 import forwarding { Chain, Hop, Reason, Rule }
 import random
-import ./model { model_cause, model_reason, model_rules }
+import ./model { model_cause, model_going_back, model_reason, model_rules }
 import ./worlds { World, make_world }
 
 fn tangled(seed: u64) -> List<World> {
@@ -134,8 +134,9 @@ test "given time, an item ends at the fallback that the last rules lead to, what
 ) {
   for each_world in tangled(seed) {
     world = each_world.with_no_answers().with_no_limits()
-    taken_by: Text? = if world.plan().ending is :fallback(found) { found.name } else { none }
-    expect taken_by == (last_resort(world) else world.item.fallback)
+    plan = world.plan()
+    taken_by: Text? = if plan.ending is :fallback(found) { found.name } else { none }
+    expect taken_by == (last_resort(world) else model_going_back(plan) else world.item.fallback)
   }
 }
 
