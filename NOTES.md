@@ -22,12 +22,6 @@
   just some limits can very rarely reach a person whom neither finds, and someone who's found by
   going on may be one whom no longer limit would reach. Being exact would take a plan for each set of
   limits.
-- **Whose fallback is the final one, when several people on the way have one?** A fallback is used
-  only when nobody above it has anything left to try, and never from beneath a group's member. So a
-  member's voicemail can't take the group's call. The price is that a plan can fail after passing a
-  fallback over, unless the item has a fallback of its own. That happens even if the rule that was
-  left leads only to someone who has had their offer. The alternative is to go back to the last
-  fallback that was passed over and is beneath no member.
 - **Does only the first matching rule apply?** All of them do, in turn, so that a rule that loops or
   runs out of time leaves the next one to try.
 
@@ -40,6 +34,8 @@
 5. Nobody who is busy or absent is offered anything.
 6. The first person to answer gets the item, and nobody is tried after that.
 7. Someone whom only a time limit keeps from an offer is flagged, and nobody who gets one is.
+8. A plan never fails, or uses the item's own fallback, while it lists a passed-over fallback that's
+   beneath no member and still in time.
 
 ## Other rules that a user would notice
 - Nothing starts at the instant that its limit runs out, not even a fallback rule. An answer at the
@@ -60,6 +56,12 @@
 - A party that could use a fallback, since it's beneath no member and nobody above it has a rule
   left, goes through all of its rules that apply, even those that were followed before. So an
   overflow can get to a fallback that was passed over earlier.
+- A plan goes back only to a fallback that it lists as passed over, and not to one whose limit runs
+  out at the very instant that the plan ends. The chain is the skip's, but its last step is at the
+  plan's end. The skip stays listed, and no offer, flag or time changes.
+- A fallback that's listed only beneath a member isn't gone back to. That happens if a group
+  overflows to a member whose rule to a stand-in with voicemail has been followed already, and the
+  group has another rule after that one.
 - An offer that was cut off still counts as that person's one offer.
 - A group's cause comes from its members' own statuses, through any nested groups, and not from
   those that they forward to. A group with no members is absent.

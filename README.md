@@ -84,6 +84,9 @@ reason, the time, and the first limit above it to run out.
   fallback ends its owner's list.
 - A fallback is passed over if it's beneath a group's member, or if anyone above it has another rule
   to try. So a member's voicemail never takes the group's call.
+- If nobody accepts and no rule's fallback is used, the plan goes back to the last one that it passed
+  over, of those that are beneath no member and whose limits haven't run out. That comes before the
+  item's own fallback.
 - A limit covers everything beneath it, however far that's forwarded. Then whoever set it goes on to
   their next member or rule.
 - A rule that leads back up its own chain is skipped. Someone who's reached again by another way
@@ -113,6 +116,8 @@ gave, without calling the planner.
 - **A fallback is the item's own, or that of a rule that applies** at the end of a true chain, in time
   and beneath no member. A plan fails only if the item has no fallback, and is out of time just when
   it fails at the item's limit.
+- **No fallback is wasted.** A plan never fails, or uses the item's own fallback, while it lists one
+  as passed over that's beneath no member and still in time.
 - **A flag is for a free person who has no offer,** at the end of a true chain.
 - **Nobody is left out,** in a plan that nobody accepts. Each free person whom the rules lead to has
   an offer or a flag, each flag blames a limit that had run out by the end, and the plan ends when its
@@ -129,7 +134,7 @@ These are only tested:
 
 | What | How |
 |-|-|
-| The order of offers and when each starts, together or in turn, and each one's `outcome`. Who is offered where an `arrived` condition decides it, and before an acceptance. Ties and skips. That a rule's fallback is used when it's due, and which are passed over | Examples, and a plain replay of the rules (tests/replay.tests), which has to give the same plan, apart from flags, on random directories full of loops. A second, recursive model checks those without loops |
+| The order of offers and when each starts, together or in turn, and each one's `outcome`. Who is offered where an `arrived` condition decides it, and before an acceptance. Ties and skips. That a rule's fallback is used when it's due, which are passed over, and which of those a plan goes back to, and when | Examples, and a plain replay of the rules (tests/replay.tests), which has to give the same plan, apart from flags, on random directories full of loops. A second, recursive model checks those without loops |
 | That whoever would get an offer without the limits is flagged, whatever the `arrived` conditions, and that an answer changes no flag | Random directories full of loops |
 | That a flagged person would get an offer without the limits | Random trees, and random loops with no `arrived` conditions. Otherwise it can very rarely be false (NOTES.md) |
 | Which of the limits that ran out a flag blames | Examples, and random trees |

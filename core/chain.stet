@@ -38,15 +38,21 @@ pub data Hop {
 }
 
 // Chains share the hops that they have in common, so a plan's size doesn't grow with their length.
-pub type Chain { pub readonly last: Hop, before: Frozen<Chain>? }
+pub type Chain {
+  pub readonly last: Hop,
+  before: Frozen<Chain>?,
+  internal readonly has_member: Bool,  // Whether any step is from a group to its member.
+}
   // A hop never has more time than the one above it.
   claim if @before is some(above) { @last.cutoff.at <= above.last.cutoff.at }
+  claim @has_member == (@before is some(above) and (above.has_member or @last.reason == :member))
 
 internal fn Chain.start(item: Item) -> Chain {
   claim result.all_hops() == [result.last]
 
   cutoff = Cutoff { at: item.limit, limit: :item }
-  Chain { last: Hop { name: item.to, reason: item.reason, at: 0s, cutoff }, before: none }
+  last = Hop { name: item.to, reason: item.reason, at: 0s, cutoff }
+  Chain { last, before: none, has_member: false }
 }
 
 // The new hop stays under the limits that the chain has already, as well as its own.
@@ -55,7 +61,16 @@ internal fn Chain.extended(self, name: Str, reason: Reason, at: Duration, own: C
   claim result.all_hops() == @all_hops() + [result.last]
 
   cutoff = @last.cutoff.narrowed(own)
-  Chain { last: Hop { name, reason, at: min(at, cutoff.at), cutoff }, before: Frozen.of(self) }
+  last = Hop { name, reason, at: min(at, cutoff.at), cutoff }
+  Chain { last, before: Frozen.of(self), has_member: @has_member or reason == :member }
+}
+
+// Returns the same chain, with its last step taken at this time.
+internal fn Chain.ending_at(self, at: Duration) -> Chain {
+  claim result.last == Hop { ..@last, at }
+  claim result.all_hops() == @all_hops()[..@length() - 1] + [result.last]
+
+  Chain { ..self, last: Hop { ..@last, at } }
 }
 
 // Returns every hop, starting with the party that the item was addressed to.
@@ -89,6 +104,13 @@ internal spec fn Chain.length(self) -> Int { @all_hops().size }
 
 spec fn newest_first(chain: Chain) -> [Hop] {
   [chain.last] + if chain.before is some(above) { newest_first(above.value) } else { [] }
+}
+
+internal proof fn has_member_is_true(chain: Chain) {
+  spec hops = chain.all_hops()
+  claim chain.has_member == any index in 1..hops.size { hops[index].reason == :member }
+
+  if chain.before is some(above) { has_member_is_true(above.value) }
 }
 
 internal fn Chain.passes_through(self, name: Str) -> Bool {

@@ -7,13 +7,15 @@
 part proofs/coverage, proofs/unfold
 
 import ./agenda { Agenda, out_of_steps }
-import ./chain { Chain, Cutoff, Hop, RuleId }
+import ./chain { Chain, Cutoff, Hop, RuleId, has_member_is_true }
 import ./directory { Directory, Id, Party, Route, Team }
 import ./expiries { Expiries }
 import ./links { Links }
 import ./plan { Ending, Fallback, Offer, Skip, SkipReason, Unreachable }
 import ./rules { Cause, Item, Reason, Span, forever, reason_for }
-import ./situation { Situation, blames_a_limit, has_no_member, wastes_no_fallback }
+import ./situation {
+  Situation, blames_a_limit, could_still_take_it, has_no_member, wastes_no_fallback,
+}
 import ./timeline { Timeline }
 import ./visits { Origin, Visit, Visits, someone_is_alone }
 
@@ -90,7 +92,16 @@ type Run {
       is_late(@situation, @directory, party, visit, @ended)
     }
   }
-  claim @ignores_limits or if @fallback is some(fallback) { @situation.is_true_fallback(fallback) }
+  claim @ignores_limits
+    or if @fallback is some(fallback) {
+      fallback.chain is not none and @situation.is_true_fallback(fallback)
+    }
+  claim @ignores_limits or every skip in @skips {
+    if skip.why == :passed_over and not skip.chain.has_member {
+      @situation.is_true_fallback(Fallback { name: skip.name, chain: skip.chain })
+        and skip.chain.last.at <= @agenda.now
+    }
+  }
   claim every person, flag in @unreachable {
     @ignores_limits
       and flag.person == person
@@ -200,9 +211,36 @@ fn play(
 }
 
 fn Run.ending(self, item: Item) -> Ending {
-  if @fallback is some(fallback) { return :fallback(fallback) }
+  proved require not @ignores_limits
+
+  if (@fallback else @go_back()) is some(fallback) { return :fallback(fallback) }
   if item.fallback is some(name) { return :fallback(Fallback { name, chain: none }) }
   :failed(if @agenda.now >= item.limit { :out_of_time } else { :nobody_left })
+}
+
+// Returns the last fallback that was passed over, and that can take the item now.
+fn Run.go_back(self) -> Fallback? {
+  proved require not @ignores_limits
+
+  claim if result is some(fallback) {
+    fallback.chain is not none and @situation.is_true_fallback(fallback)
+  } else {
+    every skip in @skips { not could_still_take_it(skip, @agenda.now) }
+  }
+
+  prove every skip in @skips {
+    skip.chain.has_member != has_no_member(skip.chain.all_hops())
+  } by {
+    has_member_is_true(skip.chain)
+  }
+
+  found = try @skips.last_where(skip => {
+    skip.why == :passed_over and not skip.chain.has_member and @has_time(skip.chain.last.cutoff)
+  })
+
+  chain = found.chain.ending_at(@agenda.now)
+  proof fallback_stays_true(@situation, found.name, found.chain, chain)
+  Fallback { name: found.name, chain }
 }
 
 // Finds whom the limits kept from an offer, by taking up each visit where it was stopped. The clock
@@ -350,6 +388,11 @@ fn Run.flag(edit self, chain: Chain, cutoff: Cutoff) -> Bool {
 }
 
 fn Run.skip(edit self, take chain: Chain, why: SkipReason) {
+  proved require if why == :passed_over and not chain.has_member and not @ignores_limits {
+    @situation.is_true_fallback(Fallback { name: chain.last.name, chain })
+      and chain.last.at <= @agenda.now
+  }
+
   @skips.push(Skip { name: chain.last.name, at: @agenda.now, why, chain })
 }
 
@@ -501,12 +544,15 @@ fn Run.fall_back(edit self, party: Id, index: Size, name: Str) {
   visit = @visits.at(party)
   chain =
     visit.chain.extended(name, reason_for(@causes[party]), @agenda.now, visit.chain.last.cutoff)
-  if visit.may_fall_back {
-    prove if not @ignores_limits { @situation.is_true_fallback(Fallback { name, chain }) } by {
-      next_rule_is_in_force(@situation, @directory, @was_visited, party, visit)
-      fallback_is_true(@situation, @directory, @causes, party, index, visit.chain, chain)
-    }
+  proof has_member_is_true(visit.chain)
+  prove if not @ignores_limits and not visit.chain.has_member {
+    @situation.is_true_fallback(Fallback { name, chain })
+  } by {
+    next_rule_is_in_force(@situation, @directory, @was_visited, party, visit)
+    fallback_is_true(@situation, @directory, @causes, party, index, visit.chain, chain)
+  }
 
+  if visit.may_fall_back {
     @fallback = Fallback { name, chain }
   } else {
     @skip(chain, :passed_over)
@@ -644,7 +690,7 @@ fn Run.refusal(self, party: Id, target: Id) -> SkipReason? {
   proved require @is_acting(party) and Int(target) < @directory.parties.size
 
   claim never panics
-  claim if result is not none { @was_visited[target] }
+  claim if result is some(why) { @was_visited[target] and why is :circular | :in_progress }
   claim if result is none {
     @visits.get(target) is none and every hop in @visits.at(party).chain.all_hops() {
       hop.name != @directory.parties[target].name

@@ -138,6 +138,17 @@ test "a plan doesn't go back once the item's limit has run out" {
     == "the item's desk at 50s"
 }
 
+test "a plan doesn't go back to a fallback that it lists only beneath a member" {
+  directory = Directory(
+    [person("ann", [to("mobile")]), person("mobile", [fallback("box")]), person("cat")],
+    [together("desk", ["ann"], [to("ann"), to("cat")])],
+  )
+
+  plan = call(directory, "desk", [("cat", :absent)])
+  expect skips(plan) == "box 40s passed_over, ann 40s already_offered, cat 40s absent"
+  expect plan.ending == :failed(:nobody_left)
+}
+
 fn past_a_desk(desk_rules: [Rule]) -> Plan {
   directory = Directory(
     [person("ann", [to("desk"), to("cat")]), person("bob", [fallback("bob_vm")]), person("cat")],
