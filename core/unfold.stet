@@ -4,7 +4,7 @@
 // are over. It can arrive there again after that, since other rules may apply to the new reason.
 // links.stet says why that comes to an end.
 
-part proofs/coverage, proofs/unfold
+part proofs/coverage, proofs/unfold, proofs/waiting
 
 import ./agenda { Agenda, out_of_steps }
 import ./chain { Chain, Cutoff, Hop, RuleId, has_member_is_true }
@@ -398,6 +398,9 @@ fn Run.skip(edit self, take chain: Chain, why: SkipReason) {
 
 fn Run.step(edit self, party: Id) {
   proved require @is_acting(party) and @visits.is_alone(party)
+
+  // Nobody goes on while someone that they sent the item to is ringing, until a limit says so.
+  proved require @ignores_limits or not @has_to_wait(party)
 
   claim never panics except [out_of_steps]
   claim @acting is none and @follows(old self)

@@ -14,6 +14,7 @@ type Holder {
   may_fall_back: Bool,
   untried: List<Link>,
   was_cut_short: Bool = false,
+  waits: List<Duration> = [],  // When each of its ways that came to someone ringing stops waiting.
 }
 
 data Offered { hops: List<Hop>, ends: Duration, outcome: Outcome }
@@ -131,15 +132,21 @@ fn Replay.follow(edit self, link: Link) {
     is_loop = from.hops.any(above => above.name == hop.name)
     @story.skips.push((hops, if is_loop { :circular } else { :in_progress }))
     @finished.add(link)
+    for offer in @story.offers {
+      if offer.hops.last()?.name == hop.name and @now < offer.ends {
+        @holders[owner(link)].waits.push(min(offer.ends, hop.cutoff.at))
+      }
+    }
   } else {
     @arrive(hops, link, from.may_fall_back and link is :rule(_, _) and from.untried.is_empty())
   }
 }
 
-// The holder acts again once all those that it has passed the item to are done.
+// The holder acts again once all those that it has passed the item to are done, and its waits are
+// over.
 fn Replay.go_on_if_alone(edit self, name: Str) {
   if not @holders.any((_, other) => other.came_by is some(link) and owner(link) == name) {
-    @turns.push((@now, name))
+    @turns.push((max(@now, @holders[name].waits.max() else @now), name))
   }
 }
 

@@ -1,6 +1,6 @@
 // Checks the rules in NOTES.md on directories where anyone can lead to anyone. What's expected is
 // worked out from the people and groups that went in.
-import forwarding { Chain, Hop, Reason, Rule }
+import forwarding { Chain, Hop, Plan, Reason, Rule, Skip }
 import random
 import ./model { model_cause, model_going_back, model_reason, model_rules }
 import ./worlds { World, make_world }
@@ -75,6 +75,40 @@ test "the item never waits with nobody being tried" (seed: u64) {
     }
 
     expect plan.ends == covered
+  }
+}
+
+// Returns when the skipped way stops waiting, if it came to someone who was ringing.
+fn end_of_wait(plan: Plan, skip: Skip) -> Duration? {
+  offer = try plan.offers.first_where(offer => offer.person == skip.name)
+  if offer.starts <= skip.at < offer.ends {
+    min(offer.ends, skip.chain.last.cutoff.at)
+  } else {
+    none
+  }
+}
+
+test "whoever sends the item to someone who's ringing tries nobody else until that, or a limit, ends" (
+  seed: u64,
+) {
+  for world in tangled(seed) {
+    plan = world.with_no_answers().plan()
+    for index, skip in plan.skips {
+      until = end_of_wait(plan, skip) else continue
+      expect skip.why == :in_progress
+
+      hops = skip.chain.hops()
+      depth = hops.size - 1
+      is_one_of_many =
+        skip.chain.last.reason == :member and world.group(hops[depth - 1].name)?.order == :together
+      others =
+        plan.offers.map(offer => offer.chain) + plan.skips[index + 1..].map(later => later.chain)
+      for other in others.map(chain => chain.hops()) {
+        if other.size <= depth or other[..depth] != hops[..depth] { continue }
+        next = other[depth]
+        expect next.at < skip.at or next.at >= until or (is_one_of_many and next.reason == :member)
+      }
+    }
   }
 }
 
@@ -266,5 +300,6 @@ test "the random directories reach every kind of outcome, skip and ending" {
   }
 
   expect plans.count(plan => plan.ending is :fallback(_)) >= 10
+  expect plans.count(plan => plan.skips.any(skip => end_of_wait(plan, skip) is not none)) >= 10
   expect plans.count(plan => not plan.unreachable.is_empty()) >= 10
 }
