@@ -1,12 +1,6 @@
 # Notes
 
 ## Open questions about the spec
-- **Should a way wait for a party that another way is trying?** It doesn't. If sales and support are
-  tried together and Ann is the only member of both, support's `unanswered` rule applies at 0s, and
-  its overflow can take the item while Ann is still ringing. Nor does that way take over later: if
-  the first way's limit cuts a group off, its other members are flagged, though the second way has no
-  limit. And a rule for the second way's reason isn't tried. The alternative is to wait and then go
-  on, which delays the rest of that way, and needs a rule for two ways that wait for each other.
 - **Should a rule that was skipped as `circular` or `in_progress` get another try?** It gets one only
   where a fallback could be used (below). Say that reception tries sales for 25s, then Bob, and then
   voicemail, and that Bob is the first member of sales and forwards to it. His rule is skipped as
@@ -36,6 +30,8 @@
 7. Someone whom only a time limit keeps from an offer is flagged, and nobody who gets one is.
 8. A plan never fails, or uses the item's own fallback, while it lists a passed-over fallback that's
    beneath no member and still in time.
+9. Whoever sends the item to someone who's ringing doesn't go on until that ringing ends, or a limit
+   on that way runs out.
 
 ## Other rules that a user would notice
 - Nothing starts at the instant that its limit runs out, not even a fallback rule. An answer at the
@@ -45,7 +41,12 @@
   starts at that instant, though a skip may be listed there.
 - Members who are tried together all get the item before any of them forwards it.
 - Where two ways lead to a party at once, the first to arrive has it, under that way's limits. The
-  other is skipped as `in_progress`, and goes on without waiting.
+  other is skipped as `in_progress`, and doesn't take over later, even if it waited. So if the first
+  way's limit cuts a group off, its other members can be flagged, though the second way has no limit.
+- Waiting neither lengthens nor shortens the offer. The waiting way doesn't follow that person's
+  rules, nor wait for those that they forward to. Whoever is waiting is still in progress.
+- When an offer ends, that person's next rule is followed before a way that waited tries anyone.
+  That's one step, so if the rule leads to a group, its members come after the waiting way's next.
 - A party that's done, or whose limit runs out, lets go of the item before anyone passes it on at
   that instant. So a way that comes as someone's ringing ends finds them `in_progress` only if they
   have a rule to follow, and time for it.
@@ -67,7 +68,8 @@
   those that they forward to. A group with no members is absent.
 - Someone who's busy or absent is never flagged, since no longer limit would get them an offer.
 - A flag blames the limit that stopped the item on its way to that person. If none did, and a limit
-  elsewhere changed which way came first, it blames the first limit to run out.
+  elsewhere changed which way came first, it blames the first limit to run out, which may be one
+  that only ended a wait.
 - When two limits run out together, the outer one is blamed.
 - Names and senders are compared exactly as they're spelled. An anonymous sender is on no list, and
   an empty `when`, `arrived` or `:only` list matches nothing.

@@ -92,15 +92,20 @@ reason, the time, and the first limit above it to run out.
 - A rule that leads back up its own chain is skipped. Someone who's reached again by another way
   gets no second offer, but their rules for the new reason apply. A rule that has been followed or
   skipped before usually isn't tried again.
-- A way that comes to a party while another way is trying it skips that party, and doesn't wait. So
-  if groups that are tried together share members, one's rules can apply while those still ring.
+- A way that comes to a person whose offer is open skips them as `in_progress`, and then waits.
+  Whoever sent it goes on when that offer ends, or when a limit on the waiting way runs out. A group
+  that tries its members together still tries the others at once.
+- **A way waits only for a person's own offer.** One that comes to a group in progress, or to a person
+  in progress who has no open offer, skips them and goes on at once. So if two groups that are tried
+  together share a nested group, or a busy member whose stand-in is ringing, one's overflow can take
+  the item during that ringing.
 
 NOTES.md has the finer points, such as ties.
 
 ## What's proved, and what's tested
 These are proved of `plan`, for every directory, item and set of statuses. The claims are in
 forwarding.stet, and core/situation.stet defines their terms from the people and groups that you
-gave, without calling the planner.
+gave, without calling the planner. The one about waiting is on `Run.step`, in core/unfold.stet.
 - **It returns.** It doesn't run for ever, however the rules loop, and doesn't panic, short of
   running out of memory or taking 2^63 steps. A name is all that it refuses: an unknown recipient, or
   a status for anyone but a known person.
@@ -111,6 +116,10 @@ gave, without calling the planner.
 - **Limits hold.** Each cutoff on that chain is the first to run out of the limits that you set above
   it. The offer starts before then, and lasts until its ringing ends, its cutoff comes or someone
   accepts, whichever is first. The plan ends by the item's limit, and no offer outlasts the plan.
+- **Nobody goes on too soon.** Whoever has skipped a person as `in_progress` takes no further step
+  while that person's offer is open and the way to them has time. A group's members together count
+  as one step. That such a way is skipped for that reason, and goes on as soon as it may, is only
+  tested.
 - **An acceptance is that person's answer,** during their offer. No offer stays open past the time
   when its person would answer.
 - **A fallback is the item's own, or that of a rule that applies** at the end of a true chain, in time

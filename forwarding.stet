@@ -139,7 +139,7 @@ pub fn plan(directory: Directory, item: Item, statuses: Map<Text, Status> = Map(
   // A flag is no way out of an offer: its limit ran out, and the time that took went on offers.
   claim if succeeds and result.ending is not :accepted(_) {
     (every flag in result.unreachable {
-      situations.blames_a_limit(flag, result.offers, result.ends)
+      situations.blames_a_limit(flag, result.offers, result.skips, result.ends)
     }) and (result.ends == 0s or any offer in result.offers { offer.ends == result.ends })
   }
 

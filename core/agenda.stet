@@ -41,6 +41,10 @@ internal fn Agenda.add(edit self, party: Id, at: Duration, passes_on: Bool) {
     @count_for(other) == (old self).count_for(other) + Int(other == party)
   }
 
+  claim every wakeup in @wakeups.items() {
+    (wakeup.party == party and wakeup.at == at) or (old @wakeups).items().has(wakeup)
+  }
+
   claim every time: Duration { @ends_by(time) == ((old self).ends_by(time) and at <= time) }
   claim every time: Duration { @reaches(time) == ((old self).reaches(time) or time <= at) }
 
@@ -58,6 +62,11 @@ internal fn Agenda.advance(edit self) -> Id? {
   claim @now >= old @now and @wakeups.size == max(old @wakeups.size - 1, 0)
   claim every other: Id {
     @count_for(other) == (old self).count_for(other) - Int(result == other)
+  }
+
+  claim every wakeup in @wakeups.items() { (old @wakeups).items().has(wakeup) }
+  claim if result is some(party) {
+    any wakeup in (old @wakeups).items() { wakeup.party == party and wakeup.at == @now }
   }
 
   claim every time: Duration { @ends_by(time) == (old self).ends_by(time) }

@@ -3,36 +3,43 @@
 import ./chain { Chain, Cutoff, Limit }
 import ./plan { Offer }
 
-// A limit can run out more than once, and then this has the cutoff of its earliest offer.
+// A limit can run out more than once, and then this has the first time.
 internal type Expiries { first: Cutoff, by_limit: Map<Limit, Cutoff> }
 
-spec fn ended_an_offer(cutoff: Cutoff, offers: [Offer]) -> Bool {
-  any offer in offers {
+spec fn ran_out(cutoff: Cutoff, offers: [Offer], cut_off_waits: [Cutoff]) -> Bool {
+  cut_off_waits.has(cutoff) or any offer in offers {
     offer.chain.last.cutoff == cutoff and cutoff.at <= offer.ends
   }
 }
 
-internal spec fn Expiries.are_from(self, offers: [Offer]) -> Bool {
-  ended_an_offer(@first, offers) and every _, cutoff in @by_limit { ended_an_offer(cutoff, offers) }
+internal spec fn Expiries.are_from(self, offers: [Offer], cut_off_waits: [Cutoff]) -> Bool {
+  ran_out(@first, offers, cut_off_waits)
+    and every _, cutoff in @by_limit { ran_out(cutoff, offers, cut_off_waits) }
 }
 
-// Returns none if no limit ran out. Time only passes during an offer, so a limit that runs out is
-// the cutoff of one that ends then.
-internal fn Expiries.of(offers: [Offer]) -> Expiries? {
-  claim if result is some(expiries) { expiries.are_from(offers) }
+// Returns none if no limit ran out. A way only takes time to make an offer or to wait for one, so a
+// limit that runs out is the cutoff of an offer or a wait that ends then.
+internal fn Expiries.of(offers: [Offer], cut_off_waits: [Cutoff]) -> Expiries? {
+  claim if result is some(expiries) { expiries.are_from(offers, cut_off_waits) }
 
-  var first: Cutoff? = none, by_limit = Map<Limit, Cutoff>()
+  var cutoffs = List<Cutoff>()
   for offer in offers {
-    invariant every _, cutoff in by_limit { ended_an_offer(cutoff, offers) }
+    invariant every cutoff in cutoffs { ran_out(cutoff, offers, cut_off_waits) }
 
-    cutoff = offer.chain.last.cutoff
-    if offer.ends < cutoff.at { continue }
-    if not by_limit.has(cutoff.limit) { by_limit[cutoff.limit] = cutoff }
-    if first is some(earlier) and earlier.at <= cutoff.at { continue }
-    first = cutoff
+    if offer.chain.last.cutoff.at <= offer.ends { cutoffs.push(offer.chain.last.cutoff) }
   }
 
-  Expiries { first: try first, by_limit }
+  cutoffs.extend(cut_off_waits)
+
+  var by_limit = Map<Limit, Cutoff>()
+  for cutoff in cutoffs {
+    invariant every _, found in by_limit { cutoffs.has(found) }
+
+    if by_limit.get(cutoff.limit) is some(earlier) and earlier.at <= cutoff.at { continue }
+    by_limit[cutoff.limit] = cutoff
+  }
+
+  Expiries { first: try cutoffs.min_by(cutoff => cutoff.at), by_limit }
 }
 
 // The chain comes from the plan without limits. If no limit on it stopped the item, then the item

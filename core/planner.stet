@@ -64,7 +64,9 @@ pub fn make_plan(directory: Directory, item: Item, statuses: Map<Text, Status>) 
   claim if succeeds and result.ending is not :accepted(_) {
     situation.leaves_nobody_out(result.offers, result.unreachable)
       and (every offer in result.offers { situation.is_true_offer(offer, forever) })
-      and (every flag in result.unreachable { blames_a_limit(flag, result.offers, result.ends) })
+      and (every flag in result.unreachable {
+        blames_a_limit(flag, result.offers, result.skips, result.ends)
+      })
       and (result.ends == 0s or any offer in result.offers { offer.ends == result.ends })
   }
 

@@ -105,11 +105,27 @@ pub spec fn Situation.is_true_flag(self, flag: Unreachable) -> Bool {
     and @is_true_way(flag.chain.all_hops())
 }
 
-// The limit that's blamed had run out by this time, and is one above the flag or above an offer.
-pub spec fn blames_a_limit(flag: Unreachable, offers: [Offer], time: Duration) -> Bool {
+// The limit that's blamed had run out by this time, and is one above the flag or above an offer, or
+// one that ended a wait.
+pub spec fn blames_a_limit(
+  flag: Unreachable,
+  offers: [Offer],
+  skips: [Skip],
+  time: Duration,
+) -> Bool {
   flag.cutoff.at <= time
     and (flag.cutoff == flag.chain.last.cutoff
-      or any offer in offers { flag.cutoff == offer.chain.last.cutoff })
+      or (any offer in offers { flag.cutoff == offer.chain.last.cutoff })
+      or ended_a_wait(flag.cutoff, offers, skips))
+}
+
+// The cutoff is that of a way which came to someone in progress, whose offer lasted until then.
+pub spec fn ended_a_wait(cutoff: Cutoff, offers: [Offer], skips: [Skip]) -> Bool {
+  any skip in skips {
+    skip.why == :in_progress
+      and skip.chain.last.cutoff == cutoff
+      and any offer in offers { offer.person == skip.name and cutoff.at <= offer.ends }
+  }
 }
 
 // A plan fails only if the item has no fallback, and is out of time only at the item's limit.

@@ -14,7 +14,7 @@ import ./links { Links }
 import ./plan { Ending, Fallback, Offer, Skip, SkipReason, Unreachable }
 import ./rules { Cause, Item, Reason, Span, forever, reason_for }
 import ./situation {
-  Situation, blames_a_limit, could_still_take_it, has_no_member, wastes_no_fallback,
+  Situation, blames_a_limit, could_still_take_it, ended_a_wait, has_no_member, wastes_no_fallback,
 }
 import ./timeline { Timeline }
 import ./visits { Origin, Visit, Visits, someone_is_alone }
@@ -25,6 +25,9 @@ type Run {
   sender: Text?,
   links: Links,
   was_visited: SideTable<Id, Bool>,
+  rings_until: SideTable<Id, Duration>,  // When each person's offer ends.
+  waits_until: SideTable<Id, Duration>,  // When each party stops waiting for others' offers.
+  cut_off_waits: List<Cutoff> = [],      // The limits that ended such a wait.
   visits: Visits = Visits(),
   agenda: Agenda = Agenda(),  // When each visit that has nothing to wait for takes its next step.
   timeline: Timeline = Timeline(),
@@ -40,6 +43,7 @@ type Run {
 }
   claim describes(@situation, @directory, @causes) and @sender == @situation.item.from
   claim @causes.size == @was_visited.size == @directory.parties.size
+  claim @rings_until.size == @waits_until.size == @directory.parties.size
   claim @links.open_after.size == @directory.link_count
   // Each visit, whether it goes on or was stopped, came by a true chain and has left nothing out.
   claim lead_to_visited(@links, @directory, @was_visited)
@@ -67,16 +71,30 @@ type Run {
     }
   }
   claim every offer in @timeline.offers {
-    @situation.is_true_offer(offer, forever) and 0s <= offer.starts
+    @situation.is_true_offer(offer, forever)
+      and 0s <= offer.starts
+      and offer.ends <= @situation.item.limit
   }
   // Time passes only during an offer.
   claim every time: Duration {
     if not @ignores_limits
         and time >= 0s
         and every offer in @timeline.offers { offer.ends <= time } {
-      @agenda.ends_by(time)
+      @agenda.ends_by(time) and every until in @waits_until.items { until <= time }
     }
   }
+  claim @ignores_limits or are_ring_times(@rings_until, @directory, @timeline.offers)
+  // A party that sent the item to someone who's ringing has no step to take until its wait is over.
+  claim @ignores_limits or every skip in @skips {
+    if skip.why == :in_progress {
+      skip.name == skip.chain.last.name
+        and is_waited_for(skip.chain, @directory, @was_visited, @rings_until, @waits_until)
+    }
+  }
+  claim every wakeup in @agenda.wakeups.items() {
+    @waits_until.get(wakeup.party) is some(until) and until <= wakeup.at
+  }
+  claim every cutoff in @cut_off_waits { ended_a_wait(cutoff, @timeline.offers, @skips) }
   // A visit is stopped, and later resumed, only where a limit has run out.
   claim every (party, visit) in @stopped.items() {
     is_late(
@@ -107,7 +125,7 @@ type Run {
       and flag.person == person
       and @situation.is_true_flag(flag)
       and not @timeline.has(person)
-      and blames_a_limit(flag, @timeline.offers, @ended)
+      and blames_a_limit(flag, @timeline.offers, @skips, @ended)
   }
   // A visit that has nothing to wait for has one wakeup, unless it's acting. No other has any.
   claim every party: Id {
@@ -151,7 +169,7 @@ internal fn unfold(
   }
 
   claim every flag in result.unreachable {
-    blames_a_limit(flag, result.timeline.offers, result.ends)
+    blames_a_limit(flag, result.timeline.offers, result.skips, result.ends)
   }
 
   claim result.ends == 0s or any offer in result.timeline.offers { offer.ends == result.ends }
@@ -162,20 +180,20 @@ internal fn unfold(
   prove run.agenda.now == 0s or not run.agenda.ends_by(run.agenda.now - 1us)
   ending = run.ending(item)
   ends = run.agenda.now
-  skips = replace(edit run.skips, [])
 
   prove every offer in run.timeline.offers { offer.ends <= ends }
   run.resume_stopped()
 
   // Resuming finds everyone, unless it matters by which way the item first comes to a party.
-  if directory.asks_why_items_arrive() and Expiries.of(run.timeline.offers) is some(expiries) {
+  if directory.asks_why_items_arrive()
+      and Expiries.of(run.timeline.offers, run.cut_off_waits) is some(expiries) {
     unlimited = play(directory, item, recipient, causes, situation, ignores_limits: true)
     run.flag_the_rest(unlimited, expiries)
   }
 
   unreachable = run.unreachable.values()
   proof nobody_is_left_out(run, recipient, unreachable)
-  Unfolded { timeline: run.timeline, skips, ending, ends, unreachable }
+  Unfolded { timeline: run.timeline, skips: run.skips, ending, ends, unreachable }
 }
 
 fn play(
@@ -200,6 +218,8 @@ fn play(
     sender: item.from,
     links: Links(directory.link_count),
     was_visited: SideTable<Id, Bool>.filled(directory.parties, false),
+    rings_until: SideTable<Id, Duration>.filled(directory.parties, 0s),
+    waits_until: SideTable<Id, Duration>.filled(directory.parties, 0s),
     ignores_limits,
     situation,
   }
@@ -250,12 +270,13 @@ fn Run.resume_stopped(edit self) {
 
   claim never panics except [out_of_steps]
   claim identical(@timeline, old @timeline) and @ignores_limits and @ended == old @agenda.now
+  claim @skips == old @skips
   claim @is_idle() and @stopped.size == 0 and has_grown(old @was_visited, @was_visited)
 
   @ignores_limits = true
   @ended = proof_only(@agenda.now)
   while @stopped.pop_front() is some((party, visit)) {
-    invariant @is_idle() and identical(@timeline, old @timeline)
+    invariant @is_idle() and identical(@timeline, old @timeline) and @skips == old @skips
     invariant has_grown(old @was_visited, @was_visited)
     decreases @stopped.size
 
@@ -269,7 +290,7 @@ fn Run.resume_stopped(edit self) {
 // Flags whoever has neither an offer nor a flag yet, and is reached in the run without limits.
 fn Run.flag_the_rest(edit self, unlimited: Run, expiries: Expiries) {
   proved require @ignores_limits and identical(unlimited.situation, @situation)
-  proved require expiries.are_from(@timeline.offers)
+  proved require expiries.are_from(@timeline.offers, @cut_off_waits)
     and every offer in @timeline.offers { offer.ends <= @ended }
 
   claim never panics
@@ -308,36 +329,31 @@ fn Run.arrive(edit self, party: Id, take visit: Visit) {
   claim @follows(old self) and @keeps_acting(old self) and @keeps_its_place(old self)
   claim @work_left() == (old self).work_left() + 2 and @was_visited[party]
 
-  ready_at = match @directory.parties[party].kind {
-    :person(rings_for) => @try_person(party, rings_for, visit.chain)
-    :group(_) => @agenda.now
+  if @directory.parties[party].kind is :person(rings_for) {
+    @try_person(party, rings_for, visit.chain)
   }
 
   @was_visited[party] = true
   @visits.start(party, visit)
   spec above = @acting
   @acting = proof_only(party)
-  @agenda.add(party, ready_at, @passes_on(party, ready_at))
+  @go_on(party)
   @acting = proof_only(above)
 }
 
-// Offers the item if the person can have it, and returns when their rules take over.
-fn Run.try_person(edit self, party: Id, rings_for: Span, chain: Chain) -> Duration {
+// Offers the item if the person can have it.
+fn Run.try_person(edit self, party: Id, rings_for: Span, chain: Chain) {
   proved require leads_to(@situation, @directory, party, chain) and @is_now(chain.last)
   proved require @directory.parties[party].kind == :person(rings_for)
 
   claim never panics
-  claim result >= @agenda.now
-  claim @ignores_limits
-    or result == @agenda.now
-    or any offer in @timeline.offers { offer.ends == result }
-  claim if @ignores_limits { identical(@timeline, old @timeline) }
+  claim if @ignores_limits { identical(@timeline, old @timeline) and @skips == old @skips }
   claim if @situation.is_free(chain.last.name) {
     @timeline.has(chain.last.name) or @unreachable.has(chain.last.name)
   }
 
   claim every index in old @timeline.offers.size..@timeline.offers.size {
-    @timeline.offers[index].ends == result
+    @timeline.offers[index].ends == @rings_until[party]
   }
 
   proof person_is_described(@situation, @directory, @causes, party)
@@ -345,17 +361,14 @@ fn Run.try_person(edit self, party: Id, rings_for: Span, chain: Chain) -> Durati
     :absent => @skip(chain, :absent)
     :busy => @skip(chain, :busy)
     :unanswered if @ignores_limits => {
-      if @flag(chain, chain.last.cutoff) { return @agenda.now + rings_for }
+      if @flag(chain, chain.last.cutoff) { @rings_until[party] = @agenda.now + rings_for }
     }
     :unanswered => {
       offer = ring(chain, rings_for)
       ends = offer.ends
-      if @timeline.add(offer) { return ends }
-      @skip(chain, :already_offered)
+      if @timeline.add(offer) { @rings_until[party] = ends } else { @skip(chain, :already_offered) }
     }
   }
-
-  @agenda.now
 }
 
 // Returns an offer to the person at the end of the chain.
@@ -378,6 +391,7 @@ fn Run.flag(edit self, chain: Chain, cutoff: Cutoff) -> Bool {
   proved require blames_a_limit(
     Unreachable { person: chain.last.name, cutoff, chain },
     @timeline.offers,
+    @skips,
     @ended,
   )
 
@@ -393,6 +407,11 @@ fn Run.skip(edit self, take chain: Chain, why: SkipReason) {
       and chain.last.at <= @agenda.now
   }
 
+  proved require if why == :in_progress and not @ignores_limits {
+    is_waited_for(chain, @directory, @was_visited, @rings_until, @waits_until)
+  }
+
+  if @ignores_limits { return }  // The plan lists only what does happen.
   @skips.push(Skip { name: chain.last.name, at: @agenda.now, why, chain })
 }
 
@@ -428,7 +447,9 @@ fn Run.step(edit self, party: Id) {
   @go_on(party)
 }
 
-// Has the party take its next step now, unless it has a visit to wait for.
+// Has the party take its next step once its ringing and its waits are over, unless it has a visit
+// to wait for. A ringing person's wakeup is older than any that waits for them, so their next rule
+// is followed before a way that waited tries anyone.
 fn Run.go_on(edit self, party: Id) {
   proved require @is_acting(party)
 
@@ -437,7 +458,8 @@ fn Run.go_on(edit self, party: Id) {
   claim @work_left() <= (old self).work_left() + Int((old @visits).is_alone(party))
 
   if not @visits.is_waiting(party) {
-    @agenda.add(party, @agenda.now, @passes_on(party, @agenda.now))
+    at = max(@agenda.now, max(@rings_until[party], @waits_until[party]))
+    @agenda.add(party, at, @passes_on(party, at))
   }
 
   @acting = proof_only(none)
@@ -680,12 +702,31 @@ fn Run.pass_on(edit self, origin: Origin, target: Id, take chain: Chain, may_fal
   if @refusal(origin.party, target) is some(why) {
     @links.follow(origin.link, @agenda.now)
     @links.close(origin.link)
+    if why == :in_progress { return @wait_for(origin.party, target, chain) }
     return @skip(chain, why)
   }
 
   proof one_more_step(@situation, @visits.at(origin.party).chain, chain)
   @arrive(target, Visit { chain, origin, may_fall_back })
   @links.follow(origin.link, @agenda.now)
+}
+
+// Skips a target that's in progress. If they have an offer open, the party waits for that to end,
+// but not past the chain's cutoff.
+fn Run.wait_for(edit self, party: Id, target: Id, take chain: Chain) {
+  proved require @is_acting(party) and @was_visited.get(target) == true and @is_now(chain.last)
+  proved require chain.last.name == @directory.parties[target].name
+  proved require sender_of(chain) == @directory.parties[party].name
+
+  claim never panics
+  claim @follows(old self)
+
+  cutoff = chain.last.cutoff
+  is_cut_off = not @is_in_time(@rings_until[target], cutoff)
+  until = if is_cut_off { cutoff.at } else { @rings_until[target] }
+  @waits_until[party] = max(@waits_until[party], until)
+  @skip(chain, :in_progress)
+  if is_cut_off { @cut_off_waits.push(cutoff) }
 }
 
 // Returns why the party can't pass the item to the target just now.

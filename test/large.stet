@@ -3,7 +3,14 @@ import forwarding { Directory, Group, Item, Person, Rule, Span, forever }
 
 const many = 100_000
 
-data Case { title: Text, directory: Directory, limit: Span = forever, offers: Int, flags: Int = 0 }
+data Case {
+  title: Text,
+  directory: Directory,
+  limit: Span = forever,
+  offers: Int,
+  flags: Int = 0,
+  falls_back: Bool = false,
+}
 
 fn person(number: Int, targets: [Text] = []) -> Person {
   Person { name: "p{number}", rings_for: 1s, rules: targets.map(name => Rule { to: :party(name) }) }
@@ -49,6 +56,36 @@ fn crowd(order: forwarding.Order) -> Case {
   Case { title: "a group {order.name}, whose members forward to it", directory, offers: many }
 }
 
+// Each person has a group of their own, which waits for the first person before it tries them.
+fn queues() -> Case {
+  groups =
+    List.filled_by(many, n => Group { name: "g{n}", order: :in_turn, members: ["p0", "p{n}"] })
+  directory = Directory(
+    List.filled_by(many, n => person(n)),
+    groups + [start(:together, groups.map(group => group.name))],
+  )
+
+  Case { title: "groups that all wait for one person", directory, offers: many }
+}
+
+// Only the first fallback is beneath no member, so the plan goes back past all of the others.
+fn voicemails() -> Case {
+  box = Rule { to: :fallback("box") }
+  var people = List.filled_by(many, n => Person { ..person(n), rules: [box] })
+  for n in 1..many - 1 { people[n].rules.insert(0, Rule { to: :party("p{n + 1}") }) }
+
+  rules = [Rule { to: :party("p0") }, Rule { to: :party("desk") }]
+  Case {
+    title: "a chain of voicemails that are passed over",
+    directory: Directory(people, [
+      Group { ..start(:in_turn, []), rules },
+      Group { name: "desk", order: :in_turn, members: ["p1"] },
+    ]),
+    offers: many,
+    falls_back: true,
+  }
+}
+
 fn clique() -> Case {
   everyone = names(500)
   directory = Directory(List.filled_by(500, n => person(n, everyone)), [start(:in_turn, ["p0"])])
@@ -80,6 +117,8 @@ fn check(case: Case) {
   if plan.offers.size != case.offers or plan.unreachable.size != case.flags {
     panic("{case.title}: {plan.offers.size} offers and {plan.unreachable.size} flags")
   }
+
+  if (plan.ending is :fallback(_)) != case.falls_back { panic("{case.title}: the wrong ending") }
 }
 
 fn main() {
@@ -87,6 +126,8 @@ fn main() {
   check(particular_ring())
   check(crowd(:together))
   check(crowd(:in_turn))
+  check(queues())
+  check(voicemails())
   check(clique())
   check(diamonds())
 }

@@ -183,6 +183,9 @@ fn expect_true_flags(world: World) {
     expect not unanswered.offers.any(offer => offer.person == flag.person)
     expect flag.cutoff.at <= unanswered.ends
     expect unanswered.offers.any(offer => offer.ends == flag.cutoff.at)
+      or unanswered.skips.any(skip => {
+        skip.chain.last.cutoff == flag.cutoff and end_of_wait(unanswered, skip) == flag.cutoff.at
+      })
   }
 }
 

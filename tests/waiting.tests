@@ -1,6 +1,6 @@
 // A way that comes to someone who's ringing.
-import forwarding { Directory, Group, Person, Rule, Span, forever }
-import ./helpers { call, fallback, in_turn, offers, people, person, skips, to, together }
+import forwarding { Directory, Group, Person, Rule, forever }
+import ./helpers { call, in_turn, offers, people, person, skips, to, together }
 
 fn sales_and_support(take support: Group) -> Directory {
   Directory(people(["ann", "agency"]), [
@@ -114,6 +114,28 @@ test "someone is flagged if the only limit that runs out ends a wait" {
     expect plan.unreachable.map(flag => "{flag.person}: {flag.cutoff}")
       == if member_limit == forever { [] } else { ["dan: the member limit of queue at 5s"] }
   }
+}
+
+test "a flag gives the first time that its limit ran out, even if that was during a wait" {
+  directory = Directory(
+    [
+      person("ann", [to("queue"), to("desk")]),
+      person("bob", [to("cat")]),
+      person("cat", [Rule { arrived: [:unanswered], to: :party("dan") }]),
+      person("dan"),
+      Person { name: "eve", rings_for: 30s },
+    ],
+    [
+      together("all", ["ann", "eve"]),
+      Group { ..in_turn("queue", ["eve", "bob"]), member_limit: 5s },
+      together("desk", ["bob", "cat"]),
+    ],
+  )
+
+  plan = call(directory, "all")
+  expect offers(plan) == "ann 0s-20s, eve 0s-30s, bob 25s-30s, cat 30s-50s"
+  expect plan.unreachable.map(flag => "{flag.person}: {flag.cutoff}")
+    == ["dan: the member limit of queue at 25s"]
 }
 
 test "a way doesn't wait for a group that's in progress" {

@@ -149,7 +149,9 @@ spec fn Run.follows(self, earlier: Run) -> Bool {
   @agenda.now >= earlier.agenda.now
     and has_grown(earlier.was_visited, @was_visited)
     and (if @ignores_limits {
-      identical(@timeline, earlier.timeline) and @stopped.size == earlier.stopped.size
+      identical(@timeline, earlier.timeline)
+        and @skips == earlier.skips
+        and @stopped.size == earlier.stopped.size
     })
     and if earlier.outlasts_offers() { @outlasts_offers() }
 }

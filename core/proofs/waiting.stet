@@ -14,3 +14,36 @@ spec fn Run.has_to_wait(self, party: Id) -> Bool {
       and any offer in @timeline.offers { offer.person == skip.name and @agenda.now < offer.ends }
   }
 }
+
+// Each party rings until their offer ends, or not at all.
+spec fn are_ring_times(
+  rings_until: SideTable<Id, Duration>,
+  directory: Directory,
+  offers: [Offer],
+) -> Bool {
+  (every offer in offers {
+    directory.find(offer.person) is some(id) and rings_until.get(id) == offer.ends
+  })
+    and every index, until in rings_until.items {
+      until == 0s or any offer in offers {
+        directory.parties.get(index)?.name == offer.person and offer.ends == until
+      }
+    }
+}
+
+// The chain's sender waits for as long as its last party rings, or until its cutoff.
+spec fn is_waited_for(
+  chain: Chain,
+  directory: Directory,
+  was_visited: SideTable<Id, Bool>,
+  rings_until: SideTable<Id, Duration>,
+  waits_until: SideTable<Id, Duration>,
+) -> Bool {
+  target = directory.find(chain.last.name) else return false
+  name = sender_of(chain) else return false
+  sender = directory.find(name) else return false
+  was_visited.get(target) == true
+    and rings_until.get(target) is some(rings)
+    and waits_until.get(sender) is some(waits)
+    and min(rings, chain.last.cutoff.at) <= waits
+}
