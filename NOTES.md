@@ -1,23 +1,7 @@
 # Notes
 
 ## Open questions about the spec
-- **Should a rule that was skipped as `circular` or `in_progress` get another try?** It gets one only
-  where a fallback could be used (below). Say that reception tries sales for 25s, then Bob, and then
-  voicemail, and that Bob is the first member of sales and forwards to it. His rule is skipped as
-  circular while he's a member. When reception comes to him it isn't tried again, so the members
-  that sales hadn't got to are flagged. Trying such rules again would reach them, at the price of
-  far more steps and skips where loops are dense.
-- **What does "can never be reached" range over?** It's taken to mean: for this item, with these
-  people busy or absent, whoever answers or doesn't. It isn't a check of the directory over all
-  statuses, since nearly anyone is reached in time when everyone before them is busy.
-- **Which limits are lifted, to tell that only a limit keeps someone out (rule 7)?** All of them.
-  Whoever would then get an offer is flagged, and so is whoever is found by going on from where a
-  limit stopped the item. With `arrived` conditions, it matters which way comes first, so lifting
-  just some limits can very rarely reach a person whom neither finds, and someone who's found by
-  going on may be one whom no longer limit would reach. Being exact would take a plan for each set of
-  limits.
-- **Does only the first matching rule apply?** All of them do, in turn, so that a rule that loops or
-  runs out of time leaves the next one to try.
+None.
 
 ## Rules that must always hold
 1. Nobody is offered the same item twice, however the rules loop.
@@ -34,6 +18,21 @@
    on that way runs out.
 
 ## Other rules that a user would notice
+The owner has settled these:
+- A rule that was skipped as `circular` or `in_progress` gets another try only where a fallback could
+  be used (below). So if Bob's rule to sales is skipped while he's tried as its member, it isn't
+  tried when the item comes to him again, and members that sales had no time for stay flagged.
+- Flags are for the given item and statuses, whoever answers or doesn't. They aren't a check of the
+  directory over all statuses.
+- Rule 7 means with all limits lifted. Its rare gap with `arrived` conditions stays, and README.md
+  describes it.
+- Every rule that applies is tried, in turn.
+- A member's voicemail never takes the group's call.
+- The item's limit cuts off even the recipient's own voicemail. The item's own fallback is there for
+  that.
+- The time that very long chains take is acceptable as README.md gives it.
+
+These are the finer points:
 - Nothing starts at the instant that its limit runs out, not even a fallback rule. An answer at the
   instant that an offer ends is too late. The item's own fallback isn't subject to any limit.
 - Of two answers at one instant, the one to the earlier offer wins. In a group that's the person

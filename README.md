@@ -100,6 +100,11 @@ reason, the time, and the first limit above it to run out.
   together share a nested group, or a busy member whose stand-in is ringing, one's overflow can take
   the item during that ringing.
 
+A person is flagged if they'd get an offer with all the limits lifted, or if going on from where a
+limit stopped the item leads to them. With `arrived` conditions it matters which way comes first, and
+that leaves a very rare gap. Lifting just some limits can reach a person who isn't flagged, and a
+flagged person may be one whom no longer limit would reach.
+
 NOTES.md has the finer points, such as ties.
 
 ## What's proved, and what's tested
@@ -145,7 +150,7 @@ These are only tested:
 |-|-|
 | The order of offers and when each starts, together or in turn, and each one's `outcome`. Who is offered where an `arrived` condition decides it, and before an acceptance. Ties and skips. That a rule's fallback is used when it's due, which are passed over, and which of those a plan goes back to, and when | Examples, and a plain replay of the rules (tests/replay.tests), which has to give the same plan, apart from flags, on random directories full of loops. A second, recursive model checks those without loops |
 | That whoever would get an offer without the limits is flagged, whatever the `arrived` conditions, and that an answer changes no flag | Random directories full of loops |
-| That a flagged person would get an offer without the limits | Random trees, and random loops with no `arrived` conditions. Otherwise it can very rarely be false (NOTES.md) |
+| That a flagged person would get an offer without the limits | Random trees, and random loops with no `arrived` conditions. Otherwise it can very rarely be false (see above) |
 | Which of the limits that ran out a flag blames | Examples, and random trees |
 | The text of a plan or an error | Examples |
 
