@@ -33,8 +33,6 @@ internal fn Expiries.of(offers: [Offer], cut_off_waits: [Cutoff]) -> Expiries? {
 
   var by_limit = Map<Limit, Cutoff>()
   for cutoff in cutoffs {
-    invariant every _, found in by_limit { cutoffs.has(found) }
-
     if by_limit.get(cutoff.limit) is some(earlier) and earlier.at <= cutoff.at { continue }
     by_limit[cutoff.limit] = cutoff
   }

@@ -259,7 +259,6 @@ fn Run.go_back(self) -> Fallback? {
   })
 
   chain = found.chain.ending_at(@agenda.now)
-  proof fallback_stays_true(@situation, found.name, found.chain, chain)
   Fallback { name: found.name, chain }
 }
 

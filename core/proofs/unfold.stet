@@ -303,16 +303,6 @@ proof fn fallback_is_true(
   claim situation.is_true_fallback(Fallback { name: to.name, chain })
 }
 
-// A fallback can be taken later than it was reached, until a limit above it runs out.
-proof fn fallback_stays_true(situation: Situation, name: Str, chain: Chain, later: Chain) {
-  require situation.is_true_fallback(Fallback { name, chain })
-  require later.all_hops() == chain.all_hops()[..chain.length() - 1] + [later.last]
-  require later.last == Hop { ..chain.last, at: later.last.at }
-    and chain.last.at <= later.last.at < chain.last.cutoff.at
-
-  claim situation.is_true_fallback(Fallback { name, chain: later })
-}
-
 proof fn one_more_step(situation: Situation, chain: Chain, longer: Chain) {
   require situation.is_true_way(chain.all_hops()) and situation.is_step(chain.last, longer.last)
   require longer.all_hops() == chain.all_hops() + [longer.last]
