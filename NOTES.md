@@ -1,29 +1,41 @@
 # Notes
 
 ## Open questions about the spec
-None.
+The program does as each of these says, until the owner decides otherwise.
+- Should someone who comes free while their own stand-in is still being tried be offered the item if
+  it comes to them then? They're `in_progress`, so they're skipped, and that uses up a hold's one try
+  of them. It doesn't use up their one offer.
+- Should a hold go on waiting for someone who has had an offer by another way since it began? Its
+  people are fixed as it begins, as case 8 of the ticket needs. So it still waits while they're busy,
+  and tries them when they're free, though they get no second offer.
+- Does an offer "end anyway" at the instant that someone else accepts? Here only its ring time and its
+  limits count. So a decline or an interruption at that instant stands, as ringing out does, and the
+  offer isn't `withdrawn`.
 
 ## Rules that must always hold
 1. Nobody is offered the same item twice, however the rules loop.
-2. When a time limit runs out, everything that was forwarded beneath it stops.
+2. When a time limit runs out, everything that was forwarded beneath it stops, and so does a hold.
 3. Every plan ends, with an acceptance, a fallback or an explicit failure.
 4. Each offer shows the chain that led to it, and every step of it is a rule or a membership that
    applies to this item.
-5. Nobody who is busy or absent is offered anything.
+5. No offer is open while its person is busy or absent.
 6. The first person to answer gets the item, and nobody is tried after that.
-7. Someone whom only a time limit keeps from an offer is flagged, and nobody who gets one is.
+7. Someone whom only a time limit keeps from an offer is flagged, and nobody who gets one is. A hold
+   time isn't a limit.
 8. A plan never fails, or uses the item's own fallback, while it lists a passed-over fallback that's
    beneath no member and still in time.
 9. Whoever sends the item to someone who's ringing doesn't go on until that ringing ends, or a limit
    on that way runs out.
+10. A change never alters the plan before its time. Earlier offers, skips and holds stay as they were,
+    apart from how those still open end. Flags may differ.
 
 ## Other rules that a user would notice
 The owner has settled these:
 - A rule that was skipped as `circular` or `in_progress` gets another try only where a fallback could
   be used (below). So if Bob's rule to sales is skipped while he's tried as its member, it isn't
   tried when the item comes to him again, and members that sales had no time for stay flagged.
-- Flags are for the given item and statuses, whoever answers or doesn't. They aren't a check of the
-  directory over all statuses.
+- Flags are for the given item, statuses, declines and changes, whoever answers or doesn't. They
+  aren't a check of the directory over all statuses.
 - Rule 7 means with all limits lifted. Its rare gap with `arrived` conditions stays, and README.md
   describes it.
 - Every rule that applies is tried, in turn.
@@ -37,7 +49,10 @@ These are the finer points:
   instant that an offer ends is too late. The item's own fallback isn't subject to any limit.
 - Of two answers at one instant, the one to the earlier offer wins. In a group that's the person
   who's listed first, and its own people come before those of a group inside it. No other offer
-  starts at that instant, though a skip may be listed there.
+  starts at that instant, though a skip may be listed there, and so may an earlier offer that was
+  declined at once.
+- A change comes before its person's own answer or decline at that instant, and so replaces it. A
+  change to the same status starts its delay again.
 - Members who are tried together all get the item before any of them forwards it.
 - Where two ways lead to a party at once, the first to arrive has it, under that way's limits. The
   other is skipped as `in_progress`, and doesn't take over later, even if it waited. So if the first
@@ -63,12 +78,20 @@ These are the finer points:
   overflows to a member whose rule to a stand-in with voicemail has been followed already, and the
   group has another rule after that one.
 - An offer that was cut off still counts as that person's one offer.
+- Coming free doesn't bring the item back. A membership or a rule that led to someone who was busy
+  or absent has been followed, so only a hold or another way can offer it to them.
+- A hold begins when the group's members are done, if its limits leave any time. That's the group's
+  one hold, even if it has nobody to wait for. Its people are fixed before anyone passes the item on at
+  that instant, and someone who's listed twice is tried once.
+- A hold tries someone who was absent and has come free, if it hasn't stopped by then.
+- Of two holds that wait for one person, the one that has been waiting longer tries them first.
 - A group's cause comes from its members' own statuses, through any nested groups, and not from
   those that they forward to. A group with no members is absent.
-- Someone who's busy or absent is never flagged, since no longer limit would get them an offer.
+- Someone who's never free isn't flagged, since no longer limit would get them an offer. With changes,
+  just those are flagged who get an offer when all limits are lifted.
 - A flag blames the limit that stopped the item on its way to that person. If none did, and a limit
   elsewhere changed which way came first, it blames the first limit to run out, which may be one
-  that only ended a wait.
+  that only ended a wait or a hold.
 - When two limits run out together, the outer one is blamed.
 - Names and senders are compared exactly as they're spelled. An anonymous sender is on no list, and
   an empty `when`, `arrived` or `:only` list matches nothing.
