@@ -59,7 +59,7 @@ internal fn offers_until(offers: [Offer], answer: Answer) -> List<Offer> {
     }
   }
 
-  var made = List<Offer>()
+  var made = List<Offer>(), is_taken = false
   for index, offer in offers {
     invariant every kept in made {
       any i in 0..index { is_shortened(kept, offers[i], answer.at) }
@@ -67,7 +67,10 @@ internal fn offers_until(offers: [Offer], answer: Answer) -> List<Offer> {
 
     if offer.person == answer.person {
       made.push(Offer { ..offer, ends: answer.at, outcome: :accepted })
+      is_taken = true
     } else if offer.ends <= answer.at {
+      // An offer that's declined at once takes no time, and so could come after the answer.
+      if is_taken and offer.starts == answer.at { continue }
       made.push(offer)
     } else if offer.starts < answer.at {
       made.push(Offer { ..offer, ends: answer.at, outcome: :withdrawn })

@@ -6,6 +6,7 @@ pub type Outcome =
   | accepted
   | withdrawn  // Someone else accepted while this offer was open.
   | unanswered
+  | declined
   | cut_off  // A limit ended the offer early. It's the cutoff of the chain's last hop.
 
 pub data Offer { person: Text, starts: Duration, ends: Duration, outcome: Outcome, chain: Chain }
@@ -74,6 +75,7 @@ fn Offer.line(self) -> Text {
     :accepted => "accepted at {@ends}"
     :withdrawn => "withdrawn at {@ends}"
     :unanswered => "unanswered at {@ends}"
+    :declined => "declined at {@ends}"
     :cut_off => "cut off by {@chain.last.cutoff}"
   }
 

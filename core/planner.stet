@@ -78,7 +78,8 @@ pub fn make_plan(directory: Directory, item: Item, statuses: Map<Text, Status>) 
     if directory.parties[party].kind is :group(_) { fail :unknown_person(name) }
   }
 
-  unfolded = unfold(directory, item, recipient, causes(directory, statuses), proof_only(situation))
+  unfolded =
+    unfold(directory, item, recipient, statuses, causes(directory, statuses), proof_only(situation))
   offers = unfolded.timeline.offers
   answer = first_answer(offers, statuses) else return Plan {
     offers,

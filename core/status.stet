@@ -9,13 +9,14 @@ import ./rules { Cause }
 // A delay is counted from the start of that person's offer.
 pub type Delay = Duration where it >= 0s
 
-pub type Status = answers_after(Delay) | no_answer | busy | absent
+pub type Status = answers_after(Delay) | declines_after(Delay) | no_answer | busy | absent
 
 table cause_of(status: Status) -> Cause {
-  :absent           => :absent
-  :busy             => :busy
-  :no_answer        => :unanswered
-  :answers_after(_) => :unanswered
+  :absent            => :absent
+  :busy              => :busy
+  :no_answer         => :unanswered
+  :answers_after(_)  => :unanswered
+  :declines_after(_) => :unanswered
 }
 
 // The cause that a party's rules are matched against, should they not take the item.

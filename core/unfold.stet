@@ -11,16 +11,18 @@ import ./chain { Chain, Cutoff, Hop, RuleId, has_member_is_true }
 import ./directory { Directory, Id, Party, Route, Team }
 import ./expiries { Expiries }
 import ./links { Links }
-import ./plan { Ending, Fallback, Offer, Skip, SkipReason, Unreachable }
+import ./plan { Ending, Fallback, Offer, Outcome, Skip, SkipReason, Unreachable }
 import ./rules { Cause, Item, Reason, Span, forever, reason_for }
 import ./situation {
   Situation, blames_a_limit, could_still_take_it, ended_a_wait, has_no_member, wastes_no_fallback,
 }
+import ./status { Status }
 import ./timeline { Timeline }
 import ./visits { Origin, Visit, Visits, someone_is_alone }
 
 type Run {
   directory: read Directory,
+  statuses: read Map<Text, Status>,
   causes: read SideTable<Id, Cause>,
   sender: Text?,
   links: Links,
@@ -149,6 +151,7 @@ internal fn unfold(
   directory: Directory,
   item: Item,
   recipient: Id,
+  statuses: Map<Text, Status>,
   causes: SideTable<Id, Cause>,
   situation: ProofOnly<Situation>,
 ) -> Unfolded {
@@ -175,7 +178,7 @@ internal fn unfold(
   claim result.ends == 0s or any offer in result.timeline.offers { offer.ends == result.ends }
   claim situation.leaves_nobody_out(result.timeline.offers, result.unreachable)
 
-  var run = play(directory, item, recipient, causes, situation, ignores_limits: false)
+  var run = play(directory, item, recipient, statuses, causes, situation, ignores_limits: false)
   prove run.agenda.ends_by(item.limit)
   prove run.agenda.now == 0s or not run.agenda.ends_by(run.agenda.now - 1us)
   ending = run.ending(item)
@@ -187,7 +190,7 @@ internal fn unfold(
   // Resuming finds everyone, unless it matters by which way the item first comes to a party.
   if directory.asks_why_items_arrive()
       and Expiries.of(run.timeline.offers, run.cut_off_waits) is some(expiries) {
-    unlimited = play(directory, item, recipient, causes, situation, ignores_limits: true)
+    unlimited = play(directory, item, recipient, statuses, causes, situation, ignores_limits: true)
     run.flag_the_rest(unlimited, expiries)
   }
 
@@ -200,6 +203,7 @@ fn play(
   directory: Directory,
   item: Item,
   recipient: Id,
+  statuses: Map<Text, Status>,
   causes: SideTable<Id, Cause>,
   situation: ProofOnly<Situation>,
   ignores_limits: Bool,
@@ -214,6 +218,7 @@ fn play(
 
   var run = Run {
     directory,
+    statuses,
     causes,
     sender: item.from,
     links: Links(directory.link_count),
@@ -360,27 +365,26 @@ fn Run.try_person(edit self, party: Id, rings_for: Span, chain: Chain) {
     :absent => @skip(chain, :absent)
     :busy => @skip(chain, :busy)
     :unanswered if @ignores_limits => {
-      if @flag(chain, chain.last.cutoff) { @rings_until[party] = @agenda.now + rings_for }
+      if @flag(chain, chain.last.cutoff) { @rings_until[party] = @ring(chain, rings_for).0 }
     }
     :unanswered => {
-      offer = ring(chain, rings_for)
-      ends = offer.ends
+      (ends, outcome) = @ring(chain, rings_for)
+      offer = Offer { person: chain.last.name, starts: @agenda.now, ends, outcome, chain }
       if @timeline.add(offer) { @rings_until[party] = ends } else { @skip(chain, :already_offered) }
     }
   }
 }
 
-// Returns an offer to the person at the end of the chain.
-fn ring(chain: Chain, rings_for: Span) -> Offer {
-  hop = chain.last
-  rung_out = hop.at + rings_for
-  Offer {
-    person: hop.name,
-    starts: hop.at,
-    ends: min(rung_out, hop.cutoff.at),
-    outcome: if hop.cutoff.at < rung_out { :cut_off } else { :unanswered },
-    chain,
+// Returns when and how an offer that starts now would end. A decline at the instant that it ends
+// anyway is too late.
+fn Run.ring(self, chain: Chain, rings_for: Span) -> (Duration, Outcome) {
+  rung_out = @agenda.now + rings_for
+  ends = if @is_in_time(rung_out, chain.last.cutoff) { rung_out } else { chain.last.cutoff.at }
+  if @statuses.get(chain.last.name) is some(:declines_after(delay)) and @agenda.now + delay < ends {
+    return (@agenda.now + delay, :declined)
   }
+
+  (ends, if ends < rung_out { :cut_off } else { :unanswered })
 }
 
 // Returns false, and adds nothing, if the person has an offer or a flag already.

@@ -27,3 +27,19 @@ pub fn offers(plan: Plan) -> Text {
 pub fn skips(plan: Plan) -> Text {
   plan.skips.map(skip => "{skip.name} {skip.at} {skip.why.name}").join(", ")
 }
+
+pub fn outcomes(plan: Plan) -> Text { plan.offers.map(offer => offer.outcome.name).join(", ") }
+
+pub fn ending(plan: Plan) -> Text {
+  name: Text = match plan.ending {
+    :accepted(person) => person
+    :fallback(found) => found.name
+    :failed(why) => why.name
+  }
+
+  "{name} at {plan.ends}"
+}
+
+pub fn flags(plan: Plan) -> Text {
+  plan.unreachable.map(flag => "{flag.person}: {flag.cutoff}").join(", ")
+}

@@ -2,7 +2,7 @@
 // follows README.md and NOTES.md by names alone, and stops at an answer as that comes.
 import forwarding { Cutoff, Hop, Outcome, Plan, RuleId, SkipReason }
 import ./model { model_cause, model_reason, model_rules }
-import ./worlds { World, make_world }
+import ./worlds { World, make_eventful_world, make_world }
 
 // A membership or a rule, by its position in its owner's list.
 type Link = member(Text, Size) | rule(Text, Size)
@@ -77,7 +77,11 @@ fn Replay.arrive(edit self, hops: [Hop], came_by: Link?, may_fall_back: Bool) {
       @story.skips.push((hops, :already_offered))
     } else {
       ready = min(@now + person.rings_for, hop.cutoff.at)
-      outcome: Outcome = if ready - @now < person.rings_for { :cut_off } else { :unanswered }
+      var outcome: Outcome = if ready - @now < person.rings_for { :cut_off } else { :unanswered }
+      if status is :declines_after(delay) and @now + delay < ready {
+        (ready, outcome) = (@now + delay, :declined)
+      }
+
       @story.offers.push(Offered { hops, ends: ready, outcome })
     }
   }
@@ -197,6 +201,7 @@ fn Replay.first_answer(self) -> (Size, Duration)? {
 }
 
 fn Story.accept(edit self, taker: Size, at: Duration) {
+  @offers = @offers[..=taker] + @offers[taker + 1..].filter(offer => offer.hops.last()?.at != at)
   for index, edit offer in @offers {
     if offer.ends <= at { continue }
     offer.ends = at
@@ -206,7 +211,7 @@ fn Story.accept(edit self, taker: Size, at: Duration) {
   @ending = "accepted by {@offers[taker].hops.last()?.name else ""}"
   @ends = at
   @fallback = []
-  @offers.retain(offer => offer.outcome == :accepted or offer.hops.last()?.at != at)
+  @offers.retain(offer => offer.outcome != :withdrawn or offer.hops.last()?.at != at)
 }
 
 // Takes up each fallback that was passed over and could still take the item, so the last one stays.
@@ -282,6 +287,15 @@ test "a plan full of loops has the replay's offers, skips, chains and ending" (s
   set_time_limit(120s)
   for n in 0..20 {
     world = make_world(seed +% u64(n), :tangled)
+    expect story_of(world.plan()) == replay(world)
+    expect story_of(world.with_no_answers().plan()) == replay(world.with_no_answers())
+  }
+}
+
+test "so has a plan in which things happen on the way" (seed: u64) {
+  set_time_limit(120s)
+  for n in 0..20 {
+    world = make_eventful_world(seed +% u64(n), :tangled)
     expect story_of(world.plan()) == replay(world)
     expect story_of(world.with_no_answers().plan()) == replay(world.with_no_answers())
   }

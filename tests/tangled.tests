@@ -3,7 +3,7 @@
 import forwarding { Chain, Hop, Plan, Reason, Rule, Skip }
 import random
 import ./model { model_cause, model_going_back, model_reason, model_rules }
-import ./worlds { World, make_world }
+import ./worlds { World, make_eventful_world, make_world }
 
 fn tangled(seed: u64) -> List<World> {
   List.filled_by(20, n => make_world(seed +% u64(n), :tangled))
@@ -290,8 +290,10 @@ test "in a tree, the flags are for just those who would get an offer if there we
 
 test "the random directories reach every kind of outcome, skip and ending" {
   plans = List.filled_by(500, n => make_world(u64(n), :tangled).plan())
+  eventful = List.filled_by(500, n => make_eventful_world(u64(n), :tangled).plan())
   for outcome in forwarding.Outcome.all {
-    expect plans.count(plan => plan.offers.any(offer => offer.outcome == outcome)) >= 10
+    among = if outcome == :declined { eventful } else { plans }
+    expect among.count(plan => plan.offers.any(offer => offer.outcome == outcome)) >= 10
   }
 
   for why in forwarding.SkipReason.all {

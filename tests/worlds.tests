@@ -1,6 +1,6 @@
 // Random directories. They're small and use few different times, so that loops and ties are common.
 import forwarding {
-  Cause, Directory, Group, Item, Person, Plan, Reason, Rule, Span, Status, forever,
+  Cause, Delay, Directory, Group, Item, Person, Plan, Reason, Rule, Span, Status, forever,
 }
 import random
 
@@ -90,6 +90,18 @@ pub fn make_world(seed: u64, shape: Shape) -> World {
 
   World { people, groups, item, statuses }
 }
+
+// Returns a world in which things happen on the way.
+pub fn make_eventful_world(seed: u64, shape: Shape) -> World {
+  var world = make_world(seed, shape), maker = Maker { rng: random.new(~seed), shape }
+  for person in world.people {
+    if maker.one_in(5) { world.statuses[person.name] = :declines_after(maker.delay()) }
+  }
+
+  world
+}
+
+fn Maker.delay(edit self) -> Delay { 1s * @rng.below(4) }
 
 fn Maker.one_in(edit self, n: Int) -> Bool { @rng.below(n) == 0 }
 
