@@ -39,6 +39,7 @@ pub type RuleId = chain.RuleId
 
 pub type Status = status.Status
 pub type Delay = status.Delay
+pub type Change = status.Change
 pub type PlanError = planner.PlanError
 
 pub type Plan = plans.Plan

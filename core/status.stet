@@ -6,12 +6,15 @@ import ./directory { Directory, Id }
 import ./roster { Roster }
 import ./rules { Cause }
 
-// A delay is counted from the start of that person's offer.
+// A status's delay counts from the offer's start, or from the change that set it if that's later.
 pub type Delay = Duration where it >= 0s
 
 pub type Status = answers_after(Delay) | declines_after(Delay) | no_answer | busy | absent
 
-table cause_of(status: Status) -> Cause {
+// The time is counted from the item's arrival.
+pub data Change { person: Text, at: Delay, status: Status }
+
+internal table cause_of(status: Status) -> Cause {
   :absent            => :absent
   :busy              => :busy
   :no_answer         => :unanswered
