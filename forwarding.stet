@@ -56,9 +56,14 @@ pub type Failure = plans.Failure
 pub type Roster = roster.Roster
 pub type Situation = situations.Situation
 
-// Returns what becomes of an item. A person with no status is there, and doesn't answer.
-pub fn plan(directory: Directory, item: Item, statuses: Map<Text, Status> = Map()) -> Plan
-    fails PlanError {
+// Returns what becomes of an item. A person with no status is there, and doesn't answer. The
+// changes can be in any order.
+pub fn plan(
+  directory: Directory,
+  item: Item,
+  statuses: Map<Text, Status> = Map(),
+  changes: [Change] = [],
+) -> Plan fails PlanError {
   spec situation = Situation { roster: directory.roster, item, statuses }
 
   claim terminates
@@ -144,5 +149,5 @@ pub fn plan(directory: Directory, item: Item, statuses: Map<Text, Status> = Map(
     }) and (result.ends == 0s or any offer in result.offers { offer.ends == result.ends })
   }
 
-  planner.make_plan(directory, item, statuses)
+  planner.make_plan(directory, item, statuses, changes)
 }

@@ -2,25 +2,25 @@
 // timeline can be worked out as if nobody answered.
 
 import ./plan { Offer, fits_its_chain, nobody_twice }
-import ./status { Status }
+import ./schedule { Schedule }
 
 internal data Answer { person: Text, at: Duration }
 
 // Of two answers at one instant, the one to the earlier offer wins.
-internal fn first_answer(offers: [Offer], statuses: Map<Text, Status>) -> Answer? {
+internal fn first_answer(offers: [Offer], schedule: Schedule) -> Answer? {
   claim if result is some(answer) {
     any offer in offers {
-      offer.person == answer.person and answer_time(offer, statuses) == answer.at
+      offer.person == answer.person and answer_time(offer, schedule) == answer.at
     }
   }
 
   claim every offer in offers {
-    if answer_time(offer, statuses) is some(at) { result is some(answer) and answer.at <= at }
+    if answer_time(offer, schedule) is some(at) { result is some(answer) and answer.at <= at }
   }
 
   var first: Answer? = none
   for offer in offers {
-    at = answer_time(offer, statuses) else continue
+    at = answer_time(offer, schedule) else continue
     if first is some(earlier) and earlier.at <= at { continue }
     first = Answer { person: offer.person, at }
   }
@@ -29,10 +29,8 @@ internal fn first_answer(offers: [Offer], statuses: Map<Text, Status>) -> Answer
 }
 
 // An answer at the instant that the offer ends is too late.
-fn answer_time(offer: Offer, statuses: Map<Text, Status>) -> Duration? {
-  :answers_after(delay) = try statuses.get(offer.person) else return none
-  at = offer.starts + delay
-  if at < offer.ends { at } else { none }
+fn answer_time(offer: Offer, schedule: Schedule) -> Duration? {
+  schedule.time_of(:answer, offer.person, offer.starts, offer.ends)
 }
 
 // Returns the offers that are made before the answer, and ends those that are still open then.

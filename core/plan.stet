@@ -7,7 +7,8 @@ pub type Outcome =
   | withdrawn  // Someone else accepted while this offer was open.
   | unanswered
   | declined
-  | cut_off  // A limit ended the offer early. It's the cutoff of the chain's last hop.
+  | interrupted  // The person became busy or absent.
+  | cut_off      // A limit ended the offer early. It's the cutoff of the chain's last hop.
 
 pub data Offer { person: Text, starts: Duration, ends: Duration, outcome: Outcome, chain: Chain }
 
@@ -76,6 +77,7 @@ fn Offer.line(self) -> Text {
     :withdrawn => "withdrawn at {@ends}"
     :unanswered => "unanswered at {@ends}"
     :declined => "declined at {@ends}"
+    :interrupted => "interrupted at {@ends}"
     :cut_off => "cut off by {@chain.last.cutoff}"
   }
 

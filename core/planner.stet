@@ -4,17 +4,19 @@ import ./answer { first_answer, offers_until }
 import ./directory { Directory }
 import ./plan { Plan, fits_its_chain, nobody_twice }
 import ./rules { Item, forever }
+import ./schedule { Schedule }
 import ./situation { Situation, blames_a_limit, wastes_no_fallback }
-import ./status { Status, causes }
+import ./status { Change, Status, causes }
 import ./unfold { unfold }
 
-pub type PlanError = unknown_recipient(Text) | unknown_person(Text)
+pub type PlanError = unknown_recipient(Text) | unknown_person(Text) | duplicate_change(Change)
 
 pub PlanError is Shown {
   fn text(self) -> Text {
     match self {
       :unknown_recipient(name) => "the item is for {name}, who isn't in the directory"
       :unknown_person(name) => "there's a status for {name}, who isn't a person in the directory"
+      :duplicate_change(change) => "there are two changes for {change.person} at {change.at}"
     }
   }
 }
@@ -24,8 +26,12 @@ pub spec fn names_are_known(directory: Directory, item: Item, statuses: Map<Text
     and every name, _ in statuses { directory.roster.person(name) is not none }
 }
 
-pub fn make_plan(directory: Directory, item: Item, statuses: Map<Text, Status>) -> Plan
-    fails PlanError {
+pub fn make_plan(
+  directory: Directory,
+  item: Item,
+  statuses: Map<Text, Status>,
+  changes: [Change],
+) -> Plan fails PlanError {
   spec situation = Situation { roster: directory.roster, item, statuses }
   claim succeeds == names_are_known(directory, item, statuses)
   claim if succeeds { nobody_twice(result.offers) }
@@ -72,16 +78,14 @@ pub fn make_plan(directory: Directory, item: Item, statuses: Map<Text, Status>) 
 
   recipient = directory.find(item.to) else fail :unknown_recipient(item.to)
 
-  // A misspelled name would otherwise leave someone who's absent to be offered the item.
-  for name, _ in statuses {
-    party = directory.find(name) else fail :unknown_person(name)
-    if directory.parties[party].kind is :group(_) { fail :unknown_person(name) }
-  }
+  for name, _ in statuses { check_person(directory, name) }
+  for change in changes { check_person(directory, change.person) }
+  schedule = Schedule(statuses, changes) catch change { fail :duplicate_change(change) }
 
   unfolded =
-    unfold(directory, item, recipient, statuses, causes(directory, statuses), proof_only(situation))
+    unfold(directory, item, recipient, schedule, causes(directory, statuses), proof_only(situation))
   offers = unfolded.timeline.offers
-  answer = first_answer(offers, statuses) else return Plan {
+  answer = first_answer(offers, schedule) else return Plan {
     offers,
     skips: unfolded.skips,
     ending: unfolded.ending,
@@ -96,4 +100,10 @@ pub fn make_plan(directory: Directory, item: Item, statuses: Map<Text, Status>) 
     ends: answer.at,
     unreachable: unfolded.unreachable,
   }
+}
+
+// A misspelled name would otherwise leave someone who's absent to be offered the item.
+fn check_person(directory: Directory, name: Str) fails PlanError {
+  party = directory.find(name) else fail :unknown_person(name)
+  if directory.parties[party].kind is :group(_) { fail :unknown_person(name) }
 }

@@ -1,7 +1,8 @@
 // Each person's status at any time, and so what they do about an offer.
 
-import ./rules { forever }
-import ./status { Change, Status }
+import ./directory { Directory, Id, Party }
+import ./rules { Cause, forever }
+import ./status { Change, Status, cause_of }
 
 internal type Schedule {
   statuses: read Map<Text, Status>,
@@ -36,6 +37,33 @@ internal fn Schedule.phase(self, person: Str, at: Duration) -> Phase {
 }
 
 fn Schedule.first_status(self, person: Str) -> Status { @statuses.get(person) else :no_answer }
+
+internal fn Schedule.cause(self, person: Str, at: Duration) -> Cause {
+  cause_of(@phase(person, at).status)
+}
+
+// Looks through the group's people, and those of any nested groups, until it finds one who's free.
+internal fn Schedule.group_cause(self, directory: Directory, group: Id, at: Duration) -> Cause {
+  var cause: Cause = :absent, seen = Set.of([group]), pending: List<Id> = [group]
+  while pending.pop() is some(party) {
+    :group(team) = directory.parties[party].kind else continue
+    for member in team.members {
+      Party { name, kind, .. } = directory.parties[member.party]
+      if kind is :group(_) {
+        if seen.add(member.party) { pending.push(member.party) }
+        continue
+      }
+
+      match @cause(name, at) {
+        :unanswered => return :unanswered
+        :busy => cause = :busy
+        :absent => {}
+      }
+    }
+  }
+
+  cause
+}
 
 // A person refuses an offer by declining it, or by becoming busy or absent.
 internal type Reaction = answer | refusal

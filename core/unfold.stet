@@ -13,17 +13,17 @@ import ./expiries { Expiries }
 import ./links { Links }
 import ./plan { Ending, Fallback, Offer, Outcome, Skip, SkipReason, Unreachable }
 import ./rules { Cause, Item, Reason, Span, forever, reason_for }
+import ./schedule { Schedule }
 import ./situation {
   Situation, blames_a_limit, could_still_take_it, ended_a_wait, has_no_member, wastes_no_fallback,
 }
-import ./status { Status }
 import ./timeline { Timeline }
 import ./visits { Origin, Visit, Visits, someone_is_alone }
 
 type Run {
   directory: read Directory,
-  statuses: read Map<Text, Status>,
-  causes: read SideTable<Id, Cause>,
+  schedule: read Schedule,
+  causes: read SideTable<Id, Cause>,  // Each party's cause, if no status changes.
   sender: Text?,
   links: Links,
   was_visited: SideTable<Id, Bool>,
@@ -151,7 +151,7 @@ internal fn unfold(
   directory: Directory,
   item: Item,
   recipient: Id,
-  statuses: Map<Text, Status>,
+  schedule: Schedule,
   causes: SideTable<Id, Cause>,
   situation: ProofOnly<Situation>,
 ) -> Unfolded {
@@ -178,20 +178,26 @@ internal fn unfold(
   claim result.ends == 0s or any offer in result.timeline.offers { offer.ends == result.ends }
   claim situation.leaves_nobody_out(result.timeline.offers, result.unreachable)
 
-  var run = play(directory, item, recipient, statuses, causes, situation, ignores_limits: false)
+  var run = play(directory, item, recipient, schedule, causes, situation, ignores_limits: false)
   prove run.agenda.ends_by(item.limit)
   prove run.agenda.now == 0s or not run.agenda.ends_by(run.agenda.now - 1us)
   ending = run.ending(item)
   ends = run.agenda.now
 
   prove every offer in run.timeline.offers { offer.ends <= ends }
-  run.resume_stopped()
 
-  // Resuming finds everyone, unless it matters by which way the item first comes to a party.
-  if directory.asks_why_items_arrive()
-      and Expiries.of(run.timeline.offers, run.cut_off_waits) is some(expiries) {
-    unlimited = play(directory, item, recipient, statuses, causes, situation, ignores_limits: true)
-    run.flag_the_rest(unlimited, expiries)
+  // Resuming finds everyone, unless it matters by which way, or when, the item comes to a party.
+  expiries: Expiries? = if schedule.has_changes() or directory.asks_why_items_arrive() {
+    Expiries.of(run.timeline.offers, run.cut_off_waits)
+  } else {
+    none
+  }
+
+  // It would also go by the statuses at the plan's end, and so could flag the wrong people.
+  if not schedule.has_changes() { run.resume_stopped() }
+  if expiries is some(expired) {
+    unlimited = play(directory, item, recipient, schedule, causes, situation, ignores_limits: true)
+    run.flag_the_rest(unlimited, expired)
   }
 
   unreachable = run.unreachable.values()
@@ -203,7 +209,7 @@ fn play(
   directory: Directory,
   item: Item,
   recipient: Id,
-  statuses: Map<Text, Status>,
+  schedule: Schedule,
   causes: SideTable<Id, Cause>,
   situation: ProofOnly<Situation>,
   ignores_limits: Bool,
@@ -218,7 +224,7 @@ fn play(
 
   var run = Run {
     directory,
-    statuses,
+    schedule,
     causes,
     sender: item.from,
     links: Links(directory.link_count),
@@ -334,7 +340,7 @@ fn Run.arrive(edit self, party: Id, take visit: Visit) {
   claim @work_left() == (old self).work_left() + 2 and @was_visited[party]
 
   if @directory.parties[party].kind is :person(rings_for) {
-    @try_person(party, rings_for, visit.chain)
+    visit.cause = @try_person(party, rings_for, visit.chain)
   }
 
   @was_visited[party] = true
@@ -345,8 +351,8 @@ fn Run.arrive(edit self, party: Id, take visit: Visit) {
   @acting = proof_only(above)
 }
 
-// Offers the item if the person can have it.
-fn Run.try_person(edit self, party: Id, rings_for: Span, chain: Chain) {
+// Offers the item if the person can have it, and returns the cause that their rules apply for.
+fn Run.try_person(edit self, party: Id, rings_for: Span, chain: Chain) -> Cause {
   proved require leads_to(@situation, @directory, party, chain) and @is_now(chain.last)
   proved require @directory.parties[party].kind == :person(rings_for)
 
@@ -361,27 +367,35 @@ fn Run.try_person(edit self, party: Id, rings_for: Span, chain: Chain) {
   }
 
   proof person_is_described(@situation, @directory, @causes, party)
-  match @causes[party] {
-    :absent => @skip(chain, :absent)
-    :busy => @skip(chain, :busy)
-    :unanswered if @ignores_limits => {
-      if @flag(chain, chain.last.cutoff) { @rings_until[party] = @ring(chain, rings_for).0 }
-    }
-    :unanswered => {
-      (ends, outcome) = @ring(chain, rings_for)
-      offer = Offer { person: chain.last.name, starts: @agenda.now, ends, outcome, chain }
-      if @timeline.add(offer) { @rings_until[party] = ends } else { @skip(chain, :already_offered) }
-    }
+  cause = @cause_at(party, @agenda.now)
+  if cause != :unanswered {
+    @skip(chain, if cause == :busy { :busy } else { :absent })
+    return cause
   }
+
+  (ends, outcome) = @ring(chain, rings_for)
+  is_first = if @ignores_limits {
+    @flag(chain, chain.last.cutoff)
+  } else {
+    @timeline.add(Offer { person: chain.last.name, starts: @agenda.now, ends, outcome, chain })
+  }
+
+  if not is_first {
+    @skip(chain, :already_offered)
+    return cause
+  }
+
+  @rings_until[party] = ends
+  if outcome == :interrupted { @cause_at(party, ends) } else { cause }
 }
 
-// Returns when and how an offer that starts now would end. A decline at the instant that it ends
-// anyway is too late.
+// Returns when and how an offer that starts now would end.
 fn Run.ring(self, chain: Chain, rings_for: Span) -> (Duration, Outcome) {
+  Hop { name, cutoff, .. } = chain.last
   rung_out = @agenda.now + rings_for
-  ends = if @is_in_time(rung_out, chain.last.cutoff) { rung_out } else { chain.last.cutoff.at }
-  if @statuses.get(chain.last.name) is some(:declines_after(delay)) and @agenda.now + delay < ends {
-    return (@agenda.now + delay, :declined)
+  ends = if @is_in_time(rung_out, cutoff) { rung_out } else { cutoff.at }
+  if @schedule.time_of(:refusal, name, @agenda.now, ends) is some(at) {
+    return (at, if @schedule.cause(name, at) == :unanswered { :declined } else { :interrupted })
   }
 
   (ends, if ends < rung_out { :cut_off } else { :unanswered })
@@ -435,13 +449,13 @@ fn Run.step(edit self, party: Id) {
       and @has_time(members_cutoff(hop, team)) {
     @try_members(party, team, first)
   } else {
-    index = @find_route(party) else return @leave(party, was_stopped: member is not none)
+    (index, cause) = @find_route(party) else return @leave(party, was_stopped: member is not none)
     if not @has_time(hop.cutoff) { return @leave(party, was_stopped: true) }
 
     match @directory.parties[party].routes[index].destination {
-      :party(target) => @forward(party, index, target)
+      :party(target) => @forward(party, index, cause, target)
       :fallback(name) => {
-        @fall_back(party, index, name)
+        @fall_back(party, index, cause, name)
         return @leave(party, was_stopped: member is not none)
       }
     }
@@ -474,7 +488,7 @@ fn Run.passes_on(self, party: Id, at: Duration) -> Bool {
 
   claim never panics
 
-  Visit { chain, next_member, next_route, .. } = @visits.at(party)
+  Visit { chain, cause, next_member, next_route, .. } = @visits.at(party)
   Party { kind, routes, .. } = @directory.parties[party]
   if kind is :group(team)
       and @is_in_time(at, members_cutoff(chain.last, team))
@@ -483,7 +497,17 @@ fn Run.passes_on(self, party: Id, at: Duration) -> Bool {
   }
 
   @is_in_time(at, chain.last.cutoff)
-    and routes.get(@route_from(party, next_route))?.destination is some(:party(_))
+    and next_route < routes.size
+    and routes.get(@route_from(party, next_route, cause else @cause_at(party, at)))?.destination
+      is some(:party(_))
+}
+
+fn Run.cause_at(self, party: Id, at: Duration) -> Cause {
+  if not @schedule.has_changes() { return @causes[party] }
+  match @directory.parties[party].kind {
+    :person(_) => @schedule.cause(@directory.parties[party].name, at)
+    :group(_) => @schedule.group_cause(@directory, party, at)
+  }
 }
 
 // Nothing starts at the instant that its limit runs out.
@@ -531,7 +555,7 @@ fn Run.try_members(edit self, party: Id, team: Team, first: Size) {
   }
 }
 
-fn Run.forward(edit self, party: Id, index: Size, target: Id) {
+fn Run.forward(edit self, party: Id, index: Size, cause: Cause, target: Id) {
   proved require @is_acting(party) and @is_next_route(party, index)
   proved require @directory.parties[party].routes[index].destination == :party(target)
   proved require @has_time(@visits.at(party).chain.last.cutoff)
@@ -543,9 +567,10 @@ fn Run.forward(edit self, party: Id, index: Size, target: Id) {
   Party { name: owner, routes, .. } = @directory.parties[party]
   route = routes[index]
   cutoff = Cutoff { at: @agenda.now + route.rule.limit, limit: :rule(RuleId { owner, index }) }
-  may_fall_back = @visits.at(party).may_fall_back and @route_from(party, index + 1) >= routes.size
+  may_fall_back =
+    @visits.at(party).may_fall_back and @route_from(party, index + 1, cause) >= routes.size
   proof next_rule_is_in_force(@situation, @directory, @was_visited, party, @visits.at(party))
-  chain = @chain_to(party, target, reason_for(@causes[party]), cutoff)
+  chain = @chain_to(party, target, reason_for(cause), cutoff)
   proof rule_is_a_step(
     @situation,
     @directory,
@@ -562,7 +587,7 @@ fn Run.forward(edit self, party: Id, index: Size, target: Id) {
 }
 
 // The rule's link stays open, so that it ends the list for each later visit too.
-fn Run.fall_back(edit self, party: Id, index: Size, name: Str) {
+fn Run.fall_back(edit self, party: Id, index: Size, cause: Cause, name: Str) {
   proved require @is_acting(party) and @is_next_route(party, index)
   proved require @directory.parties[party].routes[index].destination == :fallback(name)
   proved require @has_time(@visits.at(party).chain.last.cutoff)
@@ -570,8 +595,7 @@ fn Run.fall_back(edit self, party: Id, index: Size, name: Str) {
   claim never panics
 
   visit = @visits.at(party)
-  chain =
-    visit.chain.extended(name, reason_for(@causes[party]), @agenda.now, visit.chain.last.cutoff)
+  chain = visit.chain.extended(name, reason_for(cause), @agenda.now, visit.chain.last.cutoff)
   proof has_member_is_true(visit.chain)
   prove if not @ignores_limits and not visit.chain.has_member {
     @situation.is_true_fallback(Fallback { name, chain })
@@ -629,28 +653,34 @@ fn Run.member_from(self, party: Id, start: Size) -> Size {
   index
 }
 
-// Returns the position of the party's next rule that applies, and whose link is open.
-fn Run.find_route(edit self, party: Id) -> Size? {
+// Returns the position of the party's next rule that applies, and whose link is open, with the
+// cause that it applies for. A group keeps the cause that it has the first time.
+fn Run.find_route(edit self, party: Id) -> (Size, Cause)? {
   proved require @is_acting(party)
 
   claim never panics
   claim @only_moves_on(old self, party)
   claim @visits.at(party).next_member == (old @visits).at(party).next_member
-  claim if result is some(index) {
+  claim if result is some((index, _)) {
     @is_next_route(party, index)
   } else {
     has_no_rules_left(@situation, @directory.parties[party], @visits.at(party))
   }
 
-  Visit { next_member, next_route, .. } = @visits.at(party)
-  index = @route_from(party, next_route)
+  Visit { cause: kept, next_member, next_route, .. } = @visits.at(party)
+  count = @directory.parties[party].routes.size
+  if next_route >= count { return none }
+
+  cause = kept else @cause_at(party, @agenda.now)
+  if kept is none { @visits.set_cause(party, cause) }
+  index = @route_from(party, next_route, cause)
   if index > next_route { @visits.move_on(party, next_member, index) }
-  if index < @directory.parties[party].routes.size { index } else { none }
+  if index < count { (index, cause) } else { none }
 }
 
 // Returns the position of the first such rule from `start` on, which is past the end if there's
 // none.
-fn Run.route_from(self, party: Id, start: Size) -> Size {
+fn Run.route_from(self, party: Id, start: Size, cause: Cause) -> Size {
   proved require @visits.get(party) is not none
 
   spec hop = @visits.at(party).chain.last
@@ -672,7 +702,7 @@ fn Run.route_from(self, party: Id, start: Size) -> Size {
   var index = start
   while index < routes.size
       and not (@links.is_open(routes[index].link_for(may_fall_back), @agenda.now)
-        and routes[index].rule.applies(@causes[party], @sender, reason)) {
+        and routes[index].rule.applies(cause, @sender, reason)) {
     index += 1
   }
 

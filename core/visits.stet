@@ -4,6 +4,7 @@ part proofs/visits
 
 import ./chain { Chain }
 import ./directory { Id }
+import ./rules { Cause }
 
 // The party that passed the item on, and the link that it followed.
 internal data Origin { party: Id, link: Size }
@@ -12,7 +13,8 @@ internal data Origin { party: Id, link: Size }
 internal data Visit {
   chain: Chain,
   origin: Origin?,
-  may_fall_back: Bool,  // Whether nobody above has anything to try after this visit.
+  may_fall_back: Bool,   // Whether nobody above has anything to try after this visit.
+  cause: Cause? = none,  // Why the party doesn't take it. A group has none until its rules begin.
   next_member: Size = 0,
   next_route: Size = 0,
 }
@@ -149,6 +151,12 @@ internal fn Visits.move_on(edit self, party: Id, next_member: Size, next_route: 
   edit visit = @nodes[party].visit
   (visit.next_member, visit.next_route) = (next_member, next_route)
   prove every other: Id { started_by(@nodes, other) == started_by(old @nodes, other) }
+}
+
+internal fn Visits.set_cause(edit self, party: Id, cause: Cause) {
+  proved require @get(party) is not none
+
+  @nodes[party].visit.cause = cause
 }
 
 // Visits can't all be waiting, since the deepest has nothing to wait for.

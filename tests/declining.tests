@@ -1,6 +1,6 @@
 import forwarding { Directory, Group, Rule }
 import ./helpers {
-  call, ending, fallback, flags, in_turn, offers, outcomes, people, person, to, together,
+  call, change, ending, fallback, flags, in_turn, offers, outcomes, people, person, to, together,
 }
 
 fn desk_for(limit: forwarding.Span) -> Directory {
@@ -10,6 +10,7 @@ fn desk_for(limit: forwarding.Span) -> Directory {
 
 test "a decline ends the offer, and leaves time for the next member" {
   plan = call(desk_for(50s), "desk", [("bob", :declines_after(3s))])
+  expect call(desk_for(50s), "desk", [], [change("bob", 23s, :declines_after(0s))]) == plan
   expect offers(plan) == "ann 0s-20s, bob 20s-23s, cat 23s-43s"
   expect outcomes(plan) == "unanswered, declined, unanswered" and ending(plan) == "vm at 43s"
   expect "{plan}".lines()[1] == "  20s  offer to bob: declined at 23s [desk -member-> bob]"

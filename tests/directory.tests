@@ -1,5 +1,5 @@
 import forwarding { Directory, DirectoryError, PlanError, UnknownName }
-import ./helpers { in_turn, person, to }
+import ./helpers { change, in_turn, person, to }
 
 test "rules can name people who are listed later, and can loop" {
   _ = Directory([person("ann", [to("bob"), to("ann")]), person("bob", [to("ann")])])
@@ -31,4 +31,6 @@ test "an error says which name is at fault" {
   expect "{PlanError.unknown_recipient("zed")}" == "the item is for zed, who isn't in the directory"
   expect "{PlanError.unknown_person("desk")}"
     == "there's a status for desk, who isn't a person in the directory"
+  expect "{PlanError.duplicate_change(change("ann", 8s, :busy))}"
+    == "there are two changes for ann at 8s"
 }

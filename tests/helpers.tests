@@ -1,4 +1,4 @@
-import forwarding { Directory, Group, Item, Person, Plan, Rule, Status }
+import forwarding { Cause, Change, Delay, Directory, Group, Item, Person, Plan, Rule, Status }
 
 pub fn person(name: Str, rules: [Rule] = []) -> Person { Person { name, rings_for: 20s, rules } }
 
@@ -16,8 +16,28 @@ pub fn to(name: Str) -> Rule { Rule { to: :party(name) } }
 
 pub fn fallback(name: Str) -> Rule { Rule { to: :fallback(name) } }
 
-pub fn call(directory: Directory, name: Str, statuses: [(Text, Status)] = []) -> Plan {
-  forwarding.plan(directory, Item { to: name, from: "caller" }, Map.of_pairs(statuses))
+pub fn call(
+  directory: Directory,
+  name: Str,
+  statuses: [(Text, Status)] = [],
+  changes: [Change] = [],
+) -> Plan {
+  forwarding.plan(directory, Item { to: name, from: "caller" }, Map.of_pairs(statuses), changes)
+}
+
+pub fn change(name: Str, at: Delay, status: Status) -> Change {
+  Change { person: name, at, status }
+}
+
+pub fn on(cause: Cause, take rule: Rule) -> Rule { Rule { ..rule, when: [cause] } }
+
+// The fallback says what the group's cause was.
+pub fn voicemails() -> List<Rule> {
+  [
+    on(:busy, fallback("busy_vm")),
+    on(:absent, fallback("closed_vm")),
+    on(:unanswered, fallback("vm")),
+  ]
 }
 
 pub fn offers(plan: Plan) -> Text {

@@ -13,6 +13,8 @@ type Holder {
   came_by: Link?,
   may_fall_back: Bool,
   untried: List<Link>,
+  cause_time: Duration,  // Its cause goes by the statuses at this time.
+  keeps_cause: Bool,
   was_cut_short: Bool = false,
   waits: List<Duration> = [],  // When each of its ways that came to someone ringing stops waiting.
 }
@@ -50,10 +52,10 @@ fn earliest(cutoffs: [Cutoff]) -> Cutoff {
 
 fn Replay.hop(self, name: Str) -> Hop { @holders[name].hops[@holders[name].hops.size - 1] }
 
-fn Replay.links(self, hop: Hop, may_fall_back: Bool) -> List<Link> {
+fn Replay.links(self, hop: Hop, may_fall_back: Bool, cause_time: Duration) -> List<Link> {
   members = (@world.group(hop.name)?.members else []).size
   var links = List.filled_by(members, index => Link.member(hop.name, index))
-  var rules = model_rules(@world, hop.name, hop.reason)
+  var rules = model_rules(@world.frozen_at(cause_time), hop.name, hop.reason)
   for index, rule in @world.rules(hop.name) {
     if rules.first() == some(rule) {
       links.push(:rule(hop.name, index))
@@ -66,9 +68,9 @@ fn Replay.links(self, hop: Hop, may_fall_back: Bool) -> List<Link> {
 
 fn Replay.arrive(edit self, hops: [Hop], came_by: Link?, may_fall_back: Bool) {
   hop = hops[hops.size - 1]
-  var ready = @now
+  var ready = @now, cause_time = @now
   if @world.person(hop.name) is some(person) {
-    status = @world.statuses.get(hop.name) else :no_answer
+    status = @world.status(hop.name, @now)
     if status == :busy {
       @story.skips.push((hops, :busy))
     } else if status == :absent {
@@ -78,16 +80,48 @@ fn Replay.arrive(edit self, hops: [Hop], came_by: Link?, may_fall_back: Bool) {
     } else {
       ready = min(@now + person.rings_for, hop.cutoff.at)
       var outcome: Outcome = if ready - @now < person.rings_for { :cut_off } else { :unanswered }
-      if status is :declines_after(delay) and @now + delay < ready {
-        (ready, outcome) = (@now + delay, :declined)
+      for at in ticks(@now, ready) {
+        match @world.status(hop.name, at) {
+          :busy | :absent => (ready, outcome, cause_time) = (at, :interrupted, at)
+          :declines_after(delay) if @is_due(hop, delay, at) => (ready, outcome) = (at, :declined)
+          else => continue
+        }
+
+        break
       }
 
       @story.offers.push(Offered { hops, ends: ready, outcome })
     }
   }
 
-  @holders[hop.name] = Holder { hops, came_by, may_fall_back, untried: @links(hop, may_fall_back) }
+  untried = @links(hop, may_fall_back, cause_time)
+  keeps_cause = @world.person(hop.name) is not none
+  @holders[hop.name] = Holder { hops, came_by, may_fall_back, untried, cause_time, keeps_cause }
   @turns.push((ready, hop.name))
+}
+
+// Everything in a random world happens on a half second.
+const tick = 500ms
+
+fn ticks(from: Duration, until: Duration) -> List<Duration> {
+  List.filled_by((until - from).ms() / tick.ms(), n => from + tick * n)
+}
+
+// Returns whether a delay ends at this time, for the offer that started at the hop.
+fn Replay.is_due(self, hop: Hop, delay: Duration, at: Duration) -> Bool {
+  at == max(hop.at, @world.last_change(hop.name, at)?.at else 0s) + delay
+}
+
+// Until its rules begin, a group's cause follows its members' statuses.
+fn Replay.update_causes(edit self) {
+  for name in @holders.keys() {
+    if @holders[name].keeps_cause { continue }
+    rules =
+      @links(@hop(name), @holders[name].may_fall_back, @now).filter(link => link is :rule(_, _))
+    edit holder = @holders[name]
+    holder.untried = holder.untried.filter(link => link is :member(_, _)) + rules
+    holder.cause_time = @now
+  }
 }
 
 // Returns the hop that a link would lead to now.
@@ -112,7 +146,8 @@ fn Replay.next_hop(self, link: Link) -> Hop {
         :fallback(box) => (box, from.cutoff)
       }
 
-      Hop { name: target, reason: model_reason(@world, name), at: @now, cutoff }
+      reason = model_reason(@world.frozen_at(@holders[name].cause_time), name)
+      Hop { name: target, reason, at: @now, cutoff }
     }
   }
 }
@@ -177,6 +212,7 @@ fn Replay.act(edit self, name: Str) {
   )
 
   @holders[name].untried = copy in_time[batch.size..]
+  if batch.first() is some(:rule(_, _)) { @holders[name].keeps_cause = true }
   for link in batch { @follow(link) }
   if not batch.all(link => @is_fallback(link)) { return @go_on_if_alone(name) }
 
@@ -191,9 +227,10 @@ fn Replay.first_answer(self) -> (Size, Duration)? {
   var answers = List<(Size, Duration)>()
   for index, offer in @story.offers {
     hop = offer.hops[offer.hops.size - 1]
-    if @world.statuses.get(hop.name) is some(:answers_after(delay))
-        and hop.at + delay < offer.ends {
-      answers.push((index, hop.at + delay))
+    for at in ticks(hop.at, offer.ends) {
+      if @world.status(hop.name, at) is :answers_after(delay) and @is_due(hop, delay, at) {
+        answers.push((index, at))
+      }
     }
   }
 
@@ -234,6 +271,7 @@ fn replay(world: World) -> Story {
   while run.turns.map(((at, _)) => at).min() is some(at) {
     if run.first_answer() is some((_, answered)) and answered < at { break }
     run.now = at
+    run.update_causes()
     name = run.take_turn()
     run.act(name)
   }

@@ -292,7 +292,7 @@ test "the random directories reach every kind of outcome, skip and ending" {
   plans = List.filled_by(500, n => make_world(u64(n), :tangled).plan())
   eventful = List.filled_by(500, n => make_eventful_world(u64(n), :tangled).plan())
   for outcome in forwarding.Outcome.all {
-    among = if outcome == :declined { eventful } else { plans }
+    among = if outcome is :declined | :interrupted { eventful } else { plans }
     expect among.count(plan => plan.offers.any(offer => offer.outcome == outcome)) >= 10
   }
 

@@ -1,6 +1,6 @@
 // Random directories. They're small and use few different times, so that loops and ties are common.
 import forwarding {
-  Cause, Delay, Directory, Group, Item, Person, Plan, Reason, Rule, Span, Status, forever,
+  Cause, Change, Delay, Directory, Group, Item, Person, Plan, Reason, Rule, Span, Status, forever,
 }
 import random
 
@@ -9,6 +9,7 @@ pub data World {
   groups: List<Group>,
   item: Item,
   statuses: Map<Text, Status>,
+  changes: List<Change> = [],
 }
 
 pub type Shape =
@@ -17,7 +18,26 @@ pub type Shape =
   | tree                   // One way at most leads to each party.
 
 pub fn World.plan(self) -> Plan {
-  forwarding.plan(Directory(@people, @groups), @item, @statuses)
+  forwarding.plan(Directory(@people, @groups), @item, @statuses, @changes)
+}
+
+pub fn World.last_change(self, name: Str, time: Duration) -> Change? {
+  try @changes
+    .filter(change => change.person == name and change.at <= time)
+    .max_by(change => change.at)
+}
+
+pub fn World.status(self, name: Str, time: Duration) -> Status {
+  @last_change(name, time)?.status else @statuses.get(name) else :no_answer
+}
+
+// Returns a world whose statuses are always those of this time.
+pub fn World.frozen_at(self, time: Duration) -> World {
+  World {
+    ..self,
+    statuses: Map.of(@people, person => (person.name, @status(person.name, time))),
+    changes: [],
+  }
 }
 
 pub fn World.person(self, name: Str) -> Person? {
@@ -34,6 +54,10 @@ pub fn World.rules(self, name: Str) -> List<Rule> {
 pub fn World.with_no_answers(self) -> World {
   var world = copy self
   world.statuses.retain((_, status) => status is not :answers_after(_))
+  for edit change in world.changes {
+    if change.status is :answers_after(_) { change.status = :no_answer }
+  }
+
   world
 }
 
@@ -96,12 +120,28 @@ pub fn make_eventful_world(seed: u64, shape: Shape) -> World {
   var world = make_world(seed, shape), maker = Maker { rng: random.new(~seed), shape }
   for person in world.people {
     if maker.one_in(5) { world.statuses[person.name] = :declines_after(maker.delay()) }
+    if maker.one_in(4) { world.statuses[person.name] = :busy }
+    for second in 0..12 {
+      if maker.one_in(3 + 2 * second) {
+        world.changes.push(Change {
+          person: person.name,
+          at: 1s * second,
+          status: maker.new_status(),
+        })
+      }
+    }
   }
 
+  if maker.one_in(6) { world.changes.clear() }
+  maker.rng.shuffle(edit world.changes)
   world
 }
 
 fn Maker.delay(edit self) -> Delay { 1s * @rng.below(4) }
+
+fn Maker.new_status(edit self) -> Status {
+  if @one_in(6) { :declines_after(@delay()) } else { @status() else :no_answer }
+}
 
 fn Maker.one_in(edit self, n: Int) -> Bool { @rng.below(n) == 0 }
 
