@@ -40,7 +40,7 @@ pub data Hop {
 // Chains share the hops that they have in common, so a plan's size doesn't grow with their length.
 pub type Chain {
   pub readonly last: Hop,
-  before: Frozen<Chain>?,
+  internal readonly before: Frozen<Chain>?,
   internal readonly has_member: Bool,  // Whether any step is from a group to its member.
 }
   // A hop never has more time than the one above it.

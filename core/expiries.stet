@@ -3,8 +3,15 @@
 import ./chain { Chain, Cutoff, Limit }
 import ./plan { Offer }
 
-// A limit can run out more than once, and then this has the first time.
-internal type Expiries { first: Cutoff, by_limit: Map<Limit, Cutoff> }
+internal type Expiries {
+  internal readonly first: Cutoff,
+  all: Set<Cutoff>,
+  by_limit: Map<Limit, Cutoff>,  // A limit can run out more than once, and this has the first time.
+  by_exit: Map<Exit, Cutoff> = Map(),
+}
+
+// A way on from the party with this name.
+internal type Exit = members(Text) | rules(Text)
 
 spec fn ran_out(cutoff: Cutoff, offers: [Offer], cut_off_waits: [Cutoff]) -> Bool {
   cut_off_waits.has(cutoff) or any offer in offers {
@@ -37,8 +44,15 @@ internal fn Expiries.of(offers: [Offer], cut_off_waits: [Cutoff]) -> Expiries? {
     by_limit[cutoff.limit] = cutoff
   }
 
-  Expiries { first: try cutoffs.min_by(cutoff => cutoff.at), by_limit }
+  Expiries { first: try cutoffs.min_by(cutoff => cutoff.at), all: Set.of(cutoffs), by_limit }
 }
+
+// Records that the cutoff kept the item from this exit, if it ran out and is the first to do that.
+internal fn Expiries.block(edit self, take exit: Exit, cutoff: Cutoff) {
+  if @all.has(cutoff) and not @by_exit.has(exit) { @by_exit[exit] = cutoff }
+}
+
+internal fn Expiries.blocking(self, exit: Exit) -> Cutoff? { try @by_exit.get(exit) }
 
 // The chain comes from the plan without limits. If no limit on it stopped the item, then the item
 // took another course, and that began when the first limit ran out.

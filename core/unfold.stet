@@ -4,12 +4,12 @@
 // are over. It can arrive there again after that, since other rules may apply to the new reason.
 // links.stet says why that comes to an end.
 
-part proofs/coverage, proofs/unfold, proofs/waiting
+part blame, proofs/coverage, proofs/unfold, proofs/waiting
 
 import ./agenda { Agenda, out_of_steps }
 import ./chain { Chain, Cutoff, Hop, RuleId, has_member_is_true }
 import ./directory { Directory, Id, Party, Route, Team }
-import ./expiries { Expiries }
+import ./expiries { Exit, Expiries }
 import ./links { Links }
 import ./plan { Ending, Fallback, Offer, Outcome, Skip, SkipReason, Unreachable }
 import ./rules { Cause, Item, Reason, Span, forever, reason_for }
@@ -298,14 +298,23 @@ fn Run.resume_stopped(edit self) {
 }
 
 // Flags whoever has neither an offer nor a flag yet, and is reached in the run without limits.
-fn Run.flag_the_rest(edit self, unlimited: Run, expiries: Expiries) {
+fn Run.flag_the_rest(edit self, unlimited: Run, take expiries: Expiries) {
   proved require @ignores_limits and identical(unlimited.situation, @situation)
   proved require expiries.are_from(@timeline.offers, @cut_off_waits)
     and every offer in @timeline.offers { offer.ends <= @ended }
 
   claim never panics
 
-  for _, found in unlimited.unreachable { _ = @flag(found.chain, expiries.blame(found.chain)) }
+  if not @schedule.has_changes() {
+    for _, found in unlimited.unreachable { _ = @flag(found.chain, expiries.blame(found.chain)) }
+    return
+  }
+
+  @mark_stops(edit expiries)
+  for person, found in unlimited.unreachable {
+    cutoff = @last_stop(found.chain, expiries) else expiries.first
+    if @flag(found.chain, cutoff) { expiries.block(:rules(person), cutoff) }
+  }
 }
 
 fn Run.finish_agenda(edit self) {

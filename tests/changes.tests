@@ -1,7 +1,7 @@
 // Statuses that change on the way.
-import forwarding { Change, Directory, Group, Rule }
+import forwarding { Change, Directory, Group, Item, Rule }
 import ./helpers {
-  call, change, ending, in_turn, offers, on, outcomes, people, person, skips, to, together,
+  call, change, ending, flags, in_turn, offers, on, outcomes, people, person, skips, to, together,
   voicemails,
 }
 
@@ -103,4 +103,42 @@ test "a decline or an interruption at the instant of someone else's answer stand
   )
 
   expect outcomes(plan) == "accepted, declined, interrupted"
+}
+
+test "someone is flagged only if they'd be free when the item came to them without the limits" {
+  desk = Group { ..in_turn("desk", ["ann", "bob"]), limit: 10s }
+  directory = Directory(people(["ann", "bob"]), [desk])
+  free_then = [change("bob", 20s, :answers_after(0s)), change("bob", 21s, :busy)]
+  expect flags(call(directory, "desk", [("bob", :busy)], free_then))
+    == "bob: the limit of desk at 10s"
+
+  busy_then = [change("bob", 20s, :busy), change("bob", 21s, :no_answer)]
+  expect flags(call(directory, "desk", [], busy_then)) == ""
+}
+
+test "a flag follows the rule for the cause that a longer offer would have ended with" {
+  item = Item { to: "ann", from: none, limit: 5s }
+  plan = forwarding.plan(ann_with_stand_ins(), item, Map(), [change("ann", 8s, :busy)])
+  expect flags(plan) == "bob: the item's limit at 5s"
+  expect "{plan.unreachable[0].chain}" == "ann -busy-> bob"
+}
+
+test "a flag blames the limit on its own way, though another would run out first without limits" {
+  directory = Directory([person("dan", [to("eve")])] + people(["ann", "bob", "cat", "eve"]), [
+    Group { ..in_turn("all", ["east", "west"]), limit: 30s },
+    Group { ..in_turn("east", ["ann", "bob"]), limit: 5s },
+    Group { ..in_turn("west", ["cat", "dan"]), limit: 5s },
+  ])
+
+  expect flags(call(directory, "all", [], [change("ann", 15s, :busy)]))
+    == "bob: the limit of east at 5s, dan: the limit of west at 10s, eve: the limit of west at 10s"
+}
+
+test "someone is flagged if a limit brings the item to them before they come free" {
+  directory = Directory(people(["ann", "bob", "cat"]), [
+    Group { ..in_turn("desk", ["ann", "bob", "cat"]), member_limit: 5s, limit: 8s },
+  ])
+
+  plan = call(directory, "desk", [("bob", :busy)], [change("bob", 15s, :no_answer)])
+  expect flags(plan) == "bob: the member limit of desk at 5s"
 }

@@ -1,0 +1,36 @@
+// Which limit a flag blames, where statuses change. Visits aren't resumed then, and the times in
+// the run without limits can be too far from the plan's to tell.
+
+part of unfold
+
+// Records each place where a limit stopped the item.
+fn Run.mark_stops(self, edit expiries: Expiries) {
+  // Someone who was cut off might have come to have another cause, and so more rules to follow.
+  for offer in @timeline.offers {
+    if offer.outcome == :cut_off {
+      expiries.block(:rules(offer.person), offer.chain.last.cutoff)
+    }
+  }
+
+  for (party, visit) in @stopped {
+    hop = visit.chain.last
+    expiries.block(:rules(hop.name), hop.cutoff)
+    if @directory.parties[party].kind is :group(team) and visit.next_member < team.members.size {
+      expiries.block(:members(hop.name), members_cutoff(hop, team))
+    }
+  }
+}
+
+// Returns the limit that stopped the item at the last party on the chain that it came to, if any
+// did.
+fn Run.last_stop(self, chain: Chain, expiries: Expiries) -> Cutoff? {
+  var to: read Chain = chain
+  loop {
+    from = try to.before
+    name = from.last.name
+    exit: Exit = if to.last.reason == :member { :members(name) } else { :rules(name) }
+    if expiries.blocking(exit) is some(cutoff) { return cutoff }
+    if @directory.find(name) is some(party) and @was_visited[party] { return none }
+    to = from.value
+  }
+}

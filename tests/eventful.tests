@@ -1,0 +1,82 @@
+// Checks the rules in NOTES.md on random directories in which things happen on the way.
+import forwarding { Change, Hop, Plan }
+import ./worlds { World, make_eventful_world, make_world }
+
+fn eventful(seed: u64) -> List<World> {
+  List.filled_by(20, n => make_eventful_world(seed +% u64(n), :tangled))
+}
+
+// Returns all that the plan has done before this time, without how what's still open then ends.
+fn past(plan: Plan, time: Duration) -> List<(Text, List<Hop>)> {
+  offers = plan.offers.filter(offer => offer.starts < time).map(offer => {
+    end = if offer.ends < time { "{offer.outcome} at {offer.ends}" } else { "open" }
+    ("offer, {end}", offer.chain.hops())
+  })
+
+  skips = plan.skips.filter(skip => skip.at < time).map(skip => ("{skip.why}", skip.chain.hops()))
+  offers + skips
+}
+
+test "a change never alters the plan before its time" (seed: u64) {
+  set_time_limit(120s)
+  for world in eventful(seed) {
+    plan = world.plan()
+    for index, change in world.changes {
+      var without = copy world, only_earlier = copy world
+      _ = without.changes.remove(index)
+      only_earlier.changes.retain(other => other.at < change.at)
+      for other in [without.plan(), only_earlier.plan()] {
+        expect past(other, change.at) == past(plan, change.at)
+        if min(plan.ends, other.ends) < change.at {
+          expect other.ending == plan.ending and other.ends == plan.ends
+        }
+      }
+    }
+  }
+}
+
+test "no offer is open while its person is busy or absent, and nobody gets two" (seed: u64) {
+  for world in eventful(seed) {
+    plan = world.plan()
+    expect Set.of(plan.offers.map(offer => offer.person)).size == plan.offers.size
+    for offer in plan.offers {
+      times = world.changes.map(change => change.at).filter(at => offer.starts < at < offer.ends)
+      for at in times + [offer.starts] {
+        expect world.status(offer.person, at) is not :busy | :absent
+      }
+    }
+  }
+}
+
+test "with changes, just those are flagged who get an offer only once the limits are lifted" (
+  seed: u64,
+) {
+  for world in eventful(seed) {
+    plan = world.with_no_answers().plan()
+    expect world.plan().unreachable == plan.unreachable
+    expect plan.unreachable.all(flag => flag.cutoff.at <= plan.ends)
+
+    flagged = plan.unreachable.map(flag => flag.person)
+    missed = world.with_no_answers()
+      .with_no_limits()
+      .plan().offers
+      .map(offer => offer.person)
+      .filter(name => not plan.offers.any(offer => offer.person == name))
+    expect missed.all(name => flagged.has(name))
+    if not world.changes.is_empty() { expect flagged == missed }
+  }
+}
+
+fn blame(plan: Plan) -> List<Text> {
+  plan.unreachable.map(flag => "{flag.chain}: {flag.cutoff}").sorted()
+}
+
+test "in a tree, a change that comes too late to matter leaves each flag's way and limit alone" (
+  seed: u64,
+) {
+  for n in 0..20 {
+    world = make_world(seed +% u64(n), :tree)
+    late = world.people.map(person => Change { person: person.name, at: 1h, status: :absent })
+    expect blame(World { ..world, changes: late }.plan()) == blame(world.plan())
+  }
+}
