@@ -1,0 +1,90 @@
+// The people that a group is holding the item for, and hasn't tried yet.
+
+import ./directory { Member }
+import ./rules { forever }
+import ./schedule { Schedule }
+import ./status { cause_of }
+
+internal data Awaited { name: Text, member: Member }
+
+// A person's position in the queue's list, and when their status next changes.
+data Entry { position: Size, until: Duration }
+
+fn is_listed_first(a: Entry, b: Entry) -> Bool { a.position < b.position }
+
+fn changes_first(a: Entry, b: Entry) -> Bool { a.until < b.until }
+
+// People are sorted by the status that they had when they were last looked at.
+internal type Queue {
+  internal readonly people: List<Awaited>,
+  internal readonly deadline: Duration,  // No try starts at this time, or later.
+  free: Heap<Entry> = Heap(),
+  busy: Heap<Entry> = Heap(),
+  absent: Heap<Entry> = Heap(),
+}
+
+internal fn Queue.new(
+  take people: List<Awaited>,
+  schedule: Schedule,
+  now: Duration,
+  deadline: Duration,
+) -> Queue {
+  var queue = Queue { people, deadline }
+  for position in 0..queue.people.size { queue.sort_in(position, schedule, now) }
+  queue
+}
+
+// Returns the first time from `start` on at which there's someone to try, or the hold stops.
+internal fn Queue.wait(edit self, schedule: Schedule, start: Duration) -> Duration {
+  var at = start
+  while at < @deadline {
+    @catch_up(schedule, at)
+    if @has_someone_to_try(at) or @busy.size == 0 { break }
+    at = min(@deadline, min(next_change(@busy), next_change(@absent)))
+  }
+
+  at
+}
+
+// The time is the one that `wait` returned.
+internal fn Queue.has_someone_to_try(self, at: Duration) -> Bool {
+  at < @deadline and @free.size > 0
+}
+
+// Removes the first listed who's free.
+internal fn Queue.take_free(edit self, schedule: Schedule, now: Duration) -> Member? {
+  if now >= @deadline { return none }
+  @catch_up(schedule, now)
+  @people[(try @free.pop(is_listed_first)).position].member
+}
+
+fn next_change(entries: Heap<Entry>) -> Duration { entries.peek()?.until else forever }
+
+// Looks again at those whose status has changed. Of the free, only the first has to be up to date.
+fn Queue.catch_up(edit self, schedule: Schedule, at: Duration) {
+  loop {
+    entry = pop_changed(edit @busy, at, changes_first)
+      else pop_changed(edit @absent, at, changes_first)
+      else pop_changed(edit @free, at, is_listed_first)
+      else return
+    @sort_in(entry.position, schedule, at)
+  }
+}
+
+fn pop_changed(
+  edit entries: Heap<Entry>,
+  at: Duration,
+  before: fn(Entry, Entry) -> Bool,
+) -> Entry? {
+  if (try entries.peek()).until <= at { entries.pop(before) } else { none }
+}
+
+fn Queue.sort_in(edit self, position: Size, schedule: Schedule, at: Duration) {
+  phase = schedule.phase(@people[position].name, at)
+  entry = Entry { position, until: phase.until }
+  match cause_of(phase.status) {
+    :unanswered => @free.push(entry, is_listed_first)
+    :busy => @busy.push(entry, changes_first)
+    :absent => @absent.push(entry, changes_first)
+  }
+}
