@@ -47,6 +47,7 @@ pub type Offer = plans.Offer
 pub type Outcome = plans.Outcome
 pub type Skip = plans.Skip
 pub type SkipReason = plans.SkipReason
+pub type Hold = plans.Hold
 pub type Unreachable = plans.Unreachable
 pub type Ending = plans.Ending
 pub type Fallback = plans.Fallback

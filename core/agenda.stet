@@ -14,6 +14,7 @@ internal type Agenda {
   internal readonly now: Duration = 0s,
   internal readonly wakeups: Heap<Wakeup> = Heap(),
   added: Int = 0,
+  last_taken: Int = 0,  // The sequence number of the wakeup that was taken last.
 }
   claim is_heap(@wakeups.items(), is_earlier)
   claim 0s <= @now and every wakeup in @wakeups.items() { @now <= wakeup.at }
@@ -33,7 +34,8 @@ internal spec fn Agenda.reaches(self, time: Duration) -> Bool {
 
 internal fn Agenda.new() -> Agenda { Agenda {} }
 
-internal fn Agenda.add(edit self, party: Id, at: Duration, passes_on: Bool) {
+// With `keeps_turn`, this is in line where the wakeup that was taken last had been.
+internal fn Agenda.add(edit self, party: Id, at: Duration, passes_on: Bool, keeps_turn: Bool) {
   proved require @now <= at
 
   claim @now == old @now and @wakeups.size == old @wakeups.size + 1
@@ -48,7 +50,7 @@ internal fn Agenda.add(edit self, party: Id, at: Duration, passes_on: Bool) {
   claim every time: Duration { @ends_by(time) == ((old self).ends_by(time) and at <= time) }
   claim every time: Duration { @reaches(time) == ((old self).reaches(time) or time <= at) }
 
-  sequence = @added
+  sequence = if keeps_turn { @last_taken } else { @added }
   @added = @added.checked_add(1) else out_of_steps()
   @wakeups.push(Wakeup { at, passes_on, sequence, party }, is_earlier)
 }
@@ -74,5 +76,6 @@ internal fn Agenda.advance(edit self) -> Id? {
 
   wakeup = try @wakeups.pop(is_earlier)
   @now = wakeup.at
+  @last_taken = wakeup.sequence
   wakeup.party
 }

@@ -1,7 +1,7 @@
 // Cuts a timeline short at its first answer. An answer changes nothing that came before it, so the
 // timeline can be worked out as if nobody answered.
 
-import ./plan { Offer, fits_its_chain, nobody_twice }
+import ./plan { Hold, Offer, fits_its_chain, nobody_twice }
 import ./schedule { Schedule }
 
 internal data Answer { person: Text, at: Duration }
@@ -76,6 +76,13 @@ internal fn offers_until(offers: [Offer], answer: Answer) -> List<Offer> {
   }
 
   made
+}
+
+// Returns the holds that begin before the answer, and ends those that are still open then.
+internal fn holds_until(holds: [Hold], answer: Answer) -> List<Hold> {
+  holds
+    .filter(hold => hold.starts < answer.at)
+    .map(hold => Hold { ..hold, ends: min(hold.ends, answer.at) })
 }
 
 spec fn is_shortened(kept: Offer, offer: Offer, at: Duration) -> Bool {

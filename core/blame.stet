@@ -12,6 +12,12 @@ fn Run.mark_stops(self, edit expiries: Expiries) {
     }
   }
 
+  for party, hold in @holds {
+    :group(team) = @directory.parties[party].kind else continue
+    cutoff = members_cutoff(hold.chain.last, team)
+    if cutoff.at <= hold.ends { expiries.block(:members(hold.group), cutoff) }
+  }
+
   for (party, visit) in @stopped {
     hop = visit.chain.last
     expiries.block(:rules(hop.name), hop.cutoff)

@@ -18,7 +18,13 @@ internal fn Route.link_for(self, may_fall_back: Bool) -> Size {
   if may_fall_back { @final_link } else { @link }
 }
 
-internal data Team { order: Order, limit: Span, member_limit: Span, members: List<Member> }
+internal data Team {
+  order: Order,
+  limit: Span,
+  member_limit: Span,
+  hold_time: Span?,
+  members: List<Member>,
+}
 
 internal type Kind = person(Span) | group(Team)
 
@@ -70,6 +76,7 @@ spec fn is_team_for(team: Team, group: Group, ids: Map<Text, Id>) -> Bool {
   team.order == group.order
     and team.limit == group.limit
     and team.member_limit == group.member_limit
+    and team.hold_time == group.hold_time
     and team.members.size == group.members.size
     and every index, member in team.members { ids.get(group.members[index]) == member.party }
 }
@@ -263,7 +270,13 @@ fn Linker.team(edit self, group: Group) -> Team fails DirectoryError {
     members.push(Member { party, link: @add_link(proof_only(:party(party))) })
   }
 
-  Team { order: group.order, limit: group.limit, member_limit: group.member_limit, members }
+  Team {
+    order: group.order,
+    limit: group.limit,
+    member_limit: group.member_limit,
+    hold_time: group.hold_time,
+    members,
+  }
 }
 
 fn Linker.add_link(edit self, destination: ProofOnly<Destination>) -> Size {

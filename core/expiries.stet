@@ -24,8 +24,9 @@ internal spec fn Expiries.are_from(self, offers: [Offer], cut_off_waits: [Cutoff
     and every _, cutoff in @by_limit { ran_out(cutoff, offers, cut_off_waits) }
 }
 
-// Returns none if no limit ran out. A way only takes time to make an offer or to wait for one, so a
-// limit that runs out is the cutoff of an offer or a wait that ends then.
+// Returns none if no limit ran out. A way only takes time to make an offer, to wait for one or to
+// hold, so a limit that runs out is the cutoff of an offer or a wait that ends then. A hold counts
+// as a wait.
 internal fn Expiries.of(offers: [Offer], cut_off_waits: [Cutoff]) -> Expiries? {
   claim if result is some(expiries) { expiries.are_from(offers, cut_off_waits) }
 

@@ -2,7 +2,7 @@
 //
 // A link is closed once it has been followed to its end, or skipped. One that a limit cut short can
 // be followed again later, by another way. That can't go on for ever, since time only passes while
-// somebody has an offer.
+// somebody has an offer, or a group has its one hold.
 
 import ./rules { forever }
 

@@ -34,6 +34,10 @@ pub type SkipReason =
 // The item arrived somewhere, and wasn't offered there.
 pub data Skip { name: Text, at: Duration, why: SkipReason, chain: Chain }
 
+// A group held the item for its own people. That lasts through their tries, until the group goes
+// on.
+pub data Hold { group: Text, starts: Duration, ends: Duration, chain: Chain }
+
 // Someone who's free, and gets no offer even if nobody answers, because a limit runs out first. The
 // chain is the way that the item would have come.
 pub data Unreachable { person: Text, cutoff: Cutoff, chain: Chain }
@@ -47,21 +51,24 @@ pub data Fallback { name: Text, chain: Chain? }
 
 pub type Ending = accepted(Text) | fallback(Fallback) | failed(Failure)
 
-// Offers are in order of their start, and skips in order of their time.
+// Offers and holds are in order of their start, and skips in order of their time.
 pub data Plan {
   offers: List<Offer>,
   skips: List<Skip>,
+  holds: List<Hold>,
   ending: Ending,
   ends: Duration,
   unreachable: List<Unreachable>,
 }
 
-// Prints a line for each offer and skip in order of time, then the ending, and then the flags. The
-// wording is for people, so a program should read the fields.
+// Prints a line for each offer, skip and hold in order of time, then the ending, and then the
+// flags. The wording is for people, so a program should read the fields.
 pub Plan is Shown {
   fn text(self) -> Text {
-    // The sort is stable, so the skips of an instant come before the offers that they led to.
+    // The sort is stable, so the skips of an instant come before the holds and offers that they led
+    // to.
     var events = @skips.map(skip => (skip.at, skip.line()))
+      + @holds.map(hold => (hold.starts, hold.line()))
       + @offers.map(offer => (offer.starts, offer.line()))
     events.sort_by(((at, _)) => at)
     events.push((@ends, @ending.line()))
@@ -85,6 +92,8 @@ fn Offer.line(self) -> Text {
 }
 
 fn Skip.line(self) -> Text { "skip {@name}: {@why.name.replace("_", " ")} [{@chain}]" }
+
+fn Hold.line(self) -> Text { "hold by {@group}: until {@ends} [{@chain}]" }
 
 fn Ending.line(self) -> Text {
   match self {

@@ -1,6 +1,6 @@
 // Checks a request, and puts its plan together.
 
-import ./answer { first_answer, offers_until }
+import ./answer { first_answer, holds_until, offers_until }
 import ./directory { Directory }
 import ./plan { Plan, fits_its_chain, nobody_twice }
 import ./rules { Item, forever }
@@ -88,6 +88,7 @@ pub fn make_plan(
   answer = first_answer(offers, schedule) else return Plan {
     offers,
     skips: unfolded.skips,
+    holds: unfolded.holds,
     ending: unfolded.ending,
     ends: unfolded.ends,
     unreachable: unfolded.unreachable,
@@ -96,6 +97,7 @@ pub fn make_plan(
   Plan {
     offers: offers_until(offers, answer),
     skips: unfolded.skips.filter(skip => skip.at <= answer.at),
+    holds: holds_until(unfolded.holds, answer),
     ending: :accepted(answer.person),
     ends: answer.at,
     unreachable: unfolded.unreachable,

@@ -38,13 +38,15 @@ pub data Person { name: Text, rings_for: Span, rules: List<Rule> = [] }
 
 pub type Order = together | in_turn
 
-// A member can be a person or another group. The group's rules apply once its members are done.
+// A member can be a person or another group. The group's rules apply once its members are done,
+// and any hold is over.
 pub data Group {
   name: Text,
   order: Order,
   members: List<Text>,
   limit: Span = forever,         // This covers all of the members, and not the group's own rules.
   member_limit: Span = forever,  // This covers one member, and all that they forward to.
+  hold_time: Span? = none,       // How long it then waits for its own people who have had no offer.
   rules: List<Rule> = [],
 }
 

@@ -4,14 +4,15 @@
 // are over. It can arrive there again after that, since other rules may apply to the new reason.
 // links.stet says why that comes to an end.
 
-part blame, proofs/coverage, proofs/unfold, proofs/waiting
+part blame, holding, proofs/coverage, proofs/unfold, proofs/waiting
 
 import ./agenda { Agenda, out_of_steps }
 import ./chain { Chain, Cutoff, Hop, RuleId, has_member_is_true }
-import ./directory { Directory, Id, Party, Route, Team }
+import ./directory { Directory, Id, Member, Party, Route, Team }
 import ./expiries { Exit, Expiries }
 import ./links { Links }
-import ./plan { Ending, Fallback, Offer, Outcome, Skip, SkipReason, Unreachable }
+import ./plan { Ending, Fallback, Hold, Offer, Outcome, Skip, SkipReason, Unreachable }
+import ./queue { Awaited, Queue }
 import ./rules { Cause, Item, Reason, Span, forever, reason_for }
 import ./schedule { Schedule }
 import ./situation {
@@ -28,8 +29,12 @@ type Run {
   links: Links,
   was_visited: SideTable<Id, Bool>,
   rings_until: SideTable<Id, Duration>,  // When each person's offer ends.
-  waits_until: SideTable<Id, Duration>,  // When each party stops waiting for others' offers.
-  cut_off_waits: List<Cutoff> = [],      // The limits that ended such a wait.
+  // When each party stops waiting for others' offers, or in a hold.
+  waits_until: SideTable<Id, Duration>,
+  cut_off_waits: List<Cutoff> = [],  // The limits that ended such a wait.
+  has_held: SideTable<Id, Bool>,
+  queues: Map<Id, Queue> = Map(),  // Whom each hold that goes on has left to try.
+  holds: Map<Id, Hold> = Map(),    // One that goes on ends, so far, where its last wait does.
   visits: Visits = Visits(),
   agenda: Agenda = Agenda(),  // When each visit that has nothing to wait for takes its next step.
   timeline: Timeline = Timeline(),
@@ -141,6 +146,7 @@ spec fn Run.work_left(self) -> Int { 3 * @links.room() + @visits.count() + @agen
 internal data Unfolded {
   timeline: Timeline,
   skips: List<Skip>,
+  holds: List<Hold>,
   ending: Ending,
   ends: Duration,
   unreachable: List<Unreachable>,
@@ -202,7 +208,8 @@ internal fn unfold(
 
   unreachable = run.unreachable.values()
   proof nobody_is_left_out(run, recipient, unreachable)
-  Unfolded { timeline: run.timeline, skips: run.skips, ending, ends, unreachable }
+  holds = run.holds.values().filter(hold => hold.starts < hold.ends)
+  Unfolded { timeline: run.timeline, skips: run.skips, holds, ending, ends, unreachable }
 }
 
 fn play(
@@ -231,6 +238,7 @@ fn play(
     was_visited: SideTable<Id, Bool>.filled(directory.parties, false),
     rings_until: SideTable<Id, Duration>.filled(directory.parties, 0s),
     waits_until: SideTable<Id, Duration>.filled(directory.parties, 0s),
+    has_held: SideTable<Id, Bool>.filled(directory.parties, false),
     ignores_limits,
     situation,
   }
@@ -453,20 +461,31 @@ fn Run.step(edit self, party: Id) {
 
   hop = @visits.at(party).chain.last
   member = @find_member(party)
-  if member is some(first)
-      and @directory.parties[party].kind is :group(team)
-      and @has_time(members_cutoff(hop, team)) {
-    @try_members(party, team, first)
-  } else {
-    (index, cause) = @find_route(party) else return @leave(party, was_stopped: member is not none)
-    if not @has_time(hop.cutoff) { return @leave(party, was_stopped: true) }
+  if @directory.parties[party].kind is :group(team) and @has_time(members_cutoff(hop, team)) {
+    if member is some(first) {
+      @try_members(party, team, first)
+      return @go_on(party)
+    }
 
-    match @directory.parties[party].routes[index].destination {
-      :party(target) => @forward(party, index, cause, target)
-      :fallback(name) => {
-        @fall_back(party, index, cause, name)
-        return @leave(party, was_stopped: member is not none)
-      }
+    if @unused_hold(party, team) is some(hold_time) {
+      @begin_hold(party, team, hold_time)
+      return @go_on(party, keeps_turn: true)
+    }
+
+    if @take_awaited(party) is some(first) {
+      @try_awaited(party, team, first)
+      return @go_on(party)
+    }
+  }
+
+  (index, cause) = @find_route(party) else return @leave(party, was_stopped: member is not none)
+  if not @has_time(hop.cutoff) { return @leave(party, was_stopped: true) }
+
+  match @directory.parties[party].routes[index].destination {
+    :party(target) => @forward(party, index, cause, target)
+    :fallback(name) => {
+      @fall_back(party, index, cause, name)
+      return @leave(party, was_stopped: member is not none)
     }
   }
 
@@ -475,8 +494,9 @@ fn Run.step(edit self, party: Id) {
 
 // Has the party take its next step once its ringing and its waits are over, unless it has a visit
 // to wait for. A ringing person's wakeup is older than any that waits for them, so their next rule
-// is followed before a way that waited tries anyone.
-fn Run.go_on(edit self, party: Id) {
+// is followed before a way that waited tries anyone. A party that keeps its turn does so only at
+// this instant.
+fn Run.go_on(edit self, party: Id, keeps_turn: Bool = false) {
   proved require @is_acting(party)
 
   claim never panics except [out_of_steps]
@@ -484,8 +504,9 @@ fn Run.go_on(edit self, party: Id) {
   claim @work_left() <= (old self).work_left() + Int((old @visits).is_alone(party))
 
   if not @visits.is_waiting(party) {
+    if @directory.parties[party].kind is :group(team) { @hold_on(party, team) }
     at = max(@agenda.now, max(@rings_until[party], @waits_until[party]))
-    @agenda.add(party, at, @passes_on(party, at))
+    @agenda.add(party, at, @passes_on(party, at), keeps_turn and at == @agenda.now)
   }
 
   @acting = proof_only(none)
@@ -499,10 +520,9 @@ fn Run.passes_on(self, party: Id, at: Duration) -> Bool {
 
   Visit { chain, cause, next_member, next_route, .. } = @visits.at(party)
   Party { kind, routes, .. } = @directory.parties[party]
-  if kind is :group(team)
-      and @is_in_time(at, members_cutoff(chain.last, team))
-      and @member_from(party, next_member) < team.members.size {
-    return true
+  if kind is :group(team) and @is_in_time(at, members_cutoff(chain.last, team)) {
+    if @member_from(party, next_member) < team.members.size or @queues.has(party) { return true }
+    if @unused_hold(party, team) is not none { return false }
   }
 
   @is_in_time(at, chain.last.cutoff)
@@ -529,6 +549,15 @@ fn members_cutoff(hop: Hop, team: Team) -> Cutoff {
   hop.cutoff.narrowed(Cutoff { at: hop.at + team.limit, limit: :group(hop.name) })
 }
 
+// Returns when a member whom the group tries now has to stop.
+fn Run.member_cutoff(self, party: Id, team: Team) -> Cutoff {
+  proved require @visits.get(party) is not none
+
+  hop = @visits.at(party).chain.last
+  members_cutoff(hop, team)
+    .narrowed(Cutoff { at: @agenda.now + team.member_limit, limit: :member(hop.name) })
+}
+
 // Members who are tried together all get the item before any of them can forward it, so that each
 // is tried as a member, and not as someone's stand-in.
 fn Run.try_members(edit self, party: Id, team: Team, first: Size) {
@@ -540,11 +569,8 @@ fn Run.try_members(edit self, party: Id, team: Team, first: Size) {
   claim @follows(old self) and @keeps_acting(old self)
   claim @work_left() < (old self).work_left()
 
-  hop = @visits.at(party).chain.last
-  cutoff = members_cutoff(hop, team)
-    .narrowed(Cutoff { at: @agenda.now + team.member_limit, limit: :member(hop.name) })
-
-  spec from = hop
+  spec from = @visits.at(party).chain.last
+  cutoff = @member_cutoff(party, team)
   var index = first
   loop {
     invariant @follows(old self) and @keeps_acting(old self)
@@ -741,16 +767,21 @@ fn Run.pass_on(edit self, origin: Origin, target: Id, take chain: Chain, may_fal
   claim @follows(old self) and @keeps_acting(old self) and @keeps_its_place(old self)
   claim @work_left() < (old self).work_left() and @was_visited[target]
 
+  has_arrived = @send(origin, target, chain, may_fall_back)
+  @links.follow(origin.link, @agenda.now)
+  if not has_arrived { @links.close(origin.link) }
+}
+
+// Returns false if the target is skipped without a visit.
+fn Run.send(edit self, origin: Origin, target: Id, take chain: Chain, may_fall_back: Bool) -> Bool {
   if @refusal(origin.party, target) is some(why) {
-    @links.follow(origin.link, @agenda.now)
-    @links.close(origin.link)
-    if why == :in_progress { return @wait_for(origin.party, target, chain) }
-    return @skip(chain, why)
+    if why == :in_progress { @wait_for(origin.party, target, chain) } else { @skip(chain, why) }
+    return false
   }
 
   proof one_more_step(@situation, @visits.at(origin.party).chain, chain)
   @arrive(target, Visit { chain, origin, may_fall_back })
-  @links.follow(origin.link, @agenda.now)
+  true
 }
 
 // Skips a target that's in progress. If they have an offer open, the party waits for that to end,

@@ -63,3 +63,7 @@ pub fn ending(plan: Plan) -> Text {
 pub fn flags(plan: Plan) -> Text {
   plan.unreachable.map(flag => "{flag.person}: {flag.cutoff}").join(", ")
 }
+
+pub fn holds(plan: Plan) -> Text {
+  plan.holds.map(hold => "{hold.group} {hold.starts}-{hold.ends}").join(", ")
+}
