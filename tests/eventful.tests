@@ -3,7 +3,7 @@ import forwarding { Change, Hop, Plan }
 import ./worlds { World, make_eventful_world, make_world }
 
 fn eventful(seed: u64) -> List<World> {
-  List.filled_by(20, n => make_eventful_world(seed +% u64(n), :tangled))
+  List.filled_by(20, n => make_eventful_world(seed +% u64(n)))
 }
 
 // Returns all that the plan has done before this time, without how what's still open then ends.
@@ -14,7 +14,11 @@ fn past(plan: Plan, time: Duration) -> List<(Text, List<Hop>)> {
   })
 
   skips = plan.skips.filter(skip => skip.at < time).map(skip => ("{skip.why}", skip.chain.hops()))
-  offers + skips
+  holds = plan.holds.filter(hold => hold.starts < time).map(hold => {
+    ("hold, {hold.starts} to {min(hold.ends, time)}", hold.chain.hops())
+  })
+
+  offers + skips + holds
 }
 
 test "a change never alters the plan before its time" (seed: u64) {
@@ -79,4 +83,49 @@ test "in a tree, a change that comes too late to matter leaves each flag's way a
     late = world.people.map(person => Change { person: person.name, at: 1h, status: :absent })
     expect blame(World { ..world, changes: late }.plan()) == blame(world.plan())
   }
+}
+
+test "nothing outlasts a limit above it, and the item is always being offered or held" (seed: u64) {
+  for world in eventful(seed) {
+    plan = world.plan()
+    for offer in plan.offers {
+      expect offer.chain.hops().all(hop => offer.ends <= hop.cutoff.at)
+    }
+
+    for hold in plan.holds {
+      group = world.group(hold.group) else panic("a person held the item")
+      expect hold.ends <= hold.chain.last.at + group.limit
+      expect hold.chain.hops().all(hop => hold.ends <= hop.cutoff.at)
+    }
+
+    var covered = 0s
+    spans = plan.offers.map(offer => (offer.starts, offer.ends))
+      + plan.holds.map(hold => (hold.starts, hold.ends))
+    for (starts, ends) in spans.sorted() {
+      expect starts <= covered
+      covered = max(covered, ends)
+    }
+
+    expect plan.ends == covered
+  }
+}
+
+test "hold times change nothing if nobody is busy" (seed: u64) {
+  for n in 0..20 {
+    var world = make_world(seed +% u64(n), :tangled)
+    world.statuses.retain((_, status) => status != :busy)
+    plain = world.plan()
+    for edit group in world.groups { group.hold_time = 5s }
+    expect world.plan() == plain
+  }
+}
+
+test "the random directories often hold, try someone during a hold, and cut a hold off" {
+  plans = List.filled_by(500, n => make_eventful_world(u64(n)).plan())
+  expect plans.count(plan => plan.holds.size > 1) >= 10
+  expect plans.count(plan => plan.holds.any(hold => hold.ends == hold.chain.last.cutoff.at)) >= 10
+  expect plans.count(plan => plan.holds.any(hold => plan.offers.any(offer => {
+    offer.starts > hold.starts
+      and offer.chain.hops() == hold.chain.hops() + [Hop { ..offer.chain.last, reason: :member }]
+  }))) >= 30
 }

@@ -1,11 +1,14 @@
 // A slow, plain model for directories of any shape, which calls none of the package's code. It
 // follows README.md and NOTES.md by names alone, and stops at an answer as that comes.
-import forwarding { Cutoff, Hop, Outcome, Plan, RuleId, SkipReason }
+import forwarding { Cause, Cutoff, Group, Hop, Outcome, Plan, RuleId, SkipReason, forever }
 import ./model { model_cause, model_reason, model_rules }
 import ./worlds { World, make_eventful_world, make_world }
 
 // A membership or a rule, by its position in its owner's list.
 type Link = member(Text, Size) | rule(Text, Size)
+
+// A hold that hasn't stopped. Its people are given by their positions among the members.
+data Holding { listed_at: Size, until: Duration, left: List<Size> }
 
 // A party that has the item just now.
 type Holder {
@@ -15,16 +18,20 @@ type Holder {
   untried: List<Link>,
   cause_time: Duration,  // Its cause goes by the statuses at this time.
   keeps_cause: Bool,
+  holding: Holding? = none,
   was_cut_short: Bool = false,
   waits: List<Duration> = [],  // When each of its ways that came to someone ringing stops waiting.
 }
 
 data Offered { hops: List<Hop>, ends: Duration, outcome: Outcome }
 
+data Held { hops: List<Hop>, starts: Duration, ends: Duration }
+
 // All that a plan says, apart from its flags.
 data Story {
   offers: List<Offered> = [],
   skips: List<(List<Hop>, SkipReason)> = [],
+  holds: List<Held> = [],
   ending: Text = "",
   fallback: List<Hop> = [],
   ends: Duration = 0s,
@@ -170,7 +177,7 @@ fn Replay.follow(edit self, link: Link) {
     expect @now < @hop(hop.name).cutoff.at  // Nobody is in the way once their limit has run out.
     is_loop = from.hops.any(above => above.name == hop.name)
     @story.skips.push((hops, if is_loop { :circular } else { :in_progress }))
-    @finished.add(link)
+    if from.holding is none { @finished.add(link) }
     for offer in @story.offers {
       if offer.hops.last()?.name == hop.name and @now < offer.ends {
         @holders[owner(link)].waits.push(min(offer.ends, hop.cutoff.at))
@@ -185,24 +192,102 @@ fn Replay.follow(edit self, link: Link) {
 // over.
 fn Replay.go_on_if_alone(edit self, name: Str) {
   if not @holders.any((_, other) => other.came_by is some(link) and owner(link) == name) {
-    @turns.push((max(@now, @holders[name].waits.max() else @now), name))
+    @turns.push((@end_of_pause(name, max(@now, @holders[name].waits.max() else @now)), name))
   }
+}
+
+fn Replay.team(self, name: Str) -> Group { @world.group(name) else panic("only a group holds") }
+
+// Returns when the group's own limit, or one above it, runs out.
+fn Replay.members_stop(self, name: Str) -> Duration {
+  min(@hop(name).cutoff.at, @hop(name).at + @team(name).limit)
+}
+
+fn Replay.is_to_hold(self, name: Str) -> Bool {
+  @world.group(name)?.hold_time is not none
+    and @holders[name].untried.all(link => link is :rule(_, _))
+    and @now < @members_stop(name)
+    and not @story.holds.any(held => held.hops.last()?.name == name)
+}
+
+fn Replay.begin_hold(edit self, name: Str) {
+  Group { members, hold_time, .. } = @team(name)
+  hops = copy @holders[name].hops
+  left = List<Size>.filled_by(members.size, index => index).filter(index => {
+    member = members[index]
+    @world.person(member) is not none
+      and not members[..index].has(member)
+      and not hops.any(hop => hop.name == member)
+      and not @story.offers.any(offer => offer.hops.last()?.name == member)
+  })
+
+  until = min(@members_stop(name), @now + (hold_time else panic("it has a hold time")))
+  @holders[name].holding = Holding { listed_at: @story.holds.size, until, left }
+  @story.holds.push(Held { hops, starts: @now, ends: forever })
+}
+
+// Returns those whom the group's hold could try at this time, and has this cause for.
+fn Replay.left_with(self, name: Str, cause: Cause, at: Duration) -> List<Size> {
+  holding = @holders[name].holding else return []
+  if at >= holding.until { return [] }
+  holding.left.filter(
+    index => model_cause(@world.frozen_at(at), @team(name).members[index]) == cause
+  )
+}
+
+// A hold pauses while someone is busy, and nobody is free.
+fn Replay.end_of_pause(self, name: Str, start: Duration) -> Duration {
+  var at = start
+  while @left_with(name, :unanswered, at).is_empty()
+      and not @left_with(name, :busy, at).is_empty() {
+    at += tick
+  }
+
+  at
+}
+
+// Returns false if the group isn't holding, or stops now.
+fn Replay.try_held(edit self, name: Str) -> Bool {
+  var holding = copy (@holders[name].holding else return false)
+  free = @left_with(name, :unanswered, @now)
+  if free.is_empty() {
+    @story.holds[holding.listed_at].ends = @now
+    @holders[name].holding = none
+    return false
+  }
+
+  batch = free.first_items(if @team(name).order == :together { free.size } else { 1 })
+  holding.left.retain(index => not batch.has(index))
+  @holders[name].holding = holding
+  for index in batch { @follow(:member(name, index)) }
+  true
 }
 
 fn Replay.links_in_time(self, name: Str) -> List<Link> {
   @holders[name].untried.filter(link => @now < @next_hop(link).cutoff.at)
 }
 
-// Whoever is done lets go of the item before anyone passes it on.
-fn Replay.take_turn(edit self) -> Text {
-  next = @turns.find_min_by(((at, name)) => {
-    (at, at == @now and not @links_in_time(name).all(link => @is_fallback(link)))
-  }) else panic("someone has a turn")
+fn Replay.passes_on(self, name: Str) -> Bool {
+  not @is_to_hold(name)
+    and not (@left_with(name, :unanswered, @now).is_empty()
+      and @links_in_time(name).all(link => @is_fallback(link)))
+}
 
-  @turns.remove(next).1
+// Whoever is done lets go of the item, and each hold begins, before anyone passes it on.
+fn Replay.take_turn(edit self) {
+  next = @turns.find_min_by(((at, name)) => (at, at == @now and @passes_on(name)))
+    else panic("someone has a turn")
+  (_, name) = @turns.remove(next)
+  if not @is_to_hold(name) { return @act(name) }
+
+  @begin_hold(name)
+  at = @end_of_pause(name, @now)
+  @turns.insert(if at == @now { next } else { @turns.size }, (at, name))
 }
 
 fn Replay.act(edit self, name: Str) {
+  if @try_held(name) { return @go_on_if_alone(name) }
+
   in_time = @links_in_time(name)
   if in_time.size < @holders[name].untried.size { @holders[name].was_cut_short = true }
 
@@ -245,6 +330,7 @@ fn Story.accept(edit self, taker: Size, at: Duration) {
     offer.outcome = if index == taker { :accepted } else { :withdrawn }
   }
 
+  for edit held in @holds { held.ends = min(held.ends, at) }
   @ending = "accepted by {@offers[taker].hops.last()?.name else ""}"
   @ends = at
   @fallback = []
@@ -272,8 +358,7 @@ fn replay(world: World) -> Story {
     if run.first_answer() is some((_, answered)) and answered < at { break }
     run.now = at
     run.update_causes()
-    name = run.take_turn()
-    run.act(name)
+    run.take_turn()
   }
 
   var story = copy run.story
@@ -288,6 +373,7 @@ fn replay(world: World) -> Story {
   }
 
   if run.first_answer() is some((taker, at)) { story.accept(taker, at) }
+  story.holds.retain(held => held.starts < held.ends)
   story
 }
 
@@ -300,6 +386,8 @@ fn story_of(plan: Plan) -> Story {
     expect skip.name == skip.chain.last.name and skip.at == skip.chain.last.at
   }
 
+  for hold in plan.holds { expect hold.group == hold.chain.last.name }
+
   Story {
     offers: plan.offers.map(offer => Offered {
       hops: offer.chain.hops(),
@@ -307,6 +395,11 @@ fn story_of(plan: Plan) -> Story {
       outcome: offer.outcome,
     }),
     skips: plan.skips.map(skip => (skip.chain.hops(), skip.why)),
+    holds: plan.holds.map(hold => Held {
+      hops: hold.chain.hops(),
+      starts: hold.starts,
+      ends: hold.ends,
+    }),
     ending: match plan.ending {
       :accepted(person) => "accepted by {person}"
       :fallback(found) => "taken by {found.name}"
@@ -333,7 +426,7 @@ test "a plan full of loops has the replay's offers, skips, chains and ending" (s
 test "so has a plan in which things happen on the way" (seed: u64) {
   set_time_limit(120s)
   for n in 0..20 {
-    world = make_eventful_world(seed +% u64(n), :tangled)
+    world = make_eventful_world(seed +% u64(n))
     expect story_of(world.plan()) == replay(world)
     expect story_of(world.with_no_answers().plan()) == replay(world.with_no_answers())
   }

@@ -290,7 +290,7 @@ test "in a tree, the flags are for just those who would get an offer if there we
 
 test "the random directories reach every kind of outcome, skip and ending" {
   plans = List.filled_by(500, n => make_world(u64(n), :tangled).plan())
-  eventful = List.filled_by(500, n => make_eventful_world(u64(n), :tangled).plan())
+  eventful = List.filled_by(500, n => make_eventful_world(u64(n)).plan())
   for outcome in forwarding.Outcome.all {
     among = if outcome is :declined | :interrupted { eventful } else { plans }
     expect among.count(plan => plan.offers.any(offer => offer.outcome == outcome)) >= 10

@@ -115,12 +115,13 @@ pub fn make_world(seed: u64, shape: Shape) -> World {
   World { people, groups, item, statuses }
 }
 
-// Returns a world in which things happen on the way.
-pub fn make_eventful_world(seed: u64, shape: Shape) -> World {
-  var world = make_world(seed, shape), maker = Maker { rng: random.new(~seed), shape }
+// Returns a tangled world in which things happen on the way.
+pub fn make_eventful_world(seed: u64) -> World {
+  var world = make_world(seed, :tangled), maker = Maker { rng: random.new(~seed), shape: :tangled }
+  is_crowded = maker.one_in(2)  // Holds matter most where everyone starts out busy.
   for person in world.people {
     if maker.one_in(5) { world.statuses[person.name] = :declines_after(maker.delay()) }
-    if maker.one_in(4) { world.statuses[person.name] = :busy }
+    if is_crowded or maker.one_in(4) { world.statuses[person.name] = :busy }
     for second in 0..12 {
       if maker.one_in(3 + 2 * second) {
         world.changes.push(Change {
@@ -131,6 +132,14 @@ pub fn make_eventful_world(seed: u64, shape: Shape) -> World {
       }
     }
   }
+
+  for edit group in world.groups {
+    if not maker.one_in(3) { group.hold_time = maker.span(8) }
+    if is_crowded { group.members += maker.targets(0, 4) }
+  }
+
+  // The item has to get to a group before anything can be held.
+  if is_crowded and world.groups.first() is some(group) { world.item.to = group.name }
 
   if maker.one_in(6) { world.changes.clear() }
   maker.rng.shuffle(edit world.changes)
