@@ -1,5 +1,5 @@
 // Plans for directories that are large, deep or full of loops, and logs how long each takes.
-import forwarding { Directory, Group, Item, Person, Rule, Span, forever }
+import forwarding { Change, Directory, Group, Item, Person, Rule, Span, Status, forever }
 
 const many = 100_000
 
@@ -7,7 +7,10 @@ data Case {
   title: Text,
   directory: Directory,
   limit: Span = forever,
+  statuses: Map<Text, Status> = Map(),
+  changes: List<Change> = [],
   offers: Int,
+  holds: Int = 0,
   flags: Int = 0,
   falls_back: Bool = false,
 }
@@ -109,15 +112,94 @@ fn diamonds() -> Case {
   }
 }
 
+fn all_busy() -> Map<Text, Status> { Map.of(names(many), name => (name, Status.busy)) }
+
+// Each person is interrupted halfway through their ringing.
+fn changing_ring() -> Case {
+  Case {
+    ..ring(),
+    title: "a ring of people who become busy, cut off halfway",
+    limit: 500ms * (many / 2),
+    changes: List.filled_by(many, n => Change {
+      person: "p{n}",
+      at: 500ms * (n + 1),
+      status: :busy,
+    }),
+  }
+}
+
+// The last listed comes free first.
+fn held_crowd(order: forwarding.Order) -> Case {
+  group = Group { ..start(order, names(many)), hold_time: forever }
+  Case {
+    title: "a group {order.name}, which holds for all of its members",
+    directory: Directory(List.filled_by(many, n => person(n)), [group]),
+    statuses: all_busy(),
+    changes: List.filled_by(many, n => Change {
+      person: "p{n}",
+      at: 700ms * (many - n),
+      status: :no_answer,
+    }),
+    offers: many,
+    holds: 1,
+  }
+}
+
+// Each group finds its cause at a different time.
+fn held_queues() -> Case {
+  groups = List.filled_by(many, n => Group {
+    name: "g{n}",
+    order: :in_turn,
+    members: ["p0", "p{n}"],
+    hold_time: 1s * (n + 2),
+    rules: [Rule { when: [:absent], to: :fallback("box") }],
+  })
+
+  Case {
+    title: "groups that all hold",
+    directory: Directory(
+      List.filled_by(many, n => person(n)),
+      groups + [start(:together, groups.map(group => group.name))],
+    ),
+    statuses: all_busy(),
+    changes: List.filled_by(many - 1, n => Change {
+      person: "p{n + 1}",
+      at: 1s * (n + 1),
+      status: :no_answer,
+    }),
+    offers: many - 1,
+    holds: many,
+  }
+}
+
+fn restless() -> Case {
+  Case {
+    title: "one person who keeps putting off their decline",
+    directory: Directory([person(0)], [start(:in_turn, ["p0"])]),
+    changes: List.filled_by(many, n => Change {
+      person: "p0",
+      at: 5us * n,
+      status: :declines_after(1ms),
+    }),
+    offers: 1,
+  }
+}
+
 fn check(case: Case) {
   started = Clock.monotonic()
-  plan = forwarding.plan(case.directory, Item { to: "start", from: none, limit: case.limit })
+  plan = forwarding.plan(
+    case.directory,
+    Item { to: "start", from: none, limit: case.limit },
+    case.statuses,
+    case.changes,
+  )
   Log.line("{case.title}: {Clock.monotonic() - started}")
 
   if plan.offers.size != case.offers or plan.unreachable.size != case.flags {
     panic("{case.title}: {plan.offers.size} offers and {plan.unreachable.size} flags")
   }
 
+  if plan.holds.size != case.holds { panic("{case.title}: {plan.holds.size} holds") }
   if (plan.ending is :fallback(_)) != case.falls_back { panic("{case.title}: the wrong ending") }
 }
 
@@ -130,4 +212,9 @@ fn main() {
   check(voicemails())
   check(clique())
   check(diamonds())
+  check(changing_ring())
+  check(held_crowd(:together))
+  check(held_crowd(:in_turn))
+  check(held_queues())
+  check(restless())
 }
