@@ -9,6 +9,7 @@ import ./core/chain
 import ./core/directory
 import ./core/plan as plans
 import ./core/planner
+import ./core/presence as presences
 import ./core/roster
 import ./core/rules
 import ./core/situation as situations
@@ -55,6 +56,7 @@ pub type Failure = plans.Failure
 
 // These are only for claims.
 pub type Roster = roster.Roster
+pub type Presence = presences.Presence
 pub type Situation = situations.Situation
 
 // Returns what becomes of an item. A person with no status is there, and doesn't answer. The
@@ -65,11 +67,13 @@ pub fn plan(
   statuses: Map<Text, Status> = Map(),
   changes: [Change] = [],
 ) -> Plan fails PlanError {
-  spec situation = Situation { roster: directory.roster, item, statuses }
+  spec presence = Presence { statuses, changes }
+  spec situation = Situation { roster: directory.roster, item, presence }
 
   claim terminates
   claim never panics except [agenda.out_of_steps]
-  claim succeeds == planner.names_are_known(directory, item, statuses)
+  claim succeeds
+    == (planner.names_are_known(directory, item, presence) and presences.are_apart(changes))
 
   // Nobody is offered the item twice.
   claim if succeeds { plans.nobody_twice(result.offers) }
@@ -92,9 +96,22 @@ pub fn plan(
     every offer in result.offers { situation.is_true_offer(offer, forever) }
   }
 
-  // Nobody who's busy or absent is offered anything.
+  // No offer starts, or is open, while its person is busy or absent.
   claim if succeeds {
-    every offer in result.offers { statuses.get(offer.person) is not some(:busy | :absent) }
+    every offer in result.offers {
+      every at: Duration {
+        if at == offer.starts or offer.starts < at < offer.ends {
+          presence.status(offer.person, at) is not :busy | :absent
+        }
+      }
+    }
+  }
+
+  // Each hold is by a group that has a hold time, and outlasts neither a limit nor the plan.
+  claim if succeeds {
+    every hold in result.holds {
+      situation.is_true_hold(hold) and hold.starts < hold.ends <= result.ends
+    }
   }
 
   // Nothing outlasts the plan, which ends by the item's limit.
@@ -105,18 +122,18 @@ pub fn plan(
 
   // An acceptance is that person's answer to an offer, and nothing goes on after it.
   claim if succeeds and result.ending is :accepted(person) {
-    statuses.get(person) is some(:answers_after(delay))
-      and (any offer in result.offers {
-        offer.person == person and offer.starts + delay == offer.ends == result.ends
-      })
-      and every offer in result.offers { offer.ends <= result.ends }
+    (any offer in result.offers {
+      offer.person == person
+        and presence.answers(person, offer.starts, offer.ends)
+        and offer.ends == result.ends
+    }) and every offer in result.offers { offer.ends <= result.ends }
   }
 
   // No offer stays open after its person has answered.
   claim if succeeds {
     every offer in result.offers {
-      if statuses.get(offer.person) is some(:answers_after(delay)) {
-        offer.ends <= offer.starts + delay
+      every at: Duration {
+        if offer.starts <= at < offer.ends { not presence.answers(offer.person, offer.starts, at) }
       }
     }
   }
@@ -129,25 +146,26 @@ pub fn plan(
     situations.wastes_no_fallback(result.ending, result.skips, result.ends)
   }
 
-  // Only a free person whom the rules lead to is flagged, and nobody who has an offer.
+  // Only a person whom the rules lead to is flagged, and nobody who has an offer or is never free.
   claim if succeeds {
     every flag in result.unreachable {
       situation.is_true_flag(flag) and every offer in result.offers { offer.person != flag.person }
     }
   }
 
-  // Unless someone accepts, each free person whom the rules are sure to lead to is offered the item
-  // or flagged. That leaves out the ways that depend on why the item arrived, which are only
-  // tested.
+  // Unless someone accepts, each person who's always free, and whom the rules are sure to lead to,
+  // is offered the item or flagged. That leaves out the ways that depend on why the item arrived,
+  // or on a change, which are only tested.
   claim if succeeds and result.ending is not :accepted(_) {
     situation.leaves_nobody_out(result.offers, result.unreachable)
   }
 
-  // A flag is no way out of an offer: its limit ran out, and the time that took went on offers.
+  // A flag is no way out of an offer: its limit ran out, and the time that took went on offers and
+  // holds.
   claim if succeeds and result.ending is not :accepted(_) {
     (every flag in result.unreachable {
-      situations.blames_a_limit(flag, result.offers, result.skips, result.ends)
-    }) and (result.ends == 0s or any offer in result.offers { offer.ends == result.ends })
+      situation.blames_a_limit(flag, result.offers, result.skips, result.holds, result.ends)
+    }) and plans.ends_with_the_last(result.offers, result.holds, result.ends)
   }
 
   planner.make_plan(directory, item, statuses, changes)

@@ -2,25 +2,39 @@
 // timeline can be worked out as if nobody answered.
 
 import ./plan { Hold, Offer, fits_its_chain, nobody_twice }
+import ./presence { Presence }
+import ./rules { forever }
 import ./schedule { Schedule }
 
 internal data Answer { person: Text, at: Duration }
 
 // Of two answers at one instant, the one to the earlier offer wins.
 internal fn first_answer(offers: [Offer], schedule: Schedule) -> Answer? {
+  proved require every offer in offers { offer.starts >= 0s }
+
   claim if result is some(answer) {
     any offer in offers {
-      offer.person == answer.person and answer_time(offer, schedule) == answer.at
+      offer.person == answer.person and is_answered(offer, schedule.presence, answer.at)
     }
   }
 
   claim every offer in offers {
-    if answer_time(offer, schedule) is some(at) { result is some(answer) and answer.at <= at }
+    is_not_answered_before(offer, schedule.presence, result?.at else forever)
   }
 
   var first: Answer? = none
-  for offer in offers {
-    at = answer_time(offer, schedule) else continue
+  for index, offer in offers {
+    invariant if first is some(answer) {
+      any other in offers {
+        other.person == answer.person and is_answered(other, schedule.presence, answer.at)
+      }
+    }
+
+    invariant every done in offers[..index] {
+      is_not_answered_before(done, schedule.presence, first?.at else forever)
+    }
+
+    at = schedule.time_of(:answer, offer.person, offer.starts, offer.ends) else continue
     if first is some(earlier) and earlier.at <= at { continue }
     first = Answer { person: offer.person, at }
   }
@@ -29,8 +43,14 @@ internal fn first_answer(offers: [Offer], schedule: Schedule) -> Answer? {
 }
 
 // An answer at the instant that the offer ends is too late.
-fn answer_time(offer: Offer, schedule: Schedule) -> Duration? {
-  schedule.time_of(:answer, offer.person, offer.starts, offer.ends)
+spec fn is_answered(offer: Offer, presence: Presence, at: Duration) -> Bool {
+  offer.starts <= at < offer.ends and presence.answers(offer.person, offer.starts, at)
+}
+
+spec fn is_not_answered_before(offer: Offer, presence: Presence, time: Duration) -> Bool {
+  every at: Duration {
+    if at < time { not is_answered(offer, presence, at) }
+  }
 }
 
 // Returns the offers that are made before the answer, and ends those that are still open then.

@@ -5,6 +5,11 @@ part of unfold
 
 // Records each place where a limit stopped the item.
 fn Run.mark_stops(self, edit expiries: Expiries) {
+  proved require expiries.are_from(@timeline.offers, @cut_off_waits)
+
+  claim never panics
+  claim expiries.are_from(@timeline.offers, @cut_off_waits)
+
   // Someone who was cut off might have come to have another cause, and so more rules to follow.
   for offer in @timeline.offers {
     if offer.outcome == :cut_off {
@@ -30,6 +35,9 @@ fn Run.mark_stops(self, edit expiries: Expiries) {
 // Returns the limit that stopped the item at the last party on the chain that it came to, if any
 // did.
 fn Run.last_stop(self, chain: Chain, expiries: Expiries) -> Cutoff? {
+  claim never panics
+  claim if result is some(cutoff) { expiries.all.has(cutoff) }
+
   var to: read Chain = chain
   loop {
     from = try to.before

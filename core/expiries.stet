@@ -5,10 +5,11 @@ import ./plan { Offer }
 
 internal type Expiries {
   internal readonly first: Cutoff,
-  all: Set<Cutoff>,
+  internal readonly all: Set<Cutoff>,
   by_limit: Map<Limit, Cutoff>,  // A limit can run out more than once, and this has the first time.
   by_exit: Map<Exit, Cutoff> = Map(),
 }
+  claim every _, cutoff in @by_exit { @all.has(cutoff) }
 
 // A way on from the party with this name.
 internal type Exit = members(Text) | rules(Text)
@@ -21,6 +22,7 @@ spec fn ran_out(cutoff: Cutoff, offers: [Offer], cut_off_waits: [Cutoff]) -> Boo
 
 internal spec fn Expiries.are_from(self, offers: [Offer], cut_off_waits: [Cutoff]) -> Bool {
   ran_out(@first, offers, cut_off_waits)
+    and (every cutoff in @all { ran_out(cutoff, offers, cut_off_waits) })
     and every _, cutoff in @by_limit { ran_out(cutoff, offers, cut_off_waits) }
 }
 
@@ -53,7 +55,11 @@ internal fn Expiries.block(edit self, take exit: Exit, cutoff: Cutoff) {
   if @all.has(cutoff) and not @by_exit.has(exit) { @by_exit[exit] = cutoff }
 }
 
-internal fn Expiries.blocking(self, exit: Exit) -> Cutoff? { try @by_exit.get(exit) }
+internal fn Expiries.blocking(self, exit: Exit) -> Cutoff? {
+  claim if result is some(cutoff) { @all.has(cutoff) }
+
+  try @by_exit.get(exit)
+}
 
 // The chain comes from the plan without limits. If no limit on it stopped the item, then the item
 // took another course, and that began when the first limit ran out.

@@ -4,16 +4,30 @@ part of unfold
 
 // Returns the group's hold time, unless it has held this item before.
 fn Run.unused_hold(self, party: Id, team: Team) -> Span? {
+  proved require Int(party) < @directory.parties.size
+
   if @has_held[party] { none } else { team.hold_time }
 }
 
 // This is a step of its own, since whom the hold is for decides what the group's next step will be.
 fn Run.begin_hold(edit self, party: Id, team: Team, hold_time: Span) {
+  proved require @is_acting(party)
+    and @visits.is_alone(party)
+    and @waits_until[party] <= @agenda.now
+  proved require @directory.parties[party].kind == :group(team)
+    and @unused_hold(party, team) == hold_time
+  proved require @has_time(members_cutoff(@visits.at(party).chain.last, team))
+
+  claim never panics
+  claim @follows(old self) and @work_left() < (old self).work_left()
+
+  proof none_is_beneath(@visits, party)
   chain = @visits.at(party).chain
   cutoff = members_cutoff(chain.last, team)
   now = @agenda.now
   deadline = if @is_in_time(now + hold_time, cutoff) { now + hold_time } else { cutoff.at }
-  @queues[party] = Queue(@awaited(team, chain), @schedule, now, deadline)
+  queue = Queue(@awaited(team, chain), @schedule, now, deadline)
+  @queues[party] = queue
   @has_held[party] = true
   if not @ignores_limits {
     @holds[party] = Hold { group: chain.last.name, starts: now, ends: now, chain }
@@ -22,6 +36,11 @@ fn Run.begin_hold(edit self, party: Id, team: Team, hold_time: Span) {
 
 // Returns the team's own people who have had no offer, and aren't on the chain.
 fn Run.awaited(self, team: Team, chain: Chain) -> List<Awaited> {
+  proved require every member in team.members { Int(member.party) < @directory.parties.size }
+
+  claim never panics
+  claim every awaited in result { team.members.has(awaited.member) }
+
   var people = List<Awaited>(), seen = Set<Id>()
   for member in team.members {
     Party { name, kind, .. } = @directory.parties[member.party]
@@ -35,9 +54,15 @@ fn Run.awaited(self, team: Team, chain: Chain) -> List<Awaited> {
 
 // Has a group that's holding wait until it has someone to try, or else until the hold stops.
 fn Run.hold_on(edit self, party: Id, team: Team) {
+  proved require @is_acting(party) and @directory.parties[party].kind == :group(team)
+
+  claim never panics
+  claim @follows(old self) and @work_left() == (old self).work_left()
+  claim @waits_until[party] >= old @waits_until[party]
+  claim if not (old @queues).has(party) { identical(@queues, old @queues) }
+
   edit queue = @queues.get(party) else return
   until = queue.wait(@schedule, max(@agenda.now, @waits_until[party]))
-  if not queue.has_someone_to_try(until) { @queues.swap_remove(party) }
   @waits_until[party] = until
   if @ignores_limits { return }
 
@@ -48,16 +73,43 @@ fn Run.hold_on(edit self, party: Id, team: Team) {
 }
 
 fn Run.take_awaited(edit self, party: Id) -> Member? {
+  proved require @is_acting(party)
+
+  claim never panics
+  claim @work_left() == (old self).work_left() - 3 * Int(result is not none)
+  claim if result is some(member) { @directory.parties[party].members().has(member) }
+
   edit queue = try @queues.get(party)
   queue.take_free(@schedule, @agenda.now)
 }
 
+fn Run.stop_holding(edit self, party: Id) {
+  claim never panics
+  claim not @queues.has(party) and @work_left() <= (old self).work_left()
+
+  @queues.swap_remove(party)
+}
+
 // A hold's tries don't go by links, since the queue gives each person just once.
 fn Run.try_awaited(edit self, party: Id, team: Team, first: Member) {
+  proved require @is_acting(party) and @directory.parties[party].kind == :group(team)
+  proved require team.members.has(first)
+    and @has_time(members_cutoff(@visits.at(party).chain.last, team))
+
+  claim never panics except [out_of_steps]
+  claim @follows(old self) and @keeps_acting(old self)
+  claim @work_left() <= (old self).work_left() + 2
+
+  spec from = @visits.at(party).chain.last
   cutoff = @member_cutoff(party, team)
   var member = first
   loop {
+    invariant @follows(old self) and @keeps_acting(old self) and team.members.has(member)
+    invariant @work_left() <= (old self).work_left()
+    decreases @work_left()
+
     chain = @chain_to(party, member.party, :member, cutoff)
+    proof membership_is_a_step(@situation, @directory, party, member, from, chain.last, @agenda.now)
     _ = @send(Origin { party, link: member.link }, member.party, chain, may_fall_back: false)
     if team.order == :in_turn { return }
     member = @take_awaited(party) else return

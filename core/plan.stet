@@ -23,6 +23,13 @@ pub spec fn nobody_twice(offers: [Offer]) -> Bool {
   }
 }
 
+// The plan ends at once, or else when an offer or a hold does.
+pub spec fn ends_with_the_last(offers: [Offer], holds: [Hold], ends: Duration) -> Bool {
+  ends == 0s
+    or (any offer in offers { offer.ends == ends })
+    or any hold in holds { hold.ends == ends }
+}
+
 pub type SkipReason =
   | busy
   | absent

@@ -2,10 +2,11 @@
 
 import ./answer { first_answer, holds_until, offers_until }
 import ./directory { Directory }
-import ./plan { Plan, fits_its_chain, nobody_twice }
+import ./plan { Plan, ends_with_the_last, fits_its_chain, nobody_twice }
+import ./presence { Presence, are_apart }
 import ./rules { Item, forever }
 import ./schedule { Schedule }
-import ./situation { Situation, blames_a_limit, wastes_no_fallback }
+import ./situation { Situation, wastes_no_fallback }
 import ./status { Change, Status, causes }
 import ./unfold { unfold }
 
@@ -21,9 +22,10 @@ pub PlanError is Shown {
   }
 }
 
-pub spec fn names_are_known(directory: Directory, item: Item, statuses: Map<Text, Status>) -> Bool {
+pub spec fn names_are_known(directory: Directory, item: Item, presence: Presence) -> Bool {
   directory.roster.has(item.to)
-    and every name, _ in statuses { directory.roster.person(name) is not none }
+    and (every name, _ in presence.statuses { directory.roster.person(name) is not none })
+    and every change in presence.changes { directory.roster.person(change.person) is not none }
 }
 
 pub fn make_plan(
@@ -32,8 +34,9 @@ pub fn make_plan(
   statuses: Map<Text, Status>,
   changes: [Change],
 ) -> Plan fails PlanError {
-  spec situation = Situation { roster: directory.roster, item, statuses }
-  claim succeeds == names_are_known(directory, item, statuses)
+  spec presence = Presence { statuses, changes }
+  spec situation = Situation { roster: directory.roster, item, presence }
+  claim succeeds == (names_are_known(directory, item, presence) and are_apart(changes))
   claim if succeeds { nobody_twice(result.offers) }
   claim if succeeds {
     every offer in result.offers { fits_its_chain(offer) }
@@ -46,16 +49,23 @@ pub fn make_plan(
 
   claim if succeeds {
     every offer in result.offers {
-      0s <= offer.starts <= offer.ends
-        and if statuses.get(offer.person) is some(:answers_after(delay)) {
-          offer.ends <= offer.starts + delay
-        }
+      0s <= offer.starts <= offer.ends and every at: Duration {
+        if offer.starts <= at < offer.ends { not presence.answers(offer.person, offer.starts, at) }
+      }
+    }
+  }
+
+  claim if succeeds {
+    every hold in result.holds {
+      situation.is_true_hold(hold) and hold.starts < hold.ends <= result.ends
     }
   }
 
   claim if succeeds and result.ending is :accepted(person) {
-    statuses.get(person) is some(:answers_after(delay)) and any offer in result.offers {
-      offer.person == person and offer.starts + delay == offer.ends == result.ends
+    any offer in result.offers {
+      offer.person == person
+        and presence.answers(person, offer.starts, offer.ends)
+        and offer.ends == result.ends
     }
   }
 
@@ -71,9 +81,9 @@ pub fn make_plan(
     situation.leaves_nobody_out(result.offers, result.unreachable)
       and (every offer in result.offers { situation.is_true_offer(offer, forever) })
       and (every flag in result.unreachable {
-        blames_a_limit(flag, result.offers, result.skips, result.ends)
+        situation.blames_a_limit(flag, result.offers, result.skips, result.holds, result.ends)
       })
-      and (result.ends == 0s or any offer in result.offers { offer.ends == result.ends })
+      and ends_with_the_last(result.offers, result.holds, result.ends)
   }
 
   recipient = directory.find(item.to) else fail :unknown_recipient(item.to)
@@ -83,7 +93,7 @@ pub fn make_plan(
   schedule = Schedule(statuses, changes) catch change { fail :duplicate_change(change) }
 
   unfolded =
-    unfold(directory, item, recipient, schedule, causes(directory, statuses), proof_only(situation))
+    unfold(directory, item, recipient, schedule, causes(directory, schedule), proof_only(situation))
   offers = unfolded.timeline.offers
   answer = first_answer(offers, schedule) else return Plan {
     offers,
@@ -106,6 +116,8 @@ pub fn make_plan(
 
 // A misspelled name would otherwise leave someone who's absent to be offered the item.
 fn check_person(directory: Directory, name: Str) fails PlanError {
+  claim succeeds == (directory.roster.person(name) is not none)
+
   party = directory.find(name) else fail :unknown_person(name)
   if directory.parties[party].kind is :group(_) { fail :unknown_person(name) }
 }

@@ -22,6 +22,27 @@ internal type Queue {
   busy: Heap<Entry> = Heap(),
   absent: Heap<Entry> = Heap(),
 }
+  claim are_below(@free, @people.size)
+    and are_below(@busy, @people.size)
+    and are_below(@absent, @people.size)
+
+spec fn are_below(entries: Heap<Entry>, size: Int) -> Bool {
+  every entry in entries.items() { entry.position < size }
+}
+
+internal spec fn Queue.left(self) -> Int {
+  claim result >= 0
+
+  @free.size + @busy.size + @absent.size
+}
+
+spec fn changed_in(entries: Heap<Entry>, at: Duration) -> Int {
+  entries.items().count(entry => entry.until <= at)
+}
+
+spec fn Queue.changed(self, at: Duration) -> Int {
+  changed_in(@free, at) + changed_in(@busy, at) + changed_in(@absent, at)
+}
 
 internal fn Queue.new(
   take people: List<Awaited>,
@@ -29,15 +50,31 @@ internal fn Queue.new(
   now: Duration,
   deadline: Duration,
 ) -> Queue {
+  claim never panics
+  claim result.people == old people
+    and result.deadline == deadline
+    and result.left() == result.people.size
+
   var queue = Queue { people, deadline }
-  for position in 0..queue.people.size { queue.sort_in(position, schedule, now) }
+  for position in 0..queue.people.size {
+    invariant queue.left() == position
+
+    queue.sort_in(position, schedule, now)
+  }
+
   queue
 }
 
 // Returns the first time from `start` on at which there's someone to try, or the hold stops.
 internal fn Queue.wait(edit self, schedule: Schedule, start: Duration) -> Duration {
+  claim never panics
+  claim start <= result <= max(start, @deadline) and @left() == (old self).left()
+
   var at = start
   while at < @deadline {
+    invariant start <= at <= max(start, @deadline) and @left() == (old self).left()
+    decreases forever.micros() - at.micros()
+
     @catch_up(schedule, at)
     if @has_someone_to_try(at) or @busy.size == 0 { break }
     at = min(@deadline, min(next_change(@busy), next_change(@absent)))
@@ -53,6 +90,12 @@ internal fn Queue.has_someone_to_try(self, at: Duration) -> Bool {
 
 // Removes the first listed who's free.
 internal fn Queue.take_free(edit self, schedule: Schedule, now: Duration) -> Member? {
+  claim never panics
+  claim @left() == (old self).left() - Int(result is not none)
+  claim if result is some(member) {
+    any awaited in @people { awaited.member == member }
+  }
+
   if now >= @deadline { return none }
   @catch_up(schedule, now)
   @people[(try @free.pop(is_listed_first)).position].member
@@ -62,7 +105,15 @@ fn next_change(entries: Heap<Entry>) -> Duration { entries.peek()?.until else fo
 
 // Looks again at those whose status has changed. Of the free, only the first has to be up to date.
 fn Queue.catch_up(edit self, schedule: Schedule, at: Duration) {
+  proved require at < forever
+
+  claim never panics
+  claim @left() == (old self).left() and at < next_change(@busy) and at < next_change(@absent)
+
   loop {
+    invariant @left() == (old self).left()
+    decreases @changed(at)
+
     entry = pop_changed(edit @busy, at, changes_first)
       else pop_changed(edit @absent, at, changes_first)
       else pop_changed(edit @free, at, is_listed_first)
@@ -80,6 +131,12 @@ fn pop_changed(
 }
 
 fn Queue.sort_in(edit self, position: Size, schedule: Schedule, at: Duration) {
+  proved require position < @people.size
+
+  claim never panics
+  claim @left() == (old self).left() + 1
+  claim if at < forever { @changed(at) == (old self).changed(at) }
+
   phase = schedule.phase(@people[position].name, at)
   entry = Entry { position, until: phase.until }
   match cause_of(phase.status) {

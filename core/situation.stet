@@ -2,24 +2,31 @@
 // none of the planner's code.
 
 import ./chain { Cutoff, Hop, RuleId }
-import ./plan { Ending, Fallback, Offer, Skip, Unreachable }
+import ./plan { Ending, Fallback, Hold, Offer, Skip, Unreachable }
+import ./presence { Presence }
 import ./roster { Roster, are_distinct }
-import ./rules { Cause, Item, Reason, Rule }
-import ./status { Status, true_cause }
+import ./rules { Cause, Item, Reason, Rule, forever }
+import ./status { Snapshot, true_cause }
 
-pub spec data Situation { roster: Roster, item: Item, statuses: Map<Text, Status> }
+pub spec data Situation { roster: Roster, item: Item, presence: Presence }
 
-pub spec fn Situation.cause(self, name: Str) -> Cause { true_cause(@roster, @statuses, name) }
-
-// This is a person who's neither busy nor absent.
-pub spec fn Situation.is_free(self, name: Str) -> Bool {
-  @roster.person(name) is not none and @statuses.get(name) is not some(:busy | :absent)
+pub spec fn Situation.cause(self, name: Str, at: Duration) -> Cause {
+  true_cause(@roster, Snapshot { presence: @presence, at }, name)
 }
 
-pub spec fn Situation.applies(self, rule: Rule, owner: Str, arrived: Reason) -> Bool {
+// This is a person who's neither busy nor absent at this time.
+pub spec fn Situation.is_free(self, name: Str, at: Duration) -> Bool {
+  @roster.person(name) is not none and @presence.status(name, at) is not :busy | :absent
+}
+
+pub spec fn Situation.is_always_free(self, name: Str) -> Bool {
+  every at: Duration { @is_free(name, at) }
+}
+
+pub spec fn Situation.applies(self, rule: Rule, cause: Cause, arrived: Reason) -> Bool {
   opaque
 
-  rule.when.has(@cause(owner)) and rule.arrived.has(arrived) and match rule.from {
+  rule.when.has(cause) and rule.arrived.has(arrived) and match rule.from {
     :anyone => true
     :only(names) => any name in names { @item.from == name }
     :except(names) => every name in names { @item.from != name }
@@ -27,19 +34,40 @@ pub spec fn Situation.applies(self, rule: Rule, owner: Str, arrived: Reason) -> 
 }
 
 // The rule applies, and no fallback has ended its owner's list before it.
-pub spec fn Situation.is_in_force(self, owner: Str, index: Int, arrived: Reason) -> Bool {
+pub spec fn Situation.is_in_force(
+  self,
+  owner: Str,
+  index: Int,
+  cause: Cause,
+  arrived: Reason,
+) -> Bool {
   rules = @roster.rules(owner)
-  0 <= index < rules.size and @applies(rules[index], owner, arrived) and every earlier in 0..index {
-    not (rules[earlier].to is :fallback(_) and @applies(rules[earlier], owner, arrived))
+  0 <= index < rules.size and @applies(rules[index], cause, arrived) and every earlier in 0..index {
+    not (rules[earlier].to is :fallback(_) and @applies(rules[earlier], cause, arrived))
   }
 }
 
-spec fn Situation.is_forwarded(self, from: Hop, to: Hop) -> Bool {
-  match @cause(from.name) {
-    :absent => to.reason == :absent
-    :busy => to.reason == :busy
-    :unanswered => to.reason == :unanswered
+// Returns the cause that a hop was forwarded for, if it was.
+pub spec fn forwarded_for(hop: Hop) -> Cause? {
+  match hop.reason {
+    :absent => Cause.absent
+    :busy => Cause.busy
+    :unanswered => Cause.unanswered
+    :direct | :member => none
   }
+}
+
+// The party had this cause at some time from its hop until the given one.
+pub spec fn Situation.has_had(self, hop: Hop, cause: Cause, until: Duration) -> Bool {
+  any at: Duration { hop.at <= at <= until and @cause(hop.name, at) == cause }
+}
+
+// The rule is in force for the cause that the next hop gives, and its owner had that cause between
+// the two hops. A hop that a limit prevented doesn't say when it would have come.
+pub spec fn Situation.is_forwarded(self, from: Hop, index: Int, to: Hop) -> Bool {
+  forwarded_for(to) is some(cause)
+    and @is_in_force(from.name, index, cause, from.reason)
+    and @has_had(from, cause, if to.at < to.cutoff.at { to.at } else { forever })
 }
 
 // A tie goes to the outer limit.
@@ -61,9 +89,8 @@ pub spec fn Situation.is_membership(self, from: Hop, to: Hop) -> Bool {
 pub spec fn Situation.is_rule(self, from: Hop, index: Size, to: Hop) -> Bool {
   rule = @roster.rules(from.name).get(index) else return false
   own = Cutoff { at: to.at + rule.limit, limit: :rule(RuleId { owner: from.name, index }) }
-  @is_in_force(from.name, index, from.reason)
-    and rule.to == :party(to.name)
-    and @is_forwarded(from, to)
+  rule.to == :party(to.name)
+    and @is_forwarded(from, index, to)
     and to.cutoff == first_of(from.cutoff, own)
 }
 
@@ -88,35 +115,65 @@ pub spec fn Situation.is_true_way(self, hops: [Hop]) -> Bool {
 }
 
 // The offer is to a free person, by a true chain, and starts in time. It lasts until their ringing
-// ends, a limit above it runs out or the plan ends, whichever is first.
+// ends, they decline or stop being free, a limit above it runs out or the plan ends, whichever is
+// first.
 pub spec fn Situation.is_true_offer(self, offer: Offer, plan_ends: Duration) -> Bool {
   hop = offer.chain.last
   person = @roster.person(offer.person) else return false
-  @is_free(offer.person)
+  latest = min(min(offer.starts + person.rings_for, hop.cutoff.at), plan_ends)
+  @is_free(offer.person, offer.starts)
     and @is_true_way(offer.chain.all_hops())
     and offer.starts == hop.at < hop.cutoff.at
-    and offer.ends == min(min(offer.starts + person.rings_for, hop.cutoff.at), plan_ends)
+    and offer.ends <= latest
+    and (offer.ends == latest or @presence.refuses(offer.person, offer.starts, offer.ends))
+    and every at: Duration {
+      if offer.starts <= at < offer.ends { not @presence.refuses(offer.person, offer.starts, at) }
+    }
 }
 
-// The flag is for a free person, and a true chain leads to them.
+// Returns when the limit of the group at this hop runs out, or one above it.
+pub spec fn Situation.group_cutoff(self, hop: Hop) -> Cutoff {
+  group = @roster.group(hop.name) else return hop.cutoff
+  first_of(hop.cutoff, Cutoff { at: hop.at + group.limit, limit: :group(hop.name) })
+}
+
+// The hold is by a group that has a hold time, at the end of a true chain. It's over by the time
+// that the group's limit, or any above it, runs out.
+pub spec fn Situation.is_true_hold(self, hold: Hold) -> Bool {
+  hop = hold.chain.last
+  hop.name == hold.group
+    and @roster.group(hold.group)?.hold_time is not none
+    and @is_true_way(hold.chain.all_hops())
+    and 0s <= hop.at <= hold.starts < @group_cutoff(hop).at
+    and hold.starts <= hold.ends <= @group_cutoff(hop).at
+}
+
+// The flag is for a person who's free at some time, and a true chain leads to them.
 pub spec fn Situation.is_true_flag(self, flag: Unreachable) -> Bool {
-  @is_free(flag.person)
+  (any at: Duration { @is_free(flag.person, at) })
     and flag.chain.last.name == flag.person
     and @is_true_way(flag.chain.all_hops())
 }
 
 // The limit that's blamed had run out by this time, and is one above the flag or above an offer, or
-// one that ended a wait.
-pub spec fn blames_a_limit(
+// one that ended a wait or a hold.
+pub spec fn Situation.blames_a_limit(
+  self,
   flag: Unreachable,
   offers: [Offer],
   skips: [Skip],
+  holds: [Hold],
   time: Duration,
 ) -> Bool {
   flag.cutoff.at <= time
     and (flag.cutoff == flag.chain.last.cutoff
       or (any offer in offers { flag.cutoff == offer.chain.last.cutoff })
-      or ended_a_wait(flag.cutoff, offers, skips))
+      or ended_a_wait(flag.cutoff, offers, skips)
+      or any hold in holds { @ended_a_hold(flag.cutoff, hold) })
+}
+
+pub spec fn Situation.ended_a_hold(self, cutoff: Cutoff, hold: Hold) -> Bool {
+  cutoff == @group_cutoff(hold.chain.last) and hold.starts < cutoff.at <= hold.ends
 }
 
 // The cutoff is that of a way which came to someone in progress, whose offer lasted until then.
@@ -131,7 +188,7 @@ pub spec fn ended_a_wait(cutoff: Cutoff, offers: [Offer], skips: [Skip]) -> Bool
 // A plan fails only if the item has no fallback, and is out of time only at the item's limit.
 pub spec fn Situation.is_true_ending(self, ending: Ending, at: Duration) -> Bool {
   match ending {
-    :accepted(person) => @is_free(person)
+    :accepted(person) => @is_free(person, at)
     :fallback(fallback) => @is_true_fallback(fallback)
     :failed(why) => @item.fallback is none and (why == :out_of_time) == (at == @item.limit)
   }
@@ -151,11 +208,10 @@ pub spec fn Situation.is_true_fallback(self, fallback: Fallback) -> Bool {
   @is_true_way(above)
     and has_no_member(above)
     and to.name == fallback.name
-    and @is_forwarded(from, to)
     and to.cutoff == from.cutoff
     and from.at <= to.at < to.cutoff.at
     and any index, rule in @roster.rules(from.name) {
-      rule.to == :fallback(fallback.name) and @is_in_force(from.name, index, from.reason)
+      rule.to == :fallback(fallback.name) and @is_forwarded(from, index, to)
     }
 }
 
@@ -179,12 +235,14 @@ pub spec fn has_no_member(hops: [Hop]) -> Bool {
   every index in 1..hops.size { hops[index].reason != :member }
 }
 
-// The item goes from one party to the other, whatever the reason that it came to the first for.
+// The item goes from one party to the other, whenever and for whatever reason it came to the first.
 pub spec fn Situation.always_leads(self, from: Str, to: Str) -> Bool {
   opaque
 
   @roster.members(from).has(to) or any index, rule in @roster.rules(from) {
-    rule.to == :party(to) and every arrived: Reason { @is_in_force(from, index, arrived) }
+    rule.to == :party(to) and every arrived: Reason {
+      every at: Duration { @is_in_force(from, index, @cause(from, at), arrived) }
+    }
   }
 }
 
@@ -194,12 +252,12 @@ pub spec fn Situation.is_sure_way(self, names: [Text]) -> Bool {
     and every index in 1..names.size { @always_leads(names[index - 1], names[index]) }
 }
 
-// Each free person at the end of a sure way has an offer or a flag.
+// Each person at the end of a sure way who's always free has an offer or a flag.
 pub spec fn Situation.leaves_nobody_out(self, offers: [Offer], flags: [Unreachable]) -> Bool {
   opaque
 
   every way: List<Text> {
-    if @is_sure_way(way) and way.last() is some(name) and @is_free(name) {
+    if @is_sure_way(way) and way.last() is some(name) and @is_always_free(name) {
       offers.any(offer => offer.person == name) or flags.any(flag => flag.person == name)
     }
   }

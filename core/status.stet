@@ -2,9 +2,11 @@
 
 part proofs/status
 
-import ./directory { Directory, Id }
+import ./directory { Directory, Id, Party }
+import ./presence { Presence }
 import ./roster { Roster }
 import ./rules { Cause }
+import ./schedule { Schedule }
 
 // A status's delay counts from the offer's start, or from the change that set it if that's later.
 pub type Delay = Duration where it >= 0s
@@ -22,8 +24,11 @@ internal table cause_of(status: Status) -> Cause {
   :declines_after(_) => :unanswered
 }
 
+// Everyone's statuses at one time.
+pub spec data Snapshot { presence: Presence, at: Duration }
+
 // The cause that a party's rules are matched against, should they not take the item.
-pub spec fn true_cause(roster: Roster, statuses: Map<Text, Status>, name: Str) -> Cause {
+pub spec fn true_cause(roster: Roster, statuses: Snapshot, name: Str) -> Cause {
   opaque
 
   if includes(roster, statuses, name, :unanswered) { return :unanswered }
@@ -31,7 +36,7 @@ pub spec fn true_cause(roster: Roster, statuses: Map<Text, Status>, name: Str) -
 }
 
 // The party is a person with this cause, or a group that has one, through any nested groups.
-spec fn includes(roster: Roster, statuses: Map<Text, Status>, name: Str, cause: Cause) -> Bool {
+spec fn includes(roster: Roster, statuses: Snapshot, name: Str, cause: Cause) -> Bool {
   any depth: Depth { includes_within(roster, statuses, name, cause, depth.levels) }
 }
 
@@ -39,7 +44,7 @@ spec data Depth { levels: Int }
 
 spec fn includes_within(
   roster: Roster,
-  statuses: Map<Text, Status>,
+  statuses: Snapshot,
   name: Str,
   cause: Cause,
   levels: Int,
@@ -52,17 +57,15 @@ spec fn includes_within(
   }
 }
 
-pub spec fn own_cause(statuses: Map<Text, Status>, person: Str) -> Cause {
-  match statuses.get(person) {
-    some(:absent) => :absent
-    some(:busy) => :busy
-    else => :unanswered
-  }
+pub spec fn own_cause(statuses: Snapshot, person: Str) -> Cause {
+  statuses.presence.cause(person, statuses.at)
 }
 
-// Returns each party's cause. A group is unanswered if any member is, or else busy if any member
-// is, or else absent.
-internal fn causes(directory: Directory, statuses: Map<Text, Status>) -> SideTable<Id, Cause> {
+// Returns each party's cause as the item arrives. A group is unanswered if any member is, or else
+// busy if any member is, or else absent.
+internal fn causes(directory: Directory, schedule: Schedule) -> SideTable<Id, Cause> {
+  spec statuses = Snapshot { presence: schedule.presence, at: 0s }
+
   claim never panics
   claim result.size == directory.parties.size
   claim every index, party in directory.parties {
@@ -71,7 +74,7 @@ internal fn causes(directory: Directory, statuses: Map<Text, Status>) -> SideTab
   }
 
   var found = SideTable<Id, Cause>.filled_by(directory.parties, party => match party.kind {
-    :person(_) => cause_of(statuses.get(party.name) else :no_answer)
+    :person(_) => schedule.cause(party.name, 0s)
     :group(_) => :absent
   })
 
@@ -85,7 +88,7 @@ internal fn causes(directory: Directory, statuses: Map<Text, Status>) -> SideTab
 // right answer even where groups contain each other.
 fn spread(
   directory: Directory,
-  statuses: ProofOnly<Map<Text, Status>>,
+  statuses: ProofOnly<Snapshot>,
   cause: Cause,
   edit found: SideTable<Id, Cause>,
 ) {
@@ -142,4 +145,70 @@ fn spread(
       }
     }
   }
+}
+
+// Returns one group's cause at any time. It looks through the group's people, and those of any
+// nested groups, until it finds one who's free.
+internal fn group_cause(
+  directory: Directory,
+  schedule: Schedule,
+  group: Id,
+  at: Duration,
+) -> Cause {
+  proved require directory.parties.get(Int(group))?.kind is some(:group(_))
+
+  spec statuses = Snapshot { presence: schedule.presence, at }
+  claim never panics
+  claim result == true_cause(directory.roster, statuses, directory.parties[group].name)
+
+  var cause: Cause = :absent, seen = Set<Id>(), pending: List<Id> = [group]
+  seen.add(group)
+  while pending.pop() is some(party) {
+    invariant seen.has(group) and every id in pending { seen.has(id) }
+    invariant are_within(directory, statuses, group, seen)
+    invariant cause == :absent
+      or (cause == :busy
+        and includes(directory.roster, statuses, directory.parties[group].name, :busy))
+    invariant every id in seen {
+      pending.has(id) or is_searched(directory, statuses, seen, cause, id)
+    }
+
+    decreases pending.size + directory.parties.size - seen.size
+
+    :group(team) = directory.parties[party].kind else continue
+    spec work = pending.size - seen.size
+    for index, member in team.members {
+      invariant pending.size - seen.size == work
+      invariant seen.has(group) and seen.has(party) and every id in pending { seen.has(id) }
+      invariant are_within(directory, statuses, group, seen)
+      invariant cause == :absent
+        or (cause == :busy
+          and includes(directory.roster, statuses, directory.parties[group].name, :busy))
+      invariant every id in seen {
+        id == party or pending.has(id) or is_searched(directory, statuses, seen, cause, id)
+      }
+
+      invariant every done in team.members[..index] {
+        is_counted(directory, statuses, seen, cause, done.party)
+      }
+
+      proof member_is_within(directory, statuses, party, member.party)
+      Party { name, kind, .. } = directory.parties[member.party]
+      if kind is :group(_) {
+        if seen.add(member.party) { pending.push(member.party) }
+        continue
+      }
+
+      match schedule.cause(name, at) {
+        :unanswered => return :unanswered
+        :busy => cause = :busy
+        :absent => {}
+      }
+    }
+
+    proof few_are_seen(directory, seen)
+  }
+
+  proof search_is_complete(directory, statuses, seen, cause, group)
+  cause
 }

@@ -4,22 +4,25 @@
 // are over. It can arrive there again after that, since other rules may apply to the new reason.
 // links.stet says why that comes to an end.
 
-part blame, holding, proofs/coverage, proofs/unfold, proofs/waiting
+part blame, holding, proofs/coverage, proofs/holding, proofs/unfold, proofs/waiting
 
 import ./agenda { Agenda, out_of_steps }
 import ./chain { Chain, Cutoff, Hop, RuleId, has_member_is_true }
 import ./directory { Directory, Id, Member, Party, Route, Team }
 import ./expiries { Exit, Expiries }
 import ./links { Links }
-import ./plan { Ending, Fallback, Hold, Offer, Outcome, Skip, SkipReason, Unreachable }
+import ./plan {
+  Ending, Fallback, Hold, Offer, Outcome, Skip, SkipReason, Unreachable, ends_with_the_last,
+}
 import ./queue { Awaited, Queue }
 import ./rules { Cause, Item, Reason, Span, forever, reason_for }
 import ./schedule { Schedule }
 import ./situation {
-  Situation, blames_a_limit, could_still_take_it, ended_a_wait, has_no_member, wastes_no_fallback,
+  Situation, could_still_take_it, ended_a_wait, forwarded_for, has_no_member, wastes_no_fallback,
 }
+import ./status { Snapshot, causes_stay, group_cause, person_has_own_cause, true_cause }
 import ./timeline { Timeline }
-import ./visits { Origin, Visit, Visits, someone_is_alone }
+import ./visits { Origin, Visit, Visits, none_is_beneath, someone_is_alone }
 
 type Run {
   directory: read Directory,
@@ -29,9 +32,9 @@ type Run {
   links: Links,
   was_visited: SideTable<Id, Bool>,
   rings_until: SideTable<Id, Duration>,  // When each person's offer ends.
-  // When each party stops waiting for others' offers, or in a hold.
+  // When each party's own offer, its waits for others' offers and any pause in its hold are over.
   waits_until: SideTable<Id, Duration>,
-  cut_off_waits: List<Cutoff> = [],  // The limits that ended such a wait.
+  cut_off_waits: List<Cutoff> = [],  // The limits that ended a wait or a hold.
   has_held: SideTable<Id, Bool>,
   queues: Map<Id, Queue> = Map(),  // Whom each hold that goes on has left to try.
   holds: Map<Id, Hold> = Map(),    // One that goes on ends, so far, where its last wait does.
@@ -48,9 +51,9 @@ type Run {
   ended: ProofOnly<Duration> = proof_only(forever),  // When the plan ended, once it's resumed.
   acting: ProofOnly<Id?> = proof_only(none),         // The party that's in the middle of a step.
 }
-  claim describes(@situation, @directory, @causes) and @sender == @situation.item.from
+  claim describes(@situation, @directory, @schedule, @causes) and @sender == @situation.item.from
   claim @causes.size == @was_visited.size == @directory.parties.size
-  claim @rings_until.size == @waits_until.size == @directory.parties.size
+  claim @rings_until.size == @waits_until.size == @has_held.size == @directory.parties.size
   claim @links.open_after.size == @directory.link_count
   // Each visit, whether it goes on or was stopped, came by a true chain and has left nothing out.
   claim lead_to_visited(@links, @directory, @was_visited)
@@ -73,20 +76,49 @@ type Run {
     }
   }
   claim every index, party in @directory.parties {
-    if @was_visited.items[index] and @situation.is_free(party.name) {
+    if @was_visited.items[index] and @situation.is_always_free(party.name) {
       @timeline.has(party.name) or @unreachable.has(party.name)
     }
   }
   claim every offer in @timeline.offers {
     @situation.is_true_offer(offer, forever)
-      and 0s <= offer.starts
+      and 0s <= offer.starts <= offer.ends
       and offer.ends <= @situation.item.limit
   }
-  // Time passes only during an offer.
+  claim every party, queue in @queues { is_queue_at(@directory, @visits, party, queue) }
+  claim @ignores_limits
+    or every party, queue in @queues { is_listed(@situation, @visits, @holds, party, queue) }
+  claim every party, hold in @holds {
+    @has_held.get(party) == true
+      and @situation.is_true_hold(hold)
+      and hold.chain.last.cutoff.at <= @situation.item.limit
+      and (@ignores_limits or hold.ends <= max(@agenda.now, @waits_until[party]))
+  }
+  // No party waits, or takes a step, later than its limits allow.
+  claim @ignores_limits or every party: Id {
+    if @waits_until.get(party) is some(until) {
+      until <= (last_chance(@situation, @visits, @queues, party) else @agenda.now)
+    }
+  }
+  claim @ignores_limits or every wakeup in @agenda.wakeups.items() {
+    last_chance(@situation, @visits, @queues, wakeup.party) is some(last) and wakeup.at <= last
+  }
+  claim @ignores_limits or every party: Id {
+    if @visits.get(party) is some(visit) and visit.origin is some(origin) {
+      last_chance(@situation, @visits, @queues, origin.party) is some(last)
+        and visit.chain.last.cutoff.at <= last
+    }
+  }
+  claim @ignores_limits
+    or if @acting is some(party) {
+      last_chance(@situation, @visits, @queues, party) is some(last) and @agenda.now <= last
+    }
+  // Time passes only during an offer or a hold.
   claim every time: Duration {
     if not @ignores_limits
         and time >= 0s
-        and every offer in @timeline.offers { offer.ends <= time } {
+        and (every offer in @timeline.offers { offer.ends <= time })
+        and every _, hold in @holds { hold.starts == hold.ends or hold.ends <= time } {
       @agenda.ends_by(time) and every until in @waits_until.items { until <= time }
     }
   }
@@ -95,13 +127,21 @@ type Run {
   claim @ignores_limits or every skip in @skips {
     if skip.why == :in_progress {
       skip.name == skip.chain.last.name
-        and is_waited_for(skip.chain, @directory, @was_visited, @rings_until, @waits_until)
+        and skip.at <= @agenda.now
+        and is_marked(@directory, @was_visited, skip.name)
+        and if was_offered_by(@situation, skip, @timeline.offers) {
+          is_waited_for(skip.chain, @directory, @rings_until, @waits_until)
+        }
     }
   }
   claim every wakeup in @agenda.wakeups.items() {
     @waits_until.get(wakeup.party) is some(until) and until <= wakeup.at
   }
-  claim every cutoff in @cut_off_waits { ended_a_wait(cutoff, @timeline.offers, @skips) }
+  claim every cutoff in @cut_off_waits {
+    ended_a_wait(cutoff, @timeline.offers, @skips) or any _, hold in @holds {
+      @situation.ended_a_hold(cutoff, hold) and hold.starts < hold.ends
+    }
+  }
   // A visit is stopped, and later resumed, only where a limit has run out.
   claim every (party, visit) in @stopped.items() {
     is_late(
@@ -132,16 +172,18 @@ type Run {
       and flag.person == person
       and @situation.is_true_flag(flag)
       and not @timeline.has(person)
-      and blames_a_limit(flag, @timeline.offers, @skips, @ended)
+      and is_blamed(flag, @timeline.offers, @cut_off_waits, @ended)
   }
   // A visit that has nothing to wait for has one wakeup, unless it's acting. No other has any.
   claim every party: Id {
     @agenda.count_for(party) == Int(@visits.is_alone(party) and @acting != party)
   }
 
-// This falls with each wakeup, so the agenda runs out. Following a link adds at most a visit and
-// two wakeups, and ending a visit adds at most one.
-spec fn Run.work_left(self) -> Int { 3 * @links.room() + @visits.count() + @agenda.wakeups.size }
+// This falls with each wakeup, so the agenda runs out. Following a link, or a hold's try, adds at
+// most a visit and two wakeups, and ending a visit adds at most one.
+spec fn Run.work_left(self) -> Int {
+  3 * (@links.room() + tries_left(@has_held, @queues)) + @visits.count() + @agenda.wakeups.size
+}
 
 internal data Unfolded {
   timeline: Timeline,
@@ -161,7 +203,7 @@ internal fn unfold(
   causes: SideTable<Id, Cause>,
   situation: ProofOnly<Situation>,
 ) -> Unfolded {
-  proved require describes(situation, directory, causes) and situation.item == item
+  proved require describes(situation, directory, schedule, causes) and situation.item == item
   proved require directory.parties.get(Int(recipient))?.name == item.to
 
   claim never panics except [out_of_steps]
@@ -178,10 +220,14 @@ internal fn unfold(
   }
 
   claim every flag in result.unreachable {
-    blames_a_limit(flag, result.timeline.offers, result.skips, result.ends)
+    situation.blames_a_limit(flag, result.timeline.offers, result.skips, result.holds, result.ends)
   }
 
-  claim result.ends == 0s or any offer in result.timeline.offers { offer.ends == result.ends }
+  claim every hold in result.holds {
+    situation.is_true_hold(hold) and hold.starts < hold.ends <= result.ends
+  }
+
+  claim ends_with_the_last(result.timeline.offers, result.holds, result.ends)
   claim situation.leaves_nobody_out(result.timeline.offers, result.unreachable)
 
   var run = play(directory, item, recipient, schedule, causes, situation, ignores_limits: false)
@@ -190,7 +236,22 @@ internal fn unfold(
   ending = run.ending(item)
   ends = run.agenda.now
 
+  holds = run.holds.values().filter(hold => hold.starts < hold.ends)
   prove every offer in run.timeline.offers { offer.ends <= ends }
+  prove every _, hold in run.holds {
+    hold.ends <= ends and (hold.starts == hold.ends or holds.has(hold))
+  }
+
+  prove every hold in holds {
+    situation.is_true_hold(hold) and hold.starts < hold.ends <= ends
+  }
+
+  prove every cutoff in run.cut_off_waits {
+    ended_a_wait(cutoff, run.timeline.offers, run.skips)
+      or any hold in holds { situation.ended_a_hold(cutoff, hold) }
+  }
+
+  prove ends_with_the_last(run.timeline.offers, holds, ends)
 
   // Resuming finds everyone, unless it matters by which way, or when, the item comes to a party.
   expiries: Expiries? = if schedule.has_changes() or directory.asks_why_items_arrive() {
@@ -199,16 +260,22 @@ internal fn unfold(
     none
   }
 
-  // It would also go by the statuses at the plan's end, and so could flag the wrong people.
-  if not schedule.has_changes() { run.resume_stopped() }
+  // It goes by the statuses at the plan's end, so with changes the second pass takes its place.
+  run.ignore_limits()
+  if expiries is none or not schedule.has_changes() { run.resume_stopped() }
   if expiries is some(expired) {
     unlimited = play(directory, item, recipient, schedule, causes, situation, ignores_limits: true)
     run.flag_the_rest(unlimited, expired)
+    proof nobody_is_left_out(unlimited, recipient, run.timeline.offers, run.unreachable.values())
+  } else {
+    proof nobody_is_left_out(run, recipient, run.timeline.offers, run.unreachable.values())
   }
 
   unreachable = run.unreachable.values()
-  proof nobody_is_left_out(run, recipient, unreachable)
-  holds = run.holds.values().filter(hold => hold.starts < hold.ends)
+  prove every flag in unreachable {
+    is_blamed(flag, run.timeline.offers, run.cut_off_waits, ends)
+  }
+
   Unfolded { timeline: run.timeline, skips: run.skips, holds, ending, ends, unreachable }
 }
 
@@ -221,13 +288,16 @@ fn play(
   situation: ProofOnly<Situation>,
   ignores_limits: Bool,
 ) -> Run {
-  proved require describes(situation, directory, causes) and situation.item == item
+  proved require describes(situation, directory, schedule, causes) and situation.item == item
   proved require directory.parties.get(Int(recipient))?.name == item.to
 
   claim never panics except [out_of_steps]
   claim result.is_idle() and result.outlasts_offers()
   claim identical(result.situation, situation) and result.ignores_limits == ignores_limits
   claim identical(result.directory, directory) and result.was_visited[recipient]
+  claim if ignores_limits {
+    result.stopped.size == 0 and result.timeline.offers.size == 0
+  }
 
   var run = Run {
     directory,
@@ -281,20 +351,27 @@ fn Run.go_back(self) -> Fallback? {
   Fallback { name: found.name, chain }
 }
 
-// Finds whom the limits kept from an offer, by taking up each visit where it was stopped. The clock
-// is past the cutoff that stopped the visit, so each new hop inherits that one.
-fn Run.resume_stopped(edit self) {
+// From here on, the run only finds flags.
+fn Run.ignore_limits(edit self) {
   proved require @is_idle() and not @ignores_limits
 
-  claim never panics except [out_of_steps]
-  claim identical(@timeline, old @timeline) and @ignores_limits and @ended == old @agenda.now
-  claim @skips == old @skips
-  claim @is_idle() and @stopped.size == 0 and has_grown(old @was_visited, @was_visited)
+  claim @ignores_limits and @ended == @agenda.now
 
   @ignores_limits = true
   @ended = proof_only(@agenda.now)
+}
+
+// Finds whom the limits kept from an offer, by taking up each visit where it was stopped. The clock
+// is past the cutoff that stopped the visit, so each new hop inherits that one.
+fn Run.resume_stopped(edit self) {
+  proved require @is_idle() and @ignores_limits
+
+  claim never panics except [out_of_steps]
+  claim @keeps_the_plan(old self)
+  claim @is_idle() and @stopped.size == 0 and has_grown(old @was_visited, @was_visited)
+
   while @stopped.pop_front() is some((party, visit)) {
-    invariant @is_idle() and identical(@timeline, old @timeline) and @skips == old @skips
+    invariant @is_idle() and @keeps_the_plan(old self)
     invariant has_grown(old @was_visited, @was_visited)
     decreases @stopped.size
 
@@ -310,8 +387,12 @@ fn Run.flag_the_rest(edit self, unlimited: Run, take expiries: Expiries) {
   proved require @ignores_limits and identical(unlimited.situation, @situation)
   proved require expiries.are_from(@timeline.offers, @cut_off_waits)
     and every offer in @timeline.offers { offer.ends <= @ended }
+  proved require every cutoff in @cut_off_waits { cutoff.at <= @ended }
 
   claim never panics
+  claim every person, _ in unlimited.unreachable {
+    @timeline.has(person) or @unreachable.has(person)
+  }
 
   if not @schedule.has_changes() {
     for _, found in unlimited.unreachable { _ = @flag(found.chain, expiries.blame(found.chain)) }
@@ -346,21 +427,26 @@ fn Run.arrive(edit self, party: Id, take visit: Visit) {
   proved require is_at(@situation, @directory, party, visit, @agenda.now)
     and @is_now(visit.chain.last)
   proved require has_visited_before(@directory, @was_visited, visit.chain)
-  proved require visit.next_member == 0 and visit.next_route == 0
+  proved require visit.next_member == 0 and visit.next_route == 0 and visit.cause is none
   proved require @visits.get(party) is none and @acting == visit.origin?.party
   proved require if visit.origin is some(origin) {
-    @visits.get(origin.party) is some(above) and above.chain.length() < visit.chain.length()
+    @visits.get(origin.party) is some(above)
+      and above.chain.length() < visit.chain.length()
+      and @is_within(origin.party, visit.chain.last)
   }
 
   claim never panics except [out_of_steps]
   claim @follows(old self) and @keeps_acting(old self) and @keeps_its_place(old self)
   claim @work_left() == (old self).work_left() + 2 and @was_visited[party]
+  claim identical(@queues, old @queues)
 
+  var ready = @agenda.now
   if @directory.parties[party].kind is :person(rings_for) {
-    visit.cause = @try_person(party, rings_for, visit.chain)
+    (visit.cause, ready) = @try_person(party, rings_for, visit.chain)
   }
 
   @was_visited[party] = true
+  @waits_until[party] = ready
   @visits.start(party, visit)
   spec above = @acting
   @acting = proof_only(party)
@@ -368,26 +454,37 @@ fn Run.arrive(edit self, party: Id, take visit: Visit) {
   @acting = proof_only(above)
 }
 
-// Offers the item if the person can have it, and returns the cause that their rules apply for.
-fn Run.try_person(edit self, party: Id, rings_for: Span, chain: Chain) -> Cause {
+// Offers the item if the person can have it. Returns their cause, unless they're to be interrupted,
+// and when their rules apply.
+fn Run.try_person(edit self, party: Id, rings_for: Span, chain: Chain) -> (Cause?, Duration) {
   proved require leads_to(@situation, @directory, party, chain) and @is_now(chain.last)
   proved require @directory.parties[party].kind == :person(rings_for)
 
   claim never panics
   claim if @ignores_limits { identical(@timeline, old @timeline) and @skips == old @skips }
-  claim if @situation.is_free(chain.last.name) {
+  claim if @situation.is_free(chain.last.name, @agenda.now) {
     @timeline.has(chain.last.name) or @unreachable.has(chain.last.name)
   }
 
   claim every index in old @timeline.offers.size..@timeline.offers.size {
-    @timeline.offers[index].ends == @rings_until[party]
+    @timeline.offers[index].ends == result.1
   }
 
-  proof person_is_described(@situation, @directory, @causes, party)
+  claim if result.0 is some(cause) { cause == @situation.cause(chain.last.name, @agenda.now) }
+  claim @agenda.now <= result.1 and (@ignores_limits or result.1 <= chain.last.cutoff.at)
+  claim @ignores_limits
+    or result.1 == @agenda.now
+    or any offer in @timeline.offers { offer.ends == result.1 }
+
+  proof person_has_own_cause(
+    @directory.roster,
+    Snapshot { presence: @situation.presence, at: @agenda.now },
+    chain.last.name,
+  )
   cause = @cause_at(party, @agenda.now)
   if cause != :unanswered {
     @skip(chain, if cause == :busy { :busy } else { :absent })
-    return cause
+    return (cause, @agenda.now)
   }
 
   (ends, outcome) = @ring(chain, rings_for)
@@ -399,11 +496,11 @@ fn Run.try_person(edit self, party: Id, rings_for: Span, chain: Chain) -> Cause 
 
   if not is_first {
     @skip(chain, :already_offered)
-    return cause
+    return (cause, @agenda.now)
   }
 
   @rings_until[party] = ends
-  if outcome == :interrupted { @cause_at(party, ends) } else { cause }
+  (if outcome == :interrupted { none } else { cause }, ends)
 }
 
 // Returns when and how an offer that starts now would end.
@@ -420,14 +517,10 @@ fn Run.ring(self, chain: Chain, rings_for: Span) -> (Duration, Outcome) {
 
 // Returns false, and adds nothing, if the person has an offer or a flag already.
 fn Run.flag(edit self, chain: Chain, cutoff: Cutoff) -> Bool {
-  proved require @ignores_limits and @situation.is_free(chain.last.name)
-  proved require @situation.is_true_way(chain.all_hops())
-  proved require blames_a_limit(
-    Unreachable { person: chain.last.name, cutoff, chain },
-    @timeline.offers,
-    @skips,
-    @ended,
-  )
+  spec flag = Unreachable { person: chain.last.name, cutoff, chain }
+
+  proved require @ignores_limits and @situation.is_true_flag(flag)
+  proved require is_blamed(flag, @timeline.offers, @cut_off_waits, @ended)
 
   person = chain.last.name
   if @timeline.has(person) or @unreachable.has(person) { return false }
@@ -442,7 +535,8 @@ fn Run.skip(edit self, take chain: Chain, why: SkipReason) {
   }
 
   proved require if why == :in_progress and not @ignores_limits {
-    is_waited_for(chain, @directory, @was_visited, @rings_until, @waits_until)
+    is_marked(@directory, @was_visited, chain.last.name)
+      and is_waited_for(chain, @directory, @rings_until, @waits_until)
   }
 
   if @ignores_limits { return }  // The plan lists only what does happen.
@@ -450,7 +544,9 @@ fn Run.skip(edit self, take chain: Chain, why: SkipReason) {
 }
 
 fn Run.step(edit self, party: Id) {
-  proved require @is_acting(party) and @visits.is_alone(party)
+  proved require @is_acting(party)
+    and @visits.is_alone(party)
+    and @waits_until[party] <= @agenda.now
 
   // Nobody goes on while someone that they sent the item to is ringing, until a limit says so.
   proved require @ignores_limits or not @has_to_wait(party)
@@ -478,6 +574,7 @@ fn Run.step(edit self, party: Id) {
     }
   }
 
+  @stop_holding(party)
   (index, cause) = @find_route(party) else return @leave(party, was_stopped: member is not none)
   if not @has_time(hop.cutoff) { return @leave(party, was_stopped: true) }
 
@@ -501,11 +598,13 @@ fn Run.go_on(edit self, party: Id, keeps_turn: Bool = false) {
 
   claim never panics except [out_of_steps]
   claim @acting is none and @follows(old self)
-  claim @work_left() <= (old self).work_left() + Int((old @visits).is_alone(party))
+  claim @work_left() == (old self).work_left() + Int((old @visits).is_alone(party))
+  claim if not (old @queues).has(party) { identical(@queues, old @queues) }
+  claim if @visits.is_alone(party) { @agenda.reaches(old @waits_until[party]) }
 
   if not @visits.is_waiting(party) {
     if @directory.parties[party].kind is :group(team) { @hold_on(party, team) }
-    at = max(@agenda.now, max(@rings_until[party], @waits_until[party]))
+    at = max(@agenda.now, @waits_until[party])
     @agenda.add(party, at, @passes_on(party, at), keeps_turn and at == @agenda.now)
   }
 
@@ -521,7 +620,8 @@ fn Run.passes_on(self, party: Id, at: Duration) -> Bool {
   Visit { chain, cause, next_member, next_route, .. } = @visits.at(party)
   Party { kind, routes, .. } = @directory.parties[party]
   if kind is :group(team) and @is_in_time(at, members_cutoff(chain.last, team)) {
-    if @member_from(party, next_member) < team.members.size or @queues.has(party) { return true }
+    if @member_from(party, next_member) < team.members.size { return true }
+    if @queues.get(party) is some(queue) and queue.has_someone_to_try(at) { return true }
     if @unused_hold(party, team) is not none { return false }
   }
 
@@ -532,10 +632,26 @@ fn Run.passes_on(self, party: Id, at: Duration) -> Bool {
 }
 
 fn Run.cause_at(self, party: Id, at: Duration) -> Cause {
-  if not @schedule.has_changes() { return @causes[party] }
+  proved require Int(party) < @directory.parties.size
+
+  spec name = @directory.parties[party].name
+  claim never panics
+  claim result == @situation.cause(name, at)
+
+  if not @schedule.has_changes() {
+    proof causes_stay(@directory.roster, @situation.presence, name, at)
+    return @causes[party]
+  }
+
+  prove if @directory.parties[party].kind is :person(_) {
+    @situation.cause(name, at) == @situation.presence.cause(name, at)
+  } by {
+    person_has_own_cause(@directory.roster, Snapshot { presence: @situation.presence, at }, name)
+  }
+
   match @directory.parties[party].kind {
     :person(_) => @schedule.cause(@directory.parties[party].name, at)
-    :group(_) => @schedule.group_cause(@directory, party, at)
+    :group(_) => group_cause(@directory, @schedule, party, at)
   }
 }
 
@@ -580,9 +696,7 @@ fn Run.try_members(edit self, party: Id, team: Team, first: Size) {
 
     member = team.members[index]
     chain = @chain_to(party, member.party, :member, cutoff)
-    proof membership_is_a_step(
-      @situation, @directory, @causes, party, index, from, chain.last, @agenda.now,
-    )
+    proof membership_is_a_step(@situation, @directory, party, member, from, chain.last, @agenda.now)
     @pass_on(Origin { party, link: member.link }, member.party, chain, may_fall_back: false)
     @visits.move_on(party, index + 1, @visits.at(party).next_route)
     if team.order == :in_turn { return }
@@ -591,7 +705,9 @@ fn Run.try_members(edit self, party: Id, team: Team, first: Size) {
 }
 
 fn Run.forward(edit self, party: Id, index: Size, cause: Cause, target: Id) {
-  proved require @is_acting(party) and @is_next_route(party, index)
+  proved require @is_acting(party)
+    and @is_next_route(party, index, cause)
+    and not @queues.has(party)
   proved require @directory.parties[party].routes[index].destination == :party(target)
   proved require @has_time(@visits.at(party).chain.last.cutoff)
 
@@ -604,14 +720,14 @@ fn Run.forward(edit self, party: Id, index: Size, cause: Cause, target: Id) {
   cutoff = Cutoff { at: @agenda.now + route.rule.limit, limit: :rule(RuleId { owner, index }) }
   may_fall_back =
     @visits.at(party).may_fall_back and @route_from(party, index + 1, cause) >= routes.size
-  proof next_rule_is_in_force(@situation, @directory, @was_visited, party, @visits.at(party))
+  proof next_rule_is_in_force(@situation, @directory, @was_visited, party, @visits.at(party), cause)
   chain = @chain_to(party, target, reason_for(cause), cutoff)
   proof rule_is_a_step(
     @situation,
     @directory,
-    @causes,
     party,
     index,
+    cause,
     @visits.at(party).chain.last,
     chain.last,
     @agenda.now,
@@ -623,7 +739,7 @@ fn Run.forward(edit self, party: Id, index: Size, cause: Cause, target: Id) {
 
 // The rule's link stays open, so that it ends the list for each later visit too.
 fn Run.fall_back(edit self, party: Id, index: Size, cause: Cause, name: Str) {
-  proved require @is_acting(party) and @is_next_route(party, index)
+  proved require @is_acting(party) and @is_next_route(party, index, cause)
   proved require @directory.parties[party].routes[index].destination == :fallback(name)
   proved require @has_time(@visits.at(party).chain.last.cutoff)
 
@@ -635,8 +751,8 @@ fn Run.fall_back(edit self, party: Id, index: Size, cause: Cause, name: Str) {
   prove if not @ignores_limits and not visit.chain.has_member {
     @situation.is_true_fallback(Fallback { name, chain })
   } by {
-    next_rule_is_in_force(@situation, @directory, @was_visited, party, visit)
-    fallback_is_true(@situation, @directory, @causes, party, index, visit.chain, chain)
+    next_rule_is_in_force(@situation, @directory, @was_visited, party, visit, cause)
+    fallback_is_true(@situation, @directory, party, index, cause, visit.chain, chain)
   }
 
   if visit.may_fall_back {
@@ -653,6 +769,7 @@ fn Run.find_member(edit self, party: Id) -> Size? {
   claim never panics
   claim @only_moves_on(old self, party)
   claim @visits.at(party).next_route == (old @visits).at(party).next_route
+  claim @visits.at(party).cause == (old @visits).at(party).cause
   claim if result is some(index) {
     @is_next_member(party, index)
   } else {
@@ -696,8 +813,8 @@ fn Run.find_route(edit self, party: Id) -> (Size, Cause)? {
   claim never panics
   claim @only_moves_on(old self, party)
   claim @visits.at(party).next_member == (old @visits).at(party).next_member
-  claim if result is some((index, _)) {
-    @is_next_route(party, index)
+  claim if result is some((index, cause)) {
+    @is_next_route(party, index, cause)
   } else {
     has_no_rules_left(@situation, @directory.parties[party], @visits.at(party))
   }
@@ -723,17 +840,19 @@ fn Run.route_from(self, party: Id, start: Size, cause: Cause) -> Size {
   claim result >= start
     and if @directory.parties[party].routes.get(result) is some(route) {
       @links.is_open(route.link_for(@visits.at(party).may_fall_back), @agenda.now)
-        and @situation.applies(route.rule, hop.name, hop.reason)
+        and @situation.applies(route.rule, cause, hop.reason)
     }
 
   claim every index, route in @directory.parties[party].routes {
-    if start <= index < result { is_behind(@situation, @was_visited, route, hop) }
+    if start <= index < result {
+      is_behind(@situation, @was_visited, route, cause, hop.reason)
+    }
   }
 
   routes = @directory.parties[party].routes
   reason = @visits.at(party).chain.last.reason
   may_fall_back = @visits.at(party).may_fall_back
-  proof rules_apply_alike(@situation, @directory, @causes, party, reason)
+  proof rules_apply_alike(@situation, routes, cause, reason)
   var index = start
   while index < routes.size
       and not (@links.is_open(routes[index].link_for(may_fall_back), @agenda.now)
@@ -751,21 +870,13 @@ fn Run.chain_to(self, party: Id, target: Id, reason: Reason, cutoff: Cutoff) -> 
 }
 
 fn Run.pass_on(edit self, origin: Origin, target: Id, take chain: Chain, may_fall_back: Bool) {
-  proved require @is_acting(origin.party) and Int(target) < @directory.parties.size
-  proved require @directory.destinations.get(origin.link) is some(:party(id)) and id == target
+  proved require @may_send(origin, target, chain, may_fall_back)
   proved require @links.is_open(origin.link, @agenda.now)
-  proved require chain.all_hops() == @visits.at(origin.party).chain.all_hops() + [chain.last]
-  proved require @situation.is_step(@visits.at(origin.party).chain.last, chain.last)
-  proved require if may_fall_back {
-    @visits.at(origin.party).may_fall_back and chain.last.reason != :member
-  }
-
-  proved require chain.last.name == @directory.parties[target].name
-  proved require chain.last.at <= @agenda.now and @is_now(chain.last)
 
   claim never panics except [out_of_steps]
   claim @follows(old self) and @keeps_acting(old self) and @keeps_its_place(old self)
   claim @work_left() < (old self).work_left() and @was_visited[target]
+  claim identical(@queues, old @queues)
 
   has_arrived = @send(origin, target, chain, may_fall_back)
   @links.follow(origin.link, @agenda.now)
@@ -774,6 +885,13 @@ fn Run.pass_on(edit self, origin: Origin, target: Id, take chain: Chain, may_fal
 
 // Returns false if the target is skipped without a visit.
 fn Run.send(edit self, origin: Origin, target: Id, take chain: Chain, may_fall_back: Bool) -> Bool {
+  proved require @may_send(origin, target, chain, may_fall_back)
+
+  claim never panics except [out_of_steps]
+  claim @follows(old self) and @keeps_acting(old self) and @keeps_its_place(old self)
+  claim @work_left() <= (old self).work_left() + 2 and @was_visited[target]
+  claim identical(@queues, old @queues) and identical(@links, old @links)
+
   if @refusal(origin.party, target) is some(why) {
     if why == :in_progress { @wait_for(origin.party, target, chain) } else { @skip(chain, why) }
     return false
@@ -790,6 +908,7 @@ fn Run.wait_for(edit self, party: Id, target: Id, take chain: Chain) {
   proved require @is_acting(party) and @was_visited.get(target) == true and @is_now(chain.last)
   proved require chain.last.name == @directory.parties[target].name
   proved require sender_of(chain) == @directory.parties[party].name
+  proved require @is_within(party, chain.last)
 
   claim never panics
   claim @follows(old self)
@@ -822,6 +941,7 @@ fn Run.refusal(self, party: Id, target: Id) -> SkipReason? {
 // A visit was stopped if a limit has left it with members or rules to try.
 fn Run.leave(edit self, party: Id, was_stopped: Bool) {
   proved require @is_acting(party) and @visits.is_alone(party)
+  proved require @waits_until[party] <= @agenda.now and not @queues.has(party)
   proved require if was_stopped {
     not @ignores_limits and is_late(@situation, @directory, party, @visits.at(party), @agenda.now)
   } else {
@@ -841,6 +961,7 @@ fn Run.leave(edit self, party: Id, was_stopped: Bool) {
 
   if was_stopped { @stopped.push_back((party, @visits.at(party))) }
 
+  proof none_is_beneath(@visits, party)
   came_by = @visits.at(party).origin
   is_cut_short = @visits.end(party, was_stopped)
   @acting = proof_only(came_by?.party)

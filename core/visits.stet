@@ -13,8 +13,9 @@ internal data Origin { party: Id, link: Size }
 internal data Visit {
   chain: Chain,
   origin: Origin?,
-  may_fall_back: Bool,   // Whether nobody above has anything to try after this visit.
-  cause: Cause? = none,  // Why the party doesn't take it. A group has none until its rules begin.
+  may_fall_back: Bool,  // Whether nobody above has anything to try after this visit.
+  // Why the party doesn't take it. If none, that's decided when its rules begin.
+  cause: Cause? = none,
   next_member: Size = 0,
   next_route: Size = 0,
 }
@@ -156,7 +157,24 @@ internal fn Visits.move_on(edit self, party: Id, next_member: Size, next_route: 
 internal fn Visits.set_cause(edit self, party: Id, cause: Cause) {
   proved require @get(party) is not none
 
+  claim never panics
+  claim @count() == (old self).count()
+  claim (old self).get(party) is some(was) and @get(party) == Visit { ..was, cause }
+  claim every other: Id {
+    (other == party or @get(other) == (old self).get(other))
+      and @is_alone(other) == (old self).is_alone(other)
+  }
+
   @nodes[party].visit.cause = cause
+  prove every other: Id { started_by(@nodes, other) == started_by(old @nodes, other) }
+}
+
+internal proof fn none_is_beneath(visits: Visits, party: Id) {
+  require visits.is_alone(party)
+
+  claim every other: Id { visits.get(other)?.origin?.party != party }
+
+  prove started_by(visits.nodes, party) == 0
 }
 
 // Visits can't all be waiting, since the deepest has nothing to wait for.

@@ -10,7 +10,8 @@ spec fn has_no_members_left(party: Party, visit: Visit) -> Bool {
 spec fn has_no_rules_left(situation: Situation, party: Party, visit: Visit) -> Bool {
   if party.routes.get(visit.next_route) is some(route) {
     route.destination is :fallback(_)
-      and situation.applies(route.rule, party.name, visit.chain.last.reason)
+      and visit.cause is some(cause)
+      and situation.applies(route.rule, cause, visit.chain.last.reason)
   }
 }
 
@@ -26,8 +27,8 @@ spec fn is_late(
   hop = visit.chain.last
   hop.cutoff.at <= time
     or (has_no_rules_left(situation, owner, visit)
-      and (has_no_members_left(owner, visit)
-        or (owner.kind is :group(team) and hop.at + team.limit <= time)))
+      and owner.kind is :group(team)
+      and hop.at + team.limit <= time)
 }
 
 // The item has been to everyone that this party always leads to.
@@ -52,6 +53,7 @@ proof fn nothing_left_is_done(
   require identical(situation.roster, directory.roster)
     and directory.parties.get(Int(party))?.name == visit.chain.last.name
   require has_visited(situation, directory, was_visited, party, visit)
+  require if visit.cause is some(cause) { situation.has_had(visit.chain.last, cause, forever) }
   require has_no_members_left(directory.parties[party], visit)
     and has_no_rules_left(situation, directory.parties[party], visit)
 
@@ -75,13 +77,19 @@ proof fn sure_ways_are_visited(run: Run, recipient: Id, way: [Text], index: Int)
   if index > 0 { sure_ways_are_visited(run, recipient, way, index - 1) }
 }
 
-proof fn nobody_is_left_out(run: Run, recipient: Id, flags: [Unreachable]) {
-  require run.is_over(recipient) and every _, flag in run.unreachable { flags.has(flag) }
+proof fn nobody_is_left_out(run: Run, recipient: Id, offers: [Offer], flags: [Unreachable]) {
+  require run.is_over(recipient) and every name: Text {
+    if run.timeline.has(name) or run.unreachable.has(name) {
+      offers.any(offer => offer.person == name) or flags.any(flag => flag.person == name)
+    }
+  }
 
-  claim run.situation.leaves_nobody_out(run.timeline.offers, flags)
+  claim run.situation.leaves_nobody_out(offers, flags)
 
   prove every way: List<Text> {
-    if run.situation.is_sure_way(way) and way.last() is some(name) and run.situation.is_free(name) {
+    if run.situation.is_sure_way(way)
+        and way.last() is some(name)
+        and run.situation.is_always_free(name) {
       run.timeline.has(name) or run.unreachable.has(name)
     }
   } by {

@@ -3,7 +3,7 @@
 part of status
 
 // Nobody has a cause that they shouldn't.
-spec fn is_justified(directory: Directory, statuses: Map<Text, Status>, found: [Cause]) -> Bool {
+spec fn is_justified(directory: Directory, statuses: Snapshot, found: [Cause]) -> Bool {
   found.size == directory.parties.size and every index, party in directory.parties {
     (found[index] == :absent or includes(directory.roster, statuses, party.name, found[index]))
       and if party.kind is :person(_) { found[index] == own_cause(statuses, party.name) }
@@ -31,13 +31,7 @@ spec fn is_complete(directory: Directory, found: [Cause]) -> Bool {
   }
 }
 
-proof fn found_at(
-  roster: Roster,
-  statuses: Map<Text, Status>,
-  name: Str,
-  cause: Cause,
-  depth: Depth,
-) {
+proof fn found_at(roster: Roster, statuses: Snapshot, name: Str, cause: Cause, depth: Depth) {
   require includes_within(roster, statuses, name, cause, depth.levels)
 
   claim includes(roster, statuses, name, cause)
@@ -45,7 +39,7 @@ proof fn found_at(
 
 proof fn group_includes(
   directory: Directory,
-  statuses: Map<Text, Status>,
+  statuses: Snapshot,
   member: Id,
   group: Id,
   cause: Cause,
@@ -72,7 +66,7 @@ proof fn group_includes(
 
 proof fn nothing_is_missed(
   directory: Directory,
-  statuses: Map<Text, Status>,
+  statuses: Snapshot,
   found: [Cause],
   index: Int,
   cause: Cause,
@@ -96,7 +90,7 @@ proof fn nothing_is_missed(
   }
 }
 
-proof fn causes_are_true(directory: Directory, statuses: Map<Text, Status>, found: [Cause]) {
+proof fn causes_are_true(directory: Directory, statuses: Snapshot, found: [Cause]) {
   require is_justified(directory, statuses, found) and is_complete(directory, found)
 
   claim every index, party in directory.parties {
@@ -117,5 +111,174 @@ proof fn causes_are_true(directory: Directory, statuses: Map<Text, Status>, foun
     } by {
       nothing_is_missed(directory, statuses, found, index, :busy, depth.levels)
     }
+  }
+}
+
+// Each of these is a group, and all of its people are the root's too.
+spec fn are_within(directory: Directory, statuses: Snapshot, root: Id, seen: Set<Id>) -> Bool {
+  Int(root) < directory.parties.size and every id in seen {
+    Int(id) < directory.parties.size
+      and directory.parties[id].kind is :group(_)
+      and every cause: Cause {
+        if includes(directory.roster, statuses, directory.parties[id].name, cause) {
+          includes(directory.roster, statuses, directory.parties[root].name, cause)
+        }
+      }
+  }
+}
+
+// The party is a group that has been seen, or a person who adds nothing to the cause so far.
+spec fn is_counted(
+  directory: Directory,
+  statuses: Snapshot,
+  seen: Set<Id>,
+  cause: Cause,
+  id: Id,
+) -> Bool {
+  party = directory.parties.get(Int(id)) else return false
+  if party.kind is :group(_) { return seen.has(id) }
+  own_cause(statuses, party.name) == :absent or own_cause(statuses, party.name) == :busy == cause
+}
+
+spec fn is_searched(
+  directory: Directory,
+  statuses: Snapshot,
+  seen: Set<Id>,
+  cause: Cause,
+  id: Id,
+) -> Bool {
+  directory.parties.get(Int(id)) is some(group) and every member in group.members() {
+    is_counted(directory, statuses, seen, cause, member.party)
+  }
+}
+
+proof fn member_is_within(directory: Directory, statuses: Snapshot, group: Id, member: Id) {
+  require directory.parties.get(Int(group)) is some(party)
+    and any each in party.members() { each.party == member }
+
+  claim Int(member) < directory.parties.size
+
+  spec name = directory.parties[member].name
+  claim every cause: Cause {
+    if includes(directory.roster, statuses, name, cause) {
+      includes(directory.roster, statuses, directory.parties[group].name, cause)
+    }
+  } by {
+    group_includes(directory, statuses, member, group, cause)
+  }
+
+  claim if directory.parties[member].kind is :person(_) {
+    includes(directory.roster, statuses, name, own_cause(statuses, name))
+  } by {
+    found_at(directory.roster, statuses, name, own_cause(statuses, name), Depth { levels: 0 })
+  }
+}
+
+proof fn few_are_seen(directory: Directory, seen: Set<Id>) {
+  require every id in seen { Int(id) < directory.parties.size }
+
+  claim seen.size <= directory.parties.size
+
+  pigeonhole_in_range(seen.keys(), id => Int(id), 0, directory.parties.size)
+}
+
+proof fn nobody_is_unseen(
+  directory: Directory,
+  statuses: Snapshot,
+  seen: Set<Id>,
+  cause: Cause,
+  id: Id,
+  wanted: Cause,
+  levels: Int,
+) {
+  require every group in seen { is_searched(directory, statuses, seen, cause, group) }
+  require is_counted(directory, statuses, seen, cause, id)
+  require includes_within(directory.roster, statuses, directory.parties[id].name, wanted, levels)
+  decreases max(levels, 0)
+
+  claim wanted == :absent or wanted == :busy == cause
+
+  party = directory.parties[id]
+  if party.kind is :group(team) {
+    if directory.roster.members(party.name)
+          .find_where(name => includes_within(directory.roster, statuses, name, wanted, levels - 1))
+        is some(at) {
+      nobody_is_unseen(directory, statuses, seen, cause, team.members[at].party, wanted, levels - 1)
+    }
+  }
+}
+
+proof fn search_is_complete(
+  directory: Directory,
+  statuses: Snapshot,
+  seen: Set<Id>,
+  cause: Cause,
+  root: Id,
+) {
+  require every group in seen { is_searched(directory, statuses, seen, cause, group) }
+  require is_counted(directory, statuses, seen, cause, root)
+
+  spec name = directory.parties[root].name
+  claim every wanted: Cause {
+    if includes(directory.roster, statuses, name, wanted) {
+      wanted == :absent or wanted == :busy == cause
+    }
+  } by {
+    prove every depth: Depth {
+      if includes_within(directory.roster, statuses, name, wanted, depth.levels) {
+        wanted == :absent or wanted == :busy == cause
+      }
+    } by {
+      nobody_is_unseen(directory, statuses, seen, cause, root, wanted, depth.levels)
+    }
+  }
+}
+
+internal proof fn person_has_own_cause(roster: Roster, statuses: Snapshot, name: Str) {
+  require roster.person(name) is not none
+
+  claim true_cause(roster, statuses, name) == own_cause(statuses, name)
+
+  found_at(roster, statuses, name, own_cause(statuses, name), Depth { levels: 0 })
+}
+
+proof fn includes_alike(
+  roster: Roster,
+  a: Snapshot,
+  b: Snapshot,
+  name: Str,
+  cause: Cause,
+  levels: Int,
+) {
+  require every person: Text { own_cause(a, person) == own_cause(b, person) }
+  decreases max(levels, 0)
+
+  claim includes_within(roster, a, name, cause, levels)
+    == includes_within(roster, b, name, cause, levels)
+
+  if levels > 0 {
+    prove every member in roster.members(name) {
+      includes_within(roster, a, member, cause, levels - 1)
+        == includes_within(roster, b, member, cause, levels - 1)
+    } by {
+      includes_alike(roster, a, b, member, cause, levels - 1)
+    }
+  }
+}
+
+internal proof fn causes_stay(roster: Roster, presence: Presence, name: Str, at: Duration) {
+  require presence.changes.is_empty()
+
+  spec first = Snapshot { presence, at: 0s }
+  spec later = Snapshot { presence, at }
+  claim true_cause(roster, later, name) == true_cause(roster, first, name)
+
+  prove every cause: Cause {
+    every depth: Depth {
+      includes_within(roster, first, name, cause, depth.levels)
+        == includes_within(roster, later, name, cause, depth.levels)
+    }
+  } by {
+    includes_alike(roster, first, later, name, cause, depth.levels)
   }
 }

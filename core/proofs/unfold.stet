@@ -2,25 +2,26 @@
 
 part of unfold
 
-// The directory and the causes are those of the situation.
+// The directory, the schedule and the causes are those of the situation.
 internal spec fn describes(
   situation: Situation,
   directory: Directory,
+  schedule: Schedule,
   causes: SideTable<Id, Cause>,
 ) -> Bool {
   opaque
 
   claim if result {
-    causes.size == directory.parties.size and identical(situation.roster, directory.roster)
+    causes.size == directory.parties.size
+      and identical(situation.roster, directory.roster)
+      and identical(situation.presence, schedule.presence)
   }
 
   identical(situation.roster, directory.roster)
+    and identical(situation.presence, schedule.presence)
     and causes.size == directory.parties.size
     and every index, party in directory.parties {
-      causes.items[index] == situation.cause(party.name)
-        and if party.kind is :person(_) {
-          (causes.items[index] == :unanswered) == situation.is_free(party.name)
-        }
+      causes.items[index] == situation.cause(party.name, 0s)
     }
 }
 
@@ -31,7 +32,7 @@ spec fn leads_to(situation: Situation, directory: Directory, party: Id, chain: C
     and situation.is_true_way(chain.all_hops())
 }
 
-// The visit's chain has come to this party by now.
+// The visit's chain has come to this party by now, and its cause is one that the party has had.
 spec fn is_at(
   situation: Situation,
   directory: Directory,
@@ -41,6 +42,7 @@ spec fn is_at(
 ) -> Bool {
   leads_to(situation, directory, party, visit.chain)
     and visit.chain.last.at <= now
+    and (if visit.cause is some(cause) { situation.has_had(visit.chain.last, cause, now) })
     and (if visit.may_fall_back { has_no_member(visit.chain.all_hops()) })
     and if visit.origin is some(origin) {
       directory.destinations.get(origin.link) is some(:party(id)) and id == party
@@ -66,18 +68,22 @@ spec fn has_visited(
       if index < visit.next_member { was_visited.get(member.party) == true }
     })
     and every index, route in owner.routes {
-      if index < visit.next_route { is_behind(situation, was_visited, route, visit.chain.last) }
+      if index < visit.next_route {
+        visit.cause is some(cause)
+          and is_behind(situation, was_visited, route, cause, visit.chain.last.reason)
+      }
     }
 }
 
-// The rule doesn't apply at this hop, or else it leads to a party that has had the item.
+// The rule doesn't apply, or else it leads to a party that has had the item.
 spec fn is_behind(
   situation: Situation,
   was_visited: SideTable<Id, Bool>,
   route: Route,
-  hop: Hop,
+  cause: Cause,
+  arrived: Reason,
 ) -> Bool {
-  if situation.applies(route.rule, hop.name, hop.reason) {
+  if situation.applies(route.rule, cause, arrived) {
     route.destination is :party(target) and was_visited.get(target) == true
   }
 }
@@ -135,13 +141,50 @@ spec fn Run.is_next_member(self, party: Id, index: Int) -> Bool {
     and @links.is_open(member.link, @agenda.now)
 }
 
-spec fn Run.is_next_route(self, party: Id, index: Int) -> Bool {
+spec fn Run.is_next_route(self, party: Id, index: Int, cause: Cause) -> Bool {
   @visits.get(party) is some(visit)
     and visit.next_route == index
+    and visit.cause == cause
     and @directory.parties.get(Int(party)) is some(owner)
     and owner.routes.get(index) is some(route)
     and @links.is_open(route.link_for(visit.may_fall_back), @agenda.now)
-    and @situation.applies(route.rule, visit.chain.last.name, visit.chain.last.reason)
+    and @situation.applies(route.rule, cause, visit.chain.last.reason)
+}
+
+// The acting party may send the item to the target now, by this chain.
+spec fn Run.may_send(self, origin: Origin, target: Id, chain: Chain, may_fall_back: Bool) -> Bool {
+  @acting == origin.party
+    and @visits.get(origin.party) is some(visit)
+    and @directory.parties.get(Int(target))?.name == chain.last.name
+    and @directory.destinations.get(origin.link) is some(:party(id))
+    and id == target
+    and chain.all_hops() == visit.chain.all_hops() + [chain.last]
+    and @situation.is_step(visit.chain.last, chain.last)
+    and (if may_fall_back { visit.may_fall_back and chain.last.reason != :member })
+    and chain.last.at <= @agenda.now
+    and @is_now(chain.last)
+    and @is_within(origin.party, chain.last)
+}
+
+// The flag's limit had run out by this time, and is one above it or above an offer, or ended a
+// wait.
+spec fn is_blamed(
+  flag: Unreachable,
+  offers: [Offer],
+  cut_off_waits: [Cutoff],
+  time: Duration,
+) -> Bool {
+  flag.cutoff.at <= time
+    and (flag.cutoff == flag.chain.last.cutoff
+      or cut_off_waits.has(flag.cutoff)
+      or any offer in offers { flag.cutoff == offer.chain.last.cutoff })
+}
+
+spec fn Run.keeps_the_plan(self, earlier: Run) -> Bool {
+  identical(@timeline, earlier.timeline)
+    and @skips == earlier.skips
+    and identical(@holds, earlier.holds)
+    and @cut_off_waits == earlier.cut_off_waits
 }
 
 // This is a later state of the same run.
@@ -149,9 +192,7 @@ spec fn Run.follows(self, earlier: Run) -> Bool {
   @agenda.now >= earlier.agenda.now
     and has_grown(earlier.was_visited, @was_visited)
     and (if @ignores_limits {
-      identical(@timeline, earlier.timeline)
-        and @skips == earlier.skips
-        and @stopped.size == earlier.stopped.size
+      @keeps_the_plan(earlier) and @stopped.size == earlier.stopped.size
     })
     and if earlier.outlasts_offers() { @outlasts_offers() }
 }
@@ -171,42 +212,24 @@ spec fn Run.keeps_its_place(self, earlier: Run) -> Bool {
   if @acting is some(party) { @visits.get(party) == earlier.visits.get(party) }
 }
 
-// Of the visits, all that has changed is the party's place in its lists of members and rules.
+// Of the visits, all that has changed is the party's cause, and its place in its lists.
 spec fn Run.only_moves_on(self, earlier: Run, party: Id) -> Bool {
   @visits.count() == earlier.visits.count()
     and @visits.is_alone(party) == earlier.visits.is_alone(party)
     and @visits.get(party) is some(visit)
     and earlier.visits.get(party) is some(was)
-    and visit == Visit { ..was, next_member: visit.next_member, next_route: visit.next_route }
+    and visit == Visit {
+      ..was,
+      cause: visit.cause,
+      next_member: visit.next_member,
+      next_route: visit.next_route,
+    }
 }
 
-proof fn person_is_described(
-  situation: Situation,
-  directory: Directory,
-  causes: SideTable<Id, Cause>,
-  id: Id,
-) {
-  require describes(situation, directory, causes) and Int(id) < directory.parties.size
-
-  spec party = directory.parties[id]
-  claim if party.kind is :person(rings_for) {
-    situation.roster.person(party.name)?.rings_for == rings_for
-      and (causes[id] == :unanswered) == situation.is_free(party.name)
-  }
-}
-
-proof fn rules_apply_alike(
-  situation: Situation,
-  directory: Directory,
-  causes: SideTable<Id, Cause>,
-  party: Id,
-  reason: Reason,
-) {
-  require describes(situation, directory, causes) and Int(party) < directory.parties.size
-
-  claim every route in directory.parties[party].routes {
-    route.rule.applies(causes[party], situation.item.from, reason)
-      == situation.applies(route.rule, directory.parties[party].name, reason)
+proof fn rules_apply_alike(situation: Situation, routes: [Route], cause: Cause, reason: Reason) {
+  claim every route in routes {
+    route.rule.applies(cause, situation.item.from, reason)
+      == situation.applies(route.rule, cause, reason)
   }
 }
 
@@ -216,6 +239,7 @@ proof fn next_rule_is_in_force(
   was_visited: SideTable<Id, Bool>,
   party: Id,
   visit: Visit,
+  cause: Cause,
 ) {
   spec hop = visit.chain.last
 
@@ -223,54 +247,55 @@ proof fn next_rule_is_in_force(
     and directory.parties.get(Int(party))?.name == hop.name
   require has_visited(situation, directory, was_visited, party, visit)
   require directory.parties[party].routes.get(visit.next_route) is some(route)
-    and situation.applies(route.rule, hop.name, hop.reason)
+    and visit.cause == cause
+    and situation.applies(route.rule, cause, hop.reason)
 
-  claim situation.is_in_force(hop.name, visit.next_route, hop.reason)
+  claim situation.is_in_force(hop.name, visit.next_route, cause, hop.reason)
 }
 
 proof fn membership_is_a_step(
   situation: Situation,
   directory: Directory,
-  causes: SideTable<Id, Cause>,
   party: Id,
-  index: Size,
+  member: Member,
   from: Hop,
   to: Hop,
   now: Duration,
 ) {
-  require describes(situation, directory, causes)
+  require identical(situation.roster, directory.roster)
     and directory.parties.get(Int(party))?.name == from.name
   require 0s <= from.at <= min(now, from.cutoff.at)
     and to.at == min(now, to.cutoff.at)
     and to.reason == :member
   require directory.parties[party].kind is :group(team)
-    and index < team.members.size
-    and to.name == directory.parties[team.members[index].party].name
+    and team.members.has(member)
+    and to.name == directory.parties[member.party].name
     and to.cutoff == from.cutoff.narrowed(members_cutoff(from, team)
       .narrowed(Cutoff { at: now + team.member_limit, limit: :member(from.name) }))
 
-  claim situation.is_step(from, to)
+  claim situation.is_step(from, to) and to.cutoff.at <= situation.group_cutoff(from).at
 }
 
 proof fn rule_is_a_step(
   situation: Situation,
   directory: Directory,
-  causes: SideTable<Id, Cause>,
   party: Id,
   index: Size,
+  cause: Cause,
   from: Hop,
   to: Hop,
   now: Duration,
 ) {
-  require describes(situation, directory, causes)
+  require identical(situation.roster, directory.roster)
     and directory.parties.get(Int(party))?.name == from.name
   require 0s <= from.at <= min(now, from.cutoff.at)
     and to.at == min(now, to.cutoff.at)
-    and to.reason == reason_for(causes[party])
+    and to.reason == reason_for(cause)
+    and situation.has_had(from, cause, now)
   require directory.parties[party].routes.get(index) is some(route)
     and route.destination is :party(target)
     and to.name == directory.parties[target].name
-    and situation.is_in_force(from.name, index, from.reason)
+    and situation.is_in_force(from.name, index, cause, from.reason)
     and to.cutoff == from.cutoff.narrowed(Cutoff {
       at: now + route.rule.limit,
       limit: :rule(RuleId { owner: from.name, index }),
@@ -282,23 +307,25 @@ proof fn rule_is_a_step(
 proof fn fallback_is_true(
   situation: Situation,
   directory: Directory,
-  causes: SideTable<Id, Cause>,
   party: Id,
   index: Size,
+  cause: Cause,
   above: Chain,
   chain: Chain,
 ) {
   spec from = above.last
   spec to = chain.last
 
-  require describes(situation, directory, causes) and leads_to(situation, directory, party, above)
+  require identical(situation.roster, directory.roster)
+    and leads_to(situation, directory, party, above)
   require has_no_member(above.all_hops()) and chain.all_hops() == above.all_hops() + [to]
   require from.at <= to.at < to.cutoff.at
     and to.cutoff == from.cutoff
-    and to.reason == reason_for(causes[party])
+    and to.reason == reason_for(cause)
+    and situation.has_had(from, cause, to.at)
   require directory.parties[party].routes.get(index) is some(route)
     and route.destination == :fallback(to.name)
-    and situation.is_in_force(from.name, index, from.reason)
+    and situation.is_in_force(from.name, index, cause, from.reason)
 
   claim situation.is_true_fallback(Fallback { name: to.name, chain })
 }

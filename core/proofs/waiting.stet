@@ -5,10 +5,18 @@ part of unfold
 // Returns the name before the chain's last.
 spec fn sender_of(chain: Chain) -> Text? { chain.all_hops().get(chain.length() - 2)?.name }
 
-// The party has sent the item to someone whose offer is open now, by a way that still has time.
+// The person's offer came before the skip. If both are at one instant, only someone who's always
+// free is sure to have had it first.
+spec fn was_offered_by(situation: Situation, skip: Skip, offers: [Offer]) -> Bool {
+  situation.is_always_free(skip.name)
+    or any offer in offers { offer.person == skip.name and offer.starts < skip.at }
+}
+
+// The party has sent the item to someone whose offer was open and still is, by a way that has time.
 spec fn Run.has_to_wait(self, party: Id) -> Bool {
   any skip in @skips {
     skip.why == :in_progress
+      and was_offered_by(@situation, skip, @timeline.offers)
       and sender_of(skip.chain) == @directory.parties.get(Int(party))?.name
       and @agenda.now < skip.chain.last.cutoff.at
       and any offer in @timeline.offers { offer.person == skip.name and @agenda.now < offer.ends }
@@ -35,15 +43,13 @@ spec fn are_ring_times(
 spec fn is_waited_for(
   chain: Chain,
   directory: Directory,
-  was_visited: SideTable<Id, Bool>,
   rings_until: SideTable<Id, Duration>,
   waits_until: SideTable<Id, Duration>,
 ) -> Bool {
   target = directory.find(chain.last.name) else return false
   name = sender_of(chain) else return false
   sender = directory.find(name) else return false
-  was_visited.get(target) == true
-    and rings_until.get(target) is some(rings)
+  rings_until.get(target) is some(rings)
     and waits_until.get(sender) is some(waits)
     and min(rings, chain.last.cutoff.at) <= waits
 }

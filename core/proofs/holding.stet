@@ -1,0 +1,48 @@
+// Why a hold comes to an end, and does so within its limits.
+
+part of unfold
+
+// A group that hasn't held counts for more than any queue has people.
+spec fn tries_left(has_held: SideTable<Id, Bool>, queues: Map<Id, Queue>) -> Int {
+  claim result >= 0
+
+  (1 << 57) * has_held.items.count(has => not has)
+    + queues.entry_list().sum(entry => entry.value.left())
+}
+
+// The queue is of members of a group that has the item.
+spec fn is_queue_at(directory: Directory, visits: Visits, party: Id, queue: Queue) -> Bool {
+  visits.get(party) is not none
+    and directory.parties.get(Int(party)) is some(group)
+    and every awaited in queue.people { group.members().has(awaited.member) }
+}
+
+// The queue's hold is listed, and its deadline is within the group's limits.
+spec fn is_listed(
+  situation: Situation,
+  visits: Visits,
+  holds: Map<Id, Hold>,
+  party: Id,
+  queue: Queue,
+) -> Bool {
+  holds.get(party) is some(hold)
+    and visits.get(party)?.chain == hold.chain
+    and queue.deadline <= situation.group_cutoff(hold.chain.last).at
+}
+
+// Returns the time by which the party has to go on, if it has the item.
+spec fn last_chance(
+  situation: Situation,
+  visits: Visits,
+  queues: Map<Id, Queue>,
+  party: Id,
+) -> Duration? {
+  hop = (try visits.get(party)).chain.last
+  if queues.has(party) { situation.group_cutoff(hop).at } else { hop.cutoff.at }
+}
+
+// What's done beneath this hop is over by the time that the party has to go on.
+spec fn Run.is_within(self, party: Id, hop: Hop) -> Bool {
+  @ignores_limits
+    or (last_chance(@situation, @visits, @queues, party) is some(last) and hop.cutoff.at <= last)
+}
