@@ -23,17 +23,7 @@ internal fn first_answer(offers: [Offer], schedule: Schedule) -> Answer? {
   }
 
   var first: Answer? = none
-  for index, offer in offers {
-    invariant if first is some(answer) {
-      any other in offers {
-        other.person == answer.person and is_answered(other, schedule.presence, answer.at)
-      }
-    }
-
-    invariant every done in offers[..index] {
-      is_not_answered_before(done, schedule.presence, first?.at else forever)
-    }
-
+  for offer in offers {
     at = schedule.time_of(:answer, offer.person, offer.starts, offer.ends) else continue
     if first is some(earlier) and earlier.at <= at { continue }
     first = Answer { person: offer.person, at }

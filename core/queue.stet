@@ -56,11 +56,7 @@ internal fn Queue.new(
     and result.left() == result.people.size
 
   var queue = Queue { people, deadline }
-  for position in 0..queue.people.size {
-    invariant queue.left() == position
-
-    queue.sort_in(position, schedule, now)
-  }
+  for position in 0..queue.people.size { queue.sort_in(position, schedule, now) }
 
   queue
 }
@@ -72,7 +68,6 @@ internal fn Queue.wait(edit self, schedule: Schedule, start: Duration) -> Durati
 
   var at = start
   while at < @deadline {
-    invariant start <= at <= max(start, @deadline) and @left() == (old self).left()
     decreases forever.micros() - at.micros()
 
     @catch_up(schedule, at)

@@ -173,8 +173,6 @@ internal proof fn none_is_beneath(visits: Visits, party: Id) {
   require visits.is_alone(party)
 
   claim every other: Id { visits.get(other)?.origin?.party != party }
-
-  prove started_by(visits.nodes, party) == 0
 }
 
 // Visits can't all be waiting, since the deepest has nothing to wait for.

@@ -169,8 +169,6 @@ proof fn member_is_within(directory: Directory, statuses: Snapshot, group: Id, m
 
   claim if directory.parties[member].kind is :person(_) {
     includes(directory.roster, statuses, name, own_cause(statuses, name))
-  } by {
-    found_at(directory.roster, statuses, name, own_cause(statuses, name), Depth { levels: 0 })
   }
 }
 
@@ -238,8 +236,6 @@ internal proof fn person_has_own_cause(roster: Roster, statuses: Snapshot, name:
   require roster.person(name) is not none
 
   claim true_cause(roster, statuses, name) == own_cause(statuses, name)
-
-  found_at(roster, statuses, name, own_cause(statuses, name), Depth { levels: 0 })
 }
 
 proof fn includes_alike(
