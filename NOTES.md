@@ -83,7 +83,8 @@ These are the finer points:
 - A hold begins when the group's members are done, if its limits leave any time. That's the group's
   one hold, even if it has nobody to wait for. Its people are fixed before anyone passes the item on at
   that instant, and someone who's listed twice is tried once.
-- A hold tries someone who was absent and has come free, if it hasn't stopped by then.
+- A hold tries someone who was absent and has come free, if it hasn't stopped by then. A try that a
+  limit cuts short isn't taken up again when the group is reached again.
 - Of two holds that wait for one person, the one that has been waiting longer tries them first.
 - A group's cause comes from its members' own statuses, through any nested groups, and not from
   those that they forward to. A group with no members is absent.
@@ -96,4 +97,4 @@ These are the finer points:
 - Names and senders are compared exactly as they're spelled. An anonymous sender is on no list, and
   an empty `when`, `arrived` or `:only` list matches nothing.
 - A limit that's left out is `forever`, the longest Duration. A plan that gets that far is out of
-  time.
+  time, so whoever comes after a ringing or a hold that lasts `forever` is flagged.

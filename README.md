@@ -2,13 +2,14 @@
 A Stet package that works out who is tried, and when, as a call, a request or an assignment is
 passed along. You give it each person's and group's forwarding rules, and everyone's status. It
 returns a timeline of offers that ends with an acceptance, a fallback or a failure, and flags the
-people whom a time limit keeps from ever being tried. It only plans: it reads no clock and sends
-nothing.
+people whom a time limit keeps from ever being tried. When someone declines or their status changes,
+you can plan the same item again, and its past stays as it was. It only plans: it reads no clock and
+sends nothing.
 
 Add it to your program with `stet add PATH/TO/THIS/FOLDER local/forwarding`.
 
 ```stet
-import local/forwarding { Directory, Group, Item, Person, Rule, Status }
+import local/forwarding { Change, Directory, Group, Item, Person, Rule, Status }
 
 fn main() {
   people = [
@@ -28,7 +29,8 @@ fn main() {
 
   directory = Directory(people, [desk])
   statuses = Map<Text, Status>.of_pairs([("ann", :busy), ("cat", :answers_after(12s))])
-  plan = forwarding.plan(directory, Item { to: "ann", from: "a customer" }, statuses)
+  item = Item { to: "ann", from: "a customer" }
+  plan = forwarding.plan(directory, item, statuses)
   Console.print("{plan}")
 }
 ```
@@ -42,14 +44,33 @@ never reached: dan, because of the limit of desk at 30s [ann -busy-> desk -membe
 ```
 demo/main.stet is a larger example.
 
+## Planning again
+Say that Bob declines 3 seconds in. Plan the same item again, with the statuses that it arrived to,
+and all the changes since:
+```stet
+  changes = [Change { person: "bob", at: 3s, status: :declines_after(0s) }]
+  Console.print("{forwarding.plan(directory, item, statuses, changes)}")
+```
+```text
+   0s  skip ann: busy [ann]
+   0s  offer to bob: declined at 3s [ann -busy-> desk -member-> bob]
+   3s  skip ann: circular [ann -busy-> desk -member-> bob -unanswered-> ann]
+   3s  offer to cat: accepted at 15s [ann -busy-> desk -member-> cat]
+  15s  accepted by cat
+```
+A change never alters the plan before its time, so no limit starts again and nobody is rung twice.
+Earlier offers, skips and holds stay as they were, apart from how those that are still open end. The
+flags can differ.
+
 ## What goes in
 | Type | Fields |
 |-|-|
 | `Person` | `name`, `rings_for` and `rules` |
-| `Group` | `name`, `members` (people or groups), `order` (`:together` or `:in_turn`), `limit` for all the members, `member_limit` for each, and `rules` |
+| `Group` | `name`, `members` (people or groups), `order` (`:together` or `:in_turn`), `limit` for all the members, `member_limit` for each, `hold_time`, and `rules` |
 | `Rule` | `to` (`:party(name)` or `:fallback(name)`), `limit`, and the three conditions below |
 | `Item` | `to`, `from` (`none` if it's anonymous), `reason` for its arrival, `limit`, and a `fallback` for when nothing else takes it |
-| `Status` | `:answers_after(delay)`, `:no_answer`, `:busy` or `:absent`. **A person with no status counts as `:no_answer`.** |
+| `Status` | `:answers_after(delay)`, `:declines_after(delay)`, `:no_answer`, `:busy` or `:absent`. The first three are free. **A person with no status counts as `:no_answer`.** |
+| `Change` | `person`, `at` (the time since the item's arrival) and their new `status`. Changes can be given in any order |
 
 | A rule's condition | It applies if |
 |-|-|
@@ -57,29 +78,38 @@ demo/main.stet is a larger example.
 | `from: :only(names)` or `:except(names)` | the item's sender is, or isn't, on the list |
 | `arrived: [:direct, :member, :busy, :absent, :unanswered]` | that's why the item came to its owner: it was addressed to them, came through a group, or was forwarded for that cause |
 
-Conditions and limits can be left out. Ring times and limits have to be more than zero, so check one
-that comes from a user with `Span.of(duration)`, and a delay with `Delay.of(duration)`.
+Conditions, limits and hold times can be left out. Ring times, limits and hold times have to be more
+than zero, so check one that comes from a user with `Span.of(duration)`. Check a delay, or a change's
+time, with `Delay.of(duration)`.
 
 Build a `Directory` once, and plan any number of items with it. It fails with a `DirectoryError` for
 a name that's used twice or isn't defined. `plan` fails with a `PlanError` for an unknown recipient,
-or a status for anyone but a person in the directory.
+a status or a change for anyone but a person in the directory, or two changes for one person at one
+time.
 
 ## What comes out
 | A `Plan`'s field | What it holds |
 |-|-|
 | `offers` | Each offer's `person`, `starts`, `ends`, `outcome` and `chain`, in order of their start |
 | `skips` | Where the item arrived and wasn't offered, and `why` |
+| `holds` | Each hold that takes any time, with its `group`, `starts`, `ends` and `chain`, in order of their start |
 | `ending`, `ends` | `:accepted(person)`, `:fallback(…)`, `:failed(:nobody_left)` or `:failed(:out_of_time)`, and when |
-| `unreachable` | Each free `person` who gets no offer even if nobody answers, the `cutoff` that's to blame, and the `chain` that would have led there |
+| `unreachable` | Each `person` whom a limit keeps from an offer even if nobody answers, the `cutoff` that's to blame, and the `chain` that would have led there |
 
 Times are counted from the item's arrival. `chain.hops()` lists each party on the way, with the
 reason, the time, and the first limit above it to run out.
 
 ## How rules unfold
-- A person who's free is offered the item, and their rules apply when the ringing ends. Those of
-  someone who's busy or absent apply at once.
-- A group's rules apply when its members are done, or its `limit` runs out. It counts as absent if
-  all of its members are, as busy if none is free, and otherwise as unanswered.
+- A person who's free when the item comes is offered it, and their rules apply when the ringing ends.
+  Those of someone who's busy or absent apply at once, and that skip doesn't use up their one offer.
+- A decline ends an offer as `declined`, and the person's rules for unanswered apply then. Becoming
+  busy or absent ends it as `interrupted`, and their rules for that cause apply.
+- A change takes effect before anything else at its instant. But a decline or a change is too late
+  for an offer that rings out or is cut off at that instant. A delay counts from the offer's start, or
+  from the change that set it if that's later.
+- A group's rules apply when its members and any hold are done, or its `limit` runs out. It counts as
+  absent if all of its members are then, as busy if none is free, and otherwise as unanswered. A person
+  or a group keeps its cause while it goes through its rules.
 - Every rule that applies is tried, in order, and each is followed to its end before the next. A
   fallback ends its owner's list.
 - A fallback is passed over if it's beneath a group's member, or if anyone above it has another rule
@@ -100,31 +130,46 @@ reason, the time, and the first limit above it to run out.
   together share a nested group, or a busy member whose stand-in is ringing, one's overflow can take
   the item during that ringing.
 
-A person is flagged if they'd get an offer with all the limits lifted, or if going on from where a
-limit stopped the item leads to them. With `arrived` conditions it matters which way comes first, and
-that leaves a very rare gap. Lifting just some limits can reach a person who isn't flagged, and a
-flagged person may be one whom no longer limit would reach.
+A group with a `hold_time` holds the item when its members are done, for its own people who have had
+no offer yet and aren't on its chain. People in nested groups don't count, and it holds an item once.
+- It tries each of them once, when they're free, as a member and with a fresh member limit. A group
+  in turn tries the first listed who's free, and one together tries all who are. It looks again when
+  that try, with all its forwarding, is over.
+- It waits for someone who's busy, whether or not they're known to come free. It stops when none of
+  those left is free or busy, or the hold time has passed. A try that's under way then runs on.
+- The group's `limit`, and those above it, cover the hold.
+
+A person is flagged if they'd get an offer with all the limits lifted, and with the same declines,
+changes and hold times. If there are no changes, they're also flagged if going on from where a limit
+stopped the item leads to them. With `arrived` conditions it matters which way comes first, and that
+leaves a very rare gap. Lifting just some limits can reach a person who isn't flagged, and a flagged
+person may be one whom no longer limit would reach.
 
 NOTES.md has the finer points, such as ties.
 
 ## What's proved, and what's tested
-These are proved of `plan`, for every directory, item and set of statuses. The claims are in
-forwarding.stet, and core/situation.stet defines their terms from the people and groups that you
+These are proved of `plan`, for every directory, item and set of statuses and changes. The claims are
+in forwarding.stet, and core/situation.stet and core/presence.stet define their terms from what you
 gave, without calling the planner. The one about waiting is on `Run.step`, in core/unfold.stet.
 - **It returns.** It doesn't run for ever, however the rules loop, and doesn't panic, short of
-  running out of memory or taking 2^63 steps. A name is all that it refuses: an unknown recipient, or
-  a status for anyone but a known person.
-- **Nobody gets two offers,** and nobody who's busy or absent gets one.
+  running out of memory or taking 2^63 steps. All that it refuses is an unknown recipient, a status
+  or a change for anyone but a known person, and two changes for one person at one time.
+- **Nobody gets two offers,** and no offer starts or is open while its person is busy or absent.
 - **Each offer's chain is true.** It runs from the recipient to that person without a loop, and each
-  step is a membership, or a rule that applies and comes after no fallback that does. That includes
-  a group's cause, however groups nest.
+  step is a membership, or a rule that applies and comes after no fallback that does. The rule's cause
+  is one that its owner had between the two steps, however groups nest. If statuses change in that
+  time, which of those causes it is is only tested.
 - **Limits hold.** Each cutoff on that chain is the first to run out of the limits that you set above
-  it. The offer starts before then, and lasts until its ringing ends, its cutoff comes or someone
-  accepts, whichever is first. The plan ends by the item's limit, and no offer outlasts the plan.
-- **Nobody goes on too soon.** Whoever has skipped a person as `in_progress` takes no further step
-  while that person's offer is open and the way to them has time. A group's members together count
+  it. The offer starts before then, and lasts until its ringing ends, its person declines or stops
+  being free, its cutoff comes or someone accepts, whichever is first. The plan ends by the item's
+  limit, and no offer outlasts the plan.
+- **Limits cover holds.** A hold is by a group that has a hold time, at the end of a true chain. It
+  outlasts neither that group's limit, nor any above it, nor the plan.
+- **Nobody goes on too soon.** Whoever has skipped a ringing person as `in_progress` takes no further
+  step while that offer is open and the way to them has time. A group's members together count
   as one step. That such a way is skipped for that reason, and goes on as soon as it may, is only
-  tested.
+  tested. So is waiting for an offer that starts at the skip's own instant, if its person is busy or
+  absent at some other time.
 - **An acceptance is that person's answer,** during their offer. No offer stays open past the time
   when its person would answer.
 - **A fallback is the item's own, or that of a rule that applies** at the end of a true chain, in time
@@ -132,32 +177,39 @@ gave, without calling the planner. The one about waiting is on `Run.step`, in co
   it fails at the item's limit.
 - **No fallback is wasted.** A plan never fails, or uses the item's own fallback, while it lists one
   as passed over that's beneath no member and still in time.
-- **A flag is for a free person who has no offer,** at the end of a true chain.
-- **Nobody is left out,** in a plan that nobody accepts. Each free person whom the rules lead to has
-  an offer or a flag, each flag blames a limit that had run out by the end, and the plan ends when its
-  last offer does, or at once if it has none. This proof leaves out the ways that depend on an
-  `arrived` condition. It doesn't say that every way to a flagged person runs out of time, and where
-  ways meet or loop, one may not (NOTES.md).
+- **A flag is for a person who has no offer,** and is free at some time, at the end of a true chain.
+- **Nobody is left out,** in a plan that nobody accepts. Each person who's always free, and whom the
+  rules lead to, has an offer or a flag. Each flag blames a limit that had run out by the end, and the
+  plan ends when its last offer or hold does, or at once if it has none. This proof leaves out the ways
+  that depend on an `arrived` condition, or on a cause that changes. It doesn't say that every way to
+  a flagged person runs out of time, and where ways meet or loop, one may not (NOTES.md).
 
 `Directory` is proved to refuse just the names that are used twice or aren't defined, and to hold
 what you gave it. It and the package's other calls are proved to pass their bounds checks, unless a
 count overflows, as with 2^32 parties. `stet add` still mentions those counts, the `panic` for a
-2^63rd step, and the four loops whose end takes a claim to prove.
+2^63rd step, and the loops whose end takes a claim to prove.
 
 These are only tested:
 
 | What | How |
 |-|-|
 | The order of offers and when each starts, together or in turn, and each one's `outcome`. Who is offered where an `arrived` condition decides it, and before an acceptance. Ties and skips. That a rule's fallback is used when it's due, which are passed over, and which of those a plan goes back to, and when | Examples, and a plain replay of the rules (tests/replay.tests), which has to give the same plan, apart from flags, on random directories full of loops. A second, recursive model checks those without loops |
-| That whoever would get an offer without the limits is flagged, whatever the `arrived` conditions, and that an answer changes no flag | Random directories full of loops |
-| That a flagged person would get an offer without the limits | Random trees, and random loops with no `arrived` conditions. Otherwise it can very rarely be false (see above) |
+| When a hold begins and stops, whom it tries and when, and that a group holds only once. The cause that rules apply for where statuses change | Examples, and the same replay on random directories with declines, changes and holds |
+| That a change never alters the plan before its time | Those random directories, planned with and without each change |
+| That whoever would get an offer without the limits is flagged, whatever the `arrived` conditions and changes, and that an answer changes no flag | Random directories full of loops |
+| That a flagged person would get an offer without the limits | Random trees, and random loops that have changes or no `arrived` conditions. Otherwise it can very rarely be false (see above) |
 | Which of the limits that ran out a flag blames | Examples, and random trees |
 | The text of a plan or an error | Examples |
 
 ## Size
 The package sets no limit. test/large.stet plans for a group or a chain of 100,000 people in about
-0.2 s, and for 500 people who all forward to each other in about 1 s. If any rule has an `arrived`
-condition and a limit runs out, the flags take a second pass, which about doubles the time.
+0.2 s, and for 500 people who all forward to each other in about 1 s. If there are changes, or any rule
+has an `arrived` condition, and a limit runs out, the flags take a second pass, which about doubles
+the time. A hold for 100,000 people with a change each takes about 0.2 s, and 100,000 holds 0.6 s.
+
+If there are changes, a group that has rules looks through its members and nested groups for its
+cause, until it finds someone who's free. So groups with rules that are nested 10,000 deep take 1 s,
+and 30,000 deep take 11 s.
 
 Coming to a party again takes time in proportion to the chain's length, and to that party's members
 and rules. So a chain whose people all forward to one operator as well takes 0.2 s for 10,000 people,

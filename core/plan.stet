@@ -45,8 +45,8 @@ pub data Skip { name: Text, at: Duration, why: SkipReason, chain: Chain }
 // on.
 pub data Hold { group: Text, starts: Duration, ends: Duration, chain: Chain }
 
-// Someone who's free, and gets no offer even if nobody answers, because a limit runs out first. The
-// chain is the way that the item would have come.
+// Someone who gets no offer even if nobody answers, because a limit runs out. The chain is the way
+// that the item would have come.
 pub data Unreachable { person: Text, cutoff: Cutoff, chain: Chain }
 
 pub type Failure =

@@ -1,5 +1,5 @@
-import forwarding { Directory, Group, Item, Rule }
-import ./helpers { call, fallback, in_turn, people, person, to, together }
+import forwarding { Directory, Group, Item, Person, Rule }
+import ./helpers { call, change, fallback, in_turn, people, person, to, together }
 
 test "a plan prints its events in order, then its ending, and then its flags" {
   desk = Group { ..in_turn("desk", ["ann", "bob", "cat"], [fallback("box")]), limit: 30s }
@@ -45,4 +45,19 @@ test "a rule is numbered from 1 in text" {
   directory = Directory([person("ann", [Rule { to: :party("bob"), limit: 5s }]), person("bob")])
   expect "{call(directory, "ann").offers[1].chain.last.cutoff}"
     == "the limit of ann's rule 1 at 25s"
+}
+
+test "planning again after a decline prints as the README shows" {
+  ann = Person { name: "ann", rings_for: 15s, rules: [Rule { when: [:busy], to: :party("desk") }] }
+  desk = Group { ..in_turn("desk", ["bob", "cat", "dan"], [fallback("voicemail")]), limit: 30s }
+  directory = Directory([ann, person("bob", [to("ann")])] + people(["cat", "dan"]), [desk])
+  changes = [change("bob", 3s, :declines_after(0s))]
+  expect "{call(directory, "ann", [("ann", :busy), ("cat", :answers_after(12s))], changes)}".lines()
+    == [
+      "   0s  skip ann: busy [ann]",
+      "   0s  offer to bob: declined at 3s [ann -busy-> desk -member-> bob]",
+      "   3s  skip ann: circular [ann -busy-> desk -member-> bob -unanswered-> ann]",
+      "   3s  offer to cat: accepted at 15s [ann -busy-> desk -member-> cat]",
+      "  15s  accepted by cat",
+    ]
 }
