@@ -2,15 +2,9 @@
 
 ## Open questions about the spec
 The program does as each of these says, until the owner decides otherwise.
-- Should someone who comes free while their own stand-in is still being tried be offered the item if
-  it comes to them then? They're `in_progress`, so they're skipped, and that uses up a hold's one try
-  of them. It doesn't use up their one offer.
-- Should a hold go on waiting for someone who has had an offer by another way since it began? Its
-  people are fixed as it begins, as case 8 of the ticket needs. So it still waits while they're busy,
-  and tries them when they're free, though they get no second offer.
-- Does an offer "end anyway" at the instant that someone else accepts? Here only its ring time and its
-  limits count. So a decline or an interruption at that instant stands, as ringing out does, and the
-  offer isn't `withdrawn`.
+- If a group skips a member for too little time, and is reached again with more, should it try them
+  again? As after a skip for being busy, that membership has been followed, so it doesn't. Only a hold,
+  another membership or another rule can offer them the item, and otherwise they're flagged.
 
 ## Rules that must always hold
 1. Nobody is offered the same item twice, however the rules loop.
@@ -28,6 +22,7 @@ The program does as each of these says, until the owner decides otherwise.
    on that way runs out.
 10. A change never alters the plan before its time. Earlier offers, skips and holds stay as they were,
     apart from how those still open end. Flags may differ.
+11. Nobody is offered the item with less time left than their shortest ring.
 
 ## Other rules that a user would notice
 The owner has settled these:
@@ -43,6 +38,12 @@ The owner has settled these:
 - The item's limit cuts off even the recipient's own voicemail. The item's own fallback is there for
   that.
 - The time that very long chains take is acceptable as README.md gives it.
+- Someone who comes free while their own stand-in is still being tried is `in_progress`, so they're
+  skipped. That uses up a hold's one try of them, but not their one offer.
+- A decline or an interruption at the instant that someone else accepts stands, as ringing out does,
+  and the offer isn't `withdrawn`.
+- A hold doesn't wait for a busy person who has had an offer. Its people are still fixed as it begins,
+  so it tries that person if they're free before it stops, though they get no second offer.
 
 These are the finer points:
 - Nothing starts at the instant that its limit runs out, not even a fallback rule. An answer at the
@@ -79,7 +80,10 @@ These are the finer points:
   group has another rule after that one.
 - An offer that was cut off still counts as that person's one offer.
 - Coming free doesn't bring the item back. A membership or a rule that led to someone who was busy
-  or absent has been followed, so only a hold or another way can offer it to them.
+  or absent, or had too little time, has been followed, so only a hold or another way can offer it to
+  them.
+- Someone who's skipped for too little time has had no offer, so their group's hold tries them too.
+  Only limits count toward the time that's left, and a hold time isn't one.
 - A hold begins when the group's members are done, if its limits leave any time. That's the group's
   one hold, even if it has nobody to wait for. Its people are fixed before anyone passes the item on at
   that instant, and someone who's listed twice is tried once.
@@ -92,7 +96,10 @@ These are the finer points:
   just those are flagged who get an offer when all limits are lifted.
 - A flag blames the limit that stopped the item on its way to that person. If none did, and a limit
   elsewhere changed which way came first, it blames the first limit to run out, which may be one
-  that only ended a wait or a hold.
+  that only ended a wait or a hold, or left someone too little time.
+- The flag of someone who was skipped for too little time has the chain and the cutoff of their first
+  such skip. That limit may not have run out when the plan ends. If it's the item's, a plan that fails
+  before then does so with `nobody_left`.
 - When two limits run out together, the outer one is blamed.
 - Names and senders are compared exactly as they're spelled. An anonymous sender is on no list, and
   an empty `when`, `arrived` or `:only` list matches nothing.
