@@ -34,7 +34,11 @@ internal spec fn Agenda.reaches(self, time: Duration) -> Bool {
 
 internal fn Agenda.new() -> Agenda { Agenda {} }
 
-// With `keeps_turn`, this is in line where the wakeup that was taken last had been.
+// Returns a new wakeup's place in line. With `keeps_turn`, that's the place of the one taken last.
+internal fn Agenda.next_place(self, keeps_turn: Bool) -> Int {
+  if keeps_turn { @last_taken } else { @added }
+}
+
 internal fn Agenda.add(edit self, party: Id, at: Duration, passes_on: Bool, keeps_turn: Bool) {
   proved require @now <= at
 
@@ -50,7 +54,7 @@ internal fn Agenda.add(edit self, party: Id, at: Duration, passes_on: Bool, keep
   claim every time: Duration { @ends_by(time) == ((old self).ends_by(time) and at <= time) }
   claim every time: Duration { @reaches(time) == ((old self).reaches(time) or time <= at) }
 
-  sequence = if keeps_turn { @last_taken } else { @added }
+  sequence = @next_place(keeps_turn)
   @added = @added.checked_add(1) else out_of_steps()
   @wakeups.push(Wakeup { at, passes_on, sequence, party }, is_earlier)
 }

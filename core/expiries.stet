@@ -14,13 +14,21 @@ internal type Expiries {
 // A way on from the party with this name.
 internal type Exit = members(Text) | rules(Text)
 
-spec fn ran_out(cutoff: Cutoff, offers: [Offer], cut_off_waits: [Cutoff]) -> Bool {
+// The limits that ended a wait or a hold, each with the first such wait's place in the agenda's
+// line. That settles which is blamed, if several run out together.
+internal type CutOffWaits = Map<Cutoff, Int>
+
+internal fn add_wait(edit waits: CutOffWaits, cutoff: Cutoff, place: Int) {
+  waits[cutoff] = min(place, waits.get(cutoff) else place)
+}
+
+spec fn ran_out(cutoff: Cutoff, offers: [Offer], cut_off_waits: CutOffWaits) -> Bool {
   cut_off_waits.has(cutoff) or any offer in offers {
     offer.chain.last.cutoff == cutoff and cutoff.at <= offer.ends
   }
 }
 
-internal spec fn Expiries.are_from(self, offers: [Offer], cut_off_waits: [Cutoff]) -> Bool {
+internal spec fn Expiries.are_from(self, offers: [Offer], cut_off_waits: CutOffWaits) -> Bool {
   ran_out(@first, offers, cut_off_waits)
     and (every cutoff in @all { ran_out(cutoff, offers, cut_off_waits) })
     and every _, cutoff in @by_limit { ran_out(cutoff, offers, cut_off_waits) }
@@ -29,7 +37,7 @@ internal spec fn Expiries.are_from(self, offers: [Offer], cut_off_waits: [Cutoff
 // Returns none if no limit ran out. A way only takes time to make an offer, to wait for one or to
 // hold, so a limit that runs out is the cutoff of an offer or a wait that ends then. A hold counts
 // as a wait.
-internal fn Expiries.of(offers: [Offer], cut_off_waits: [Cutoff]) -> Expiries? {
+internal fn Expiries.of(offers: [Offer], cut_off_waits: CutOffWaits) -> Expiries? {
   claim if result is some(expiries) { expiries.are_from(offers, cut_off_waits) }
 
   var cutoffs = List<Cutoff>()
@@ -39,7 +47,7 @@ internal fn Expiries.of(offers: [Offer], cut_off_waits: [Cutoff]) -> Expiries? {
     if offer.chain.last.cutoff.at <= offer.ends { cutoffs.push(offer.chain.last.cutoff) }
   }
 
-  cutoffs.extend(cut_off_waits)
+  cutoffs.extend(cut_off_waits.entry_list().sorted_by(wait => wait.value).map(wait => wait.key))
 
   var by_limit = Map<Limit, Cutoff>()
   for cutoff in cutoffs {

@@ -52,8 +52,10 @@ fn Run.awaited(self, team: Team, chain: Chain) -> List<Awaited> {
   people
 }
 
-// Has a group that's holding wait until it has someone to try, or else until the hold stops.
-fn Run.hold_on(edit self, party: Id, team: Team) {
+// Has a group that's holding wait until it has someone to try, or else until the hold stops. If its
+// try is waiting for someone's ringing, it looks only after that, since others may get offers by
+// then.
+fn Run.hold_on(edit self, party: Id, team: Team, place: Int) {
   proved require @is_acting(party) and @directory.parties[party].kind == :group(team)
 
   claim never panics
@@ -62,15 +64,22 @@ fn Run.hold_on(edit self, party: Id, team: Team) {
   claim if not (old @queues).has(party) { identical(@queues, old @queues) }
 
   edit queue = @queues.get(party) else return
-  until = queue.wait(@schedule, max(@agenda.now, @waits_until[party]))
+  var until = @waits_until[party]
+  if until <= @agenda.now {
+    until =
+      queue.wait(@schedule, @agenda.now, name => @timeline.has(name) or @unreachable.has(name))
+  }
+
   @waits_until[party] = until
   if @ignores_limits { return }
 
   edit hold = @holds.get(party) else return
   hold.ends = until
   cutoff = members_cutoff(hold.chain.last, team)
-  if cutoff.at <= until { @cut_off_waits.push(cutoff) }
+  if cutoff.at <= until { add_wait(edit @cut_off_waits, cutoff, place) }
 }
+
+fn Run.has_to_look(self, party: Id) -> Bool { @queues.get(party)?.has_to_look == true }
 
 fn Run.take_awaited(edit self, party: Id) -> Member? {
   proved require @is_acting(party)

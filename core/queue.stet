@@ -20,7 +20,8 @@ internal type Queue {
   internal readonly deadline: Duration,  // No try starts at this time, or later.
   free: Heap<Entry> = Heap(),
   busy: Heap<Entry> = Heap(),
-  absent: Heap<Entry> = Heap(),
+  absent: Heap<Entry> = Heap(),  // `wait` also puts the busy here, if they've had an offer.
+  internal readonly has_to_look: Bool = false,  // Whether someone was taken since the last `wait`.
 }
   claim are_below(@free, @people.size)
     and are_below(@busy, @people.size)
@@ -61,21 +62,43 @@ internal fn Queue.new(
   queue
 }
 
-// Returns the first time from `start` on at which there's someone to try, or the hold stops.
-internal fn Queue.wait(edit self, schedule: Schedule, start: Duration) -> Duration {
+// Returns the first time from now on at which there's someone to try, or the hold stops. None of
+// its people is free before then, so none can get an offer in the meantime.
+internal fn Queue.wait(
+  edit self,
+  schedule: Schedule,
+  now: Duration,
+  has_had_offer: fn(Str) -> Bool,
+) -> Duration {
   claim never panics
-  claim start <= result <= max(start, @deadline) and @left() == (old self).left()
+  claim now <= result <= max(now, @deadline) and @left() == (old self).left()
 
-  var at = start
+  @has_to_look = false
+  var at = now
   while at < @deadline {
     decreases forever.micros() - at.micros()
 
     @catch_up(schedule, at)
-    if @has_someone_to_try(at) or @busy.size == 0 { break }
-    at = min(@deadline, min(next_change(@busy), next_change(@absent)))
+    next = min(next_change(@busy), next_change(@absent))
+    if @has_someone_to_try(at) or not @has_someone_to_wait_for(has_had_offer) { break }
+    at = min(@deadline, next)
   }
 
   at
+}
+
+// Someone who has had an offer isn't worth waiting for, but is still tried if they come free.
+fn Queue.has_someone_to_wait_for(edit self, has_had_offer: fn(Str) -> Bool) -> Bool {
+  claim never panics
+  claim @left() == (old self).left()
+
+  while @busy.peek() is some(first) and has_had_offer(@people[first.position].name) {
+    decreases @busy.size
+
+    if @busy.pop(changes_first) is some(entry) { @absent.push(entry, changes_first) }
+  }
+
+  @busy.size > 0
 }
 
 // The time is the one that `wait` returned.
@@ -93,7 +116,9 @@ internal fn Queue.take_free(edit self, schedule: Schedule, now: Duration) -> Mem
 
   if now >= @deadline { return none }
   @catch_up(schedule, now)
-  @people[(try @free.pop(is_listed_first)).position].member
+  entry = try @free.pop(is_listed_first)
+  @has_to_look = true
+  @people[entry.position].member
 }
 
 fn next_change(entries: Heap<Entry>) -> Duration { entries.peek()?.until else forever }

@@ -9,7 +9,7 @@ part blame, holding, proofs/coverage, proofs/holding, proofs/unfold, proofs/wait
 import ./agenda { Agenda, out_of_steps }
 import ./chain { Chain, Cutoff, Hop, RuleId, has_member_is_true }
 import ./directory { Directory, Id, Member, Party, Route, Team }
-import ./expiries { Exit, Expiries }
+import ./expiries { CutOffWaits, Exit, Expiries, add_wait }
 import ./links { Links }
 import ./plan {
   Ending, Fallback, Hold, Offer, Outcome, Skip, SkipReason, Unreachable, ends_with_the_last,
@@ -34,7 +34,7 @@ type Run {
   rings_until: SideTable<Id, Duration>,  // When each person's offer ends.
   // When each party's own offer, its waits for others' offers and any pause in its hold are over.
   waits_until: SideTable<Id, Duration>,
-  cut_off_waits: List<Cutoff> = [],  // The limits that ended a wait or a hold.
+  cut_off_waits: CutOffWaits = Map(),
   has_held: SideTable<Id, Bool>,
   queues: Map<Id, Queue> = Map(),  // Whom each hold that goes on has left to try.
   holds: Map<Id, Hold> = Map(),    // One that goes on ends, so far, where its last wait does.
@@ -137,7 +137,7 @@ type Run {
   claim every wakeup in @agenda.wakeups.items() {
     @waits_until.get(wakeup.party) is some(until) and until <= wakeup.at
   }
-  claim every cutoff in @cut_off_waits {
+  claim every cutoff, _ in @cut_off_waits {
     ended_a_wait(cutoff, @timeline.offers, @skips) or any _, hold in @holds {
       @situation.ended_a_hold(cutoff, hold) and hold.starts < hold.ends
     }
@@ -246,7 +246,7 @@ internal fn unfold(
     situation.is_true_hold(hold) and hold.starts < hold.ends <= ends
   }
 
-  prove every cutoff in run.cut_off_waits {
+  prove every cutoff, _ in run.cut_off_waits {
     ended_a_wait(cutoff, run.timeline.offers, run.skips)
       or any hold in holds { situation.ended_a_hold(cutoff, hold) }
   }
@@ -387,7 +387,7 @@ fn Run.flag_the_rest(edit self, unlimited: Run, take expiries: Expiries) {
   proved require @ignores_limits and identical(unlimited.situation, @situation)
   proved require expiries.are_from(@timeline.offers, @cut_off_waits)
     and every offer in @timeline.offers { offer.ends <= @ended }
-  proved require every cutoff in @cut_off_waits { cutoff.at <= @ended }
+  proved require every cutoff, _ in @cut_off_waits { cutoff.at <= @ended }
 
   claim never panics
   claim every person, _ in unlimited.unreachable {
@@ -565,8 +565,10 @@ fn Run.step(edit self, party: Id) {
 
     if @unused_hold(party, team) is some(hold_time) {
       @begin_hold(party, team, hold_time)
-      return @go_on(party, keeps_turn: true)
+      return @go_on(party, turn: :kept_if_now)
     }
+
+    if @has_to_look(party) { return @go_on(party, turn: :kept) }
 
     if @take_awaited(party) is some(first) {
       @try_awaited(party, team, first)
@@ -589,11 +591,13 @@ fn Run.step(edit self, party: Id) {
   @go_on(party)
 }
 
+// Whether a party's next step takes the place in line that its last one had.
+type Turn = fresh | kept | kept_if_now
+
 // Has the party take its next step once its ringing and its waits are over, unless it has a visit
 // to wait for. A ringing person's wakeup is older than any that waits for them, so their next rule
-// is followed before a way that waited tries anyone. A party that keeps its turn does so only at
-// this instant.
-fn Run.go_on(edit self, party: Id, keeps_turn: Bool = false) {
+// is followed before a way that waited tries anyone.
+fn Run.go_on(edit self, party: Id, turn: Turn = :fresh) {
   proved require @is_acting(party)
 
   claim never panics except [out_of_steps]
@@ -603,9 +607,13 @@ fn Run.go_on(edit self, party: Id, keeps_turn: Bool = false) {
   claim if @visits.is_alone(party) { @agenda.reaches(old @waits_until[party]) }
 
   if not @visits.is_waiting(party) {
-    if @directory.parties[party].kind is :group(team) { @hold_on(party, team) }
+    if @directory.parties[party].kind is :group(team) {
+      @hold_on(party, team, @agenda.next_place(turn == :kept))
+    }
+
     at = max(@agenda.now, @waits_until[party])
-    @agenda.add(party, at, @passes_on(party, at), keeps_turn and at == @agenda.now)
+    keeps_turn = turn == :kept or (turn == :kept_if_now and at == @agenda.now)
+    @agenda.add(party, at, @passes_on(party, at), keeps_turn)
   }
 
   @acting = proof_only(none)
@@ -621,8 +629,8 @@ fn Run.passes_on(self, party: Id, at: Duration) -> Bool {
   Party { kind, routes, .. } = @directory.parties[party]
   if kind is :group(team) and @is_in_time(at, members_cutoff(chain.last, team)) {
     if @member_from(party, next_member) < team.members.size { return true }
+    if @unused_hold(party, team) is not none or @has_to_look(party) { return false }
     if @queues.get(party) is some(queue) and queue.has_someone_to_try(at) { return true }
-    if @unused_hold(party, team) is not none { return false }
   }
 
   @is_in_time(at, chain.last.cutoff)
@@ -918,7 +926,9 @@ fn Run.wait_for(edit self, party: Id, target: Id, take chain: Chain) {
   until = if is_cut_off { cutoff.at } else { @rings_until[target] }
   @waits_until[party] = max(@waits_until[party], until)
   @skip(chain, :in_progress)
-  if is_cut_off { @cut_off_waits.push(cutoff) }
+  if is_cut_off {
+    add_wait(edit @cut_off_waits, cutoff, @agenda.next_place(keeps_turn: false))
+  }
 }
 
 // Returns why the party can't pass the item to the target just now.

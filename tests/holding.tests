@@ -1,8 +1,8 @@
 // A group that holds the item for its own people.
 import forwarding { Change, Delay, Directory, Group, Rule, Span, Status }
 import ./helpers {
-  call, change, ending, flags, holds, in_turn, offers, outcomes, people, person, skips, to,
-  together, voicemails,
+  call, change, ending, fallback, flags, holds, in_turn, offers, on, outcomes, people, person,
+  skips, to, together, voicemails,
 }
 
 fn desk(members: [Text], hold_time: Span = 60s) -> Group {
@@ -102,17 +102,82 @@ test "a group doesn't hold for people in a nested group, or for someone who was 
   expect holds(plan) == "" and ending(plan) == "busy_vm at 5s"
 }
 
-test "a hold's people are fixed as it begins" {
+test "a hold's people are fixed as it begins, so it tries one who has had an offer since" {
   directory = Directory(people(["ann", "bob", "cat"]), [
     together("all", ["desk", "late"]),
     desk(["ann", "bob"]),
     in_turn("late", ["cat", "ann"]),
   ])
 
-  changes = [free("bob", 5s), free("ann", 10s), change("ann", 22s, :busy), free("ann", 40s)]
+  changes = [free("bob", 5s), free("ann", 10s), change("ann", 22s, :busy)]
+  plan = call(directory, "all", busy(["ann", "bob"]), changes + [free("ann", 25s)])
+  expect offers(plan) == "cat 0s-20s, bob 5s-25s, ann 20s-22s" and holds(plan) == "desk 0s-25s"
+  expect skips(plan).ends_with("ann 25s already_offered, vm 25s passed_over")
+
+  later = call(directory, "all", busy(["ann", "bob"]), changes + [free("ann", 40s)])
+  expect offers(later) == offers(plan) and holds(later) == "desk 0s-25s"
+  expect skips(later) == "ann 0s busy, bob 0s busy, vm 25s passed_over"
+}
+
+fn with_stand_in(members: [Text]) -> Directory {
+  Directory([person("ann", [on(:unanswered, to("bob"))])] + people(["bob", "cat"]), [
+    Group { ..in_turn("desk", members, [fallback("vm")]), hold_time: 120s },
+  ])
+}
+
+fn bob_is_interrupted() -> List<Change> {
+  [free("ann", 10s), free("bob", 20s), change("bob", 35s, :busy)]
+}
+
+test "a hold doesn't wait for a busy person who has had an offer" {
+  plan = call(with_stand_in(["ann", "bob"]), "desk", busy(["ann", "bob"]), bob_is_interrupted())
+  expect offers(plan) == "ann 10s-30s, bob 30s-35s" and outcomes(plan) == "unanswered, interrupted"
+  expect holds(plan) == "desk 0s-35s" and ending(plan) == "vm at 35s"
+}
+
+test "a hold that waits for someone else still tries that person when they come free" {
+  names: List<Text> = ["ann", "bob", "cat"]
+  plan = call(with_stand_in(names), "desk", busy(names), bob_is_interrupted() + [free("bob", 50s)])
+  expect holds(plan) == "desk 0s-120s" and skips(plan).ends_with("bob 50s already_offered")
+}
+
+test "an offer counts if it's made while the hold waits for someone else's ringing" {
+  directory = Directory(people(["ann", "bob"]), [
+    together("all", ["sales", "desk", "support"]),
+    Group { ..desk(["ann"]), name: "sales" },
+    desk(["ann", "bob"]),
+    Group { ..desk(["bob"]), name: "support" },
+  ])
+
+  changes = [free("ann", 10s), free("bob", 15s), change("bob", 20s, :busy)]
   plan = call(directory, "all", busy(["ann", "bob"]), changes)
-  expect offers(plan) == "cat 0s-20s, bob 5s-25s, ann 20s-22s" and holds(plan) == "desk 0s-40s"
-  expect skips(plan).ends_with("ann 40s already_offered, vm 40s passed_over")
+  expect offers(plan) == "ann 10s-30s, bob 15s-20s"
+  expect holds(plan) == "sales 0s-30s, support 0s-20s, desk 0s-30s"
+}
+
+test "a hold that waited for someone's ringing keeps its place ahead of a later hold" {
+  directory = Directory(people(["ann", "bob", "cat"]), [
+    together("all", ["sales", "desk", "support"]),
+    Group { ..desk(["ann"]), name: "sales" },
+    desk(["ann", "bob"]),
+    Group { ..desk(["cat", "bob"]), name: "support" },
+  ])
+
+  plan = call(directory, "all", busy(["ann", "bob"]), [free("ann", 10s), free("bob", 40s)])
+  expect offers(plan) == "cat 0s-20s, ann 10s-30s, bob 40s-60s"
+  expect "{plan.offers[2].chain}" == "all -member-> desk -member-> bob"
+}
+
+test "of two holds that limits cut off together, a flag blames the one that was waiting first" {
+  directory = Directory(people(["ann", "bob", "cat", "dan"]), [
+    together("all", ["sales", "desk", "support"], [to("dan")]),
+    Group { ..desk(["ann"]), name: "sales" },
+    Group { ..desk(["ann", "bob"]), limit: 50s },
+    Group { ..desk(["cat", "bob"]), name: "support", limit: 50s },
+  ])
+
+  plan = call(directory, "all", busy(["ann", "bob", "dan"]), [free("ann", 10s), free("dan", 55s)])
+  expect flags(plan) == "dan: the limit of desk at 50s"
 }
 
 test "a limit above a group cuts off its hold, and the group doesn't hold again" {

@@ -59,6 +59,10 @@ fn earliest(cutoffs: [Cutoff]) -> Cutoff {
 
 fn Replay.hop(self, name: Str) -> Hop { @holders[name].hops[@holders[name].hops.size - 1] }
 
+fn Replay.has_had_offer(self, name: Str) -> Bool {
+  @story.offers.any(offer => offer.hops.last()?.name == name)
+}
+
 fn Replay.links(self, hop: Hop, may_fall_back: Bool, cause_time: Duration) -> List<Link> {
   members = (@world.group(hop.name)?.members else []).size
   var links = List.filled_by(members, index => Link.member(hop.name, index))
@@ -82,7 +86,7 @@ fn Replay.arrive(edit self, hops: [Hop], came_by: Link?, may_fall_back: Bool) {
       @story.skips.push((hops, :busy))
     } else if status == :absent {
       @story.skips.push((hops, :absent))
-    } else if @story.offers.any(offer => offer.hops.last()?.name == hop.name) {
+    } else if @has_had_offer(hop.name) {
       @story.skips.push((hops, :already_offered))
     } else {
       ready = min(@now + person.rings_for, hop.cutoff.at)
@@ -192,7 +196,7 @@ fn Replay.follow(edit self, link: Link) {
 // over.
 fn Replay.go_on_if_alone(edit self, name: Str) {
   if not @holders.any((_, other) => other.came_by is some(link) and owner(link) == name) {
-    @turns.push((@end_of_pause(name, max(@now, @holders[name].waits.max() else @now)), name))
+    @turns.push((max(@now, @holders[name].waits.max() else @now), name))
   }
 }
 
@@ -218,7 +222,7 @@ fn Replay.begin_hold(edit self, name: Str) {
     @world.person(member) is not none
       and not members[..index].has(member)
       and not hops.any(hop => hop.name == member)
-      and not @story.offers.any(offer => offer.hops.last()?.name == member)
+      and not @has_had_offer(member)
   })
 
   until = min(@members_stop(name), @now + (hold_time else panic("it has a hold time")))
@@ -226,30 +230,25 @@ fn Replay.begin_hold(edit self, name: Str) {
   @story.holds.push(Held { hops, starts: @now, ends: forever })
 }
 
-// Returns those whom the group's hold could try at this time, and has this cause for.
-fn Replay.left_with(self, name: Str, cause: Cause, at: Duration) -> List<Size> {
+// Returns those whom the group's hold could try now, and has this cause for.
+fn Replay.left_with(self, name: Str, cause: Cause) -> List<Size> {
   holding = @holders[name].holding else return []
-  if at >= holding.until { return [] }
+  if @now >= holding.until { return [] }
   holding.left.filter(
-    index => model_cause(@world.frozen_at(at), @team(name).members[index]) == cause
+    index => model_cause(@world.frozen_at(@now), @team(name).members[index]) == cause
   )
 }
 
-// A hold pauses while someone is busy, and nobody is free.
-fn Replay.end_of_pause(self, name: Str, start: Duration) -> Duration {
-  var at = start
-  while @left_with(name, :unanswered, at).is_empty()
-      and not @left_with(name, :busy, at).is_empty() {
-    at += tick
-  }
-
-  at
+// A hold pauses while someone who has had no offer is busy, and nobody is free.
+fn Replay.is_paused(self, name: Str) -> Bool {
+  @left_with(name, :unanswered).is_empty()
+    and @left_with(name, :busy).any(index => not @has_had_offer(@team(name).members[index]))
 }
 
 // Returns false if the group isn't holding, or stops now.
 fn Replay.try_held(edit self, name: Str) -> Bool {
   var holding = copy (@holders[name].holding else return false)
-  free = @left_with(name, :unanswered, @now)
+  free = @left_with(name, :unanswered)
   if free.is_empty() {
     @story.holds[holding.listed_at].ends = @now
     @holders[name].holding = none
@@ -269,7 +268,7 @@ fn Replay.links_in_time(self, name: Str) -> List<Link> {
 
 fn Replay.passes_on(self, name: Str) -> Bool {
   not @is_to_hold(name)
-    and not (@left_with(name, :unanswered, @now).is_empty()
+    and not (@left_with(name, :unanswered).is_empty()
       and @links_in_time(name).all(link => @is_fallback(link)))
 }
 
@@ -278,11 +277,11 @@ fn Replay.take_turn(edit self) {
   next = @turns.find_min_by(((at, name)) => (at, at == @now and @passes_on(name)))
     else panic("someone has a turn")
   (_, name) = @turns.remove(next)
+  if @is_paused(name) { return @turns.insert(next, (@now + tick, name)) }
   if not @is_to_hold(name) { return @act(name) }
 
   @begin_hold(name)
-  at = @end_of_pause(name, @now)
-  @turns.insert(if at == @now { next } else { @turns.size }, (at, name))
+  @turns.insert(if @is_paused(name) { @turns.size } else { next }, (@now, name))
 }
 
 fn Replay.act(edit self, name: Str) {

@@ -171,7 +171,7 @@ spec fn Run.may_send(self, origin: Origin, target: Id, chain: Chain, may_fall_ba
 spec fn is_blamed(
   flag: Unreachable,
   offers: [Offer],
-  cut_off_waits: [Cutoff],
+  cut_off_waits: CutOffWaits,
   time: Duration,
 ) -> Bool {
   flag.cutoff.at <= time
@@ -184,7 +184,7 @@ spec fn Run.keeps_the_plan(self, earlier: Run) -> Bool {
   identical(@timeline, earlier.timeline)
     and @skips == earlier.skips
     and identical(@holds, earlier.holds)
-    and @cut_off_waits == earlier.cut_off_waits
+    and identical(@cut_off_waits, earlier.cut_off_waits)
 }
 
 // This is a later state of the same run.
