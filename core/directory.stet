@@ -26,7 +26,9 @@ internal data Team {
   members: List<Member>,
 }
 
-internal type Kind = person(Span) | group(Team)
+internal data Ringing { rings_for: Span, shortest: Span? }
+
+internal type Kind = person(Ringing) | group(Team)
 
 internal data Party { name: Text, kind: Kind, routes: List<Route> }
 
@@ -51,12 +53,13 @@ pub type Directory {
   }
   claim lists_groups(@member_of, @parties)
 
-// The party has the ring time, limits, members and rules that the user gave it.
+// The party has the ring times, limits, members and rules that the user gave it.
 spec fn is_as_given(party: Party, roster: Roster, ids: Map<Text, Id>) -> Bool {
   are_routes_for(party.routes, roster.rules(party.name), ids) and match party.kind {
-    :person(rings_for) => roster.group(party.name) is none
+    :person(ringing) => roster.group(party.name) is none
       and roster.person(party.name) is some(person)
-      and person.rings_for == rings_for
+      and person.rings_for == ringing.rings_for
+      and person.shortest_ring == ringing.shortest
     :group(team) => roster.person(party.name) is none
       and roster.group(party.name) is some(group)
       and is_team_for(team, group, ids)
@@ -110,7 +113,11 @@ spec fn lists_groups(member_of: SideTable<Id, List<Id>>, parties: [Party]) -> Bo
     }
 }
 
-pub type DirectoryError = duplicate_name(Text) | unknown_name(UnknownName)
+pub type DirectoryError =
+  | duplicate_name(Text)
+  | unknown_name(UnknownName)
+  | shortest_ring_too_long(Text)
+
 pub data UnknownName { name: Text, used_by: Text }
 
 pub DirectoryError is Shown {
@@ -118,6 +125,7 @@ pub DirectoryError is Shown {
     match self {
       :duplicate_name(name) => "the name {name} is used twice"
       :unknown_name(use) => "{use.used_by} refers to {use.name}, who isn't in the directory"
+      :shortest_ring_too_long(name) => "{name}'s shortest ring is longer than their ring time"
     }
   }
 }
@@ -145,9 +153,10 @@ pub fn Directory.new(people: [Person], groups: [Group] = []) -> Directory fails 
       is_as_given(party, roster, ids) and has_links_in(party, linker.destinations)
     }
 
+    ringing = ringing_of(person)
     routes = linker.routes(person.name, person.rules)
     prove roster.person(person.name) == person and roster.group(person.name) is none
-    parties.push(Party { name: person.name, kind: :person(person.rings_for), routes })
+    parties.push(Party { name: person.name, kind: :person(ringing), routes })
   }
 
   for at, group in groups {
@@ -182,6 +191,14 @@ internal fn Directory.find(self, name: Str) -> Id? { try @ids.get(name) }
 
 internal fn Directory.asks_why_items_arrive(self) -> Bool {
   @parties.any(party => party.routes.any(route => route.rule.asks_why_it_arrived()))
+}
+
+fn ringing_of(person: Person) -> Ringing fails DirectoryError {
+  if person.shortest_ring is some(shortest) and shortest > person.rings_for {
+    fail :shortest_ring_too_long(person.name)
+  }
+
+  Ringing { rings_for: person.rings_for, shortest: person.shortest_ring }
 }
 
 // Gives each name its position as its id.

@@ -26,10 +26,14 @@ pub spec fn Roster.members(self, name: Str) -> [Text] {
   if @group(name) is some(group) { group.members } else { [] }
 }
 
-// No name is used twice, and each one that a rule or a group refers to is someone's.
+// No name is used twice, and each one that a rule or a group refers to is someone's. Nobody's
+// shortest ring is longer than their ring time.
 pub spec fn Roster.is_consistent(self) -> Bool {
   are_distinct(@people.map(person => person.name) + @groups.map(group => group.name))
     and (every person in @people { @has_targets(person.rules) })
+    and (every person in @people {
+      if person.shortest_ring is some(shortest) { shortest <= person.rings_for }
+    })
     and every group in @groups {
       @has_targets(group.rules) and every member in group.members { @has(member) }
     }

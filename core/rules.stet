@@ -34,7 +34,12 @@ pub data Rule {
   limit: Span = forever,  // This covers the target, and all that it forwards to.
 }
 
-pub data Person { name: Text, rings_for: Span, rules: List<Rule> = [] }
+pub data Person {
+  name: Text,
+  rings_for: Span,
+  shortest_ring: Span? = none,  // They're skipped where the limits leave less time than this.
+  rules: List<Rule> = [],
+}
 
 pub type Order = together | in_turn
 

@@ -8,7 +8,7 @@ part blame, holding, proofs/coverage, proofs/holding, proofs/unfold, proofs/wait
 
 import ./agenda { Agenda, out_of_steps }
 import ./chain { Chain, Cutoff, Hop, RuleId, has_member_is_true }
-import ./directory { Directory, Id, Member, Party, Route, Team }
+import ./directory { Directory, Id, Member, Party, Ringing, Route, Team }
 import ./expiries { CutOffWaits, Exit, Expiries, add_wait }
 import ./links { Links }
 import ./plan {
@@ -441,8 +441,8 @@ fn Run.arrive(edit self, party: Id, take visit: Visit) {
   claim identical(@queues, old @queues)
 
   var ready = @agenda.now
-  if @directory.parties[party].kind is :person(rings_for) {
-    (visit.cause, ready) = @try_person(party, rings_for, visit.chain)
+  if @directory.parties[party].kind is :person(ringing) {
+    (visit.cause, ready) = @try_person(party, ringing, visit.chain)
   }
 
   @was_visited[party] = true
@@ -456,9 +456,9 @@ fn Run.arrive(edit self, party: Id, take visit: Visit) {
 
 // Offers the item if the person can have it. Returns their cause, unless they're to be interrupted,
 // and when their rules apply.
-fn Run.try_person(edit self, party: Id, rings_for: Span, chain: Chain) -> (Cause?, Duration) {
+fn Run.try_person(edit self, party: Id, ringing: Ringing, chain: Chain) -> (Cause?, Duration) {
   proved require leads_to(@situation, @directory, party, chain) and @is_now(chain.last)
-  proved require @directory.parties[party].kind == :person(rings_for)
+  proved require @directory.parties[party].kind == :person(ringing)
 
   claim never panics
   claim if @ignores_limits { identical(@timeline, old @timeline) and @skips == old @skips }
@@ -487,7 +487,7 @@ fn Run.try_person(edit self, party: Id, rings_for: Span, chain: Chain) -> (Cause
     return (cause, @agenda.now)
   }
 
-  (ends, outcome) = @ring(chain, rings_for)
+  (ends, outcome) = @ring(chain, ringing.rings_for)
   is_first = if @ignores_limits {
     @flag(chain, chain.last.cutoff)
   } else {

@@ -1,4 +1,4 @@
-import forwarding { Directory, DirectoryError, PlanError, UnknownName }
+import forwarding { Directory, DirectoryError, Person, PlanError, UnknownName }
 import ./helpers { change, in_turn, person, to }
 
 test "rules can name people who are listed later, and can loop" {
@@ -24,10 +24,18 @@ test "a group can't share a person's name, or have a member who doesn't exist" {
   })
 }
 
+test "a shortest ring can be as long as the ring time, and no longer" {
+  _ = Directory([person("ann"), Person { ..person("boss"), shortest_ring: 20s }])
+  boss = Person { ..person("boss"), shortest_ring: each(20s + 1us, 21s) }
+  expect Directory([person("ann"), boss]) fails :shortest_ring_too_long("boss")
+}
+
 test "an error says which name is at fault" {
   expect "{DirectoryError.duplicate_name("ann")}" == "the name ann is used twice"
   expect "{DirectoryError.unknown_name(UnknownName { name: "bbo", used_by: "ann" })}"
     == "ann refers to bbo, who isn't in the directory"
+  expect "{DirectoryError.shortest_ring_too_long("boss")}"
+    == "boss's shortest ring is longer than their ring time"
   expect "{PlanError.unknown_recipient("zed")}" == "the item is for zed, who isn't in the directory"
   expect "{PlanError.unknown_person("desk")}"
     == "there's a status for desk, who isn't a person in the directory"
