@@ -34,9 +34,10 @@ pub type SkipReason =
   | busy
   | absent
   | already_offered
-  | circular     // The item came back to a party on its own chain.
+  | circular  // The item came back to a party on its own chain.
   | in_progress  // The party is being tried at this moment, by another way.
   | passed_over  // This is a fallback beneath a member, or beneath a party with rules left to try.
+  | too_little_time  // The limits on this way leave less than the person's shortest ring.
 
 // The item arrived somewhere, and wasn't offered there.
 pub data Skip { name: Text, at: Duration, why: SkipReason, chain: Chain }

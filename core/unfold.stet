@@ -487,6 +487,11 @@ fn Run.try_person(edit self, party: Id, ringing: Ringing, chain: Chain) -> (Caus
     return (cause, @agenda.now)
   }
 
+  if not @has_time_for(ringing, chain.last.cutoff) and not @timeline.has(chain.last.name) {
+    @skip(chain, :too_little_time)
+    return (cause, @agenda.now)
+  }
+
   (ends, outcome) = @ring(chain, ringing.rings_for)
   is_first = if @ignores_limits {
     @flag(chain, chain.last.cutoff)
@@ -667,6 +672,11 @@ fn Run.cause_at(self, party: Id, at: Duration) -> Cause {
 fn Run.is_in_time(self, at: Duration, cutoff: Cutoff) -> Bool { @ignores_limits or at < cutoff.at }
 
 fn Run.has_time(self, cutoff: Cutoff) -> Bool { @is_in_time(@agenda.now, cutoff) }
+
+fn Run.has_time_for(self, ringing: Ringing, cutoff: Cutoff) -> Bool {
+  shortest = ringing.shortest else return true
+  @ignores_limits or @agenda.now + shortest <= cutoff.at
+}
 
 // Returns when a group that got the item at this hop has to stop trying its members.
 fn members_cutoff(hop: Hop, team: Team) -> Cutoff {

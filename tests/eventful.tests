@@ -6,6 +6,12 @@ fn eventful(seed: u64) -> List<World> {
   List.filled_by(20, n => make_eventful_world(seed +% u64(n)))
 }
 
+// Returns those worlds, and then each again with shortest rings.
+fn both_ways(seed: u64) -> List<World> {
+  worlds = eventful(seed)
+  worlds + List.filled_by(worlds.size, n => worlds[n].with_shortest_rings(seed +% u64(n)))
+}
+
 // Returns all that the plan has done before this time, without how what's still open then ends.
 fn past(plan: Plan, time: Duration) -> List<(Text, List<Hop>)> {
   offers = plan.offers.filter(offer => offer.starts < time).map(offer => {
@@ -23,7 +29,7 @@ fn past(plan: Plan, time: Duration) -> List<(Text, List<Hop>)> {
 
 test "a change never alters the plan before its time" (seed: u64) {
   set_time_limit(120s)
-  for world in eventful(seed) {
+  for world in both_ways(seed) {
     plan = world.plan()
     for index, change in world.changes {
       var without = copy world, only_earlier = copy world
@@ -40,7 +46,7 @@ test "a change never alters the plan before its time" (seed: u64) {
 }
 
 test "no offer is open while its person is busy or absent, and nobody gets two" (seed: u64) {
-  for world in eventful(seed) {
+  for world in both_ways(seed) {
     plan = world.plan()
     expect Set.of(plan.offers.map(offer => offer.person)).size == plan.offers.size
     for offer in plan.offers {
@@ -86,7 +92,7 @@ test "in a tree, a change that comes too late to matter leaves each flag's way a
 }
 
 test "nothing outlasts a limit above it, and the item is always being offered or held" (seed: u64) {
-  for world in eventful(seed) {
+  for world in both_ways(seed) {
     plan = world.plan()
     for offer in plan.offers {
       expect offer.chain.hops().all(hop => offer.ends <= hop.cutoff.at)

@@ -71,7 +71,9 @@ fn Model.try_party(
 
   var now = start
   if @world.person(name) is some(person) {
-    if model_cause(@world, name) == :unanswered and not @offers.any(offer => offer.0 == name) {
+    if model_cause(@world, name) == :unanswered
+        and not @offers.any(offer => offer.0 == name)
+        and stop - start >= (person.shortest_ring else 0s) {
       now = min(start + person.rings_for, stop)
       @offers.push((name, start, now))
     }
@@ -128,5 +130,14 @@ test "groups in turn that share people make the model's offers, and end at its f
 test "a tree makes the model's offers, and ends at its fallback" (seed: u64) {
   for n in 0..20 {
     expect_same_plan(make_world(seed +% u64(n), :tree).with_no_answers())
+  }
+}
+
+// Where ways meet, it would matter that the model follows a rule again after it led to a skip. The
+// replay checks those directories.
+test "so does a tree whose people have shortest rings" (seed: u64) {
+  for n in 0..20 {
+    world = make_world(seed +% u64(n), :tree)
+    expect_same_plan(world.with_no_answers().with_shortest_rings(seed +% u64(n)))
   }
 }

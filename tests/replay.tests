@@ -88,6 +88,8 @@ fn Replay.arrive(edit self, hops: [Hop], came_by: Link?, may_fall_back: Bool) {
       @story.skips.push((hops, :absent))
     } else if @has_had_offer(hop.name) {
       @story.skips.push((hops, :already_offered))
+    } else if person.shortest_ring is some(shortest) and hop.cutoff.at - @now < shortest {
+      @story.skips.push((hops, :too_little_time))
     } else {
       ready = min(@now + person.rings_for, hop.cutoff.at)
       var outcome: Outcome = if ready - @now < person.rings_for { :cut_off } else { :unanswered }
@@ -428,5 +430,16 @@ test "so has a plan in which things happen on the way" (seed: u64) {
     world = make_eventful_world(seed +% u64(n))
     expect story_of(world.plan()) == replay(world)
     expect story_of(world.with_no_answers().plan()) == replay(world.with_no_answers())
+  }
+}
+
+test "so has a plan in which people have shortest rings" (seed: u64) {
+  set_time_limit(120s)
+  for n in 0..10 {
+    for each_world in [make_world(seed +% u64(n), :tangled), make_eventful_world(seed +% u64(n))] {
+      world = each_world.with_shortest_rings(seed +% u64(n))
+      expect story_of(world.plan()) == replay(world)
+      expect story_of(world.with_no_answers().plan()) == replay(world.with_no_answers())
+    }
   }
 }

@@ -296,8 +296,10 @@ test "the random directories reach every kind of outcome, skip and ending" {
     expect among.count(plan => plan.offers.any(offer => offer.outcome == outcome)) >= 10
   }
 
+  choosy = List.filled_by(500, n => make_world(u64(n), :tangled).with_shortest_rings(u64(n)).plan())
   for why in forwarding.SkipReason.all {
-    expect plans.count(plan => plan.skips.any(skip => skip.why == why)) >= 10
+    among = if why == :too_little_time { choosy } else { plans }
+    expect among.count(plan => plan.skips.any(skip => skip.why == why)) >= 10
   }
 
   for why in forwarding.Failure.all {

@@ -76,6 +76,18 @@ pub fn World.with_no_limits(self) -> World {
   world
 }
 
+// Most people get a shortest ring, and some ring for longer, so that limits often leave too little.
+pub fn World.with_shortest_rings(self, seed: u64) -> World {
+  var world = copy self, maker = Maker { rng: random.new(seed *% 31), shape: :tangled }
+  for edit person in world.people {
+    if maker.one_in(3) { continue }
+    shortest = maker.span(4)
+    (person.shortest_ring, person.rings_for) = (shortest, max(person.rings_for, shortest))
+  }
+
+  world
+}
+
 const party_count = 10
 
 type Maker { rng: random.Rng, shape: Shape, used: Set<Int> = Set() }

@@ -1,0 +1,120 @@
+// Someone who isn't rung for just a moment.
+import forwarding { Directory, Group, Item, Person, Rule, Span, forever }
+import ./helpers {
+  call, change, ending, fallback, holds, in_turn, offers, on, outcomes, people, person, skips, to,
+  together, voicemails,
+}
+
+fn boss(rules: [Rule] = []) -> Person { Person { ..person("boss", rules), shortest_ring: 5s } }
+
+fn desk(limit: Span = forever) -> Group {
+  Group { ..in_turn("desk", ["ann", "boss"], [to("boss"), fallback("vm")]), limit }
+}
+
+fn office(take group: Group, take chief: Person = boss()) -> Directory {
+  Directory([chief] + people(["ann", "pa"]), [group])
+}
+
+test "someone with too little time is skipped, and another way can still make their offer" {
+  expect "{call(office(desk(21s)), "desk")}".lines() == [
+    "   0s  offer to ann: unanswered at 20s [desk -member-> ann]",
+    "  20s  skip boss: too little time [desk -member-> boss]",
+    "  20s  offer to boss: unanswered at 40s [desk -unanswered-> boss]",
+    "  40s  falls back to vm [desk -unanswered-> vm]",
+  ]
+}
+
+test "how soon they would answer makes no difference" {
+  plan = call(office(desk(21s)), "desk", [("boss", :answers_after(500ms))])
+  expect skips(plan) == "boss 20s too_little_time" and ending(plan) == "boss at 20.5s"
+  expect "{plan.offers[1].chain}" == "desk -unanswered-> boss"
+}
+
+test "someone with no shortest ring is rung for however little time is left" {
+  plan = call(office(desk(21s), person("boss")), "desk")
+  expect offers(plan) == "ann 0s-20s, boss 20s-21s" and outcomes(plan) == "unanswered, cut_off"
+  expect ending(plan) == "vm at 21s"
+}
+
+test "exactly the shortest ring is enough" {
+  plan = call(office(desk(25s)), "desk")
+  expect offers(plan) == "ann 0s-20s, boss 20s-25s" and outcomes(plan) == "unanswered, cut_off"
+  expect skips(plan) == "boss 25s already_offered" and ending(plan) == "vm at 25s"
+  expect skips(call(office(desk(25s - 1us)), "desk")) == "boss 20s too_little_time"
+}
+
+test "the skipped person's rules for unanswered apply at once" {
+  plan = call(office(desk(21s), boss([on(:busy, to("ann")), on(:unanswered, to("pa"))])), "desk")
+  expect offers(plan) == "ann 0s-20s, pa 20s-21s, boss 21s-41s" and ending(plan) == "vm at 41s"
+  expect skips(plan) == "boss 20s too_little_time"
+  expect outcomes(plan) == "unanswered, cut_off, unanswered"
+}
+
+test "a member limit can leave too little time" {
+  plan = call(office(Group { ..desk(), order: :together, member_limit: 3s }), "desk")
+  expect offers(plan) == "ann 0s-3s, boss 3s-23s" and outcomes(plan) == "cut_off, unanswered"
+  expect skips(plan) == "boss 0s too_little_time" and ending(plan) == "vm at 23s"
+}
+
+test "in a hold, the skip is that person's one try" {
+  directory = office(Group { ..desk(60s), hold_time: 120s })
+  plan =
+    call(directory, "desk", [("ann", :busy), ("boss", :busy)], [change("boss", 58s, :no_answer)])
+  expect skips(plan) == "ann 0s busy, boss 0s busy, boss 58s too_little_time"
+  expect holds(plan) == "desk 0s-60s" and offers(plan) == "boss 60s-80s"
+  expect ending(plan) == "vm at 80s"
+}
+
+test "a hold tries a member who was skipped, and its hold time doesn't shorten a ring" {
+  skipped = call(office(Group { ..desk(21s), hold_time: 60s }), "desk")
+  expect skips(skipped) == "boss 20s too_little_time, boss 20s too_little_time"
+
+  directory = office(Group { ..desk(), hold_time: 10s })
+  plan = call(directory, "desk", [("boss", :busy)], [change("boss", 29s, :no_answer)])
+  expect offers(plan) == "ann 0s-20s, boss 29s-49s" and holds(plan) == "desk 20s-49s"
+}
+
+test "an offer that's made can still end sooner" {
+  directory = office(desk())
+  plan = call(directory, "desk", [], [change("boss", 22s, :busy)])
+  expect offers(plan) == "ann 0s-20s, boss 20s-22s" and outcomes(plan) == "unanswered, interrupted"
+  expect ending(plan) == "vm at 22s"
+  expect ending(call(directory, "desk", [("boss", :declines_after(1s))])) == "vm at 21s"
+  expect ending(call(directory, "desk", [("boss", :answers_after(1s))])) == "boss at 21s"
+}
+
+test "the other reasons for a skip come first" {
+  expect skips(call(office(desk(21s)), "desk", [("boss", :busy)])).starts_with("boss 20s busy")
+  expect skips(call(office(desk(21s)), "desk", [("boss", :absent)])).starts_with("boss 20s absent")
+
+  briefly = Rule { to: :party("boss"), limit: 1s }
+  expect skips(call(office(desk(), boss([briefly])), "boss")) == "boss 20s circular"
+  expect skips(call(office(in_turn("desk", ["boss"], [briefly])), "desk"))
+    == "boss 20s already_offered"
+
+  directory = Directory([boss(), person("ann", [briefly])], [together("desk", ["ann", "boss"])])
+  expect skips(call(directory, "desk", [("ann", :busy)])) == "ann 0s busy, boss 0s in_progress"
+}
+
+test "as for someone busy, a group that's reached again doesn't try a member that it skipped" {
+  directory = Directory(
+    [person("pa", [Rule { to: :party("desk"), limit: 21s }, to("desk")]), person("ann"), boss()],
+    [in_turn("desk", ["ann", "boss"])],
+  )
+
+  plan = call(directory, "pa")
+  expect offers(plan) == "pa 0s-20s, ann 20s-40s" and skips(plan) == "boss 40s too_little_time"
+}
+
+test "a skipped member is still free, as far as the group's cause goes" {
+  directory = office(Group { ..in_turn("desk", ["boss"], voicemails()), limit: 1s })
+  expect ending(call(directory, "desk")) == "vm at 0s"
+}
+
+test "the item's limit can leave too little time, and having no limit never does" {
+  plan = forwarding.plan(office(desk()), Item { to: "boss", from: none, limit: 4s })
+  expect skips(plan) == "boss 0s too_little_time" and ending(plan) == "nobody_left at 0s"
+
+  patient = Person { name: "boss", rings_for: forever, shortest_ring: forever }
+  expect call(office(desk(), patient), "desk").offers[1].starts == 20s
+}
