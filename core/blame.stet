@@ -5,10 +5,10 @@ part of unfold
 
 // Records each place where a limit stopped the item.
 fn Run.mark_stops(self, edit expiries: Expiries) {
-  proved require expiries.are_from(@timeline.offers, @cut_off_waits)
+  proved require expiries.are_from(@timeline.offers, @skips, @cut_off_waits)
 
   claim never panics
-  claim expiries.are_from(@timeline.offers, @cut_off_waits)
+  claim expiries.are_from(@timeline.offers, @skips, @cut_off_waits)
 
   // Someone who was cut off might have come to have another cause, and so more rules to follow.
   for offer in @timeline.offers {
@@ -30,6 +30,11 @@ fn Run.mark_stops(self, edit expiries: Expiries) {
       expiries.block(:members(hop.name), members_cutoff(hop, team))
     }
   }
+
+  // Someone who had too little time is like someone who was cut off.
+  for skip in @skips {
+    if skip.why == :too_little_time { expiries.block(:rules(skip.name), skip.chain.last.cutoff) }
+  }
 }
 
 // Returns the limit that stopped the item at the last party on the chain that it came to, if any
@@ -47,4 +52,14 @@ fn Run.last_stop(self, chain: Chain, expiries: Expiries) -> Cutoff? {
     if @directory.find(name) is some(party) and @was_visited[party] { return none }
     to = from.value
   }
+}
+
+// Returns the chain of each person's first skip for too little time.
+fn first_short_skips(skips: [Skip]) -> Map<Text, Chain> {
+  var chains = Map<Text, Chain>()
+  for skip in skips {
+    if skip.why == :too_little_time and not chains.has(skip.name) { chains[skip.name] = skip.chain }
+  }
+
+  chains
 }

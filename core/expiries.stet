@@ -1,7 +1,9 @@
-// The limits that ran out during a plan, and which of them kept someone from an offer.
+// The limits that ran out during a plan, and which of them kept someone from an offer. One that
+// left someone too little time counts as having run out, since it changed the plan's course as
+// well.
 
 import ./chain { Chain, Cutoff, Limit }
-import ./plan { Offer }
+import ./plan { Offer, Skip, left_too_little }
 
 internal type Expiries {
   internal readonly first: Cutoff,
@@ -22,32 +24,45 @@ internal fn add_wait(edit waits: CutOffWaits, cutoff: Cutoff, place: Int) {
   waits[cutoff] = min(place, waits.get(cutoff) else place)
 }
 
-spec fn ran_out(cutoff: Cutoff, offers: [Offer], cut_off_waits: CutOffWaits) -> Bool {
-  cut_off_waits.has(cutoff) or any offer in offers {
+spec fn ran_out(
+  cutoff: Cutoff,
+  offers: [Offer],
+  skips: [Skip],
+  cut_off_waits: CutOffWaits,
+) -> Bool {
+  cut_off_waits.has(cutoff) or left_too_little(cutoff, skips) or any offer in offers {
     offer.chain.last.cutoff == cutoff and cutoff.at <= offer.ends
   }
 }
 
-internal spec fn Expiries.are_from(self, offers: [Offer], cut_off_waits: CutOffWaits) -> Bool {
-  ran_out(@first, offers, cut_off_waits)
-    and (every cutoff in @all { ran_out(cutoff, offers, cut_off_waits) })
-    and every _, cutoff in @by_limit { ran_out(cutoff, offers, cut_off_waits) }
+internal spec fn Expiries.are_from(
+  self,
+  offers: [Offer],
+  skips: [Skip],
+  cut_off_waits: CutOffWaits,
+) -> Bool {
+  ran_out(@first, offers, skips, cut_off_waits)
+    and (every cutoff in @all { ran_out(cutoff, offers, skips, cut_off_waits) })
+    and every _, cutoff in @by_limit { ran_out(cutoff, offers, skips, cut_off_waits) }
 }
 
 // Returns none if no limit ran out. A way only takes time to make an offer, to wait for one or to
 // hold, so a limit that runs out is the cutoff of an offer or a wait that ends then. A hold counts
 // as a wait.
-internal fn Expiries.of(offers: [Offer], cut_off_waits: CutOffWaits) -> Expiries? {
-  claim if result is some(expiries) { expiries.are_from(offers, cut_off_waits) }
+internal fn Expiries.of(offers: [Offer], skips: [Skip], cut_off_waits: CutOffWaits) -> Expiries? {
+  claim if result is some(expiries) { expiries.are_from(offers, skips, cut_off_waits) }
 
   var cutoffs = List<Cutoff>()
   for offer in offers {
-    invariant every cutoff in cutoffs { ran_out(cutoff, offers, cut_off_waits) }
+    invariant every cutoff in cutoffs { ran_out(cutoff, offers, skips, cut_off_waits) }
 
     if offer.chain.last.cutoff.at <= offer.ends { cutoffs.push(offer.chain.last.cutoff) }
   }
 
   cutoffs.extend(cut_off_waits.entry_list().sorted_by(wait => wait.value).map(wait => wait.key))
+  for skip in skips {
+    if skip.why == :too_little_time { cutoffs.push(skip.chain.last.cutoff) }
+  }
 
   var by_limit = Map<Limit, Cutoff>()
   for cutoff in cutoffs {

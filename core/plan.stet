@@ -42,12 +42,19 @@ pub type SkipReason =
 // The item arrived somewhere, and wasn't offered there.
 pub data Skip { name: Text, at: Duration, why: SkipReason, chain: Chain }
 
+// Someone was skipped because this cutoff left them too little time.
+pub spec fn left_too_little(cutoff: Cutoff, skips: [Skip]) -> Bool {
+  any skip in skips {
+    skip.why == :too_little_time and skip.chain.last.cutoff == cutoff
+  }
+}
+
 // A group held the item for its own people. That lasts through their tries, until the group goes
 // on.
 pub data Hold { group: Text, starts: Duration, ends: Duration, chain: Chain }
 
-// Someone who gets no offer even if nobody answers, because a limit runs out. The chain is the way
-// that the item would have come.
+// Someone who gets no offer even if nobody answers, because a limit runs out or leaves them too
+// little time. The chain is the way that the item would have come.
 pub data Unreachable { person: Text, cutoff: Cutoff, chain: Chain }
 
 pub type Failure =

@@ -255,14 +255,18 @@ internal fn unfold(
 
   // Resuming finds everyone, unless it matters by which way, or when, the item comes to a party.
   expiries: Expiries? = if schedule.has_changes() or directory.asks_why_items_arrive() {
-    Expiries.of(run.timeline.offers, run.cut_off_waits)
+    Expiries.of(run.timeline.offers, run.skips, run.cut_off_waits)
   } else {
     none
   }
 
   // It goes by the statuses at the plan's end, so with changes the second pass takes its place.
   run.ignore_limits()
-  if expiries is none or not schedule.has_changes() { run.resume_stopped() }
+  if expiries is none or not schedule.has_changes() {
+    run.flag_the_skipped()
+    run.resume_stopped()
+  }
+
   if expiries is some(expired) {
     unlimited = play(directory, item, recipient, schedule, causes, situation, ignores_limits: true)
     run.flag_the_rest(unlimited, expired)
@@ -361,6 +365,15 @@ fn Run.ignore_limits(edit self) {
   @ended = proof_only(@agenda.now)
 }
 
+// Flags whoever was skipped for too little time, and got no offer by another way.
+fn Run.flag_the_skipped(edit self) {
+  for index in 0..@skips.size {
+    if @skips[index].why != :too_little_time { continue }
+    chain = @skips[index].chain
+    _ = @flag(chain, chain.last.cutoff)
+  }
+}
+
 // Finds whom the limits kept from an offer, by taking up each visit where it was stopped. The clock
 // is past the cutoff that stopped the visit, so each new hop inherits that one.
 fn Run.resume_stopped(edit self) {
@@ -385,7 +398,7 @@ fn Run.resume_stopped(edit self) {
 // Flags whoever has neither an offer nor a flag yet, and is reached in the run without limits.
 fn Run.flag_the_rest(edit self, unlimited: Run, take expiries: Expiries) {
   proved require @ignores_limits and identical(unlimited.situation, @situation)
-  proved require expiries.are_from(@timeline.offers, @cut_off_waits)
+  proved require expiries.are_from(@timeline.offers, @skips, @cut_off_waits)
     and every offer in @timeline.offers { offer.ends <= @ended }
   proved require every cutoff, _ in @cut_off_waits { cutoff.at <= @ended }
 
@@ -400,7 +413,13 @@ fn Run.flag_the_rest(edit self, unlimited: Run, take expiries: Expiries) {
   }
 
   @mark_stops(edit expiries)
+  skipped = first_short_skips(@skips)
   for person, found in unlimited.unreachable {
+    if skipped.get(person) is some(chain) {
+      _ = @flag(chain, chain.last.cutoff)
+      continue
+    }
+
     cutoff = @last_stop(found.chain, expiries) else expiries.first
     if @flag(found.chain, cutoff) { expiries.block(:rules(person), cutoff) }
   }

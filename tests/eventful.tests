@@ -61,10 +61,14 @@ test "no offer is open while its person is busy or absent, and nobody gets two" 
 test "with changes, just those are flagged who get an offer only once the limits are lifted" (
   seed: u64,
 ) {
-  for world in eventful(seed) {
+  for world in both_ways(seed) {
     plan = world.with_no_answers().plan()
     expect world.plan().unreachable == plan.unreachable
-    expect plan.unreachable.all(flag => flag.cutoff.at <= plan.ends)
+    for flag in plan.unreachable {
+      expect flag.cutoff.at <= plan.ends or plan.skips.any(skip => {
+        skip.why == :too_little_time and skip.chain.last.cutoff == flag.cutoff
+      })
+    }
 
     flagged = plan.unreachable.map(flag => flag.person)
     missed = world.with_no_answers()
@@ -85,9 +89,11 @@ test "in a tree, a change that comes too late to matter leaves each flag's way a
   seed: u64,
 ) {
   for n in 0..20 {
-    world = make_world(seed +% u64(n), :tree)
-    late = world.people.map(person => Change { person: person.name, at: 1h, status: :absent })
-    expect blame(World { ..world, changes: late }.plan()) == blame(world.plan())
+    tree = make_world(seed +% u64(n), :tree)
+    late = tree.people.map(person => Change { person: person.name, at: 1h, status: :absent })
+    for world in [copy tree, tree.with_shortest_rings(seed +% u64(n))] {
+      expect blame(World { ..world, changes: late }.plan()) == blame(world.plan())
+    }
   }
 }
 

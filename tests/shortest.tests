@@ -1,8 +1,8 @@
 // Someone who isn't rung for just a moment.
-import forwarding { Directory, Group, Item, Person, Rule, Span, forever }
+import forwarding { Change, Directory, Group, Item, Person, Rule, Span, forever }
 import ./helpers {
-  call, change, ending, fallback, holds, in_turn, offers, on, outcomes, people, person, skips, to,
-  together, voicemails,
+  call, change, ending, fallback, flags, holds, in_turn, offers, on, outcomes, people, person,
+  skips, to, together, voicemails,
 }
 
 fn boss(rules: [Rule] = []) -> Person { Person { ..person("boss", rules), shortest_ring: 5s } }
@@ -104,6 +104,7 @@ test "as for someone busy, a group that's reached again doesn't try a member tha
 
   plan = call(directory, "pa")
   expect offers(plan) == "pa 0s-20s, ann 20s-40s" and skips(plan) == "boss 40s too_little_time"
+  expect flags(plan) == "boss: the limit of pa's rule 1 at 41s"
 }
 
 test "a skipped member is still free, as far as the group's cause goes" {
@@ -114,7 +115,46 @@ test "a skipped member is still free, as far as the group's cause goes" {
 test "the item's limit can leave too little time, and having no limit never does" {
   plan = forwarding.plan(office(desk()), Item { to: "boss", from: none, limit: 4s })
   expect skips(plan) == "boss 0s too_little_time" and ending(plan) == "nobody_left at 0s"
+  expect flags(plan) == "boss: the item's limit at 4s"
 
   patient = Person { name: "boss", rings_for: forever, shortest_ring: forever }
   expect call(office(desk(), patient), "desk").offers[1].starts == 20s
+}
+
+// Flags are found differently once there's any change, even one that doesn't matter.
+fn no_real_change() -> List<Change> {
+  if each(true, false) { [] } else { [change("pa", 1h, :absent)] }
+}
+
+test "someone who only ever has too little time is flagged, though the limit never runs out" {
+  directory = office(Group { ..desk(21s), rules: [fallback("vm")] })
+  changes = no_real_change()
+  plan = call(directory, "desk", [], changes)
+  expect "{plan}".lines()[2..] == [
+    "  20s  falls back to vm [desk -unanswered-> vm]",
+    "never reached: boss, because of the limit of desk at 21s [desk -member-> boss]",
+  ]
+
+  expect call(directory, "desk", [("ann", :answers_after(1s))], changes).unreachable
+    == plan.unreachable
+  expect flags(call(office(desk(21s)), "desk", [], changes)) == ""
+}
+
+test "the flag is for their first such skip" {
+  group = Group { ..desk(22s), rules: [Rule { to: :party("boss"), limit: 1s }] }
+  expect flags(call(office(group), "desk", [], no_real_change()))
+    == "boss: the limit of desk at 22s"
+}
+
+test "someone is flagged if a skip brings the item to them too early" {
+  directory = office(Group { ..desk(), members: ["boss"], member_limit: 3s, rules: [to("pa")] })
+  plan = call(directory, "desk", [("pa", :busy)], [change("pa", 10s, :no_answer)])
+  expect offers(plan) == "" and ending(plan) == "nobody_left at 0s"
+  expect flags(plan) == "boss: the member limit of desk at 3s, pa: the member limit of desk at 3s"
+}
+
+test "a stand-in whom an interruption would have reached is flagged for the skip's limit" {
+  group = Group { ..desk(22s), member_limit: 18s, rules: [] }
+  plan = call(office(group, boss([on(:busy, to("pa"))])), "desk", [], [change("boss", 30s, :busy)])
+  expect flags(plan) == "boss: the limit of desk at 22s, pa: the limit of desk at 22s"
 }

@@ -230,9 +230,10 @@ fn free_people_in_reach(world: World) -> List<Text> {
 test "every free person that the rules lead to is offered the item or flagged, once" (seed: u64) {
   for each_world in tangled(seed) {
     world = for_any_reason(each_world.with_no_answers())
-    plan = world.plan()
-    listed = plan.offers.map(offer => offer.person) + plan.unreachable.map(flag => flag.person)
-    expect listed.sorted() == free_people_in_reach(world).sorted()
+    for plan in [world.plan(), world.with_shortest_rings(seed).plan()] {
+      listed = plan.offers.map(offer => offer.person) + plan.unreachable.map(flag => flag.person)
+      expect listed.sorted() == free_people_in_reach(world).sorted()
+    }
   }
 }
 
@@ -268,6 +269,21 @@ test "whoever would get an offer if there were no limits gets one or is flagged"
       }
 
       expect_true_flags(world)
+    }
+  }
+}
+
+test "so does whoever a shortest ring keeps from one" (seed: u64) {
+  var rng = random.new(~seed)
+  for each_world in tangled(seed) {
+    choosy = each_world.with_no_answers().with_shortest_rings(u64(rng.below(1000)))
+    for world in [copy choosy, order_matters(copy choosy, edit rng)] {
+      plan = world.plan()
+      listed = plan.offers.map(offer => offer.person) + plan.unreachable.map(flag => flag.person)
+      unlimited = world.with_no_limits().plan()
+      expect unlimited.skips.all(skip => skip.why != :too_little_time)
+      for offer in unlimited.offers { expect listed.count(name => name == offer.person) == 1 }
+      for flag in plan.unreachable { expect_true_chain(world, flag.chain, flag.person) }
     }
   }
 }
