@@ -185,6 +185,50 @@ fn restless() -> Case {
   }
 }
 
+// Each member is skipped, and then again by the hold, which leaves them all flagged.
+fn choosy_crowd(changes: [Change]) -> Case {
+  group = Group { ..start(:in_turn, names(many)), member_limit: 500ms, hold_time: 1s }
+  Case {
+    title: "members who all have too little time, with {changes.size.with_noun("change", "changes")}",
+    directory: Directory(List.filled_by(many, n => Person { ..person(n), shortest_ring: 1s }), [
+      group,
+    ]),
+    changes,
+    offers: 0,
+    flags: many,
+  }
+}
+
+// The hold's first try is forwarded to all the others, who come free for it and are then
+// interrupted.
+fn spent_crowd() -> Case {
+  var people = List.filled_by(many, n => person(n))
+  people[0].rules.push(Rule { when: [:unanswered], to: :party("rest") })
+
+  var changes: List<Change> = [Change { person: "p0", at: 1s, status: :no_answer }]
+  for n in 1..many {
+    changes.push(Change { person: "p{n}", at: 2s, status: :no_answer })
+    changes.push(Change { person: "p{n}", at: 2500ms, status: :busy })
+  }
+
+  Case {
+    title: "a hold whose people all have their offers by another way",
+    directory: Directory(people, [
+      Group {
+        ..start(:in_turn, names(many)),
+        hold_time: forever,
+        rules: [Rule { to: :fallback("box") }],
+      },
+      Group { name: "rest", order: :together, members: names(many)[1..] },
+    ]),
+    statuses: all_busy(),
+    changes,
+    offers: many,
+    holds: 1,
+    falls_back: true,
+  }
+}
+
 fn check(case: Case) {
   started = Clock.monotonic()
   plan = forwarding.plan(
@@ -217,4 +261,7 @@ fn main() {
   check(held_crowd(:in_turn))
   check(held_queues())
   check(restless())
+  check(choosy_crowd([]))
+  check(choosy_crowd([Change { person: "p0", at: 1h, status: :busy }]))
+  check(spent_crowd())
 }
