@@ -107,6 +107,18 @@ pub fn plan(
     }
   }
 
+  // Nobody is offered the item with less time left than their shortest ring.
+  claim if succeeds {
+    every offer in result.offers {
+      if directory.roster.person(offer.person)?.shortest_ring is some(shortest) {
+        every hop in offer.chain.hops() { offer.starts + shortest <= hop.cutoff.at }
+      }
+    }
+  }
+
+  // Nobody is skipped for too little time who had enough, or who has no shortest ring.
+  claim if succeeds { situation.are_true_short_skips(result.skips) }
+
   // Each hold is by a group that has a hold time, and outlasts neither a limit nor the plan.
   claim if succeeds {
     every hold in result.holds {
@@ -160,8 +172,8 @@ pub fn plan(
     situation.leaves_nobody_out(result.offers, result.unreachable)
   }
 
-  // A flag is no way out of an offer: its limit ran out, and the time that took went on offers and
-  // holds.
+  // A flag is no way out of an offer: its limit ran out or left someone too little time, and the
+  // plan's time went on offers and holds.
   claim if succeeds and result.ending is not :accepted(_) {
     (every flag in result.unreachable {
       situation.blames_a_limit(flag, result.offers, result.skips, result.holds, result.ends)

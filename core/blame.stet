@@ -56,6 +56,12 @@ fn Run.last_stop(self, chain: Chain, expiries: Expiries) -> Cutoff? {
 
 // Returns the chain of each person's first skip for too little time.
 fn first_short_skips(skips: [Skip]) -> Map<Text, Chain> {
+  claim every name, chain in result {
+    any skip in skips {
+      skip.why == :too_little_time and skip.name == name and skip.chain == chain
+    }
+  }
+
   var chains = Map<Text, Chain>()
   for skip in skips {
     if skip.why == :too_little_time and not chains.has(skip.name) { chains[skip.name] = skip.chain }

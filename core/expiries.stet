@@ -61,11 +61,15 @@ internal fn Expiries.of(offers: [Offer], skips: [Skip], cut_off_waits: CutOffWai
 
   cutoffs.extend(cut_off_waits.entry_list().sorted_by(wait => wait.value).map(wait => wait.key))
   for skip in skips {
+    invariant every cutoff in cutoffs { ran_out(cutoff, offers, skips, cut_off_waits) }
+
     if skip.why == :too_little_time { cutoffs.push(skip.chain.last.cutoff) }
   }
 
   var by_limit = Map<Limit, Cutoff>()
   for cutoff in cutoffs {
+    invariant every _, kept in by_limit { cutoffs.has(kept) }
+
     if by_limit.get(cutoff.limit) is some(earlier) and earlier.at <= cutoff.at { continue }
     by_limit[cutoff.limit] = cutoff
   }

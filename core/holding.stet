@@ -59,7 +59,11 @@ fn Run.hold_on(edit self, party: Id, team: Team, place: Int) {
   proved require @is_acting(party) and @directory.parties[party].kind == :group(team)
 
   claim never panics
-  claim @follows(old self) and @work_left() == (old self).work_left()
+  claim @follows(old self) and @work_left() <= (old self).work_left()
+  claim if (old self).has_to_look(party) and old @waits_until[party] <= @agenda.now {
+    @work_left() < (old self).work_left()
+  }
+
   claim @waits_until[party] >= old @waits_until[party]
   claim if not (old @queues).has(party) { identical(@queues, old @queues) }
 
@@ -85,7 +89,7 @@ fn Run.take_awaited(edit self, party: Id) -> Member? {
   proved require @is_acting(party)
 
   claim never panics
-  claim @work_left() == (old self).work_left() - 3 * Int(result is not none)
+  claim @work_left() <= (old self).work_left() - 3 * Int(result is not none)
   claim if result is some(member) { @directory.parties[party].members().has(member) }
 
   edit queue = try @queues.get(party)

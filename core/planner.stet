@@ -69,6 +69,7 @@ pub fn make_plan(
     }
   }
 
+  claim if succeeds { situation.are_true_short_skips(result.skips) }
   claim if succeeds { situation.is_true_ending(result.ending, result.ends) }
   claim if succeeds { wastes_no_fallback(result.ending, result.skips, result.ends) }
   claim if succeeds {

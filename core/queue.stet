@@ -37,6 +37,13 @@ internal spec fn Queue.left(self) -> Int {
   @free.size + @busy.size + @absent.size
 }
 
+// Each person is taken once, and may then call for one more look.
+internal spec fn Queue.steps_left(self) -> Int {
+  claim result >= 0
+
+  2 * @left() + Int(@has_to_look)
+}
+
 spec fn changed_in(entries: Heap<Entry>, at: Duration) -> Int {
   entries.items().count(entry => entry.until <= at)
 }
@@ -71,7 +78,7 @@ internal fn Queue.wait(
   has_had_offer: fn(Str) -> Bool,
 ) -> Duration {
   claim never panics
-  claim now <= result <= max(now, @deadline) and @left() == (old self).left()
+  claim now <= result <= max(now, @deadline) and @left() == (old self).left() and not @has_to_look
 
   @has_to_look = false
   var at = now
@@ -110,6 +117,7 @@ internal fn Queue.has_someone_to_try(self, at: Duration) -> Bool {
 internal fn Queue.take_free(edit self, schedule: Schedule, now: Duration) -> Member? {
   claim never panics
   claim @left() == (old self).left() - Int(result is not none)
+  claim result is not none or @has_to_look == old @has_to_look
   claim if result is some(member) {
     any awaited in @people { awaited.member == member }
   }

@@ -1,8 +1,8 @@
 // What it means for a plan to be true to what the user gave. Only claims use this, and it calls
 // none of the planner's code.
 
-import ./chain { Cutoff, Hop, RuleId }
-import ./plan { Ending, Fallback, Hold, Offer, Skip, Unreachable }
+import ./chain { Chain, Cutoff, Hop, RuleId }
+import ./plan { Ending, Fallback, Hold, Offer, Skip, Unreachable, left_too_little }
 import ./presence { Presence }
 import ./roster { Roster, are_distinct }
 import ./rules { Cause, Item, Reason, Rule, forever }
@@ -114,9 +114,9 @@ pub spec fn Situation.is_true_way(self, hops: [Hop]) -> Bool {
     and are_distinct(hops.map(hop => hop.name))
 }
 
-// The offer is to a free person, by a true chain, and starts in time. It lasts until their ringing
-// ends, they decline or stop being free, a limit above it runs out or the plan ends, whichever is
-// first.
+// The offer is to a free person, by a true chain, and starts with time for their shortest ring. It
+// lasts until their ringing ends, they decline or stop being free, a limit above it runs out or the
+// plan ends, whichever is first.
 pub spec fn Situation.is_true_offer(self, offer: Offer, plan_ends: Duration) -> Bool {
   hop = offer.chain.last
   person = @roster.person(offer.person) else return false
@@ -124,11 +124,31 @@ pub spec fn Situation.is_true_offer(self, offer: Offer, plan_ends: Duration) -> 
   @is_free(offer.person, offer.starts)
     and @is_true_way(offer.chain.all_hops())
     and offer.starts == hop.at < hop.cutoff.at
+    and (if person.shortest_ring is some(shortest) { offer.starts + shortest <= hop.cutoff.at })
     and offer.ends <= latest
     and (offer.ends == latest or @presence.refuses(offer.person, offer.starts, offer.ends))
     and every at: Duration {
       if offer.starts <= at < offer.ends { not @presence.refuses(offer.person, offer.starts, at) }
     }
+}
+
+// The chain is a true one, to a free person, and its limits leave less than their shortest ring.
+pub spec fn Situation.leaves_too_little(self, chain: Chain) -> Bool {
+  hop = chain.last
+  @is_free(hop.name, hop.at)
+    and @is_true_way(chain.all_hops())
+    and @roster.person(hop.name)?.shortest_ring is some(shortest)
+    and hop.at < hop.cutoff.at < hop.at + shortest
+}
+
+pub spec fn Situation.are_true_short_skips(self, skips: [Skip]) -> Bool {
+  every skip in skips {
+    if skip.why == :too_little_time {
+      skip.name == skip.chain.last.name
+        and skip.at == skip.chain.last.at
+        and @leaves_too_little(skip.chain)
+    }
+  }
 }
 
 // Returns when the limit of the group at this hop runs out, or one above it.
@@ -156,7 +176,7 @@ pub spec fn Situation.is_true_flag(self, flag: Unreachable) -> Bool {
 }
 
 // The limit that's blamed had run out by this time, and is one above the flag or above an offer, or
-// one that ended a wait or a hold.
+// one that ended a wait or a hold. Or else it left someone too little time.
 pub spec fn Situation.blames_a_limit(
   self,
   flag: Unreachable,
@@ -165,11 +185,12 @@ pub spec fn Situation.blames_a_limit(
   holds: [Hold],
   time: Duration,
 ) -> Bool {
-  flag.cutoff.at <= time
-    and (flag.cutoff == flag.chain.last.cutoff
-      or (any offer in offers { flag.cutoff == offer.chain.last.cutoff })
-      or ended_a_wait(flag.cutoff, offers, skips)
-      or any hold in holds { @ended_a_hold(flag.cutoff, hold) })
+  left_too_little(flag.cutoff, skips)
+    or (flag.cutoff.at <= time
+      and (flag.cutoff == flag.chain.last.cutoff
+        or (any offer in offers { flag.cutoff == offer.chain.last.cutoff })
+        or ended_a_wait(flag.cutoff, offers, skips)
+        or any hold in holds { @ended_a_hold(flag.cutoff, hold) }))
 }
 
 pub spec fn Situation.ended_a_hold(self, cutoff: Cutoff, hold: Hold) -> Bool {

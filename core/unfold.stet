@@ -13,6 +13,7 @@ import ./expiries { CutOffWaits, Exit, Expiries, add_wait }
 import ./links { Links }
 import ./plan {
   Ending, Fallback, Hold, Offer, Outcome, Skip, SkipReason, Unreachable, ends_with_the_last,
+  left_too_little,
 }
 import ./queue { Awaited, Queue }
 import ./rules { Cause, Item, Reason, Span, forever, reason_for }
@@ -77,9 +78,12 @@ type Run {
   }
   claim every index, party in @directory.parties {
     if @was_visited.items[index] and @situation.is_always_free(party.name) {
-      @timeline.has(party.name) or @unreachable.has(party.name)
+      @timeline.has(party.name)
+        or @unreachable.has(party.name)
+        or had_too_little(party.name, @skips)
     }
   }
+  claim @situation.are_true_short_skips(@skips)
   claim every offer in @timeline.offers {
     @situation.is_true_offer(offer, forever)
       and 0s <= offer.starts <= offer.ends
@@ -172,7 +176,7 @@ type Run {
       and flag.person == person
       and @situation.is_true_flag(flag)
       and not @timeline.has(person)
-      and is_blamed(flag, @timeline.offers, @cut_off_waits, @ended)
+      and is_blamed(flag, @timeline.offers, @skips, @cut_off_waits, @ended)
   }
   // A visit that has nothing to wait for has one wakeup, unless it's acting. No other has any.
   claim every party: Id {
@@ -213,6 +217,7 @@ internal fn unfold(
   }
 
   claim situation.is_true_ending(result.ending, result.ends)
+  claim situation.are_true_short_skips(result.skips)
   claim wastes_no_fallback(result.ending, result.skips, result.ends)
   claim every flag in result.unreachable {
     situation.is_true_flag(flag)
@@ -277,7 +282,7 @@ internal fn unfold(
 
   unreachable = run.unreachable.values()
   prove every flag in unreachable {
-    is_blamed(flag, run.timeline.offers, run.cut_off_waits, ends)
+    is_blamed(flag, run.timeline.offers, run.skips, run.cut_off_waits, ends)
   }
 
   Unfolded { timeline: run.timeline, skips: run.skips, holds, ending, ends, unreachable }
@@ -300,7 +305,7 @@ fn play(
   claim identical(result.situation, situation) and result.ignores_limits == ignores_limits
   claim identical(result.directory, directory) and result.was_visited[recipient]
   claim if ignores_limits {
-    result.stopped.size == 0 and result.timeline.offers.size == 0
+    result.stopped.size == 0 and result.timeline.offers.size == 0 and result.skips.size == 0
   }
 
   var run = Run {
@@ -367,6 +372,13 @@ fn Run.ignore_limits(edit self) {
 
 // Flags whoever was skipped for too little time, and got no offer by another way.
 fn Run.flag_the_skipped(edit self) {
+  proved require @ignores_limits
+
+  claim never panics
+  claim every skip in @skips {
+    if skip.why == :too_little_time { @timeline.has(skip.name) or @unreachable.has(skip.name) }
+  }
+
   for index in 0..@skips.size {
     if @skips[index].why != :too_little_time { continue }
     chain = @skips[index].chain
@@ -482,7 +494,9 @@ fn Run.try_person(edit self, party: Id, ringing: Ringing, chain: Chain) -> (Caus
   claim never panics
   claim if @ignores_limits { identical(@timeline, old @timeline) and @skips == old @skips }
   claim if @situation.is_free(chain.last.name, @agenda.now) {
-    @timeline.has(chain.last.name) or @unreachable.has(chain.last.name)
+    @timeline.has(chain.last.name)
+      or @unreachable.has(chain.last.name)
+      or had_too_little(chain.last.name, @skips)
   }
 
   claim every index in old @timeline.offers.size..@timeline.offers.size {
@@ -544,7 +558,7 @@ fn Run.flag(edit self, chain: Chain, cutoff: Cutoff) -> Bool {
   spec flag = Unreachable { person: chain.last.name, cutoff, chain }
 
   proved require @ignores_limits and @situation.is_true_flag(flag)
-  proved require is_blamed(flag, @timeline.offers, @cut_off_waits, @ended)
+  proved require is_blamed(flag, @timeline.offers, @skips, @cut_off_waits, @ended)
 
   person = chain.last.name
   if @timeline.has(person) or @unreachable.has(person) { return false }
@@ -561,6 +575,10 @@ fn Run.skip(edit self, take chain: Chain, why: SkipReason) {
   proved require if why == :in_progress and not @ignores_limits {
     is_marked(@directory, @was_visited, chain.last.name)
       and is_waited_for(chain, @directory, @rings_until, @waits_until)
+  }
+
+  proved require if why == :too_little_time and not @ignores_limits {
+    chain.last.at == @agenda.now and @situation.leaves_too_little(chain)
   }
 
   if @ignores_limits { return }  // The plan lists only what does happen.
@@ -626,7 +644,14 @@ fn Run.go_on(edit self, party: Id, turn: Turn = :fresh) {
 
   claim never panics except [out_of_steps]
   claim @acting is none and @follows(old self)
-  claim @work_left() == (old self).work_left() + Int((old @visits).is_alone(party))
+  claim @work_left() <= (old self).work_left() + Int((old @visits).is_alone(party))
+  claim if (old self).has_to_look(party)
+      and old @waits_until[party] <= @agenda.now
+      and (old @visits).is_alone(party)
+      and @directory.parties[party].kind is :group(_) {
+    @work_left() < (old self).work_left()
+  }
+
   claim if not (old @queues).has(party) { identical(@queues, old @queues) }
   claim if @visits.is_alone(party) { @agenda.reaches(old @waits_until[party]) }
 

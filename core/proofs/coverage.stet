@@ -60,6 +60,10 @@ proof fn nothing_left_is_done(
   claim is_done(situation, directory, was_visited, party)
 }
 
+spec fn had_too_little(name: Str, skips: [Skip]) -> Bool {
+  any skip in skips { skip.why == :too_little_time and skip.name == name }
+}
+
 // No visit is going on, and none is still to be taken up.
 spec fn Run.is_over(self, recipient: Id) -> Bool {
   @is_idle()
@@ -79,7 +83,7 @@ proof fn sure_ways_are_visited(run: Run, recipient: Id, way: [Text], index: Int)
 
 proof fn nobody_is_left_out(run: Run, recipient: Id, offers: [Offer], flags: [Unreachable]) {
   require run.is_over(recipient) and every name: Text {
-    if run.timeline.has(name) or run.unreachable.has(name) {
+    if run.timeline.has(name) or run.unreachable.has(name) or had_too_little(name, run.skips) {
       offers.any(offer => offer.person == name) or flags.any(flag => flag.person == name)
     }
   }
@@ -90,7 +94,7 @@ proof fn nobody_is_left_out(run: Run, recipient: Id, offers: [Offer], flags: [Un
     if run.situation.is_sure_way(way)
         and way.last() is some(name)
         and run.situation.is_always_free(name) {
-      run.timeline.has(name) or run.unreachable.has(name)
+      run.timeline.has(name) or run.unreachable.has(name) or had_too_little(name, run.skips)
     }
   } by {
     sure_ways_are_visited(run, recipient, way, way.size - 1)

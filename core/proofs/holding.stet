@@ -2,12 +2,12 @@
 
 part of unfold
 
-// A group that hasn't held counts for more than any queue has people.
+// A group that hasn't held counts for more than any queue can have left.
 spec fn tries_left(has_held: SideTable<Id, Bool>, queues: Map<Id, Queue>) -> Int {
   claim result >= 0
 
-  (1 << 57) * has_held.items.count(has => not has)
-    + queues.entry_list().sum(entry => entry.value.left())
+  (1 << 58) * has_held.items.count(has => not has)
+    + queues.entry_list().sum(entry => entry.value.steps_left())
 }
 
 // The queue is of members of a group that has the item.

@@ -167,17 +167,19 @@ spec fn Run.may_send(self, origin: Origin, target: Id, chain: Chain, may_fall_ba
 }
 
 // The flag's limit had run out by this time, and is one above it or above an offer, or ended a
-// wait.
+// wait. Or else it left someone too little time.
 spec fn is_blamed(
   flag: Unreachable,
   offers: [Offer],
+  skips: [Skip],
   cut_off_waits: CutOffWaits,
   time: Duration,
 ) -> Bool {
-  flag.cutoff.at <= time
-    and (flag.cutoff == flag.chain.last.cutoff
-      or cut_off_waits.has(flag.cutoff)
-      or any offer in offers { flag.cutoff == offer.chain.last.cutoff })
+  left_too_little(flag.cutoff, skips)
+    or (flag.cutoff.at <= time
+      and (flag.cutoff == flag.chain.last.cutoff
+        or cut_off_waits.has(flag.cutoff)
+        or any offer in offers { flag.cutoff == offer.chain.last.cutoff }))
 }
 
 spec fn Run.keeps_the_plan(self, earlier: Run) -> Bool {
@@ -185,6 +187,7 @@ spec fn Run.keeps_the_plan(self, earlier: Run) -> Bool {
     and @skips == earlier.skips
     and identical(@holds, earlier.holds)
     and identical(@cut_off_waits, earlier.cut_off_waits)
+    and every person, _ in earlier.unreachable { @unreachable.has(person) }
 }
 
 // This is a later state of the same run.

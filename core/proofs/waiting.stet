@@ -6,9 +6,10 @@ part of unfold
 spec fn sender_of(chain: Chain) -> Text? { chain.all_hops().get(chain.length() - 2)?.name }
 
 // The person's offer came before the skip. If both are at one instant, only someone who's always
-// free is sure to have had it first.
+// free, and has no shortest ring, is sure to have had it first.
 spec fn was_offered_by(situation: Situation, skip: Skip, offers: [Offer]) -> Bool {
-  situation.is_always_free(skip.name)
+  (situation.is_always_free(skip.name)
+      and situation.roster.person(skip.name)?.shortest_ring is none)
     or any offer in offers { offer.person == skip.name and offer.starts < skip.at }
 }
 
