@@ -69,11 +69,7 @@ fn Run.hold_on(edit self, party: Id, team: Team, place: Int) {
 
   edit queue = @queues.get(party) else return
   var until = @waits_until[party]
-  if until <= @agenda.now {
-    until =
-      queue.wait(@schedule, @agenda.now, name => @timeline.has(name) or @unreachable.has(name))
-  }
-
+  if until <= @agenda.now { until = queue.wait(@schedule, @agenda.now, @was_offered) }
   @waits_until[party] = until
   if @ignores_limits { return }
 

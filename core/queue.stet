@@ -1,6 +1,6 @@
 // The people that a group is holding the item for, and hasn't tried yet.
 
-import ./directory { Member }
+import ./directory { Id, Member }
 import ./rules { forever }
 import ./schedule { Schedule }
 import ./status { cause_of }
@@ -75,7 +75,7 @@ internal fn Queue.wait(
   edit self,
   schedule: Schedule,
   now: Duration,
-  has_had_offer: fn(Str) -> Bool,
+  was_offered: SideTable<Id, Bool>,
 ) -> Duration {
   claim never panics
   claim now <= result <= max(now, @deadline) and @left() == (old self).left() and not @has_to_look
@@ -87,7 +87,7 @@ internal fn Queue.wait(
 
     @catch_up(schedule, at)
     next = min(next_change(@busy), next_change(@absent))
-    if @has_someone_to_try(at) or not @has_someone_to_wait_for(has_had_offer) { break }
+    if @has_someone_to_try(at) or not @has_someone_to_wait_for(was_offered) { break }
     at = min(@deadline, next)
   }
 
@@ -95,11 +95,12 @@ internal fn Queue.wait(
 }
 
 // Someone who has had an offer isn't worth waiting for, but is still tried if they come free.
-fn Queue.has_someone_to_wait_for(edit self, has_had_offer: fn(Str) -> Bool) -> Bool {
+fn Queue.has_someone_to_wait_for(edit self, was_offered: SideTable<Id, Bool>) -> Bool {
   claim never panics
   claim @left() == (old self).left()
 
-  while @busy.peek() is some(first) and has_had_offer(@people[first.position].name) {
+  while @busy.peek() is some(first)
+      and was_offered.get(@people[first.position].member.party) == true {
     decreases @busy.size
 
     if @busy.pop(changes_first) is some(entry) { @absent.push(entry, changes_first) }

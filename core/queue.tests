@@ -14,13 +14,16 @@ fn queue_for(schedule: Schedule) -> Queue {
 
 fn change(person: Str, at: Duration, status: Status) -> Change { Change { person, at, status } }
 
-fn nobody(_name: Str) -> Bool { false }
+fn offered(names: [Text]) -> SideTable<Id, Bool> {
+  everyone: List<Text> = ["ann", "bob", "cat"]
+  SideTable<Id, Bool>.filled_by(everyone, name => names.has(name))
+}
 
 test "a queue waits for someone busy until its deadline, and tries nobody then" {
   statuses = everyone_busy()
   schedule = Schedule(statuses, [change("ann", each(60s, 61s), :no_answer)])
   var queue = queue_for(schedule)
-  expect queue.wait(schedule, 0s, nobody) == 60s and not queue.has_someone_to_try(60s)
+  expect queue.wait(schedule, 0s, offered([])) == 60s and not queue.has_someone_to_try(60s)
   expect queue.take_free(schedule, 60s) is none
 }
 
@@ -30,7 +33,8 @@ test "a queue stops when all who are left are absent, even if one comes back" {
   back = each(9s, 10s)
   schedule = Schedule(statuses, leaving + [change("ann", back, :no_answer)])
   var queue = queue_for(schedule)
-  expect queue.wait(schedule, 0s, nobody) == 9s and queue.has_someone_to_try(9s) == (back == 9s)
+  expect queue.wait(schedule, 0s, offered([])) == 9s
+    and queue.has_someone_to_try(9s) == (back == 9s)
 }
 
 test "a queue gives the first listed who's free, and each person once" {
@@ -44,11 +48,11 @@ test "a queue gives the first listed who's free, and each person once" {
   ])
 
   var queue = queue_for(schedule)
-  expect queue.wait(schedule, 0s, nobody) == 10s and queue.take_free(schedule, 10s)?.link == 1
-  expect queue.wait(schedule, 30s, nobody) == 30s and queue.take_free(schedule, 30s)?.link == 0
+  expect queue.wait(schedule, 0s, offered([])) == 10s and queue.take_free(schedule, 10s)?.link == 1
+  expect queue.wait(schedule, 30s, offered([])) == 30s and queue.take_free(schedule, 30s)?.link == 0
   expect queue.take_free(schedule, 30s) is none
-  expect queue.wait(schedule, 30s, nobody) == 40s and queue.take_free(schedule, 40s)?.link == 2
-  expect queue.wait(schedule, 45s, nobody) == 45s and not queue.has_someone_to_try(45s)
+  expect queue.wait(schedule, 30s, offered([])) == 40s and queue.take_free(schedule, 40s)?.link == 2
+  expect queue.wait(schedule, 45s, offered([])) == 45s and not queue.has_someone_to_try(45s)
 }
 
 test "a queue doesn't wait for someone who has had an offer, but gives them if they're free" {
@@ -56,6 +60,6 @@ test "a queue doesn't wait for someone who has had an offer, but gives them if t
   back = each(7s, 10s)
   schedule = Schedule(statuses, [change("ann", back, :no_answer), change("cat", 9s, :absent)])
   var queue = queue_for(schedule)
-  until = queue.wait(schedule, 0s, name => name != "cat")
+  until = queue.wait(schedule, 0s, offered(["ann", "bob"]))
   expect until == min(back, 9s) and queue.has_someone_to_try(until) == (back == 7s)
 }

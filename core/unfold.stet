@@ -32,6 +32,7 @@ type Run {
   sender: Text?,
   links: Links,
   was_visited: SideTable<Id, Bool>,
+  was_offered: SideTable<Id, Bool>,      // Or would have been, where limits are ignored.
   rings_until: SideTable<Id, Duration>,  // When each person's offer ends.
   // When each party's own offer, its waits for others' offers and any pause in its hold are over.
   waits_until: SideTable<Id, Duration>,
@@ -53,7 +54,7 @@ type Run {
   acting: ProofOnly<Id?> = proof_only(none),         // The party that's in the middle of a step.
 }
   claim describes(@situation, @directory, @schedule, @causes) and @sender == @situation.item.from
-  claim @causes.size == @was_visited.size == @directory.parties.size
+  claim @causes.size == @was_visited.size == @was_offered.size == @directory.parties.size
   claim @rings_until.size == @waits_until.size == @has_held.size == @directory.parties.size
   claim @links.open_after.size == @directory.link_count
   // Each visit, whether it goes on or was stopped, came by a true chain and has left nothing out.
@@ -315,6 +316,7 @@ fn play(
     sender: item.from,
     links: Links(directory.link_count),
     was_visited: SideTable<Id, Bool>.filled(directory.parties, false),
+    was_offered: SideTable<Id, Bool>.filled(directory.parties, false),
     rings_until: SideTable<Id, Duration>.filled(directory.parties, 0s),
     waits_until: SideTable<Id, Duration>.filled(directory.parties, 0s),
     has_held: SideTable<Id, Bool>.filled(directory.parties, false),
@@ -537,6 +539,7 @@ fn Run.try_person(edit self, party: Id, ringing: Ringing, chain: Chain) -> (Caus
     return (cause, @agenda.now)
   }
 
+  @was_offered[party] = true
   @rings_until[party] = ends
   (if outcome == :interrupted { none } else { cause }, ends)
 }
