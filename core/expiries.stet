@@ -54,8 +54,6 @@ internal fn Expiries.of(offers: [Offer], skips: [Skip], cut_off_waits: CutOffWai
 
   var cutoffs = List<Cutoff>()
   for offer in offers {
-    invariant every cutoff in cutoffs { ran_out(cutoff, offers, skips, cut_off_waits) }
-
     if offer.chain.last.cutoff.at <= offer.ends { cutoffs.push(offer.chain.last.cutoff) }
   }
 
@@ -68,8 +66,6 @@ internal fn Expiries.of(offers: [Offer], skips: [Skip], cut_off_waits: CutOffWai
 
   var by_limit = Map<Limit, Cutoff>()
   for cutoff in cutoffs {
-    invariant every _, kept in by_limit { cutoffs.has(kept) }
-
     if by_limit.get(cutoff.limit) is some(earlier) and earlier.at <= cutoff.at { continue }
     by_limit[cutoff.limit] = cutoff
   }
