@@ -93,7 +93,8 @@ These are the finer points:
 - A group's cause comes from its members' own statuses, through any nested groups, and not from
   those that they forward to. A group with no members is absent.
 - Someone who's never free isn't flagged, since no longer limit would get them an offer. With changes,
-  just those are flagged who get an offer when all limits are lifted.
+  just those are flagged who get an offer when all limits are lifted. So someone who was skipped for
+  too little time isn't, if the item would then come only while they're busy or absent.
 - A flag blames the limit that stopped the item on its way to that person. If none did, and a limit
   elsewhere changed which way came first, it blames the first limit to run out, which may be one
   that only ended a wait or a hold, or left someone too little time.

@@ -62,10 +62,38 @@ A change never alters the plan before its time, so no limit starts again and nob
 Earlier offers, skips and holds stay as they were, apart from how those that are still open end. The
 flags can differ.
 
+## Shortest rings
+A phone that rings for a second can't be answered, and it would use up that person's one offer. So a
+person can have a `shortest_ring`. Here the desk has 1 second left when it comes to the boss:
+```stet
+  people = [
+    Person { name: "ann", rings_for: 20s },
+    Person { name: "boss", rings_for: 20s, shortest_ring: 5s },
+  ]
+
+  rules = [Rule { to: :party("boss") }, Rule { to: :fallback("vm") }]
+  desk = Group { name: "desk", order: :in_turn, members: ["ann", "boss"], limit: 21s, rules }
+  Console.print("{forwarding.plan(Directory(people, [desk]), Item { to: "desk", from: none })}")
+```
+```text
+   0s  offer to ann: unanswered at 20s [desk -member-> ann]
+  20s  skip boss: too little time [desk -member-> boss]
+  20s  offer to boss: unanswered at 40s [desk -unanswered-> boss]
+  40s  falls back to vm [desk -unanswered-> vm]
+```
+- They're skipped as `too_little_time` if the limits on that way leave less than their shortest ring,
+  however soon they'd answer. Exactly that much is enough. The other reasons for a skip come first.
+- The skip takes no time, and their rules for unanswered apply at once.
+- Like a skip for being busy, it doesn't use up their one offer, so another membership, another rule
+  or a hold can still make it. In a hold, it's their one try.
+- An offer that's made can still end sooner, by an acceptance, a decline or an interruption.
+- If they get no offer, they're flagged like anyone else whom a limit keeps from one. The flag blames
+  the limit that left too little time, even if the plan ends before it runs out.
+
 ## What goes in
 | Type | Fields |
 |-|-|
-| `Person` | `name`, `rings_for` and `rules` |
+| `Person` | `name`, `rings_for`, `shortest_ring` and `rules` |
 | `Group` | `name`, `members` (people or groups), `order` (`:together` or `:in_turn`), `limit` for all the members, `member_limit` for each, `hold_time`, and `rules` |
 | `Rule` | `to` (`:party(name)` or `:fallback(name)`), `limit`, and the three conditions below |
 | `Item` | `to`, `from` (`none` if it's anonymous), `reason` for its arrival, `limit`, and a `fallback` for when nothing else takes it |
@@ -78,14 +106,14 @@ flags can differ.
 | `from: :only(names)` or `:except(names)` | the item's sender is, or isn't, on the list |
 | `arrived: [:direct, :member, :busy, :absent, :unanswered]` | that's why the item came to its owner: it was addressed to them, came through a group, or was forwarded for that cause |
 
-Conditions, limits and hold times can be left out. Ring times, limits and hold times have to be more
-than zero, so check one that comes from a user with `Span.of(duration)`. Check a delay, or a change's
-time, with `Delay.of(duration)`.
+Conditions, shortest rings, limits and hold times can be left out. Ring times, shortest rings, limits
+and hold times have to be more than zero, so check one that comes from a user with
+`Span.of(duration)`. Check a delay, or a change's time, with `Delay.of(duration)`.
 
 Build a `Directory` once, and plan any number of items with it. It fails with a `DirectoryError` for
-a name that's used twice or isn't defined. `plan` fails with a `PlanError` for an unknown recipient,
-a status or a change for anyone but a person in the directory, or two changes for one person at one
-time.
+a name that's used twice or isn't defined, or a shortest ring that's longer than that person's ring
+time. `plan` fails with a `PlanError` for an unknown recipient, a status or a change for anyone but a
+person in the directory, or two changes for one person at one time.
 
 ## What comes out
 | A `Plan`'s field | What it holds |
@@ -135,15 +163,16 @@ no offer yet and aren't on its chain. People in nested groups don't count, and i
 - It tries each of them once, when they're free, as a member and with a fresh member limit. A group
   in turn tries the first listed who's free, and one together tries all who are. It looks again when
   that try, with all its forwarding, is over.
-- It waits for someone who's busy, whether or not they're known to come free. It stops when none of
-  those left is free or busy, or the hold time has passed. A try that's under way then runs on.
+- It waits for someone who's busy, whether or not they're known to come free, unless they've had an
+  offer by another way since it began. It stops when none of those left is free or to be waited for,
+  or the hold time has passed. A try that's under way then runs on.
 - The group's `limit`, and those above it, cover the hold.
 
 A person is flagged if they'd get an offer with all the limits lifted, and with the same declines,
 changes and hold times. If there are no changes, they're also flagged if going on from where a limit
-stopped the item leads to them. With `arrived` conditions it matters which way comes first, and that
-leaves a very rare gap. Lifting just some limits can reach a person who isn't flagged, and a flagged
-person may be one whom no longer limit would reach.
+stopped the item leads to them, or if they were skipped for too little time. With `arrived` conditions
+it matters which way comes first, and that leaves a very rare gap. Lifting just some limits can reach a
+person who isn't flagged, and a flagged person may be one whom no longer limit would reach.
 
 NOTES.md has the finer points, such as ties.
 
@@ -155,6 +184,9 @@ gave, without calling the planner. The one about waiting is on `Run.step`, in co
   running out of memory or taking 2^63 steps. All that it refuses is an unknown recipient, a status
   or a change for anyone but a known person, and two changes for one person at one time.
 - **Nobody gets two offers,** and no offer starts or is open while its person is busy or absent.
+- **Nobody is offered the item with less time left than their shortest ring,** under any limit on the
+  offer's chain. Whoever is skipped for too little time is free, has a shortest ring, and is at the
+  end of a true chain whose limits leave less than that.
 - **Each offer's chain is true.** It runs from the recipient to that person without a loop, and each
   step is a membership, or a rule that applies and comes after no fallback that does. The rule's cause
   is one that its owner had between the two steps, however groups nest. If statuses change in that
@@ -168,8 +200,8 @@ gave, without calling the planner. The one about waiting is on `Run.step`, in co
 - **Nobody goes on too soon.** Whoever has skipped a ringing person as `in_progress` takes no further
   step while that offer is open and the way to them has time. A group's members together count
   as one step. That such a way is skipped for that reason, and goes on as soon as it may, is only
-  tested. So is waiting for an offer that starts at the skip's own instant, if its person is busy or
-  absent at some other time.
+  tested. So is waiting for an offer that starts at the skip's own instant, if its person has a
+  shortest ring, or is busy or absent at some other time.
 - **An acceptance is that person's answer,** during their offer. No offer stays open past the time
   when its person would answer.
 - **A fallback is the item's own, or that of a rule that applies** at the end of a true chain, in time
@@ -179,15 +211,17 @@ gave, without calling the planner. The one about waiting is on `Run.step`, in co
   as passed over that's beneath no member and still in time.
 - **A flag is for a person who has no offer,** and is free at some time, at the end of a true chain.
 - **Nobody is left out,** in a plan that nobody accepts. Each person who's always free, and whom the
-  rules lead to, has an offer or a flag. Each flag blames a limit that had run out by the end, and the
-  plan ends when its last offer or hold does, or at once if it has none. This proof leaves out the ways
-  that depend on an `arrived` condition, or on a cause that changes. It doesn't say that every way to
-  a flagged person runs out of time, and where ways meet or loop, one may not (NOTES.md).
+  rules lead to, has an offer or a flag. Each flag blames a limit that had run out by the end, or
+  that left someone too little time. The plan ends when its last offer or hold does, or at once if it
+  has none. This proof leaves out the ways that depend on an `arrived` condition, or on a cause that
+  changes. It doesn't say that every way to a flagged person runs out of time, and where ways meet or
+  loop, one may not (NOTES.md).
 
-`Directory` is proved to refuse just the names that are used twice or aren't defined, and to hold
-what you gave it. It and the package's other calls are proved to pass their bounds checks, unless a
-count overflows, as with 2^32 parties. `stet add` still mentions those counts, the `panic` for a
-2^63rd step, and the loops whose end takes a claim to prove.
+`Directory` is proved to refuse just the names that are used twice or aren't defined, and the shortest
+rings that are longer than their ring times, and to hold what you gave it. It and the package's other
+calls are proved to pass their bounds checks, unless a count overflows, as with 2^32 parties.
+`stet add` still mentions those counts, the `panic` for a 2^63rd step, and the loops whose end takes a
+claim to prove.
 
 These are only tested:
 
@@ -195,6 +229,7 @@ These are only tested:
 |-|-|
 | The order of offers and when each starts, together or in turn, and each one's `outcome`. Who is offered where an `arrived` condition decides it, and before an acceptance. Ties and skips. That a rule's fallback is used when it's due, which are passed over, and which of those a plan goes back to, and when | Examples, and a plain replay of the rules (tests/replay.tests), which has to give the same plan, apart from flags, on random directories full of loops. A second, recursive model checks those without loops |
 | When a hold begins and stops, whom it tries and when, and that a group holds only once. The cause that rules apply for where statuses change | Examples, and the same replay on random directories with declines, changes and holds |
+| That a skip for too little time is listed, comes after the other reasons, takes no time and leaves the offer for another way | Examples, and the same replay on random directories with shortest rings |
 | That a change never alters the plan before its time | Those random directories, planned with and without each change |
 | That whoever would get an offer without the limits is flagged, whatever the `arrived` conditions and changes, and that an answer changes no flag | Random directories full of loops |
 | That a flagged person would get an offer without the limits | Random trees, and random loops that have changes or no `arrived` conditions. Otherwise it can very rarely be false (see above) |
@@ -206,6 +241,7 @@ The package sets no limit. test/large.stet plans for a group or a chain of 100,0
 0.2 s, and for 500 people who all forward to each other in about 1 s. If there are changes, or any rule
 has an `arrived` condition, and a limit runs out, the flags take a second pass, which about doubles
 the time. A hold for 100,000 people with a change each takes about 0.2 s, and 100,000 holds 0.6 s.
+Skipping and flagging 100,000 people for too little time takes about 0.1 s.
 
 If there are changes, a group that has rules looks through its members and nested groups for its
 cause, until it finds someone who's free. So groups with rules that are nested 10,000 deep take 1 s,

@@ -146,6 +146,12 @@ test "the flag is for their first such skip" {
     == "boss: the limit of desk at 22s"
 }
 
+test "they aren't flagged if they'd be busy when the item came without the limits" {
+  directory = office(Group { ..desk(), member_limit: 3s, rules: [] })
+  plan = call(directory, "desk", [], [change("boss", 10s, :busy)])
+  expect skips(plan) == "boss 3s too_little_time" and flags(plan) == ""
+}
+
 test "someone is flagged if a skip brings the item to them too early" {
   directory = office(Group { ..desk(), members: ["boss"], member_limit: 3s, rules: [to("pa")] })
   plan = call(directory, "desk", [("pa", :busy)], [change("pa", 10s, :no_answer)])
