@@ -655,7 +655,11 @@ fn Run.go_on(edit self, party: Id, turn: Turn = :fresh) {
     @work_left() < (old self).work_left()
   }
 
-  claim if not (old @queues).has(party) { identical(@queues, old @queues) }
+  claim if not (old @queues).has(party) {
+    identical(@queues, old @queues)
+      and @work_left() == (old self).work_left() + Int((old @visits).is_alone(party))
+  }
+
   claim if @visits.is_alone(party) { @agenda.reaches(old @waits_until[party]) }
 
   if not @visits.is_waiting(party) {
