@@ -177,45 +177,54 @@ person who isn't flagged, and a flagged person may be one whom no longer limit w
 NOTES.md has the finer points, such as ties.
 
 ## What's proved, and what's tested
-These are proved of `plan`, for every directory, item and set of statuses and changes. The claims are
-in forwarding.stet, and core/situation.stet and core/presence.stet define their terms from what you
-gave, without calling the planner. The one about waiting is on `Run.step`, in core/unfold.stet.
+These are proved of `plan`, for every directory, item and set of statuses and changes.
 - **It returns.** It doesn't run for ever, however the rules loop, and doesn't panic, short of
   running out of memory or taking 2^63 steps. All that it refuses is an unknown recipient, a status
   or a change for anyone but a known person, and two changes for one person at one time.
 - **Nobody gets two offers,** and no offer starts or is open while its person is busy or absent.
-- **Nobody is offered the item with less time left than their shortest ring,** under any limit on the
-  offer's chain. Whoever is skipped for too little time is free, has a shortest ring, and is at the
-  end of a true chain whose limits leave less than that.
-- **Each offer's chain is true.** It runs from the recipient to that person without a loop, and each
-  step is a membership, or a rule that applies and comes after no fallback that does. The rule's cause
-  is one that its owner had between the two steps, however groups nest. If statuses change in that
-  time, which of those causes it is is only tested.
-- **Limits hold.** Each cutoff on that chain is the first to run out of the limits that you set above
-  it. The offer starts before then, and lasts until its ringing ends, its person declines or stops
-  being free, its cutoff comes or someone accepts, whichever is first. The plan ends by the item's
-  limit, and no offer outlasts the plan.
-- **Limits cover holds.** A hold is by a group that has a hold time, at the end of a true chain. It
-  outlasts neither that group's limit, nor any above it, nor the plan.
-- **Nobody goes on too soon.** Whoever has skipped a ringing person as `in_progress` takes no further
-  step while that offer is open and the way to them has time. A group's members together count
-  as one step. That such a way is skipped for that reason, and goes on as soon as it may, is only
-  tested. So is waiting for an offer that starts at the skip's own instant, if its person has a
-  shortest ring, or is busy or absent at some other time.
+- **Each offer's chain is true.** A true chain starts at the recipient and has no loop. Each step is a
+  membership, or a rule that applies and comes after no fallback that does. The rule's cause is one
+  that its owner had while the item was with them.
+- **Limits cut offers off.** An offer starts before any limit on its chain runs out. It lasts until
+  its ringing ends, its person declines or stops being free, one of those limits runs out or someone
+  accepts, whichever is first. The plan ends by the item's limit, and no offer outlasts the plan.
+- **Limits cut holds off.** A hold is by a group that has a hold time, at the end of a true chain. It
+  outlasts neither that group's limit, nor any above it, nor the plan. That it keeps to its hold time
+  is only tested.
+- **Nobody is offered the item with less time left than their shortest ring.** Whoever is skipped for
+  too little time is free, and at the end of a true chain whose limits do leave less than that.
+- **A way that skips a ringing person waits.** After a skip as `in_progress`, whoever sent the item
+  tries nobody else until that offer ends, or a limit on the way runs out. A group that tries its
+  members together still tries the others. If the offer starts at the skip's own instant, this is
+  proved only for a person who's always free and has no shortest ring.
 - **An acceptance is that person's answer,** during their offer. No offer stays open past the time
   when its person would answer.
-- **A fallback is the item's own, or that of a rule that applies** at the end of a true chain, in time
-  and beneath no member. A plan fails only if the item has no fallback, and is out of time just when
-  it fails at the item's limit.
-- **No fallback is wasted.** A plan never fails, or uses the item's own fallback, while it lists one
-  as passed over that's beneath no member and still in time.
-- **A flag is for a person who has no offer,** and is free at some time, at the end of a true chain.
-- **Nobody is left out,** in a plan that nobody accepts. Each person who's always free, and whom the
-  rules lead to, has an offer or a flag. Each flag blames a limit that had run out by the end, or
-  that left someone too little time. The plan ends when its last offer or hold does, or at once if it
-  has none. This proof leaves out the ways that depend on an `arrived` condition, or on a cause that
-  changes. It doesn't say that every way to a flagged person runs out of time, and where ways meet or
-  loop, one may not (NOTES.md).
+- **A fallback is the item's own, or that of a rule that applies** at the end of a true chain, beneath
+  no member. That chain reached it in time. That its limits still haven't run out when the plan ends,
+  which matters if the plan goes back to it, is only tested.
+- **A plan fails only if the item has no fallback.** It's out of time just when it fails at the item's
+  limit.
+- **A fallback that's listed as passed over isn't wasted.** A plan never fails, or uses the item's own
+  fallback, while it lists one that's beneath no member and still in time. That a fallback which the
+  rules lead to is used or listed at all is only tested.
+- **A flag is for a person who has no offer,** is free at some time, and is at the end of a true chain.
+- **If nobody accepts, each person who's always free, and whom the rules lead to, has an offer or a
+  flag.** That leaves out the ways that depend on an `arrived` condition, or on a cause that changes.
+  Which of the two they get isn't proved, and a flagged person may have had another way with time to
+  spare (NOTES.md).
+- **If nobody accepts, each flag blames a limit that ran out,** or that left someone too little time.
+  It isn't proved to be the limit that kept that person from an offer, and it can be the wrong one
+  (REVIEWS.md).
+- **If nobody accepts, the plan ends when its last offer or hold does,** or at once if it has none.
+
+These rules share two gaps. They count a group's or a rule's limit from the time that the chain gives
+for its step. Those times are proved to be in order, but that each is when the item really came is
+only tested. And the rules about skips and holds cover those that the plan lists. That it lists them
+all, and each skip with the right reason, is only tested.
+
+The claims are in forwarding.stet, and core/situation.stet and core/presence.stet define their terms
+from what you gave, without calling the planner. The one about waiting is on `Run.step`, in
+core/unfold.stet.
 
 `Directory` is proved to refuse just the names that are used twice or aren't defined, and the shortest
 rings that are longer than their ring times, and to hold what you gave it. It and the package's other
@@ -227,7 +236,7 @@ These are only tested:
 
 | What | How |
 |-|-|
-| The order of offers and when each starts, together or in turn, and each one's `outcome`. Who is offered where an `arrived` condition decides it, and before an acceptance. Ties and skips. That a rule's fallback is used when it's due, which are passed over, and which of those a plan goes back to, and when | Examples, and a plain replay of the rules (tests/replay.tests), which has to give the same plan, apart from flags, on random directories full of loops. A second, recursive model checks those without loops |
+| The order of offers and when each starts, together or in turn, and each one's `outcome`. The time of each step in a chain, and that a way which waits goes on as soon as it may. Who is offered where an `arrived` condition decides it, and before an acceptance. Ties and skips. That a rule's fallback is used when it's due, which are passed over, and which of those a plan goes back to, and when | Examples, and a plain replay of the rules (tests/replay.tests), which has to give the same plan, apart from flags, on random directories full of loops. A second, recursive model checks those without loops |
 | When a hold begins and stops, whom it tries and when, and that a group holds only once. The cause that rules apply for where statuses change | Examples, and the same replay on random directories with declines, changes and holds |
 | That a skip for too little time is listed, comes after the other reasons, takes no time and leaves the offer for another way | Examples, and the same replay on random directories with shortest rings |
 | That a change never alters the plan before its time | Those random directories, planned with and without each change |
