@@ -79,3 +79,88 @@ is 5s here.
 - Lifting one limit at a time in random trees, to check what each flag blames.
 - A chain of 1,000,000 people (about 1 s), 500 people who all forward to each other under limits and
   shortest rings (under 1 s), and 10,000 people who all forward to one desk (0.02 s).
+
+## 2027-01-09, a second review, of commit 02b1fbf
+The code is the same as above, so those bugs still stand. The same defaults apply to these cases.
+
+### Bugs
+**1. A way isn't taken up again when a limit kept a group's hold from beginning, and the call is lost.**
+- Input: the item is for ann, who's absent. She forwards to pa with a limit of 20s, then to pa with no
+  limit, and then falls back to vm. Pa is absent, and forwards to desk. Desk tries bob and cat in turn,
+  and has a hold time of 120s and no rules. Bob is busy, and changes at 60s to answering after 2s.
+- Right answer: ann's second rule gets to desk, which holds from 20s, and bob accepts at 62s. The limit
+  stopped desk before its hold, and NOTES.md says that a rule which a limit cut short can be followed
+  again. The program does just that if desk is given a rule that leads nowhere, to an absent person.
+- The program doesn't follow pa's rule again, so desk never holds:
+  ```text
+     0s  skip ann: absent [ann]
+     0s  skip pa: absent [ann -absent-> pa]
+     0s  skip bob: busy [ann -absent-> pa -absent-> desk -member-> bob]
+     0s  offer to cat: unanswered at 20s [ann -absent-> pa -absent-> desk -member-> cat]
+    20s  skip pa: absent [ann -absent-> pa]
+    20s  falls back to vm [ann -absent-> vm]
+  never reached: bob, because of the limit of ann's rule 1 at 20s [ann -absent-> pa -absent-> desk -member-> bob]
+  ```
+  It needs no tie. It's the same with a limit of 15s, and with a group in pa's place whose member is
+  desk.
+
+**2. With no changes, a flag can blame a limit that made no difference.** This isn't bug 1 of the first
+review, which needs a hold and a change.
+- Input: the item is for ann, with a limit of 50s. She forwards to bob with a limit of 15s, and then to
+  desk. Bob forwards to desk too. Desk tries cat and dan in turn.
+- Right answer: dan is flagged because of the item's limit at 50s. The item did get to desk, and that
+  limit stopped it there. Lifting it alone gets dan an offer at 55s. Lifting the rule's limit alone
+  doesn't. The program itself blames the item's limit once it's given a change that can't matter, such
+  as ann becoming busy after an hour.
+- The program blames the rule, so the user is sent to change the wrong setting:
+  ```text
+     0s  offer to ann: unanswered at 20s [ann]
+    20s  offer to bob: cut off by the limit of ann's rule 1 at 35s [ann -unanswered-> bob]
+    35s  offer to cat: cut off by the item's limit at 50s [ann -unanswered-> desk -member-> cat]
+    50s  failed: out of time
+  never reached: dan, because of the limit of ann's rule 1 at 35s [ann -unanswered-> bob -unanswered-> desk -member-> dan]
+  ```
+
+**3. A group of 10,000 who each forward to the next takes 82 s and 4 GB.** It takes a very large group
+to notice.
+- Input: the item is for a group that tries p0 to p9999 in turn, with a member limit of 30s. Each of
+  them but the last forwards to the next. P0 answers after 2s.
+- Right answer: a plan with one offer, in well under a second. Without the member limit, and with
+  nobody answering, it takes 0.014 s. README.md warns that coming to a party again costs the chain's
+  length, but its slow case takes 0.2 s at this size, and it says nothing of memory.
+- The program, built by `stet build`, took 82 s and 4.1 GB for that one offer. If nobody answers, it
+  takes as long, and the plan lists 12.5 million skips. Then 4,000 people take 6 s and 660 MB, and
+  1,000 take 0.2 s, though their plan prints as 405 MB.
+
+### For the owner to decide
+I ran each of these. The first is as NOTES.md says, and the documents don't settle the others.
+1. **A group's one hold can be used up with nobody to wait for.** All tries ann and desk in turn, and
+   falls back to vm. Desk tries ann and bob in turn, and holds for 120s. Ann is busy, forwards to desk
+   when busy, and changes at 30s to answering after 2s. She's on the chain the first time, so desk's
+   hold takes no time and isn't listed. Desk is reached again at 20s and doesn't hold, so the caller
+   gets vm, with no flag. Without her rule, she accepts at 32s. Should such a hold count?
+2. **The sender can be offered their own item.** Bob calls ann, who forwards to bob and then to vm. If
+   his status is that he answers, the plan ends "accepted by bob". A caller can be marked busy, but
+   someone who hands on an assignment is free. Should a sender be skipped?
+3. **A member's voicemail takes a call that came from another system's group.** The item is for ann,
+   with `reason: :member` and a fallback of its own. It ends at ann's voicemail, though NOTES.md says
+   that a member's voicemail never takes the group's call.
+4. **A fallback rule's own limit is accepted and does nothing.** Ann forwards to bob and then to cat.
+   Bob falls back to vm, with a limit of 5s. That's passed over at 40s, and the plan goes back to it at
+   60s, though README.md says that it goes back only to one whose limits haven't run out.
+
+### What I tried
+- From a program that added the package: about 20 cases by hand, `Span.of` and `Delay.of` at their
+  edges, times next to `forever`, four tasks that share one directory with a chain of 300,000, and
+  `stet release`.
+- 200,000 random directories, each planned again with something that shouldn't matter. No offer, hold
+  or ending changed with statuses given as changes at 0s, declines and answers fed back as changes, a
+  status repeated, a change for a stranger, rules that never apply, or an item's limit past the end.
+- That change for a stranger never altered who's flagged, without `arrived` conditions. But in 634 of
+  the directories it altered a flag's limit or that limit's time, which led to bug 2.
+- Giving each group a rule to an absent person changed who's offered the item in 14 of them. Some are
+  bug 1. In others, a member who was busy or had too little time is tried again because a limit cut
+  their forwarding short, though NOTES.md says that only a hold or another way can offer it to them.
+- Large groups: 100,000 who forward to each other in a ring and are tried together, or who forward
+  back to their group (0.1 s each), 100 holds for the same 10,000 people (2 s), and 1,000 holds for one
+  person with 10,000 changes (0.6 s).
