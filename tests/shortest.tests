@@ -96,15 +96,91 @@ test "the other reasons for a skip come first" {
   expect skips(call(directory, "desk", [("ann", :busy)])) == "ann 0s busy, boss 0s in_progress"
 }
 
-test "as for someone busy, a group that's reached again doesn't try a member that it skipped" {
+test "a group that's reached again tries a member that it skipped" {
   directory = Directory(
     [person("pa", [Rule { to: :party("desk"), limit: 21s }, to("desk")]), person("ann"), boss()],
     [in_turn("desk", ["ann", "boss"])],
   )
 
   plan = call(directory, "pa")
-  expect offers(plan) == "pa 0s-20s, ann 20s-40s" and skips(plan) == "boss 40s too_little_time"
-  expect flags(plan) == "boss: the limit of pa's rule 1 at 41s"
+  expect offers(plan) == "pa 0s-20s, ann 20s-40s, boss 40s-60s"
+  expect skips(plan) == "boss 40s too_little_time" and flags(plan) == ""
+}
+
+fn front_and_desk(overflow_limit: Span = forever) -> Directory {
+  rules = [Rule { to: :party("desk"), limit: overflow_limit }, fallback("vm")]
+  Directory(
+    [person("ann")]
+      + people(["bob", "cat", "dan"]).map(each => Person { ..each, shortest_ring: 5s }),
+    [
+      Group { ..in_turn("front", ["ann", "desk"], rules), limit: 21s },
+      in_turn("desk", ["bob", "cat", "dan"]),
+    ],
+  )
+}
+
+test "an overflow that leaves more time rings the people who were just skipped" {
+  plan = call(front_and_desk(), "front", [("cat", :answers_after(6s))])
+  expect offers(plan) == "ann 0s-20s, bob 20s-40s, cat 40s-46s" and ending(plan) == "cat at 46s"
+  expect skips(plan) == "bob 20s too_little_time, cat 20s too_little_time, dan 20s too_little_time"
+  expect "{plan.offers[1].chain}" == "front -unanswered-> desk -member-> bob" and flags(plan) == ""
+
+  unanswered = call(front_and_desk(), "front")
+  expect offers(unanswered) == "ann 0s-20s, bob 20s-40s, cat 40s-60s, dan 60s-80s"
+  expect ending(unanswered) == "vm at 80s"
+}
+
+test "they're skipped again if that's still too little, and not tried if it's no more" {
+  limit = each(3s, 1s + 1us, 1s, 500ms)
+  plan = call(front_and_desk(limit), "front", [("cat", :answers_after(6s))])
+  expect offers(plan) == "ann 0s-20s" and ending(plan) == "vm at 20s"
+  expect plan.skips.size == if limit > 1s { 6 } else { 3 }
+  expect plan.unreachable.map(flag => flag.person) == ["bob", "cat", "dan"]
+}
+
+test "a stand-in who was skipped is rung once there's time" {
+  directory = Directory(
+    [person("ann"), boss([to("pa")]), Person { ..person("pa"), shortest_ring: 5s }],
+    [desk(21s)],
+  )
+
+  plan = call(directory, "desk", [("pa", :answers_after(2s))])
+  expect skips(plan) == "boss 20s too_little_time, pa 20s too_little_time"
+  expect offers(plan) == "ann 0s-20s, boss 20s-40s, pa 40s-42s" and ending(plan) == "pa at 42s"
+  expect flags(plan) == ""
+}
+
+test "a way that left no more time is cut short too, though it skipped nobody" {
+  briefly = [Rule { to: :party("desk"), limit: 3s }, Rule { to: :party("pa"), limit: 3s }]
+  directory = Directory(
+    [person("ann", briefly + [to("pa")]), person("pa", [to("desk")]), boss()],
+    [in_turn("desk", ["boss"])],
+  )
+
+  plan = call(directory, "ann", [("ann", :absent), ("pa", :absent)])
+  expect skips(plan) == "ann 0s absent, boss 0s too_little_time, pa 0s absent, pa 0s absent"
+  expect offers(plan) == "boss 0s-20s"
+}
+
+test "a way that comes later tries them again, though it leaves no more time" {
+  rules = [to("desk"), to("pa"), to("desk")]
+  directory = Directory(
+    [person("ann", rules), person("pa"), boss()],
+    [Group { ..in_turn("desk", ["boss"]), member_limit: 3s }],
+  )
+
+  expect skips(call(directory, "ann")) == "boss 20s too_little_time, boss 40s too_little_time"
+}
+
+test "ways that double at each level, and leave no more time, don't multiply the skips" {
+  groups = List.filled_by(40, n => {
+    next = if n < 39 { "g{n + 2}" } else { "boss" }
+    in_turn("g{n + 1}", [next, next])
+  })
+
+  plan = forwarding.plan(Directory([boss()], groups), Item { to: "g1", from: none, limit: 3s })
+  expect skips(plan) == "boss 0s too_little_time, boss 0s too_little_time" and offers(plan) == ""
+  expect flags(plan) == "boss: the item's limit at 3s" and ending(plan) == "nobody_left at 0s"
 }
 
 test "a skipped member is still free, as far as the group's cause goes" {
