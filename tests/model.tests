@@ -133,11 +133,17 @@ test "a tree makes the model's offers, and ends at its fallback" (seed: u64) {
   }
 }
 
-// Where ways meet, it would matter that the model follows a rule again after it led to a skip. The
-// replay checks those directories.
 test "so does a tree whose people have shortest rings" (seed: u64) {
   for n in 0..20 {
     world = make_world(seed +% u64(n), :tree)
+    expect_same_plan(world.with_no_answers().with_shortest_rings(seed +% u64(n)))
+  }
+}
+
+// The model follows every way afresh, so this fails if an earlier way costs a later one an offer.
+test "so do groups in turn that share people who have shortest rings" (seed: u64) {
+  for n in 0..20 {
+    world = make_world(seed +% u64(n), :in_turn_without_loops)
     expect_same_plan(world.with_no_answers().with_shortest_rings(seed +% u64(n)))
   }
 }

@@ -1,0 +1,49 @@
+// What a way with no limits is sure of, whatever other ways did before it. That takes a directory
+// without loops, changes or groups that try together, in which nobody answers.
+import forwarding { Reason, forever }
+import ./model { model_cause, model_reason, model_rules }
+import ./worlds { World, make_world }
+
+// Where a way with no limits leads.
+data Arrival { name: Text, reason: Reason }
+
+fn unhurried_arrivals(world: World) -> List<Arrival> {
+  var found: List<Arrival> = [Arrival { name: world.item.to, reason: world.item.reason }]
+  var index = 0
+  while index < found.size {
+    from = copy found[index]
+    if world.group(from.name) is some(group) and min(group.limit, group.member_limit) == forever {
+      for name in group.members { found.push_unique(Arrival { name, reason: :member }) }
+    }
+
+    for rule in model_rules(world, from.name, from.reason) {
+      if rule.to is :party(name) and rule.limit == forever {
+        found.push_unique(Arrival { name, reason: model_reason(world, from.name) })
+      }
+    }
+
+    index += 1
+  }
+
+  found
+}
+
+fn orderly(seed: u64) -> List<World> {
+  List.filled_by(40, n => {
+    var world = make_world(seed +% u64(n), :in_turn_without_loops).with_no_answers()
+    (world.item.limit, world.item.fallback) = (forever, none)
+    if n % 2 == 0 { world } else { world.with_shortest_rings(seed +% u64(n)) }
+  })
+}
+
+test "every free person whom a way with no limits leads to gets an offer" (seed: u64) {
+  for world in orderly(seed) {
+    offered = world.plan().offers.map(offer => offer.person)
+    for arrival in unhurried_arrivals(world) {
+      if world.person(arrival.name) is not none
+          and model_cause(world, arrival.name) == :unanswered {
+        expect offered.has(arrival.name)
+      }
+    }
+  }
+}
