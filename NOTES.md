@@ -1,10 +1,7 @@
 # Notes
 
 ## Open questions about the spec
-The program does as each of these says, until the owner decides otherwise.
-- If a group skips a member for too little time, and is reached again with more, should it try them
-  again? As after a skip for being busy, that membership has been followed, so it doesn't. Only a hold,
-  another membership or another rule can offer them the item, and otherwise they're flagged.
+There are none.
 
 ## Rules that must always hold
 1. Nobody is offered the same item twice, however the rules loop.
@@ -69,6 +66,9 @@ These are the finer points:
   `in_progress`, isn't followed again for that item, with the exception in the next line. One that a
   limit cut short can be, so a group that's reached again goes on with the members that it hadn't got
   to, with its limit started afresh.
+- A rule or a membership that a limit cut short is followed again by a way that comes to it later than the last one
+  did, or at the same instant with more time. That time counts the rule's or the group's own limits.
+  A way that passes it by, for want of more time, is cut short too.
 - A party that could use a fallback, since it's beneath no member and nobody above it has a rule
   left, goes through all of its rules that apply, even those that were followed before. So an
   overflow can get to a fallback that was passed over earlier.
@@ -80,8 +80,8 @@ These are the finer points:
   group has another rule after that one.
 - An offer that was cut off still counts as that person's one offer.
 - Coming free doesn't bring the item back. A membership or a rule that led to someone who was busy
-  or absent, or had too little time, has been followed, so only a hold or another way can offer it to
-  them.
+  or absent has been followed, unless a limit cut their forwarding short. So only a hold or another way
+  can offer it to them.
 - Someone who's skipped for too little time has had no offer, so their group's hold tries them too.
   Only limits count toward the time that's left, and a hold time isn't one.
 - A hold begins when the group's members are done, if its limits leave any time. That's the group's

@@ -86,6 +86,8 @@ person can have a `shortest_ring`. Here the desk has 1 second left when it comes
 - The skip takes no time, and their rules for unanswered apply at once.
 - Like a skip for being busy, it doesn't use up their one offer, so another membership, another rule
   or a hold can still make it. In a hold, it's their one try.
+- The memberships and rules that led to it count as cut short by a limit. They're followed again by a
+  way that comes later, or that comes at the same instant and leaves more time.
 - An offer that's made can still end sooner, by an acceptance, a decline or an interruption.
 - If they get no offer, they're flagged like anyone else whom a limit keeps from one. The flag blames
   the limit that left too little time, even if the plan ends before it runs out.

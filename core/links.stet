@@ -1,41 +1,64 @@
 // Which links can still be followed. Each membership has a link, and each rule has two (Route).
 //
 // A link is closed once it has been followed to its end, or skipped. One that a limit cut short can
-// be followed again later, by another way. That can't go on for ever, since time only passes while
-// somebody has an offer, or a group has its one hold.
+// be followed again, by a way that comes later or leaves more time. That can't go on for ever,
+// since time only passes while somebody has an offer, or a group has its one hold, and at any one
+// instant there are only so many limits.
 
 import ./rules { forever }
 
-// Each link can be followed at any time after its entry.
-internal type Links { internal readonly open_after: List<Duration> }
+// When a way comes to a link, and when the first limit over its far end would run out.
+internal data Window { at: Duration, until: Duration }
+
+fn Window.beats(self, other: Window) -> Bool {
+  @at > other.at or (@at == other.at and @until > other.until)
+}
+
+// This is less for a window that beats another.
+spec fn Window.room(self) -> Int {
+  claim result >= 0
+
+  (1 << 64) * (forever.micros() - @at.micros()) + forever.micros() - @until.micros()
+}
+
+internal type Links {
+  internal readonly followed: List<Window>,  // The last window that each link was followed in.
+  internal readonly closed: List<Bool>,
+}
+  claim @closed.size == @followed.size
 
 // This falls each time that a link is followed, and never rises.
 internal spec fn Links.room(self) -> Int {
   claim result >= 0
 
-  @open_after.sum(time => forever.micros() - time.micros())
+  @followed.sum(window => window.room())
 }
 
-internal fn Links.new(count: Size) -> Links { Links { open_after: List.filled(count, -1us) } }
-
-internal fn Links.is_open(self, link: Size, now: Duration) -> Bool {
-  proved require link < @open_after.size
-
-  @open_after[link] < now
+internal fn Links.new(count: Size) -> Links {
+  Links {
+    followed: List.filled(count, Window { at: -1us, until: -1us }),
+    closed: List.filled(count, false),
+  }
 }
 
-internal fn Links.follow(edit self, link: Size, now: Duration) {
-  proved require link < @open_after.size and @is_open(link, now)
+internal fn Links.is_open(self, link: Size, window: Window) -> Bool {
+  proved require link < @followed.size
+
+  not @closed[link] and window.beats(@followed[link])
+}
+
+internal fn Links.follow(edit self, link: Size, window: Window) {
+  proved require link < @followed.size and @is_open(link, window)
 
   claim @room() < (old self).room()
 
-  @open_after[link] = now
+  @followed[link] = window
 }
 
 internal fn Links.close(edit self, link: Size) {
-  proved require link < @open_after.size
+  proved require link < @followed.size
 
-  claim @room() <= (old self).room()
+  claim @room() == (old self).room()
 
-  @open_after[link] = forever
+  @closed[link] = true
 }

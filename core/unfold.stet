@@ -10,7 +10,7 @@ import ./agenda { Agenda, out_of_steps }
 import ./chain { Chain, Cutoff, Hop, RuleId, has_member_is_true }
 import ./directory { Directory, Id, Member, Party, Ringing, Route, Team }
 import ./expiries { CutOffWaits, Exit, Expiries, add_wait }
-import ./links { Links }
+import ./links { Links, Window }
 import ./plan {
   Ending, Fallback, Hold, Offer, Outcome, Skip, SkipReason, Unreachable, ends_with_the_last,
   left_too_little,
@@ -31,6 +31,8 @@ type Run {
   causes: read SideTable<Id, Cause>,  // Each party's cause, if no status changes.
   sender: Text?,
   links: Links,
+  // Whether a limit has cut each visit short, or one beneath it.
+  is_cut_short: SideTable<Id, Bool>,
   was_visited: SideTable<Id, Bool>,
   was_offered: SideTable<Id, Bool>,      // Or would have been, where limits are ignored.
   rings_until: SideTable<Id, Duration>,  // When each person's offer ends.
@@ -56,7 +58,8 @@ type Run {
   claim describes(@situation, @directory, @schedule, @causes) and @sender == @situation.item.from
   claim @causes.size == @was_visited.size == @was_offered.size == @directory.parties.size
   claim @rings_until.size == @waits_until.size == @has_held.size == @directory.parties.size
-  claim @links.open_after.size == @directory.link_count
+  claim @links.followed.size == @directory.link_count
+  claim @is_cut_short.size == @directory.parties.size
   // Each visit, whether it goes on or was stopped, came by a true chain and has left nothing out.
   claim lead_to_visited(@links, @directory, @was_visited)
   claim every party: Id {
@@ -315,6 +318,7 @@ fn play(
     causes,
     sender: item.from,
     links: Links(directory.link_count),
+    is_cut_short: SideTable<Id, Bool>.filled(directory.parties, false),
     was_visited: SideTable<Id, Bool>.filled(directory.parties, false),
     was_offered: SideTable<Id, Bool>.filled(directory.parties, false),
     rings_until: SideTable<Id, Duration>.filled(directory.parties, 0s),
@@ -473,6 +477,7 @@ fn Run.arrive(edit self, party: Id, take visit: Visit) {
   claim @work_left() == (old self).work_left() + 2 and @was_visited[party]
   claim identical(@queues, old @queues)
 
+  @is_cut_short[party] = false
   var ready = @agenda.now
   if @directory.parties[party].kind is :person(ringing) {
     (visit.cause, ready) = @try_person(party, ringing, visit.chain)
@@ -524,6 +529,7 @@ fn Run.try_person(edit self, party: Id, ringing: Ringing, chain: Chain) -> (Caus
 
   if not @has_time_for(ringing, chain.last.cutoff) and not @timeline.has(chain.last.name) {
     @skip(chain, :too_little_time)
+    @is_cut_short[party] = true
     return (cause, @agenda.now)
   }
 
@@ -677,21 +683,21 @@ fn Run.go_on(edit self, party: Id, turn: Turn = :fresh) {
 
 // Returns whether the party's next step, at this time, will be to another party.
 fn Run.passes_on(self, party: Id, at: Duration) -> Bool {
-  proved require @visits.get(party) is not none
+  proved require @visits.get(party) is not none and at >= 0s
 
   claim never panics
 
   Visit { chain, cause, next_member, next_route, .. } = @visits.at(party)
   Party { kind, routes, .. } = @directory.parties[party]
   if kind is :group(team) and @is_in_time(at, members_cutoff(chain.last, team)) {
-    if @member_from(party, next_member) < team.members.size { return true }
+    if @member_from(party, next_member, at) < team.members.size { return true }
     if @unused_hold(party, team) is not none or @has_to_look(party) { return false }
     if @queues.get(party) is some(queue) and queue.has_someone_to_try(at) { return true }
   }
 
   @is_in_time(at, chain.last.cutoff)
     and next_route < routes.size
-    and routes.get(@route_from(party, next_route, cause else @cause_at(party, at)))?.destination
+    and routes.get(@route_from(party, next_route, cause else @cause_at(party, at), at))?.destination
       is some(:party(_))
 }
 
@@ -743,6 +749,14 @@ fn Run.member_cutoff(self, party: Id, team: Team) -> Cutoff {
     .narrowed(Cutoff { at: @agenda.now + team.member_limit, limit: :member(hop.name) })
 }
 
+fn member_window(hop: Hop, team: Team, at: Duration) -> Window {
+  Window { at, until: min(hop.cutoff.at, min(hop.at + team.limit, at + team.member_limit)) }
+}
+
+fn rule_window(hop: Hop, route: Route, at: Duration) -> Window {
+  Window { at, until: min(hop.cutoff.at, at + route.rule.limit) }
+}
+
 // Members who are tried together all get the item before any of them can forward it, so that each
 // is tried as a member, and not as someone's stand-in.
 fn Run.try_members(edit self, party: Id, team: Team, first: Size) {
@@ -787,8 +801,8 @@ fn Run.forward(edit self, party: Id, index: Size, cause: Cause, target: Id) {
   Party { name: owner, routes, .. } = @directory.parties[party]
   route = routes[index]
   cutoff = Cutoff { at: @agenda.now + route.rule.limit, limit: :rule(RuleId { owner, index }) }
-  may_fall_back =
-    @visits.at(party).may_fall_back and @route_from(party, index + 1, cause) >= routes.size
+  may_fall_back = @visits.at(party).may_fall_back
+    and @route_from(party, index + 1, cause, @agenda.now) >= routes.size
   proof next_rule_is_in_force(@situation, @directory, @was_visited, party, @visits.at(party), cause)
   chain = @chain_to(party, target, reason_for(cause), cutoff)
   proof rule_is_a_step(
@@ -847,27 +861,47 @@ fn Run.find_member(edit self, party: Id) -> Size? {
 
   :group(team) = @directory.parties[party].kind else return none
   Visit { next_member, next_route, .. } = @visits.at(party)
-  index = @member_from(party, next_member)
-  if index > next_member { @visits.move_on(party, index, next_route) }
+  index = @member_from(party, next_member, @agenda.now)
+  if index > next_member {
+    @pass_members(party, team.members[next_member..index])
+    @visits.move_on(party, index, next_route)
+  }
+
   if index < team.members.size { index } else { none }
+}
+
+// A visit that passes a link which a limit cut short is cut short too, so that the way to it stays
+// open for one that has more time.
+fn Run.pass_members(edit self, party: Id, members: [Member]) {
+  proved require Int(party) < @directory.parties.size
+  proved require every member in members { member.link < @directory.link_count }
+
+  claim never panics
+
+  if @ignores_limits { return }
+  if members.any(member => not @links.closed[member.link]) { @is_cut_short[party] = true }
 }
 
 // Returns the position of the first such member from `start` on, which is past the end if there's
 // none.
-fn Run.member_from(self, party: Id, start: Size) -> Size {
-  proved require @visits.get(party) is not none
+fn Run.member_from(self, party: Id, start: Size, at: Duration) -> Size {
+  proved require @visits.get(party) is not none and at >= 0s
 
   spec members = @directory.parties[party].members()
   claim never panics
   claim result >= start
-    and if members.get(result) is some(member) { @links.is_open(member.link, @agenda.now) }
+    and if @directory.parties[party].kind is :group(team) and members.get(result) is some(member) {
+      @links.is_open(member.link, member_window(@visits.at(party).chain.last, team, at))
+    }
+
   claim every passed in start..result {
     passed < members.size and @was_visited[members[passed].party]
   }
 
   :group(team) = @directory.parties[party].kind else return start
+  window = member_window(@visits.at(party).chain.last, team, at)
   var index = start
-  while index < team.members.size and not @links.is_open(team.members[index].link, @agenda.now) {
+  while index < team.members.size and not @links.is_open(team.members[index].link, window) {
     index += 1
   }
 
@@ -894,21 +928,42 @@ fn Run.find_route(edit self, party: Id) -> (Size, Cause)? {
 
   cause = kept else @cause_at(party, @agenda.now)
   if kept is none { @visits.set_cause(party, cause) }
-  index = @route_from(party, next_route, cause)
-  if index > next_route { @visits.move_on(party, next_member, index) }
+  index = @route_from(party, next_route, cause, @agenda.now)
+  if index > next_route {
+    @pass_routes(party, @directory.parties[party].routes[next_route..index], cause)
+    @visits.move_on(party, next_member, index)
+  }
+
   if index < count { (index, cause) } else { none }
+}
+
+// Does the same as `pass_members`, for the rules that apply.
+fn Run.pass_routes(edit self, party: Id, routes: [Route], cause: Cause) {
+  proved require @visits.get(party) is not none
+  proved require every route in routes { @directory.parties[party].routes.has(route) }
+
+  claim never panics
+
+  if @ignores_limits { return }
+  Visit { chain, may_fall_back, .. } = @visits.at(party)
+  for route in routes {
+    if not @links.closed[route.link_for(may_fall_back)]
+        and route.rule.applies(cause, @sender, chain.last.reason) {
+      @is_cut_short[party] = true
+    }
+  }
 }
 
 // Returns the position of the first such rule from `start` on, which is past the end if there's
 // none.
-fn Run.route_from(self, party: Id, start: Size, cause: Cause) -> Size {
-  proved require @visits.get(party) is not none
+fn Run.route_from(self, party: Id, start: Size, cause: Cause, at: Duration) -> Size {
+  proved require @visits.get(party) is not none and at >= 0s
 
   spec hop = @visits.at(party).chain.last
   claim never panics
-  claim result >= start
+  claim start <= result <= max(start, @directory.parties[party].routes.size)
     and if @directory.parties[party].routes.get(result) is some(route) {
-      @links.is_open(route.link_for(@visits.at(party).may_fall_back), @agenda.now)
+      @may_follow(@visits.at(party), route, at)
         and @situation.applies(route.rule, cause, hop.reason)
     }
 
@@ -919,17 +974,23 @@ fn Run.route_from(self, party: Id, start: Size, cause: Cause) -> Size {
   }
 
   routes = @directory.parties[party].routes
-  reason = @visits.at(party).chain.last.reason
-  may_fall_back = @visits.at(party).may_fall_back
+  visit = @visits.at(party)
+  reason = visit.chain.last.reason
   proof rules_apply_alike(@situation, routes, cause, reason)
   var index = start
   while index < routes.size
-      and not (@links.is_open(routes[index].link_for(may_fall_back), @agenda.now)
+      and not (@may_follow(visit, routes[index], at)
         and routes[index].rule.applies(cause, @sender, reason)) {
     index += 1
   }
 
   index
+}
+
+fn Run.may_follow(self, visit: Visit, route: Route, at: Duration) -> Bool {
+  proved require route.link_for(visit.may_fall_back) < @directory.link_count
+
+  @links.is_open(route.link_for(visit.may_fall_back), rule_window(visit.chain.last, route, at))
 }
 
 fn Run.chain_to(self, party: Id, target: Id, reason: Reason, cutoff: Cutoff) -> Chain {
@@ -940,15 +1001,19 @@ fn Run.chain_to(self, party: Id, target: Id, reason: Reason, cutoff: Cutoff) -> 
 
 fn Run.pass_on(edit self, origin: Origin, target: Id, take chain: Chain, may_fall_back: Bool) {
   proved require @may_send(origin, target, chain, may_fall_back)
-  proved require @links.is_open(origin.link, @agenda.now)
+  proved require @links.is_open(origin.link, Window {
+    at: @agenda.now,
+    until: chain.last.cutoff.at,
+  })
 
   claim never panics except [out_of_steps]
   claim @follows(old self) and @keeps_acting(old self) and @keeps_its_place(old self)
   claim @work_left() < (old self).work_left() and @was_visited[target]
   claim identical(@queues, old @queues)
 
+  window = Window { at: @agenda.now, until: chain.last.cutoff.at }
   has_arrived = @send(origin, target, chain, may_fall_back)
-  @links.follow(origin.link, @agenda.now)
+  @links.follow(origin.link, window)
   if not has_arrived { @links.close(origin.link) }
 }
 
@@ -1034,9 +1099,14 @@ fn Run.leave(edit self, party: Id, was_stopped: Bool) {
 
   proof none_is_beneath(@visits, party)
   came_by = @visits.at(party).origin
-  is_cut_short = @visits.end(party, was_stopped)
+  @visits.end(party)
   @acting = proof_only(came_by?.party)
   origin = came_by else return
-  if not is_cut_short { @links.close(origin.link) }
+  if was_stopped or @is_cut_short[party] {
+    @is_cut_short[origin.party] = true
+  } else {
+    @links.close(origin.link)
+  }
+
   @go_on(origin.party)
 }

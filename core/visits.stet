@@ -23,7 +23,6 @@ internal data Visit {
 type Node {
   visit: Visit,
   waiting_for: Size = 0,  // The number of visits that this one has started, and that go on.
-  has_stopped_beneath: Bool = false,  // Whether a limit has stopped a visit beneath this one.
 }
 
 internal type Visits { nodes: Map<Id, Node> = Map() }
@@ -101,8 +100,7 @@ internal fn Visits.start(edit self, party: Id, take visit: Visit) {
   @nodes[party] = Node { visit }
 }
 
-// Returns whether a limit has stopped this visit, or any beneath it.
-internal fn Visits.end(edit self, party: Id, was_stopped: Bool) -> Bool {
+internal fn Visits.end(edit self, party: Id) {
   proved require @is_alone(party)
 
   spec above = (old self).get(party)?.origin?.party
@@ -118,7 +116,6 @@ internal fn Visits.end(edit self, party: Id, was_stopped: Bool) -> Bool {
 
   prove started_by(@nodes, party) == 0
   origin = @nodes[party].visit.origin
-  is_cut_short = was_stopped or @nodes[party].has_stopped_beneath
   @nodes.swap_remove(party)
   prove every other: Id {
     started_by(@nodes, other) == started_by(old @nodes, other) - Int(above == other)
@@ -127,13 +124,9 @@ internal fn Visits.end(edit self, party: Id, was_stopped: Bool) -> Bool {
   prove every _, node in @nodes { is_beneath_origin(@nodes, node.visit) }
   if origin is some(from) {
     spec rest = @nodes
-    edit node = @nodes[from.party]
-    node.waiting_for -= 1
-    if is_cut_short { node.has_stopped_beneath = true }
+    @nodes[from.party].waiting_for -= 1
     prove every other: Id { started_by(@nodes, other) == started_by(rest, other) }
   }
-
-  is_cut_short
 }
 
 // Moves the party on in its lists of members and rules.

@@ -112,6 +112,25 @@ fn diamonds() -> Case {
   }
 }
 
+// There are 2^1000 ways to one person, and none leaves them more time than the first.
+fn hurried_diamonds() -> Case {
+  groups = List.filled_by(1000, n => {
+    next = if n < 999 { "g{n + 1}" } else { "p0" }
+    Group { name: "g{n}", order: :in_turn, members: [next, next] }
+  })
+
+  Case {
+    title: "nested groups that double, above someone with too little time",
+    directory: Directory(
+      [Person { ..person(0), shortest_ring: 1s }],
+      groups + [start(:in_turn, ["g0"])],
+    ),
+    limit: 500ms,
+    offers: 0,
+    flags: 1,
+  }
+}
+
 fn all_busy() -> Map<Text, Status> { Map.of(names(many), name => (name, Status.busy)) }
 
 // Each person is interrupted halfway through their ringing.
@@ -256,6 +275,7 @@ fn main() {
   check(voicemails())
   check(clique())
   check(diamonds())
+  check(hurried_diamonds())
   check(changing_ring())
   check(held_crowd(:together))
   check(held_crowd(:in_turn))

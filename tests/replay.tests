@@ -44,6 +44,7 @@ type Replay {
   holders: Map<Text, Holder> = Map(),
   turns: List<(Duration, Text)> = [],  // When each holder acts next, oldest first.
   finished: Set<Link> = Set(),
+  followed: List<(Link, Hop)> = [],  // Each with the hop that it led to.
 }
 
 fn owner(link: Link) -> Text {
@@ -79,7 +80,7 @@ fn Replay.links(self, hop: Hop, may_fall_back: Bool, cause_time: Duration) -> Li
 
 fn Replay.arrive(edit self, hops: [Hop], came_by: Link?, may_fall_back: Bool) {
   hop = hops[hops.size - 1]
-  var ready = @now, cause_time = @now
+  var ready = @now, cause_time = @now, was_cut_short = false
   if @world.person(hop.name) is some(person) {
     status = @world.status(hop.name, @now)
     if status == :busy {
@@ -90,6 +91,7 @@ fn Replay.arrive(edit self, hops: [Hop], came_by: Link?, may_fall_back: Bool) {
       @story.skips.push((hops, :already_offered))
     } else if person.shortest_ring is some(shortest) and hop.cutoff.at - @now < shortest {
       @story.skips.push((hops, :too_little_time))
+      was_cut_short = true
     } else {
       ready = min(@now + person.rings_for, hop.cutoff.at)
       var outcome: Outcome = if ready - @now < person.rings_for { :cut_off } else { :unanswered }
@@ -109,7 +111,16 @@ fn Replay.arrive(edit self, hops: [Hop], came_by: Link?, may_fall_back: Bool) {
 
   untried = @links(hop, may_fall_back, cause_time)
   keeps_cause = @world.person(hop.name) is not none
-  @holders[hop.name] = Holder { hops, came_by, may_fall_back, untried, cause_time, keeps_cause }
+  @holders[hop.name] = Holder {
+    hops,
+    came_by,
+    may_fall_back,
+    untried,
+    cause_time,
+    keeps_cause,
+    was_cut_short,
+  }
+
   @turns.push((ready, hop.name))
 }
 
@@ -173,6 +184,7 @@ fn Replay.follow(edit self, link: Link) {
   from = copy @holders[owner(link)]
   hop = @next_hop(link)
   hops = from.hops + [hop]
+  if not @is_fallback(link) and from.holding is none { @followed.push((link, hop)) }
   if @is_fallback(link) {
     if from.may_fall_back {
       @story.fallback = hops
@@ -211,12 +223,17 @@ fn Replay.members_stop(self, name: Str) -> Duration {
 
 fn Replay.is_to_hold(self, name: Str) -> Bool {
   @world.group(name)?.hold_time is not none
-    and @holders[name].untried.all(link => link is :rule(_, _))
+    and @holders[name].untried.all(link => link is :rule(_, _) or @is_no_better(link))
     and @now < @members_stop(name)
     and not @story.holds.any(held => held.hops.last()?.name == name)
 }
 
 fn Replay.begin_hold(edit self, name: Str) {
+  if @holders[name].untried.any(link => link is :member(_, _)) {
+    @holders[name].untried.retain(link => link is :rule(_, _))
+    @holders[name].was_cut_short = true
+  }
+
   Group { members, hold_time, .. } = @team(name)
   hops = copy @holders[name].hops
   left = List<Size>.filled_by(members.size, index => index).filter(index => {
@@ -264,14 +281,31 @@ fn Replay.try_held(edit self, name: Str) -> Bool {
   true
 }
 
-fn Replay.links_in_time(self, name: Str) -> List<Link> {
-  @holders[name].untried.filter(link => @now < @next_hop(link).cutoff.at)
+// The link has been followed at this very instant, with as much time.
+fn Replay.is_no_better(self, link: Link) -> Bool {
+  not (@holders[owner(link)].may_fall_back and link is :rule(_, _))
+    and @followed.any(((other, hop)) => {
+      other == link and hop.at == @now and @next_hop(link).cutoff.at <= hop.cutoff.at
+    })
+}
+
+fn Replay.is_worth_following(self, link: Link) -> Bool {
+  @now < @next_hop(link).cutoff.at and not @is_no_better(link)
+}
+
+// Drops the links that limits keep the holder from, as far as the next one that it can follow.
+fn Replay.drop_links(edit self, name: Str) {
+  while @holders[name].untried.first() is some(link) and not @is_worth_following(link) {
+    edit holder = @holders[name]
+    holder.untried.remove(0)
+    holder.was_cut_short = true
+  }
 }
 
 fn Replay.passes_on(self, name: Str) -> Bool {
   not @is_to_hold(name)
     and not (@left_with(name, :unanswered).is_empty()
-      and @links_in_time(name).all(link => @is_fallback(link)))
+      and @holders[name].untried.all(link => @is_fallback(link) or not @is_worth_following(link)))
 }
 
 // Whoever is done lets go of the item, and each hold begins, before anyone passes it on.
@@ -289,15 +323,15 @@ fn Replay.take_turn(edit self) {
 fn Replay.act(edit self, name: Str) {
   if @try_held(name) { return @go_on_if_alone(name) }
 
-  in_time = @links_in_time(name)
-  if in_time.size < @holders[name].untried.size { @holders[name].was_cut_short = true }
-
+  @drop_links(name)
+  untried = copy @holders[name].untried
   is_together = @world.group(name) is some(group) and group.order == :together
-  batch = in_time.first_items(
-    max(1, if is_together { in_time.count(link => link is :member(_, _)) } else { 0 })
-  )
+  count = max(1, if is_together { untried.count(link => link is :member(_, _)) } else { 0 })
+  due = untried.first_items(count)
+  batch = due.filter(link => @is_worth_following(link))
+  if batch.size < due.size { @holders[name].was_cut_short = true }
 
-  @holders[name].untried = copy in_time[batch.size..]
+  @holders[name].untried = copy untried[due.size..]
   if batch.first() is some(:rule(_, _)) { @holders[name].keeps_cause = true }
   for link in batch { @follow(link) }
   if not batch.all(link => @is_fallback(link)) { return @go_on_if_alone(name) }

@@ -94,8 +94,8 @@ spec fn lead_to_visited(
   directory: Directory,
   was_visited: SideTable<Id, Bool>,
 ) -> Bool {
-  every link, time in links.open_after {
-    time < 0s
+  every link, window in links.followed {
+    (window.at < 0s and not links.closed[link])
       or (directory.destinations.get(link) is some(:party(target))
         and was_visited.get(target) == true)
   }
@@ -135,10 +135,11 @@ spec fn Run.is_now(self, hop: Hop) -> Bool {
 }
 
 spec fn Run.is_next_member(self, party: Id, index: Int) -> Bool {
-  @visits.get(party)?.next_member == index
-    and @directory.parties.get(Int(party)) is some(owner)
-    and owner.members().get(index) is some(member)
-    and @links.is_open(member.link, @agenda.now)
+  @visits.get(party) is some(visit)
+    and visit.next_member == index
+    and @directory.parties.get(Int(party))?.kind is some(:group(team))
+    and team.members.get(index) is some(member)
+    and @links.is_open(member.link, member_window(visit.chain.last, team, @agenda.now))
 }
 
 spec fn Run.is_next_route(self, party: Id, index: Int, cause: Cause) -> Bool {
@@ -147,7 +148,7 @@ spec fn Run.is_next_route(self, party: Id, index: Int, cause: Cause) -> Bool {
     and visit.cause == cause
     and @directory.parties.get(Int(party)) is some(owner)
     and owner.routes.get(index) is some(route)
-    and @links.is_open(route.link_for(visit.may_fall_back), @agenda.now)
+    and @may_follow(visit, route, @agenda.now)
     and @situation.applies(route.rule, cause, visit.chain.last.reason)
 }
 
