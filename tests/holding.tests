@@ -1,5 +1,5 @@
 // A group that holds the item for its own people.
-import forwarding { Change, Delay, Directory, Group, Rule, Span, Status }
+import forwarding { Change, Delay, Directory, Group, Plan, Rule, Span, Status }
 import ./helpers {
   call, change, ending, fallback, flags, holds, in_turn, offers, on, outcomes, people, person,
   skips, to, together, voicemails,
@@ -189,6 +189,62 @@ test "a limit above a group cuts off its hold, and the group doesn't hold again"
   plan = call(directory, "cat", busy(["ann", "cat"]), [free("ann", 16s)])
   expect offers(plan) == "" and holds(plan) == "desk 0s-15s" and ending(plan) == "busy_vm at 15s"
   expect flags(plan) == "ann: the limit of cat's rule 1 at 15s"
+}
+
+// Ann's first way to the desk has a limit, and her last has none.
+fn twice_by_pa(limit: Span, between: [Rule] = []) -> Directory {
+  rules = [Rule { to: :party("pa"), limit }] + between + [to("pa"), fallback("vm")]
+  Directory([person("ann", rules), person("pa", [to("desk")])] + people(["bob", "cat", "dan"]), [
+    Group { ..in_turn("desk", ["bob", "cat"]), hold_time: 120s },
+  ])
+}
+
+fn call_by_pa(directory: Directory, bob: Status, changes: [Change] = []) -> Plan {
+  call(directory, "ann", [("ann", :absent), ("pa", :absent), ("bob", bob)], changes)
+}
+
+test "a later way gets back to a group whose hold a limit kept from beginning" {
+  limit = each(20s, 15s)
+  plan = call_by_pa(twice_by_pa(limit), :busy, [change("bob", 60s, :answers_after(2s))])
+  expect offers(plan) == "cat 0s-{limit}, bob 60s-62s" and holds(plan) == "desk {limit}-62s"
+  expect ending(plan) == "bob at 62s" and flags(plan) == ""
+}
+
+test "a hold that has begun is still the group's only one" {
+  plan = call_by_pa(twice_by_pa(21s), :busy, [change("bob", 60s, :answers_after(2s))])
+  expect offers(plan) == "cat 0s-20s" and holds(plan) == "desk 20s-21s"
+  expect ending(plan) == "vm at 21s"
+}
+
+test "the way stays open for someone who's absent, since they may be back by then" {
+  plan = call_by_pa(twice_by_pa(20s, [to("dan")]), :absent, [free("bob", 30s)])
+  expect offers(plan) == "cat 0s-20s, dan 20s-40s, bob 40s-60s" and holds(plan) == "desk 40s-60s"
+}
+
+test "the way isn't followed again if the hold would have been for nobody" {
+  directory = Directory(
+    [
+      person("ann", [to("pa"), to("pa"), fallback("vm")]),
+      person("pa", [to("desk")]),
+      person("cat"),
+    ],
+    [Group { ..in_turn("desk", ["cat"], [fallback("box")]), limit: 20s, hold_time: 120s }],
+  )
+
+  expect skips(call(directory, "ann")) == "box 60s passed_over, pa 60s already_offered"
+}
+
+test "the group's own limit can keep its hold from beginning, whether or not it has rules" {
+  rules: List<Rule> = if each(false, true) { [to("dan")] } else { [] }
+  directory = Directory(
+    [person("ann", [to("pa"), to("pa"), fallback("vm")]), person("pa", [to("desk")])]
+      + people(["bob", "cat", "dan"]),
+    [Group { ..in_turn("desk", ["bob", "cat"], rules), limit: 20s, hold_time: 120s }],
+  )
+
+  statuses: List<(Text, Status)> = [("ann", :absent), ("pa", :absent), ("dan", :absent)]
+  plan = call(directory, "ann", statuses + busy(["bob"]), [change("bob", 30s, :answers_after(2s))])
+  expect holds(plan) == "desk 20s-32s" and ending(plan) == "bob at 32s"
 }
 
 test "whoever comes after a hold that a limit cuts off is flagged, and nobody who's never free" {
