@@ -1,7 +1,7 @@
 // A slow, plain version of the rules, which calls none of the package's code. It tries each branch
 // to its end by recursion, so it's only right where branches that run together share nobody.
-import forwarding { Cause, Plan, Reason, Rule }
-import ./worlds { World, make_world }
+import forwarding { Cause, Group, Plan, Reason, Rule }
+import ./worlds { World, make_layered_world, make_world }
 
 pub fn model_cause(world: World, name: Str) -> Cause {
   var within_reach: List<Text> = [name], index = 0
@@ -56,7 +56,35 @@ pub fn model_going_back(plan: Plan) -> Text? {
   })?.name
 }
 
-type Model { world: World, offers: List<(Text, Duration, Duration)> = [], fallback: Text? = none }
+type Model {
+  world: World,
+  offers: List<(Text, Duration, Duration)> = [],
+  holds: List<(Text, Duration, Duration)> = [],
+  fallback: Text? = none,
+}
+
+fn Model.has_had_offer(self, name: Str) -> Bool { @offers.any(offer => offer.0 == name) }
+
+// Returns when the hold of a group in turn is over. No status changes, so whoever is busy stays so.
+fn Model.hold(edit self, group: Group, start: Duration, stop: Duration) -> Duration {
+  hold_time = group.hold_time else return start
+  if start >= stop or @holds.any(hold => hold.0 == group.name) { return start }
+
+  deadline = min(stop, start + hold_time)
+  people = Set.of(group.members)
+    .keys()
+    .filter(name => @world.person(name) is not none and not @has_had_offer(name))
+  var now = start
+  for name in people {
+    if model_cause(@world, name) == :unanswered and now < deadline {
+      now = @try_party(name, :member, now, min(stop, now + group.member_limit), false)
+    }
+  }
+
+  if people.any(name => model_cause(@world, name) == :busy) { now = max(now, deadline) }
+  @holds.push((group.name, start, now))
+  now
+}
 
 // Returns when the party, and all that they forward to, are done.
 fn Model.try_party(
@@ -72,7 +100,7 @@ fn Model.try_party(
   var now = start
   if @world.person(name) is some(person) {
     if model_cause(@world, name) == :unanswered
-        and not @offers.any(offer => offer.0 == name)
+        and not @has_had_offer(name)
         and stop - start >= (person.shortest_ring else 0s) {
       now = min(start + person.rings_for, stop)
       @offers.push((name, start, now))
@@ -85,6 +113,8 @@ fn Model.try_party(
       until = min(stop, min(start + group.limit, from + group.member_limit))
       now = max(now, @try_party(member, :member, from, until, false))
     }
+
+    now = @hold(group, now, min(stop, start + group.limit))
   }
 
   rules = model_rules(@world, name, reason)
@@ -113,6 +143,8 @@ fn expect_same_plan(world: World) {
   plan = world.plan()
   expect plan.offers.map(offer => (offer.person, offer.starts, offer.ends)).sorted()
     == model.offers.sorted()
+  expect plan.holds.map(hold => (hold.group, hold.starts, hold.ends)).sorted()
+    == model.holds.filter(((_, from, until)) => from < until).sorted()
   expect plan.ends == ends
 
   taken_by: Text? = if plan.ending is :fallback(found) { found.name } else { none }
@@ -145,5 +177,18 @@ test "so do groups in turn that share people who have shortest rings" (seed: u64
   for n in 0..20 {
     world = make_world(seed +% u64(n), :in_turn_without_loops)
     expect_same_plan(world.with_no_answers().with_shortest_rings(seed +% u64(n)))
+  }
+}
+
+test "groups in turn that hold get the model's holds, whichever way gets to them in time" (
+  seed: u64,
+) {
+  for n in 0..20 {
+    each_seed = seed +% u64(n)
+    for plain in [make_world(each_seed, :in_turn_without_loops), make_layered_world(each_seed)] {
+      world = plain.with_no_answers().with_hold_times(each_seed)
+      expect_same_plan(world)
+      expect_same_plan(world.with_shortest_rings(each_seed))
+    }
   }
 }

@@ -2,7 +2,7 @@
 // without loops, changes or groups that try together, in which nobody answers.
 import forwarding { Reason, forever }
 import ./model { model_cause, model_reason, model_rules }
-import ./worlds { World, make_world }
+import ./worlds { World, make_layered_world, make_world }
 
 // Where a way with no limits leads.
 data Arrival { name: Text, reason: Reason }
@@ -29,9 +29,15 @@ fn unhurried_arrivals(world: World) -> List<Arrival> {
 }
 
 fn orderly(seed: u64) -> List<World> {
-  List.filled_by(40, n => {
-    var world = make_world(seed +% u64(n), :in_turn_without_loops).with_no_answers()
+  List.filled_by(80, n => {
+    var world = if n < 40 {
+      make_world(seed +% u64(n), :in_turn_without_loops).with_no_answers()
+    } else {
+      make_layered_world(seed +% u64(n))
+    }
+
     (world.item.limit, world.item.fallback) = (forever, none)
+    if n % 3 == 0 { world = world.with_hold_times(seed +% u64(n)) }
     if n % 2 == 0 { world } else { world.with_shortest_rings(seed +% u64(n)) }
   })
 }

@@ -88,6 +88,20 @@ pub fn World.with_shortest_rings(self, seed: u64) -> World {
   world
 }
 
+// Most groups get a hold time, and more people are busy, so that there's often someone to hold for.
+pub fn World.with_hold_times(self, seed: u64) -> World {
+  var world = copy self, maker = Maker { rng: random.new(seed *% 37), shape: :tangled }
+  for edit group in world.groups {
+    if not maker.one_in(4) { group.hold_time = maker.span(4) }
+  }
+
+  for person in world.people {
+    if maker.one_in(3) { world.statuses[person.name] = :busy }
+  }
+
+  world
+}
+
 const party_count = 10
 
 type Maker { rng: random.Rng, shape: Shape, used: Set<Int> = Set() }
@@ -125,6 +139,44 @@ pub fn make_world(seed: u64, shape: Shape) -> World {
   }
 
   World { people, groups, item, statuses }
+}
+
+// Each layer's names, and the most members or rules that one of its parties has.
+const layers: List<(List<Text>, Int)> = [
+  (["top"], 4),
+  (["left", "right"], 2),
+  (["inner", "outer"], 2),
+  (["ann", "bob", "cat"], 0),
+]
+
+// Returns a world in turn and without loops, in which nobody answers. Each party leads only to the
+// next layer, so the item keeps coming back by ways that have other limits.
+pub fn make_layered_world(seed: u64) -> World {
+  var maker = Maker { rng: random.new(seed), shape: :in_turn_without_loops }
+  var people = List<Person>(), groups = List<Group>(), statuses = Map<Text, Status>()
+  for depth, (names, most) in layers {
+    below = layers.get(depth + 1)?.0 else []
+    for name in names {
+      is_group = most > 0 and maker.one_in(4 - depth)
+      members = if is_group { maker.some_of(below, most) } else { [] }
+      targets = if is_group and maker.one_in(2) { [] } else { maker.some_of(below, most) }
+      var rules = targets.map(target => Rule { to: :party(target), limit: maker.limit() })
+      if maker.one_in(4) { rules.push(Rule { to: :fallback("{name}'s box") }) }
+      if is_group {
+        groups.push(Group { name, order: :in_turn, members, limit: maker.limit(), rules })
+      } else {
+        people.push(Person { name, rings_for: maker.span(3), rules })
+        if most > 0 and maker.one_in(2) { statuses[name] = :absent }
+      }
+    }
+  }
+
+  World { people, groups, item: Item { to: "top", from: none }, statuses }
+}
+
+fn Maker.some_of(edit self, names: [Text], most: Int) -> List<Text> {
+  if most == 0 { return [] }
+  List.filled_by(most - @rng.below(2), _ => names[@rng.below(names.size)])
 }
 
 // Returns a tangled world in which things happen on the way.
