@@ -87,6 +87,8 @@ These are the finer points:
 - A hold begins when the group's members are done, if its limits leave any time. That's the group's
   one hold, even if it has nobody to wait for. Its people are fixed before anyone passes the item on at
   that instant, and someone who's listed twice is tried once.
+- If a limit keeps a hold from beginning, the way to the group is cut short if the hold would have had
+  any people, as the group goes on. Someone who's absent counts, since they may be back for a later way.
 - A hold tries someone who was absent and has come free, if it hasn't stopped by then. A try that a
   limit cuts short isn't taken up again when the group is reached again.
 - Of two holds that wait for one person, the one that has been waiting longer tries them first.

@@ -168,7 +168,8 @@ no offer yet and aren't on its chain. People in nested groups don't count, and i
 - It waits for someone who's busy, whether or not they're known to come free, unless they've had an
   offer by another way since it began. It stops when none of those left is free or to be waited for,
   or the hold time has passed. A try that's under way then runs on.
-- The group's `limit`, and those above it, cover the hold.
+- The group's `limit`, and those above it, cover the hold. If one keeps it from beginning a hold for
+  someone, the way there counts as cut short, so a later way can get back to the group for its hold.
 
 A person is flagged if they'd get an offer with all the limits lifted, and with the same declines,
 changes and hold times. If there are no changes, they're also flagged if going on from where a limit

@@ -34,7 +34,30 @@ fn Run.begin_hold(edit self, party: Id, team: Team, hold_time: Span) {
   }
 }
 
-// Returns the team's own people who have had no offer, and aren't on the chain.
+// This is one of the group's own people, who has had no offer and isn't on the chain.
+fn Run.would_hold_for(self, member: Member, chain: Chain) -> Bool {
+  proved require Int(member.party) < @directory.parties.size
+
+  claim never panics
+
+  Party { name, kind, .. } = @directory.parties[member.party]
+  if @was_offered[member.party] or kind is :group(_) or @unreachable.has(name) { return false }
+  not (@visits.has(member.party) and chain.passes_through(name))
+}
+
+// The time for the group's members has run out. If that keeps it from holding for someone, a later
+// way has to be able to get back to it.
+fn Run.miss_hold(edit self, party: Id, team: Team) {
+  proved require @is_acting(party) and @directory.parties[party].kind == :group(team)
+
+  claim never panics
+
+  if @unused_hold(party, team) is none { return }
+  if team.members.any(member => @would_hold_for(member, @visits.at(party).chain)) {
+    @is_cut_short[party] = true
+  }
+}
+
 fn Run.awaited(self, team: Team, chain: Chain) -> List<Awaited> {
   proved require every member in team.members { Int(member.party) < @directory.parties.size }
 
@@ -43,10 +66,9 @@ fn Run.awaited(self, team: Team, chain: Chain) -> List<Awaited> {
 
   var people = List<Awaited>(), seen = Set<Id>()
   for member in team.members {
-    Party { name, kind, .. } = @directory.parties[member.party]
-    if kind is :group(_) or @timeline.has(name) or @unreachable.has(name) { continue }
-    if @visits.has(member.party) and chain.passes_through(name) { continue }
-    if seen.add(member.party) { people.push(Awaited { name, member }) }
+    if @would_hold_for(member, chain) and seen.add(member.party) {
+      people.push(Awaited { name: @directory.parties[member.party].name, member })
+    }
   }
 
   people

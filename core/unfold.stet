@@ -625,6 +625,8 @@ fn Run.step(edit self, party: Id) {
       @try_awaited(party, team, first)
       return @go_on(party)
     }
+  } else if @directory.parties[party].kind is :group(team) and @visits.at(party).next_route == 0 {
+    @miss_hold(party, team)
   }
 
   @stop_holding(party)

@@ -122,13 +122,22 @@ test "nothing outlasts a limit above it, and the item is always being offered or
   }
 }
 
-test "hold times change nothing if nobody is busy" (seed: u64) {
+test "hold times change nothing if nobody is busy, unless a limit stops one for someone absent" (
+  seed: u64,
+) {
   for n in 0..20 {
-    var world = make_world(seed +% u64(n), :tangled)
-    world.statuses.retain((_, status) => status != :busy)
-    plain = world.plan()
+    var plain = make_world(seed +% u64(n), :tangled)
+    plain.statuses.retain((_, status) => status != :busy)
+
+    var world = copy plain
+    for edit group in world.groups {
+      if group.members.all(name => plain.status(name, 0s) != :absent) { group.hold_time = 5s }
+    }
+
+    expect world.plan() == plain.plan()
+
     for edit group in world.groups { group.hold_time = 5s }
-    expect world.plan() == plain
+    expect world.with_no_limits().plan() == plain.with_no_limits().plan()
   }
 }
 

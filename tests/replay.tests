@@ -221,11 +221,27 @@ fn Replay.members_stop(self, name: Str) -> Duration {
   min(@hop(name).cutoff.at, @hop(name).at + @team(name).limit)
 }
 
-fn Replay.is_to_hold(self, name: Str) -> Bool {
+fn Replay.has_yet_to_hold(self, name: Str) -> Bool {
   @world.group(name)?.hold_time is not none
+    and not @story.holds.any(held => held.hops.last()?.name == name)
+}
+
+fn Replay.is_to_hold(self, name: Str) -> Bool {
+  @has_yet_to_hold(name)
     and @holders[name].untried.all(link => link is :rule(_, _) or @is_no_better(link))
     and @now < @members_stop(name)
-    and not @story.holds.any(held => held.hops.last()?.name == name)
+}
+
+// Returns the people whom a hold would be for, if it began now.
+fn Replay.to_hold_for(self, name: Str) -> List<Size> {
+  members = @team(name).members
+  List<Size>.filled_by(members.size, index => index).filter(index => {
+    member = members[index]
+    @world.person(member) is not none
+      and not members[..index].has(member)
+      and not @holders[name].hops.any(hop => hop.name == member)
+      and not @has_had_offer(member)
+  })
 }
 
 fn Replay.begin_hold(edit self, name: Str) {
@@ -234,17 +250,9 @@ fn Replay.begin_hold(edit self, name: Str) {
     @holders[name].was_cut_short = true
   }
 
-  Group { members, hold_time, .. } = @team(name)
   hops = copy @holders[name].hops
-  left = List<Size>.filled_by(members.size, index => index).filter(index => {
-    member = members[index]
-    @world.person(member) is not none
-      and not members[..index].has(member)
-      and not hops.any(hop => hop.name == member)
-      and not @has_had_offer(member)
-  })
-
-  until = min(@members_stop(name), @now + (hold_time else panic("it has a hold time")))
+  left = @to_hold_for(name)
+  until = min(@members_stop(name), @now + (@team(name).hold_time else panic("it has a hold time")))
   @holders[name].holding = Holding { listed_at: @story.holds.size, until, left }
   @story.holds.push(Held { hops, starts: @now, ends: forever })
 }
@@ -322,6 +330,14 @@ fn Replay.take_turn(edit self) {
 
 fn Replay.act(edit self, name: Str) {
   if @try_held(name) { return @go_on_if_alone(name) }
+
+  // A group that comes to its rules without having held had no time to.
+  if @has_yet_to_hold(name)
+      and @now >= @members_stop(name)
+      and not @holders[name].keeps_cause
+      and not @to_hold_for(name).is_empty() {
+    @holders[name].was_cut_short = true
+  }
 
   @drop_links(name)
   untried = copy @holders[name].untried
