@@ -1,5 +1,5 @@
-import forwarding { Directory, Fallback, Group, Hop, Item, Plan, Rule, Span, forever }
-import ./helpers { call, fallback, in_turn, offers, person, skips, to, together }
+import forwarding { Directory, Fallback, Group, Hop, Item, Plan, Rule, Span, Status, forever }
+import ./helpers { call, ending, fallback, in_turn, offers, people, person, skips, to, together }
 
 fn taken_by(plan: Plan) -> Text {
   :fallback(found) = plan.ending else return "no fallback"
@@ -138,15 +138,43 @@ test "a plan doesn't go back once the item's limit has run out" {
     == "the item's desk at 50s"
 }
 
-test "a plan doesn't go back to a fallback that it lists only beneath a member" {
+fn desk_of_bob(desk_rules: [Rule], dan: Status) -> Plan {
   directory = Directory(
-    [person("ann", [to("mobile")]), person("mobile", [fallback("box")]), person("cat")],
-    [together("desk", ["ann"], [to("ann"), to("cat")])],
+    [person("bob", [to("cat")]), person("cat", [fallback("vm")]), person("dan")],
+    [in_turn("desk", ["bob"], desk_rules)],
   )
 
-  plan = call(directory, "desk", [("cat", :absent)])
-  expect skips(plan) == "box 40s passed_over, ann 40s already_offered, cat 40s absent"
-  expect plan.ending == :failed(:nobody_left)
+  call(directory, "desk", [("dan", dan)])
+}
+
+test "a rule that was followed only beneath a member is tried again, for the fallback beyond it" {
+  plan = desk_of_bob([to("bob"), to("dan")], :absent)
+  expect offers(plan) == "bob 0s-20s, cat 20s-40s"
+  expect skips(plan)
+    == "vm 40s passed_over, bob 40s already_offered, cat 40s already_offered, "
+      + "vm 40s passed_over, dan 40s absent"
+  expect taken_by(plan) == "desk -unanswered-> bob -unanswered-> cat -unanswered-> vm at 40s"
+
+  later = desk_of_bob([to("bob"), to("dan")], :no_answer)
+  expect offers(later) == "bob 0s-20s, cat 20s-40s, dan 40s-60s" and ending(later) == "vm at 60s"
+}
+
+test "that fallback isn't used once its limit has run out, or if it's only beneath a member" {
+  briefly = Rule { to: :party("bob"), limit: 10s }
+  expect ending(desk_of_bob([briefly, to("dan")], :no_answer)) == "nobody_left at 60s"
+  expect ending(desk_of_bob([to("dan")], :absent)) == "nobody_left at 40s"
+}
+
+test "a rule that was skipped only beneath a member is tried again too" {
+  directory = Directory(
+    [person("ann", [to("desk"), to("bob"), fallback("vm")]), person("bob", [to("desk")])]
+      + people(["cat", "dan"]),
+    [Group { ..in_turn("desk", ["bob", "cat", "dan"]), limit: 30s }],
+  )
+
+  plan = call(directory, "ann")
+  expect skips(plan) == "desk 40s circular, bob 50s already_offered"
+  expect offers(plan) == "ann 0s-20s, bob 20s-40s, cat 40s-50s, dan 50s-70s"
 }
 
 fn past_a_desk(desk_rules: [Rule]) -> Plan {
