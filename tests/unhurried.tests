@@ -5,7 +5,7 @@ import ./model { model_cause, model_reason, model_rules }
 import ./worlds { World, make_layered_world, make_world }
 
 // Where a way with no limits leads.
-data Arrival { name: Text, reason: Reason }
+data Arrival { name: Text, reason: Reason, has_member: Bool = false }
 
 fn unhurried_arrivals(world: World) -> List<Arrival> {
   var found: List<Arrival> = [Arrival { name: world.item.to, reason: world.item.reason }]
@@ -13,12 +13,14 @@ fn unhurried_arrivals(world: World) -> List<Arrival> {
   while index < found.size {
     from = copy found[index]
     if world.group(from.name) is some(group) and min(group.limit, group.member_limit) == forever {
-      for name in group.members { found.push_unique(Arrival { name, reason: :member }) }
+      for name in group.members {
+        found.push_unique(Arrival { name, reason: :member, has_member: true })
+      }
     }
 
     for rule in model_rules(world, from.name, from.reason) {
       if rule.to is :party(name) and rule.limit == forever {
-        found.push_unique(Arrival { name, reason: model_reason(world, from.name) })
+        found.push_unique(Arrival { ..from, name, reason: model_reason(world, from.name) })
       }
     }
 
@@ -51,5 +53,18 @@ test "every free person whom a way with no limits leads to gets an offer" (seed:
         expect offered.has(arrival.name)
       }
     }
+  }
+}
+
+test "a plan doesn't fail if a way with no limits leads to a fallback beneath no member" (
+  seed: u64,
+) {
+  for world in orderly(seed) {
+    is_in_reach = unhurried_arrivals(world).any(arrival => {
+      not arrival.has_member
+        and model_rules(world, arrival.name, arrival.reason).any(rule => rule.to is :fallback(_))
+    })
+
+    if is_in_reach { expect world.plan().ending is :fallback(_) }
   }
 }
