@@ -23,9 +23,11 @@ There are none.
 
 ## Other rules that a user would notice
 The owner has settled these:
-- A rule that was skipped as `circular` or `in_progress` gets another try only where a fallback could
-  be used (below). So if Bob's rule to sales is skipped while he's tried as its member, it isn't
-  tried when the item comes to him again, and members that sales had no time for stay flagged.
+- A rule that was followed or skipped only beneath a member gets another try from a way that's beneath
+  none. So if Bob's rule to sales is skipped while he's tried as its member, it's tried when an
+  overflow comes to him, and that can ring members that sales had no time for.
+- Otherwise, a rule that was skipped as `circular` or `in_progress` gets another try only where a
+  fallback could be used (below).
 - Flags are for the given item, statuses, declines and changes, whoever answers or doesn't. They
   aren't a check of the directory over all statuses.
 - Rule 7 means with all limits lifted. Its rare gap with `arrived` conditions stays, and README.md
@@ -63,7 +65,7 @@ These are the finer points:
   that instant. So a way that comes as someone's ringing ends finds them `in_progress` only if they
   have a rule to follow, and time for it.
 - A rule or a membership that has been followed to its end, or skipped as `circular` or
-  `in_progress`, isn't followed again for that item, with the exception in the next line. One that a
+  `in_progress`, isn't followed again for that item, except as these notes say. One that a
   limit cut short can be, so a group that's reached again goes on with the members that it hadn't got
   to, with its limit started afresh.
 - A rule or a membership that a limit cut short is followed again by a way that comes to it later than the last one
@@ -75,9 +77,6 @@ These are the finer points:
 - A plan goes back only to a fallback that it lists as passed over, and not to one whose limit runs
   out at the very instant that the plan ends. The chain is the skip's, but its last step is at the
   plan's end. The skip stays listed, and no offer, flag or time changes.
-- A fallback that's listed only beneath a member isn't gone back to. That happens if a group
-  overflows to a member whose rule to a stand-in with voicemail has been followed already, and the
-  group has another rule after that one.
 - An offer that was cut off still counts as that person's one offer.
 - Coming free doesn't bring the item back. A membership or a rule that led to someone who was busy
   or absent has been followed, unless a limit cut their forwarding short. So only a hold or another way

@@ -151,7 +151,8 @@ reason, the time, and the first limit above it to run out.
   their next member or rule.
 - A rule that leads back up its own chain is skipped. Someone who's reached again by another way
   gets no second offer, but their rules for the new reason apply. A rule that has been followed or
-  skipped before usually isn't tried again.
+  skipped before usually isn't tried again. But if that was only beneath a member, it gets another try
+  from a way that's beneath none, so that a fallback beyond it can be used or gone back to.
 - A way that comes to a person whose offer is open skips them as `in_progress`, and then waits.
   Whoever sent it goes on when that offer ends, or when a limit on the waiting way runs out. A group
   that tries its members together still tries the others at once.

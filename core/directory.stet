@@ -9,13 +9,18 @@ internal type Id = index of Directory.parties
 internal type Destination = party(Id) | fallback(Text)
 
 // Each link has a number of its own across the directory.
-internal data Route { rule: Rule, destination: Destination, link: Size, final_link: Size }
+internal data Route {
+  rule: Rule,
+  destination: Destination,
+  link: Size,
+  member_link: Size,
+  final_link: Size,
+}
+
 internal data Member { party: Id, link: Size }
 
-// A visit that may fall back follows its rules by links of their own, since they can lead to a
-// fallback that earlier visits had to pass over. A party has one such visit at most.
-internal fn Route.link_for(self, may_fall_back: Bool) -> Size {
-  if may_fall_back { @final_link } else { @link }
+internal spec fn Route.has_links_below(self, count: Int) -> Bool {
+  @link < count and @member_link < count and @final_link < count
 }
 
 internal data Team {
@@ -93,6 +98,7 @@ spec fn has_links_in(party: Party, destinations: [Destination]) -> Bool {
 
 spec fn is_linked(route: Route, destinations: [Destination]) -> Bool {
   destinations.get(route.link) == route.destination
+    and destinations.get(route.member_link) == route.destination
     and destinations.get(route.final_link) == route.destination
 }
 
@@ -265,8 +271,9 @@ fn Linker.routes(edit self, owner: Str, rules: [Rule]) -> List<Route> fails Dire
     }
 
     link = @add_link(proof_only(destination))
+    member_link = @add_link(proof_only(destination))
     final_link = @add_link(proof_only(destination))
-    routes.push(Route { rule, destination, link, final_link })
+    routes.push(Route { rule, destination, link, member_link, final_link })
   }
 
   routes

@@ -1,4 +1,4 @@
-// Which links can still be followed. Each membership has a link, and each rule has two (Route).
+// Which links can still be followed. Each membership has a link, and each rule has three.
 //
 // A link is closed once it has been followed to its end, or skipped. One that a limit cut short can
 // be followed again, by a way that comes later or leaves more time. That can't go on for ever,

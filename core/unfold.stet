@@ -817,7 +817,7 @@ fn Run.forward(edit self, party: Id, index: Size, cause: Cause, target: Id) {
     chain.last,
     @agenda.now,
   )
-  link = route.link_for(@visits.at(party).may_fall_back)
+  link = @visits.at(party).link_for(route)
   @pass_on(Origin { party, link }, target, chain, may_fall_back)
   @visits.move_on(party, @visits.at(party).next_member, index + 1)
 }
@@ -942,15 +942,15 @@ fn Run.find_route(edit self, party: Id) -> (Size, Cause)? {
 // Does the same as `pass_members`, for the rules that apply.
 fn Run.pass_routes(edit self, party: Id, routes: [Route], cause: Cause) {
   proved require @visits.get(party) is not none
-  proved require every route in routes { @directory.parties[party].routes.has(route) }
+  proved require every route in routes { route.has_links_below(@directory.link_count) }
 
   claim never panics
 
   if @ignores_limits { return }
-  Visit { chain, may_fall_back, .. } = @visits.at(party)
+  visit = @visits.at(party)
   for route in routes {
-    if not @links.closed[route.link_for(may_fall_back)]
-        and route.rule.applies(cause, @sender, chain.last.reason) {
+    if not @is_closed_to(visit, route)
+        and route.rule.applies(cause, @sender, visit.chain.last.reason) {
       @is_cut_short[party] = true
     }
   }
@@ -989,10 +989,19 @@ fn Run.route_from(self, party: Id, start: Size, cause: Cause, at: Duration) -> S
   index
 }
 
+// A way beneath a member can do nothing with a rule that a way beneath none hasn't done.
 fn Run.may_follow(self, visit: Visit, route: Route, at: Duration) -> Bool {
-  proved require route.link_for(visit.may_fall_back) < @directory.link_count
+  proved require route.has_links_below(@directory.link_count)
 
-  @links.is_open(route.link_for(visit.may_fall_back), rule_window(visit.chain.last, route, at))
+  window = rule_window(visit.chain.last, route, at)
+  @links.is_open(visit.link_for(route), window)
+    and (not visit.chain.has_member or @links.is_open(route.link, window))
+}
+
+fn Run.is_closed_to(self, visit: Visit, route: Route) -> Bool {
+  proved require route.has_links_below(@directory.link_count)
+
+  @links.closed[visit.link_for(route)] or (visit.chain.has_member and @links.closed[route.link])
 }
 
 fn Run.chain_to(self, party: Id, target: Id, reason: Reason, cutoff: Cutoff) -> Chain {

@@ -3,7 +3,7 @@
 part proofs/visits
 
 import ./chain { Chain }
-import ./directory { Id }
+import ./directory { Id, Route }
 import ./rules { Cause }
 
 // The party that passed the item on, and the link that it followed.
@@ -18,6 +18,13 @@ internal data Visit {
   cause: Cause? = none,
   next_member: Size = 0,
   next_route: Size = 0,
+}
+
+// A rule has a link for each kind of visit, since a fallback beyond it is of no use beneath a
+// member, and is passed over by all but the one visit that may fall back.
+internal fn Visit.link_for(self, route: Route) -> Size {
+  if @chain.has_member { return route.member_link }
+  if @may_fall_back { route.final_link } else { route.link }
 }
 
 type Node {

@@ -42,9 +42,9 @@ type Replay {
   story: Story = Story {},
   now: Duration = 0s,
   holders: Map<Text, Holder> = Map(),
-  turns: List<(Duration, Text)> = [],  // When each holder acts next, oldest first.
-  finished: Set<Link> = Set(),
-  followed: List<(Link, Hop)> = [],  // Each with the hop that it led to.
+  turns: List<(Duration, Text)> = [],      // When each holder acts next, oldest first.
+  finished: List<(Link, List<Hop>)> = [],  // Each with the way that finished it, to its far end.
+  followed: List<(Link, List<Hop>)> = [],
 }
 
 fn owner(link: Link) -> Text {
@@ -64,7 +64,26 @@ fn Replay.has_had_offer(self, name: Str) -> Bool {
   @story.offers.any(offer => offer.hops.last()?.name == name)
 }
 
-fn Replay.links(self, hop: Hop, may_fall_back: Bool, cause_time: Duration) -> List<Link> {
+fn has_member(hops: [Hop]) -> Bool { hops[1..].any(hop => hop.reason == :member) }
+
+// Returns the earlier ways along a link that count against the one that has come to its owner now.
+fn counted(
+  earlier: [(Link, List<Hop>)],
+  link: Link,
+  hops: [Hop],
+  may_fall_back: Bool,
+) -> List<List<Hop>> {
+  if may_fall_back and link is :rule(_, _) { return [] }
+  earlier
+    .filter(
+      ((other, way)) => other == link
+        and (link is :member(_, _) or has_member(hops) or not has_member(way))
+    )
+    .map(((_, way)) => way)
+}
+
+fn Replay.links(self, hops: [Hop], may_fall_back: Bool, cause_time: Duration) -> List<Link> {
+  hop = hops[hops.size - 1]
   members = (@world.group(hop.name)?.members else []).size
   var links = List.filled_by(members, index => Link.member(hop.name, index))
   var rules = model_rules(@world.frozen_at(cause_time), hop.name, hop.reason)
@@ -75,7 +94,7 @@ fn Replay.links(self, hop: Hop, may_fall_back: Bool, cause_time: Duration) -> Li
     }
   }
 
-  links.filter(link => not @finished.has(link) or (may_fall_back and link is :rule(_, _)))
+  links.filter(link => counted(@finished, link, hops, may_fall_back).is_empty())
 }
 
 fn Replay.arrive(edit self, hops: [Hop], came_by: Link?, may_fall_back: Bool) {
@@ -109,7 +128,7 @@ fn Replay.arrive(edit self, hops: [Hop], came_by: Link?, may_fall_back: Bool) {
     }
   }
 
-  untried = @links(hop, may_fall_back, cause_time)
+  untried = @links(hops, may_fall_back, cause_time)
   keeps_cause = @world.person(hop.name) is not none
   @holders[hop.name] = Holder {
     hops,
@@ -140,8 +159,8 @@ fn Replay.is_due(self, hop: Hop, delay: Duration, at: Duration) -> Bool {
 fn Replay.update_causes(edit self) {
   for name in @holders.keys() {
     if @holders[name].keeps_cause { continue }
-    rules =
-      @links(@hop(name), @holders[name].may_fall_back, @now).filter(link => link is :rule(_, _))
+    rules = @links(@holders[name].hops, @holders[name].may_fall_back, @now)
+      .filter(link => link is :rule(_, _))
     edit holder = @holders[name]
     holder.untried = holder.untried.filter(link => link is :member(_, _)) + rules
     holder.cause_time = @now
@@ -184,7 +203,7 @@ fn Replay.follow(edit self, link: Link) {
   from = copy @holders[owner(link)]
   hop = @next_hop(link)
   hops = from.hops + [hop]
-  if not @is_fallback(link) and from.holding is none { @followed.push((link, hop)) }
+  if not @is_fallback(link) and from.holding is none { @followed.push((link, hops)) }
   if @is_fallback(link) {
     if from.may_fall_back {
       @story.fallback = hops
@@ -195,7 +214,7 @@ fn Replay.follow(edit self, link: Link) {
     expect @now < @hop(hop.name).cutoff.at  // Nobody is in the way once their limit has run out.
     is_loop = from.hops.any(above => above.name == hop.name)
     @story.skips.push((hops, if is_loop { :circular } else { :in_progress }))
-    if from.holding is none { @finished.add(link) }
+    if from.holding is none { @finished.push((link, hops)) }
     for offer in @story.offers {
       if offer.hops.last()?.name == hop.name and @now < offer.ends {
         @holders[owner(link)].waits.push(min(offer.ends, hop.cutoff.at))
@@ -291,10 +310,11 @@ fn Replay.try_held(edit self, name: Str) -> Bool {
 
 // The link has been followed at this very instant, with as much time.
 fn Replay.is_no_better(self, link: Link) -> Bool {
-  not (@holders[owner(link)].may_fall_back and link is :rule(_, _))
-    and @followed.any(((other, hop)) => {
-      other == link and hop.at == @now and @next_hop(link).cutoff.at <= hop.cutoff.at
-    })
+  from = @holders[owner(link)]
+  counted(@followed, link, from.hops, from.may_fall_back).any(way => {
+    hop = way[way.size - 1]
+    hop.at == @now and @next_hop(link).cutoff.at <= hop.cutoff.at
+  })
 }
 
 fn Replay.is_worth_following(self, link: Link) -> Bool {
@@ -354,7 +374,12 @@ fn Replay.act(edit self, name: Str) {
 
   done = @holders.swap_remove(name) else panic("only a holder acts")
   link = done.came_by else return
-  if done.was_cut_short { @holders[owner(link)].was_cut_short = true } else { @finished.add(link) }
+  if done.was_cut_short {
+    @holders[owner(link)].was_cut_short = true
+  } else {
+    @finished.push((link, done.hops))
+  }
+
   @go_on_if_alone(owner(link))
 }
 

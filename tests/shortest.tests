@@ -46,7 +46,7 @@ test "exactly the shortest ring is enough" {
 test "the skipped person's rules for unanswered apply at once" {
   plan = call(office(desk(21s), boss([on(:busy, to("ann")), on(:unanswered, to("pa"))])), "desk")
   expect offers(plan) == "ann 0s-20s, pa 20s-21s, boss 21s-41s" and ending(plan) == "vm at 41s"
-  expect skips(plan) == "boss 20s too_little_time"
+  expect skips(plan) == "boss 20s too_little_time, pa 41s already_offered"
   expect outcomes(plan) == "unanswered, cut_off, unanswered"
 }
 
