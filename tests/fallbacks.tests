@@ -177,6 +177,50 @@ test "a rule that was skipped only beneath a member is tried again too" {
   expect offers(plan) == "ann 0s-20s, bob 20s-40s, cat 40s-50s, dan 50s-70s"
 }
 
+// Ann's first way to the voicemail has a limit, which runs out while Dan rings.
+fn twice_to_bob(second: Span, bobs_limit: Span = forever) -> Plan {
+  ways = [Rule { to: :party("bob"), limit: 50s }, Rule { to: :party("bob"), limit: second }]
+  directory = Directory([
+    person("ann", ways + [to("dan")]),
+    person("bob", [Rule { to: :party("cat"), limit: bobs_limit }]),
+    person("cat", [fallback("vm")]),
+    person("dan"),
+  ])
+
+  call(directory, "ann", [("ann", :absent)])
+}
+
+test "a way with no limits gets to a fallback that was passed over only under one" {
+  plan = twice_to_bob(forever)
+  expect offers(plan) == "bob 0s-20s, cat 20s-40s, dan 40s-60s"
+  expect taken_by(plan) == "ann -absent-> bob -unanswered-> cat -unanswered-> vm at 60s"
+  expect plan.ending is :fallback(found) and found.chain?.last.cutoff.at == forever
+}
+
+test "so it does where another way with a limit came to the first one's rule in between" {
+  directory = Directory([
+    person("ann", [
+      Rule { to: :party("bob"), limit: 50s },
+      Rule { to: :party("pa"), limit: 5s },
+      to("pa"),
+      to("dan"),
+    ]),
+    person("pa", [to("bob")]),
+    person("bob", [to("cat")]),
+    person("cat", [fallback("vm")]),
+    person("dan"),
+  ])
+
+  expect ending(call(directory, "ann", [("ann", :absent), ("pa", :absent)])) == "vm at 60s"
+}
+
+test "a rule isn't followed again for that if the second way has a limit too, or the rule has" {
+  for plan in [twice_to_bob(1h), twice_to_bob(forever, 1h)] {
+    expect skips(plan) == "ann 0s absent, vm 40s passed_over, bob 40s already_offered"
+    expect ending(plan) == "nobody_left at 60s"
+  }
+}
+
 fn past_a_desk(desk_rules: [Rule]) -> Plan {
   directory = Directory(
     [person("ann", [to("desk"), to("cat")]), person("bob", [fallback("bob_vm")]), person("cat")],
