@@ -1,7 +1,11 @@
 # Notes
 
 ## Open questions about the spec
-There are none.
+The program does as each of these says, until the owner decides otherwise.
+- A fallback can be passed over under one way's limit, which then runs out, though a second way leads
+  to it too. The plan gets back to it only if it would otherwise fail, and that way has no limits at
+  all, not even the item's. Should a limit that hasn't run out be enough, and should this come before
+  the item's own fallback? Either would change plans that were to stay as they are.
 
 ## Rules that must always hold
 1. Nobody is offered the same item twice, however the rules loop.
@@ -20,6 +24,10 @@ There are none.
 10. A change never alters the plan before its time. Earlier offers, skips and holds stay as they were,
     apart from how those still open end. Flags may differ.
 11. Nobody is offered the item with less time left than their shortest ring.
+12. Without loops, changes or groups that try together, and if nobody answers, every free person whom a
+    way with no limits leads to gets an offer. If such a way leads to a fallback beneath no member, the
+    plan doesn't fail.
+13. A plan never ends at a rule's fallback once a limit above that rule has run out.
 
 ## Other rules that a user would notice
 The owner has settled these:
@@ -77,6 +85,8 @@ These are the finer points:
 - A plan goes back only to a fallback that it lists as passed over, and not to one whose limit runs
   out at the very instant that the plan ends. The chain is the skip's, but its last step is at the
   plan's end. The skip stays listed, and no offer, flag or time changes.
+- A plan that gets to such a fallback by a way with no limits takes the way with the fewest steps, and
+  then the earliest rules. All of its steps are at the plan's end, for the causes of that time.
 - An offer that was cut off still counts as that person's one offer.
 - Coming free doesn't bring the item back. A membership or a rule that led to someone who was busy
   or absent has been followed, unless a limit cut their forwarding short. So only a hold or another way

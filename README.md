@@ -147,6 +147,8 @@ reason, the time, and the first limit above it to run out.
 - If nobody accepts and no rule's fallback is used, the plan goes back to the last one that it passed
   over, of those that are beneath no member and whose limits haven't run out. That comes before the
   item's own fallback.
+- A plan that would still fail gets to a fallback that it passed over beneath no member by another
+  way, if there's one with no limits or members.
 - A limit covers everything beneath it, however far that's forwarded. Then whoever set it goes on to
   their next member or rule.
 - A rule that leads back up its own chain is skipped. Someone who's reached again by another way

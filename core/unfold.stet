@@ -4,7 +4,7 @@
 // are over. It can arrive there again after that, since other rules may apply to the new reason.
 // links.stet says why that comes to an end.
 
-part blame, holding, proofs/coverage, proofs/holding, proofs/unfold, proofs/waiting
+part blame, holding, way_back, proofs/coverage, proofs/holding, proofs/unfold, proofs/waiting
 
 import ./agenda { Agenda, out_of_steps }
 import ./chain { Chain, Cutoff, Hop, RuleId, has_member_is_true }
@@ -242,7 +242,7 @@ internal fn unfold(
   var run = play(directory, item, recipient, schedule, causes, situation, ignores_limits: false)
   prove run.agenda.ends_by(item.limit)
   prove run.agenda.now == 0s or not run.agenda.ends_by(run.agenda.now - 1us)
-  ending = run.ending(item)
+  ending = run.ending(item, recipient)
   ends = run.agenda.now
 
   holds = run.holds.values().filter(hold => hold.starts < hold.ends)
@@ -334,11 +334,13 @@ fn play(
   run
 }
 
-fn Run.ending(self, item: Item) -> Ending {
-  proved require not @ignores_limits
+fn Run.ending(self, item: Item, recipient: Id) -> Ending {
+  proved require not @ignores_limits and @situation.item == item
+  proved require @directory.parties.get(Int(recipient))?.name == item.to
 
   if (@fallback else @go_back()) is some(fallback) { return :fallback(fallback) }
   if item.fallback is some(name) { return :fallback(Fallback { name, chain: none }) }
+  if @way_back(item, recipient) is some(fallback) { return :fallback(fallback) }
   :failed(if @agenda.now >= item.limit { :out_of_time } else { :nobody_left })
 }
 

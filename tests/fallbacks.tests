@@ -194,7 +194,11 @@ test "a way with no limits gets to a fallback that was passed over only under on
   plan = twice_to_bob(forever)
   expect offers(plan) == "bob 0s-20s, cat 20s-40s, dan 40s-60s"
   expect taken_by(plan) == "ann -absent-> bob -unanswered-> cat -unanswered-> vm at 60s"
-  expect plan.ending is :fallback(found) and found.chain?.last.cutoff.at == forever
+  expect skips(plan) == "ann 0s absent, vm 40s passed_over, bob 40s already_offered"
+  expect plan.ending is :fallback(found)
+    and found.chain is some(chain)
+    and chain.hops().map(hop => hop.at) == [0s, 60s, 60s, 60s]
+    and chain.last.cutoff.at == forever
 }
 
 test "so it does where another way with a limit came to the first one's rule in between" {
@@ -214,7 +218,20 @@ test "so it does where another way with a limit came to the first one's rule in 
   expect ending(call(directory, "ann", [("ann", :absent), ("pa", :absent)])) == "vm at 60s"
 }
 
-test "a rule isn't followed again for that if the second way has a limit too, or the rule has" {
+test "that way may have to come to someone twice, for a rule that asks why, and it has no loop" {
+  directory = Directory([
+    person("ann", [to("bob"), Rule { to: :party("pa"), limit: 30s }, to("pa"), to("dan")]),
+    person("pa", [to("bob")]),
+    person("bob", [to("ann"), Rule { arrived: [:busy], to: :party("cat") }]),
+    person("cat", [fallback("vm")]),
+    person("dan"),
+  ])
+
+  plan = call(directory, "ann", [("ann", :absent), ("pa", :busy)])
+  expect taken_by(plan) == "ann -absent-> pa -busy-> bob -unanswered-> cat -unanswered-> vm at 60s"
+}
+
+test "the plan still fails if each way to that fallback has a limit" {
   for plan in [twice_to_bob(1h), twice_to_bob(forever, 1h)] {
     expect skips(plan) == "ann 0s absent, vm 40s passed_over, bob 40s already_offered"
     expect ending(plan) == "nobody_left at 60s"

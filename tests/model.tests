@@ -1,6 +1,6 @@
 // A slow, plain version of the rules, which calls none of the package's code. It tries each branch
 // to its end by recursion, so it's only right where branches that run together share nobody.
-import forwarding { Cause, Group, Plan, Reason, Rule }
+import forwarding { Cause, Group, Plan, Reason, Rule, forever }
 import ./worlds { World, make_layered_world, make_world }
 
 pub fn model_cause(world: World, name: Str) -> Cause {
@@ -54,6 +54,41 @@ pub fn model_going_back(plan: Plan) -> Text? {
       and hops[1..].all(hop => hop.reason != :member)
       and hops.all(hop => plan.ends < hop.cutoff.at)
   })?.name
+}
+
+// Where a way with no limits leads.
+pub data Arrival { name: Text, reason: Reason, has_member: Bool = false }
+
+pub fn unhurried_arrivals(world: World) -> List<Arrival> {
+  if world.item.limit < forever { return [] }
+  var found: List<Arrival> = [Arrival { name: world.item.to, reason: world.item.reason }]
+  var index = 0
+  while index < found.size {
+    from = copy found[index]
+    if world.group(from.name) is some(group) and min(group.limit, group.member_limit) == forever {
+      for name in group.members {
+        found.push_unique(Arrival { name, reason: :member, has_member: true })
+      }
+    }
+
+    for rule in model_rules(world, from.name, from.reason) {
+      if rule.to is :party(name) and rule.limit == forever {
+        found.push_unique(Arrival { ..from, name, reason: model_reason(world, from.name) })
+      }
+    }
+
+    index += 1
+  }
+
+  found
+}
+
+// Returns the fallbacks that such ways lead to, beneath no member.
+pub fn unhurried_fallbacks(world: World) -> List<Text> {
+  unhurried_arrivals(world)
+    .filter(arrival => not arrival.has_member)
+    .flat_map(arrival => model_rules(world, arrival.name, arrival.reason))
+    .filter_map(rule => if rule.to is :fallback(box) { some(box) } else { none })
 }
 
 type Model {
@@ -148,7 +183,12 @@ fn expect_same_plan(world: World) {
   expect plan.ends == ends
 
   taken_by: Text? = if plan.ending is :fallback(found) { found.name } else { none }
-  expect taken_by == (model.fallback else model_going_back(plan) else world.item.fallback)
+  due = model.fallback else model_going_back(plan) else world.item.fallback
+  if due is none and not unhurried_fallbacks(world).is_empty() {
+    expect taken_by is some(box) and unhurried_fallbacks(world).has(box)  // The replay says which.
+  } else {
+    expect taken_by == due
+  }
 }
 
 test "groups in turn that share people make the model's offers, and end at its fallback" (

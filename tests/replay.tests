@@ -2,7 +2,7 @@
 // follows README.md and NOTES.md by names alone, and stops at an answer as that comes.
 import forwarding { Cause, Cutoff, Group, Hop, Outcome, Plan, RuleId, SkipReason, forever }
 import ./model { model_cause, model_reason, model_rules }
-import ./worlds { World, make_eventful_world, make_world }
+import ./worlds { World, make_eventful_world, make_layered_world, make_world }
 
 // A membership or a rule, by its position in its owner's list.
 type Link = member(Text, Size) | rule(Text, Size)
@@ -425,11 +425,38 @@ fn Story.go_back(edit self) {
   }
 }
 
+// Looks for the shortest way with no limits or members to a fallback that was passed over.
+fn Story.go_round(edit self, world: World, start: Hop) {
+  passed = @skips
+    .filter(((hops, why)) => why == :passed_over and not has_member(hops))
+    .map(((hops, _)) => hops[hops.size - 1].name)
+  now = world.frozen_at(@ends)
+  var ways = Deque<List<Hop>>()
+  ways.push_back([start])
+  while ways.pop_front() is some(hops) {
+    from = hops[hops.size - 1]
+    for rule in model_rules(now, from.name, from.reason) {
+      :party(name) | :fallback(name) = rule.to
+      way = hops
+        + [Hop { name, reason: model_reason(now, from.name), at: @ends, cutoff: start.cutoff }]
+      if rule.to is :fallback(_) {
+        if passed.has(name) {
+          @fallback = way
+          return
+        }
+      } else if rule.limit == forever and not hops.any(hop => hop.name == name) {
+        ways.push_back(way)
+      }
+    }
+  }
+}
+
 fn replay(world: World) -> Story {
   item = world.item
   var run = Replay { world }
   cutoff = Cutoff { at: item.limit, limit: :item }
-  run.arrive([Hop { name: item.to, reason: item.reason, at: 0s, cutoff }], none, true)
+  start = Hop { name: item.to, reason: item.reason, at: 0s, cutoff }
+  run.arrive([start], none, true)
   while run.turns.map(((at, _)) => at).min() is some(at) {
     if run.first_answer() is some((_, answered)) and answered < at { break }
     run.now = at
@@ -440,6 +467,10 @@ fn replay(world: World) -> Story {
   var story = copy run.story
   story.ends = run.now
   if story.fallback.is_empty() { story.go_back() }
+  if story.fallback.is_empty() and item.fallback is none and item.limit == forever {
+    story.go_round(world, start)
+  }
+
   story.ending = if (story.fallback.last()?.name else item.fallback) is some(box) {
     "taken by {box}"
   } else if run.now == item.limit {
@@ -515,6 +546,16 @@ test "so has a plan in which people have shortest rings" (seed: u64) {
       world = each_world.with_shortest_rings(seed +% u64(n))
       expect story_of(world.plan()) == replay(world)
       expect story_of(world.with_no_answers().plan()) == replay(world.with_no_answers())
+    }
+  }
+}
+
+test "so has a plan in which the item keeps coming back under other limits" (seed: u64) {
+  set_time_limit(120s)
+  for n in 0..10 {
+    plain = make_layered_world(seed +% u64(n))
+    for world in [plain.with_hold_times(seed), plain.with_shortest_rings(seed), plain] {
+      expect story_of(world.plan()) == replay(world)
     }
   }
 }
