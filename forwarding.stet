@@ -153,6 +153,11 @@ pub fn plan(
   // A fallback is one that applies, and a failure says why.
   claim if succeeds { situation.is_true_ending(result.ending, result.ends) }
 
+  // The plan doesn't end at a rule's fallback once a limit above that rule has run out.
+  claim if succeeds and result.ending is :fallback(found) and found.chain is some(chain) {
+    every hop in chain.hops() { result.ends < hop.cutoff.at }
+  }
+
   // The caller isn't dropped while a fallback that was passed over could still take the item.
   claim if succeeds {
     situations.wastes_no_fallback(result.ending, result.skips, result.ends)

@@ -66,6 +66,11 @@ pub data Fallback { name: Text, chain: Chain? }
 
 pub type Ending = accepted(Text) | fallback(Fallback) | failed(Failure)
 
+// No limit above the ending's fallback has run out by this time.
+pub spec fn ends_in_time(ending: Ending, at: Duration) -> Bool {
+  if ending is :fallback(found) and found.chain is some(chain) { at < chain.last.cutoff.at }
+}
+
 // Offers and holds are in order of their start, and skips in order of their time.
 pub data Plan {
   offers: List<Offer>,

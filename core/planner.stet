@@ -2,7 +2,7 @@
 
 import ./answer { first_answer, holds_until, offers_until }
 import ./directory { Directory }
-import ./plan { Plan, ends_with_the_last, fits_its_chain, nobody_twice }
+import ./plan { Plan, ends_in_time, ends_with_the_last, fits_its_chain, nobody_twice }
 import ./presence { Presence, are_apart }
 import ./rules { Item, forever }
 import ./schedule { Schedule }
@@ -71,6 +71,7 @@ pub fn make_plan(
 
   claim if succeeds { situation.are_true_short_skips(result.skips) }
   claim if succeeds { situation.is_true_ending(result.ending, result.ends) }
+  claim if succeeds { ends_in_time(result.ending, result.ends) }
   claim if succeeds { wastes_no_fallback(result.ending, result.skips, result.ends) }
   claim if succeeds {
     every flag in result.unreachable {

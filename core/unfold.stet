@@ -12,8 +12,8 @@ import ./directory { Directory, Id, Member, Party, Ringing, Route, Team }
 import ./expiries { CutOffWaits, Exit, Expiries, add_wait }
 import ./links { Links, Window }
 import ./plan {
-  Ending, Fallback, Hold, Offer, Outcome, Skip, SkipReason, Unreachable, ends_with_the_last,
-  left_too_little,
+  Ending, Fallback, Hold, Offer, Outcome, Skip, SkipReason, Unreachable, ends_in_time,
+  ends_with_the_last, left_too_little,
 }
 import ./queue { Awaited, Queue }
 import ./rules { Cause, Item, Reason, Span, forever, reason_for }
@@ -221,6 +221,7 @@ internal fn unfold(
   }
 
   claim situation.is_true_ending(result.ending, result.ends)
+    and ends_in_time(result.ending, result.ends)
   claim situation.are_true_short_skips(result.skips)
   claim wastes_no_fallback(result.ending, result.skips, result.ends)
   claim every flag in result.unreachable {
@@ -338,7 +339,13 @@ fn Run.ending(self, item: Item, recipient: Id) -> Ending {
   proved require not @ignores_limits and @situation.item == item
   proved require @directory.parties.get(Int(recipient))?.name == item.to
 
-  if (@fallback else @go_back()) is some(fallback) { return :fallback(fallback) }
+  if @fallback is some(fallback)
+      and fallback.chain is some(chain)
+      and @has_time(chain.last.cutoff) {
+    return :fallback(fallback)
+  }
+
+  if @go_back() is some(fallback) { return :fallback(fallback) }
   if item.fallback is some(name) { return :fallback(Fallback { name, chain: none }) }
   if @way_back(item, recipient) is some(fallback) { return :fallback(fallback) }
   :failed(if @agenda.now >= item.limit { :out_of_time } else { :nobody_left })
@@ -349,7 +356,7 @@ fn Run.go_back(self) -> Fallback? {
   proved require not @ignores_limits
 
   claim if result is some(fallback) {
-    fallback.chain is not none and @situation.is_true_fallback(fallback)
+    @can_take_it(fallback)
   } else {
     every skip in @skips { not could_still_take_it(skip, @agenda.now) }
   }

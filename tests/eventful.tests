@@ -104,6 +104,10 @@ test "nothing outlasts a limit above it, and the item is always being offered or
       expect offer.chain.hops().all(hop => offer.ends <= hop.cutoff.at)
     }
 
+    if plan.ending is :fallback(found) and found.chain is some(chain) {
+      expect chain.last.at == plan.ends and chain.hops().all(hop => plan.ends < hop.cutoff.at)
+    }
+
     for hold in plan.holds {
       group = world.group(hold.group) else panic("a person held the item")
       expect hold.ends <= hold.chain.last.at + group.limit

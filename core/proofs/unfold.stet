@@ -121,6 +121,13 @@ spec fn Run.outlasts_offers(self) -> Bool {
   every offer in @timeline.offers { @agenda.reaches(offer.ends) }
 }
 
+// This is a rule's fallback, and its limits haven't run out.
+spec fn Run.can_take_it(self, fallback: Fallback) -> Bool {
+  fallback.chain is some(chain)
+    and @has_time(chain.last.cutoff)
+    and @situation.is_true_fallback(fallback)
+}
+
 spec fn Run.is_acting(self, party: Id) -> Bool {
   @acting == party and @visits.get(party) is not none
 }
