@@ -1,6 +1,6 @@
 // A slow, plain model for directories of any shape, which calls none of the package's code. It
 // follows README.md and NOTES.md by names alone, and stops at an answer as that comes.
-import forwarding { Cause, Cutoff, Group, Hop, Outcome, Plan, RuleId, SkipReason, forever }
+import forwarding { Cause, Cutoff, Group, Hop, Item, Outcome, Plan, RuleId, SkipReason, forever }
 import ./model { model_cause, model_reason, model_rules }
 import ./worlds { World, make_eventful_world, make_layered_world, make_world }
 
@@ -37,6 +37,9 @@ data Story {
   ends: Duration = 0s,
 }
 
+// A limit kept the item from going from one party to another, as its member or else by a rule.
+data Stop { from: Text, to: Text, is_member: Bool, cutoff: Cutoff }
+
 type Replay {
   world: World,
   story: Story = Story {},
@@ -45,6 +48,8 @@ type Replay {
   turns: List<(Duration, Text)> = [],      // When each holder acts next, oldest first.
   finished: List<(Link, List<Hop>)> = [],  // Each with the way that finished it, to its far end.
   followed: List<(Link, List<Hop>)> = [],
+  came_to: Set<Text> = Set(),
+  stops: List<Stop> = [],
 }
 
 fn owner(link: Link) -> Text {
@@ -99,6 +104,7 @@ fn Replay.links(self, hops: [Hop], may_fall_back: Bool, cause_time: Duration) ->
 
 fn Replay.arrive(edit self, hops: [Hop], came_by: Link?, may_fall_back: Bool) {
   hop = hops[hops.size - 1]
+  @came_to.add(hop.name)
   var ready = @now, cause_time = @now, was_cut_short = false
   if @world.person(hop.name) is some(person) {
     status = @world.status(hop.name, @now)
@@ -296,6 +302,10 @@ fn Replay.try_held(edit self, name: Str) -> Bool {
   var holding = copy (@holders[name].holding else return false)
   free = @left_with(name, :unanswered)
   if free.is_empty() {
+    if holding.until == @members_stop(name) {
+      for index in holding.left { @note_stop(:member(name, index)) }
+    }
+
     @story.holds[holding.listed_at].ends = @now
     @holders[name].holding = none
     return false
@@ -321,9 +331,18 @@ fn Replay.is_worth_following(self, link: Link) -> Bool {
   @now < @next_hop(link).cutoff.at and not @is_no_better(link)
 }
 
+// Records that the holder doesn't follow a link, if that's because a limit has run out.
+fn Replay.note_stop(edit self, link: Link) {
+  Hop { name, reason, cutoff, .. } = @next_hop(link)
+  if cutoff.at <= @now and not @is_fallback(link) {
+    @stops.push(Stop { from: owner(link), to: name, is_member: reason == :member, cutoff })
+  }
+}
+
 // Drops the links that limits keep the holder from, as far as the next one that it can follow.
 fn Replay.drop_links(edit self, name: Str) {
   while @holders[name].untried.first() is some(link) and not @is_worth_following(link) {
+    @note_stop(link)
     edit holder = @holders[name]
     holder.untried.remove(0)
     holder.was_cut_short = true
@@ -356,6 +375,7 @@ fn Replay.act(edit self, name: Str) {
       and @now >= @members_stop(name)
       and not @holders[name].keeps_cause
       and not @to_hold_for(name).is_empty() {
+    for index in @to_hold_for(name) { @note_stop(:member(name, index)) }
     @holders[name].was_cut_short = true
   }
 
@@ -451,12 +471,18 @@ fn Story.go_round(edit self, world: World, start: Hop) {
   }
 }
 
-fn replay(world: World) -> Story {
-  item = world.item
+fn first_hop(item: Item) -> Hop {
+  Hop {
+    name: item.to,
+    reason: item.reason,
+    at: 0s,
+    cutoff: Cutoff { at: item.limit, limit: :item },
+  }
+}
+
+fn play(world: World) -> Replay {
   var run = Replay { world }
-  cutoff = Cutoff { at: item.limit, limit: :item }
-  start = Hop { name: item.to, reason: item.reason, at: 0s, cutoff }
-  run.arrive([start], none, true)
+  run.arrive([first_hop(world.item)], none, true)
   while run.turns.map(((at, _)) => at).min() is some(at) {
     if run.first_answer() is some((_, answered)) and answered < at { break }
     run.now = at
@@ -464,11 +490,17 @@ fn replay(world: World) -> Story {
     run.take_turn()
   }
 
+  run
+}
+
+fn replay(world: World) -> Story {
+  item = world.item
+  run = play(world)
   var story = copy run.story
   story.ends = run.now
   if story.fallback.is_empty() { story.go_back() }
   if story.fallback.is_empty() and item.fallback is none and item.limit == forever {
-    story.go_round(world, start)
+    story.go_round(world, first_hop(item))
   }
 
   story.ending = if (story.fallback.last()?.name else item.fallback) is some(box) {
@@ -556,6 +588,50 @@ test "so has a plan in which the item keeps coming back under other limits" (see
     plain = make_layered_world(seed +% u64(n))
     for world in [plain.with_hold_times(seed), plain.with_shortest_rings(seed), plain] {
       expect story_of(world.plan()) == replay(world)
+    }
+  }
+}
+
+// Returns the limit that last kept the item from going on along these hops, from the last party
+// before their end that it came to.
+fn Replay.last_stop(self, hops: [Hop]) -> Cutoff? {
+  at = try hops[..hops.size - 1].find_last_where(hop => @came_to.has(hop.name))
+  (from, to) = (hops[at], hops[at + 1])
+  @stops.last_where(stop => {
+    stop.from == from.name and stop.to == to.name and stop.is_member == (to.reason == :member)
+  })?.cutoff
+}
+
+fn expect_right_blame(world: World) {
+  run = play(world.with_no_answers())
+  for flag in world.plan().unreachable {
+    skipped = run.story.skips.first_where(((hops, why)) => {
+      why == :too_little_time and hops.last()?.name == flag.person
+    })
+
+    due = if skipped is some((hops, _)) {
+      hops.last()?.cutoff
+    } else {
+      run.last_stop(flag.chain.hops())
+    }
+
+    if due is some(cutoff) { expect flag.cutoff == cutoff }
+  }
+}
+
+test "a flag blames the limit that last stopped the item on its chain, with or without changes" (
+  seed: u64,
+) {
+  set_time_limit(120s)
+  for n in 0..10 {
+    each_seed = seed +% u64(n)
+    for world in [
+      make_world(each_seed, :tangled),
+      make_eventful_world(each_seed),
+      make_layered_world(each_seed),
+    ] {
+      expect_right_blame(world)
+      expect_right_blame(world.with_shortest_rings(each_seed))
     }
   }
 }
