@@ -106,9 +106,13 @@ These are the finer points:
 - Someone who's never free isn't flagged, since no longer limit would get them an offer. With changes,
   just those are flagged who get an offer when all limits are lifted. So someone who was skipped for
   too little time isn't, if the item would then come only while they're busy or absent.
-- A flag blames the limit that stopped the item on its way to that person. If none did, and a limit
-  elsewhere changed which way came first, it blames the first limit to run out, which may be one
-  that only ended a wait or a hold, or left someone too little time.
+- A limit keeps the item from a step of a flag's chain if the group or the rule's owner had that step
+  left to take when the limit ran out. A hold has its people left until it tries them, even if it can't
+  begin. Any rule to the next party counts for a step by a rule, and no membership does.
+- If no limit kept the item from that step, the flag blames one on its way that brought the item there
+  for another reason or at another time. A stand-in of a flagged person who was busy or absent shares
+  their limit. If there's none, it blames the first limit to run out, which may be one that only ended
+  a wait or a hold, or left someone too little time.
 - The flag of someone who was skipped for too little time has the chain and the cutoff of their first
   such skip. That limit may not have run out when the plan ends. If it's the item's, a plan that fails
   before then does so with `nobody_left`.

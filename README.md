@@ -180,6 +180,13 @@ stopped the item leads to them, or if they were skipped for too little time. Wit
 it matters which way comes first, and that leaves a very rare gap. Lifting just some limits can reach a
 person who isn't flagged, and a flagged person may be one whom no longer limit would reach.
 
+To find the limit that a flag blames, with or without changes, take the last party before that person
+on the flag's chain that the item really came to. The flag blames the limit that last kept the item
+from going on from there along that chain, which includes keeping a hold from beginning. If none did,
+it blames a limit that changed the item's course before that. For someone who was skipped for too
+little time, it blames the limit that left too little. **Lifting the blamed limit isn't always
+enough,** since another may then stop the item.
+
 NOTES.md has the finer points, such as ties.
 
 ## What's proved, and what's tested

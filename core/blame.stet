@@ -1,10 +1,67 @@
-// Which limit a flag blames, where statuses change. Visits aren't resumed then, and the times in
-// the run without limits can be too far from the plan's to tell.
+// Which limit a flag blames. That's the one that last stopped the item on the flag's chain, where
+// there is one (stops.stet).
 
 part of unfold
 
-// Records each place where a limit stopped the item.
-fn Run.mark_stops(self, edit expiries: Expiries) {
+// Records whom the group's limit, or one above it, has kept it from trying.
+fn Run.cut_off_members(edit self, party: Id, team: Team) {
+  proved require @is_acting(party) and @directory.parties[party].kind == :group(team)
+
+  claim never panics
+
+  Visit { chain, next_member, .. } = @visits.at(party)
+  cutoff = members_cutoff(chain.last, team)
+  @stops.begin(cutoff)
+  for index in next_member..team.members.size {
+    link = team.members[index].link
+    if not @links.closed[link] { @stops.add(link) }
+  }
+
+  @cut_off_hold(party, team, cutoff)
+}
+
+// Records the rules that a limit above the party has kept it from following.
+fn Run.cut_off_rules(edit self, party: Id, first: Size, cause: Cause) {
+  proved require @is_acting(party) and @is_next_route(party, first, cause)
+
+  claim never panics
+
+  visit = @visits.at(party)
+  @stops.begin(visit.chain.last.cutoff)
+  for route in @directory.parties[party].routes[first..] {
+    if not route.rule.applies(cause, @sender, visit.chain.last.reason) { continue }
+    if route.destination is :fallback(_) { return }
+    if not @is_closed_to(visit, route) { @stops.add(route.link) }
+  }
+}
+
+// Has each flag blame the limit that stopped the item, unless it's for a skip for too little time.
+fn Run.blame_stops(edit self, edit finder: StopFinder, expiries: Expiries) {
+  proved require @ignores_limits and @explains(expiries)
+
+  claim never panics
+  claim every person, _ in old @unreachable { @unreachable.has(person) }
+
+  skipped = first_short_skips(@skips)
+  for person, edit flag in @unreachable {
+    if skipped.has(person) { continue }
+    if stop_on(flag.chain, edit finder, expiries) is some(cutoff) { flag.cutoff = cutoff }
+  }
+}
+
+// A limit that stopped the item has run out. That's checked here, and not proved.
+fn stop_on(chain: Chain, edit finder: StopFinder, expiries: Expiries) -> Cutoff? {
+  claim never panics
+  claim if result is some(cutoff) { expiries.all.has(cutoff) }
+
+  cutoff = try finder.find(chain)
+  if expiries.all.has(cutoff) { cutoff } else { none }
+}
+
+// The rest is for a chain that no limit stopped the item on, where statuses change. The times in
+// the run without limits can be too far from the plan's to tell, so this records each party whose
+// members or rules a limit cut short in any way.
+fn Run.mark_exits(self, edit expiries: Expiries) {
   proved require expiries.are_from(@timeline.offers, @skips, @cut_off_waits)
 
   claim never panics
@@ -37,9 +94,9 @@ fn Run.mark_stops(self, edit expiries: Expiries) {
   }
 }
 
-// Returns the limit that stopped the item at the last party on the chain that it came to, if any
+// Returns the first limit that cut short the last party on the chain that the item came to, if any
 // did.
-fn Run.last_stop(self, chain: Chain, expiries: Expiries) -> Cutoff? {
+fn Run.blocked_exit(self, chain: Chain, expiries: Expiries) -> Cutoff? {
   claim never panics
   claim if result is some(cutoff) { expiries.all.has(cutoff) }
 

@@ -45,16 +45,24 @@ fn Run.would_hold_for(self, member: Member, chain: Chain) -> Bool {
   not (@visits.has(member.party) and chain.passes_through(name))
 }
 
-// The time for the group's members has run out. If that keeps it from holding for someone, a later
-// way has to be able to get back to it.
-fn Run.miss_hold(edit self, party: Id, team: Team) {
+// The time for the group's members has run out, and so has that for its hold. If that keeps it from
+// beginning one for someone, a later way has to be able to get back to it.
+fn Run.cut_off_hold(edit self, party: Id, team: Team, cutoff: Cutoff) {
   proved require @is_acting(party) and @directory.parties[party].kind == :group(team)
 
   claim never panics
 
+  if @queues.get(party) is some(queue) and queue.deadline == cutoff.at {
+    for member in queue.untried() { @stops.add(member.link) }
+  }
+
   if @unused_hold(party, team) is none { return }
-  if team.members.any(member => @would_hold_for(member, @visits.at(party).chain)) {
-    @is_cut_short[party] = true
+  chain = @visits.at(party).chain
+  for member in team.members {
+    if @would_hold_for(member, chain) {
+      @stops.add(member.link)
+      @is_cut_short[party] = true
+    }
   }
 }
 

@@ -130,6 +130,16 @@ internal fn Queue.take_free(edit self, schedule: Schedule, now: Duration) -> Mem
   @people[entry.position].member
 }
 
+internal fn Queue.untried(self) -> List<Member> {
+  claim never panics
+
+  var members = List<Member>()
+  for entry in @free.unordered() { members.push(@people[entry.position].member) }
+  for entry in @busy.unordered() { members.push(@people[entry.position].member) }
+  for entry in @absent.unordered() { members.push(@people[entry.position].member) }
+  members
+}
+
 fn next_change(entries: Heap<Entry>) -> Duration { entries.peek()?.until else forever }
 
 // Looks again at those whose status has changed. Of the free, only the first has to be up to date.

@@ -22,6 +22,7 @@ import ./situation {
   Situation, could_still_take_it, ended_a_wait, forwarded_for, has_no_member, wastes_no_fallback,
 }
 import ./status { Snapshot, causes_stay, group_cause, person_has_own_cause, true_cause }
+import ./stops { StopFinder, Stops }
 import ./timeline { Timeline }
 import ./visits { Origin, Visit, Visits, none_is_beneath, someone_is_alone }
 
@@ -49,6 +50,7 @@ type Run {
   fallback: Fallback? = none,
   // The visits that a limit ended with members or rules left.
   stopped: Deque<(Id, Visit)> = Deque(),
+  stops: Stops = Stops(),
   ignores_limits: Bool,  // If so, people are flagged where they would have had an offer.
   unreachable: Map<Text, Unreachable> = Map(),
   situation: ProofOnly<Situation>,
@@ -264,22 +266,27 @@ internal fn unfold(
   prove ends_with_the_last(run.timeline.offers, holds, ends)
 
   // Resuming finds everyone, unless it matters by which way, or when, the item comes to a party.
-  expiries: Expiries? = if schedule.has_changes() or directory.asks_why_items_arrive() {
+  plays_again = schedule.has_changes() or directory.asks_why_items_arrive()
+  expiries: Expiries? = if plays_again or not run.stops.is_empty() {
     Expiries.of(run.timeline.offers, run.skips, run.cut_off_waits)
   } else {
     none
   }
 
-  // It goes by the statuses at the plan's end, so with changes the second pass takes its place.
+  var finder = StopFinder(directory, run.was_visited, run.stops)
+
+  // Resuming goes by the statuses at the plan's end, so with changes the second pass takes its
+  // place.
   run.ignore_limits()
   if expiries is none or not schedule.has_changes() {
     run.flag_the_skipped()
     run.resume_stopped()
+    if expiries is some(expired) { run.blame_stops(edit finder, expired) }
   }
 
-  if expiries is some(expired) {
+  if plays_again and expiries is some(expired) {
     unlimited = play(directory, item, recipient, schedule, causes, situation, ignores_limits: true)
-    run.flag_the_rest(unlimited, expired)
+    run.flag_the_rest(unlimited, edit finder, expired)
     proof nobody_is_left_out(unlimited, recipient, run.timeline.offers, run.unreachable.values())
   } else {
     proof nobody_is_left_out(run, recipient, run.timeline.offers, run.unreachable.values())
@@ -423,11 +430,9 @@ fn Run.resume_stopped(edit self) {
 }
 
 // Flags whoever has neither an offer nor a flag yet, and is reached in the run without limits.
-fn Run.flag_the_rest(edit self, unlimited: Run, take expiries: Expiries) {
+fn Run.flag_the_rest(edit self, unlimited: Run, edit finder: StopFinder, take expiries: Expiries) {
   proved require @ignores_limits and identical(unlimited.situation, @situation)
-  proved require expiries.are_from(@timeline.offers, @skips, @cut_off_waits)
-    and every offer in @timeline.offers { offer.ends <= @ended }
-  proved require every cutoff, _ in @cut_off_waits { cutoff.at <= @ended }
+  proved require @explains(expiries)
 
   claim never panics
   claim every person, _ in unlimited.unreachable {
@@ -435,11 +440,18 @@ fn Run.flag_the_rest(edit self, unlimited: Run, take expiries: Expiries) {
   }
 
   if not @schedule.has_changes() {
-    for _, found in unlimited.unreachable { _ = @flag(found.chain, expiries.blame(found.chain)) }
+    for person, found in unlimited.unreachable {
+      if @timeline.has(person) or @unreachable.has(person) { continue }
+      _ = @flag(
+        found.chain,
+        stop_on(found.chain, edit finder, expiries) else expiries.blame(found.chain),
+      )
+    }
+
     return
   }
 
-  @mark_stops(edit expiries)
+  @mark_exits(edit expiries)
   skipped = first_short_skips(@skips)
   for person, found in unlimited.unreachable {
     if skipped.get(person) is some(chain) {
@@ -447,7 +459,9 @@ fn Run.flag_the_rest(edit self, unlimited: Run, take expiries: Expiries) {
       continue
     }
 
-    cutoff = @last_stop(found.chain, expiries) else expiries.first
+    cutoff = stop_on(found.chain, edit finder, expiries)
+      else @blocked_exit(found.chain, expiries)
+      else expiries.first
     if @flag(found.chain, cutoff) { expiries.block(:rules(person), cutoff) }
   }
 }
@@ -635,12 +649,15 @@ fn Run.step(edit self, party: Id) {
       return @go_on(party)
     }
   } else if @directory.parties[party].kind is :group(team) and @visits.at(party).next_route == 0 {
-    @miss_hold(party, team)
+    @cut_off_members(party, team)
   }
 
   @stop_holding(party)
   (index, cause) = @find_route(party) else return @leave(party, was_stopped: member is not none)
-  if not @has_time(hop.cutoff) { return @leave(party, was_stopped: true) }
+  if not @has_time(hop.cutoff) {
+    @cut_off_rules(party, index, cause)
+    return @leave(party, was_stopped: true)
+  }
 
   match @directory.parties[party].routes[index].destination {
     :party(target) => @forward(party, index, cause, target)

@@ -53,6 +53,25 @@ fn particular_ring() -> Case {
   }
 }
 
+// Each flag's chain is longer than the last, and they all blame the limit at its start.
+fn queue_of_groups(changes: [Change]) -> Case {
+  groups = List.filled_by(many, n => Group {
+    name: "g{n}",
+    order: :in_turn,
+    members: ["p{n}"],
+    rules: if n + 1 < many { [Rule { to: :party("g{n + 1}") }] } else { [] },
+  })
+
+  Case {
+    title: "a chain of groups, cut off at once, with {changes.size.with_noun("change", "changes")}",
+    directory: Directory(List.filled_by(many, n => person(n)), groups + [start(:in_turn, ["g0"])]),
+    limit: 1s,
+    changes,
+    offers: 1,
+    flags: many - 1,
+  }
+}
+
 fn crowd(order: forwarding.Order) -> Case {
   people = List.filled_by(many, n => person(n, ["start", "p0"]))
   directory = Directory(people, [start(order, names(many))])
@@ -269,6 +288,8 @@ fn check(case: Case) {
 fn main() {
   check(ring())
   check(particular_ring())
+  check(queue_of_groups([]))
+  check(queue_of_groups([Change { person: "p0", at: 1h, status: :busy }]))
   check(crowd(:together))
   check(crowd(:in_turn))
   check(queues())

@@ -190,6 +190,13 @@ spec fn is_blamed(
         or any offer in offers { flag.cutoff == offer.chain.last.cutoff }))
 }
 
+// The expiries are this plan's, and all of it is over.
+spec fn Run.explains(self, expiries: Expiries) -> Bool {
+  expiries.are_from(@timeline.offers, @skips, @cut_off_waits)
+    and (every offer in @timeline.offers { offer.ends <= @ended })
+    and every cutoff, _ in @cut_off_waits { cutoff.at <= @ended }
+}
+
 spec fn Run.keeps_the_plan(self, earlier: Run) -> Bool {
   identical(@timeline, earlier.timeline)
     and @skips == earlier.skips
