@@ -3,7 +3,8 @@
 
 part of unfold
 
-// Records whom the group's limit, or one above it, has kept it from trying.
+// Records whom the group's limit, or one above it, has kept it from trying. If it's kept from
+// beginning a hold for someone, a later way has to be able to get back to it.
 fn Run.cut_off_members(edit self, party: Id, team: Team) {
   proved require @is_acting(party) and @directory.parties[party].kind == :group(team)
 
@@ -12,12 +13,20 @@ fn Run.cut_off_members(edit self, party: Id, team: Team) {
   Visit { chain, next_member, .. } = @visits.at(party)
   cutoff = members_cutoff(chain.last, team)
   @stops.begin(cutoff)
-  for index in next_member..team.members.size {
-    link = team.members[index].link
-    if not @links.closed[link] { @stops.add(link) }
+  misses_hold = @unused_hold(party, team) is not none
+  for index in (if misses_hold { 0 } else { next_member })..team.members.size {
+    member = team.members[index]
+    if index >= next_member and not @links.closed[member.link] {
+      @stops.add(member.link)
+    } else if misses_hold and @would_hold_for(member, chain) {
+      @stops.add(member.link)
+      @is_cut_short[party] = true
+    }
   }
 
-  @cut_off_hold(party, team, cutoff)
+  if @queues.get(party) is some(queue) and queue.deadline == cutoff.at {
+    for member in queue.untried() { @stops.add(member.link) }
+  }
 }
 
 // Records the rules that a limit above the party has kept it from following.
@@ -42,6 +51,7 @@ fn Run.blame_stops(edit self, edit finder: StopFinder, expiries: Expiries) {
   claim never panics
   claim every person, _ in old @unreachable { @unreachable.has(person) }
 
+  if @unreachable.is_empty() { return }
   skipped = first_short_skips(@skips)
   for person, edit flag in @unreachable {
     if skipped.has(person) { continue }

@@ -40,30 +40,10 @@ fn Run.would_hold_for(self, member: Member, chain: Chain) -> Bool {
 
   claim never panics
 
+  if @was_offered[member.party] { return false }
   Party { name, kind, .. } = @directory.parties[member.party]
-  if @was_offered[member.party] or kind is :group(_) or @unreachable.has(name) { return false }
+  if kind is :group(_) or @unreachable.has(name) { return false }
   not (@visits.has(member.party) and chain.passes_through(name))
-}
-
-// The time for the group's members has run out, and so has that for its hold. If that keeps it from
-// beginning one for someone, a later way has to be able to get back to it.
-fn Run.cut_off_hold(edit self, party: Id, team: Team, cutoff: Cutoff) {
-  proved require @is_acting(party) and @directory.parties[party].kind == :group(team)
-
-  claim never panics
-
-  if @queues.get(party) is some(queue) and queue.deadline == cutoff.at {
-    for member in queue.untried() { @stops.add(member.link) }
-  }
-
-  if @unused_hold(party, team) is none { return }
-  chain = @visits.at(party).chain
-  for member in team.members {
-    if @would_hold_for(member, chain) {
-      @stops.add(member.link)
-      @is_cut_short[party] = true
-    }
-  }
 }
 
 fn Run.awaited(self, team: Team, chain: Chain) -> List<Awaited> {

@@ -13,10 +13,12 @@ internal type Stops {
 
 internal fn Stops.new() -> Stops { Stops {} }
 
-internal fn Stops.is_empty(self) -> Bool { @by_link.is_empty() }
+internal fn Stops.has_several_limits(self) -> Bool { @cutoffs.size > 1 }
 
 // Starts a stop, for the links that are added next.
-internal fn Stops.begin(edit self, take cutoff: Cutoff) { @cutoffs.push(cutoff) }
+internal fn Stops.begin(edit self, cutoff: Cutoff) {
+  if @cutoffs.last() != cutoff { @cutoffs.push(cutoff) }
+}
 
 internal fn Stops.add(edit self, link: Size) {
   if link >= @by_link.size { @by_link.grow_to(link + 1, none) }

@@ -34,6 +34,7 @@ type Run {
   links: Links,
   // Whether a limit has cut each visit short, or one beneath it.
   is_cut_short: SideTable<Id, Bool>,
+  last_short_skip: Duration? = none,  // When someone was last skipped for too little time.
   was_visited: SideTable<Id, Bool>,
   was_offered: SideTable<Id, Bool>,      // Or would have been, where limits are ignored.
   rings_until: SideTable<Id, Duration>,  // When each person's offer ends.
@@ -266,29 +267,34 @@ internal fn unfold(
   prove ends_with_the_last(run.timeline.offers, holds, ends)
 
   // Resuming finds everyone, unless it matters by which way, or when, the item comes to a party.
+  // Its flags blame the right limit too, unless there are several that stopped the item.
   plays_again = schedule.has_changes() or directory.asks_why_items_arrive()
-  expiries: Expiries? = if plays_again or not run.stops.is_empty() {
+  expiries: Expiries? = if plays_again or run.stops.has_several_limits() {
     Expiries.of(run.timeline.offers, run.skips, run.cut_off_waits)
   } else {
     none
   }
 
-  var finder = StopFinder(directory, run.was_visited, run.stops)
-
-  // Resuming goes by the statuses at the plan's end, so with changes the second pass takes its
-  // place.
+  // It goes by the statuses at the plan's end, so with changes the second pass takes its place.
+  came_to = copy run.was_visited
   run.ignore_limits()
   if expiries is none or not schedule.has_changes() {
     run.flag_the_skipped()
     run.resume_stopped()
-    if expiries is some(expired) { run.blame_stops(edit finder, expired) }
   }
 
-  if plays_again and expiries is some(expired) {
-    unlimited = play(directory, item, recipient, schedule, causes, situation, ignores_limits: true)
-    run.flag_the_rest(unlimited, edit finder, expired)
-    proof nobody_is_left_out(unlimited, recipient, run.timeline.offers, run.unreachable.values())
-  } else {
+  if expiries is some(expired) {
+    var finder = StopFinder(directory, came_to, run.stops)
+    run.blame_stops(edit finder, expired)
+    if plays_again {
+      unlimited =
+        play(directory, item, recipient, schedule, causes, situation, ignores_limits: true)
+      run.flag_the_rest(unlimited, edit finder, expired)
+      proof nobody_is_left_out(unlimited, recipient, run.timeline.offers, run.unreachable.values())
+    }
+  }
+
+  if expiries is none or not plays_again {
     proof nobody_is_left_out(run, recipient, run.timeline.offers, run.unreachable.values())
   }
 
@@ -553,6 +559,7 @@ fn Run.try_person(edit self, party: Id, ringing: Ringing, chain: Chain) -> (Caus
   if not @has_time_for(ringing, chain.last.cutoff) and not @timeline.has(chain.last.name) {
     @skip(chain, :too_little_time)
     @is_cut_short[party] = true
+    @last_short_skip = @agenda.now
     return (cause, @agenda.now)
   }
 
@@ -898,6 +905,10 @@ fn Run.find_member(edit self, party: Id) -> Size? {
   if index < team.members.size { index } else { none }
 }
 
+// Only a skip for too little time cuts a link short at the instant that it's followed. So at any
+// other instant, a link that isn't open is closed.
+fn Run.is_hurried(self) -> Bool { not @ignores_limits and @last_short_skip == @agenda.now }
+
 // A visit that passes a link which a limit cut short is cut short too, so that the way to it stays
 // open for one that has more time.
 fn Run.pass_members(edit self, party: Id, members: [Member]) {
@@ -906,7 +917,7 @@ fn Run.pass_members(edit self, party: Id, members: [Member]) {
 
   claim never panics
 
-  if @ignores_limits { return }
+  if not @is_hurried() { return }
   if members.any(member => not @links.closed[member.link]) { @is_cut_short[party] = true }
 }
 
@@ -972,7 +983,7 @@ fn Run.pass_routes(edit self, party: Id, routes: [Route], cause: Cause) {
 
   claim never panics
 
-  if @ignores_limits { return }
+  if not @is_hurried() { return }
   visit = @visits.at(party)
   for route in routes {
     if not @is_closed_to(visit, route)
@@ -1019,6 +1030,7 @@ fn Run.route_from(self, party: Id, start: Size, cause: Cause, at: Duration) -> S
 fn Run.may_follow(self, visit: Visit, route: Route, at: Duration) -> Bool {
   proved require route.has_links_below(@directory.link_count)
 
+  if @is_closed_to(visit, route) { return false }
   window = rule_window(visit.chain.last, route, at)
   @links.is_open(visit.link_for(route), window)
     and (not visit.chain.has_member or @links.is_open(route.link, window))
