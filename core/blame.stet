@@ -44,27 +44,24 @@ fn Run.cut_off_rules(edit self, party: Id, first: Size, cause: Cause) {
   }
 }
 
-// Has each flag blame the limit that stopped the item, unless it's for a skip for too little time.
-fn Run.blame_stops(edit self, edit finder: StopFinder, expiries: Expiries) {
+// Has each flag that resuming found blame the limit that stopped the item on its chain.
+fn Run.blame_stops(edit self, expiries: Expiries) {
   proved require @ignores_limits and @explains(expiries)
 
   claim never panics
   claim every person, _ in old @unreachable { @unreachable.has(person) }
 
-  if @unreachable.is_empty() { return }
-  skipped = first_short_skips(@skips)
   for person, edit flag in @unreachable {
-    if skipped.has(person) { continue }
-    if stop_on(flag.chain, edit finder, expiries) is some(cutoff) { flag.cutoff = cutoff }
+    if stop_for(person, @finder, expiries) is some(cutoff) { flag.cutoff = cutoff }
   }
 }
 
 // A limit that stopped the item has run out. That's checked here, and not proved.
-fn stop_on(chain: Chain, edit finder: StopFinder, expiries: Expiries) -> Cutoff? {
+fn stop_for(person: Str, finder: StopFinder?, expiries: Expiries) -> Cutoff? {
   claim never panics
   claim if result is some(cutoff) { expiries.all.has(cutoff) }
 
-  cutoff = try finder.find(chain)
+  cutoff = try (try finder).cutoff_for(person)
   if expiries.all.has(cutoff) { cutoff } else { none }
 }
 

@@ -1,6 +1,6 @@
 // Where limits kept the item from going on, and so which of them a flag blames.
 
-import ./chain { Chain, Cutoff }
+import ./chain { Cutoff }
 import ./directory { Directory, Id }
 
 // A stop's position among the cutoffs, which are in the order that they stopped the item.
@@ -26,73 +26,64 @@ internal fn Stops.add(edit self, link: Size) {
 }
 
 // A chain names parties and not links, so two rules that lead to one party are the same step.
-data Step { from: Id, to: Id, is_member: Bool }
+internal data Step { from: Id, to: Id, is_member: Bool }
 
-// Finds the stop that a flag's chain leads through.
+// Follows a search for flags. For each way, it finds the last party on it that the item really came
+// to, and the limit that last kept the item from going on from there along that way.
 internal type StopFinder {
-  directory: read Directory,
-  came_to: SideTable<Id, Bool>,  // The parties that the item really came to.
+  came_to: SideTable<Id, Bool>,
   cutoffs: List<Cutoff>,
   by_step: Map<Step, Stop> = Map(),
-  // The answer for the last chain that went through each other party. Flags share most of their
-  // chains, so this keeps a long one from being searched for each of them.
-  known: Map<Id, (Chain, Stop?)> = Map(),
+  by_party: Map<Id, Stop?> = Map(),  // The stop on the latest way to each party.
+  by_flag: Map<Text, Stop> = Map(),
 }
 
 internal fn StopFinder.new(
   directory: Directory,
   take came_to: SideTable<Id, Bool>,
-  take stops: Stops,
+  stops: Stops,
 ) -> StopFinder {
   claim never panics
 
-  var finder = StopFinder { directory, came_to, cutoffs: stops.cutoffs }
-  if stops.by_link.is_empty() { return finder }
-
+  var finder = StopFinder { came_to, cutoffs: stops.cutoffs }
   for from: Id, party in directory.parties {
+    if finder.came_to.get(from) != true { continue }
     if party.kind is :group(team) {
       for member in team.members {
-        stop = stops.by_link.get(member.link) else none
-        finder.note(Step { from, to: member.party, is_member: true }, stop)
+        finder.note(Step { from, to: member.party, is_member: true }, stops.last_for(member.link))
       }
     }
 
     for route in party.routes {
       :party(to) = route.destination else continue
-      finder.note(Step { from, to, is_member: false }, stops.by_link.get(route.link) else none)
+      finder.note(Step { from, to, is_member: false }, stops.last_for(route.link))
     }
   }
 
   finder
 }
 
+fn Stops.last_for(self, link: Size) -> Stop? { try @by_link.get(link) }
+
 fn StopFinder.note(edit self, step: Step, stop: Stop?) {
   if stop is some(this) { @by_step[step] = max(this, @by_step.get(step) else this) }
 }
 
-// Takes the last party before the chain's end that the item really came to. Returns the limit that
-// last kept the item from going on from there along the chain, if any did.
-internal fn StopFinder.find(edit self, chain: Chain) -> Cutoff? {
-  claim never panics
-
-  var passed = List<(Id, Chain)>(), stop: Stop? = none
-  var rest: read Chain = chain
-  while rest.before is some(above) and @directory.find(above.last.name) is some(from) {
-    if @came_to.get(from) == true {
-      to = try @directory.find(rest.last.name)
-      stop = @by_step.get(Step { from, to, is_member: rest.last.reason == :member })
-      break
-    }
-
-    if @known.get(from) is some((way, found)) and way == above.value {
-      stop = found
-      break
-    }
-
-    passed.push((from, above.value))
-    rest = above.value
+internal fn StopFinder.follow(edit self, step: Step) {
+  stop: Stop? = if @came_to.get(step.from) == true {
+    @by_step.get(step)
+  } else {
+    @by_party.get(step.from) else none
   }
 
-  for (party, way) in take passed { @known[party] = (way, stop) }
-  try @cutoffs.get(try stop)
+  @by_party[step.to] = stop
+}
+
+// The search has flagged this party, by the latest way to them.
+internal fn StopFinder.flag(edit self, party: Id, person: Str) {
+  if @by_party.get(party) is some(some(stop)) { @by_flag[person] = stop }
+}
+
+internal fn StopFinder.cutoff_for(self, person: Str) -> Cutoff? {
+  try @cutoffs.get(try @by_flag.get(person))
 }

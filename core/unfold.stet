@@ -22,7 +22,7 @@ import ./situation {
   Situation, could_still_take_it, ended_a_wait, forwarded_for, has_no_member, wastes_no_fallback,
 }
 import ./status { Snapshot, causes_stay, group_cause, person_has_own_cause, true_cause }
-import ./stops { StopFinder, Stops }
+import ./stops { Step, StopFinder, Stops }
 import ./timeline { Timeline }
 import ./visits { Origin, Visit, Visits, none_is_beneath, someone_is_alone }
 
@@ -52,6 +52,7 @@ type Run {
   // The visits that a limit ended with members or rules left.
   stopped: Deque<(Id, Visit)> = Deque(),
   stops: Stops = Stops(),
+  finder: StopFinder?,   // This follows a search for flags, if there's a choice of limits to blame.
   ignores_limits: Bool,  // If so, people are flagged where they would have had an offer.
   unreachable: Map<Text, Unreachable> = Map(),
   situation: ProofOnly<Situation>,
@@ -275,26 +276,23 @@ internal fn unfold(
     none
   }
 
+  finder = expiries.map(_ => StopFinder(directory, run.was_visited, run.stops))
+
   // It goes by the statuses at the plan's end, so with changes the second pass takes its place.
-  came_to = copy run.was_visited
   run.ignore_limits()
   if expiries is none or not schedule.has_changes() {
+    run.finder = finder
     run.flag_the_skipped()
     run.resume_stopped()
+    if expiries is some(expired) { run.blame_stops(expired) }
   }
 
-  if expiries is some(expired) {
-    var finder = StopFinder(directory, came_to, run.stops)
-    run.blame_stops(edit finder, expired)
-    if plays_again {
-      unlimited =
-        play(directory, item, recipient, schedule, causes, situation, ignores_limits: true)
-      run.flag_the_rest(unlimited, edit finder, expired)
-      proof nobody_is_left_out(unlimited, recipient, run.timeline.offers, run.unreachable.values())
-    }
-  }
-
-  if expiries is none or not plays_again {
+  if plays_again and expiries is some(expired) {
+    unlimited =
+      play(directory, item, recipient, schedule, causes, situation, ignores_limits: true, finder)
+    run.flag_the_rest(unlimited, expired)
+    proof nobody_is_left_out(unlimited, recipient, run.timeline.offers, run.unreachable.values())
+  } else {
     proof nobody_is_left_out(run, recipient, run.timeline.offers, run.unreachable.values())
   }
 
@@ -314,6 +312,7 @@ fn play(
   causes: SideTable<Id, Cause>,
   situation: ProofOnly<Situation>,
   ignores_limits: Bool,
+  take finder: StopFinder? = none,
 ) -> Run {
   proved require describes(situation, directory, schedule, causes) and situation.item == item
   proved require directory.parties.get(Int(recipient))?.name == item.to
@@ -338,6 +337,7 @@ fn play(
     rings_until: SideTable<Id, Duration>.filled(directory.parties, 0s),
     waits_until: SideTable<Id, Duration>.filled(directory.parties, 0s),
     has_held: SideTable<Id, Bool>.filled(directory.parties, false),
+    finder,
     ignores_limits,
     situation,
   }
@@ -436,7 +436,7 @@ fn Run.resume_stopped(edit self) {
 }
 
 // Flags whoever has neither an offer nor a flag yet, and is reached in the run without limits.
-fn Run.flag_the_rest(edit self, unlimited: Run, edit finder: StopFinder, take expiries: Expiries) {
+fn Run.flag_the_rest(edit self, unlimited: Run, take expiries: Expiries) {
   proved require @ignores_limits and identical(unlimited.situation, @situation)
   proved require @explains(expiries)
 
@@ -447,10 +447,9 @@ fn Run.flag_the_rest(edit self, unlimited: Run, edit finder: StopFinder, take ex
 
   if not @schedule.has_changes() {
     for person, found in unlimited.unreachable {
-      if @timeline.has(person) or @unreachable.has(person) { continue }
       _ = @flag(
         found.chain,
-        stop_on(found.chain, edit finder, expiries) else expiries.blame(found.chain),
+        stop_for(person, unlimited.finder, expiries) else expiries.blame(found.chain),
       )
     }
 
@@ -465,7 +464,7 @@ fn Run.flag_the_rest(edit self, unlimited: Run, edit finder: StopFinder, take ex
       continue
     }
 
-    cutoff = stop_on(found.chain, edit finder, expiries)
+    cutoff = stop_for(person, unlimited.finder, expiries)
       else @blocked_exit(found.chain, expiries)
       else expiries.first
     if @flag(found.chain, cutoff) { expiries.block(:rules(person), cutoff) }
@@ -575,6 +574,7 @@ fn Run.try_person(edit self, party: Id, ringing: Ringing, chain: Chain) -> (Caus
     return (cause, @agenda.now)
   }
 
+  if edit @finder is some(finder) { finder.flag(party, chain.last.name) }
   @was_offered[party] = true
   @rings_until[party] = ends
   (if outcome == :interrupted { none } else { cause }, ends)
@@ -1078,6 +1078,10 @@ fn Run.send(edit self, origin: Origin, target: Id, take chain: Chain, may_fall_b
   if @refusal(origin.party, target) is some(why) {
     if why == :in_progress { @wait_for(origin.party, target, chain) } else { @skip(chain, why) }
     return false
+  }
+
+  if edit @finder is some(finder) {
+    finder.follow(Step { from: origin.party, to: target, is_member: chain.last.reason == :member })
   }
 
   proof one_more_step(@situation, @visits.at(origin.party).chain, chain)
