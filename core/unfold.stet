@@ -4,7 +4,14 @@
 // are over. It can arrive there again after that, since other rules may apply to the new reason.
 // links.stet says why that comes to an end.
 
-part blame, holding, way_back, proofs/coverage, proofs/holding, proofs/unfold, proofs/waiting
+part blame
+part holding
+part way_back
+part proofs/coverage
+part proofs/holding
+part proofs/unfold
+part proofs/waiting
+part proofs/way_back
 
 import ./agenda { Agenda, out_of_steps }
 import ./chain { Chain, Cutoff, Hop, RuleId, has_member_is_true }

@@ -8,6 +8,12 @@ part of unfold
 // Returns a fallback that was passed over beneath no member, by the shortest way there that has no
 // limits or members. All of its steps are taken now.
 fn Run.way_back(self, item: Item, recipient: Id) -> Fallback? {
+  proved require not @ignores_limits and @situation.item == item
+  proved require @directory.parties.get(Int(recipient))?.name == item.to
+
+  claim never panics
+  claim if result is some(fallback) { @can_take_it(fallback) }
+
   if item.limit < forever or @agenda.now >= forever { return none }
   passed = @passed_fallbacks()
   if passed.is_empty() { return none }
@@ -18,25 +24,46 @@ fn Run.way_back(self, item: Item, recipient: Id) -> Fallback? {
   ways.push_back((recipient, Chain.start(item)))
   is_reached[recipient] = true
   while ways.pop_front() is some((party, chain)) {
+    invariant is_reached.size == @directory.parties.size and is_taken.size == @directory.link_count
+    invariant every (id, way) in ways.items() {
+      @is_unhurried(id, way) and is_all_marked(@directory, is_reached, way)
+    }
+
+    decreases ways.size + is_taken.count(is_so => not is_so)
+
+    spec work = ways.size + is_taken.count(is_so => not is_so)
     cause = @cause_at(party, @agenda.now)
-    for route in @directory.parties[party].routes {
-      if is_taken[route.link] or not route.rule.applies(cause, @sender, chain.last.reason) {
-        continue
+    routes = @directory.parties[party].routes
+    proof rules_apply_alike(@situation, routes, cause, chain.last.reason)
+    for index, route in routes {
+      invariant is_reached.size == @directory.parties.size
+        and is_taken.size == @directory.link_count
+      invariant ways.size + is_taken.count(is_so => not is_so) == work
+      invariant is_all_marked(@directory, is_reached, chain) and every (id, way) in ways.items() {
+        @is_unhurried(id, way) and is_all_marked(@directory, is_reached, way)
       }
 
+      invariant every earlier in routes[..index] {
+        earlier.destination is :party(_)
+          or not @situation.applies(earlier.rule, cause, chain.last.reason)
+      }
+
+      if not route.rule.applies(cause, @sender, chain.last.reason) { continue }
+      prove @situation.is_in_force(chain.last.name, index, cause, chain.last.reason)
       match route.destination {
         :fallback(name) => {
           if not passed.has(name) { break }
-          return Fallback { name, chain: @step_now(chain, name, cause) }
+          return @last_step(party, chain, index, cause, name)
         }
         :party(target) => {
-          name = @directory.parties[target].name
-          if route.rule.limit < forever or (is_reached[target] and chain.passes_through(name)) {
+          if route.rule.limit < forever or is_taken[route.link] { continue }
+          if is_reached[target] and chain.passes_through(@directory.parties[target].name) {
             continue
           }
 
+          longer = @next_step(party, chain, index, cause, target)
           (is_taken[route.link], is_reached[target]) = (true, true)
-          ways.push_back((target, @step_now(chain, name, cause)))
+          ways.push_back((target, longer))
         }
       }
     }
@@ -55,6 +82,33 @@ fn Run.passed_fallbacks(self) -> Set<Text> {
   names
 }
 
-fn Run.step_now(self, chain: Chain, name: Str, cause: Cause) -> Chain {
-  chain.extended(name, reason_for(cause), @agenda.now, chain.last.cutoff)
+fn Run.next_step(self, party: Id, chain: Chain, index: Size, cause: Cause, target: Id) -> Chain {
+  proved require @is_due(party, chain, index, cause)
+  proved require @directory.parties[party].routes.get(index) is some(route)
+    and route.destination == :party(target)
+    and route.rule.limit == forever
+  proved require every hop in chain.all_hops() { hop.name != @directory.parties[target].name }
+
+  claim never panics
+  claim @is_unhurried(target, result) and result.all_hops() == chain.all_hops() + [result.last]
+
+  name = @directory.parties[target].name
+  longer = chain.extended(name, reason_for(cause), @agenda.now, chain.last.cutoff)
+  proof rule_is_a_step(
+    @situation, @directory, party, index, cause, chain.last, longer.last, @agenda.now,
+  )
+  proof one_more_step(@situation, chain, longer)
+  longer
+}
+
+fn Run.last_step(self, party: Id, chain: Chain, index: Size, cause: Cause, name: Str) -> Fallback {
+  proved require @is_due(party, chain, index, cause)
+  proved require @directory.parties[party].routes.get(index)?.destination == :fallback(name)
+
+  claim never panics
+  claim @can_take_it(result)
+
+  longer = chain.extended(name, reason_for(cause), @agenda.now, chain.last.cutoff)
+  proof fallback_is_true(@situation, @directory, party, index, cause, chain, longer)
+  Fallback { name, chain: longer }
 }
