@@ -127,7 +127,9 @@ person in the directory, or two changes for one person at one time.
 | `unreachable` | Each `person` whom a limit keeps from an offer even if nobody answers, the `cutoff` that's to blame, and the `chain` that would have led there |
 
 Times are counted from the item's arrival. `chain.hops()` lists each party on the way, with the
-reason, the time, and the first limit above it to run out.
+reason, the time, and the first limit above it to run out. Two plans, or two of their parts, are `==`
+just when everything that you can read from them is, so that tells you whether planning again changed
+anything.
 
 ## How rules unfold
 - A person who's free when the item comes is offered it, and their rules apply when the ringing ends.
@@ -271,5 +273,7 @@ and 30,000 deep take 11 s.
 
 Coming to a party again takes time in proportion to the chain's length, and to that party's members
 and rules. So a chain whose people all forward to one operator as well takes 0.2 s for 10,000 people,
-and 40 s for 100,000. Printing a plan spells out every chain, and `==` on a chain recurses, so with
-chains tens of thousands of hops long, read the fields instead.
+and 40 s for 100,000. So does a group that overflows to a member who has such a chain of stand-ins.
+
+Printing a plan spells out every chain, and `==` goes through them all, so comparing two plans for a
+chain of 10,000 people takes 0.4 s. It recurses, and runs out of stack on a chain of a few million.

@@ -47,6 +47,9 @@ pub type Chain {
   claim if @before is some(above) { @last.cutoff.at <= above.last.cutoff.at }
   claim @has_member == (@before is some(above) and (above.has_member or @last.reason == :member))
 
+// The other fields follow from the hops, so two chains are equal just when their hops are.
+Chain is Equal
+
 internal fn Chain.start(item: Item) -> Chain {
   claim result.all_hops() == [result.last]
 

@@ -39,6 +39,8 @@ fn main() {
   check(other.offers[1].chain == first.offers[1].chain, "bob's chain is the same")
   check(other.offers[1] == first.offers[1], "so is his offer")
   check(first.offers[1].chain != first.offers[2].chain, "bob's chain isn't cat's")
+  check(first.skips == other.skips and first.holds == other.holds, "the skips and holds are equal")
+  check(first.unreachable == other.unreachable, "so are the flags")
 }
 END
 

@@ -285,7 +285,16 @@ fn check(case: Case) {
   if (plan.ending is :fallback(_)) != case.falls_back { panic("{case.title}: the wrong ending") }
 }
 
+// The two plans share no hops, so comparing their last chains goes all the way down.
+fn compare_long_chains() {
+  directory = ring().directory
+  item = Item { to: "start", from: none }
+  (first, second) = (forwarding.plan(directory, item), forwarding.plan(directory, item))
+  if first.offers.last() != second.offers.last() { panic("planning again gave another last offer") }
+}
+
 fn main() {
+  compare_long_chains()
   check(ring())
   check(particular_ring())
   check(queue_of_groups([]))
