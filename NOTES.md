@@ -6,6 +6,9 @@ The program does as each of these says, until the owner decides otherwise.
   to it too. The plan gets back to it only if it would otherwise fail, and that way has no limits at
   all, not even the item's. Should a limit that hasn't run out be enough, and should this come before
   the item's own fallback? Either would change plans that were to stay as they are.
+- If a limit keeps a group from beginning a hold whose people are all absent, is that a hold "for
+  someone"? It counts as one, since they may be back for a later way. If they aren't, that way lists
+  more skips.
 
 ## Rules that must always hold
 1. Nobody is offered the same item twice, however the rules loop.
@@ -76,17 +79,18 @@ These are the finer points:
   `in_progress`, isn't followed again for that item, except as these notes say. One that a
   limit cut short can be, so a group that's reached again goes on with the members that it hadn't got
   to, with its limit started afresh.
-- A rule or a membership that a limit cut short is followed again by a way that comes to it later than the last one
-  did, or at the same instant with more time. That time counts the rule's or the group's own limits.
-  A way that passes it by, for want of more time, is cut short too.
+- That takes a way that comes to it later than the last one did, or at the same instant with more
+  time. That time counts the rule's or the group's own limits. A way that passes it by, for want of
+  more time, is cut short too.
 - A party that could use a fallback, since it's beneath no member and nobody above it has a rule
   left, goes through all of its rules that apply, even those that were followed before. So an
   overflow can get to a fallback that was passed over earlier.
 - A plan goes back only to a fallback that it lists as passed over, and not to one whose limit runs
   out at the very instant that the plan ends. The chain is the skip's, but its last step is at the
   plan's end. The skip stays listed, and no offer, flag or time changes.
-- A plan that gets to such a fallback by a way with no limits takes the way with the fewest steps, and
-  then the earliest rules. All of its steps are at the plan's end, for the causes of that time.
+- A plan that would fail, and gets to a passed-over fallback by another way that has no limits, takes
+  the way with the fewest steps, and then the earliest rules. All of its steps are at the plan's end,
+  for the causes of that time, and it lists no skips.
 - An offer that was cut off still counts as that person's one offer.
 - Coming free doesn't bring the item back. A membership or a rule that led to someone who was busy
   or absent has been followed, unless a limit cut their forwarding short. So only a hold or another way
@@ -96,10 +100,9 @@ These are the finer points:
 - A hold begins when the group's members are done, if its limits leave any time. That's the group's
   one hold, even if it has nobody to wait for. Its people are fixed before anyone passes the item on at
   that instant, and someone who's listed twice is tried once.
-- If a limit keeps a hold from beginning, the way to the group is cut short if the hold would have had
-  any people, as the group goes on. Someone who's absent counts, since they may be back for a later way.
+- If a limit keeps a hold from beginning, whom it would have been for is settled as the group goes on.
 - A hold tries someone who was absent and has come free, if it hasn't stopped by then. A try that a
-  limit cuts short isn't taken up again when the group is reached again.
+  limit cuts short, or leaves too little time, isn't taken up again when the group is reached again.
 - Of two holds that wait for one person, the one that has been waiting longer tries them first.
 - A group's cause comes from its members' own statuses, through any nested groups, and not from
   those that they forward to. A group with no members is absent.
@@ -120,4 +123,5 @@ These are the finer points:
 - Names and senders are compared exactly as they're spelled. An anonymous sender is on no list, and
   an empty `when`, `arrived` or `:only` list matches nothing.
 - A limit that's left out is `forever`, the longest Duration. A plan that gets that far is out of
-  time, so whoever comes after a ringing or a hold that lasts `forever` is flagged.
+  time, so whoever comes after a ringing or a hold that lasts `forever` is flagged. Rule 12
+  doesn't cover such a plan.

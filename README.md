@@ -165,6 +165,10 @@ anything.
   together share a nested group, or a busy member whose stand-in is ringing, one's overflow can take
   the item during that ringing.
 
+Without loops, changes or groups that try together, and if nobody answers, every free person whom a
+way with no limits leads to gets an offer. If such a way leads to a fallback beneath no member, the
+plan doesn't fail.
+
 A group with a `hold_time` holds the item when its members are done, for its own people who have had
 no offer yet and aren't on its chain. People in nested groups don't count, and it holds an item once.
 - It tries each of them once, when they're free, as a member and with a fresh member limit. A group
@@ -215,8 +219,7 @@ These are proved of `plan`, for every directory, item and set of statuses and ch
 - **An acceptance is that person's answer,** during their offer. No offer stays open past the time
   when its person would answer.
 - **A fallback is the item's own, or that of a rule that applies** at the end of a true chain, beneath
-  no member. That chain reached it in time. That its limits still haven't run out when the plan ends,
-  which matters if the plan goes back to it, is only tested.
+  no member. No limit on that chain has run out when the plan ends, which is checked on every call.
 - **A plan fails only if the item has no fallback.** It's out of time just when it fails at the item's
   limit.
 - **A fallback that's listed as passed over isn't wasted.** A plan never fails, or uses the item's own
@@ -228,8 +231,8 @@ These are proved of `plan`, for every directory, item and set of statuses and ch
   Which of the two they get isn't proved, and a flagged person may have had another way with time to
   spare (NOTES.md).
 - **If nobody accepts, each flag blames a limit that ran out,** or that left someone too little time.
-  It isn't proved to be the limit that kept that person from an offer, and it can be the wrong one
-  (REVIEWS.md).
+  For a limit that's looked up by the flag's chain, that's checked on every call. That it's the one
+  which the rule above gives is only tested.
 - **If nobody accepts, the plan ends when its last offer or hold does,** or at once if it has none.
 
 These rules share two gaps. They count a group's or a rule's limit from the time that the chain gives
@@ -251,13 +254,16 @@ These are only tested:
 
 | What | How |
 |-|-|
-| The order of offers and when each starts, together or in turn, and each one's `outcome`. The time of each step in a chain, and that a way which waits goes on as soon as it may. Who is offered where an `arrived` condition decides it, and before an acceptance. Ties and skips. That a rule's fallback is used when it's due, which are passed over, and which of those a plan goes back to, and when | Examples, and a plain replay of the rules (tests/replay.tests), which has to give the same plan, apart from flags, on random directories full of loops. A second, recursive model checks those without loops |
+| The order of offers and when each starts, together or in turn, and each one's `outcome`. The time of each step in a chain, and that a way which waits goes on as soon as it may. Who is offered where an `arrived` condition decides it, and before an acceptance. Ties and skips. That a rule's fallback is used when it's due, which are passed over, and which of those a plan goes back to, and when | Examples, and a plain replay of the rules (tests/replay.tests), which has to give the same plan, apart from who's flagged, on random directories full of loops. A second, recursive model checks those without loops |
 | When a hold begins and stops, whom it tries and when, and that a group holds only once. The cause that rules apply for where statuses change | Examples, and the same replay on random directories with declines, changes and holds |
 | That a skip for too little time is listed, comes after the other reasons, takes no time and leaves the offer for another way | Examples, and the same replay on random directories with shortest rings |
+| That a later way follows what a limit cut short, or what was followed only beneath a member, and gets a group the hold that a limit kept from it | Examples, the replay, and the recursive model, which follows every way afresh |
+| That a way with no limits gets each free person an offer, and keeps the plan from failing if it leads to a fallback | Examples, and random directories in turn, without loops or changes |
 | That a change never alters the plan before its time | Those random directories, planned with and without each change |
 | That whoever would get an offer without the limits is flagged, whatever the `arrived` conditions and changes, and that an answer changes no flag | Random directories full of loops |
 | That a flagged person would get an offer without the limits | Random trees, and random loops that have changes or no `arrived` conditions. Otherwise it can very rarely be false (see above) |
-| Which of the limits that ran out a flag blames | Examples, and random trees |
+| Which of the limits that ran out a flag blames | Examples, random trees, and the replay on random directories with loops, holds, changes and shortest rings |
+| That plans and their parts are equal just when they read the same | Random directories, and slow/compare.sh, which adds the package to a program |
 | The text of a plan or an error | Examples |
 
 ## Size
@@ -273,7 +279,8 @@ and 30,000 deep take 11 s.
 
 Coming to a party again takes time in proportion to the chain's length, and to that party's members
 and rules. So a chain whose people all forward to one operator as well takes 0.2 s for 10,000 people,
-and 40 s for 100,000. So does a group that overflows to a member who has such a chain of stand-ins.
+and 40 s for 100,000. A group that overflows to a member comes to each of their stand-ins again, which
+takes 0.6 s for a chain of 20,000.
 
 Printing a plan spells out every chain, and `==` goes through them all, so comparing two plans for a
 chain of 10,000 people takes 0.4 s. It recurses, and runs out of stack on a chain of a few million.

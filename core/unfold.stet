@@ -663,6 +663,7 @@ fn Run.step(edit self, party: Id) {
       return @go_on(party)
     }
   } else if @directory.parties[party].kind is :group(team) and @visits.at(party).next_route == 0 {
+    // The time for its members has just run out, since it hasn't begun its rules.
     @cut_off_members(party, team)
   }
 
@@ -1033,7 +1034,7 @@ fn Run.route_from(self, party: Id, start: Size, cause: Cause, at: Duration) -> S
   index
 }
 
-// A way beneath a member can do nothing with a rule that a way beneath none hasn't done.
+// What a way beneath no member has done with a rule counts against one beneath a member too.
 fn Run.may_follow(self, visit: Visit, route: Route, at: Duration) -> Bool {
   proved require route.has_links_below(@directory.link_count)
 

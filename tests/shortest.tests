@@ -65,6 +65,18 @@ test "in a hold, the skip is that person's one try" {
   expect ending(plan) == "vm at 80s"
 }
 
+test "a later way doesn't take up a hold's try, if the person was busy as a member" {
+  directory = Directory(
+    [person("pa", [to("desk"), to("desk")]), boss()],
+    [Group { ..in_turn("desk", ["boss"]), limit: 60s, hold_time: 120s }],
+  )
+
+  plan =
+    call(directory, "pa", [("pa", :absent), ("boss", :busy)], [change("boss", 58s, :no_answer)])
+  expect skips(plan) == "pa 0s absent, boss 0s busy, boss 58s too_little_time"
+  expect offers(plan) == "" and flags(plan) == "boss: the limit of desk at 60s"
+}
+
 test "a hold tries a member who was skipped, and its hold time doesn't shorten a ring" {
   skipped = call(office(Group { ..desk(21s), hold_time: 60s }), "desk")
   expect skips(skipped) == "boss 20s too_little_time, boss 20s too_little_time"
