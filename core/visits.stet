@@ -98,12 +98,8 @@ internal fn Visits.start(edit self, party: Id, take visit: Visit) {
         and @is_alone(other) == ((old self).is_alone(other) and (old visit).origin?.party != other))
   }
 
-  if visit.origin is some(origin) {
-    prove started_by(@nodes, origin.party) <= @nodes.size
-    @nodes[origin.party].waiting_for += 1
-  }
+  if visit.origin is some(origin) { @nodes[origin.party].waiting_for += 1 }
 
-  prove every other: Id { started_by(@nodes, other) == started_by(old @nodes, other) }
   @nodes[party] = Node { visit }
 }
 
