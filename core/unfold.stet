@@ -454,10 +454,8 @@ fn Run.flag_the_rest(edit self, unlimited: Run, take expiries: Expiries) {
 
   if not @schedule.has_changes() {
     for person, found in unlimited.unreachable {
-      _ = @flag(
-        found.chain,
-        stop_for(person, unlimited.finder, expiries) else expiries.blame(found.chain),
-      )
+      cutoff = stop_for(person, unlimited.finder, expiries) else expiries.blame(found.chain)
+      _ = @flag(found.chain, cutoff)
     }
 
     return
