@@ -454,6 +454,10 @@ fn Run.flag_the_rest(edit self, unlimited: Run, take expiries: Expiries) {
 
   if not @schedule.has_changes() {
     for person, found in unlimited.unreachable {
+      invariant every name, _ in unlimited.unreachable {
+        _rest.has(name) or @timeline.has(name) or @unreachable.has(name)
+      }
+
       cutoff = stop_for(person, unlimited.finder, expiries) else expiries.blame(found.chain)
       _ = @flag(found.chain, cutoff)
     }
@@ -464,6 +468,10 @@ fn Run.flag_the_rest(edit self, unlimited: Run, take expiries: Expiries) {
   @mark_exits(edit expiries)
   skipped = first_short_skips(@skips)
   for person, found in unlimited.unreachable {
+    invariant every name, _ in unlimited.unreachable {
+      _rest.has(name) or @timeline.has(name) or @unreachable.has(name)
+    }
+
     if skipped.get(person) is some(chain) {
       _ = @flag(chain, chain.last.cutoff)
       continue
