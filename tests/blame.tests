@@ -1,6 +1,6 @@
 // Which limit a flag blames.
 import forwarding { Change, Directory, Group, Item, Plan, Rule, Span, Status }
-import ./helpers { call, change, ending, flags, in_turn, offers, on, people, person, to }
+import ./helpers { call, change, ending, flags, in_turn, offers, on, outcomes, people, person, to }
 
 fn within(limit: Span, name: Str) -> Rule { Rule { to: :party(name), limit } }
 
@@ -70,4 +70,20 @@ test "a flag blames the limit that kept a hold from beginning" {
 test "so does the flag of a stand-in whom that hold's try would have reached" {
   expect flags(past_cat_to_the_desk([on(:unanswered, to("dan"))]))
     == "bob: the limit of desk at 20s, dan: the limit of desk at 20s"
+}
+
+test "a busy member's second stand-in is flagged for the limit that cut off the first" {
+  directory = Directory(
+    [
+      person("ann", [within(10s, "desk"), to("desk")]),
+      person("bob", [on(:busy, to("cat")), on(:busy, to("dan"))]),
+    ] + people(["cat", "dan"]),
+    [in_turn("desk", ["bob"])],
+  )
+
+  plan = call(directory, "ann", [("ann", :absent), ("bob", :busy)], [change("bob", 5s, :no_answer)])
+  expect offers(plan) == "cat 0s-10s, bob 10s-30s" and outcomes(plan) == "cut_off, unanswered"
+  expect "{plan.offers[1].chain}" == "ann -absent-> desk -member-> bob"
+  expect ending(plan) == "nobody_left at 30s"
+  expect flags(plan) == "dan: the limit of ann's rule 1 at 10s"
 }

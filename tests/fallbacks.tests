@@ -254,3 +254,41 @@ test "a plan goes back to a group's fallback, and never to a member's" {
   plan = past_a_desk([])
   expect plan.ending == :failed(:nobody_left) and plan.ends == 40s
 }
+
+test "a fallback rule's own limit does nothing" {
+  directory = Directory([
+    person("ann", [to("bob"), to("cat")]),
+    person("bob", [Rule { ..fallback("vm"), limit: 5s }]),
+    person("cat"),
+  ])
+
+  plan = call(directory, "ann")
+  expect offers(plan) == "ann 0s-20s, bob 20s-40s, cat 40s-60s"
+  expect skips(plan) == "vm 40s passed_over" and ending(plan) == "vm at 60s"
+}
+
+test "an item's reason doesn't make its recipient a member, so their voicemail takes it" {
+  item = Item { to: "ann", from: none, reason: :member, fallback: "desk" }
+  plan = forwarding.plan(Directory([person("ann", [fallback("vm")])]), item)
+  expect skips(plan) == "" and ending(plan) == "vm at 20s"
+}
+
+test "the last look takes the shortest way, and only for an item with no fallback and no limit" {
+  directory = Directory([
+    person("ann", [Rule { to: :party("bob"), limit: 50s }, to("pa"), to("bob"), to("dan")]),
+    person("pa", [to("bob")]),
+    person("bob", [to("cat")]),
+    person("cat", [fallback("vm")]),
+    person("dan"),
+  ])
+
+  item = Item { to: "ann", from: none }
+  statuses = Map<Text, Status>.of_pairs([("ann", :absent), ("pa", :absent)])
+  plan = forwarding.plan(directory, item, statuses)
+  expect offers(plan) == "bob 0s-20s, cat 20s-40s, dan 40s-60s"
+  expect taken_by(plan) == "ann -absent-> bob -unanswered-> cat -unanswered-> vm at 60s"
+  expect taken_by(forwarding.plan(directory, Item { ..item, fallback: "desk" }, statuses))
+    == "the item's desk at 60s"
+  expect ending(forwarding.plan(directory, Item { ..item, limit: 1h }, statuses))
+    == "nobody_left at 60s"
+}

@@ -1,5 +1,5 @@
 // A group that holds the item for its own people.
-import forwarding { Change, Delay, Directory, Group, Plan, Rule, Span, Status }
+import forwarding { Change, Delay, Directory, Group, Person, Plan, Rule, Span, Status }
 import ./helpers {
   call, change, ending, fallback, flags, holds, in_turn, offers, on, outcomes, people, person,
   skips, to, together, voicemails,
@@ -258,4 +258,41 @@ test "whoever comes after a hold that a limit cuts off is flagged, and nobody wh
 test "a hold that lasts forever runs the item out of time" {
   plan = call(staffed(desk(["ann"], forwarding.forever)), "desk", busy(["ann"]))
   expect plan.ending == :failed(:out_of_time) and plan.holds[0].ends == forwarding.forever
+}
+
+test "a group's one hold is used up even if it has nobody to wait for" {
+  directory = Directory(
+    [person("ann", [on(:busy, to("desk"))]), person("bob")],
+    [
+      in_turn("all", ["ann", "desk"], [fallback("vm")]),
+      Group { ..in_turn("desk", ["ann", "bob"]), hold_time: 120s },
+    ],
+  )
+
+  plan = call(directory, "all", busy(["ann"]), [change("ann", 30s, :answers_after(2s))])
+  expect offers(plan) == "bob 0s-20s" and holds(plan) == "" and flags(plan) == ""
+  expect ending(plan) == "vm at 20s"
+}
+
+test "a hold waits for a busy person even if its member limit is too short to ring them" {
+  directory = Directory(
+    [Person { ..person("boss"), shortest_ring: 5s }],
+    [Group { ..in_turn("desk", ["boss"]), member_limit: 3s, hold_time: 120s }],
+  )
+
+  plan = call(directory, "desk", busy(["boss"]))
+  expect offers(plan) == "" and flags(plan) == ""
+  expect holds(plan) == "desk 0s-120s" and ending(plan) == "nobody_left at 120s"
+}
+
+test "a hold's one try can go on someone whose stand-in is still ringing" {
+  directory = Directory(
+    [person("ann", [on(:busy, to("bob"))]), person("bob")],
+    [together("all", ["ann", "desk"]), Group { ..in_turn("desk", ["ann"]), hold_time: 60s }],
+  )
+
+  plan = call(directory, "all", busy(["ann"]), [change("ann", 5s, :answers_after(1s))])
+  expect offers(plan) == "bob 0s-20s" and holds(plan) == "desk 0s-5s"
+  expect skips(plan).ends_with("ann 5s in_progress")
+  expect ending(plan) == "nobody_left at 20s" and flags(plan) == ""
 }

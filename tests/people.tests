@@ -1,5 +1,5 @@
-import forwarding { Directory, Item, Rule }
-import ./helpers { call, fallback, offers, person, skips, to }
+import forwarding { Directory, Item, Rule, Status }
+import ./helpers { call, ending, fallback, offers, person, skips, to }
 
 fn by_cause() -> Directory {
   Directory([
@@ -105,4 +105,11 @@ test "someone who's reached again gets no second offer, but rules for the new re
 test "a name that isn't in the directory is refused" {
   expect call(by_cause(), "zed") fails :unknown_recipient("zed")
   expect call(by_cause(), "ann", [("Bob", :absent)]) fails :unknown_person("Bob")
+}
+
+test "a sender can be offered their own item" {
+  directory = Directory([person("ann", [to("bob"), fallback("vm")]), person("bob")])
+  statuses = Map<Text, Status>.of_pairs([("bob", :answers_after(2s))])
+  plan = forwarding.plan(directory, Item { to: "ann", from: "bob" }, statuses)
+  expect offers(plan) == "ann 0s-20s, bob 20s-22s" and ending(plan) == "bob at 22s"
 }
