@@ -2,12 +2,12 @@
 
 import ./directory { Id }
 
-internal data Wakeup { at: Duration, passes_on: Bool, sequence: Int, party: Id }
+internal data Wakeup { at: Duration, will_send: Bool, sequence: Int, party: Id }
 
 // At one instant, parties that are done let go of the item before any passes it on, so that they
 // aren't in its way. Otherwise wakeups are taken in the order that they were made.
 fn is_earlier(a: Wakeup, b: Wakeup) -> Bool {
-  (a.at, a.passes_on, a.sequence) < (b.at, b.passes_on, b.sequence)
+  (a.at, a.will_send, a.sequence) < (b.at, b.will_send, b.sequence)
 }
 
 internal type Agenda {
@@ -39,7 +39,7 @@ internal fn Agenda.next_place(self, keeps_turn: Bool) -> Int {
   if keeps_turn { @last_taken } else { @added }
 }
 
-internal fn Agenda.add(edit self, party: Id, at: Duration, passes_on: Bool, keeps_turn: Bool) {
+internal fn Agenda.add(edit self, party: Id, at: Duration, will_send: Bool, keeps_turn: Bool) {
   proved require @now <= at
 
   claim @now == old @now and @wakeups.size == old @wakeups.size + 1
@@ -56,7 +56,7 @@ internal fn Agenda.add(edit self, party: Id, at: Duration, passes_on: Bool, keep
 
   sequence = @next_place(keeps_turn)
   @added = @added.checked_add(1) else out_of_steps()
-  @wakeups.push(Wakeup { at, passes_on, sequence, party }, is_earlier)
+  @wakeups.push(Wakeup { at, will_send, sequence, party }, is_earlier)
 }
 
 // At a step a nanosecond, a plan would get here after 292 years.

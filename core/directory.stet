@@ -8,19 +8,20 @@ internal type Id = index of Directory.parties
 // Where a rule leads, once its target's name has been looked up.
 internal type Destination = party(Id) | fallback(Text)
 
-// Each link has a number of its own across the directory.
+// A rule with its target looked up. It has a link for each kind of visit that can follow it
+// (visits.stet), and each link has a number of its own across the directory.
 internal data Route {
   rule: Rule,
   destination: Destination,
   link: Size,
-  member_link: Size,
-  final_link: Size,
+  link_beneath_member: Size,
+  final_link: Size,  // This is for a visit that may fall back.
 }
 
 internal data Member { party: Id, link: Size }
 
 internal spec fn Route.has_links_below(self, count: Int) -> Bool {
-  @link < count and @member_link < count and @final_link < count
+  @link < count and @link_beneath_member < count and @final_link < count
 }
 
 internal data Team {
@@ -98,7 +99,7 @@ spec fn has_links_in(party: Party, destinations: [Destination]) -> Bool {
 
 spec fn is_linked(route: Route, destinations: [Destination]) -> Bool {
   destinations.get(route.link) == route.destination
-    and destinations.get(route.member_link) == route.destination
+    and destinations.get(route.link_beneath_member) == route.destination
     and destinations.get(route.final_link) == route.destination
 }
 
@@ -271,9 +272,9 @@ fn Linker.routes(edit self, owner: Str, rules: [Rule]) -> List<Route> fails Dire
     }
 
     link = @add_link(proof_only(destination))
-    member_link = @add_link(proof_only(destination))
+    link_beneath_member = @add_link(proof_only(destination))
     final_link = @add_link(proof_only(destination))
-    routes.push(Route { rule, destination, link, member_link, final_link })
+    routes.push(Route { rule, destination, link, link_beneath_member, final_link })
   }
 
   routes

@@ -20,12 +20,13 @@ internal type Queue {
   internal readonly deadline: Duration,  // No try starts at this time, or later.
   free: Heap<Entry> = Heap(),
   busy: Heap<Entry> = Heap(),
-  absent: Heap<Entry> = Heap(),  // `wait` also puts the busy here, if they've had an offer.
+  // The hold doesn't wait for these. They're absent, or else busy and have had an offer.
+  set_aside: Heap<Entry> = Heap(),
   internal readonly has_to_look: Bool = false,  // Whether someone was taken since the last `wait`.
 }
   claim are_below(@free, @people.size)
     and are_below(@busy, @people.size)
-    and are_below(@absent, @people.size)
+    and are_below(@set_aside, @people.size)
 
 spec fn are_below(entries: Heap<Entry>, size: Int) -> Bool {
   every entry in entries.items() { entry.position < size }
@@ -34,7 +35,7 @@ spec fn are_below(entries: Heap<Entry>, size: Int) -> Bool {
 internal spec fn Queue.left(self) -> Int {
   claim result >= 0
 
-  @free.size + @busy.size + @absent.size
+  @free.size + @busy.size + @set_aside.size
 }
 
 // Each person is taken once, and may then call for one more look.
@@ -49,7 +50,7 @@ spec fn changed_in(entries: Heap<Entry>, at: Duration) -> Int {
 }
 
 spec fn Queue.changed(self, at: Duration) -> Int {
-  changed_in(@free, at) + changed_in(@busy, at) + changed_in(@absent, at)
+  changed_in(@free, at) + changed_in(@busy, at) + changed_in(@set_aside, at)
 }
 
 internal fn Queue.new(
@@ -86,7 +87,7 @@ internal fn Queue.wait(
     decreases forever.micros() - at.micros()
 
     @catch_up(schedule, at)
-    next = min(next_change(@busy), next_change(@absent))
+    next = min(next_change(@busy), next_change(@set_aside))
     if @has_someone_to_try(at) or not @has_someone_to_wait_for(was_offered) { break }
     at = min(@deadline, next)
   }
@@ -103,7 +104,7 @@ fn Queue.has_someone_to_wait_for(edit self, was_offered: SideTable<Id, Bool>) ->
       and was_offered.get(@people[first.position].member.party) == true {
     decreases @busy.size
 
-    if @busy.pop(changes_first) is some(entry) { @absent.push(entry, changes_first) }
+    if @busy.pop(changes_first) is some(entry) { @set_aside.push(entry, changes_first) }
   }
 
   @busy.size > 0
@@ -136,7 +137,7 @@ internal fn Queue.untried(self) -> List<Member> {
   var members = List<Member>()
   for entry in @free.unordered() { members.push(@people[entry.position].member) }
   for entry in @busy.unordered() { members.push(@people[entry.position].member) }
-  for entry in @absent.unordered() { members.push(@people[entry.position].member) }
+  for entry in @set_aside.unordered() { members.push(@people[entry.position].member) }
   members
 }
 
@@ -147,14 +148,14 @@ fn Queue.catch_up(edit self, schedule: Schedule, at: Duration) {
   proved require at < forever
 
   claim never panics
-  claim @left() == (old self).left() and at < next_change(@busy) and at < next_change(@absent)
+  claim @left() == (old self).left() and at < next_change(@busy) and at < next_change(@set_aside)
 
   loop {
     invariant @left() == (old self).left()
     decreases @changed(at)
 
     entry = pop_changed(edit @busy, at, changes_first)
-      else pop_changed(edit @absent, at, changes_first)
+      else pop_changed(edit @set_aside, at, changes_first)
       else pop_changed(edit @free, at, is_listed_first)
       else return
     @sort_in(entry.position, schedule, at)
@@ -181,6 +182,6 @@ fn Queue.sort_in(edit self, position: Size, schedule: Schedule, at: Duration) {
   match cause_of(phase.status) {
     :unanswered => @free.push(entry, is_listed_first)
     :busy => @busy.push(entry, changes_first)
-    :absent => @absent.push(entry, changes_first)
+    :absent => @set_aside.push(entry, changes_first)
   }
 }

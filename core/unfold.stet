@@ -1,6 +1,6 @@
 // Plays the rules forward in time.
 //
-// A party that the item arrives at holds it until their own turn, and all that they pass it on to,
+// A party that the item arrives at has it until their own turn, and all that they pass it on to,
 // are over. It can arrive there again after that, since other rules may apply to the new reason.
 // links.stet says why that comes to an end.
 
@@ -724,14 +724,14 @@ fn Run.go_on(edit self, party: Id, turn: Turn = :fresh) {
 
     at = max(@agenda.now, @waits_until[party])
     keeps_turn = turn == :kept or (turn == :kept_if_now and at == @agenda.now)
-    @agenda.add(party, at, @passes_on(party, at), keeps_turn)
+    @agenda.add(party, at, @will_send(party, at), keeps_turn)
   }
 
   @acting = proof_only(none)
 }
 
 // Returns whether the party's next step, at this time, will be to another party.
-fn Run.passes_on(self, party: Id, at: Duration) -> Bool {
+fn Run.will_send(self, party: Id, at: Duration) -> Bool {
   proved require @visits.get(party) is not none and at >= 0s
 
   claim never panics
@@ -829,7 +829,7 @@ fn Run.try_members(edit self, party: Id, team: Team, first: Size) {
     member = team.members[index]
     chain = @chain_to(party, member.party, :member, cutoff)
     proof membership_is_a_step(@situation, @directory, party, member, from, chain.last, @agenda.now)
-    @pass_on(Origin { party, link: member.link }, member.party, chain, may_fall_back: false)
+    @follow_link(Origin { party, link: member.link }, member.party, chain, may_fall_back: false)
     @visits.move_on(party, index + 1, @visits.at(party).next_route)
     if team.order == :in_turn { return }
     index = @find_member(party) else return
@@ -865,7 +865,7 @@ fn Run.forward(edit self, party: Id, index: Size, cause: Cause, target: Id) {
     @agenda.now,
   )
   link = @visits.at(party).link_for(route)
-  @pass_on(Origin { party, link }, target, chain, may_fall_back)
+  @follow_link(Origin { party, link }, target, chain, may_fall_back)
   @visits.move_on(party, @visits.at(party).next_member, index + 1)
 }
 
@@ -1062,7 +1062,7 @@ fn Run.chain_to(self, party: Id, target: Id, reason: Reason, cutoff: Cutoff) -> 
   @visits.at(party).chain.extended(@directory.parties[target].name, reason, @agenda.now, cutoff)
 }
 
-fn Run.pass_on(edit self, origin: Origin, target: Id, take chain: Chain, may_fall_back: Bool) {
+fn Run.follow_link(edit self, origin: Origin, target: Id, take chain: Chain, may_fall_back: Bool) {
   proved require @may_send(origin, target, chain, may_fall_back)
   proved require @links.is_open(origin.link, Window {
     at: @agenda.now,
@@ -1089,7 +1089,7 @@ fn Run.send(edit self, origin: Origin, target: Id, take chain: Chain, may_fall_b
   claim @work_left() <= (old self).work_left() + 2 and @was_visited[target]
   claim identical(@queues, old @queues) and identical(@links, old @links)
 
-  if @refusal(origin.party, target) is some(why) {
+  if @obstacle(origin.party, target) is some(why) {
     if why == :in_progress { @wait_for(origin.party, target, chain) } else { @skip(chain, why) }
     return false
   }
@@ -1125,7 +1125,7 @@ fn Run.wait_for(edit self, party: Id, target: Id, take chain: Chain) {
 }
 
 // Returns why the party can't pass the item to the target just now.
-fn Run.refusal(self, party: Id, target: Id) -> SkipReason? {
+fn Run.obstacle(self, party: Id, target: Id) -> SkipReason? {
   proved require @is_acting(party) and Int(target) < @directory.parties.size
 
   claim never panics

@@ -1,4 +1,4 @@
-// The parties that hold the item. Each visit lasts until all those that it has started are over.
+// The parties that have the item. Each visit lasts until all those that it has started are over.
 
 part proofs/visits
 
@@ -9,7 +9,7 @@ import ./rules { Cause }
 // The party that passed the item on, and the link that it followed.
 internal data Origin { party: Id, link: Size }
 
-// One party's hold on the item.
+// The item's stay with one party.
 internal data Visit {
   chain: Chain,
   origin: Origin?,
@@ -23,7 +23,7 @@ internal data Visit {
 // A rule has a link for each kind of visit, since a fallback beyond it is of no use beneath a
 // member, and is passed over by all but the one visit that may fall back.
 internal fn Visit.link_for(self, route: Route) -> Size {
-  if @chain.has_member { return route.member_link }
+  if @chain.has_member { return route.link_beneath_member }
   if @may_fall_back { route.final_link } else { route.link }
 }
 
@@ -44,7 +44,7 @@ internal spec fn Visits.get(self, party: Id) -> Visit? {
 
 internal spec fn Visits.count(self) -> Int { @nodes.size }
 
-// The party holds the item, and has no visit to wait for.
+// The party has the item, and has no visit to wait for.
 internal spec fn Visits.is_alone(self, party: Id) -> Bool {
   opaque
 

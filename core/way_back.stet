@@ -26,7 +26,7 @@ fn Run.way_back(self, item: Item, recipient: Id) -> Fallback? {
   while ways.pop_front() is some((party, chain)) {
     invariant is_reached.size == @directory.parties.size and is_taken.size == @directory.link_count
     invariant every (id, way) in ways.items() {
-      @is_unhurried(id, way) and is_all_marked(@directory, is_reached, way)
+      @is_unlimited_way(id, way) and is_all_marked(@directory, is_reached, way)
     }
 
     decreases ways.size + is_taken.count(is_so => not is_so)
@@ -40,7 +40,7 @@ fn Run.way_back(self, item: Item, recipient: Id) -> Fallback? {
         and is_taken.size == @directory.link_count
       invariant ways.size + is_taken.count(is_so => not is_so) == work
       invariant is_all_marked(@directory, is_reached, chain) and every (id, way) in ways.items() {
-        @is_unhurried(id, way) and is_all_marked(@directory, is_reached, way)
+        @is_unlimited_way(id, way) and is_all_marked(@directory, is_reached, way)
       }
 
       invariant every earlier in routes[..index] {
@@ -90,7 +90,7 @@ fn Run.next_step(self, party: Id, chain: Chain, index: Size, cause: Cause, targe
   proved require every hop in chain.all_hops() { hop.name != @directory.parties[target].name }
 
   claim never panics
-  claim @is_unhurried(target, result) and result.all_hops() == chain.all_hops() + [result.last]
+  claim @is_unlimited_way(target, result) and result.all_hops() == chain.all_hops() + [result.last]
 
   name = @directory.parties[target].name
   longer = chain.extended(name, reason_for(cause), @agenda.now, chain.last.cutoff)

@@ -132,7 +132,7 @@ fn diamonds() -> Case {
 }
 
 // There are 2^1000 ways to one person, and none leaves them more time than the first.
-fn hurried_diamonds() -> Case {
+fn choosy_diamonds() -> Case {
   groups = List.filled_by(1000, n => {
     next = if n < 999 { "g{n + 1}" } else { "p0" }
     Group { name: "g{n}", order: :in_turn, members: [next, next] }
@@ -305,7 +305,7 @@ fn main() {
   check(voicemails())
   check(clique())
   check(diamonds())
-  check(hurried_diamonds())
+  check(choosy_diamonds())
   check(changing_ring())
   check(held_crowd(:together))
   check(held_crowd(:in_turn))

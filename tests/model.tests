@@ -59,7 +59,7 @@ pub fn model_going_back(plan: Plan) -> Text? {
 // Where a way with no limits leads.
 pub data Arrival { name: Text, reason: Reason, has_member: Bool = false }
 
-pub fn unhurried_arrivals(world: World) -> List<Arrival> {
+pub fn unlimited_arrivals(world: World) -> List<Arrival> {
   if world.item.limit < forever { return [] }
   var found: List<Arrival> = [Arrival { name: world.item.to, reason: world.item.reason }]
   var index = 0
@@ -84,8 +84,8 @@ pub fn unhurried_arrivals(world: World) -> List<Arrival> {
 }
 
 // Returns the fallbacks that such ways lead to, beneath no member.
-pub fn unhurried_fallbacks(world: World) -> List<Text> {
-  unhurried_arrivals(world)
+pub fn unlimited_fallbacks(world: World) -> List<Text> {
+  unlimited_arrivals(world)
     .filter(arrival => not arrival.has_member)
     .flat_map(arrival => model_rules(world, arrival.name, arrival.reason))
     .filter_map(rule => if rule.to is :fallback(box) { some(box) } else { none })
@@ -184,8 +184,8 @@ fn expect_same_plan(world: World) {
 
   taken_by: Text? = if plan.ending is :fallback(found) { found.name } else { none }
   due = model.fallback else model_going_back(plan) else world.item.fallback
-  if due is none and not unhurried_fallbacks(world).is_empty() {
-    expect taken_by is some(box) and unhurried_fallbacks(world).has(box)  // The replay says which.
+  if due is none and not unlimited_fallbacks(world).is_empty() {
+    expect taken_by is some(box) and unlimited_fallbacks(world).has(box)  // The replay says which.
   } else {
     expect taken_by == due
   }

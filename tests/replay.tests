@@ -10,8 +10,8 @@ type Link = member(Text, Size) | rule(Text, Size)
 // A hold that hasn't stopped. Its people are given by their positions among the members.
 data Holding { listed_at: Size, until: Duration, left: List<Size> }
 
-// A party that has the item just now.
-type Holder {
+// The item's stay with one party.
+type Visit {
   hops: List<Hop>,
   came_by: Link?,
   may_fall_back: Bool,
@@ -44,8 +44,8 @@ type Replay {
   world: World,
   story: Story = Story {},
   now: Duration = 0s,
-  holders: Map<Text, Holder> = Map(),
-  turns: List<(Duration, Text)> = [],      // When each holder acts next, oldest first.
+  visits: Map<Text, Visit> = Map(),
+  turns: List<(Duration, Text)> = [],      // When each party acts next, oldest first.
   finished: List<(Link, List<Hop>)> = [],  // Each with the way that finished it, to its far end.
   followed: List<(Link, List<Hop>)> = [],
   came_to: Set<Text> = Set(),
@@ -63,7 +63,7 @@ fn earliest(cutoffs: [Cutoff]) -> Cutoff {
   cutoffs.min_by(cutoff => cutoff.at) else panic("there's always the item's limit")
 }
 
-fn Replay.hop(self, name: Str) -> Hop { @holders[name].hops[@holders[name].hops.size - 1] }
+fn Replay.hop(self, name: Str) -> Hop { @visits[name].hops[@visits[name].hops.size - 1] }
 
 fn Replay.has_had_offer(self, name: Str) -> Bool {
   @story.offers.any(offer => offer.hops.last()?.name == name)
@@ -136,7 +136,7 @@ fn Replay.arrive(edit self, hops: [Hop], came_by: Link?, may_fall_back: Bool) {
 
   untried = @links(hops, may_fall_back, cause_time)
   keeps_cause = @world.person(hop.name) is not none
-  @holders[hop.name] = Holder {
+  @visits[hop.name] = Visit {
     hops,
     came_by,
     may_fall_back,
@@ -163,13 +163,13 @@ fn Replay.is_due(self, hop: Hop, delay: Duration, at: Duration) -> Bool {
 
 // Until its rules begin, a group's cause follows its members' statuses.
 fn Replay.update_causes(edit self) {
-  for name in @holders.keys() {
-    if @holders[name].keeps_cause { continue }
-    rules = @links(@holders[name].hops, @holders[name].may_fall_back, @now)
+  for name in @visits.keys() {
+    if @visits[name].keeps_cause { continue }
+    rules = @links(@visits[name].hops, @visits[name].may_fall_back, @now)
       .filter(link => link is :rule(_, _))
-    edit holder = @holders[name]
-    holder.untried = holder.untried.filter(link => link is :member(_, _)) + rules
-    holder.cause_time = @now
+    edit visit = @visits[name]
+    visit.untried = visit.untried.filter(link => link is :member(_, _)) + rules
+    visit.cause_time = @now
   }
 }
 
@@ -195,7 +195,7 @@ fn Replay.next_hop(self, link: Link) -> Hop {
         :fallback(box) => (box, from.cutoff)
       }
 
-      reason = model_reason(@world.frozen_at(@holders[name].cause_time), name)
+      reason = model_reason(@world.frozen_at(@visits[name].cause_time), name)
       Hop { name: target, reason, at: @now, cutoff }
     }
   }
@@ -206,7 +206,7 @@ fn Replay.is_fallback(self, link: Link) -> Bool {
 }
 
 fn Replay.follow(edit self, link: Link) {
-  from = copy @holders[owner(link)]
+  from = copy @visits[owner(link)]
   hop = @next_hop(link)
   hops = from.hops + [hop]
   if not @is_fallback(link) and from.holding is none { @followed.push((link, hops)) }
@@ -216,14 +216,14 @@ fn Replay.follow(edit self, link: Link) {
     } else {
       @story.skips.push((hops, :passed_over))
     }
-  } else if @holders.has(hop.name) {
+  } else if @visits.has(hop.name) {
     expect @now < @hop(hop.name).cutoff.at  // Nobody is in the way once their limit has run out.
     is_loop = from.hops.any(above => above.name == hop.name)
     @story.skips.push((hops, if is_loop { :circular } else { :in_progress }))
     if from.holding is none { @finished.push((link, hops)) }
     for offer in @story.offers {
       if offer.hops.last()?.name == hop.name and @now < offer.ends {
-        @holders[owner(link)].waits.push(min(offer.ends, hop.cutoff.at))
+        @visits[owner(link)].waits.push(min(offer.ends, hop.cutoff.at))
       }
     }
   } else {
@@ -231,11 +231,11 @@ fn Replay.follow(edit self, link: Link) {
   }
 }
 
-// The holder acts again once all those that it has passed the item to are done, and its waits are
+// The party acts again once all those that it has passed the item to are done, and its waits are
 // over.
 fn Replay.go_on_if_alone(edit self, name: Str) {
-  if not @holders.any((_, other) => other.came_by is some(link) and owner(link) == name) {
-    @turns.push((max(@now, @holders[name].waits.max() else @now), name))
+  if not @visits.any((_, other) => other.came_by is some(link) and owner(link) == name) {
+    @turns.push((max(@now, @visits[name].waits.max() else @now), name))
   }
 }
 
@@ -253,7 +253,7 @@ fn Replay.has_yet_to_hold(self, name: Str) -> Bool {
 
 fn Replay.is_to_hold(self, name: Str) -> Bool {
   @has_yet_to_hold(name)
-    and @holders[name].untried.all(link => link is :rule(_, _) or @is_no_better(link))
+    and @visits[name].untried.all(link => link is :rule(_, _) or @is_no_better(link))
     and @now < @members_stop(name)
 }
 
@@ -264,27 +264,27 @@ fn Replay.to_hold_for(self, name: Str) -> List<Size> {
     member = members[index]
     @world.person(member) is not none
       and not members[..index].has(member)
-      and not @holders[name].hops.any(hop => hop.name == member)
+      and not @visits[name].hops.any(hop => hop.name == member)
       and not @has_had_offer(member)
   })
 }
 
 fn Replay.begin_hold(edit self, name: Str) {
-  if @holders[name].untried.any(link => link is :member(_, _)) {
-    @holders[name].untried.retain(link => link is :rule(_, _))
-    @holders[name].was_cut_short = true
+  if @visits[name].untried.any(link => link is :member(_, _)) {
+    @visits[name].untried.retain(link => link is :rule(_, _))
+    @visits[name].was_cut_short = true
   }
 
-  hops = copy @holders[name].hops
+  hops = copy @visits[name].hops
   left = @to_hold_for(name)
   until = min(@members_stop(name), @now + (@team(name).hold_time else panic("it has a hold time")))
-  @holders[name].holding = Holding { listed_at: @story.holds.size, until, left }
+  @visits[name].holding = Holding { listed_at: @story.holds.size, until, left }
   @story.holds.push(Held { hops, starts: @now, ends: forever })
 }
 
 // Returns those whom the group's hold could try now, and has this cause for.
 fn Replay.left_with(self, name: Str, cause: Cause) -> List<Size> {
-  holding = @holders[name].holding else return []
+  holding = @visits[name].holding else return []
   if @now >= holding.until { return [] }
   holding.left.filter(
     index => model_cause(@world.frozen_at(@now), @team(name).members[index]) == cause
@@ -299,7 +299,7 @@ fn Replay.is_paused(self, name: Str) -> Bool {
 
 // Returns false if the group isn't holding, or stops now.
 fn Replay.try_held(edit self, name: Str) -> Bool {
-  var holding = copy (@holders[name].holding else return false)
+  var holding = copy (@visits[name].holding else return false)
   free = @left_with(name, :unanswered)
   if free.is_empty() {
     if holding.until == @members_stop(name) {
@@ -307,20 +307,20 @@ fn Replay.try_held(edit self, name: Str) -> Bool {
     }
 
     @story.holds[holding.listed_at].ends = @now
-    @holders[name].holding = none
+    @visits[name].holding = none
     return false
   }
 
   batch = free.first_items(if @team(name).order == :together { free.size } else { 1 })
   holding.left.retain(index => not batch.has(index))
-  @holders[name].holding = holding
+  @visits[name].holding = holding
   for index in batch { @follow(:member(name, index)) }
   true
 }
 
 // The link has been followed at this very instant, with as much time.
 fn Replay.is_no_better(self, link: Link) -> Bool {
-  from = @holders[owner(link)]
+  from = @visits[owner(link)]
   counted(@followed, link, from.hops, from.may_fall_back).any(way => {
     hop = way[way.size - 1]
     hop.at == @now and @next_hop(link).cutoff.at <= hop.cutoff.at
@@ -331,7 +331,7 @@ fn Replay.is_worth_following(self, link: Link) -> Bool {
   @now < @next_hop(link).cutoff.at and not @is_no_better(link)
 }
 
-// Records that the holder doesn't follow a link, if that's because a limit has run out.
+// Records that the party doesn't follow a link, if that's because a limit has run out.
 fn Replay.note_stop(edit self, link: Link) {
   Hop { name, reason, cutoff, .. } = @next_hop(link)
   if cutoff.at <= @now and not @is_fallback(link) {
@@ -339,25 +339,25 @@ fn Replay.note_stop(edit self, link: Link) {
   }
 }
 
-// Drops the links that limits keep the holder from, as far as the next one that it can follow.
+// Drops the links that limits keep the party from, as far as the next one that it can follow.
 fn Replay.drop_links(edit self, name: Str) {
-  while @holders[name].untried.first() is some(link) and not @is_worth_following(link) {
+  while @visits[name].untried.first() is some(link) and not @is_worth_following(link) {
     @note_stop(link)
-    edit holder = @holders[name]
-    holder.untried.remove(0)
-    holder.was_cut_short = true
+    edit visit = @visits[name]
+    visit.untried.remove(0)
+    visit.was_cut_short = true
   }
 }
 
-fn Replay.passes_on(self, name: Str) -> Bool {
+fn Replay.will_send(self, name: Str) -> Bool {
   not @is_to_hold(name)
     and not (@left_with(name, :unanswered).is_empty()
-      and @holders[name].untried.all(link => @is_fallback(link) or not @is_worth_following(link)))
+      and @visits[name].untried.all(link => @is_fallback(link) or not @is_worth_following(link)))
 }
 
 // Whoever is done lets go of the item, and each hold begins, before anyone passes it on.
 fn Replay.take_turn(edit self) {
-  next = @turns.find_min_by(((at, name)) => (at, at == @now and @passes_on(name)))
+  next = @turns.find_min_by(((at, name)) => (at, at == @now and @will_send(name)))
     else panic("someone has a turn")
   (_, name) = @turns.remove(next)
   if @is_paused(name) { return @turns.insert(next, (@now + tick, name)) }
@@ -373,29 +373,29 @@ fn Replay.act(edit self, name: Str) {
   // A group that comes to its rules without having held had no time to.
   if @has_yet_to_hold(name)
       and @now >= @members_stop(name)
-      and not @holders[name].keeps_cause
+      and not @visits[name].keeps_cause
       and not @to_hold_for(name).is_empty() {
     for index in @to_hold_for(name) { @note_stop(:member(name, index)) }
-    @holders[name].was_cut_short = true
+    @visits[name].was_cut_short = true
   }
 
   @drop_links(name)
-  untried = copy @holders[name].untried
+  untried = copy @visits[name].untried
   is_together = @world.group(name) is some(group) and group.order == :together
   count = max(1, if is_together { untried.count(link => link is :member(_, _)) } else { 0 })
   due = untried.first_items(count)
   batch = due.filter(link => @is_worth_following(link))
-  if batch.size < due.size { @holders[name].was_cut_short = true }
+  if batch.size < due.size { @visits[name].was_cut_short = true }
 
-  @holders[name].untried = copy untried[due.size..]
-  if batch.first() is some(:rule(_, _)) { @holders[name].keeps_cause = true }
+  @visits[name].untried = copy untried[due.size..]
+  if batch.first() is some(:rule(_, _)) { @visits[name].keeps_cause = true }
   for link in batch { @follow(link) }
   if not batch.all(link => @is_fallback(link)) { return @go_on_if_alone(name) }
 
-  done = @holders.swap_remove(name) else panic("only a holder acts")
+  done = @visits.swap_remove(name) else panic("only a party that has the item acts")
   link = done.came_by else return
   if done.was_cut_short {
-    @holders[owner(link)].was_cut_short = true
+    @visits[owner(link)].was_cut_short = true
   } else {
     @finished.push((link, done.hops))
   }

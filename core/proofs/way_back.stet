@@ -3,7 +3,7 @@
 part of unfold
 
 // The chain has come to this party by now, with no limits or members.
-spec fn Run.is_unhurried(self, party: Id, chain: Chain) -> Bool {
+spec fn Run.is_unlimited_way(self, party: Id, chain: Chain) -> Bool {
   leads_to(@situation, @directory, party, chain)
     and has_no_member(chain.all_hops())
     and chain.last.at <= @agenda.now < chain.last.cutoff.at
@@ -12,7 +12,7 @@ spec fn Run.is_unhurried(self, party: Id, chain: Chain) -> Bool {
 
 // At the end of such a chain, this rule is in force for the cause that its owner has now.
 spec fn Run.is_due(self, party: Id, chain: Chain, index: Int, cause: Cause) -> Bool {
-  @is_unhurried(party, chain)
+  @is_unlimited_way(party, chain)
     and cause == @situation.cause(chain.last.name, @agenda.now)
     and @situation.is_in_force(chain.last.name, index, cause, chain.last.reason)
 }

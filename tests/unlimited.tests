@@ -1,7 +1,7 @@
 // What a way with no limits is sure of, whatever other ways did before it. That takes a directory
 // without loops, changes or groups that try together, in which nobody answers.
 import forwarding { forever }
-import ./model { model_cause, unhurried_arrivals, unhurried_fallbacks }
+import ./model { model_cause, unlimited_arrivals, unlimited_fallbacks }
 import ./worlds { World, make_layered_world, make_world }
 
 fn orderly(seed: u64) -> List<World> {
@@ -21,7 +21,7 @@ fn orderly(seed: u64) -> List<World> {
 test "every free person whom a way with no limits leads to gets an offer" (seed: u64) {
   for world in orderly(seed) {
     offered = world.plan().offers.map(offer => offer.person)
-    for arrival in unhurried_arrivals(world) {
+    for arrival in unlimited_arrivals(world) {
       if world.person(arrival.name) is not none
           and model_cause(world, arrival.name) == :unanswered {
         expect offered.has(arrival.name)
@@ -34,6 +34,6 @@ test "a plan doesn't fail if a way with no limits leads to a fallback beneath no
   seed: u64,
 ) {
   for world in orderly(seed) {
-    if not unhurried_fallbacks(world).is_empty() { expect world.plan().ending is :fallback(_) }
+    if not unlimited_fallbacks(world).is_empty() { expect world.plan().ending is :fallback(_) }
   }
 }
