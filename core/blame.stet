@@ -11,7 +11,7 @@ fn Run.cut_off_members(edit self, party: Id, team: Team) {
   claim never panics
 
   Visit { chain, next_member, .. } = @visits.at(party)
-  cutoff = members_cutoff(chain.last, team)
+  cutoff = group_deadline(chain.last, team).cutoff(chain.last)
   @stops.begin(cutoff)
   misses_hold = @unused_hold(party, team) is not none
   for index in (if misses_hold { 0 } else { next_member })..team.members.size {
@@ -83,7 +83,7 @@ fn Run.mark_exits(self, edit expiries: Expiries) {
 
   for party, hold in @holds {
     :group(team) = @directory.parties[party].kind else continue
-    cutoff = members_cutoff(hold.chain.last, team)
+    cutoff = group_deadline(hold.chain.last, team).cutoff(hold.chain.last)
     if cutoff.at <= hold.ends { expiries.block(:members(hold.group), cutoff) }
   }
 
@@ -91,7 +91,7 @@ fn Run.mark_exits(self, edit expiries: Expiries) {
     hop = visit.chain.last
     expiries.block(:rules(hop.name), hop.cutoff)
     if @directory.parties[party].kind is :group(team) and visit.next_member < team.members.size {
-      expiries.block(:members(hop.name), members_cutoff(hop, team))
+      expiries.block(:members(hop.name), group_deadline(hop, team).cutoff(hop))
     }
   }
 

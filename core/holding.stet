@@ -16,16 +16,16 @@ fn Run.begin_hold(edit self, party: Id, team: Team, hold_time: Span) {
     and @waits_until[party] <= @agenda.now
   proved require @directory.parties[party].kind == :group(team)
     and @unused_hold(party, team) == hold_time
-  proved require @has_time(members_cutoff(@visits.at(party).chain.last, team))
+  proved require @has_time(group_deadline(@visits.at(party).chain.last, team).at)
 
   claim never panics
   claim @follows(old self) and @work_left() < (old self).work_left()
 
   proof none_is_beneath(@visits, party)
   chain = @visits.at(party).chain
-  cutoff = members_cutoff(chain.last, team)
+  limit = group_deadline(chain.last, team).at
   now = @agenda.now
-  deadline = if @is_in_time(now + hold_time, cutoff) { now + hold_time } else { cutoff.at }
+  deadline = if @is_in_time(now + hold_time, limit) { now + hold_time } else { limit }
   queue = Queue(@awaited(team, chain), @schedule, now, deadline)
   @queues[party] = queue
   @has_held[party] = true
@@ -85,7 +85,7 @@ fn Run.hold_on(edit self, party: Id, team: Team, place: Int) {
 
   edit hold = @holds.get(party) else return
   hold.ends = until
-  cutoff = members_cutoff(hold.chain.last, team)
+  cutoff = group_deadline(hold.chain.last, team).cutoff(hold.chain.last)
   if cutoff.at <= until { add_wait(edit @cut_off_waits, cutoff, place) }
 }
 
@@ -113,21 +113,21 @@ fn Run.stop_holding(edit self, party: Id) {
 fn Run.try_awaited(edit self, party: Id, team: Team, first: Member) {
   proved require @is_acting(party) and @directory.parties[party].kind == :group(team)
   proved require team.members.has(first)
-    and @has_time(members_cutoff(@visits.at(party).chain.last, team))
+    and @has_time(group_deadline(@visits.at(party).chain.last, team).at)
 
   claim never panics except [out_of_steps]
   claim @follows(old self) and @keeps_acting(old self)
   claim @work_left() <= (old self).work_left() + 2
 
   spec from = @visits.at(party).chain.last
-  cutoff = @member_cutoff(party, team)
+  deadline = member_deadline(@visits.at(party).chain.last, team, @agenda.now)
   var member = first
   loop {
     invariant @follows(old self) and @keeps_acting(old self) and team.members.has(member)
     invariant @work_left() <= (old self).work_left()
     decreases @work_left()
 
-    chain = @chain_to(party, member.party, :member, cutoff)
+    chain = @chain_to(party, member.party, :member, deadline)
     proof membership_is_a_step(@situation, @directory, party, member, from, chain.last, @agenda.now)
     _ = @send(Origin { party, link: member.link }, member.party, chain, may_fall_back: false)
     if team.order == :in_turn { return }

@@ -41,18 +41,18 @@ internal fn Links.new(count: Size) -> Links {
   }
 }
 
-internal fn Links.is_open(self, link: Size, window: Window) -> Bool {
+internal fn Links.is_open(self, link: Size, at: Duration, until: Duration) -> Bool {
   proved require link < @followed.size
 
-  not @closed[link] and window.beats(@followed[link])
+  not @closed[link] and Window { at, until }.beats(@followed[link])
 }
 
-internal fn Links.follow(edit self, link: Size, window: Window) {
-  proved require link < @followed.size and @is_open(link, window)
+internal fn Links.follow(edit self, link: Size, at: Duration, until: Duration) {
+  proved require link < @followed.size and @is_open(link, at, until)
 
   claim @room() < (old self).room()
 
-  @followed[link] = window
+  @followed[link] = Window { at, until }
 }
 
 internal fn Links.close(edit self, link: Size) {

@@ -15,9 +15,10 @@ part proofs/way_back
 
 import ./agenda { Agenda, out_of_steps }
 import ./chain { Chain, Cutoff, Hop, RuleId, has_member_is_true }
+import ./deadlines { Deadline, group_deadline, member_deadline, rule_deadline }
 import ./directory { Directory, Id, Member, Party, Ringing, Route, Team }
 import ./expiries { CutOffWaits, Exit, Expiries, add_wait }
-import ./links { Links, Window }
+import ./links { Links }
 import ./plan {
   Ending, Fallback, Hold, Offer, Outcome, Skip, SkipReason, Unreachable, ends_in_time,
   ends_with_the_last, left_too_little,
@@ -361,7 +362,7 @@ fn Run.ending(self, item: Item, recipient: Id) -> Ending {
 
   if @fallback is some(fallback)
       and fallback.chain is some(chain)
-      and @has_time(chain.last.cutoff) {
+      and @has_time(chain.last.cutoff.at) {
     return :fallback(fallback)
   }
 
@@ -388,7 +389,7 @@ fn Run.go_back(self) -> Fallback? {
   }
 
   found = try @skips.last_where(skip => {
-    skip.why == :passed_over and not skip.chain.has_member and @has_time(skip.chain.last.cutoff)
+    skip.why == :passed_over and not skip.chain.has_member and @has_time(skip.chain.last.cutoff.at)
   })
 
   chain = found.chain.ending_at(@agenda.now)
@@ -597,7 +598,7 @@ fn Run.try_person(edit self, party: Id, ringing: Ringing, chain: Chain) -> (Caus
 fn Run.ring(self, chain: Chain, rings_for: Span) -> (Duration, Outcome) {
   Hop { name, cutoff, .. } = chain.last
   rung_out = @agenda.now + rings_for
-  ends = if @is_in_time(rung_out, cutoff) { rung_out } else { cutoff.at }
+  ends = if @is_in_time(rung_out, cutoff.at) { rung_out } else { cutoff.at }
   if @schedule.time_of(:refusal, name, @agenda.now, ends) is some(at) {
     return (at, if @schedule.cause(name, at) == :unanswered { :declined } else { :interrupted })
   }
@@ -651,7 +652,7 @@ fn Run.step(edit self, party: Id) {
 
   hop = @visits.at(party).chain.last
   member = @find_member(party)
-  if @directory.parties[party].kind is :group(team) and @has_time(members_cutoff(hop, team)) {
+  if @directory.parties[party].kind is :group(team) and @has_time(group_deadline(hop, team).at) {
     if member is some(first) {
       @try_members(party, team, first)
       return @go_on(party)
@@ -675,7 +676,7 @@ fn Run.step(edit self, party: Id) {
 
   @stop_holding(party)
   (index, cause) = @find_route(party) else return @leave(party, was_stopped: member is not none)
-  if not @has_time(hop.cutoff) {
+  if not @has_time(hop.cutoff.at) {
     @cut_off_rules(party, index, cause)
     return @leave(party, was_stopped: true)
   }
@@ -738,13 +739,13 @@ fn Run.will_send(self, party: Id, at: Duration) -> Bool {
 
   Visit { chain, cause, next_member, next_route, .. } = @visits.at(party)
   Party { kind, routes, .. } = @directory.parties[party]
-  if kind is :group(team) and @is_in_time(at, members_cutoff(chain.last, team)) {
+  if kind is :group(team) and @is_in_time(at, group_deadline(chain.last, team).at) {
     if @member_from(party, next_member, at) < team.members.size { return true }
     if @unused_hold(party, team) is not none or @has_to_look(party) { return false }
     if @queues.get(party) is some(queue) and queue.has_someone_to_try(at) { return true }
   }
 
-  @is_in_time(at, chain.last.cutoff)
+  @is_in_time(at, chain.last.cutoff.at)
     and next_route < routes.size
     and routes.get(@route_from(party, next_route, cause else @cause_at(party, at), at))?.destination
       is some(:party(_))
@@ -775,35 +776,15 @@ fn Run.cause_at(self, party: Id, at: Duration) -> Cause {
 }
 
 // Nothing starts at the instant that its limit runs out.
-fn Run.is_in_time(self, at: Duration, cutoff: Cutoff) -> Bool { @ignores_limits or at < cutoff.at }
+fn Run.is_in_time(self, at: Duration, deadline: Duration) -> Bool {
+  @ignores_limits or at < deadline
+}
 
-fn Run.has_time(self, cutoff: Cutoff) -> Bool { @is_in_time(@agenda.now, cutoff) }
+fn Run.has_time(self, deadline: Duration) -> Bool { @is_in_time(@agenda.now, deadline) }
 
 fn Run.has_time_for(self, ringing: Ringing, cutoff: Cutoff) -> Bool {
   shortest = ringing.shortest else return true
   @ignores_limits or @agenda.now + shortest <= cutoff.at
-}
-
-// Returns when a group that got the item at this hop has to stop trying its members.
-fn members_cutoff(hop: Hop, team: Team) -> Cutoff {
-  hop.cutoff.narrowed(Cutoff { at: hop.at + team.limit, limit: :group(hop.name) })
-}
-
-// Returns when a member whom the group tries now has to stop.
-fn Run.member_cutoff(self, party: Id, team: Team) -> Cutoff {
-  proved require @visits.get(party) is not none
-
-  hop = @visits.at(party).chain.last
-  members_cutoff(hop, team)
-    .narrowed(Cutoff { at: @agenda.now + team.member_limit, limit: :member(hop.name) })
-}
-
-fn member_window(hop: Hop, team: Team, at: Duration) -> Window {
-  Window { at, until: min(hop.cutoff.at, min(hop.at + team.limit, at + team.member_limit)) }
-}
-
-fn rule_window(hop: Hop, route: Route, at: Duration) -> Window {
-  Window { at, until: min(hop.cutoff.at, at + route.rule.limit) }
 }
 
 // Members who are tried together all get the item before any of them can forward it, so that each
@@ -811,14 +792,14 @@ fn rule_window(hop: Hop, route: Route, at: Duration) -> Window {
 fn Run.try_members(edit self, party: Id, team: Team, first: Size) {
   proved require @is_acting(party) and @directory.parties[party].kind == :group(team)
   proved require @is_next_member(party, first)
-  proved require @has_time(members_cutoff(@visits.at(party).chain.last, team))
+  proved require @has_time(group_deadline(@visits.at(party).chain.last, team).at)
 
   claim never panics except [out_of_steps]
   claim @follows(old self) and @keeps_acting(old self)
   claim @work_left() < (old self).work_left()
 
   spec from = @visits.at(party).chain.last
-  cutoff = @member_cutoff(party, team)
+  deadline = member_deadline(@visits.at(party).chain.last, team, @agenda.now)
   var index = first
   loop {
     invariant @follows(old self) and @keeps_acting(old self)
@@ -827,7 +808,7 @@ fn Run.try_members(edit self, party: Id, team: Team, first: Size) {
     decreases @work_left()
 
     member = team.members[index]
-    chain = @chain_to(party, member.party, :member, cutoff)
+    chain = @chain_to(party, member.party, :member, deadline)
     proof membership_is_a_step(@situation, @directory, party, member, from, chain.last, @agenda.now)
     @follow_link(Origin { party, link: member.link }, member.party, chain, may_fall_back: false)
     @visits.move_on(party, index + 1, @visits.at(party).next_route)
@@ -841,19 +822,19 @@ fn Run.forward(edit self, party: Id, index: Size, cause: Cause, target: Id) {
     and @is_next_route(party, index, cause)
     and not @queues.has(party)
   proved require @directory.parties[party].routes[index].destination == :party(target)
-  proved require @has_time(@visits.at(party).chain.last.cutoff)
+  proved require @has_time(@visits.at(party).chain.last.cutoff.at)
 
   claim never panics except [out_of_steps]
   claim @follows(old self) and @keeps_acting(old self)
   claim @work_left() < (old self).work_left()
 
-  Party { name: owner, routes, .. } = @directory.parties[party]
+  routes = @directory.parties[party].routes
   route = routes[index]
-  cutoff = Cutoff { at: @agenda.now + route.rule.limit, limit: :rule(RuleId { owner, index }) }
+  deadline = rule_deadline(@visits.at(party).chain.last, route, index, @agenda.now)
   may_fall_back = @visits.at(party).may_fall_back
     and @route_from(party, index + 1, cause, @agenda.now) >= routes.size
   proof next_rule_is_in_force(@situation, @directory, @was_visited, party, @visits.at(party), cause)
-  chain = @chain_to(party, target, reason_for(cause), cutoff)
+  chain = @chain_to(party, target, reason_for(cause), deadline)
   proof rule_is_a_step(
     @situation,
     @directory,
@@ -873,7 +854,7 @@ fn Run.forward(edit self, party: Id, index: Size, cause: Cause, target: Id) {
 fn Run.fall_back(edit self, party: Id, index: Size, cause: Cause, name: Str) {
   proved require @is_acting(party) and @is_next_route(party, index, cause)
   proved require @directory.parties[party].routes[index].destination == :fallback(name)
-  proved require @has_time(@visits.at(party).chain.last.cutoff)
+  proved require @has_time(@visits.at(party).chain.last.cutoff.at)
 
   claim never panics
 
@@ -944,7 +925,7 @@ fn Run.member_from(self, party: Id, start: Size, at: Duration) -> Size {
   claim never panics
   claim result >= start
     and if @directory.parties[party].kind is :group(team) and members.get(result) is some(member) {
-      @links.is_open(member.link, member_window(@visits.at(party).chain.last, team, at))
+      @links.is_open(member.link, at, member_deadline(@visits.at(party).chain.last, team, at).at)
     }
 
   claim every passed in start..result {
@@ -952,9 +933,9 @@ fn Run.member_from(self, party: Id, start: Size, at: Duration) -> Size {
   }
 
   :group(team) = @directory.parties[party].kind else return start
-  window = member_window(@visits.at(party).chain.last, team, at)
+  until = member_deadline(@visits.at(party).chain.last, team, at).at
   var index = start
-  while index < team.members.size and not @links.is_open(team.members[index].link, window) {
+  while index < team.members.size and not @links.is_open(team.members[index].link, at, until) {
     index += 1
   }
 
@@ -1016,7 +997,7 @@ fn Run.route_from(self, party: Id, start: Size, cause: Cause, at: Duration) -> S
   claim never panics
   claim start <= result <= max(start, @directory.parties[party].routes.size)
     and if @directory.parties[party].routes.get(result) is some(route) {
-      @may_follow(@visits.at(party), route, at)
+      @may_follow(@visits.at(party), route, result, at)
         and @situation.applies(route.rule, cause, hop.reason)
     }
 
@@ -1032,7 +1013,7 @@ fn Run.route_from(self, party: Id, start: Size, cause: Cause, at: Duration) -> S
   proof rules_apply_alike(@situation, routes, cause, reason)
   var index = start
   while index < routes.size
-      and not (@may_follow(visit, routes[index], at)
+      and not (@may_follow(visit, routes[index], index, at)
         and routes[index].rule.applies(cause, @sender, reason)) {
     index += 1
   }
@@ -1041,13 +1022,13 @@ fn Run.route_from(self, party: Id, start: Size, cause: Cause, at: Duration) -> S
 }
 
 // What a way beneath no member has done with a rule counts against one beneath a member too.
-fn Run.may_follow(self, visit: Visit, route: Route, at: Duration) -> Bool {
+fn Run.may_follow(self, visit: Visit, route: Route, index: Size, at: Duration) -> Bool {
   proved require route.has_links_below(@directory.link_count)
 
   if @is_closed_to(visit, route) { return false }
-  window = rule_window(visit.chain.last, route, at)
-  @links.is_open(visit.link_for(route), window)
-    and (not visit.chain.has_member or @links.is_open(route.link, window))
+  until = rule_deadline(visit.chain.last, route, index, at).at
+  @links.is_open(visit.link_for(route), at, until)
+    and (not visit.chain.has_member or @links.is_open(route.link, at, until))
 }
 
 fn Run.is_closed_to(self, visit: Visit, route: Route) -> Bool {
@@ -1056,27 +1037,25 @@ fn Run.is_closed_to(self, visit: Visit, route: Route) -> Bool {
   @links.closed[visit.link_for(route)] or (visit.chain.has_member and @links.closed[route.link])
 }
 
-fn Run.chain_to(self, party: Id, target: Id, reason: Reason, cutoff: Cutoff) -> Chain {
+fn Run.chain_to(self, party: Id, target: Id, reason: Reason, deadline: Deadline) -> Chain {
   proved require @is_acting(party) and Int(target) < @directory.parties.size
 
-  @visits.at(party).chain.extended(@directory.parties[target].name, reason, @agenda.now, cutoff)
+  chain = @visits.at(party).chain
+  chain.extended(@directory.parties[target].name, reason, @agenda.now, deadline.cutoff(chain.last))
 }
 
 fn Run.follow_link(edit self, origin: Origin, target: Id, take chain: Chain, may_fall_back: Bool) {
   proved require @may_send(origin, target, chain, may_fall_back)
-  proved require @links.is_open(origin.link, Window {
-    at: @agenda.now,
-    until: chain.last.cutoff.at,
-  })
+  proved require @links.is_open(origin.link, @agenda.now, chain.last.cutoff.at)
 
   claim never panics except [out_of_steps]
   claim @follows(old self) and @keeps_acting(old self) and @keeps_its_place(old self)
   claim @work_left() < (old self).work_left() and @was_visited[target]
   claim identical(@queues, old @queues)
 
-  window = Window { at: @agenda.now, until: chain.last.cutoff.at }
+  until = chain.last.cutoff.at
   has_arrived = @send(origin, target, chain, may_fall_back)
-  @links.follow(origin.link, window)
+  @links.follow(origin.link, @agenda.now, until)
   if not has_arrived { @links.close(origin.link) }
 }
 
@@ -1115,7 +1094,7 @@ fn Run.wait_for(edit self, party: Id, target: Id, take chain: Chain) {
   claim @follows(old self)
 
   cutoff = chain.last.cutoff
-  is_cut_off = not @is_in_time(@rings_until[target], cutoff)
+  is_cut_off = not @is_in_time(@rings_until[target], cutoff.at)
   until = if is_cut_off { cutoff.at } else { @rings_until[target] }
   @waits_until[party] = max(@waits_until[party], until)
   @skip(chain, :in_progress)

@@ -124,7 +124,7 @@ spec fn Run.outlasts_offers(self) -> Bool {
 // This is a rule's fallback, and its limits haven't run out.
 spec fn Run.can_take_it(self, fallback: Fallback) -> Bool {
   fallback.chain is some(chain)
-    and @has_time(chain.last.cutoff)
+    and @has_time(chain.last.cutoff.at)
     and @situation.is_true_fallback(fallback)
 }
 
@@ -146,16 +146,20 @@ spec fn Run.is_next_member(self, party: Id, index: Int) -> Bool {
     and visit.next_member == index
     and @directory.parties.get(Int(party))?.kind is some(:group(team))
     and team.members.get(index) is some(member)
-    and @links.is_open(member.link, member_window(visit.chain.last, team, @agenda.now))
+    and @links.is_open(
+      member.link,
+      @agenda.now,
+      member_deadline(visit.chain.last, team, @agenda.now).at,
+    )
 }
 
-spec fn Run.is_next_route(self, party: Id, index: Int, cause: Cause) -> Bool {
+spec fn Run.is_next_route(self, party: Id, index: Size, cause: Cause) -> Bool {
   @visits.get(party) is some(visit)
     and visit.next_route == index
     and visit.cause == cause
     and @directory.parties.get(Int(party)) is some(owner)
     and owner.routes.get(index) is some(route)
-    and @may_follow(visit, route, @agenda.now)
+    and @may_follow(visit, route, index, @agenda.now)
     and @situation.applies(route.rule, cause, visit.chain.last.reason)
 }
 
@@ -288,8 +292,7 @@ proof fn membership_is_a_step(
   require directory.parties[party].kind is :group(team)
     and team.members.has(member)
     and to.name == directory.parties[member.party].name
-    and to.cutoff == from.cutoff.narrowed(members_cutoff(from, team)
-      .narrowed(Cutoff { at: now + team.member_limit, limit: :member(from.name) }))
+    and to.cutoff == from.cutoff.narrowed(member_deadline(from, team, now).cutoff(from))
 
   claim situation.is_step(from, to) and to.cutoff.at <= situation.group_cutoff(from).at
 }
@@ -314,10 +317,7 @@ proof fn rule_is_a_step(
     and route.destination is :party(target)
     and to.name == directory.parties[target].name
     and situation.is_in_force(from.name, index, cause, from.reason)
-    and to.cutoff == from.cutoff.narrowed(Cutoff {
-      at: now + route.rule.limit,
-      limit: :rule(RuleId { owner: from.name, index }),
-    })
+    and to.cutoff == from.cutoff.narrowed(rule_deadline(from, route, index, now).cutoff(from))
 
   claim situation.is_step(from, to)
 }
