@@ -6,7 +6,7 @@ part of unfold
 // Records whom the group's limit, or one above it, has kept it from trying. If it's kept from
 // beginning a hold for someone, a later way has to be able to get back to it.
 fn Run.cut_off_members(edit self, party: Id, team: Team) {
-  proved require @is_acting(party) and @directory.parties[party].kind == :group(team)
+  proved require @is_acting(party) and @request.party(party).kind == :group(team)
 
   claim never panics
 
@@ -37,8 +37,8 @@ fn Run.cut_off_rules(edit self, party: Id, first: Size, cause: Cause) {
 
   visit = @visits.at(party)
   @stops.begin(visit.chain.last.cutoff)
-  for route in @directory.parties[party].routes[first..] {
-    if not route.rule.applies(cause, @sender, visit.chain.last.reason) { continue }
+  for route in @request.party(party).routes[first..] {
+    if not @request.applies(route, cause, visit.chain.last.reason) { continue }
     if route.destination is :fallback(_) { return }
     if not @is_closed_to(visit, route) { @stops.add(route.link) }
   }
@@ -82,7 +82,7 @@ fn Run.mark_exits(self, edit expiries: Expiries) {
   }
 
   for party, hold in @holds {
-    :group(team) = @directory.parties[party].kind else continue
+    :group(team) = @request.party(party).kind else continue
     cutoff = group_deadline(hold.chain.last, team).cutoff(hold.chain.last)
     if cutoff.at <= hold.ends { expiries.block(:members(hold.group), cutoff) }
   }
@@ -90,7 +90,7 @@ fn Run.mark_exits(self, edit expiries: Expiries) {
   for (party, visit) in @stopped {
     hop = visit.chain.last
     expiries.block(:rules(hop.name), hop.cutoff)
-    if @directory.parties[party].kind is :group(team) and visit.next_member < team.members.size {
+    if @request.party(party).kind is :group(team) and visit.next_member < team.members.size {
       expiries.block(:members(hop.name), group_deadline(hop, team).cutoff(hop))
     }
   }
@@ -113,7 +113,7 @@ fn Run.blocked_exit(self, chain: Chain, expiries: Expiries) -> Cutoff? {
     name = from.last.name
     exit: Exit = if to.last.reason == :member { :members(name) } else { :rules(name) }
     if expiries.blocking(exit) is some(cutoff) { return cutoff }
-    if @directory.find(name) is some(party) and @was_visited[party] { return none }
+    if @request.directory.find(name) is some(party) and @was_visited[party] { return none }
     to = from.value
   }
 }

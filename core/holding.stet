@@ -4,7 +4,7 @@ part of unfold
 
 // Returns the group's hold time, unless it has held this item before.
 fn Run.unused_hold(self, party: Id, team: Team) -> Span? {
-  proved require Int(party) < @directory.parties.size
+  proved require @request.has(party)
 
   if @has_held[party] { none } else { team.hold_time }
 }
@@ -14,7 +14,7 @@ fn Run.begin_hold(edit self, party: Id, team: Team, hold_time: Span) {
   proved require @is_acting(party)
     and @visits.is_alone(party)
     and @waits_until[party] <= @agenda.now
-  proved require @directory.parties[party].kind == :group(team)
+  proved require @request.party(party).kind == :group(team)
     and @unused_hold(party, team) == hold_time
   proved require @has_time(group_deadline(@visits.at(party).chain.last, team).at)
 
@@ -26,7 +26,7 @@ fn Run.begin_hold(edit self, party: Id, team: Team, hold_time: Span) {
   limit = group_deadline(chain.last, team).at
   now = @agenda.now
   deadline = if @is_in_time(now + hold_time, limit) { now + hold_time } else { limit }
-  queue = Queue(@awaited(team, chain), @schedule, now, deadline)
+  queue = Queue(@awaited(team, chain), @request.schedule, now, deadline)
   @queues[party] = queue
   @has_held[party] = true
   if not @ignores_limits {
@@ -36,18 +36,18 @@ fn Run.begin_hold(edit self, party: Id, team: Team, hold_time: Span) {
 
 // This is one of the group's own people, who has had no offer and isn't on the chain.
 fn Run.would_hold_for(self, member: Member, chain: Chain) -> Bool {
-  proved require Int(member.party) < @directory.parties.size
+  proved require @request.has(member.party)
 
   claim never panics
 
   if @was_offered[member.party] { return false }
-  Party { name, kind, .. } = @directory.parties[member.party]
+  Party { name, kind, .. } = @request.party(member.party)
   if kind is :group(_) or @unreachable.has(name) { return false }
   not (@visits.has(member.party) and chain.passes_through(name))
 }
 
 fn Run.awaited(self, team: Team, chain: Chain) -> List<Awaited> {
-  proved require every member in team.members { Int(member.party) < @directory.parties.size }
+  proved require every member in team.members { @request.has(member.party) }
 
   claim never panics
   claim every awaited in result { team.members.has(awaited.member) }
@@ -55,7 +55,7 @@ fn Run.awaited(self, team: Team, chain: Chain) -> List<Awaited> {
   var people = List<Awaited>(), seen = Set<Id>()
   for member in team.members {
     if @would_hold_for(member, chain) and seen.add(member.party) {
-      people.push(Awaited { name: @directory.parties[member.party].name, member })
+      people.push(Awaited { name: @request.party(member.party).name, member })
     }
   }
 
@@ -66,7 +66,7 @@ fn Run.awaited(self, team: Team, chain: Chain) -> List<Awaited> {
 // try is waiting for someone's ringing, it looks only after that, since others may get offers by
 // then.
 fn Run.hold_on(edit self, party: Id, team: Team, place: Int) {
-  proved require @is_acting(party) and @directory.parties[party].kind == :group(team)
+  proved require @is_acting(party) and @request.party(party).kind == :group(team)
 
   claim never panics
   claim @follows(old self) and @work_left() <= (old self).work_left()
@@ -79,7 +79,10 @@ fn Run.hold_on(edit self, party: Id, team: Team, place: Int) {
 
   edit queue = @queues.get(party) else return
   var until = @waits_until[party]
-  if until <= @agenda.now { until = queue.wait(@schedule, @agenda.now, @was_offered) }
+  if until <= @agenda.now {
+    until = queue.wait(@request.schedule, @agenda.now, @was_offered)
+  }
+
   @waits_until[party] = until
   if @ignores_limits { return }
 
@@ -96,10 +99,10 @@ fn Run.take_awaited(edit self, party: Id) -> Member? {
 
   claim never panics
   claim @work_left() <= (old self).work_left() - 3 * Int(result is not none)
-  claim if result is some(member) { @directory.parties[party].members().has(member) }
+  claim if result is some(member) { @request.party(party).members().has(member) }
 
   edit queue = try @queues.get(party)
-  queue.take_free(@schedule, @agenda.now)
+  queue.take_free(@request.schedule, @agenda.now)
 }
 
 fn Run.stop_holding(edit self, party: Id) {
@@ -111,7 +114,7 @@ fn Run.stop_holding(edit self, party: Id) {
 
 // A hold's tries don't go by links, since the queue gives each person just once.
 fn Run.try_awaited(edit self, party: Id, team: Team, first: Member) {
-  proved require @is_acting(party) and @directory.parties[party].kind == :group(team)
+  proved require @is_acting(party) and @request.party(party).kind == :group(team)
   proved require team.members.has(first)
     and @has_time(group_deadline(@visits.at(party).chain.last, team).at)
 
@@ -128,7 +131,7 @@ fn Run.try_awaited(edit self, party: Id, team: Team, first: Member) {
     decreases @work_left()
 
     chain = @chain_to(party, member.party, :member, deadline)
-    proof membership_is_a_step(@situation, @directory, party, member, from, chain.last, @agenda.now)
+    proof membership_is_a_step(@request, party, member, from, chain.last, @agenda.now)
     _ = @send(Origin { party, link: member.link }, member.party, chain, may_fall_back: false)
     if team.order == :in_turn { return }
     member = @take_awaited(party) else return

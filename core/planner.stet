@@ -4,10 +4,11 @@ import ./answer { first_answer, holds_until, offers_until }
 import ./directory { Directory }
 import ./plan { Plan, ends_in_time, ends_with_the_last, fits_its_chain, nobody_twice }
 import ./presence { Presence, are_apart }
+import ./request { Request }
 import ./rules { Item, forever }
 import ./schedule { Schedule }
 import ./situation { Situation, wastes_no_fallback }
-import ./status { Change, Status, causes }
+import ./status { Change, Status }
 import ./unfold { unfold }
 
 pub type PlanError = unknown_recipient(Text) | unknown_person(Text) | duplicate_change(Change)
@@ -94,8 +95,7 @@ pub fn make_plan(
   for change in changes { check_person(directory, change.person) }
   schedule = Schedule(statuses, changes) catch change { fail :duplicate_change(change) }
 
-  unfolded =
-    unfold(directory, item, recipient, schedule, causes(directory, schedule), proof_only(situation))
+  unfolded = unfold(Request(directory, item, recipient, schedule))
   offers = unfolded.timeline.offers
   answer = first_answer(offers, schedule) else return Plan {
     offers,

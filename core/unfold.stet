@@ -24,21 +24,18 @@ import ./plan {
   ends_with_the_last, left_too_little,
 }
 import ./queue { Awaited, Queue }
+import ./request { Request }
 import ./rules { Cause, Item, Reason, Span, forever, reason_for }
 import ./schedule { Schedule }
 import ./situation {
   Situation, could_still_take_it, ended_a_wait, forwarded_for, has_no_member, wastes_no_fallback,
 }
-import ./status { Snapshot, causes_stay, group_cause, person_has_own_cause, true_cause }
 import ./stops { Step, StopFinder, Stops }
 import ./timeline { Timeline }
 import ./visits { Origin, Visit, Visits, none_is_beneath, someone_is_alone }
 
 type Run {
-  directory: read Directory,
-  schedule: read Schedule,
-  causes: read SideTable<Id, Cause>,  // Each party's cause, if no status changes.
-  sender: Text?,
+  request: read Request,
   links: Links,
   // Whether a limit has cut each visit short, or one beneath it.
   is_cut_short: SideTable<Id, Bool>,
@@ -63,75 +60,74 @@ type Run {
   finder: StopFinder?,   // This follows a search for flags, if there's a choice of limits to blame.
   ignores_limits: Bool,  // If so, people are flagged where they would have had an offer.
   unreachable: Map<Text, Unreachable> = Map(),
-  situation: ProofOnly<Situation>,
   ended: ProofOnly<Duration> = proof_only(forever),  // When the plan ended, once it's resumed.
   acting: ProofOnly<Id?> = proof_only(none),         // The party that's in the middle of a step.
 }
-  claim describes(@situation, @directory, @schedule, @causes) and @sender == @situation.item.from
-  claim @causes.size == @was_visited.size == @was_offered.size == @directory.parties.size
-  claim @rings_until.size == @waits_until.size == @has_held.size == @directory.parties.size
-  claim @links.followed.size == @directory.link_count
-  claim @is_cut_short.size == @directory.parties.size
+  claim @was_visited.size == @was_offered.size == @request.directory.parties.size
+  claim @rings_until.size == @waits_until.size == @has_held.size == @request.directory.parties.size
+  claim @links.followed.size == @request.directory.link_count
+  claim @is_cut_short.size == @request.directory.parties.size
   // Each visit, whether it goes on or was stopped, came by a true chain and has left nothing out.
-  claim lead_to_visited(@links, @directory, @was_visited)
+  claim lead_to_visited(@links, @request, @was_visited)
   claim every party: Id {
     if @visits.get(party) is some(visit) {
-      is_at(@situation, @directory, party, visit, @agenda.now)
-        and has_visited(@situation, @directory, @was_visited, party, visit)
+      is_at(@request, party, visit, @agenda.now)
+        and has_visited(@request, @was_visited, party, visit)
     }
   }
   claim every (party, visit) in @stopped.items() {
-    is_at(@situation, @directory, party, visit, @agenda.now)
-      and has_visited(@situation, @directory, @was_visited, party, visit)
+    is_at(@request, party, visit, @agenda.now) and has_visited(@request, @was_visited, party, visit)
   }
   // A party that has had the item has been dealt with in full, or else still will be.
   claim every party: Id {
     if @was_visited.get(party) == true {
-      is_done(@situation, @directory, @was_visited, party)
+      is_done(@request, @was_visited, party)
         or @visits.get(party) is not none
         or @stopped.items().any(entry => entry.0 == party)
     }
   }
-  claim every index, party in @directory.parties {
-    if @was_visited.items[index] and @situation.is_always_free(party.name) {
+  claim every index, party in @request.directory.parties {
+    if @was_visited.items[index] and @request.situation.is_always_free(party.name) {
       @timeline.has(party.name)
         or @unreachable.has(party.name)
         or had_too_little(party.name, @skips)
     }
   }
-  claim @situation.are_true_short_skips(@skips)
+  claim @request.situation.are_true_short_skips(@skips)
   claim every offer in @timeline.offers {
-    @situation.is_true_offer(offer, forever)
+    @request.situation.is_true_offer(offer, forever)
       and 0s <= offer.starts <= offer.ends
-      and offer.ends <= @situation.item.limit
+      and offer.ends <= @request.situation.item.limit
   }
-  claim every party, queue in @queues { is_queue_at(@directory, @visits, party, queue) }
-  claim @ignores_limits
-    or every party, queue in @queues { is_listed(@situation, @visits, @holds, party, queue) }
+  claim every party, queue in @queues { is_queue_at(@request, @visits, party, queue) }
+  claim @ignores_limits or every party, queue in @queues {
+    is_listed(@request.situation, @visits, @holds, party, queue)
+  }
   claim every party, hold in @holds {
     @has_held.get(party) == true
-      and @situation.is_true_hold(hold)
-      and hold.chain.last.cutoff.at <= @situation.item.limit
+      and @request.situation.is_true_hold(hold)
+      and hold.chain.last.cutoff.at <= @request.situation.item.limit
       and (@ignores_limits or hold.ends <= max(@agenda.now, @waits_until[party]))
   }
   // No party waits, or takes a step, later than its limits allow.
   claim @ignores_limits or every party: Id {
     if @waits_until.get(party) is some(until) {
-      until <= (last_chance(@situation, @visits, @queues, party) else @agenda.now)
+      until <= (last_chance(@request.situation, @visits, @queues, party) else @agenda.now)
     }
   }
   claim @ignores_limits or every wakeup in @agenda.wakeups.items() {
-    last_chance(@situation, @visits, @queues, wakeup.party) is some(last) and wakeup.at <= last
+    last_chance(@request.situation, @visits, @queues, wakeup.party) is some(last)
+      and wakeup.at <= last
   }
   claim @ignores_limits or every party: Id {
     if @visits.get(party) is some(visit) and visit.origin is some(origin) {
-      last_chance(@situation, @visits, @queues, origin.party) is some(last)
+      last_chance(@request.situation, @visits, @queues, origin.party) is some(last)
         and visit.chain.last.cutoff.at <= last
     }
   }
   claim @ignores_limits
     or if @acting is some(party) {
-      last_chance(@situation, @visits, @queues, party) is some(last) and @agenda.now <= last
+      last_chance(@request.situation, @visits, @queues, party) is some(last) and @agenda.now <= last
     }
   // Time passes only during an offer or a hold.
   claim every time: Duration {
@@ -142,15 +138,15 @@ type Run {
       @agenda.ends_by(time) and every until in @waits_until.items { until <= time }
     }
   }
-  claim @ignores_limits or are_ring_times(@rings_until, @directory, @timeline.offers)
+  claim @ignores_limits or are_ring_times(@rings_until, @request, @timeline.offers)
   // A party that sent the item to someone who's ringing has no step to take until its wait is over.
   claim @ignores_limits or every skip in @skips {
     if skip.why == :in_progress {
       skip.name == skip.chain.last.name
         and skip.at <= @agenda.now
-        and is_marked(@directory, @was_visited, skip.name)
-        and if was_offered_by(@situation, skip, @timeline.offers) {
-          is_waited_for(skip.chain, @directory, @rings_until, @waits_until)
+        and @request.is_marked(@was_visited, skip.name)
+        and if was_offered_by(@request.situation, skip, @timeline.offers) {
+          is_waited_for(skip.chain, @request, @rings_until, @waits_until)
         }
     }
   }
@@ -159,38 +155,32 @@ type Run {
   }
   claim every cutoff, _ in @cut_off_waits {
     ended_a_wait(cutoff, @timeline.offers, @skips) or any _, hold in @holds {
-      @situation.ended_a_hold(cutoff, hold) and hold.starts < hold.ends
+      @request.situation.ended_a_hold(cutoff, hold) and hold.starts < hold.ends
     }
   }
   // A visit is stopped, and later resumed, only where a limit has run out.
   claim every (party, visit) in @stopped.items() {
-    is_late(
-      @situation,
-      @directory,
-      party,
-      visit,
-      if @ignores_limits { @ended } else { @agenda.now },
-    )
+    is_late(@request, party, visit, if @ignores_limits { @ended } else { @agenda.now })
   }
   claim every party: Id {
     if @ignores_limits and @visits.get(party) is some(visit) {
-      is_late(@situation, @directory, party, visit, @ended)
+      is_late(@request, party, visit, @ended)
     }
   }
   claim @ignores_limits
     or if @fallback is some(fallback) {
-      fallback.chain is not none and @situation.is_true_fallback(fallback)
+      fallback.chain is not none and @request.situation.is_true_fallback(fallback)
     }
   claim @ignores_limits or every skip in @skips {
     if skip.why == :passed_over and not skip.chain.has_member {
-      @situation.is_true_fallback(Fallback { name: skip.name, chain: skip.chain })
+      @request.situation.is_true_fallback(Fallback { name: skip.name, chain: skip.chain })
         and skip.chain.last.at <= @agenda.now
     }
   }
   claim every person, flag in @unreachable {
     @ignores_limits
       and flag.person == person
-      and @situation.is_true_flag(flag)
+      and @request.situation.is_true_flag(flag)
       and not @timeline.has(person)
       and is_blamed(flag, @timeline.offers, @skips, @cut_off_waits, @ended)
   }
@@ -215,16 +205,9 @@ internal data Unfolded {
 }
 
 // Returns all that happens if nobody answers.
-internal fn unfold(
-  directory: Directory,
-  item: Item,
-  recipient: Id,
-  schedule: Schedule,
-  causes: SideTable<Id, Cause>,
-  situation: ProofOnly<Situation>,
-) -> Unfolded {
-  proved require describes(situation, directory, schedule, causes) and situation.item == item
-  proved require directory.parties.get(Int(recipient))?.name == item.to
+internal fn unfold(request: Request) -> Unfolded {
+  spec situation = request.situation
+  spec item = request.item
 
   claim never panics except [out_of_steps]
   claim 0s <= result.ends <= item.limit and result.ending is not :accepted(_)
@@ -252,10 +235,10 @@ internal fn unfold(
   claim ends_with_the_last(result.timeline.offers, result.holds, result.ends)
   claim situation.leaves_nobody_out(result.timeline.offers, result.unreachable)
 
-  var run = play(directory, item, recipient, schedule, causes, situation, ignores_limits: false)
+  var run = play(request, ignores_limits: false)
   prove run.agenda.ends_by(item.limit)
   prove run.agenda.now == 0s or not run.agenda.ends_by(run.agenda.now - 1us)
-  ending = run.ending(item, recipient)
+  ending = run.ending()
   ends = run.agenda.now
 
   holds = run.holds.values().filter(hold => hold.starts < hold.ends)
@@ -277,18 +260,18 @@ internal fn unfold(
 
   // Resuming finds everyone, unless it matters by which way, or when, the item comes to a party.
   // Its flags blame the right limit too, unless there are several that stopped the item.
-  plays_again = schedule.has_changes() or directory.asks_why_items_arrive()
+  plays_again = request.schedule.has_changes() or request.directory.asks_why_items_arrive()
   expiries: Expiries? = if plays_again or run.stops.has_several_limits() {
     Expiries.of(run.timeline.offers, run.skips, run.cut_off_waits)
   } else {
     none
   }
 
-  finder = expiries.map(_ => StopFinder(directory, run.was_visited, run.stops))
+  finder = expiries.map(_ => StopFinder(request.directory, run.was_visited, run.stops))
 
   // It goes by the statuses at the plan's end, so with changes the second pass takes its place.
   run.ignore_limits()
-  if expiries is none or not schedule.has_changes() {
+  if expiries is none or not request.schedule.has_changes() {
     run.finder = finder
     run.flag_the_skipped()
     run.resume_stopped()
@@ -296,12 +279,11 @@ internal fn unfold(
   }
 
   if plays_again and expiries is some(expired) {
-    unlimited =
-      play(directory, item, recipient, schedule, causes, situation, ignores_limits: true, finder)
+    unlimited = play(request, ignores_limits: true, finder)
     run.flag_the_rest(unlimited, expired)
-    proof nobody_is_left_out(unlimited, recipient, run.timeline.offers, run.unreachable.values())
+    proof nobody_is_left_out(unlimited, run.timeline.offers, run.unreachable.values())
   } else {
-    proof nobody_is_left_out(run, recipient, run.timeline.offers, run.unreachable.values())
+    proof nobody_is_left_out(run, run.timeline.offers, run.unreachable.values())
   }
 
   unreachable = run.unreachable.values()
@@ -312,32 +294,18 @@ internal fn unfold(
   Unfolded { timeline: run.timeline, skips: run.skips, holds, ending, ends, unreachable }
 }
 
-fn play(
-  directory: Directory,
-  item: Item,
-  recipient: Id,
-  schedule: Schedule,
-  causes: SideTable<Id, Cause>,
-  situation: ProofOnly<Situation>,
-  ignores_limits: Bool,
-  take finder: StopFinder? = none,
-) -> Run {
-  proved require describes(situation, directory, schedule, causes) and situation.item == item
-  proved require directory.parties.get(Int(recipient))?.name == item.to
-
+fn play(request: Request, ignores_limits: Bool, take finder: StopFinder? = none) -> Run {
   claim never panics except [out_of_steps]
   claim result.is_idle() and result.outlasts_offers()
-  claim identical(result.situation, situation) and result.ignores_limits == ignores_limits
-  claim identical(result.directory, directory) and result.was_visited[recipient]
+  claim identical(result.request, request) and result.ignores_limits == ignores_limits
+  claim result.was_visited[request.recipient]
   claim if ignores_limits {
     result.stopped.size == 0 and result.timeline.offers.size == 0 and result.skips.size == 0
   }
 
+  directory = request.directory
   var run = Run {
-    directory,
-    schedule,
-    causes,
-    sender: item.from,
+    request,
     links: Links(directory.link_count),
     is_cut_short: SideTable<Id, Bool>.filled(directory.parties, false),
     was_visited: SideTable<Id, Bool>.filled(directory.parties, false),
@@ -347,19 +315,18 @@ fn play(
     has_held: SideTable<Id, Bool>.filled(directory.parties, false),
     finder,
     ignores_limits,
-    situation,
   }
 
-  chain = Chain.start(item)
-  run.arrive(recipient, Visit { chain, origin: none, may_fall_back: true })
+  chain = Chain.start(request.item)
+  run.arrive(request.recipient, Visit { chain, origin: none, may_fall_back: true })
   run.finish_agenda()
   run
 }
 
-fn Run.ending(self, item: Item, recipient: Id) -> Ending {
-  proved require not @ignores_limits and @situation.item == item
-  proved require @directory.parties.get(Int(recipient))?.name == item.to
+fn Run.ending(self) -> Ending {
+  proved require not @ignores_limits
 
+  item = @request.item
   if @fallback is some(fallback)
       and fallback.chain is some(chain)
       and @has_time(chain.last.cutoff.at) {
@@ -368,7 +335,7 @@ fn Run.ending(self, item: Item, recipient: Id) -> Ending {
 
   if @go_back() is some(fallback) { return :fallback(fallback) }
   if item.fallback is some(name) { return :fallback(Fallback { name, chain: none }) }
-  if @way_back(item, recipient) is some(fallback) { return :fallback(fallback) }
+  if @way_back() is some(fallback) { return :fallback(fallback) }
   :failed(if @agenda.now >= item.limit { :out_of_time } else { :nobody_left })
 }
 
@@ -445,7 +412,7 @@ fn Run.resume_stopped(edit self) {
 
 // Flags whoever has neither an offer nor a flag yet, and is reached in the run without limits.
 fn Run.flag_the_rest(edit self, unlimited: Run, take expiries: Expiries) {
-  proved require @ignores_limits and identical(unlimited.situation, @situation)
+  proved require @ignores_limits and identical(unlimited.request, @request)
   proved require @explains(expiries)
 
   claim never panics
@@ -453,7 +420,7 @@ fn Run.flag_the_rest(edit self, unlimited: Run, take expiries: Expiries) {
     @timeline.has(person) or @unreachable.has(person)
   }
 
-  if not @schedule.has_changes() {
+  if not @request.schedule.has_changes() {
     for person, found in unlimited.unreachable {
       invariant every name, _ in unlimited.unreachable {
         _rest.has(name) or @timeline.has(name) or @unreachable.has(name)
@@ -503,9 +470,8 @@ fn Run.finish_agenda(edit self) {
 }
 
 fn Run.arrive(edit self, party: Id, take visit: Visit) {
-  proved require is_at(@situation, @directory, party, visit, @agenda.now)
-    and @is_now(visit.chain.last)
-  proved require has_visited_before(@directory, @was_visited, visit.chain)
+  proved require is_at(@request, party, visit, @agenda.now) and @is_now(visit.chain.last)
+  proved require has_visited_before(@request, @was_visited, visit.chain)
   proved require visit.next_member == 0 and visit.next_route == 0 and visit.cause is none
   proved require @visits.get(party) is none and @acting == visit.origin?.party
   proved require if visit.origin is some(origin) {
@@ -521,7 +487,7 @@ fn Run.arrive(edit self, party: Id, take visit: Visit) {
 
   @is_cut_short[party] = false
   var ready = @agenda.now
-  if @directory.parties[party].kind is :person(ringing) {
+  if @request.party(party).kind is :person(ringing) {
     (visit.cause, ready) = @try_person(party, ringing, visit.chain)
   }
 
@@ -537,12 +503,12 @@ fn Run.arrive(edit self, party: Id, take visit: Visit) {
 // Offers the item if the person can have it. Returns their cause, unless they're to be interrupted,
 // and when their rules apply.
 fn Run.try_person(edit self, party: Id, ringing: Ringing, chain: Chain) -> (Cause?, Duration) {
-  proved require leads_to(@situation, @directory, party, chain) and @is_now(chain.last)
-  proved require @directory.parties[party].kind == :person(ringing)
+  proved require @request.leads_to(party, chain) and @is_now(chain.last)
+  proved require @request.party(party).kind == :person(ringing)
 
   claim never panics
   claim if @ignores_limits { identical(@timeline, old @timeline) and @skips == old @skips }
-  claim if @situation.is_free(chain.last.name, @agenda.now) {
+  claim if @request.situation.is_free(chain.last.name, @agenda.now) {
     @timeline.has(chain.last.name)
       or @unreachable.has(chain.last.name)
       or had_too_little(chain.last.name, @skips)
@@ -552,18 +518,16 @@ fn Run.try_person(edit self, party: Id, ringing: Ringing, chain: Chain) -> (Caus
     @timeline.offers[index].ends == result.1
   }
 
-  claim if result.0 is some(cause) { cause == @situation.cause(chain.last.name, @agenda.now) }
+  claim if result.0 is some(cause) {
+    cause == @request.situation.cause(chain.last.name, @agenda.now)
+  }
+
   claim @agenda.now <= result.1 and (@ignores_limits or result.1 <= chain.last.cutoff.at)
   claim @ignores_limits
     or result.1 == @agenda.now
     or any offer in @timeline.offers { offer.ends == result.1 }
 
-  proof person_has_own_cause(
-    @directory.roster,
-    Snapshot { presence: @situation.presence, at: @agenda.now },
-    chain.last.name,
-  )
-  cause = @cause_at(party, @agenda.now)
+  cause = @request.cause(party, @agenda.now)
   if cause != :unanswered {
     @skip(chain, if cause == :busy { :busy } else { :absent })
     return (cause, @agenda.now)
@@ -599,8 +563,11 @@ fn Run.ring(self, chain: Chain, rings_for: Span) -> (Duration, Outcome) {
   Hop { name, cutoff, .. } = chain.last
   rung_out = @agenda.now + rings_for
   ends = if @is_in_time(rung_out, cutoff.at) { rung_out } else { cutoff.at }
-  if @schedule.time_of(:refusal, name, @agenda.now, ends) is some(at) {
-    return (at, if @schedule.cause(name, at) == :unanswered { :declined } else { :interrupted })
+  if @request.schedule.time_of(:refusal, name, @agenda.now, ends) is some(at) {
+    return (
+      at,
+      if @request.schedule.cause(name, at) == :unanswered { :declined } else { :interrupted },
+    )
   }
 
   (ends, if ends < rung_out { :cut_off } else { :unanswered })
@@ -610,7 +577,7 @@ fn Run.ring(self, chain: Chain, rings_for: Span) -> (Duration, Outcome) {
 fn Run.flag(edit self, chain: Chain, cutoff: Cutoff) -> Bool {
   spec flag = Unreachable { person: chain.last.name, cutoff, chain }
 
-  proved require @ignores_limits and @situation.is_true_flag(flag)
+  proved require @ignores_limits and @request.situation.is_true_flag(flag)
   proved require is_blamed(flag, @timeline.offers, @skips, @cut_off_waits, @ended)
 
   person = chain.last.name
@@ -621,17 +588,17 @@ fn Run.flag(edit self, chain: Chain, cutoff: Cutoff) -> Bool {
 
 fn Run.skip(edit self, take chain: Chain, why: SkipReason) {
   proved require if why == :passed_over and not chain.has_member and not @ignores_limits {
-    @situation.is_true_fallback(Fallback { name: chain.last.name, chain })
+    @request.situation.is_true_fallback(Fallback { name: chain.last.name, chain })
       and chain.last.at <= @agenda.now
   }
 
   proved require if why == :in_progress and not @ignores_limits {
-    is_marked(@directory, @was_visited, chain.last.name)
-      and is_waited_for(chain, @directory, @rings_until, @waits_until)
+    @request.is_marked(@was_visited, chain.last.name)
+      and is_waited_for(chain, @request, @rings_until, @waits_until)
   }
 
   proved require if why == :too_little_time and not @ignores_limits {
-    chain.last.at == @agenda.now and @situation.leaves_too_little(chain)
+    chain.last.at == @agenda.now and @request.situation.leaves_too_little(chain)
   }
 
   if @ignores_limits { return }  // The plan lists only what does happen.
@@ -652,7 +619,7 @@ fn Run.step(edit self, party: Id) {
 
   hop = @visits.at(party).chain.last
   member = @find_member(party)
-  if @directory.parties[party].kind is :group(team) and @has_time(group_deadline(hop, team).at) {
+  if @request.party(party).kind is :group(team) and @has_time(group_deadline(hop, team).at) {
     if member is some(first) {
       @try_members(party, team, first)
       return @go_on(party)
@@ -669,7 +636,7 @@ fn Run.step(edit self, party: Id) {
       @try_awaited(party, team, first)
       return @go_on(party)
     }
-  } else if @directory.parties[party].kind is :group(team) and @visits.at(party).next_route == 0 {
+  } else if @request.party(party).kind is :group(team) and @visits.at(party).next_route == 0 {
     // The time for its members has just run out, since it hasn't begun its rules.
     @cut_off_members(party, team)
   }
@@ -681,7 +648,7 @@ fn Run.step(edit self, party: Id) {
     return @leave(party, was_stopped: true)
   }
 
-  match @directory.parties[party].routes[index].destination {
+  match @request.party(party).routes[index].destination {
     :party(target) => @forward(party, index, cause, target)
     :fallback(name) => {
       @fall_back(party, index, cause, name)
@@ -707,7 +674,7 @@ fn Run.go_on(edit self, party: Id, turn: Turn = :fresh) {
   claim if (old self).has_to_look(party)
       and old @waits_until[party] <= @agenda.now
       and (old @visits).is_alone(party)
-      and @directory.parties[party].kind is :group(_) {
+      and @request.party(party).kind is :group(_) {
     @work_left() < (old self).work_left()
   }
 
@@ -719,7 +686,7 @@ fn Run.go_on(edit self, party: Id, turn: Turn = :fresh) {
   claim if @visits.is_alone(party) { @agenda.reaches(old @waits_until[party]) }
 
   if not @visits.is_waiting(party) {
-    if @directory.parties[party].kind is :group(team) {
+    if @request.party(party).kind is :group(team) {
       @hold_on(party, team, @agenda.next_place(turn == :kept))
     }
 
@@ -738,7 +705,7 @@ fn Run.will_send(self, party: Id, at: Duration) -> Bool {
   claim never panics
 
   Visit { chain, cause, next_member, next_route, .. } = @visits.at(party)
-  Party { kind, routes, .. } = @directory.parties[party]
+  Party { kind, routes, .. } = @request.party(party)
   if kind is :group(team) and @is_in_time(at, group_deadline(chain.last, team).at) {
     if @member_from(party, next_member, at) < team.members.size { return true }
     if @unused_hold(party, team) is not none or @has_to_look(party) { return false }
@@ -747,32 +714,9 @@ fn Run.will_send(self, party: Id, at: Duration) -> Bool {
 
   @is_in_time(at, chain.last.cutoff.at)
     and next_route < routes.size
-    and routes.get(@route_from(party, next_route, cause else @cause_at(party, at), at))?.destination
-      is some(:party(_))
-}
-
-fn Run.cause_at(self, party: Id, at: Duration) -> Cause {
-  proved require Int(party) < @directory.parties.size
-
-  spec name = @directory.parties[party].name
-  claim never panics
-  claim result == @situation.cause(name, at)
-
-  if not @schedule.has_changes() {
-    proof causes_stay(@directory.roster, @situation.presence, name, at)
-    return @causes[party]
-  }
-
-  prove if @directory.parties[party].kind is :person(_) {
-    @situation.cause(name, at) == @situation.presence.cause(name, at)
-  } by {
-    person_has_own_cause(@directory.roster, Snapshot { presence: @situation.presence, at }, name)
-  }
-
-  match @directory.parties[party].kind {
-    :person(_) => @schedule.cause(@directory.parties[party].name, at)
-    :group(_) => group_cause(@directory, @schedule, party, at)
-  }
+    and routes.get(
+      @route_from(party, next_route, cause else @request.cause(party, at), at)
+    )?.destination is some(:party(_))
 }
 
 // Nothing starts at the instant that its limit runs out.
@@ -790,7 +734,7 @@ fn Run.has_time_for(self, ringing: Ringing, cutoff: Cutoff) -> Bool {
 // Members who are tried together all get the item before any of them can forward it, so that each
 // is tried as a member, and not as someone's stand-in.
 fn Run.try_members(edit self, party: Id, team: Team, first: Size) {
-  proved require @is_acting(party) and @directory.parties[party].kind == :group(team)
+  proved require @is_acting(party) and @request.party(party).kind == :group(team)
   proved require @is_next_member(party, first)
   proved require @has_time(group_deadline(@visits.at(party).chain.last, team).at)
 
@@ -809,7 +753,7 @@ fn Run.try_members(edit self, party: Id, team: Team, first: Size) {
 
     member = team.members[index]
     chain = @chain_to(party, member.party, :member, deadline)
-    proof membership_is_a_step(@situation, @directory, party, member, from, chain.last, @agenda.now)
+    proof membership_is_a_step(@request, party, member, from, chain.last, @agenda.now)
     @follow_link(Origin { party, link: member.link }, member.party, chain, may_fall_back: false)
     @visits.move_on(party, index + 1, @visits.at(party).next_route)
     if team.order == :in_turn { return }
@@ -821,23 +765,22 @@ fn Run.forward(edit self, party: Id, index: Size, cause: Cause, target: Id) {
   proved require @is_acting(party)
     and @is_next_route(party, index, cause)
     and not @queues.has(party)
-  proved require @directory.parties[party].routes[index].destination == :party(target)
+  proved require @request.party(party).routes[index].destination == :party(target)
   proved require @has_time(@visits.at(party).chain.last.cutoff.at)
 
   claim never panics except [out_of_steps]
   claim @follows(old self) and @keeps_acting(old self)
   claim @work_left() < (old self).work_left()
 
-  routes = @directory.parties[party].routes
+  routes = @request.party(party).routes
   route = routes[index]
   deadline = rule_deadline(@visits.at(party).chain.last, route, index, @agenda.now)
   may_fall_back = @visits.at(party).may_fall_back
     and @route_from(party, index + 1, cause, @agenda.now) >= routes.size
-  proof next_rule_is_in_force(@situation, @directory, @was_visited, party, @visits.at(party), cause)
+  proof next_rule_is_in_force(@request, @was_visited, party, @visits.at(party), cause)
   chain = @chain_to(party, target, reason_for(cause), deadline)
   proof rule_is_a_step(
-    @situation,
-    @directory,
+    @request,
     party,
     index,
     cause,
@@ -853,7 +796,7 @@ fn Run.forward(edit self, party: Id, index: Size, cause: Cause, target: Id) {
 // The rule's link stays open, so that it ends the list for each later visit too.
 fn Run.fall_back(edit self, party: Id, index: Size, cause: Cause, name: Str) {
   proved require @is_acting(party) and @is_next_route(party, index, cause)
-  proved require @directory.parties[party].routes[index].destination == :fallback(name)
+  proved require @request.party(party).routes[index].destination == :fallback(name)
   proved require @has_time(@visits.at(party).chain.last.cutoff.at)
 
   claim never panics
@@ -862,10 +805,10 @@ fn Run.fall_back(edit self, party: Id, index: Size, cause: Cause, name: Str) {
   chain = visit.chain.extended(name, reason_for(cause), @agenda.now, visit.chain.last.cutoff)
   proof has_member_is_true(visit.chain)
   prove if not @ignores_limits and not visit.chain.has_member {
-    @situation.is_true_fallback(Fallback { name, chain })
+    @request.situation.is_true_fallback(Fallback { name, chain })
   } by {
-    next_rule_is_in_force(@situation, @directory, @was_visited, party, visit, cause)
-    fallback_is_true(@situation, @directory, party, index, cause, visit.chain, chain)
+    next_rule_is_in_force(@request, @was_visited, party, visit, cause)
+    fallback_is_true(@request, party, index, cause, visit.chain, chain)
   }
 
   if visit.may_fall_back {
@@ -886,10 +829,10 @@ fn Run.find_member(edit self, party: Id) -> Size? {
   claim if result is some(index) {
     @is_next_member(party, index)
   } else {
-    has_no_members_left(@directory.parties[party], @visits.at(party))
+    has_no_members_left(@request.party(party), @visits.at(party))
   }
 
-  :group(team) = @directory.parties[party].kind else return none
+  :group(team) = @request.party(party).kind else return none
   Visit { next_member, next_route, .. } = @visits.at(party)
   index = @member_from(party, next_member, @agenda.now)
   if index > next_member {
@@ -907,8 +850,8 @@ fn Run.is_hurried(self) -> Bool { not @ignores_limits and @last_short_skip == @a
 // A visit that passes a link which a limit cut short is cut short too, so that the way to it stays
 // open for one that has more time.
 fn Run.pass_members(edit self, party: Id, members: [Member]) {
-  proved require Int(party) < @directory.parties.size
-  proved require every member in members { member.link < @directory.link_count }
+  proved require @request.has(party)
+  proved require every member in members { member.link < @request.directory.link_count }
 
   claim never panics
 
@@ -921,10 +864,10 @@ fn Run.pass_members(edit self, party: Id, members: [Member]) {
 fn Run.member_from(self, party: Id, start: Size, at: Duration) -> Size {
   proved require @visits.get(party) is not none and at >= 0s
 
-  spec members = @directory.parties[party].members()
+  spec members = @request.party(party).members()
   claim never panics
   claim result >= start
-    and if @directory.parties[party].kind is :group(team) and members.get(result) is some(member) {
+    and if @request.party(party).kind is :group(team) and members.get(result) is some(member) {
       @links.is_open(member.link, at, member_deadline(@visits.at(party).chain.last, team, at).at)
     }
 
@@ -932,7 +875,7 @@ fn Run.member_from(self, party: Id, start: Size, at: Duration) -> Size {
     passed < members.size and @was_visited[members[passed].party]
   }
 
-  :group(team) = @directory.parties[party].kind else return start
+  :group(team) = @request.party(party).kind else return start
   until = member_deadline(@visits.at(party).chain.last, team, at).at
   var index = start
   while index < team.members.size and not @links.is_open(team.members[index].link, at, until) {
@@ -953,18 +896,18 @@ fn Run.find_route(edit self, party: Id) -> (Size, Cause)? {
   claim if result is some((index, cause)) {
     @is_next_route(party, index, cause)
   } else {
-    has_no_rules_left(@situation, @directory.parties[party], @visits.at(party))
+    has_no_rules_left(@request.situation, @request.party(party), @visits.at(party))
   }
 
   Visit { cause: kept, next_member, next_route, .. } = @visits.at(party)
-  count = @directory.parties[party].routes.size
+  count = @request.party(party).routes.size
   if next_route >= count { return none }
 
-  cause = kept else @cause_at(party, @agenda.now)
+  cause = kept else @request.cause(party, @agenda.now)
   if kept is none { @visits.set_cause(party, cause) }
   index = @route_from(party, next_route, cause, @agenda.now)
   if index > next_route {
-    @pass_routes(party, @directory.parties[party].routes[next_route..index], cause)
+    @pass_routes(party, @request.party(party).routes[next_route..index], cause)
     @visits.move_on(party, next_member, index)
   }
 
@@ -974,15 +917,14 @@ fn Run.find_route(edit self, party: Id) -> (Size, Cause)? {
 // Does the same as `pass_members`, for the rules that apply.
 fn Run.pass_routes(edit self, party: Id, routes: [Route], cause: Cause) {
   proved require @visits.get(party) is not none
-  proved require every route in routes { route.has_links_below(@directory.link_count) }
+  proved require every route in routes { route.has_links_below(@request.directory.link_count) }
 
   claim never panics
 
   if not @is_hurried() { return }
   visit = @visits.at(party)
   for route in routes {
-    if not @is_closed_to(visit, route)
-        and route.rule.applies(cause, @sender, visit.chain.last.reason) {
+    if not @is_closed_to(visit, route) and @request.applies(route, cause, visit.chain.last.reason) {
       @is_cut_short[party] = true
     }
   }
@@ -995,26 +937,25 @@ fn Run.route_from(self, party: Id, start: Size, cause: Cause, at: Duration) -> S
 
   spec hop = @visits.at(party).chain.last
   claim never panics
-  claim start <= result <= max(start, @directory.parties[party].routes.size)
-    and if @directory.parties[party].routes.get(result) is some(route) {
+  claim start <= result <= max(start, @request.party(party).routes.size)
+    and if @request.party(party).routes.get(result) is some(route) {
       @may_follow(@visits.at(party), route, result, at)
-        and @situation.applies(route.rule, cause, hop.reason)
+        and @request.situation.applies(route.rule, cause, hop.reason)
     }
 
-  claim every index, route in @directory.parties[party].routes {
+  claim every index, route in @request.party(party).routes {
     if start <= index < result {
-      is_behind(@situation, @was_visited, route, cause, hop.reason)
+      is_behind(@request.situation, @was_visited, route, cause, hop.reason)
     }
   }
 
-  routes = @directory.parties[party].routes
+  routes = @request.party(party).routes
   visit = @visits.at(party)
   reason = visit.chain.last.reason
-  proof rules_apply_alike(@situation, routes, cause, reason)
   var index = start
   while index < routes.size
       and not (@may_follow(visit, routes[index], index, at)
-        and routes[index].rule.applies(cause, @sender, reason)) {
+        and @request.applies(routes[index], cause, reason)) {
     index += 1
   }
 
@@ -1023,7 +964,7 @@ fn Run.route_from(self, party: Id, start: Size, cause: Cause, at: Duration) -> S
 
 // What a way beneath no member has done with a rule counts against one beneath a member too.
 fn Run.may_follow(self, visit: Visit, route: Route, index: Size, at: Duration) -> Bool {
-  proved require route.has_links_below(@directory.link_count)
+  proved require route.has_links_below(@request.directory.link_count)
 
   if @is_closed_to(visit, route) { return false }
   until = rule_deadline(visit.chain.last, route, index, at).at
@@ -1032,16 +973,16 @@ fn Run.may_follow(self, visit: Visit, route: Route, index: Size, at: Duration) -
 }
 
 fn Run.is_closed_to(self, visit: Visit, route: Route) -> Bool {
-  proved require route.has_links_below(@directory.link_count)
+  proved require route.has_links_below(@request.directory.link_count)
 
   @links.closed[visit.link_for(route)] or (visit.chain.has_member and @links.closed[route.link])
 }
 
 fn Run.chain_to(self, party: Id, target: Id, reason: Reason, deadline: Deadline) -> Chain {
-  proved require @is_acting(party) and Int(target) < @directory.parties.size
+  proved require @is_acting(party) and @request.has(target)
 
   chain = @visits.at(party).chain
-  chain.extended(@directory.parties[target].name, reason, @agenda.now, deadline.cutoff(chain.last))
+  chain.extended(@request.party(target).name, reason, @agenda.now, deadline.cutoff(chain.last))
 }
 
 fn Run.follow_link(edit self, origin: Origin, target: Id, take chain: Chain, may_fall_back: Bool) {
@@ -1077,7 +1018,7 @@ fn Run.send(edit self, origin: Origin, target: Id, take chain: Chain, may_fall_b
     finder.follow(Step { from: origin.party, to: target, is_member: chain.last.reason == :member })
   }
 
-  proof one_more_step(@situation, @visits.at(origin.party).chain, chain)
+  proof one_more_step(@request.situation, @visits.at(origin.party).chain, chain)
   @arrive(target, Visit { chain, origin, may_fall_back })
   true
 }
@@ -1086,8 +1027,8 @@ fn Run.send(edit self, origin: Origin, target: Id, take chain: Chain, may_fall_b
 // but not past the chain's cutoff.
 fn Run.wait_for(edit self, party: Id, target: Id, take chain: Chain) {
   proved require @is_acting(party) and @was_visited.get(target) == true and @is_now(chain.last)
-  proved require chain.last.name == @directory.parties[target].name
-  proved require sender_of(chain) == @directory.parties[party].name
+  proved require chain.last.name == @request.party(target).name
+  proved require sender_of(chain) == @request.party(party).name
   proved require @is_within(party, chain.last)
 
   claim never panics
@@ -1105,18 +1046,18 @@ fn Run.wait_for(edit self, party: Id, target: Id, take chain: Chain) {
 
 // Returns why the party can't pass the item to the target just now.
 fn Run.obstacle(self, party: Id, target: Id) -> SkipReason? {
-  proved require @is_acting(party) and Int(target) < @directory.parties.size
+  proved require @is_acting(party) and @request.has(target)
 
   claim never panics
   claim if result is some(why) { @was_visited[target] and why is :circular | :in_progress }
   claim if result is none {
     @visits.get(target) is none and every hop in @visits.at(party).chain.all_hops() {
-      hop.name != @directory.parties[target].name
+      hop.name != @request.party(target).name
     }
   }
 
   if not @was_visited[target] { return none }  // This spares a long chain a search at every hop.
-  if @visits.at(party).chain.passes_through(@directory.parties[target].name) { return :circular }
+  if @visits.at(party).chain.passes_through(@request.party(target).name) { return :circular }
   if @visits.has(target) { :in_progress } else { none }
 }
 
@@ -1125,19 +1066,19 @@ fn Run.leave(edit self, party: Id, was_stopped: Bool) {
   proved require @is_acting(party) and @visits.is_alone(party)
   proved require @waits_until[party] <= @agenda.now and not @queues.has(party)
   proved require if was_stopped {
-    not @ignores_limits and is_late(@situation, @directory, party, @visits.at(party), @agenda.now)
+    not @ignores_limits and is_late(@request, party, @visits.at(party), @agenda.now)
   } else {
-    has_no_members_left(@directory.parties[party], @visits.at(party))
-      and has_no_rules_left(@situation, @directory.parties[party], @visits.at(party))
+    has_no_members_left(@request.party(party), @visits.at(party))
+      and has_no_rules_left(@request.situation, @request.party(party), @visits.at(party))
   }
 
   claim never panics except [out_of_steps]
   claim @acting is none and @follows(old self)
   claim @work_left() <= (old self).work_left()
 
-  prove was_stopped or is_done(@situation, @directory, @was_visited, party) by {
+  prove was_stopped or is_done(@request, @was_visited, party) by {
     if not was_stopped {
-      nothing_left_is_done(@situation, @directory, @was_visited, party, @visits.at(party))
+      nothing_left_is_done(@request, @was_visited, party, @visits.at(party))
     }
   }
 

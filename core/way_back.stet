@@ -7,49 +7,49 @@ part of unfold
 
 // Returns a fallback that was passed over beneath no member, by the shortest way there that has no
 // limits or members. All of its steps are taken now.
-fn Run.way_back(self, item: Item, recipient: Id) -> Fallback? {
-  proved require not @ignores_limits and @situation.item == item
-  proved require @directory.parties.get(Int(recipient))?.name == item.to
+fn Run.way_back(self) -> Fallback? {
+  proved require not @ignores_limits
 
   claim never panics
   claim if result is some(fallback) { @can_take_it(fallback) }
 
+  Request { item, recipient, .. } = @request
   if item.limit < forever or @agenda.now >= forever { return none }
   passed = @passed_fallbacks()
   if passed.is_empty() { return none }
 
   var ways = Deque<(Id, Chain)>()
-  var is_reached = SideTable<Id, Bool>.filled(@directory.parties, false)
-  var is_taken = List.filled(@directory.link_count, false)
+  var is_reached = SideTable<Id, Bool>.filled(@request.directory.parties, false)
+  var is_taken = List.filled(@request.directory.link_count, false)
   ways.push_back((recipient, Chain.start(item)))
   is_reached[recipient] = true
   while ways.pop_front() is some((party, chain)) {
-    invariant is_reached.size == @directory.parties.size and is_taken.size == @directory.link_count
+    invariant is_reached.size == @request.directory.parties.size
+      and is_taken.size == @request.directory.link_count
     invariant every (id, way) in ways.items() {
-      @is_unlimited_way(id, way) and is_all_marked(@directory, is_reached, way)
+      @is_unlimited_way(id, way) and is_all_marked(@request, is_reached, way)
     }
 
     decreases ways.size + is_taken.count(is_so => not is_so)
 
     spec work = ways.size + is_taken.count(is_so => not is_so)
-    cause = @cause_at(party, @agenda.now)
-    routes = @directory.parties[party].routes
-    proof rules_apply_alike(@situation, routes, cause, chain.last.reason)
+    cause = @request.cause(party, @agenda.now)
+    routes = @request.party(party).routes
     for index, route in routes {
-      invariant is_reached.size == @directory.parties.size
-        and is_taken.size == @directory.link_count
+      invariant is_reached.size == @request.directory.parties.size
+        and is_taken.size == @request.directory.link_count
       invariant ways.size + is_taken.count(is_so => not is_so) == work
-      invariant is_all_marked(@directory, is_reached, chain) and every (id, way) in ways.items() {
-        @is_unlimited_way(id, way) and is_all_marked(@directory, is_reached, way)
+      invariant is_all_marked(@request, is_reached, chain) and every (id, way) in ways.items() {
+        @is_unlimited_way(id, way) and is_all_marked(@request, is_reached, way)
       }
 
       invariant every earlier in routes[..index] {
         earlier.destination is :party(_)
-          or not @situation.applies(earlier.rule, cause, chain.last.reason)
+          or not @request.situation.applies(earlier.rule, cause, chain.last.reason)
       }
 
-      if not route.rule.applies(cause, @sender, chain.last.reason) { continue }
-      prove @situation.is_in_force(chain.last.name, index, cause, chain.last.reason)
+      if not @request.applies(route, cause, chain.last.reason) { continue }
+      prove @request.situation.is_in_force(chain.last.name, index, cause, chain.last.reason)
       match route.destination {
         :fallback(name) => {
           if not passed.has(name) { break }
@@ -57,9 +57,7 @@ fn Run.way_back(self, item: Item, recipient: Id) -> Fallback? {
         }
         :party(target) => {
           if route.rule.limit < forever or is_taken[route.link] { continue }
-          if is_reached[target] and chain.passes_through(@directory.parties[target].name) {
-            continue
-          }
+          if is_reached[target] and chain.passes_through(@request.party(target).name) { continue }
 
           longer = @next_step(party, chain, index, cause, target)
           (is_taken[route.link], is_reached[target]) = (true, true)
@@ -84,31 +82,29 @@ fn Run.passed_fallbacks(self) -> Set<Text> {
 
 fn Run.next_step(self, party: Id, chain: Chain, index: Size, cause: Cause, target: Id) -> Chain {
   proved require @is_due(party, chain, index, cause)
-  proved require @directory.parties[party].routes.get(index) is some(route)
+  proved require @request.party(party).routes.get(index) is some(route)
     and route.destination == :party(target)
     and route.rule.limit == forever
-  proved require every hop in chain.all_hops() { hop.name != @directory.parties[target].name }
+  proved require every hop in chain.all_hops() { hop.name != @request.party(target).name }
 
   claim never panics
   claim @is_unlimited_way(target, result) and result.all_hops() == chain.all_hops() + [result.last]
 
-  name = @directory.parties[target].name
+  name = @request.party(target).name
   longer = chain.extended(name, reason_for(cause), @agenda.now, chain.last.cutoff)
-  proof rule_is_a_step(
-    @situation, @directory, party, index, cause, chain.last, longer.last, @agenda.now,
-  )
-  proof one_more_step(@situation, chain, longer)
+  proof rule_is_a_step(@request, party, index, cause, chain.last, longer.last, @agenda.now)
+  proof one_more_step(@request.situation, chain, longer)
   longer
 }
 
 fn Run.last_step(self, party: Id, chain: Chain, index: Size, cause: Cause, name: Str) -> Fallback {
   proved require @is_due(party, chain, index, cause)
-  proved require @directory.parties[party].routes.get(index)?.destination == :fallback(name)
+  proved require @request.party(party).routes.get(index)?.destination == :fallback(name)
 
   claim never panics
   claim @can_take_it(result)
 
   longer = chain.extended(name, reason_for(cause), @agenda.now, chain.last.cutoff)
-  proof fallback_is_true(@situation, @directory, party, index, cause, chain, longer)
+  proof fallback_is_true(@request, party, index, cause, chain, longer)
   Fallback { name, chain: longer }
 }

@@ -16,48 +16,38 @@ spec fn has_no_rules_left(situation: Situation, party: Party, visit: Visit) -> B
 }
 
 // All that the visit has left to try is under a limit that has run out by this time.
-spec fn is_late(
-  situation: Situation,
-  directory: Directory,
-  party: Id,
-  visit: Visit,
-  time: Duration,
-) -> Bool {
-  owner = directory.parties.get(Int(party)) else return false
+spec fn is_late(request: Request, party: Id, visit: Visit, time: Duration) -> Bool {
+  owner = request.directory.parties.get(Int(party)) else return false
   hop = visit.chain.last
   hop.cutoff.at <= time
-    or (has_no_rules_left(situation, owner, visit)
+    or (has_no_rules_left(request.situation, owner, visit)
       and owner.kind is :group(team)
       and hop.at + team.limit <= time)
 }
 
 // The item has been to everyone that this party always leads to.
-spec fn is_done(
-  situation: Situation,
-  directory: Directory,
-  was_visited: SideTable<Id, Bool>,
-  party: Id,
-) -> Bool {
-  directory.parties.get(Int(party)) is some(owner) and every name: Text {
-    if situation.always_leads(owner.name, name) { is_marked(directory, was_visited, name) }
+spec fn is_done(request: Request, was_visited: SideTable<Id, Bool>, party: Id) -> Bool {
+  request.directory.parties.get(Int(party)) is some(owner) and every name: Text {
+    if request.situation.always_leads(owner.name, name) { request.is_marked(was_visited, name) }
   }
 }
 
 proof fn nothing_left_is_done(
-  situation: Situation,
-  directory: Directory,
+  request: Request,
   was_visited: SideTable<Id, Bool>,
   party: Id,
   visit: Visit,
 ) {
-  require identical(situation.roster, directory.roster)
-    and directory.parties.get(Int(party))?.name == visit.chain.last.name
-  require has_visited(situation, directory, was_visited, party, visit)
-  require if visit.cause is some(cause) { situation.has_had(visit.chain.last, cause, forever) }
-  require has_no_members_left(directory.parties[party], visit)
-    and has_no_rules_left(situation, directory.parties[party], visit)
+  require request.directory.parties.get(Int(party))?.name == visit.chain.last.name
+  require has_visited(request, was_visited, party, visit)
+  require if visit.cause is some(cause) {
+    request.situation.has_had(visit.chain.last, cause, forever)
+  }
 
-  claim is_done(situation, directory, was_visited, party)
+  require has_no_members_left(request.party(party), visit)
+    and has_no_rules_left(request.situation, request.party(party), visit)
+
+  claim is_done(request, was_visited, party)
 }
 
 spec fn had_too_little(name: Str, skips: [Skip]) -> Bool {
@@ -65,38 +55,35 @@ spec fn had_too_little(name: Str, skips: [Skip]) -> Bool {
 }
 
 // No visit is going on, and none is still to be taken up.
-spec fn Run.is_over(self, recipient: Id) -> Bool {
-  @is_idle()
-    and @stopped.size == 0
-    and @was_visited.get(recipient) == true
-    and @directory.parties.get(Int(recipient))?.name == @situation.item.to
+spec fn Run.is_over(self) -> Bool {
+  @is_idle() and @stopped.size == 0 and @was_visited.get(@request.recipient) == true
 }
 
-proof fn sure_ways_are_visited(run: Run, recipient: Id, way: [Text], index: Int) {
-  require run.is_over(recipient) and run.situation.is_sure_way(way) and 0 <= index < way.size
+proof fn sure_ways_are_visited(run: Run, way: [Text], index: Int) {
+  require run.is_over() and run.request.situation.is_sure_way(way) and 0 <= index < way.size
   decreases index
 
-  claim is_marked(run.directory, run.was_visited, way[index])
+  claim run.request.is_marked(run.was_visited, way[index])
 
-  if index > 0 { sure_ways_are_visited(run, recipient, way, index - 1) }
+  if index > 0 { sure_ways_are_visited(run, way, index - 1) }
 }
 
-proof fn nobody_is_left_out(run: Run, recipient: Id, offers: [Offer], flags: [Unreachable]) {
-  require run.is_over(recipient) and every name: Text {
+proof fn nobody_is_left_out(run: Run, offers: [Offer], flags: [Unreachable]) {
+  require run.is_over() and every name: Text {
     if run.timeline.has(name) or run.unreachable.has(name) or had_too_little(name, run.skips) {
       offers.any(offer => offer.person == name) or flags.any(flag => flag.person == name)
     }
   }
 
-  claim run.situation.leaves_nobody_out(offers, flags)
+  claim run.request.situation.leaves_nobody_out(offers, flags)
 
   prove every way: List<Text> {
-    if run.situation.is_sure_way(way)
+    if run.request.situation.is_sure_way(way)
         and way.last() is some(name)
-        and run.situation.is_always_free(name) {
+        and run.request.situation.is_always_free(name) {
       run.timeline.has(name) or run.unreachable.has(name) or had_too_little(name, run.skips)
     }
   } by {
-    sure_ways_are_visited(run, recipient, way, way.size - 1)
+    sure_ways_are_visited(run, way, way.size - 1)
   }
 }

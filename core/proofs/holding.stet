@@ -11,9 +11,9 @@ spec fn tries_left(has_held: SideTable<Id, Bool>, queues: Map<Id, Queue>) -> Int
 }
 
 // The queue is of members of a group that has the item.
-spec fn is_queue_at(directory: Directory, visits: Visits, party: Id, queue: Queue) -> Bool {
+spec fn is_queue_at(request: Request, visits: Visits, party: Id, queue: Queue) -> Bool {
   visits.get(party) is not none
-    and directory.parties.get(Int(party)) is some(group)
+    and request.directory.parties.get(Int(party)) is some(group)
     and every awaited in queue.people { group.members().has(awaited.member) }
 }
 
@@ -44,5 +44,6 @@ spec fn last_chance(
 // What's done beneath this hop is over by the time that the party has to go on.
 spec fn Run.is_within(self, party: Id, hop: Hop) -> Bool {
   @ignores_limits
-    or (last_chance(@situation, @visits, @queues, party) is some(last) and hop.cutoff.at <= last)
+    or (last_chance(@request.situation, @visits, @queues, party) is some(last)
+      and hop.cutoff.at <= last)
 }

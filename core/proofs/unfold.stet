@@ -2,75 +2,34 @@
 
 part of unfold
 
-// The directory, the schedule and the causes are those of the situation.
-internal spec fn describes(
-  situation: Situation,
-  directory: Directory,
-  schedule: Schedule,
-  causes: SideTable<Id, Cause>,
-) -> Bool {
-  opaque
-
-  claim if result {
-    causes.size == directory.parties.size
-      and identical(situation.roster, directory.roster)
-      and identical(situation.presence, schedule.presence)
-  }
-
-  identical(situation.roster, directory.roster)
-    and identical(situation.presence, schedule.presence)
-    and causes.size == directory.parties.size
-    and every index, party in directory.parties {
-      causes.items[index] == situation.cause(party.name, 0s)
-    }
-}
-
-spec fn leads_to(situation: Situation, directory: Directory, party: Id, chain: Chain) -> Bool {
-  Int(party) < directory.parties.size
-    and chain.last.name == directory.parties[party].name
-    and 0s <= chain.last.at <= chain.last.cutoff.at <= situation.item.limit
-    and situation.is_true_way(chain.all_hops())
-}
-
 // The visit's chain has come to this party by now, and its cause is one that the party has had.
-spec fn is_at(
-  situation: Situation,
-  directory: Directory,
-  party: Id,
-  visit: Visit,
-  now: Duration,
-) -> Bool {
-  leads_to(situation, directory, party, visit.chain)
+spec fn is_at(request: Request, party: Id, visit: Visit, now: Duration) -> Bool {
+  request.leads_to(party, visit.chain)
     and visit.chain.last.at <= now
-    and (if visit.cause is some(cause) { situation.has_had(visit.chain.last, cause, now) })
+    and (if visit.cause is some(cause) { request.situation.has_had(visit.chain.last, cause, now) })
     and (if visit.may_fall_back { has_no_member(visit.chain.all_hops()) })
     and if visit.origin is some(origin) {
-      directory.destinations.get(origin.link) is some(:party(id)) and id == party
+      request.directory.destinations.get(origin.link) is some(:party(id)) and id == party
     }
-}
-
-spec fn is_marked(directory: Directory, was_visited: SideTable<Id, Bool>, name: Str) -> Bool {
-  directory.find(name) is some(id) and was_visited.get(id) == true
 }
 
 // The item has been to each party on the visit's chain, and to those whose links it has passed.
 spec fn has_visited(
-  situation: Situation,
-  directory: Directory,
+  request: Request,
   was_visited: SideTable<Id, Bool>,
   party: Id,
   visit: Visit,
 ) -> Bool {
-  owner = directory.parties.get(Int(party)) else return false
+  owner = request.directory.parties.get(Int(party)) else return false
   was_visited.get(party) == true
-    and (every hop in visit.chain.all_hops() { is_marked(directory, was_visited, hop.name) })
+    and (every hop in visit.chain.all_hops() { request.is_marked(was_visited, hop.name) })
     and (every index, member in owner.members() {
       if index < visit.next_member { was_visited.get(member.party) == true }
     })
     and every index, route in owner.routes {
       if index < visit.next_route {
         visit.cause is some(cause)
-          and is_behind(situation, was_visited, route, cause, visit.chain.last.reason)
+          and is_behind(request.situation, was_visited, route, cause, visit.chain.last.reason)
       }
     }
 }
@@ -89,25 +48,21 @@ spec fn is_behind(
 }
 
 // A link has never been followed or closed, unless it leads to a party that has had the item.
-spec fn lead_to_visited(
-  links: Links,
-  directory: Directory,
-  was_visited: SideTable<Id, Bool>,
-) -> Bool {
+spec fn lead_to_visited(links: Links, request: Request, was_visited: SideTable<Id, Bool>) -> Bool {
   every link, window in links.followed {
     (window.at < 0s and not links.closed[link])
-      or (directory.destinations.get(link) is some(:party(target))
+      or (request.directory.destinations.get(link) is some(:party(target))
         and was_visited.get(target) == true)
   }
 }
 
 spec fn has_visited_before(
-  directory: Directory,
+  request: Request,
   was_visited: SideTable<Id, Bool>,
   chain: Chain,
 ) -> Bool {
   every hop in chain.all_hops() {
-    hop.name == chain.last.name or is_marked(directory, was_visited, hop.name)
+    hop.name == chain.last.name or request.is_marked(was_visited, hop.name)
   }
 }
 
@@ -125,7 +80,7 @@ spec fn Run.outlasts_offers(self) -> Bool {
 spec fn Run.can_take_it(self, fallback: Fallback) -> Bool {
   fallback.chain is some(chain)
     and @has_time(chain.last.cutoff.at)
-    and @situation.is_true_fallback(fallback)
+    and @request.situation.is_true_fallback(fallback)
 }
 
 spec fn Run.is_acting(self, party: Id) -> Bool {
@@ -144,7 +99,7 @@ spec fn Run.is_now(self, hop: Hop) -> Bool {
 spec fn Run.is_next_member(self, party: Id, index: Int) -> Bool {
   @visits.get(party) is some(visit)
     and visit.next_member == index
-    and @directory.parties.get(Int(party))?.kind is some(:group(team))
+    and @request.directory.parties.get(Int(party))?.kind is some(:group(team))
     and team.members.get(index) is some(member)
     and @links.is_open(
       member.link,
@@ -157,21 +112,21 @@ spec fn Run.is_next_route(self, party: Id, index: Size, cause: Cause) -> Bool {
   @visits.get(party) is some(visit)
     and visit.next_route == index
     and visit.cause == cause
-    and @directory.parties.get(Int(party)) is some(owner)
+    and @request.directory.parties.get(Int(party)) is some(owner)
     and owner.routes.get(index) is some(route)
     and @may_follow(visit, route, index, @agenda.now)
-    and @situation.applies(route.rule, cause, visit.chain.last.reason)
+    and @request.situation.applies(route.rule, cause, visit.chain.last.reason)
 }
 
 // The acting party may send the item to the target now, by this chain.
 spec fn Run.may_send(self, origin: Origin, target: Id, chain: Chain, may_fall_back: Bool) -> Bool {
   @acting == origin.party
     and @visits.get(origin.party) is some(visit)
-    and @directory.parties.get(Int(target))?.name == chain.last.name
-    and @directory.destinations.get(origin.link) is some(:party(id))
+    and @request.directory.parties.get(Int(target))?.name == chain.last.name
+    and @request.directory.destinations.get(origin.link) is some(:party(id))
     and id == target
     and chain.all_hops() == visit.chain.all_hops() + [chain.last]
-    and @situation.is_step(visit.chain.last, chain.last)
+    and @request.situation.is_step(visit.chain.last, chain.last)
     and (if may_fall_back { visit.may_fall_back and chain.last.reason != :member })
     and chain.last.at <= @agenda.now
     and @is_now(chain.last)
@@ -248,16 +203,8 @@ spec fn Run.only_moves_on(self, earlier: Run, party: Id) -> Bool {
     }
 }
 
-proof fn rules_apply_alike(situation: Situation, routes: [Route], cause: Cause, reason: Reason) {
-  claim every route in routes {
-    route.rule.applies(cause, situation.item.from, reason)
-      == situation.applies(route.rule, cause, reason)
-  }
-}
-
 proof fn next_rule_is_in_force(
-  situation: Situation,
-  directory: Directory,
+  request: Request,
   was_visited: SideTable<Id, Bool>,
   party: Id,
   visit: Visit,
@@ -265,41 +212,38 @@ proof fn next_rule_is_in_force(
 ) {
   spec hop = visit.chain.last
 
-  require identical(situation.roster, directory.roster)
-    and directory.parties.get(Int(party))?.name == hop.name
-  require has_visited(situation, directory, was_visited, party, visit)
-  require directory.parties[party].routes.get(visit.next_route) is some(route)
+  require request.directory.parties.get(Int(party))?.name == hop.name
+  require has_visited(request, was_visited, party, visit)
+  require request.party(party).routes.get(visit.next_route) is some(route)
     and visit.cause == cause
-    and situation.applies(route.rule, cause, hop.reason)
+    and request.situation.applies(route.rule, cause, hop.reason)
 
-  claim situation.is_in_force(hop.name, visit.next_route, cause, hop.reason)
+  claim request.situation.is_in_force(hop.name, visit.next_route, cause, hop.reason)
 }
 
 proof fn membership_is_a_step(
-  situation: Situation,
-  directory: Directory,
+  request: Request,
   party: Id,
   member: Member,
   from: Hop,
   to: Hop,
   now: Duration,
 ) {
-  require identical(situation.roster, directory.roster)
-    and directory.parties.get(Int(party))?.name == from.name
+  require request.directory.parties.get(Int(party))?.name == from.name
   require 0s <= from.at <= min(now, from.cutoff.at)
     and to.at == min(now, to.cutoff.at)
     and to.reason == :member
-  require directory.parties[party].kind is :group(team)
+  require request.party(party).kind is :group(team)
     and team.members.has(member)
-    and to.name == directory.parties[member.party].name
+    and to.name == request.party(member.party).name
     and to.cutoff == from.cutoff.narrowed(member_deadline(from, team, now).cutoff(from))
 
-  claim situation.is_step(from, to) and to.cutoff.at <= situation.group_cutoff(from).at
+  claim request.situation.is_step(from, to)
+    and to.cutoff.at <= request.situation.group_cutoff(from).at
 }
 
 proof fn rule_is_a_step(
-  situation: Situation,
-  directory: Directory,
+  request: Request,
   party: Id,
   index: Size,
   cause: Cause,
@@ -307,24 +251,22 @@ proof fn rule_is_a_step(
   to: Hop,
   now: Duration,
 ) {
-  require identical(situation.roster, directory.roster)
-    and directory.parties.get(Int(party))?.name == from.name
+  require request.directory.parties.get(Int(party))?.name == from.name
   require 0s <= from.at <= min(now, from.cutoff.at)
     and to.at == min(now, to.cutoff.at)
     and to.reason == reason_for(cause)
-    and situation.has_had(from, cause, now)
-  require directory.parties[party].routes.get(index) is some(route)
+    and request.situation.has_had(from, cause, now)
+  require request.party(party).routes.get(index) is some(route)
     and route.destination is :party(target)
-    and to.name == directory.parties[target].name
-    and situation.is_in_force(from.name, index, cause, from.reason)
+    and to.name == request.party(target).name
+    and request.situation.is_in_force(from.name, index, cause, from.reason)
     and to.cutoff == from.cutoff.narrowed(rule_deadline(from, route, index, now).cutoff(from))
 
-  claim situation.is_step(from, to)
+  claim request.situation.is_step(from, to)
 }
 
 proof fn fallback_is_true(
-  situation: Situation,
-  directory: Directory,
+  request: Request,
   party: Id,
   index: Size,
   cause: Cause,
@@ -334,18 +276,17 @@ proof fn fallback_is_true(
   spec from = above.last
   spec to = chain.last
 
-  require identical(situation.roster, directory.roster)
-    and leads_to(situation, directory, party, above)
+  require request.leads_to(party, above)
   require has_no_member(above.all_hops()) and chain.all_hops() == above.all_hops() + [to]
   require from.at <= to.at < to.cutoff.at
     and to.cutoff == from.cutoff
     and to.reason == reason_for(cause)
-    and situation.has_had(from, cause, to.at)
-  require directory.parties[party].routes.get(index) is some(route)
+    and request.situation.has_had(from, cause, to.at)
+  require request.party(party).routes.get(index) is some(route)
     and route.destination == :fallback(to.name)
-    and situation.is_in_force(from.name, index, cause, from.reason)
+    and request.situation.is_in_force(from.name, index, cause, from.reason)
 
-  claim situation.is_true_fallback(Fallback { name: to.name, chain })
+  claim request.situation.is_true_fallback(Fallback { name: to.name, chain })
 }
 
 proof fn one_more_step(situation: Situation, chain: Chain, longer: Chain) {

@@ -17,8 +17,8 @@ spec fn was_offered_by(situation: Situation, skip: Skip, offers: [Offer]) -> Boo
 spec fn Run.has_to_wait(self, party: Id) -> Bool {
   any skip in @skips {
     skip.why == :in_progress
-      and was_offered_by(@situation, skip, @timeline.offers)
-      and sender_of(skip.chain) == @directory.parties.get(Int(party))?.name
+      and was_offered_by(@request.situation, skip, @timeline.offers)
+      and sender_of(skip.chain) == @request.directory.parties.get(Int(party))?.name
       and @agenda.now < skip.chain.last.cutoff.at
       and any offer in @timeline.offers { offer.person == skip.name and @agenda.now < offer.ends }
   }
@@ -27,15 +27,15 @@ spec fn Run.has_to_wait(self, party: Id) -> Bool {
 // Each party rings until their offer ends, or not at all.
 spec fn are_ring_times(
   rings_until: SideTable<Id, Duration>,
-  directory: Directory,
+  request: Request,
   offers: [Offer],
 ) -> Bool {
   (every offer in offers {
-    directory.find(offer.person) is some(id) and rings_until.get(id) == offer.ends
+    request.directory.find(offer.person) is some(id) and rings_until.get(id) == offer.ends
   })
     and every index, until in rings_until.items {
       until == 0s or any offer in offers {
-        directory.parties.get(index)?.name == offer.person and offer.ends == until
+        request.directory.parties.get(index)?.name == offer.person and offer.ends == until
       }
     }
 }
@@ -43,13 +43,13 @@ spec fn are_ring_times(
 // The chain's sender waits for as long as its last party rings, or until its cutoff.
 spec fn is_waited_for(
   chain: Chain,
-  directory: Directory,
+  request: Request,
   rings_until: SideTable<Id, Duration>,
   waits_until: SideTable<Id, Duration>,
 ) -> Bool {
-  target = directory.find(chain.last.name) else return false
+  target = request.directory.find(chain.last.name) else return false
   name = sender_of(chain) else return false
-  sender = directory.find(name) else return false
+  sender = request.directory.find(name) else return false
   rings_until.get(target) is some(rings)
     and waits_until.get(sender) is some(waits)
     and min(rings, chain.last.cutoff.at) <= waits
