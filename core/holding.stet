@@ -122,16 +122,13 @@ fn Run.try_awaited(edit self, party: Id, team: Team, first: Member) {
   claim @follows(old self) and @keeps_acting(old self)
   claim @work_left() <= (old self).work_left() + 2
 
-  spec from = @visits.at(party).chain.last
-  deadline = member_deadline(@visits.at(party).chain.last, team, @agenda.now)
   var member = first
   loop {
     invariant @follows(old self) and @keeps_acting(old self) and team.members.has(member)
     invariant @work_left() <= (old self).work_left()
     decreases @work_left()
 
-    chain = @chain_to(party, member.party, :member, deadline)
-    proof membership_is_a_step(@request, party, member, from, chain.last, @agenda.now)
+    chain = to_member(@request, party, team, @visits.at(party).chain, member, @agenda.now)
     _ = @send(Origin { party, link: member.link }, member.party, chain, may_fall_back: false)
     if team.order == :in_turn { return }
     member = @take_awaited(party) else return

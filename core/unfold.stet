@@ -30,6 +30,7 @@ import ./schedule { Schedule }
 import ./situation {
   Situation, could_still_take_it, ended_a_wait, forwarded_for, has_no_member, wastes_no_fallback,
 }
+import ./steps { by_rule, one_more_step, to_fallback, to_member }
 import ./stops { Step, StopFinder, Stops }
 import ./timeline { Timeline }
 import ./visits { Origin, Visit, Visits, none_is_beneath, someone_is_alone }
@@ -742,8 +743,6 @@ fn Run.try_members(edit self, party: Id, team: Team, first: Size) {
   claim @follows(old self) and @keeps_acting(old self)
   claim @work_left() < (old self).work_left()
 
-  spec from = @visits.at(party).chain.last
-  deadline = member_deadline(@visits.at(party).chain.last, team, @agenda.now)
   var index = first
   loop {
     invariant @follows(old self) and @keeps_acting(old self)
@@ -752,8 +751,7 @@ fn Run.try_members(edit self, party: Id, team: Team, first: Size) {
     decreases @work_left()
 
     member = team.members[index]
-    chain = @chain_to(party, member.party, :member, deadline)
-    proof membership_is_a_step(@request, party, member, from, chain.last, @agenda.now)
+    chain = to_member(@request, party, team, @visits.at(party).chain, member, @agenda.now)
     @follow_link(Origin { party, link: member.link }, member.party, chain, may_fall_back: false)
     @visits.move_on(party, index + 1, @visits.at(party).next_route)
     if team.order == :in_turn { return }
@@ -774,20 +772,10 @@ fn Run.forward(edit self, party: Id, index: Size, cause: Cause, target: Id) {
 
   routes = @request.party(party).routes
   route = routes[index]
-  deadline = rule_deadline(@visits.at(party).chain.last, route, index, @agenda.now)
   may_fall_back = @visits.at(party).may_fall_back
     and @route_from(party, index + 1, cause, @agenda.now) >= routes.size
   proof next_rule_is_in_force(@request, @was_visited, party, @visits.at(party), cause)
-  chain = @chain_to(party, target, reason_for(cause), deadline)
-  proof rule_is_a_step(
-    @request,
-    party,
-    index,
-    cause,
-    @visits.at(party).chain.last,
-    chain.last,
-    @agenda.now,
-  )
+  chain = by_rule(@request, party, @visits.at(party).chain, index, cause, target, @agenda.now)
   link = @visits.at(party).link_for(route)
   @follow_link(Origin { party, link }, target, chain, may_fall_back)
   @visits.move_on(party, @visits.at(party).next_member, index + 1)
@@ -802,15 +790,9 @@ fn Run.fall_back(edit self, party: Id, index: Size, cause: Cause, name: Str) {
   claim never panics
 
   visit = @visits.at(party)
-  chain = visit.chain.extended(name, reason_for(cause), @agenda.now, visit.chain.last.cutoff)
+  proof next_rule_is_in_force(@request, @was_visited, party, visit, cause)
   proof has_member_is_true(visit.chain)
-  prove if not @ignores_limits and not visit.chain.has_member {
-    @request.situation.is_true_fallback(Fallback { name, chain })
-  } by {
-    next_rule_is_in_force(@request, @was_visited, party, visit, cause)
-    fallback_is_true(@request, party, index, cause, visit.chain, chain)
-  }
-
+  chain = to_fallback(@request, party, visit.chain, index, cause, name, @agenda.now)
   if visit.may_fall_back {
     @fallback = Fallback { name, chain }
   } else {
@@ -976,13 +958,6 @@ fn Run.is_closed_to(self, visit: Visit, route: Route) -> Bool {
   proved require route.has_links_below(@request.directory.link_count)
 
   @links.closed[visit.link_for(route)] or (visit.chain.has_member and @links.closed[route.link])
-}
-
-fn Run.chain_to(self, party: Id, target: Id, reason: Reason, deadline: Deadline) -> Chain {
-  proved require @is_acting(party) and @request.has(target)
-
-  chain = @visits.at(party).chain
-  chain.extended(@request.party(target).name, reason, @agenda.now, deadline.cutoff(chain.last))
 }
 
 fn Run.follow_link(edit self, origin: Origin, target: Id, take chain: Chain, may_fall_back: Bool) {

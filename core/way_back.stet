@@ -53,13 +53,15 @@ fn Run.way_back(self) -> Fallback? {
       match route.destination {
         :fallback(name) => {
           if not passed.has(name) { break }
-          return @last_step(party, chain, index, cause, name)
+          way = to_fallback(@request, party, chain, index, cause, name, @agenda.now)
+          return Fallback { name, chain: way }
         }
         :party(target) => {
           if route.rule.limit < forever or is_taken[route.link] { continue }
           if is_reached[target] and chain.passes_through(@request.party(target).name) { continue }
 
-          longer = @next_step(party, chain, index, cause, target)
+          longer = by_rule(@request, party, chain, index, cause, target, @agenda.now)
+          proof one_more_step(@request.situation, chain, longer)
           (is_taken[route.link], is_reached[target]) = (true, true)
           ways.push_back((target, longer))
         }
@@ -78,33 +80,4 @@ fn Run.passed_fallbacks(self) -> Set<Text> {
   }
 
   names
-}
-
-fn Run.next_step(self, party: Id, chain: Chain, index: Size, cause: Cause, target: Id) -> Chain {
-  proved require @is_due(party, chain, index, cause)
-  proved require @request.party(party).routes.get(index) is some(route)
-    and route.destination == :party(target)
-    and route.rule.limit == forever
-  proved require every hop in chain.all_hops() { hop.name != @request.party(target).name }
-
-  claim never panics
-  claim @is_unlimited_way(target, result) and result.all_hops() == chain.all_hops() + [result.last]
-
-  name = @request.party(target).name
-  longer = chain.extended(name, reason_for(cause), @agenda.now, chain.last.cutoff)
-  proof rule_is_a_step(@request, party, index, cause, chain.last, longer.last, @agenda.now)
-  proof one_more_step(@request.situation, chain, longer)
-  longer
-}
-
-fn Run.last_step(self, party: Id, chain: Chain, index: Size, cause: Cause, name: Str) -> Fallback {
-  proved require @is_due(party, chain, index, cause)
-  proved require @request.party(party).routes.get(index)?.destination == :fallback(name)
-
-  claim never panics
-  claim @can_take_it(result)
-
-  longer = chain.extended(name, reason_for(cause), @agenda.now, chain.last.cutoff)
-  proof fallback_is_true(@request, party, index, cause, chain, longer)
-  Fallback { name, chain: longer }
 }

@@ -220,80 +220,3 @@ proof fn next_rule_is_in_force(
 
   claim request.situation.is_in_force(hop.name, visit.next_route, cause, hop.reason)
 }
-
-proof fn membership_is_a_step(
-  request: Request,
-  party: Id,
-  member: Member,
-  from: Hop,
-  to: Hop,
-  now: Duration,
-) {
-  require request.directory.parties.get(Int(party))?.name == from.name
-  require 0s <= from.at <= min(now, from.cutoff.at)
-    and to.at == min(now, to.cutoff.at)
-    and to.reason == :member
-  require request.party(party).kind is :group(team)
-    and team.members.has(member)
-    and to.name == request.party(member.party).name
-    and to.cutoff == from.cutoff.narrowed(member_deadline(from, team, now).cutoff(from))
-
-  claim request.situation.is_step(from, to)
-    and to.cutoff.at <= request.situation.group_cutoff(from).at
-}
-
-proof fn rule_is_a_step(
-  request: Request,
-  party: Id,
-  index: Size,
-  cause: Cause,
-  from: Hop,
-  to: Hop,
-  now: Duration,
-) {
-  require request.directory.parties.get(Int(party))?.name == from.name
-  require 0s <= from.at <= min(now, from.cutoff.at)
-    and to.at == min(now, to.cutoff.at)
-    and to.reason == reason_for(cause)
-    and request.situation.has_had(from, cause, now)
-  require request.party(party).routes.get(index) is some(route)
-    and route.destination is :party(target)
-    and to.name == request.party(target).name
-    and request.situation.is_in_force(from.name, index, cause, from.reason)
-    and to.cutoff == from.cutoff.narrowed(rule_deadline(from, route, index, now).cutoff(from))
-
-  claim request.situation.is_step(from, to)
-}
-
-proof fn fallback_is_true(
-  request: Request,
-  party: Id,
-  index: Size,
-  cause: Cause,
-  above: Chain,
-  chain: Chain,
-) {
-  spec from = above.last
-  spec to = chain.last
-
-  require request.leads_to(party, above)
-  require has_no_member(above.all_hops()) and chain.all_hops() == above.all_hops() + [to]
-  require from.at <= to.at < to.cutoff.at
-    and to.cutoff == from.cutoff
-    and to.reason == reason_for(cause)
-    and request.situation.has_had(from, cause, to.at)
-  require request.party(party).routes.get(index) is some(route)
-    and route.destination == :fallback(to.name)
-    and request.situation.is_in_force(from.name, index, cause, from.reason)
-
-  claim request.situation.is_true_fallback(Fallback { name: to.name, chain })
-}
-
-proof fn one_more_step(situation: Situation, chain: Chain, longer: Chain) {
-  require situation.is_true_way(chain.all_hops()) and situation.is_step(chain.last, longer.last)
-  require longer.all_hops() == chain.all_hops() + [longer.last]
-  require every hop in chain.all_hops() { hop.name != longer.last.name }
-
-  claim situation.is_true_way(longer.all_hops())
-  claim chain.last.at <= longer.last.at <= longer.last.cutoff.at <= chain.last.cutoff.at
-}

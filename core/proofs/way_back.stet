@@ -10,13 +10,6 @@ spec fn Run.is_unlimited_way(self, party: Id, chain: Chain) -> Bool {
     and chain.last.cutoff.at == forever
 }
 
-// At the end of such a chain, this rule is in force for the cause that its owner has now.
-spec fn Run.is_due(self, party: Id, chain: Chain, index: Int, cause: Cause) -> Bool {
-  @is_unlimited_way(party, chain)
-    and cause == @request.situation.cause(chain.last.name, @agenda.now)
-    and @request.situation.is_in_force(chain.last.name, index, cause, chain.last.reason)
-}
-
 spec fn is_all_marked(request: Request, marks: SideTable<Id, Bool>, chain: Chain) -> Bool {
   every hop in chain.all_hops() { request.is_marked(marks, hop.name) }
 }
