@@ -69,19 +69,19 @@ fn stop_for(person: Str, finder: StopFinder?, expiries: Expiries) -> Cutoff? {
 // the run without limits can be too far from the plan's to tell, so this records each party whose
 // members or rules a limit cut short in any way.
 fn Run.mark_exits(self, edit expiries: Expiries) {
-  proved require expiries.are_from(@timeline.offers, @skips, @cut_off_waits)
+  proved require expiries.are_from(@history)
 
   claim never panics
-  claim expiries.are_from(@timeline.offers, @skips, @cut_off_waits)
+  claim expiries.are_from(@history)
 
   // Someone who was cut off might have come to have another cause, and so more rules to follow.
-  for offer in @timeline.offers {
+  for offer in @history.timeline.offers {
     if offer.outcome == :cut_off {
       expiries.block(:rules(offer.person), offer.chain.last.cutoff)
     }
   }
 
-  for party, hold in @holds {
+  for party, hold in @history.holds {
     :group(team) = @request.party(party).kind else continue
     cutoff = group_deadline(hold.chain.last, team).cutoff(hold.chain.last)
     if cutoff.at <= hold.ends { expiries.block(:members(hold.group), cutoff) }
@@ -96,7 +96,7 @@ fn Run.mark_exits(self, edit expiries: Expiries) {
   }
 
   // Someone who had too little time is like someone who was cut off.
-  for skip in @skips {
+  for skip in @history.skips {
     if skip.why == :too_little_time { expiries.block(:rules(skip.name), skip.chain.last.cutoff) }
   }
 }

@@ -3,7 +3,8 @@
 // well.
 
 import ./chain { Chain, Cutoff, Limit }
-import ./plan { Offer, Skip, left_too_little }
+import ./history { History }
+import ./plan { left_too_little }
 
 internal type Expiries {
   internal readonly first: Cutoff,
@@ -16,50 +17,36 @@ internal type Expiries {
 // A way on from the party with this name.
 internal type Exit = members(Text) | rules(Text)
 
-// The limits that ended a wait or a hold, each with the first such wait's place in the agenda's
-// line. That settles which is blamed, if several run out together.
-internal type CutOffWaits = Map<Cutoff, Int>
-
-internal fn add_wait(edit waits: CutOffWaits, cutoff: Cutoff, place: Int) {
-  waits[cutoff] = min(place, waits.get(cutoff) else place)
+spec fn ran_out(cutoff: Cutoff, history: History) -> Bool {
+  history.cut_off_waits.has(cutoff)
+    or left_too_little(cutoff, history.skips)
+    or any offer in history.timeline.offers {
+      offer.chain.last.cutoff == cutoff and cutoff.at <= offer.ends
+    }
 }
 
-spec fn ran_out(
-  cutoff: Cutoff,
-  offers: [Offer],
-  skips: [Skip],
-  cut_off_waits: CutOffWaits,
-) -> Bool {
-  cut_off_waits.has(cutoff) or left_too_little(cutoff, skips) or any offer in offers {
-    offer.chain.last.cutoff == cutoff and cutoff.at <= offer.ends
-  }
-}
-
-internal spec fn Expiries.are_from(
-  self,
-  offers: [Offer],
-  skips: [Skip],
-  cut_off_waits: CutOffWaits,
-) -> Bool {
-  ran_out(@first, offers, skips, cut_off_waits)
-    and (every cutoff in @all { ran_out(cutoff, offers, skips, cut_off_waits) })
-    and every _, cutoff in @by_limit { ran_out(cutoff, offers, skips, cut_off_waits) }
+internal spec fn Expiries.are_from(self, history: History) -> Bool {
+  ran_out(@first, history)
+    and (every cutoff in @all { ran_out(cutoff, history) })
+    and every _, cutoff in @by_limit { ran_out(cutoff, history) }
 }
 
 // Returns none if no limit ran out. A way only takes time to make an offer, to wait for one or to
 // hold, so a limit that runs out is the cutoff of an offer or a wait that ends then. A hold counts
 // as a wait.
-internal fn Expiries.of(offers: [Offer], skips: [Skip], cut_off_waits: CutOffWaits) -> Expiries? {
-  claim if result is some(expiries) { expiries.are_from(offers, skips, cut_off_waits) }
+internal fn Expiries.of(history: History) -> Expiries? {
+  claim if result is some(expiries) { expiries.are_from(history) }
 
   var cutoffs = List<Cutoff>()
-  for offer in offers {
+  for offer in history.timeline.offers {
     if offer.chain.last.cutoff.at <= offer.ends { cutoffs.push(offer.chain.last.cutoff) }
   }
 
-  cutoffs.extend(cut_off_waits.entry_list().sorted_by(wait => wait.value).map(wait => wait.key))
-  for skip in skips {
-    invariant every cutoff in cutoffs { ran_out(cutoff, offers, skips, cut_off_waits) }
+  cutoffs.extend(
+    history.cut_off_waits.entry_list().sorted_by(wait => wait.value).map(wait => wait.key)
+  )
+  for skip in history.skips {
+    invariant every cutoff in cutoffs { ran_out(cutoff, history) }
 
     if skip.why == :too_little_time { cutoffs.push(skip.chain.last.cutoff) }
   }

@@ -30,7 +30,7 @@ fn Run.begin_hold(edit self, party: Id, team: Team, hold_time: Span) {
   @queues[party] = queue
   @has_held[party] = true
   if not @ignores_limits {
-    @holds[party] = Hold { group: chain.last.name, starts: now, ends: now, chain }
+    @history.add_hold(party, Hold { group: chain.last.name, starts: now, ends: now, chain })
   }
 }
 
@@ -86,10 +86,10 @@ fn Run.hold_on(edit self, party: Id, team: Team, place: Int) {
   @waits_until[party] = until
   if @ignores_limits { return }
 
-  edit hold = @holds.get(party) else return
-  hold.ends = until
-  cutoff = group_deadline(hold.chain.last, team).cutoff(hold.chain.last)
-  if cutoff.at <= until { add_wait(edit @cut_off_waits, cutoff, place) }
+  @history.extend_hold(party, until)
+  hop = @visits.at(party).chain.last
+  limit = group_deadline(hop, team)
+  if limit.at <= until { @history.add_cut_off_wait(limit.cutoff(hop), place) }
 }
 
 fn Run.has_to_look(self, party: Id) -> Bool { @queues.get(party)?.has_to_look == true }

@@ -17,7 +17,8 @@ import ./agenda { Agenda, out_of_steps }
 import ./chain { Chain, Cutoff, Hop, RuleId, has_member_is_true }
 import ./deadlines { Deadline, group_deadline, member_deadline, rule_deadline }
 import ./directory { Directory, Id, Member, Party, Ringing, Route, Team }
-import ./expiries { CutOffWaits, Exit, Expiries, add_wait }
+import ./expiries { Exit, Expiries }
+import ./history { History, is_spare_fallback }
 import ./links { Links }
 import ./plan {
   Ending, Fallback, Hold, Offer, Outcome, Skip, SkipReason, Unreachable, ends_in_time,
@@ -46,15 +47,11 @@ type Run {
   rings_until: SideTable<Id, Duration>,  // When each person's offer ends.
   // When each party's own offer, its waits for others' offers and any pause in its hold are over.
   waits_until: SideTable<Id, Duration>,
-  cut_off_waits: CutOffWaits = Map(),
   has_held: SideTable<Id, Bool>,
   queues: Map<Id, Queue> = Map(),  // Whom each hold that goes on has left to try.
-  holds: Map<Id, Hold> = Map(),    // One that goes on ends, so far, where its last wait does.
   visits: Visits = Visits(),
   agenda: Agenda = Agenda(),  // When each visit that has nothing to wait for takes its next step.
-  timeline: Timeline = Timeline(),
-  skips: List<Skip> = [],
-  fallback: Fallback? = none,
+  history: History,
   // The visits that a limit ended with members or rules left.
   stopped: Deque<(Id, Visit)> = Deque(),
   stops: Stops = Stops(),
@@ -64,6 +61,7 @@ type Run {
   ended: ProofOnly<Duration> = proof_only(forever),  // When the plan ended, once it's resumed.
   acting: ProofOnly<Id?> = proof_only(none),         // The party that's in the middle of a step.
 }
+  claim identical(@history.situation, @request.situation)
   claim @was_visited.size == @was_offered.size == @request.directory.parties.size
   claim @rings_until.size == @waits_until.size == @has_held.size == @request.directory.parties.size
   claim @links.followed.size == @request.directory.link_count
@@ -89,25 +87,17 @@ type Run {
   }
   claim every index, party in @request.directory.parties {
     if @was_visited.items[index] and @request.situation.is_always_free(party.name) {
-      @timeline.has(party.name)
+      @history.timeline.has(party.name)
         or @unreachable.has(party.name)
-        or had_too_little(party.name, @skips)
+        or had_too_little(party.name, @history.skips)
     }
-  }
-  claim @request.situation.are_true_short_skips(@skips)
-  claim every offer in @timeline.offers {
-    @request.situation.is_true_offer(offer, forever)
-      and 0s <= offer.starts <= offer.ends
-      and offer.ends <= @request.situation.item.limit
   }
   claim every party, queue in @queues { is_queue_at(@request, @visits, party, queue) }
   claim @ignores_limits or every party, queue in @queues {
-    is_listed(@request.situation, @visits, @holds, party, queue)
+    is_listed(@request.situation, @visits, @history.holds, party, queue)
   }
-  claim every party, hold in @holds {
+  claim every party, hold in @history.holds {
     @has_held.get(party) == true
-      and @request.situation.is_true_hold(hold)
-      and hold.chain.last.cutoff.at <= @request.situation.item.limit
       and (@ignores_limits or hold.ends <= max(@agenda.now, @waits_until[party]))
   }
   // No party waits, or takes a step, later than its limits allow.
@@ -134,30 +124,25 @@ type Run {
   claim every time: Duration {
     if not @ignores_limits
         and time >= 0s
-        and (every offer in @timeline.offers { offer.ends <= time })
-        and every _, hold in @holds { hold.starts == hold.ends or hold.ends <= time } {
+        and (every offer in @history.timeline.offers { offer.ends <= time })
+        and every _, hold in @history.holds { hold.starts == hold.ends or hold.ends <= time } {
       @agenda.ends_by(time) and every until in @waits_until.items { until <= time }
     }
   }
-  claim @ignores_limits or are_ring_times(@rings_until, @request, @timeline.offers)
+  claim @ignores_limits or are_ring_times(@rings_until, @request, @history.timeline.offers)
   // A party that sent the item to someone who's ringing has no step to take until its wait is over.
-  claim @ignores_limits or every skip in @skips {
+  claim @ignores_limits or every skip in @history.skips {
     if skip.why == :in_progress {
       skip.name == skip.chain.last.name
         and skip.at <= @agenda.now
         and @request.is_marked(@was_visited, skip.name)
-        and if was_offered_by(@request.situation, skip, @timeline.offers) {
+        and if was_offered_by(@request.situation, skip, @history.timeline.offers) {
           is_waited_for(skip.chain, @request, @rings_until, @waits_until)
         }
     }
   }
   claim every wakeup in @agenda.wakeups.items() {
     @waits_until.get(wakeup.party) is some(until) and until <= wakeup.at
-  }
-  claim every cutoff, _ in @cut_off_waits {
-    ended_a_wait(cutoff, @timeline.offers, @skips) or any _, hold in @holds {
-      @request.situation.ended_a_hold(cutoff, hold) and hold.starts < hold.ends
-    }
   }
   // A visit is stopped, and later resumed, only where a limit has run out.
   claim every (party, visit) in @stopped.items() {
@@ -168,22 +153,15 @@ type Run {
       is_late(@request, party, visit, @ended)
     }
   }
-  claim @ignores_limits
-    or if @fallback is some(fallback) {
-      fallback.chain is not none and @request.situation.is_true_fallback(fallback)
-    }
-  claim @ignores_limits or every skip in @skips {
-    if skip.why == :passed_over and not skip.chain.has_member {
-      @request.situation.is_true_fallback(Fallback { name: skip.name, chain: skip.chain })
-        and skip.chain.last.at <= @agenda.now
-    }
+  claim @ignores_limits or every skip in @history.skips {
+    if is_spare_fallback(skip) { skip.chain.last.at <= @agenda.now }
   }
   claim every person, flag in @unreachable {
     @ignores_limits
       and flag.person == person
       and @request.situation.is_true_flag(flag)
-      and not @timeline.has(person)
-      and is_blamed(flag, @timeline.offers, @skips, @cut_off_waits, @ended)
+      and not @history.timeline.has(person)
+      and is_blamed(flag, @history, @ended)
   }
   // A visit that has nothing to wait for has one wakeup, unless it's acting. No other has any.
   claim every party: Id {
@@ -242,9 +220,9 @@ internal fn unfold(request: Request) -> Unfolded {
   ending = run.ending()
   ends = run.agenda.now
 
-  holds = run.holds.values().filter(hold => hold.starts < hold.ends)
-  prove every offer in run.timeline.offers { offer.ends <= ends }
-  prove every _, hold in run.holds {
+  holds = run.history.holds.values().filter(hold => hold.starts < hold.ends)
+  prove every offer in run.history.timeline.offers { offer.ends <= ends }
+  prove every _, hold in run.history.holds {
     hold.ends <= ends and (hold.starts == hold.ends or holds.has(hold))
   }
 
@@ -252,18 +230,18 @@ internal fn unfold(request: Request) -> Unfolded {
     situation.is_true_hold(hold) and hold.starts < hold.ends <= ends
   }
 
-  prove every cutoff, _ in run.cut_off_waits {
-    ended_a_wait(cutoff, run.timeline.offers, run.skips)
+  prove every cutoff, _ in run.history.cut_off_waits {
+    ended_a_wait(cutoff, run.history.timeline.offers, run.history.skips)
       or any hold in holds { situation.ended_a_hold(cutoff, hold) }
   }
 
-  prove ends_with_the_last(run.timeline.offers, holds, ends)
+  prove ends_with_the_last(run.history.timeline.offers, holds, ends)
 
   // Resuming finds everyone, unless it matters by which way, or when, the item comes to a party.
   // Its flags blame the right limit too, unless there are several that stopped the item.
   plays_again = request.schedule.has_changes() or request.directory.asks_why_items_arrive()
   expiries: Expiries? = if plays_again or run.stops.has_several_limits() {
-    Expiries.of(run.timeline.offers, run.skips, run.cut_off_waits)
+    Expiries.of(run.history)
   } else {
     none
   }
@@ -282,17 +260,22 @@ internal fn unfold(request: Request) -> Unfolded {
   if plays_again and expiries is some(expired) {
     unlimited = play(request, ignores_limits: true, finder)
     run.flag_the_rest(unlimited, expired)
-    proof nobody_is_left_out(unlimited, run.timeline.offers, run.unreachable.values())
+    proof nobody_is_left_out(unlimited, run.history.timeline.offers, run.unreachable.values())
   } else {
-    proof nobody_is_left_out(run, run.timeline.offers, run.unreachable.values())
+    proof nobody_is_left_out(run, run.history.timeline.offers, run.unreachable.values())
   }
 
   unreachable = run.unreachable.values()
-  prove every flag in unreachable {
-    is_blamed(flag, run.timeline.offers, run.skips, run.cut_off_waits, ends)
-  }
+  prove every flag in unreachable { is_blamed(flag, run.history, ends) }
 
-  Unfolded { timeline: run.timeline, skips: run.skips, holds, ending, ends, unreachable }
+  Unfolded {
+    timeline: run.history.timeline,
+    skips: run.history.skips,
+    holds,
+    ending,
+    ends,
+    unreachable,
+  }
 }
 
 fn play(request: Request, ignores_limits: Bool, take finder: StopFinder? = none) -> Run {
@@ -301,7 +284,9 @@ fn play(request: Request, ignores_limits: Bool, take finder: StopFinder? = none)
   claim identical(result.request, request) and result.ignores_limits == ignores_limits
   claim result.was_visited[request.recipient]
   claim if ignores_limits {
-    result.stopped.size == 0 and result.timeline.offers.size == 0 and result.skips.size == 0
+    result.stopped.size == 0
+      and result.history.timeline.offers.size == 0
+      and result.history.skips.size == 0
   }
 
   directory = request.directory
@@ -314,6 +299,7 @@ fn play(request: Request, ignores_limits: Bool, take finder: StopFinder? = none)
     rings_until: SideTable<Id, Duration>.filled(directory.parties, 0s),
     waits_until: SideTable<Id, Duration>.filled(directory.parties, 0s),
     has_held: SideTable<Id, Bool>.filled(directory.parties, false),
+    history: History(request.situation),
     finder,
     ignores_limits,
   }
@@ -328,7 +314,7 @@ fn Run.ending(self) -> Ending {
   proved require not @ignores_limits
 
   item = @request.item
-  if @fallback is some(fallback)
+  if @history.fallback is some(fallback)
       and fallback.chain is some(chain)
       and @has_time(chain.last.cutoff.at) {
     return :fallback(fallback)
@@ -347,17 +333,17 @@ fn Run.go_back(self) -> Fallback? {
   claim if result is some(fallback) {
     @can_take_it(fallback)
   } else {
-    every skip in @skips { not could_still_take_it(skip, @agenda.now) }
+    every skip in @history.skips { not could_still_take_it(skip, @agenda.now) }
   }
 
-  prove every skip in @skips {
+  prove every skip in @history.skips {
     skip.chain.has_member != has_no_member(skip.chain.all_hops())
   } by {
     has_member_is_true(skip.chain)
   }
 
-  found = try @skips.last_where(skip => {
-    skip.why == :passed_over and not skip.chain.has_member and @has_time(skip.chain.last.cutoff.at)
+  found = try @history.skips.last_where(skip => {
+    is_spare_fallback(skip) and @has_time(skip.chain.last.cutoff.at)
   })
 
   chain = found.chain.ending_at(@agenda.now)
@@ -379,13 +365,15 @@ fn Run.flag_the_skipped(edit self) {
   proved require @ignores_limits
 
   claim never panics
-  claim every skip in @skips {
-    if skip.why == :too_little_time { @timeline.has(skip.name) or @unreachable.has(skip.name) }
+  claim every skip in @history.skips {
+    if skip.why == :too_little_time {
+      @history.timeline.has(skip.name) or @unreachable.has(skip.name)
+    }
   }
 
-  for index in 0..@skips.size {
-    if @skips[index].why != :too_little_time { continue }
-    chain = @skips[index].chain
+  for index in 0..@history.skips.size {
+    if @history.skips[index].why != :too_little_time { continue }
+    chain = @history.skips[index].chain
     _ = @flag(chain, chain.last.cutoff)
   }
 }
@@ -418,13 +406,13 @@ fn Run.flag_the_rest(edit self, unlimited: Run, take expiries: Expiries) {
 
   claim never panics
   claim every person, _ in unlimited.unreachable {
-    @timeline.has(person) or @unreachable.has(person)
+    @history.timeline.has(person) or @unreachable.has(person)
   }
 
   if not @request.schedule.has_changes() {
     for person, found in unlimited.unreachable {
       invariant every name, _ in unlimited.unreachable {
-        _rest.has(name) or @timeline.has(name) or @unreachable.has(name)
+        _rest.has(name) or @history.timeline.has(name) or @unreachable.has(name)
       }
 
       cutoff = stop_for(person, unlimited.finder, expiries) else expiries.blame(found.chain)
@@ -435,10 +423,10 @@ fn Run.flag_the_rest(edit self, unlimited: Run, take expiries: Expiries) {
   }
 
   @mark_exits(edit expiries)
-  skipped = first_short_skips(@skips)
+  skipped = first_short_skips(@history.skips)
   for person, found in unlimited.unreachable {
     invariant every name, _ in unlimited.unreachable {
-      _rest.has(name) or @timeline.has(name) or @unreachable.has(name)
+      _rest.has(name) or @history.timeline.has(name) or @unreachable.has(name)
     }
 
     if skipped.get(person) is some(chain) {
@@ -508,15 +496,15 @@ fn Run.try_person(edit self, party: Id, ringing: Ringing, chain: Chain) -> (Caus
   proved require @request.party(party).kind == :person(ringing)
 
   claim never panics
-  claim if @ignores_limits { identical(@timeline, old @timeline) and @skips == old @skips }
+  claim if @ignores_limits { identical(@history, old @history) }
   claim if @request.situation.is_free(chain.last.name, @agenda.now) {
-    @timeline.has(chain.last.name)
+    @history.timeline.has(chain.last.name)
       or @unreachable.has(chain.last.name)
-      or had_too_little(chain.last.name, @skips)
+      or had_too_little(chain.last.name, @history.skips)
   }
 
-  claim every index in old @timeline.offers.size..@timeline.offers.size {
-    @timeline.offers[index].ends == result.1
+  claim every index in old @history.timeline.offers.size..@history.timeline.offers.size {
+    @history.timeline.offers[index].ends == result.1
   }
 
   claim if result.0 is some(cause) {
@@ -526,7 +514,7 @@ fn Run.try_person(edit self, party: Id, ringing: Ringing, chain: Chain) -> (Caus
   claim @agenda.now <= result.1 and (@ignores_limits or result.1 <= chain.last.cutoff.at)
   claim @ignores_limits
     or result.1 == @agenda.now
-    or any offer in @timeline.offers { offer.ends == result.1 }
+    or any offer in @history.timeline.offers { offer.ends == result.1 }
 
   cause = @request.cause(party, @agenda.now)
   if cause != :unanswered {
@@ -534,7 +522,7 @@ fn Run.try_person(edit self, party: Id, ringing: Ringing, chain: Chain) -> (Caus
     return (cause, @agenda.now)
   }
 
-  if not @has_time_for(ringing, chain.last.cutoff) and not @timeline.has(chain.last.name) {
+  if not @has_time_for(ringing, chain.last.cutoff) and not @history.timeline.has(chain.last.name) {
     @skip(chain, :too_little_time)
     @is_cut_short[party] = true
     @last_short_skip = @agenda.now
@@ -545,7 +533,7 @@ fn Run.try_person(edit self, party: Id, ringing: Ringing, chain: Chain) -> (Caus
   is_first = if @ignores_limits {
     @flag(chain, chain.last.cutoff)
   } else {
-    @timeline.add(Offer { person: chain.last.name, starts: @agenda.now, ends, outcome, chain })
+    @history.add_offer(Offer { person: chain.last.name, starts: @agenda.now, ends, outcome, chain })
   }
 
   if not is_first {
@@ -579,10 +567,10 @@ fn Run.flag(edit self, chain: Chain, cutoff: Cutoff) -> Bool {
   spec flag = Unreachable { person: chain.last.name, cutoff, chain }
 
   proved require @ignores_limits and @request.situation.is_true_flag(flag)
-  proved require is_blamed(flag, @timeline.offers, @skips, @cut_off_waits, @ended)
+  proved require is_blamed(flag, @history, @ended)
 
   person = chain.last.name
-  if @timeline.has(person) or @unreachable.has(person) { return false }
+  if @history.timeline.has(person) or @unreachable.has(person) { return false }
   @unreachable[person] = Unreachable { person, cutoff, chain }
   true
 }
@@ -603,7 +591,7 @@ fn Run.skip(edit self, take chain: Chain, why: SkipReason) {
   }
 
   if @ignores_limits { return }  // The plan lists only what does happen.
-  @skips.push(Skip { name: chain.last.name, at: @agenda.now, why, chain })
+  @history.add_skip(chain, why, @agenda.now)
 }
 
 fn Run.step(edit self, party: Id) {
@@ -793,11 +781,8 @@ fn Run.fall_back(edit self, party: Id, index: Size, cause: Cause, name: Str) {
   proof next_rule_is_in_force(@request, @was_visited, party, visit, cause)
   proof has_member_is_true(visit.chain)
   chain = to_fallback(@request, party, visit.chain, index, cause, name, @agenda.now)
-  if visit.may_fall_back {
-    @fallback = Fallback { name, chain }
-  } else {
-    @skip(chain, :passed_over)
-  }
+  if not visit.may_fall_back { return @skip(chain, :passed_over) }
+  if not @ignores_limits { @history.fall_back(Fallback { name, chain }) }
 }
 
 // Returns the position of the party's next member whose link is open.
@@ -1015,7 +1000,7 @@ fn Run.wait_for(edit self, party: Id, target: Id, take chain: Chain) {
   @waits_until[party] = max(@waits_until[party], until)
   @skip(chain, :in_progress)
   if is_cut_off {
-    add_wait(edit @cut_off_waits, cutoff, @agenda.next_place(keeps_turn: false))
+    @history.add_cut_off_wait(cutoff, @agenda.next_place(keeps_turn: false))
   }
 }
 

@@ -75,8 +75,8 @@ fn Run.way_back(self) -> Fallback? {
 // Returns the names of the fallbacks that were passed over beneath no member.
 fn Run.passed_fallbacks(self) -> Set<Text> {
   var names = Set<Text>()
-  for skip in @skips {
-    if skip.why == :passed_over and not skip.chain.has_member { names.add(skip.name) }
+  for skip in @history.skips {
+    if is_spare_fallback(skip) { names.add(skip.name) }
   }
 
   names

@@ -70,7 +70,9 @@ proof fn sure_ways_are_visited(run: Run, way: [Text], index: Int) {
 
 proof fn nobody_is_left_out(run: Run, offers: [Offer], flags: [Unreachable]) {
   require run.is_over() and every name: Text {
-    if run.timeline.has(name) or run.unreachable.has(name) or had_too_little(name, run.skips) {
+    if run.history.timeline.has(name)
+        or run.unreachable.has(name)
+        or had_too_little(name, run.history.skips) {
       offers.any(offer => offer.person == name) or flags.any(flag => flag.person == name)
     }
   }
@@ -81,7 +83,9 @@ proof fn nobody_is_left_out(run: Run, offers: [Offer], flags: [Unreachable]) {
     if run.request.situation.is_sure_way(way)
         and way.last() is some(name)
         and run.request.situation.is_always_free(name) {
-      run.timeline.has(name) or run.unreachable.has(name) or had_too_little(name, run.skips)
+      run.history.timeline.has(name)
+        or run.unreachable.has(name)
+        or had_too_little(name, run.history.skips)
     }
   } by {
     sure_ways_are_visited(run, way, way.size - 1)

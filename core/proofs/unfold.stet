@@ -73,7 +73,7 @@ spec fn has_grown(earlier: SideTable<Id, Bool>, later: SideTable<Id, Bool>) -> B
 }
 
 spec fn Run.outlasts_offers(self) -> Bool {
-  every offer in @timeline.offers { @agenda.reaches(offer.ends) }
+  every offer in @history.timeline.offers { @agenda.reaches(offer.ends) }
 }
 
 // This is a rule's fallback, and its limits haven't run out.
@@ -135,32 +135,23 @@ spec fn Run.may_send(self, origin: Origin, target: Id, chain: Chain, may_fall_ba
 
 // The flag's limit had run out by this time, and is one above it or above an offer, or ended a
 // wait. Or else it left someone too little time.
-spec fn is_blamed(
-  flag: Unreachable,
-  offers: [Offer],
-  skips: [Skip],
-  cut_off_waits: CutOffWaits,
-  time: Duration,
-) -> Bool {
-  left_too_little(flag.cutoff, skips)
+spec fn is_blamed(flag: Unreachable, history: History, time: Duration) -> Bool {
+  left_too_little(flag.cutoff, history.skips)
     or (flag.cutoff.at <= time
       and (flag.cutoff == flag.chain.last.cutoff
-        or cut_off_waits.has(flag.cutoff)
-        or any offer in offers { flag.cutoff == offer.chain.last.cutoff }))
+        or history.cut_off_waits.has(flag.cutoff)
+        or any offer in history.timeline.offers { flag.cutoff == offer.chain.last.cutoff }))
 }
 
 // The expiries are this plan's, and all of it is over.
 spec fn Run.explains(self, expiries: Expiries) -> Bool {
-  expiries.are_from(@timeline.offers, @skips, @cut_off_waits)
-    and (every offer in @timeline.offers { offer.ends <= @ended })
-    and every cutoff, _ in @cut_off_waits { cutoff.at <= @ended }
+  expiries.are_from(@history)
+    and (every offer in @history.timeline.offers { offer.ends <= @ended })
+    and every cutoff, _ in @history.cut_off_waits { cutoff.at <= @ended }
 }
 
 spec fn Run.keeps_the_plan(self, earlier: Run) -> Bool {
-  identical(@timeline, earlier.timeline)
-    and @skips == earlier.skips
-    and identical(@holds, earlier.holds)
-    and identical(@cut_off_waits, earlier.cut_off_waits)
+  identical(@history, earlier.history)
     and every person, _ in earlier.unreachable { @unreachable.has(person) }
 }
 

@@ -15,12 +15,14 @@ spec fn was_offered_by(situation: Situation, skip: Skip, offers: [Offer]) -> Boo
 
 // The party has sent the item to someone whose offer was open and still is, by a way that has time.
 spec fn Run.has_to_wait(self, party: Id) -> Bool {
-  any skip in @skips {
+  any skip in @history.skips {
     skip.why == :in_progress
-      and was_offered_by(@request.situation, skip, @timeline.offers)
+      and was_offered_by(@request.situation, skip, @history.timeline.offers)
       and sender_of(skip.chain) == @request.directory.parties.get(Int(party))?.name
       and @agenda.now < skip.chain.last.cutoff.at
-      and any offer in @timeline.offers { offer.person == skip.name and @agenda.now < offer.ends }
+      and any offer in @history.timeline.offers {
+        offer.person == skip.name and @agenda.now < offer.ends
+      }
   }
 }
 
