@@ -48,9 +48,15 @@ internal spec fn ended_a_hold(situation: Situation, cutoff: Cutoff, holds: Map<I
   }
 }
 
-// This is a fallback that was passed over beneath no member, so a plan may still end at it.
+// A spare fallback is one that was passed over beneath no member. A plan may still end at it.
 internal fn is_spare_fallback(skip: Skip) -> Bool {
   skip.why == :passed_over and not skip.chain.has_member
+}
+
+internal spec fn History.has_spares_by(self, time: Duration) -> Bool {
+  every skip in @skips {
+    if is_spare_fallback(skip) { skip.chain.last.at <= time }
+  }
 }
 
 internal fn History.new(situation: ProofOnly<Situation>) -> History { History { situation } }

@@ -66,6 +66,10 @@ internal spec fn Request.is_marked(self, marks: SideTable<Id, Bool>, name: Str) 
   @directory.find(name) is some(id) and marks.get(id) == true
 }
 
+internal spec fn Request.is_all_marked(self, marks: SideTable<Id, Bool>, chain: Chain) -> Bool {
+  every hop in chain.all_hops() { @is_marked(marks, hop.name) }
+}
+
 internal fn Request.party(self, party: Id) -> read Party {
   proved require @has(party)
 

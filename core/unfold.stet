@@ -6,17 +6,16 @@
 
 part blame
 part holding
-part way_back
 part proofs/coverage
 part proofs/holding
 part proofs/unfold
 part proofs/waiting
-part proofs/way_back
 
 import ./agenda { Agenda, out_of_steps }
 import ./chain { Chain, Cutoff, Hop, RuleId, has_member_is_true }
 import ./deadlines { Deadline, group_deadline, member_deadline, rule_deadline }
 import ./directory { Directory, Id, Member, Party, Ringing, Route, Team }
+import ./ending { choose_ending }
 import ./expiries { Exit, Expiries }
 import ./history { History, is_spare_fallback }
 import ./links { Links }
@@ -153,9 +152,7 @@ type Run {
       is_late(@request, party, visit, @ended)
     }
   }
-  claim @ignores_limits or every skip in @history.skips {
-    if is_spare_fallback(skip) { skip.chain.last.at <= @agenda.now }
-  }
+  claim @ignores_limits or @history.has_spares_by(@agenda.now)
   claim every person, flag in @unreachable {
     @ignores_limits
       and flag.person == person
@@ -217,8 +214,8 @@ internal fn unfold(request: Request) -> Unfolded {
   var run = play(request, ignores_limits: false)
   prove run.agenda.ends_by(item.limit)
   prove run.agenda.now == 0s or not run.agenda.ends_by(run.agenda.now - 1us)
-  ending = run.ending()
   ends = run.agenda.now
+  ending = choose_ending(request, run.history, ends)
 
   holds = run.history.holds.values().filter(hold => hold.starts < hold.ends)
   prove every offer in run.history.timeline.offers { offer.ends <= ends }
@@ -308,46 +305,6 @@ fn play(request: Request, ignores_limits: Bool, take finder: StopFinder? = none)
   run.arrive(request.recipient, Visit { chain, origin: none, may_fall_back: true })
   run.finish_agenda()
   run
-}
-
-fn Run.ending(self) -> Ending {
-  proved require not @ignores_limits
-
-  item = @request.item
-  if @history.fallback is some(fallback)
-      and fallback.chain is some(chain)
-      and @has_time(chain.last.cutoff.at) {
-    return :fallback(fallback)
-  }
-
-  if @go_back() is some(fallback) { return :fallback(fallback) }
-  if item.fallback is some(name) { return :fallback(Fallback { name, chain: none }) }
-  if @way_back() is some(fallback) { return :fallback(fallback) }
-  :failed(if @agenda.now >= item.limit { :out_of_time } else { :nobody_left })
-}
-
-// Returns the last fallback that was passed over, and that can take the item now.
-fn Run.go_back(self) -> Fallback? {
-  proved require not @ignores_limits
-
-  claim if result is some(fallback) {
-    @can_take_it(fallback)
-  } else {
-    every skip in @history.skips { not could_still_take_it(skip, @agenda.now) }
-  }
-
-  prove every skip in @history.skips {
-    skip.chain.has_member != has_no_member(skip.chain.all_hops())
-  } by {
-    has_member_is_true(skip.chain)
-  }
-
-  found = try @history.skips.last_where(skip => {
-    is_spare_fallback(skip) and @has_time(skip.chain.last.cutoff.at)
-  })
-
-  chain = found.chain.ending_at(@agenda.now)
-  Fallback { name: found.name, chain }
 }
 
 // From here on, the run only finds flags.

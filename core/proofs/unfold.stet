@@ -22,7 +22,7 @@ spec fn has_visited(
 ) -> Bool {
   owner = request.directory.parties.get(Int(party)) else return false
   was_visited.get(party) == true
-    and (every hop in visit.chain.all_hops() { request.is_marked(was_visited, hop.name) })
+    and request.is_all_marked(was_visited, visit.chain)
     and (every index, member in owner.members() {
       if index < visit.next_member { was_visited.get(member.party) == true }
     })
@@ -74,13 +74,6 @@ spec fn has_grown(earlier: SideTable<Id, Bool>, later: SideTable<Id, Bool>) -> B
 
 spec fn Run.outlasts_offers(self) -> Bool {
   every offer in @history.timeline.offers { @agenda.reaches(offer.ends) }
-}
-
-// This is a rule's fallback, and its limits haven't run out.
-spec fn Run.can_take_it(self, fallback: Fallback) -> Bool {
-  fallback.chain is some(chain)
-    and @has_time(chain.last.cutoff.at)
-    and @request.situation.is_true_fallback(fallback)
 }
 
 spec fn Run.is_acting(self, party: Id) -> Bool {
