@@ -14,15 +14,18 @@ fn Run.cut_off_members(edit self, party: Id, team: Team) {
   cutoff = group_deadline(chain.last, team).cutoff(chain.last)
   @stops.begin(cutoff)
   misses_hold = @unused_hold(party, team) is not none
+  var misses_someone = false
   for index in (if misses_hold { 0 } else { next_member })..team.members.size {
     member = team.members[index]
     if index >= next_member and not @links.closed[member.link] {
       @stops.add(member.link)
     } else if misses_hold and @would_hold_for(member, chain) {
       @stops.add(member.link)
-      @is_cut_short[party] = true
+      misses_someone = true
     }
   }
+
+  if misses_someone { @visits.cut_short(party) }
 
   if @queues.get(party) is some(queue) and queue.deadline == cutoff.at {
     for member in queue.untried() { @stops.add(member.link) }

@@ -38,9 +38,6 @@ import ./visits { Origin, Visit, Visits, none_is_beneath, someone_is_alone }
 type Run {
   request: read Request,
   links: Links,
-  // Whether a limit has cut each visit short, or one beneath it.
-  is_cut_short: SideTable<Id, Bool>,
-  last_short_skip: Duration? = none,  // When someone was last skipped for too little time.
   was_visited: SideTable<Id, Bool>,
   was_offered: SideTable<Id, Bool>,      // Or would have been, where limits are ignored.
   rings_until: SideTable<Id, Duration>,  // When each person's offer ends.
@@ -64,7 +61,6 @@ type Run {
   claim @was_visited.size == @was_offered.size == @request.directory.parties.size
   claim @rings_until.size == @waits_until.size == @has_held.size == @request.directory.parties.size
   claim @links.followed.size == @request.directory.link_count
-  claim @is_cut_short.size == @request.directory.parties.size
   // Each visit, whether it goes on or was stopped, came by a true chain and has left nothing out.
   claim lead_to_visited(@links, @request, @was_visited)
   claim every party: Id {
@@ -290,7 +286,6 @@ fn play(request: Request, ignores_limits: Bool, take finder: StopFinder? = none)
   var run = Run {
     request,
     links: Links(directory.link_count),
-    is_cut_short: SideTable<Id, Bool>.filled(directory.parties, false),
     was_visited: SideTable<Id, Bool>.filled(directory.parties, false),
     was_offered: SideTable<Id, Bool>.filled(directory.parties, false),
     rings_until: SideTable<Id, Duration>.filled(directory.parties, 0s),
@@ -431,24 +426,31 @@ fn Run.arrive(edit self, party: Id, take visit: Visit) {
   claim @work_left() == (old self).work_left() + 2 and @was_visited[party]
   claim identical(@queues, old @queues)
 
-  @is_cut_short[party] = false
-  var ready = @agenda.now
-  if @request.party(party).kind is :person(ringing) {
-    (visit.cause, ready) = @try_person(party, ringing, visit.chain)
+  tried = match @request.party(party).kind {
+    :person(ringing) => @try_person(party, ringing, visit.chain)
+    :group(_) => Tried { cause: none, until: @agenda.now }
   }
 
+  visit.cause = tried.cause
   @was_visited[party] = true
-  @waits_until[party] = ready
+  @waits_until[party] = tried.until
   @visits.start(party, visit)
+  if tried.had_too_little_time { @visits.cut_short(party) }
   spec above = @acting
   @acting = proof_only(party)
   @go_on(party)
   @acting = proof_only(above)
 }
 
-// Offers the item if the person can have it. Returns their cause, unless they're to be interrupted,
-// and when their rules apply.
-fn Run.try_person(edit self, party: Id, ringing: Ringing, chain: Chain) -> (Cause?, Duration) {
+// What comes of trying a person.
+data Tried {
+  cause: Cause?,    // This is none if they're to be interrupted, since that will decide it.
+  until: Duration,  // When their rules apply.
+  had_too_little_time: Bool = false,
+}
+
+// Offers the item if the person can have it.
+fn Run.try_person(edit self, party: Id, ringing: Ringing, chain: Chain) -> Tried {
   proved require @request.leads_to(party, chain) and @is_now(chain.last)
   proved require @request.party(party).kind == :person(ringing)
 
@@ -461,29 +463,27 @@ fn Run.try_person(edit self, party: Id, ringing: Ringing, chain: Chain) -> (Caus
   }
 
   claim every index in old @history.timeline.offers.size..@history.timeline.offers.size {
-    @history.timeline.offers[index].ends == result.1
+    @history.timeline.offers[index].ends == result.until
   }
 
-  claim if result.0 is some(cause) {
+  claim if result.cause is some(cause) {
     cause == @request.situation.cause(chain.last.name, @agenda.now)
   }
 
-  claim @agenda.now <= result.1 and (@ignores_limits or result.1 <= chain.last.cutoff.at)
+  claim @agenda.now <= result.until and (@ignores_limits or result.until <= chain.last.cutoff.at)
   claim @ignores_limits
-    or result.1 == @agenda.now
-    or any offer in @history.timeline.offers { offer.ends == result.1 }
+    or result.until == @agenda.now
+    or any offer in @history.timeline.offers { offer.ends == result.until }
 
   cause = @request.cause(party, @agenda.now)
   if cause != :unanswered {
     @skip(chain, if cause == :busy { :busy } else { :absent })
-    return (cause, @agenda.now)
+    return Tried { cause, until: @agenda.now }
   }
 
   if not @has_time_for(ringing, chain.last.cutoff) and not @history.timeline.has(chain.last.name) {
     @skip(chain, :too_little_time)
-    @is_cut_short[party] = true
-    @last_short_skip = @agenda.now
-    return (cause, @agenda.now)
+    return Tried { cause, until: @agenda.now, had_too_little_time: true }
   }
 
   (ends, outcome) = @ring(chain, ringing.rings_for)
@@ -495,13 +495,13 @@ fn Run.try_person(edit self, party: Id, ringing: Ringing, chain: Chain) -> (Caus
 
   if not is_first {
     @skip(chain, :already_offered)
-    return (cause, @agenda.now)
+    return Tried { cause, until: @agenda.now }
   }
 
   if edit @finder is some(finder) { finder.flag(party, chain.last.name) }
   @was_offered[party] = true
   @rings_until[party] = ends
-  (if outcome == :interrupted { none } else { cause }, ends)
+  Tried { cause: if outcome == :interrupted { none } else { cause }, until: ends }
 }
 
 // Returns when and how an offer that starts now would end.
@@ -588,17 +588,17 @@ fn Run.step(edit self, party: Id) {
   }
 
   @stop_holding(party)
-  (index, cause) = @find_route(party) else return @leave(party, was_stopped: member is not none)
+  (index, cause) = @find_route(party) else return @leave(party)
   if not @has_time(hop.cutoff.at) {
     @cut_off_rules(party, index, cause)
-    return @leave(party, was_stopped: true)
+    return @leave(party)
   }
 
   match @request.party(party).routes[index].destination {
     :party(target) => @forward(party, index, cause, target)
     :fallback(name) => {
       @fall_back(party, index, cause, name)
-      return @leave(party, was_stopped: member is not none)
+      return @leave(party)
     }
   }
 
@@ -653,7 +653,7 @@ fn Run.will_send(self, party: Id, at: Duration) -> Bool {
   Visit { chain, cause, next_member, next_route, .. } = @visits.at(party)
   Party { kind, routes, .. } = @request.party(party)
   if kind is :group(team) and @is_in_time(at, group_deadline(chain.last, team).at) {
-    if @member_from(party, next_member, at) < team.members.size { return true }
+    if @member_from(party, next_member, at).index < team.members.size { return true }
     if @unused_hold(party, team) is not none or @has_to_look(party) { return false }
     if @queues.get(party) is some(queue) and queue.has_someone_to_try(at) { return true }
   }
@@ -661,7 +661,7 @@ fn Run.will_send(self, party: Id, at: Duration) -> Bool {
   @is_in_time(at, chain.last.cutoff.at)
     and next_route < routes.size
     and routes.get(
-      @route_from(party, next_route, cause else @request.cause(party, at), at)
+      @route_from(party, next_route, cause else @request.cause(party, at), at).index
     )?.destination is some(:party(_))
 }
 
@@ -718,7 +718,7 @@ fn Run.forward(edit self, party: Id, index: Size, cause: Cause, target: Id) {
   routes = @request.party(party).routes
   route = routes[index]
   may_fall_back = @visits.at(party).may_fall_back
-    and @route_from(party, index + 1, cause, @agenda.now) >= routes.size
+    and @route_from(party, index + 1, cause, @agenda.now).index >= routes.size
   proof next_rule_is_in_force(@request, @was_visited, party, @visits.at(party), cause)
   chain = by_rule(@request, party, @visits.at(party).chain, index, cause, target, @agenda.now)
   link = @visits.at(party).link_for(route)
@@ -758,55 +758,49 @@ fn Run.find_member(edit self, party: Id) -> Size? {
 
   :group(team) = @request.party(party).kind else return none
   Visit { next_member, next_route, .. } = @visits.at(party)
-  index = @member_from(party, next_member, @agenda.now)
-  if index > next_member {
-    @pass_members(party, team.members[next_member..index])
-    @visits.move_on(party, index, next_route)
-  }
+  Scan { index, passes_a_cut_link } = @member_from(party, next_member, @agenda.now)
+  if index > next_member { @visits.move_on(party, index, next_route) }
+  if passes_a_cut_link { @visits.cut_short(party) }
 
   if index < team.members.size { index } else { none }
 }
 
-// Only a skip for too little time cuts a link short at the instant that it's followed. So at any
-// other instant, a link that isn't open is closed.
-fn Run.is_hurried(self) -> Bool { not @ignores_limits and @last_short_skip == @agenda.now }
-
-// A visit that passes a link which a limit cut short is cut short too, so that the way to it stays
-// open for one that has more time.
-fn Run.pass_members(edit self, party: Id, members: [Member]) {
-  proved require @request.has(party)
-  proved require every member in members { member.link < @request.directory.link_count }
-
-  claim never panics
-
-  if not @is_hurried() { return }
-  if members.any(member => not @links.closed[member.link]) { @is_cut_short[party] = true }
+// Where the next link that's open is, in a party's list of members or rules.
+data Scan {
+  index: Size,  // This is past the end if there's none.
+  // Whether there's one before it that a limit cut short, and that this way has no more time for.
+  // Passing that cuts this visit short too.
+  passes_a_cut_link: Bool,
 }
 
-// Returns the position of the first such member from `start` on, which is past the end if there's
-// none.
-fn Run.member_from(self, party: Id, start: Size, at: Duration) -> Size {
+fn Run.member_from(self, party: Id, start: Size, at: Duration) -> Scan {
   proved require @visits.get(party) is not none and at >= 0s
 
   spec members = @request.party(party).members()
   claim never panics
-  claim result >= start
-    and if @request.party(party).kind is :group(team) and members.get(result) is some(member) {
-      @links.is_open(member.link, at, member_deadline(@visits.at(party).chain.last, team, at).at)
-    }
+  claim result.index >= start
+    and if @request.party(party).kind is :group(team)
+        and members.get(result.index) is some(member) {
+          @links.is_open(
+            member.link,
+            at,
+            member_deadline(@visits.at(party).chain.last, team, at).at,
+          )
+        }
 
-  claim every passed in start..result {
+  claim every passed in start..result.index {
     passed < members.size and @was_visited[members[passed].party]
   }
 
-  :group(team) = @request.party(party).kind else return start
+  var index = start, passes_a_cut_link = false
+  :group(team) = @request.party(party).kind else return Scan { index, passes_a_cut_link }
   until = member_deadline(@visits.at(party).chain.last, team, at).at
-  var index = start
   while index < team.members.size and not @links.is_open(team.members[index].link, at, until) {
+    if not @links.closed[team.members[index].link] { passes_a_cut_link = true }
     index += 1
   }
 
-  index
+  Scan { index, passes_a_cut_link }
 }
 
 // Returns the position of the party's next rule that applies, and whose link is open, with the
@@ -829,68 +823,51 @@ fn Run.find_route(edit self, party: Id) -> (Size, Cause)? {
 
   cause = kept else @request.cause(party, @agenda.now)
   if kept is none { @visits.set_cause(party, cause) }
-  index = @route_from(party, next_route, cause, @agenda.now)
-  if index > next_route {
-    @pass_routes(party, @request.party(party).routes[next_route..index], cause)
-    @visits.move_on(party, next_member, index)
-  }
+  Scan { index, passes_a_cut_link } = @route_from(party, next_route, cause, @agenda.now)
+  if index > next_route { @visits.move_on(party, next_member, index) }
+  if passes_a_cut_link { @visits.cut_short(party) }
 
   if index < count { (index, cause) } else { none }
 }
 
-// Does the same as `pass_members`, for the rules that apply.
-fn Run.pass_routes(edit self, party: Id, routes: [Route], cause: Cause) {
-  proved require @visits.get(party) is not none
-  proved require every route in routes { route.has_links_below(@request.directory.link_count) }
-
-  claim never panics
-
-  if not @is_hurried() { return }
-  visit = @visits.at(party)
-  for route in routes {
-    if not @is_closed_to(visit, route) and @request.applies(route, cause, visit.chain.last.reason) {
-      @is_cut_short[party] = true
-    }
-  }
-}
-
-// Returns the position of the first such rule from `start` on, which is past the end if there's
-// none.
-fn Run.route_from(self, party: Id, start: Size, cause: Cause, at: Duration) -> Size {
+// This also goes past the rules that don't apply.
+fn Run.route_from(self, party: Id, start: Size, cause: Cause, at: Duration) -> Scan {
   proved require @visits.get(party) is not none and at >= 0s
 
   spec hop = @visits.at(party).chain.last
   claim never panics
-  claim start <= result <= max(start, @request.party(party).routes.size)
-    and if @request.party(party).routes.get(result) is some(route) {
-      @may_follow(@visits.at(party), route, result, at)
+  claim start <= result.index <= max(start, @request.party(party).routes.size)
+    and if @request.party(party).routes.get(result.index) is some(route) {
+      @is_open_to(@visits.at(party), route, result.index, at)
         and @request.situation.applies(route.rule, cause, hop.reason)
     }
 
   claim every index, route in @request.party(party).routes {
-    if start <= index < result {
+    if start <= index < result.index {
       is_behind(@request.situation, @was_visited, route, cause, hop.reason)
     }
   }
 
   routes = @request.party(party).routes
   visit = @visits.at(party)
-  reason = visit.chain.last.reason
-  var index = start
-  while index < routes.size
-      and not (@may_follow(visit, routes[index], index, at)
-        and @request.applies(routes[index], cause, reason)) {
+  var index = start, passes_a_cut_link = false
+  while index < routes.size {
+    route = routes[index]
+    if not @is_closed_to(visit, route) and @request.applies(route, cause, visit.chain.last.reason) {
+      if @is_open_to(visit, route, index, at) { break }
+      passes_a_cut_link = true
+    }
+
     index += 1
   }
 
-  index
+  Scan { index, passes_a_cut_link }
 }
 
 // What a way beneath no member has done with a rule counts against one beneath a member too.
-fn Run.may_follow(self, visit: Visit, route: Route, index: Size, at: Duration) -> Bool {
+fn Run.is_open_to(self, visit: Visit, route: Route, index: Size, at: Duration) -> Bool {
   proved require route.has_links_below(@request.directory.link_count)
 
-  if @is_closed_to(visit, route) { return false }
   until = rule_deadline(visit.chain.last, route, index, at).at
   @links.is_open(visit.link_for(route), at, until)
     and (not visit.chain.has_member or @links.is_open(route.link, at, until))
@@ -978,11 +955,23 @@ fn Run.obstacle(self, party: Id, target: Id) -> SkipReason? {
   if @visits.has(target) { :in_progress } else { none }
 }
 
-// A visit was stopped if a limit has left it with members or rules to try.
-fn Run.leave(edit self, party: Id, was_stopped: Bool) {
+// Returns whether a party that has nothing more to do now has members or rules left, which a limit
+// keeps it from.
+fn Run.is_stopped(self, party: Id) -> Bool {
+  proved require @is_acting(party)
+
+  claim never panics
+
+  Visit { chain, next_member, next_route, .. } = @visits.at(party)
+  Party { kind, routes, .. } = @request.party(party)
+  (kind is :group(team) and next_member < team.members.size)
+    or (next_route < routes.size and not @has_time(chain.last.cutoff.at))
+}
+
+fn Run.leave(edit self, party: Id) {
   proved require @is_acting(party) and @visits.is_alone(party)
   proved require @waits_until[party] <= @agenda.now and not @queues.has(party)
-  proved require if was_stopped {
+  proved require if @is_stopped(party) {
     not @ignores_limits and is_late(@request, party, @visits.at(party), @agenda.now)
   } else {
     has_no_members_left(@request.party(party), @visits.at(party))
@@ -993,24 +982,20 @@ fn Run.leave(edit self, party: Id, was_stopped: Bool) {
   claim @acting is none and @follows(old self)
   claim @work_left() <= (old self).work_left()
 
-  prove was_stopped or is_done(@request, @was_visited, party) by {
-    if not was_stopped {
-      nothing_left_is_done(@request, @was_visited, party, @visits.at(party))
-    }
+  if @is_stopped(party) {
+    @stopped.push_back((party, @visits.at(party)))
+    @visits.cut_short(party)
+  } else {
+    proof nothing_left_is_done(@request, @was_visited, party, @visits.at(party))
   }
-
-  if was_stopped { @stopped.push_back((party, @visits.at(party))) }
 
   proof none_is_beneath(@visits, party)
   came_by = @visits.at(party).origin
-  @visits.end(party)
+  was_cut_short = @visits.end(party)
   @acting = proof_only(came_by?.party)
   origin = came_by else return
-  if was_stopped or @is_cut_short[party] {
-    @is_cut_short[origin.party] = true
-  } else {
-    @links.close(origin.link)
-  }
 
+  // A search may pass links that the plan's limits cut short, but no limit can cost it anything.
+  if @ignores_limits or not was_cut_short { @links.close(origin.link) }
   @go_on(origin.party)
 }

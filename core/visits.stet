@@ -30,6 +30,7 @@ internal fn Visit.link_for(self, route: Route) -> Size {
 type Node {
   visit: Visit,
   waiting_for: Size = 0,  // The number of visits that this one has started, and that go on.
+  is_cut_short: Bool = false,
 }
 
 internal type Visits { nodes: Map<Id, Node> = Map() }
@@ -103,7 +104,8 @@ internal fn Visits.start(edit self, party: Id, take visit: Visit) {
   @nodes[party] = Node { visit }
 }
 
-internal fn Visits.end(edit self, party: Id) {
+// Returns whether the visit was cut short. If so, the one that started it now is too.
+internal fn Visits.end(edit self, party: Id) -> Bool {
   proved require @is_alone(party)
 
   spec above = (old self).get(party)?.origin?.party
@@ -118,7 +120,7 @@ internal fn Visits.end(edit self, party: Id) {
   }
 
   prove started_by(@nodes, party) == 0
-  origin = @nodes[party].visit.origin
+  (origin, is_cut_short) = (@nodes[party].visit.origin, @nodes[party].is_cut_short)
   @nodes.swap_remove(party)
   prove every other: Id {
     started_by(@nodes, other) == started_by(old @nodes, other) - Int(above == other)
@@ -127,9 +129,28 @@ internal fn Visits.end(edit self, party: Id) {
   prove every _, node in @nodes { is_beneath_origin(@nodes, node.visit) }
   if origin is some(from) {
     spec rest = @nodes
-    @nodes[from.party].waiting_for -= 1
+    edit node = @nodes[from.party]
+    node.waiting_for -= 1
+    if is_cut_short { node.is_cut_short = true }
     prove every other: Id { started_by(@nodes, other) == started_by(rest, other) }
   }
+
+  is_cut_short
+}
+
+// Records that a limit has cost this visit something, so that a way with more time could do more
+// here. The links that led to it then stay open (links.stet).
+internal fn Visits.cut_short(edit self, party: Id) {
+  proved require @get(party) is not none
+
+  claim never panics
+  claim @count() == (old self).count()
+  claim every other: Id {
+    @get(other) == (old self).get(other) and @is_alone(other) == (old self).is_alone(other)
+  }
+
+  @nodes[party].is_cut_short = true
+  prove every other: Id { started_by(@nodes, other) == started_by(old @nodes, other) }
 }
 
 // Moves the party on in its lists of members and rules.

@@ -107,7 +107,7 @@ spec fn Run.is_next_route(self, party: Id, index: Size, cause: Cause) -> Bool {
     and visit.cause == cause
     and @request.directory.parties.get(Int(party)) is some(owner)
     and owner.routes.get(index) is some(route)
-    and @may_follow(visit, route, index, @agenda.now)
+    and @is_open_to(visit, route, index, @agenda.now)
     and @request.situation.applies(route.rule, cause, visit.chain.last.reason)
 }
 
