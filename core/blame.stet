@@ -9,7 +9,9 @@ fn Run.cut_off_members(edit self, party: Id, team: Team) {
   proved require @is_acting(party) and @request.party(party).kind == :group(team)
 
   claim never panics
+  claim @only_moves_on(old self, party)
 
+  _ = @find_member(party, team)
   Visit { chain, next_member, .. } = @visits.at(party)
   cutoff = group_deadline(chain.last, team).cutoff(chain.last)
   @stops.begin(cutoff)

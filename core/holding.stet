@@ -11,15 +11,13 @@ fn Run.unused_hold(self, party: Id, team: Team) -> Span? {
 
 // This is a step of its own, since whom the hold is for decides what the group's next step will be.
 fn Run.begin_hold(edit self, party: Id, team: Team, hold_time: Span) {
-  proved require @is_acting(party)
-    and @visits.is_alone(party)
-    and @waits_until[party] <= @agenda.now
+  proved require @is_ready(party) and not @visits.at(party).is_past_members
   proved require @request.party(party).kind == :group(team)
     and @unused_hold(party, team) == hold_time
   proved require @has_time(group_deadline(@visits.at(party).chain.last, team).at)
 
   claim never panics
-  claim @follows(old self) and @work_left() < (old self).work_left()
+  claim @follows(old self) and @keeps_acting(old self) and @work_left() < (old self).work_left()
 
   proof none_is_beneath(@visits, party)
   chain = @visits.at(party).chain
@@ -103,34 +101,4 @@ fn Run.take_awaited(edit self, party: Id) -> Member? {
 
   edit queue = try @queues.get(party)
   queue.take_free(@request.schedule, @agenda.now)
-}
-
-fn Run.stop_holding(edit self, party: Id) {
-  claim never panics
-  claim not @queues.has(party) and @work_left() <= (old self).work_left()
-
-  @queues.swap_remove(party)
-}
-
-// A hold's tries don't go by links, since the queue gives each person just once.
-fn Run.try_awaited(edit self, party: Id, team: Team, first: Member) {
-  proved require @is_acting(party) and @request.party(party).kind == :group(team)
-  proved require team.members.has(first)
-    and @has_time(group_deadline(@visits.at(party).chain.last, team).at)
-
-  claim never panics except [out_of_steps]
-  claim @follows(old self) and @keeps_acting(old self)
-  claim @work_left() <= (old self).work_left() + 2
-
-  var member = first
-  loop {
-    invariant @follows(old self) and @keeps_acting(old self) and team.members.has(member)
-    invariant @work_left() <= (old self).work_left()
-    decreases @work_left()
-
-    chain = to_member(@request, party, team, @visits.at(party).chain, member, @agenda.now)
-    _ = @send(Origin { party, link: member.link }, member.party, chain, may_fall_back: false)
-    if team.order == :in_turn { return }
-    member = @take_awaited(party) else return
-  }
 }

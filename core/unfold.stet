@@ -139,6 +139,12 @@ type Run {
   claim every wakeup in @agenda.wakeups.items() {
     @waits_until.get(wakeup.party) is some(until) and until <= wakeup.at
   }
+  claim every party: Id {
+    if @visits.get(party) is some(visit) and visit.is_past_members {
+      has_no_members_left(@request.party(party), visit)
+        or (not @ignores_limits and is_out_of_time(@request, party, visit, @agenda.now))
+    }
+  }
   // A visit is stopped, and later resumed, only where a limit has run out.
   claim every (party, visit) in @stopped.items() {
     is_late(@request, party, visit, if @ignores_limits { @ended } else { @agenda.now })
@@ -344,7 +350,7 @@ fn Run.resume_stopped(edit self) {
     invariant has_grown(old @was_visited, @was_visited)
     decreases @stopped.size
 
-    @visits.start(party, Visit { ..visit, origin: none })
+    @visits.start(party, Visit { ..visit, origin: none, is_past_members: false })
     @acting = proof_only(party)
     @go_on(party)
     @finish_agenda()
@@ -413,7 +419,7 @@ fn Run.finish_agenda(edit self) {
 fn Run.arrive(edit self, party: Id, take visit: Visit) {
   proved require is_at(@request, party, visit, @agenda.now) and @is_now(visit.chain.last)
   proved require has_visited_before(@request, @was_visited, visit.chain)
-  proved require visit.next_member == 0 and visit.next_route == 0 and visit.cause is none
+  proved require visit.next_member == 0 and visit.next_route == 0 and not visit.is_past_members
   proved require @visits.get(party) is none and @acting == visit.origin?.party
   proved require if visit.origin is some(origin) {
     @visits.get(origin.party) is some(above)
@@ -552,9 +558,7 @@ fn Run.skip(edit self, take chain: Chain, why: SkipReason) {
 }
 
 fn Run.step(edit self, party: Id) {
-  proved require @is_acting(party)
-    and @visits.is_alone(party)
-    and @waits_until[party] <= @agenda.now
+  proved require @is_ready(party)
 
   // Nobody goes on while someone that they sent the item to is ringing, until a limit says so.
   proved require @ignores_limits or not @has_to_wait(party)
@@ -563,50 +567,89 @@ fn Run.step(edit self, party: Id) {
   claim @acting is none and @follows(old self)
   claim @work_left() <= (old self).work_left()
 
-  hop = @visits.at(party).chain.last
-  member = @find_member(party)
-  if @request.party(party).kind is :group(team) and @has_time(group_deadline(hop, team).at) {
-    if member is some(first) {
-      @try_members(party, team, first)
-      return @go_on(party)
-    }
-
-    if @unused_hold(party, team) is some(hold_time) {
-      @begin_hold(party, team, hold_time)
-      return @go_on(party, turn: :kept_if_now)
-    }
-
-    if @has_to_look(party) { return @go_on(party, turn: :kept) }
-
-    if @take_awaited(party) is some(first) {
-      @try_awaited(party, team, first)
-      return @go_on(party)
-    }
-  } else if @request.party(party).kind is :group(team) and @visits.at(party).next_route == 0 {
-    // The time for its members has just run out, since it hasn't begun its rules.
-    @cut_off_members(party, team)
+  if @request.party(party).kind is :group(team) and not @visits.at(party).is_past_members {
+    if @take_group_step(party, team) is some(turn) { return @go_on(party, turn) }
+    @end_members(party)
   }
 
-  @stop_holding(party)
+  @take_rule_step(party)
+}
+
+// Where a party's next step goes in the line of those that are due at one instant. A step that only
+// keeps a hold's books mustn't change who gets to a person first.
+type Turn =
+  | fresh  // It goes last.
+  // It stays where the last step was. A hold that looks again, after waiting for someone's ringing,
+  // has been waiting all along, and so stays ahead of the holds that began to wait since.
+  | kept
+  // A hold that begins, and has no need to pause, goes on in the group's own place. One that pauses
+  // goes behind those that are waiting already.
+  | kept_if_now
+
+// Takes a step for the group's members or its hold. Returns none if they're done, or out of time.
+fn Run.take_group_step(edit self, party: Id, team: Team) -> Turn? {
+  proved require @is_ready(party) and @request.party(party).kind == :group(team)
+  proved require not @visits.at(party).is_past_members
+
+  claim never panics except [out_of_steps]
+  claim @follows(old self) and @keeps_acting(old self)
+  claim @work_left() <= (old self).work_left()
+  claim if result is none {
+    @is_ready(party) and @may_end_members(party)
+  } else {
+    @work_left() < (old self).work_left() or (@is_ready(party) and @has_to_look(party))
+  }
+
+  if not @has_time(group_deadline(@visits.at(party).chain.last, team).at) {
+    @cut_off_members(party, team)
+    return none
+  }
+
+  if @has_to_look(party) { return :kept }
+  if @try_members(party, team) { return :fresh }
+  hold_time = try @unused_hold(party, team)
+  @begin_hold(party, team, hold_time)
+  :kept_if_now
+}
+
+// Has a group go on from its members and its hold, to its rules.
+fn Run.end_members(edit self, party: Id) {
+  proved require @is_ready(party) and @may_end_members(party)
+
+  claim never panics
+  claim @is_ready(party) and @visits.at(party).is_past_members
+  claim @follows(old self) and @work_left() <= (old self).work_left()
+
+  @queues.swap_remove(party)
+  @visits.end_members(party)
+}
+
+// Follows the party's next rule, or else ends its visit.
+fn Run.take_rule_step(edit self, party: Id) {
+  proved require @is_ready(party)
+  proved require @request.party(party).kind is :person(_) or @visits.at(party).is_past_members
+
+  claim never panics except [out_of_steps]
+  claim @acting is none and @follows(old self)
+  claim @work_left() <= (old self).work_left()
+
   (index, cause) = @find_route(party) else return @leave(party)
-  if not @has_time(hop.cutoff.at) {
+  if not @has_time(@visits.at(party).chain.last.cutoff.at) {
     @cut_off_rules(party, index, cause)
     return @leave(party)
   }
 
   match @request.party(party).routes[index].destination {
-    :party(target) => @forward(party, index, cause, target)
+    :party(target) => {
+      @forward(party, index, cause, target)
+      @go_on(party)
+    }
     :fallback(name) => {
       @fall_back(party, index, cause, name)
-      return @leave(party)
+      @leave(party)
     }
   }
-
-  @go_on(party)
 }
-
-// Whether a party's next step takes the place in line that its last one had.
-type Turn = fresh | kept | kept_if_now
 
 // Has the party take its next step once its ringing and its waits are over, unless it has a visit
 // to wait for. A ringing person's wakeup is older than any that waits for them, so their next rule
@@ -650,10 +693,12 @@ fn Run.will_send(self, party: Id, at: Duration) -> Bool {
 
   claim never panics
 
-  Visit { chain, cause, next_member, next_route, .. } = @visits.at(party)
+  Visit { chain, cause, next_member, is_past_members, next_route, .. } = @visits.at(party)
   Party { kind, routes, .. } = @request.party(party)
-  if kind is :group(team) and @is_in_time(at, group_deadline(chain.last, team).at) {
-    if @member_from(party, next_member, at).index < team.members.size { return true }
+  if kind is :group(team)
+      and not is_past_members
+      and @is_in_time(at, group_deadline(chain.last, team).at) {
+    if @member_from(party, team, next_member, at).index < team.members.size { return true }
     if @unused_hold(party, team) is not none or @has_to_look(party) { return false }
     if @queues.get(party) is some(queue) and queue.has_someone_to_try(at) { return true }
   }
@@ -677,31 +722,57 @@ fn Run.has_time_for(self, ringing: Ringing, cutoff: Cutoff) -> Bool {
   @ignores_limits or @agenda.now + shortest <= cutoff.at
 }
 
-// Members who are tried together all get the item before any of them can forward it, so that each
-// is tried as a member, and not as someone's stand-in.
-fn Run.try_members(edit self, party: Id, team: Team, first: Size) {
-  proved require @is_acting(party) and @request.party(party).kind == :group(team)
-  proved require @is_next_member(party, first)
-  proved require @has_time(group_deadline(@visits.at(party).chain.last, team).at)
+// Tries the group's next member, or else whoever its hold has free. Returns false if there's
+// nobody. Members who are tried together all get the item before any of them can forward it, so
+// that each is tried as a member, and not as someone's stand-in.
+fn Run.try_members(edit self, party: Id, team: Team) -> Bool {
+  proved require @may_try_members(party, team)
 
   claim never panics except [out_of_steps]
   claim @follows(old self) and @keeps_acting(old self)
-  claim @work_left() < (old self).work_left()
+  claim if result {
+    @work_left() < (old self).work_left()
+  } else {
+    @had_nobody_to_try(old self, party)
+  }
 
-  var index = first
-  loop {
-    invariant @follows(old self) and @keeps_acting(old self)
-    invariant @is_next_member(party, index)
-    invariant @work_left() <= (old self).work_left()
+  if not @try_next_member(party, team) { return false }
+  while team.order == :together {
+    invariant @may_try_members(party, team) and @follows(old self) and @keeps_acting(old self)
+    invariant @work_left() < (old self).work_left()
     decreases @work_left()
 
-    member = team.members[index]
-    chain = to_member(@request, party, team, @visits.at(party).chain, member, @agenda.now)
-    @follow_link(Origin { party, link: member.link }, member.party, chain, may_fall_back: false)
-    @visits.move_on(party, index + 1, @visits.at(party).next_route)
-    if team.order == :in_turn { return }
-    index = @find_member(party) else return
+    if not @try_next_member(party, team) { break }
   }
+
+  true
+}
+
+fn Run.try_next_member(edit self, party: Id, team: Team) -> Bool {
+  proved require @may_try_members(party, team)
+
+  claim never panics except [out_of_steps]
+  claim @may_try_members(party, team) and @follows(old self) and @keeps_acting(old self)
+  claim if result {
+    @work_left() < (old self).work_left()
+  } else {
+    @had_nobody_to_try(old self, party)
+  }
+
+  listed = @find_member(party, team)
+  member = listed else @take_awaited(party) else return false
+  origin = Origin { party, link: member.link }
+  chain = to_member(@request, party, team, @visits.at(party).chain, member, @agenda.now)
+  if listed is none {
+    // A hold's try doesn't need its link to be open, since the queue gives each person just once.
+    _ = @send(origin, member.party, chain, may_fall_back: false)
+  } else {
+    @follow_link(origin, member.party, chain, may_fall_back: false)
+    Visit { next_member, next_route, .. } = @visits.at(party)
+    @visits.move_on(party, next_member + 1, next_route)
+  }
+
+  true
 }
 
 fn Run.forward(edit self, party: Id, index: Size, cause: Cause, target: Id) {
@@ -742,27 +813,26 @@ fn Run.fall_back(edit self, party: Id, index: Size, cause: Cause, name: Str) {
   if not @ignores_limits { @history.fall_back(Fallback { name, chain }) }
 }
 
-// Returns the position of the party's next member whose link is open.
-fn Run.find_member(edit self, party: Id) -> Size? {
-  proved require @is_acting(party)
+// Returns the group's next member whose link is open.
+fn Run.find_member(edit self, party: Id, team: Team) -> Member? {
+  proved require @is_acting(party) and @request.party(party).kind == :group(team)
 
   claim never panics
   claim @only_moves_on(old self, party)
   claim @visits.at(party).next_route == (old @visits).at(party).next_route
   claim @visits.at(party).cause == (old @visits).at(party).cause
-  claim if result is some(index) {
-    @is_next_member(party, index)
+  claim if result is some(member) {
+    @is_next_member(party, team, member)
   } else {
     has_no_members_left(@request.party(party), @visits.at(party))
   }
 
-  :group(team) = @request.party(party).kind else return none
   Visit { next_member, next_route, .. } = @visits.at(party)
-  Scan { index, passes_a_cut_link } = @member_from(party, next_member, @agenda.now)
+  Scan { index, passes_a_cut_link } = @member_from(party, team, next_member, @agenda.now)
   if index > next_member { @visits.move_on(party, index, next_route) }
   if passes_a_cut_link { @visits.cut_short(party) }
 
-  if index < team.members.size { index } else { none }
+  try team.members.get(index)
 }
 
 // Where the next link that's open is, in a party's list of members or rules.
@@ -773,27 +843,21 @@ data Scan {
   passes_a_cut_link: Bool,
 }
 
-fn Run.member_from(self, party: Id, start: Size, at: Duration) -> Scan {
+fn Run.member_from(self, party: Id, team: Team, start: Size, at: Duration) -> Scan {
   proved require @visits.get(party) is not none and at >= 0s
+  proved require @request.party(party).kind == :group(team)
 
-  spec members = @request.party(party).members()
   claim never panics
   claim result.index >= start
-    and if @request.party(party).kind is :group(team)
-        and members.get(result.index) is some(member) {
-          @links.is_open(
-            member.link,
-            at,
-            member_deadline(@visits.at(party).chain.last, team, at).at,
-          )
-        }
+    and if team.members.get(result.index) is some(member) {
+      @links.is_open(member.link, at, member_deadline(@visits.at(party).chain.last, team, at).at)
+    }
 
   claim every passed in start..result.index {
-    passed < members.size and @was_visited[members[passed].party]
+    passed < team.members.size and @was_visited[team.members[passed].party]
   }
 
   var index = start, passes_a_cut_link = false
-  :group(team) = @request.party(party).kind else return Scan { index, passes_a_cut_link }
   until = member_deadline(@visits.at(party).chain.last, team, at).at
   while index < team.members.size and not @links.is_open(team.members[index].link, at, until) {
     if not @links.closed[team.members[index].link] { passes_a_cut_link = true }
@@ -969,8 +1033,7 @@ fn Run.is_stopped(self, party: Id) -> Bool {
 }
 
 fn Run.leave(edit self, party: Id) {
-  proved require @is_acting(party) and @visits.is_alone(party)
-  proved require @waits_until[party] <= @agenda.now and not @queues.has(party)
+  proved require @is_ready(party) and not @queues.has(party)
   proved require if @is_stopped(party) {
     not @ignores_limits and is_late(@request, party, @visits.at(party), @agenda.now)
   } else {

@@ -17,6 +17,7 @@ internal data Visit {
   // Why the party doesn't take it. If none, that's decided when its rules begin.
   cause: Cause? = none,
   next_member: Size = 0,
+  is_past_members: Bool = false,  // Whether a group has gone on from its members and its hold.
   next_route: Size = 0,
 }
 
@@ -168,6 +169,21 @@ internal fn Visits.move_on(edit self, party: Id, next_member: Size, next_route: 
 
   edit visit = @nodes[party].visit
   (visit.next_member, visit.next_route) = (next_member, next_route)
+  prove every other: Id { started_by(@nodes, other) == started_by(old @nodes, other) }
+}
+
+internal fn Visits.end_members(edit self, party: Id) {
+  proved require @get(party) is not none
+
+  claim never panics
+  claim @count() == (old self).count()
+  claim (old self).get(party) is some(was) and @get(party) == Visit { ..was, is_past_members: true }
+  claim every other: Id {
+    (other == party or @get(other) == (old self).get(other))
+      and @is_alone(other) == (old self).is_alone(other)
+  }
+
+  @nodes[party].visit.is_past_members = true
   prove every other: Id { started_by(@nodes, other) == started_by(old @nodes, other) }
 }
 

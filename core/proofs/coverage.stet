@@ -25,6 +25,12 @@ spec fn is_late(request: Request, party: Id, visit: Visit, time: Duration) -> Bo
       and hop.at + team.limit <= time)
 }
 
+// The group's limit, or one above it, has run out by this time.
+spec fn is_out_of_time(request: Request, party: Id, visit: Visit, time: Duration) -> Bool {
+  request.directory.parties.get(Int(party))?.kind is some(:group(team))
+    and group_deadline(visit.chain.last, team).at <= time
+}
+
 // The item has been to everyone that this party always leads to.
 spec fn is_done(request: Request, was_visited: SideTable<Id, Bool>, party: Id) -> Bool {
   request.directory.parties.get(Int(party)) is some(owner) and every name: Text {

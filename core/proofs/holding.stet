@@ -10,11 +10,11 @@ spec fn tries_left(has_held: SideTable<Id, Bool>, queues: Map<Id, Queue>) -> Int
     + queues.entry_list().sum(entry => entry.value.steps_left())
 }
 
-// The queue is of members of a group that has the item.
+// The queue is of members of a group that has the item, and hasn't gone on to its rules.
 spec fn is_queue_at(request: Request, visits: Visits, party: Id, queue: Queue) -> Bool {
-  visits.get(party) is not none
-    and request.directory.parties.get(Int(party)) is some(group)
-    and every awaited in queue.people { group.members().has(awaited.member) }
+  visits.get(party)?.is_past_members == false
+    and request.directory.parties.get(Int(party))?.kind is some(:group(team))
+    and every awaited in queue.people { team.members.has(awaited.member) }
 }
 
 // The queue's hold is listed, and its deadline is within the group's limits.

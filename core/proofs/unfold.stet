@@ -89,16 +89,39 @@ spec fn Run.is_now(self, hop: Hop) -> Bool {
   if @ignores_limits { hop.cutoff.at <= @ended } else { hop.at == @agenda.now < hop.cutoff.at }
 }
 
-spec fn Run.is_next_member(self, party: Id, index: Int) -> Bool {
+spec fn Run.is_next_member(self, party: Id, team: Team, member: Member) -> Bool {
   @visits.get(party) is some(visit)
-    and visit.next_member == index
-    and @request.directory.parties.get(Int(party))?.kind is some(:group(team))
-    and team.members.get(index) is some(member)
+    and team.members.get(visit.next_member) == member
     and @links.is_open(
       member.link,
       @agenda.now,
       member_deadline(visit.chain.last, team, @agenda.now).at,
     )
+}
+
+// The party is acting, and has nothing to wait for.
+spec fn Run.is_ready(self, party: Id) -> Bool {
+  @is_acting(party) and @visits.is_alone(party) and @waits_until[party] <= @agenda.now
+}
+
+spec fn Run.may_try_members(self, party: Id, team: Team) -> Bool {
+  @is_acting(party)
+    and @request.party(party).kind == :group(team)
+    and @has_time(group_deadline(@visits.at(party).chain.last, team).at)
+}
+
+spec fn Run.may_end_members(self, party: Id) -> Bool {
+  @visits.get(party) is some(visit)
+    and (has_no_members_left(@request.party(party), visit)
+      or (not @ignores_limits and is_out_of_time(@request, party, visit, @agenda.now)))
+}
+
+// The group has looked through its members, and sent the item nowhere.
+spec fn Run.had_nobody_to_try(self, earlier: Run, party: Id) -> Bool {
+  @only_moves_on(earlier, party)
+    and has_no_members_left(@request.party(party), @visits.at(party))
+    and identical(@waits_until, earlier.waits_until)
+    and @work_left() <= earlier.work_left()
 }
 
 spec fn Run.is_next_route(self, party: Id, index: Size, cause: Cause) -> Bool {
