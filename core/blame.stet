@@ -9,17 +9,17 @@ fn Run.cut_off_members(edit self, party: Id, team: Team) {
   proved require @is_acting(party) and @request.party(party).kind == :group(team)
 
   claim never panics
-  claim @only_moves_on(old self, party)
+  claim @walk.only_moves_on(old @walk, party)
 
-  _ = @find_member(party, team)
-  Visit { chain, next_member, .. } = @visits.at(party)
+  _ = @walk.find_member(party, team, @agenda.now)
+  Visit { chain, next_member, .. } = @walk.at(party)
   cutoff = group_deadline(chain.last, team).cutoff(chain.last)
   @stops.begin(cutoff)
   misses_hold = @unused_hold(party, team) is not none
   var misses_someone = false
   for index in (if misses_hold { 0 } else { next_member })..team.members.size {
     member = team.members[index]
-    if index >= next_member and not @links.closed[member.link] {
+    if index >= next_member and not @walk.links.closed[member.link] {
       @stops.add(member.link)
     } else if misses_hold and @would_hold_for(member, chain) {
       @stops.add(member.link)
@@ -27,7 +27,7 @@ fn Run.cut_off_members(edit self, party: Id, team: Team) {
     }
   }
 
-  if misses_someone { @visits.cut_short(party) }
+  if misses_someone { @walk.cut_short(party) }
 
   if @queues.get(party) is some(queue) and queue.deadline == cutoff.at {
     for member in queue.untried() { @stops.add(member.link) }
@@ -36,16 +36,16 @@ fn Run.cut_off_members(edit self, party: Id, team: Team) {
 
 // Records the rules that a limit above the party has kept it from following.
 fn Run.cut_off_rules(edit self, party: Id, first: Size, cause: Cause) {
-  proved require @is_acting(party) and @is_next_route(party, first, cause)
+  proved require @is_acting(party) and @walk.is_next_route(party, first, cause, @agenda.now)
 
   claim never panics
 
-  visit = @visits.at(party)
+  visit = @walk.at(party)
   @stops.begin(visit.chain.last.cutoff)
   for route in @request.party(party).routes[first..] {
     if not @request.applies(route, cause, visit.chain.last.reason) { continue }
     if route.destination is :fallback(_) { return }
-    if not @is_closed_to(visit, route) { @stops.add(route.link) }
+    if not @walk.is_closed_to(visit, route) { @stops.add(route.link) }
   }
 }
 
@@ -118,7 +118,7 @@ fn Run.blocked_exit(self, chain: Chain, expiries: Expiries) -> Cutoff? {
     name = from.last.name
     exit: Exit = if to.last.reason == :member { :members(name) } else { :rules(name) }
     if expiries.blocking(exit) is some(cutoff) { return cutoff }
-    if @request.directory.find(name) is some(party) and @was_visited[party] { return none }
+    if @request.directory.find(name) is some(party) and @walk.was_visited[party] { return none }
     to = from.value
   }
 }

@@ -11,16 +11,16 @@ fn Run.unused_hold(self, party: Id, team: Team) -> Span? {
 
 // This is a step of its own, since whom the hold is for decides what the group's next step will be.
 fn Run.begin_hold(edit self, party: Id, team: Team, hold_time: Span) {
-  proved require @is_ready(party) and not @visits.at(party).is_past_members
+  proved require @is_ready(party) and not @walk.at(party).is_past_members
   proved require @request.party(party).kind == :group(team)
     and @unused_hold(party, team) == hold_time
-  proved require @has_time(group_deadline(@visits.at(party).chain.last, team).at)
+  proved require @has_time(group_deadline(@walk.at(party).chain.last, team).at)
 
   claim never panics
   claim @follows(old self) and @keeps_acting(old self) and @work_left() < (old self).work_left()
 
-  proof none_is_beneath(@visits, party)
-  chain = @visits.at(party).chain
+  proof none_is_beneath(@walk.visits, party)
+  chain = @walk.at(party).chain
   limit = group_deadline(chain.last, team).at
   now = @agenda.now
   deadline = if @is_in_time(now + hold_time, limit) { now + hold_time } else { limit }
@@ -41,7 +41,7 @@ fn Run.would_hold_for(self, member: Member, chain: Chain) -> Bool {
   if @was_offered[member.party] { return false }
   Party { name, kind, .. } = @request.party(member.party)
   if kind is :group(_) or @unreachable.has(name) { return false }
-  not (@visits.has(member.party) and chain.passes_through(name))
+  not (@walk.visits.has(member.party) and chain.passes_through(name))
 }
 
 fn Run.awaited(self, team: Team, chain: Chain) -> List<Awaited> {
@@ -85,7 +85,7 @@ fn Run.hold_on(edit self, party: Id, team: Team, place: Int) {
   if @ignores_limits { return }
 
   @history.extend_hold(party, until)
-  hop = @visits.at(party).chain.last
+  hop = @walk.at(party).chain.last
   limit = group_deadline(hop, team)
   if limit.at <= until { @history.add_cut_off_wait(limit.cutoff(hop), place) }
 }

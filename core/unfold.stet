@@ -1,8 +1,4 @@
 // Plays the rules forward in time.
-//
-// A party that the item arrives at has it until their own turn, and all that they pass it on to,
-// are over. It can arrive there again after that, since other rules may apply to the new reason.
-// links.stet says why that comes to an end.
 
 part blame
 part holding
@@ -18,7 +14,6 @@ import ./directory { Directory, Id, Member, Party, Ringing, Route, Team }
 import ./ending { choose_ending }
 import ./expiries { Exit, Expiries }
 import ./history { History, is_spare_fallback }
-import ./links { Links }
 import ./plan {
   Ending, Fallback, Hold, Offer, Outcome, Skip, SkipReason, Unreachable, ends_in_time,
   ends_with_the_last, left_too_little,
@@ -34,18 +29,20 @@ import ./steps { by_rule, one_more_step, to_fallback, to_member }
 import ./stops { Step, StopFinder, Stops }
 import ./timeline { Timeline }
 import ./visits { Origin, Visit, Visits, none_is_beneath, someone_is_alone }
+import ./walk {
+  Walk, has_no_members_left, has_no_rules_left, has_visited, is_done, may_start,
+  next_rule_is_in_force, nothing_left_is_done,
+}
 
 type Run {
   request: read Request,
-  links: Links,
-  was_visited: SideTable<Id, Bool>,
+  walk: Walk,
   was_offered: SideTable<Id, Bool>,      // Or would have been, where limits are ignored.
   rings_until: SideTable<Id, Duration>,  // When each person's offer ends.
   // When each party's own offer, its waits for others' offers and any pause in its hold are over.
   waits_until: SideTable<Id, Duration>,
   has_held: SideTable<Id, Bool>,
   queues: Map<Id, Queue> = Map(),  // Whom each hold that goes on has left to try.
-  visits: Visits = Visits(),
   agenda: Agenda = Agenda(),  // When each visit that has nothing to wait for takes its next step.
   history: History,
   // The visits that a limit ended with members or rules left.
@@ -57,39 +54,35 @@ type Run {
   ended: ProofOnly<Duration> = proof_only(forever),  // When the plan ended, once it's resumed.
   acting: ProofOnly<Id?> = proof_only(none),         // The party that's in the middle of a step.
 }
-  claim identical(@history.situation, @request.situation)
-  claim @was_visited.size == @was_offered.size == @request.directory.parties.size
+  claim identical(@walk.request, @request) and identical(@history.situation, @request.situation)
+  claim @was_offered.size == @request.directory.parties.size
   claim @rings_until.size == @waits_until.size == @has_held.size == @request.directory.parties.size
-  claim @links.followed.size == @request.directory.link_count
   // Each visit, whether it goes on or was stopped, came by a true chain and has left nothing out.
-  claim lead_to_visited(@links, @request, @was_visited)
   claim every party: Id {
-    if @visits.get(party) is some(visit) {
-      is_at(@request, party, visit, @agenda.now)
-        and has_visited(@request, @was_visited, party, visit)
-    }
+    if @walk.visits.get(party) is some(visit) { is_at(@request, party, visit, @agenda.now) }
   }
   claim every (party, visit) in @stopped.items() {
-    is_at(@request, party, visit, @agenda.now) and has_visited(@request, @was_visited, party, visit)
+    is_at(@request, party, visit, @agenda.now)
+      and has_visited(@request, @walk.was_visited, party, visit)
   }
   // A party that has had the item has been dealt with in full, or else still will be.
   claim every party: Id {
-    if @was_visited.get(party) == true {
-      is_done(@request, @was_visited, party)
-        or @visits.get(party) is not none
+    if @walk.was_visited.get(party) == true {
+      is_done(@request, @walk.was_visited, party)
+        or @walk.has(party)
         or @stopped.items().any(entry => entry.0 == party)
     }
   }
   claim every index, party in @request.directory.parties {
-    if @was_visited.items[index] and @request.situation.is_always_free(party.name) {
+    if @walk.was_visited.items[index] and @request.situation.is_always_free(party.name) {
       @history.timeline.has(party.name)
         or @unreachable.has(party.name)
         or had_too_little(party.name, @history.skips)
     }
   }
-  claim every party, queue in @queues { is_queue_at(@request, @visits, party, queue) }
+  claim every party, queue in @queues { is_queue_at(@request, @walk.visits, party, queue) }
   claim @ignores_limits or every party, queue in @queues {
-    is_listed(@request.situation, @visits, @history.holds, party, queue)
+    is_listed(@request.situation, @walk.visits, @history.holds, party, queue)
   }
   claim every party, hold in @history.holds {
     @has_held.get(party) == true
@@ -98,22 +91,23 @@ type Run {
   // No party waits, or takes a step, later than its limits allow.
   claim @ignores_limits or every party: Id {
     if @waits_until.get(party) is some(until) {
-      until <= (last_chance(@request.situation, @visits, @queues, party) else @agenda.now)
+      until <= (last_chance(@request.situation, @walk.visits, @queues, party) else @agenda.now)
     }
   }
   claim @ignores_limits or every wakeup in @agenda.wakeups.items() {
-    last_chance(@request.situation, @visits, @queues, wakeup.party) is some(last)
+    last_chance(@request.situation, @walk.visits, @queues, wakeup.party) is some(last)
       and wakeup.at <= last
   }
   claim @ignores_limits or every party: Id {
-    if @visits.get(party) is some(visit) and visit.origin is some(origin) {
-      last_chance(@request.situation, @visits, @queues, origin.party) is some(last)
+    if @walk.visits.get(party) is some(visit) and visit.origin is some(origin) {
+      last_chance(@request.situation, @walk.visits, @queues, origin.party) is some(last)
         and visit.chain.last.cutoff.at <= last
     }
   }
   claim @ignores_limits
     or if @acting is some(party) {
-      last_chance(@request.situation, @visits, @queues, party) is some(last) and @agenda.now <= last
+      last_chance(@request.situation, @walk.visits, @queues, party) is some(last)
+        and @agenda.now <= last
     }
   // Time passes only during an offer or a hold.
   claim every time: Duration {
@@ -130,7 +124,7 @@ type Run {
     if skip.why == :in_progress {
       skip.name == skip.chain.last.name
         and skip.at <= @agenda.now
-        and @request.is_marked(@was_visited, skip.name)
+        and @request.is_marked(@walk.was_visited, skip.name)
         and if was_offered_by(@request.situation, skip, @history.timeline.offers) {
           is_waited_for(skip.chain, @request, @rings_until, @waits_until)
         }
@@ -140,7 +134,7 @@ type Run {
     @waits_until.get(wakeup.party) is some(until) and until <= wakeup.at
   }
   claim every party: Id {
-    if @visits.get(party) is some(visit) and visit.is_past_members {
+    if @walk.visits.get(party) is some(visit) and visit.is_past_members {
       has_no_members_left(@request.party(party), visit)
         or (not @ignores_limits and is_out_of_time(@request, party, visit, @agenda.now))
     }
@@ -150,7 +144,7 @@ type Run {
     is_late(@request, party, visit, if @ignores_limits { @ended } else { @agenda.now })
   }
   claim every party: Id {
-    if @ignores_limits and @visits.get(party) is some(visit) {
+    if @ignores_limits and @walk.visits.get(party) is some(visit) {
       is_late(@request, party, visit, @ended)
     }
   }
@@ -164,13 +158,15 @@ type Run {
   }
   // A visit that has nothing to wait for has one wakeup, unless it's acting. No other has any.
   claim every party: Id {
-    @agenda.count_for(party) == Int(@visits.is_alone(party) and @acting != party)
+    @agenda.count_for(party) == Int(@walk.visits.is_alone(party) and @acting != party)
   }
 
 // This falls with each wakeup, so the agenda runs out. Following a link, or a hold's try, adds at
 // most a visit and two wakeups, and ending a visit adds at most one.
 spec fn Run.work_left(self) -> Int {
-  3 * (@links.room() + tries_left(@has_held, @queues)) + @visits.count() + @agenda.wakeups.size
+  3 * (@walk.links.room() + tries_left(@has_held, @queues))
+    + @walk.visits.count()
+    + @agenda.wakeups.size
 }
 
 internal data Unfolded {
@@ -245,7 +241,7 @@ internal fn unfold(request: Request) -> Unfolded {
     none
   }
 
-  finder = expiries.map(_ => StopFinder(request.directory, run.was_visited, run.stops))
+  finder = expiries.map(_ => StopFinder(request.directory, run.walk.was_visited, run.stops))
 
   // It goes by the statuses at the plan's end, so with changes the second pass takes its place.
   run.ignore_limits()
@@ -281,7 +277,7 @@ fn play(request: Request, ignores_limits: Bool, take finder: StopFinder? = none)
   claim never panics except [out_of_steps]
   claim result.is_idle() and result.outlasts_offers()
   claim identical(result.request, request) and result.ignores_limits == ignores_limits
-  claim result.was_visited[request.recipient]
+  claim result.walk.was_visited[request.recipient]
   claim if ignores_limits {
     result.stopped.size == 0
       and result.history.timeline.offers.size == 0
@@ -291,8 +287,7 @@ fn play(request: Request, ignores_limits: Bool, take finder: StopFinder? = none)
   directory = request.directory
   var run = Run {
     request,
-    links: Links(directory.link_count),
-    was_visited: SideTable<Id, Bool>.filled(directory.parties, false),
+    walk: Walk(request),
     was_offered: SideTable<Id, Bool>.filled(directory.parties, false),
     rings_until: SideTable<Id, Duration>.filled(directory.parties, 0s),
     waits_until: SideTable<Id, Duration>.filled(directory.parties, 0s),
@@ -343,14 +338,14 @@ fn Run.resume_stopped(edit self) {
 
   claim never panics except [out_of_steps]
   claim @keeps_the_plan(old self)
-  claim @is_idle() and @stopped.size == 0 and has_grown(old @was_visited, @was_visited)
+  claim @is_idle() and @stopped.size == 0 and has_grown(old @walk.was_visited, @walk.was_visited)
 
   while @stopped.pop_front() is some((party, visit)) {
     invariant @is_idle() and @keeps_the_plan(old self)
-    invariant has_grown(old @was_visited, @was_visited)
+    invariant has_grown(old @walk.was_visited, @walk.was_visited)
     decreases @stopped.size
 
-    @visits.start(party, Visit { ..visit, origin: none, is_past_members: false })
+    @walk.start(party, Visit { ..visit, origin: none, is_past_members: false })
     @acting = proof_only(party)
     @go_on(party)
     @finish_agenda()
@@ -413,23 +408,23 @@ fn Run.finish_agenda(edit self) {
     @step(party)
   }
 
-  proof someone_is_alone(@visits)
+  proof someone_is_alone(@walk.visits)
 }
 
 fn Run.arrive(edit self, party: Id, take visit: Visit) {
   proved require is_at(@request, party, visit, @agenda.now) and @is_now(visit.chain.last)
-  proved require has_visited_before(@request, @was_visited, visit.chain)
+  proved require may_start(@request, @walk.was_visited, party, visit)
   proved require visit.next_member == 0 and visit.next_route == 0 and not visit.is_past_members
-  proved require @visits.get(party) is none and @acting == visit.origin?.party
+  proved require @walk.visits.get(party) is none and @acting == visit.origin?.party
   proved require if visit.origin is some(origin) {
-    @visits.get(origin.party) is some(above)
+    @walk.visits.get(origin.party) is some(above)
       and above.chain.length() < visit.chain.length()
       and @is_within(origin.party, visit.chain.last)
   }
 
   claim never panics except [out_of_steps]
   claim @follows(old self) and @keeps_acting(old self) and @keeps_its_place(old self)
-  claim @work_left() == (old self).work_left() + 2 and @was_visited[party]
+  claim @work_left() == (old self).work_left() + 2 and @walk.was_visited[party]
   claim identical(@queues, old @queues)
 
   tried = match @request.party(party).kind {
@@ -438,10 +433,9 @@ fn Run.arrive(edit self, party: Id, take visit: Visit) {
   }
 
   visit.cause = tried.cause
-  @was_visited[party] = true
   @waits_until[party] = tried.until
-  @visits.start(party, visit)
-  if tried.had_too_little_time { @visits.cut_short(party) }
+  @walk.start(party, visit)
+  if tried.had_too_little_time { @walk.cut_short(party) }
   spec above = @acting
   @acting = proof_only(party)
   @go_on(party)
@@ -545,7 +539,7 @@ fn Run.skip(edit self, take chain: Chain, why: SkipReason) {
   }
 
   proved require if why == :in_progress and not @ignores_limits {
-    @request.is_marked(@was_visited, chain.last.name)
+    @request.is_marked(@walk.was_visited, chain.last.name)
       and is_waited_for(chain, @request, @rings_until, @waits_until)
   }
 
@@ -567,7 +561,7 @@ fn Run.step(edit self, party: Id) {
   claim @acting is none and @follows(old self)
   claim @work_left() <= (old self).work_left()
 
-  if @request.party(party).kind is :group(team) and not @visits.at(party).is_past_members {
+  if @request.party(party).kind is :group(team) and not @walk.at(party).is_past_members {
     if @take_group_step(party, team) is some(turn) { return @go_on(party, turn) }
     @end_members(party)
   }
@@ -589,7 +583,7 @@ type Turn =
 // Takes a step for the group's members or its hold. Returns none if they're done, or out of time.
 fn Run.take_group_step(edit self, party: Id, team: Team) -> Turn? {
   proved require @is_ready(party) and @request.party(party).kind == :group(team)
-  proved require not @visits.at(party).is_past_members
+  proved require not @walk.at(party).is_past_members
 
   claim never panics except [out_of_steps]
   claim @follows(old self) and @keeps_acting(old self)
@@ -600,7 +594,7 @@ fn Run.take_group_step(edit self, party: Id, team: Team) -> Turn? {
     @work_left() < (old self).work_left() or (@is_ready(party) and @has_to_look(party))
   }
 
-  if not @has_time(group_deadline(@visits.at(party).chain.last, team).at) {
+  if not @has_time(group_deadline(@walk.at(party).chain.last, team).at) {
     @cut_off_members(party, team)
     return none
   }
@@ -617,24 +611,24 @@ fn Run.end_members(edit self, party: Id) {
   proved require @is_ready(party) and @may_end_members(party)
 
   claim never panics
-  claim @is_ready(party) and @visits.at(party).is_past_members
+  claim @is_ready(party) and @walk.at(party).is_past_members
   claim @follows(old self) and @work_left() <= (old self).work_left()
 
   @queues.swap_remove(party)
-  @visits.end_members(party)
+  @walk.end_members(party)
 }
 
 // Follows the party's next rule, or else ends its visit.
 fn Run.take_rule_step(edit self, party: Id) {
   proved require @is_ready(party)
-  proved require @request.party(party).kind is :person(_) or @visits.at(party).is_past_members
+  proved require @request.party(party).kind is :person(_) or @walk.at(party).is_past_members
 
   claim never panics except [out_of_steps]
   claim @acting is none and @follows(old self)
   claim @work_left() <= (old self).work_left()
 
-  (index, cause) = @find_route(party) else return @leave(party)
-  if not @has_time(@visits.at(party).chain.last.cutoff.at) {
+  (index, cause) = @walk.find_route(party, @agenda.now) else return @leave(party)
+  if not @has_time(@walk.at(party).chain.last.cutoff.at) {
     @cut_off_rules(party, index, cause)
     return @leave(party)
   }
@@ -659,22 +653,22 @@ fn Run.go_on(edit self, party: Id, turn: Turn = :fresh) {
 
   claim never panics except [out_of_steps]
   claim @acting is none and @follows(old self)
-  claim @work_left() <= (old self).work_left() + Int((old @visits).is_alone(party))
+  claim @work_left() <= (old self).work_left() + Int((old @walk.visits).is_alone(party))
   claim if (old self).has_to_look(party)
       and old @waits_until[party] <= @agenda.now
-      and (old @visits).is_alone(party)
+      and (old @walk.visits).is_alone(party)
       and @request.party(party).kind is :group(_) {
     @work_left() < (old self).work_left()
   }
 
   claim if not (old @queues).has(party) {
     identical(@queues, old @queues)
-      and @work_left() == (old self).work_left() + Int((old @visits).is_alone(party))
+      and @work_left() == (old self).work_left() + Int((old @walk.visits).is_alone(party))
   }
 
-  claim if @visits.is_alone(party) { @agenda.reaches(old @waits_until[party]) }
+  claim if @walk.visits.is_alone(party) { @agenda.reaches(old @waits_until[party]) }
 
-  if not @visits.is_waiting(party) {
+  if not @walk.visits.is_waiting(party) {
     if @request.party(party).kind is :group(team) {
       @hold_on(party, team, @agenda.next_place(turn == :kept))
     }
@@ -689,25 +683,20 @@ fn Run.go_on(edit self, party: Id, turn: Turn = :fresh) {
 
 // Returns whether the party's next step, at this time, will be to another party.
 fn Run.will_send(self, party: Id, at: Duration) -> Bool {
-  proved require @visits.get(party) is not none and at >= 0s
+  proved require @walk.has(party) and at >= 0s
 
   claim never panics
 
-  Visit { chain, cause, next_member, is_past_members, next_route, .. } = @visits.at(party)
-  Party { kind, routes, .. } = @request.party(party)
-  if kind is :group(team)
+  Visit { chain, is_past_members, .. } = @walk.at(party)
+  if @request.party(party).kind is :group(team)
       and not is_past_members
       and @is_in_time(at, group_deadline(chain.last, team).at) {
-    if @member_from(party, team, next_member, at).index < team.members.size { return true }
+    if @walk.has_member_left(party, team, at) { return true }
     if @unused_hold(party, team) is not none or @has_to_look(party) { return false }
     if @queues.get(party) is some(queue) and queue.has_someone_to_try(at) { return true }
   }
 
-  @is_in_time(at, chain.last.cutoff.at)
-    and next_route < routes.size
-    and routes.get(
-      @route_from(party, next_route, cause else @request.cause(party, at), at).index
-    )?.destination is some(:party(_))
+  @is_in_time(at, chain.last.cutoff.at) and @walk.will_forward(party, at)
 }
 
 // Nothing starts at the instant that its limit runs out.
@@ -759,17 +748,16 @@ fn Run.try_next_member(edit self, party: Id, team: Team) -> Bool {
     @had_nobody_to_try(old self, party)
   }
 
-  listed = @find_member(party, team)
+  listed = @walk.find_member(party, team, @agenda.now)
   member = listed else @take_awaited(party) else return false
   origin = Origin { party, link: member.link }
-  chain = to_member(@request, party, team, @visits.at(party).chain, member, @agenda.now)
+  chain = to_member(@request, party, team, @walk.at(party).chain, member, @agenda.now)
   if listed is none {
     // A hold's try doesn't need its link to be open, since the queue gives each person just once.
     _ = @send(origin, member.party, chain, may_fall_back: false)
   } else {
     @follow_link(origin, member.party, chain, may_fall_back: false)
-    Visit { next_member, next_route, .. } = @visits.at(party)
-    @visits.move_on(party, next_member + 1, next_route)
+    @walk.move_past_member(party)
   }
 
   true
@@ -777,185 +765,52 @@ fn Run.try_next_member(edit self, party: Id, team: Team) -> Bool {
 
 fn Run.forward(edit self, party: Id, index: Size, cause: Cause, target: Id) {
   proved require @is_acting(party)
-    and @is_next_route(party, index, cause)
+    and @walk.is_next_route(party, index, cause, @agenda.now)
     and not @queues.has(party)
   proved require @request.party(party).routes[index].destination == :party(target)
-  proved require @has_time(@visits.at(party).chain.last.cutoff.at)
+  proved require @has_time(@walk.at(party).chain.last.cutoff.at)
 
   claim never panics except [out_of_steps]
   claim @follows(old self) and @keeps_acting(old self)
   claim @work_left() < (old self).work_left()
 
-  routes = @request.party(party).routes
-  route = routes[index]
-  may_fall_back = @visits.at(party).may_fall_back
-    and @route_from(party, index + 1, cause, @agenda.now).index >= routes.size
-  proof next_rule_is_in_force(@request, @was_visited, party, @visits.at(party), cause)
-  chain = by_rule(@request, party, @visits.at(party).chain, index, cause, target, @agenda.now)
-  link = @visits.at(party).link_for(route)
+  visit = @walk.at(party)
+  may_fall_back = visit.may_fall_back and @walk.is_last_route(party, index, cause, @agenda.now)
+  proof next_rule_is_in_force(@request, @walk.was_visited, party, visit, cause)
+  chain = by_rule(@request, party, visit.chain, index, cause, target, @agenda.now)
+  link = visit.link_for(@request.party(party).routes[index])
   @follow_link(Origin { party, link }, target, chain, may_fall_back)
-  @visits.move_on(party, @visits.at(party).next_member, index + 1)
+  @walk.move_past_route(party)
 }
 
 // The rule's link stays open, so that it ends the list for each later visit too.
 fn Run.fall_back(edit self, party: Id, index: Size, cause: Cause, name: Str) {
-  proved require @is_acting(party) and @is_next_route(party, index, cause)
+  proved require @is_acting(party) and @walk.is_next_route(party, index, cause, @agenda.now)
   proved require @request.party(party).routes[index].destination == :fallback(name)
-  proved require @has_time(@visits.at(party).chain.last.cutoff.at)
+  proved require @has_time(@walk.at(party).chain.last.cutoff.at)
 
   claim never panics
 
-  visit = @visits.at(party)
-  proof next_rule_is_in_force(@request, @was_visited, party, visit, cause)
+  visit = @walk.at(party)
+  proof next_rule_is_in_force(@request, @walk.was_visited, party, visit, cause)
   proof has_member_is_true(visit.chain)
   chain = to_fallback(@request, party, visit.chain, index, cause, name, @agenda.now)
   if not visit.may_fall_back { return @skip(chain, :passed_over) }
   if not @ignores_limits { @history.fall_back(Fallback { name, chain }) }
 }
 
-// Returns the group's next member whose link is open.
-fn Run.find_member(edit self, party: Id, team: Team) -> Member? {
-  proved require @is_acting(party) and @request.party(party).kind == :group(team)
-
-  claim never panics
-  claim @only_moves_on(old self, party)
-  claim @visits.at(party).next_route == (old @visits).at(party).next_route
-  claim @visits.at(party).cause == (old @visits).at(party).cause
-  claim if result is some(member) {
-    @is_next_member(party, team, member)
-  } else {
-    has_no_members_left(@request.party(party), @visits.at(party))
-  }
-
-  Visit { next_member, next_route, .. } = @visits.at(party)
-  Scan { index, passes_a_cut_link } = @member_from(party, team, next_member, @agenda.now)
-  if index > next_member { @visits.move_on(party, index, next_route) }
-  if passes_a_cut_link { @visits.cut_short(party) }
-
-  try team.members.get(index)
-}
-
-// Where the next link that's open is, in a party's list of members or rules.
-data Scan {
-  index: Size,  // This is past the end if there's none.
-  // Whether there's one before it that a limit cut short, and that this way has no more time for.
-  // Passing that cuts this visit short too.
-  passes_a_cut_link: Bool,
-}
-
-fn Run.member_from(self, party: Id, team: Team, start: Size, at: Duration) -> Scan {
-  proved require @visits.get(party) is not none and at >= 0s
-  proved require @request.party(party).kind == :group(team)
-
-  claim never panics
-  claim result.index >= start
-    and if team.members.get(result.index) is some(member) {
-      @links.is_open(member.link, at, member_deadline(@visits.at(party).chain.last, team, at).at)
-    }
-
-  claim every passed in start..result.index {
-    passed < team.members.size and @was_visited[team.members[passed].party]
-  }
-
-  var index = start, passes_a_cut_link = false
-  until = member_deadline(@visits.at(party).chain.last, team, at).at
-  while index < team.members.size and not @links.is_open(team.members[index].link, at, until) {
-    if not @links.closed[team.members[index].link] { passes_a_cut_link = true }
-    index += 1
-  }
-
-  Scan { index, passes_a_cut_link }
-}
-
-// Returns the position of the party's next rule that applies, and whose link is open, with the
-// cause that it applies for. A group keeps the cause that it has the first time.
-fn Run.find_route(edit self, party: Id) -> (Size, Cause)? {
-  proved require @is_acting(party)
-
-  claim never panics
-  claim @only_moves_on(old self, party)
-  claim @visits.at(party).next_member == (old @visits).at(party).next_member
-  claim if result is some((index, cause)) {
-    @is_next_route(party, index, cause)
-  } else {
-    has_no_rules_left(@request.situation, @request.party(party), @visits.at(party))
-  }
-
-  Visit { cause: kept, next_member, next_route, .. } = @visits.at(party)
-  count = @request.party(party).routes.size
-  if next_route >= count { return none }
-
-  cause = kept else @request.cause(party, @agenda.now)
-  if kept is none { @visits.set_cause(party, cause) }
-  Scan { index, passes_a_cut_link } = @route_from(party, next_route, cause, @agenda.now)
-  if index > next_route { @visits.move_on(party, next_member, index) }
-  if passes_a_cut_link { @visits.cut_short(party) }
-
-  if index < count { (index, cause) } else { none }
-}
-
-// This also goes past the rules that don't apply.
-fn Run.route_from(self, party: Id, start: Size, cause: Cause, at: Duration) -> Scan {
-  proved require @visits.get(party) is not none and at >= 0s
-
-  spec hop = @visits.at(party).chain.last
-  claim never panics
-  claim start <= result.index <= max(start, @request.party(party).routes.size)
-    and if @request.party(party).routes.get(result.index) is some(route) {
-      @is_open_to(@visits.at(party), route, result.index, at)
-        and @request.situation.applies(route.rule, cause, hop.reason)
-    }
-
-  claim every index, route in @request.party(party).routes {
-    if start <= index < result.index {
-      is_behind(@request.situation, @was_visited, route, cause, hop.reason)
-    }
-  }
-
-  routes = @request.party(party).routes
-  visit = @visits.at(party)
-  var index = start, passes_a_cut_link = false
-  while index < routes.size {
-    route = routes[index]
-    if not @is_closed_to(visit, route) and @request.applies(route, cause, visit.chain.last.reason) {
-      if @is_open_to(visit, route, index, at) { break }
-      passes_a_cut_link = true
-    }
-
-    index += 1
-  }
-
-  Scan { index, passes_a_cut_link }
-}
-
-// What a way beneath no member has done with a rule counts against one beneath a member too.
-fn Run.is_open_to(self, visit: Visit, route: Route, index: Size, at: Duration) -> Bool {
-  proved require route.has_links_below(@request.directory.link_count)
-
-  until = rule_deadline(visit.chain.last, route, index, at).at
-  @links.is_open(visit.link_for(route), at, until)
-    and (not visit.chain.has_member or @links.is_open(route.link, at, until))
-}
-
-fn Run.is_closed_to(self, visit: Visit, route: Route) -> Bool {
-  proved require route.has_links_below(@request.directory.link_count)
-
-  @links.closed[visit.link_for(route)] or (visit.chain.has_member and @links.closed[route.link])
-}
-
 fn Run.follow_link(edit self, origin: Origin, target: Id, take chain: Chain, may_fall_back: Bool) {
   proved require @may_send(origin, target, chain, may_fall_back)
-  proved require @links.is_open(origin.link, @agenda.now, chain.last.cutoff.at)
+  proved require @walk.links.is_open(origin.link, @agenda.now, chain.last.cutoff.at)
 
   claim never panics except [out_of_steps]
   claim @follows(old self) and @keeps_acting(old self) and @keeps_its_place(old self)
-  claim @work_left() < (old self).work_left() and @was_visited[target]
+  claim @work_left() < (old self).work_left() and @walk.was_visited[target]
   claim identical(@queues, old @queues)
 
   until = chain.last.cutoff.at
   has_arrived = @send(origin, target, chain, may_fall_back)
-  @links.follow(origin.link, @agenda.now, until)
-  if not has_arrived { @links.close(origin.link) }
+  @walk.follow(origin.link, @agenda.now, until, has_arrived)
 }
 
 // Returns false if the target is skipped without a visit.
@@ -964,10 +819,10 @@ fn Run.send(edit self, origin: Origin, target: Id, take chain: Chain, may_fall_b
 
   claim never panics except [out_of_steps]
   claim @follows(old self) and @keeps_acting(old self) and @keeps_its_place(old self)
-  claim @work_left() <= (old self).work_left() + 2 and @was_visited[target]
-  claim identical(@queues, old @queues) and identical(@links, old @links)
+  claim @work_left() <= (old self).work_left() + 2 and @walk.was_visited[target]
+  claim identical(@queues, old @queues) and identical(@walk.links, old @walk.links)
 
-  if @obstacle(origin.party, target) is some(why) {
+  if @walk.obstacle(origin.party, target) is some(why) {
     if why == :in_progress { @wait_for(origin.party, target, chain) } else { @skip(chain, why) }
     return false
   }
@@ -976,7 +831,7 @@ fn Run.send(edit self, origin: Origin, target: Id, take chain: Chain, may_fall_b
     finder.follow(Step { from: origin.party, to: target, is_member: chain.last.reason == :member })
   }
 
-  proof one_more_step(@request.situation, @visits.at(origin.party).chain, chain)
+  proof one_more_step(@request.situation, @walk.at(origin.party).chain, chain)
   @arrive(target, Visit { chain, origin, may_fall_back })
   true
 }
@@ -984,7 +839,7 @@ fn Run.send(edit self, origin: Origin, target: Id, take chain: Chain, may_fall_b
 // Skips a target that's in progress. If they have an offer open, the party waits for that to end,
 // but not past the chain's cutoff.
 fn Run.wait_for(edit self, party: Id, target: Id, take chain: Chain) {
-  proved require @is_acting(party) and @was_visited.get(target) == true and @is_now(chain.last)
+  proved require @is_acting(party) and @walk.was_visited.get(target) == true and @is_now(chain.last)
   proved require chain.last.name == @request.party(target).name
   proved require sender_of(chain) == @request.party(party).name
   proved require @is_within(party, chain.last)
@@ -1002,23 +857,6 @@ fn Run.wait_for(edit self, party: Id, target: Id, take chain: Chain) {
   }
 }
 
-// Returns why the party can't pass the item to the target just now.
-fn Run.obstacle(self, party: Id, target: Id) -> SkipReason? {
-  proved require @is_acting(party) and @request.has(target)
-
-  claim never panics
-  claim if result is some(why) { @was_visited[target] and why is :circular | :in_progress }
-  claim if result is none {
-    @visits.get(target) is none and every hop in @visits.at(party).chain.all_hops() {
-      hop.name != @request.party(target).name
-    }
-  }
-
-  if not @was_visited[target] { return none }  // This spares a long chain a search at every hop.
-  if @visits.at(party).chain.passes_through(@request.party(target).name) { return :circular }
-  if @visits.has(target) { :in_progress } else { none }
-}
-
 // Returns whether a party that has nothing more to do now has members or rules left, which a limit
 // keeps it from.
 fn Run.is_stopped(self, party: Id) -> Bool {
@@ -1026,7 +864,7 @@ fn Run.is_stopped(self, party: Id) -> Bool {
 
   claim never panics
 
-  Visit { chain, next_member, next_route, .. } = @visits.at(party)
+  Visit { chain, next_member, next_route, .. } = @walk.at(party)
   Party { kind, routes, .. } = @request.party(party)
   (kind is :group(team) and next_member < team.members.size)
     or (next_route < routes.size and not @has_time(chain.last.cutoff.at))
@@ -1035,10 +873,10 @@ fn Run.is_stopped(self, party: Id) -> Bool {
 fn Run.leave(edit self, party: Id) {
   proved require @is_ready(party) and not @queues.has(party)
   proved require if @is_stopped(party) {
-    not @ignores_limits and is_late(@request, party, @visits.at(party), @agenda.now)
+    not @ignores_limits and is_late(@request, party, @walk.at(party), @agenda.now)
   } else {
-    has_no_members_left(@request.party(party), @visits.at(party))
-      and has_no_rules_left(@request.situation, @request.party(party), @visits.at(party))
+    has_no_members_left(@request.party(party), @walk.at(party))
+      and has_no_rules_left(@request.situation, @request.party(party), @walk.at(party))
   }
 
   claim never panics except [out_of_steps]
@@ -1046,19 +884,14 @@ fn Run.leave(edit self, party: Id) {
   claim @work_left() <= (old self).work_left()
 
   if @is_stopped(party) {
-    @stopped.push_back((party, @visits.at(party)))
-    @visits.cut_short(party)
+    @stopped.push_back((party, @walk.at(party)))
+    @walk.cut_short(party)
   } else {
-    proof nothing_left_is_done(@request, @was_visited, party, @visits.at(party))
+    proof nothing_left_is_done(@request, @walk.was_visited, party, @walk.at(party))
   }
 
-  proof none_is_beneath(@visits, party)
-  came_by = @visits.at(party).origin
-  was_cut_short = @visits.end(party)
-  @acting = proof_only(came_by?.party)
-  origin = came_by else return
-
-  // A search may pass links that the plan's limits cut short, but no limit can cost it anything.
-  if @ignores_limits or not was_cut_short { @links.close(origin.link) }
-  @go_on(origin.party)
+  proof none_is_beneath(@walk.visits, party)
+  above = @walk.end(party, @ignores_limits)
+  @acting = proof_only(above)
+  if above is some(sender) { @go_on(sender) }
 }

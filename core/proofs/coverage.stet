@@ -2,19 +2,6 @@
 
 part of unfold
 
-spec fn has_no_members_left(party: Party, visit: Visit) -> Bool {
-  visit.next_member >= party.members().size
-}
-
-// The visit has come to the end of its rules, or to a fallback that ends them.
-spec fn has_no_rules_left(situation: Situation, party: Party, visit: Visit) -> Bool {
-  if party.routes.get(visit.next_route) is some(route) {
-    route.destination is :fallback(_)
-      and visit.cause is some(cause)
-      and situation.applies(route.rule, cause, visit.chain.last.reason)
-  }
-}
-
 // All that the visit has left to try is under a limit that has run out by this time.
 spec fn is_late(request: Request, party: Id, visit: Visit, time: Duration) -> Bool {
   owner = request.directory.parties.get(Int(party)) else return false
@@ -31,45 +18,20 @@ spec fn is_out_of_time(request: Request, party: Id, visit: Visit, time: Duration
     and group_deadline(visit.chain.last, team).at <= time
 }
 
-// The item has been to everyone that this party always leads to.
-spec fn is_done(request: Request, was_visited: SideTable<Id, Bool>, party: Id) -> Bool {
-  request.directory.parties.get(Int(party)) is some(owner) and every name: Text {
-    if request.situation.always_leads(owner.name, name) { request.is_marked(was_visited, name) }
-  }
-}
-
-proof fn nothing_left_is_done(
-  request: Request,
-  was_visited: SideTable<Id, Bool>,
-  party: Id,
-  visit: Visit,
-) {
-  require request.directory.parties.get(Int(party))?.name == visit.chain.last.name
-  require has_visited(request, was_visited, party, visit)
-  require if visit.cause is some(cause) {
-    request.situation.has_had(visit.chain.last, cause, forever)
-  }
-
-  require has_no_members_left(request.party(party), visit)
-    and has_no_rules_left(request.situation, request.party(party), visit)
-
-  claim is_done(request, was_visited, party)
-}
-
 spec fn had_too_little(name: Str, skips: [Skip]) -> Bool {
   any skip in skips { skip.why == :too_little_time and skip.name == name }
 }
 
 // No visit is going on, and none is still to be taken up.
 spec fn Run.is_over(self) -> Bool {
-  @is_idle() and @stopped.size == 0 and @was_visited.get(@request.recipient) == true
+  @is_idle() and @stopped.size == 0 and @walk.was_visited.get(@request.recipient) == true
 }
 
 proof fn sure_ways_are_visited(run: Run, way: [Text], index: Int) {
   require run.is_over() and run.request.situation.is_sure_way(way) and 0 <= index < way.size
   decreases index
 
-  claim run.request.is_marked(run.was_visited, way[index])
+  claim run.request.is_marked(run.walk.was_visited, way[index])
 
   if index > 0 { sure_ways_are_visited(run, way, index - 1) }
 }
