@@ -1,140 +1,195 @@
-// Which limit a flag blames. That's the one that last stopped the item on the flag's chain, where
-// there is one (stops.stet).
+// Which limit a flag blames. `Blame.flag` has the rule.
 
-part of unfold
+import ./chain { Chain, Cutoff }
+import ./deadlines { group_deadline }
+import ./directory { Id }
+import ./expiries { Expiries, has_expiries, ran_out }
+import ./finds { Find, Finds, first_short_skips, is_overdue, is_true_find }
+import ./history { History }
+import ./plan { Unreachable, left_too_little }
+import ./request { Request }
+import ./stops { Stops }
 
-// Records whom the group's limit, or one above it, has kept it from trying. If it's kept from
-// beginning a hold for someone, a later way has to be able to get back to it.
-fn Run.cut_off_members(edit self, party: Id, team: Team) {
-  proved require @is_acting(party) and @request.party(party).kind == :group(team)
+// Which search made a find (flags.stet).
+internal type FoundBy = resuming | replaying
 
-  claim never panics
-  claim @walk.only_moves_on(old @walk, party)
+// A way on from the party with this name.
+type Exit = members(Text) | rules(Text)
 
-  _ = @walk.find_member(party, team, @agenda.now)
-  Visit { chain, next_member, .. } = @walk.at(party)
-  cutoff = group_deadline(chain.last, team).cutoff(chain.last)
-  @stops.begin(cutoff)
-  misses_hold = @unused_hold(party, team) is not none
-  var misses_someone = false
-  for index in (if misses_hold { 0 } else { next_member })..team.members.size {
-    member = team.members[index]
-    if index >= next_member and not @walk.links.closed[member.link] {
-      @stops.add(member.link)
-    } else if misses_hold and @would_hold_for(member, chain) {
-      @stops.add(member.link)
-      misses_someone = true
-    }
+internal type Blame {
+  request: read Request,
+  internal readonly history: read History,
+  came_to: read SideTable<Id, Bool>,
+  expiries: Expiries,
+  short_skips: Finds,
+  exits: Map<Exit, Cutoff> = Map(),  // The first limit to narrow each, where statuses change.
+  internal readonly ends: ProofOnly<Duration>,  // When the plan ended.
+}
+  claim @came_to.size == @request.directory.parties.size
+  claim @expiries.are_from(@history) and every _, cutoff in @exits { @expiries.all.has(cutoff) }
+  claim every person, find in @short_skips {
+    is_true_find(@history.situation, person, find)
+      and left_too_little(find.chain.last.cutoff, @history.skips)
   }
 
-  if misses_someone { @walk.cut_short(party) }
-
-  if @queues.get(party) is some(queue) and queue.deadline == cutoff.at {
-    for member in queue.untried() { @stops.add(member.link) }
-  }
+// The flag is a true one, for someone with no offer. Its limit is one that ran out, or else its own
+// chain's, which had run out by this time.
+internal spec fn is_sound_flag(flag: Unreachable, history: History, time: Duration) -> Bool {
+  history.situation.is_true_flag(flag)
+    and not history.timeline.has(flag.person)
+    and (ran_out(flag.cutoff, history)
+      or (flag.cutoff == flag.chain.last.cutoff and flag.cutoff.at <= time))
 }
 
-// Records the rules that a limit above the party has kept it from following.
-fn Run.cut_off_rules(edit self, party: Id, first: Size, cause: Cause) {
-  proved require @is_acting(party) and @walk.is_next_route(party, first, cause, @agenda.now)
+internal fn Blame.new(
+  request: Request,
+  history: History,
+  stops: Stops,
+  came_to: SideTable<Id, Bool>,
+  ends: ProofOnly<Duration>,
+) -> Blame {
+  proved require has_expiries(history) and came_to.size == request.directory.parties.size
+  proved require every party, _ in history.holds { request.has(party) }
+  proved require every (party, _) in stops.visits.items() { request.has(party) }
 
   claim never panics
+  claim identical(result.history, history) and result.ends == ends
 
-  visit = @walk.at(party)
-  @stops.begin(visit.chain.last.cutoff)
-  for route in @request.party(party).routes[first..] {
-    if not @request.applies(route, cause, visit.chain.last.reason) { continue }
-    if route.destination is :fallback(_) { return }
-    if not @walk.is_closed_to(visit, route) { @stops.add(route.link) }
-  }
+  expiries = Expiries(history)
+  short_skips = first_short_skips(history)
+  var blame = Blame { request, history, came_to, expiries, short_skips, ends }
+  if request.schedule.has_changes() { blame.note_exits(stops) }
+  blame
 }
 
-// Has each flag that resuming found blame the limit that stopped the item on its chain.
-fn Run.blame_stops(edit self, expiries: Expiries) {
-  proved require @ignores_limits and @explains(expiries)
+// Returns a flag for each person who was found, unless they had an offer or are flagged already.
+internal fn Blame.flags(
+  edit self,
+  finds: Finds,
+  found_by: FoundBy,
+  flagged: Finds = Map(),
+) -> List<Unreachable> {
+  proved require every person, find in finds {
+    is_true_find(@history.situation, person, find)
+      and (found_by == :replaying or is_overdue(@history, find, @ends))
+  }
 
   claim never panics
-  claim every person, _ in old @unreachable { @unreachable.has(person) }
-
-  for person, edit flag in @unreachable {
-    if stop_for(person, @finder, expiries) is some(cutoff) { flag.cutoff = cutoff }
+  claim every flag in result { is_sound_flag(flag, @history, @ends) }
+  claim every person, _ in finds {
+    @history.timeline.has(person)
+      or flagged.has(person)
+      or result.any(flag => flag.person == person)
   }
+
+  var flags = List<Unreachable>()
+  for person, find in finds {
+    if @history.timeline.has(person) or flagged.has(person) { continue }
+    flags.push(@flag(person, find, found_by))
+  }
+
+  flags
+}
+
+// The first of these that applies decides which limit is blamed.
+fn Blame.flag(edit self, person: Str, find: Find, found_by: FoundBy) -> Unreachable {
+  proved require is_true_find(@history.situation, person, find)
+    and not @history.timeline.has(person)
+  proved require found_by == :replaying or is_overdue(@history, find, @ends)
+
+  claim never panics
+  claim result.person == person and is_sound_flag(result, @history, @ends)
+
+  // 1. They were skipped for too little time. The flag is for their first such skip.
+  if @short_skips.get(person) is some(skip) {
+    return Unreachable { person, cutoff: skip.chain.last.cutoff, chain: skip.chain }
+  }
+
+  // 2. A limit kept the item from going on along their chain.
+  // 3. A limit on their way changed why or when the item came.
+  // 4. The item took another course, which began when the first limit ran out.
+  cutoff =
+    @stop_on_the_chain(find) else @limit_on_the_way(find.chain, found_by) else @expiries.first
+
+  // Their stand-ins share the limit, if the item only came while they were busy or absent.
+  if @request.schedule.has_changes() { @note_exit(:rules(person), cutoff) }
+  Unreachable { person, cutoff, chain: find.chain }
 }
 
 // A limit that stopped the item has run out. That's checked here, and not proved.
-fn stop_for(person: Str, finder: StopFinder?, expiries: Expiries) -> Cutoff? {
-  claim never panics
-  claim if result is some(cutoff) { expiries.all.has(cutoff) }
-
-  cutoff = try (try finder).cutoff_for(person)
-  if expiries.all.has(cutoff) { cutoff } else { none }
+fn Blame.stop_on_the_chain(self, find: Find) -> Cutoff? {
+  cutoff = try find.stop
+  if @expiries.all.has(cutoff) { cutoff } else { none }
 }
 
-// The rest is for a chain that no limit stopped the item on, where statuses change. The times in
-// the run without limits can be too far from the plan's to tell, so this records each party whose
-// members or rules a limit cut short in any way.
-fn Run.mark_exits(self, edit expiries: Expiries) {
-  proved require expiries.are_from(@history)
-
+fn Blame.limit_on_the_way(self, chain: Chain, found_by: FoundBy) -> Cutoff? {
   claim never panics
-  claim expiries.are_from(@history)
-
-  // Someone who was cut off might have come to have another cause, and so more rules to follow.
-  for offer in @history.timeline.offers {
-    if offer.outcome == :cut_off {
-      expiries.block(:rules(offer.person), offer.chain.last.cutoff)
-    }
+  claim if result is some(cutoff) {
+    ran_out(cutoff, @history) or (found_by == :resuming and cutoff == chain.last.cutoff)
   }
 
-  for party, hold in @history.holds {
-    :group(team) = @request.party(party).kind else continue
-    cutoff = group_deadline(hold.chain.last, team).cutoff(hold.chain.last)
-    if cutoff.at <= hold.ends { expiries.block(:members(hold.group), cutoff) }
-  }
+  // A resumed chain is under the very limit that stopped its visit.
+  hop = chain.last
+  if found_by == :resuming { return hop.cutoff }
 
-  for (party, visit) in @stopped {
-    hop = visit.chain.last
-    expiries.block(:rules(hop.name), hop.cutoff)
-    if @request.party(party).kind is :group(team) and visit.next_member < team.members.size {
-      expiries.block(:members(hop.name), group_deadline(hop, team).cutoff(hop))
-    }
-  }
+  // With changes, a replay's times can be too far from the plan's to go by.
+  if @request.schedule.has_changes() { return @narrowed_exit(chain) }
 
-  // Someone who had too little time is like someone who was cut off.
-  for skip in @history.skips {
-    if skip.why == :too_little_time { expiries.block(:rules(skip.name), skip.chain.last.cutoff) }
-  }
+  // Otherwise they show which limit left no time for the last hop, if one did.
+  if hop.at == hop.cutoff.at { try @expiries.by_limit.get(hop.cutoff.limit) } else { none }
 }
 
-// Returns the first limit that cut short the last party on the chain that the item came to, if any
-// did.
-fn Run.blocked_exit(self, chain: Chain, expiries: Expiries) -> Cutoff? {
+// Goes back up the chain, as far as a party that the item came to, for an exit that a limit
+// narrowed.
+fn Blame.narrowed_exit(self, chain: Chain) -> Cutoff? {
   claim never panics
-  claim if result is some(cutoff) { expiries.all.has(cutoff) }
+  claim if result is some(cutoff) { @expiries.all.has(cutoff) }
 
   var to: read Chain = chain
   loop {
     from = try to.before
     name = from.last.name
     exit: Exit = if to.last.reason == :member { :members(name) } else { :rules(name) }
-    if expiries.blocking(exit) is some(cutoff) { return cutoff }
-    if @request.directory.find(name) is some(party) and @walk.was_visited[party] { return none }
+    if @exits.get(exit) is some(cutoff) { return cutoff }
+    if @request.directory.find(name) is some(party) and @came_to[party] { return none }
     to = from.value
   }
 }
 
-// Returns the chain of each person's first skip for too little time.
-fn first_short_skips(skips: [Skip]) -> Map<Text, Chain> {
-  claim every name, chain in result {
-    any skip in skips {
-      skip.why == :too_little_time and skip.name == name and skip.chain == chain
+// Works out whose members or rules a limit narrowed in any way, from the history and the stops.
+fn Blame.note_exits(edit self, stops: Stops) {
+  proved require every party, _ in @history.holds { @request.has(party) }
+  proved require every (party, _) in stops.visits.items() { @request.has(party) }
+
+  claim never panics
+
+  // Someone who was cut off might have come to have another cause, and so more rules to follow.
+  history = @history
+  for offer in history.timeline.offers {
+    if offer.outcome == :cut_off { @note_exit(:rules(offer.person), offer.chain.last.cutoff) }
+  }
+
+  for party, hold in history.holds {
+    :group(team) = @request.party(party).kind else continue
+    cutoff = group_deadline(hold.chain.last, team).cutoff(hold.chain.last)
+    if cutoff.at <= hold.ends { @note_exit(:members(hold.group), cutoff) }
+  }
+
+  for (party, visit) in stops.visits {
+    hop = visit.chain.last
+    @note_exit(:rules(hop.name), hop.cutoff)
+    if @request.party(party).kind is :group(team) and visit.next_member < team.members.size {
+      @note_exit(:members(hop.name), group_deadline(hop, team).cutoff(hop))
     }
   }
 
-  var chains = Map<Text, Chain>()
-  for skip in skips {
-    if skip.why == :too_little_time and not chains.has(skip.name) { chains[skip.name] = skip.chain }
+  // Someone who had too little time is like someone who was cut off.
+  for skip in history.skips {
+    if skip.why == :too_little_time { @note_exit(:rules(skip.name), skip.chain.last.cutoff) }
   }
+}
 
-  chains
+// Keeps the cutoff if it ran out, and is the first for this exit.
+fn Blame.note_exit(edit self, take exit: Exit, cutoff: Cutoff) {
+  if @expiries.all.has(cutoff) and not @exits.has(exit) { @exits[exit] = cutoff }
 }

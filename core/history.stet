@@ -59,7 +59,29 @@ internal spec fn History.has_spares_by(self, time: Duration) -> Bool {
   }
 }
 
+// All of it is over by this time, which is when its last offer or hold ends.
+internal spec fn History.ends_at(self, time: Duration) -> Bool {
+  0s <= time <= @situation.item.limit
+    and @has_spares_by(time)
+    and (every offer in @timeline.offers { offer.ends <= time })
+    and (every _, hold in @holds { hold.ends <= time })
+    and (time == 0s
+      or (any offer in @timeline.offers { offer.ends == time })
+      or any _, hold in @holds { hold.starts < hold.ends == time })
+}
+
 internal fn History.new(situation: ProofOnly<Situation>) -> History { History { situation } }
+
+// A plan lists only the holds that take any time.
+internal fn History.lasting_holds(self) -> List<Hold> {
+  claim every hold in result {
+    hold.starts < hold.ends and any _, other in @holds { other == hold }
+  }
+
+  claim every _, hold in @holds { hold.starts == hold.ends or result.has(hold) }
+
+  @holds.values().filter(hold => hold.starts < hold.ends)
+}
 
 // Returns false, and adds nothing, if the person has had an offer already.
 internal fn History.add_offer(edit self, take offer: Offer) -> Bool {

@@ -27,7 +27,7 @@ fn Run.begin_hold(edit self, party: Id, team: Team, hold_time: Span) {
   queue = Queue(@awaited(team, chain), @request.schedule, now, deadline)
   @queues[party] = queue
   @has_held[party] = true
-  if not @ignores_limits {
+  if not @ignores_limits() {
     @history.add_hold(party, Hold { group: chain.last.name, starts: now, ends: now, chain })
   }
 }
@@ -40,7 +40,7 @@ fn Run.would_hold_for(self, member: Member, chain: Chain) -> Bool {
 
   if @was_offered[member.party] { return false }
   Party { name, kind, .. } = @request.party(member.party)
-  if kind is :group(_) or @unreachable.has(name) { return false }
+  if kind is :group(_) or @has_found(name) { return false }
   not (@walk.visits.has(member.party) and chain.passes_through(name))
 }
 
@@ -82,7 +82,7 @@ fn Run.hold_on(edit self, party: Id, team: Team, place: Int) {
   }
 
   @waits_until[party] = until
-  if @ignores_limits { return }
+  if @ignores_limits() { return }
 
   @history.extend_hold(party, until)
   hop = @walk.at(party).chain.last

@@ -1,7 +1,7 @@
 // Plays the rules forward in time.
 
-part blame
 part holding
+part stopping
 part proofs/coverage
 part proofs/holding
 part proofs/unfold
@@ -12,7 +12,8 @@ import ./chain { Chain, Cutoff, Hop, RuleId, has_member_is_true }
 import ./deadlines { Deadline, group_deadline, member_deadline, rule_deadline }
 import ./directory { Directory, Id, Member, Party, Ringing, Route, Team }
 import ./ending { choose_ending }
-import ./expiries { Exit, Expiries }
+import ./finds { Finds, Search, first_short_skips, is_overdue, is_true_find }
+import ./flags { find_flags }
 import ./history { History, is_spare_fallback }
 import ./plan {
   Ending, Fallback, Hold, Offer, Outcome, Skip, SkipReason, Unreachable, ends_in_time,
@@ -26,7 +27,7 @@ import ./situation {
   Situation, could_still_take_it, ended_a_wait, forwarded_for, has_no_member, wastes_no_fallback,
 }
 import ./steps { by_rule, one_more_step, to_fallback, to_member }
-import ./stops { Step, StopFinder, Stops }
+import ./stops { Step, StopTracker, Stops }
 import ./timeline { Timeline }
 import ./visits { Origin, Visit, Visits, none_is_beneath, someone_is_alone }
 import ./walk {
@@ -34,25 +35,24 @@ import ./walk {
   next_rule_is_in_force, nothing_left_is_done,
 }
 
-type Run {
-  request: read Request,
-  walk: Walk,
-  was_offered: SideTable<Id, Bool>,      // Or would have been, where limits are ignored.
+// One run through the rules. It's either the plan itself, which keeps to the limits and writes the
+// history, or else a search for flags, which ignores them and only keeps whom it finds.
+internal type Run {
+  internal readonly request: read Request,
+  internal readonly walk: Walk,
+  // When each visit that has nothing to wait for takes its next step.
+  internal readonly agenda: Agenda = Agenda(),
+  internal readonly history: History,
+  internal readonly stops: Stops = Stops(),
+  search: Search?,
+  was_offered: SideTable<Id, Bool>,      // Or would have been, in a search.
   rings_until: SideTable<Id, Duration>,  // When each person's offer ends.
   // When each party's own offer, its waits for others' offers and any pause in its hold are over.
   waits_until: SideTable<Id, Duration>,
   has_held: SideTable<Id, Bool>,
   queues: Map<Id, Queue> = Map(),  // Whom each hold that goes on has left to try.
-  agenda: Agenda = Agenda(),  // When each visit that has nothing to wait for takes its next step.
-  history: History,
-  // The visits that a limit ended with members or rules left.
-  stopped: Deque<(Id, Visit)> = Deque(),
-  stops: Stops = Stops(),
-  finder: StopFinder?,   // This follows a search for flags, if there's a choice of limits to blame.
-  ignores_limits: Bool,  // If so, people are flagged where they would have had an offer.
-  unreachable: Map<Text, Unreachable> = Map(),
-  ended: ProofOnly<Duration> = proof_only(forever),  // When the plan ended, once it's resumed.
-  acting: ProofOnly<Id?> = proof_only(none),         // The party that's in the middle of a step.
+  internal readonly ended: ProofOnly<Duration> = proof_only(forever),  // When the plan ended.
+  acting: ProofOnly<Id?> = proof_only(none),  // The party that's in the middle of a step.
 }
   claim identical(@walk.request, @request) and identical(@history.situation, @request.situation)
   claim @was_offered.size == @request.directory.parties.size
@@ -61,7 +61,7 @@ type Run {
   claim every party: Id {
     if @walk.visits.get(party) is some(visit) { is_at(@request, party, visit, @agenda.now) }
   }
-  claim every (party, visit) in @stopped.items() {
+  claim every (party, visit) in @stops.visits.items() {
     is_at(@request, party, visit, @agenda.now)
       and has_visited(@request, @walk.was_visited, party, visit)
   }
@@ -70,57 +70,60 @@ type Run {
     if @walk.was_visited.get(party) == true {
       is_done(@request, @walk.was_visited, party)
         or @walk.has(party)
-        or @stopped.items().any(entry => entry.0 == party)
+        or @stops.visits.items().any(entry => entry.0 == party)
     }
   }
   claim every index, party in @request.directory.parties {
     if @walk.was_visited.items[index] and @request.situation.is_always_free(party.name) {
       @history.timeline.has(party.name)
-        or @unreachable.has(party.name)
-        or had_too_little(party.name, @history.skips)
+        or if @search is some(search) {
+          search.finds.has(party.name)
+        } else {
+          had_too_little(party.name, @history.skips)
+        }
     }
   }
   claim every party, queue in @queues { is_queue_at(@request, @walk.visits, party, queue) }
-  claim @ignores_limits or every party, queue in @queues {
+  claim @search is not none or every party, queue in @queues {
     is_listed(@request.situation, @walk.visits, @history.holds, party, queue)
   }
   claim every party, hold in @history.holds {
     @has_held.get(party) == true
-      and (@ignores_limits or hold.ends <= max(@agenda.now, @waits_until[party]))
+      and (@search is not none or hold.ends <= max(@agenda.now, @waits_until[party]))
   }
   // No party waits, or takes a step, later than its limits allow.
-  claim @ignores_limits or every party: Id {
+  claim @search is not none or every party: Id {
     if @waits_until.get(party) is some(until) {
       until <= (last_chance(@request.situation, @walk.visits, @queues, party) else @agenda.now)
     }
   }
-  claim @ignores_limits or every wakeup in @agenda.wakeups.items() {
+  claim @search is not none or every wakeup in @agenda.wakeups.items() {
     last_chance(@request.situation, @walk.visits, @queues, wakeup.party) is some(last)
       and wakeup.at <= last
   }
-  claim @ignores_limits or every party: Id {
+  claim @search is not none or every party: Id {
     if @walk.visits.get(party) is some(visit) and visit.origin is some(origin) {
       last_chance(@request.situation, @walk.visits, @queues, origin.party) is some(last)
         and visit.chain.last.cutoff.at <= last
     }
   }
-  claim @ignores_limits
+  claim @search is not none
     or if @acting is some(party) {
       last_chance(@request.situation, @walk.visits, @queues, party) is some(last)
         and @agenda.now <= last
     }
   // Time passes only during an offer or a hold.
   claim every time: Duration {
-    if not @ignores_limits
+    if @search is none
         and time >= 0s
         and (every offer in @history.timeline.offers { offer.ends <= time })
         and every _, hold in @history.holds { hold.starts == hold.ends or hold.ends <= time } {
       @agenda.ends_by(time) and every until in @waits_until.items { until <= time }
     }
   }
-  claim @ignores_limits or are_ring_times(@rings_until, @request, @history.timeline.offers)
+  claim @search is not none or are_ring_times(@rings_until, @request, @history.timeline.offers)
   // A party that sent the item to someone who's ringing has no step to take until its wait is over.
-  claim @ignores_limits or every skip in @history.skips {
+  claim @search is not none or every skip in @history.skips {
     if skip.why == :in_progress {
       skip.name == skip.chain.last.name
         and skip.at <= @agenda.now
@@ -136,25 +139,25 @@ type Run {
   claim every party: Id {
     if @walk.visits.get(party) is some(visit) and visit.is_past_members {
       has_no_members_left(@request.party(party), visit)
-        or (not @ignores_limits and is_out_of_time(@request, party, visit, @agenda.now))
+        or (@search is none and is_out_of_time(@request, party, visit, @agenda.now))
     }
   }
   // A visit is stopped, and later resumed, only where a limit has run out.
-  claim every (party, visit) in @stopped.items() {
-    is_late(@request, party, visit, if @ignores_limits { @ended } else { @agenda.now })
+  claim every (party, visit) in @stops.visits.items() {
+    is_late(@request, party, visit, if @search is not none { @ended } else { @agenda.now })
   }
   claim every party: Id {
-    if @ignores_limits and @walk.visits.get(party) is some(visit) {
+    if @search is not none and @walk.visits.get(party) is some(visit) {
       is_late(@request, party, visit, @ended)
     }
   }
-  claim @ignores_limits or @history.has_spares_by(@agenda.now)
-  claim every person, flag in @unreachable {
-    @ignores_limits
-      and flag.person == person
-      and @request.situation.is_true_flag(flag)
-      and not @history.timeline.has(person)
-      and is_blamed(flag, @history, @ended)
+  claim @search is not none or @history.has_spares_by(@agenda.now)
+  claim if @search is some(search) {
+    every person, find in search.finds {
+      is_true_find(@request.situation, person, find)
+        and not @history.timeline.has(person)
+        and is_overdue(@history, find, @ended)
+    }
   }
   // A visit that has nothing to wait for has one wakeup, unless it's acting. No other has any.
   claim every party: Id {
@@ -209,60 +212,11 @@ internal fn unfold(request: Request) -> Unfolded {
   claim ends_with_the_last(result.timeline.offers, result.holds, result.ends)
   claim situation.leaves_nobody_out(result.timeline.offers, result.unreachable)
 
-  var run = play(request, ignores_limits: false)
-  prove run.agenda.ends_by(item.limit)
-  prove run.agenda.now == 0s or not run.agenda.ends_by(run.agenda.now - 1us)
+  var run = play(request)
   ends = run.agenda.now
   ending = choose_ending(request, run.history, ends)
-
-  holds = run.history.holds.values().filter(hold => hold.starts < hold.ends)
-  prove every offer in run.history.timeline.offers { offer.ends <= ends }
-  prove every _, hold in run.history.holds {
-    hold.ends <= ends and (hold.starts == hold.ends or holds.has(hold))
-  }
-
-  prove every hold in holds {
-    situation.is_true_hold(hold) and hold.starts < hold.ends <= ends
-  }
-
-  prove every cutoff, _ in run.history.cut_off_waits {
-    ended_a_wait(cutoff, run.history.timeline.offers, run.history.skips)
-      or any hold in holds { situation.ended_a_hold(cutoff, hold) }
-  }
-
-  prove ends_with_the_last(run.history.timeline.offers, holds, ends)
-
-  // Resuming finds everyone, unless it matters by which way, or when, the item comes to a party.
-  // Its flags blame the right limit too, unless there are several that stopped the item.
-  plays_again = request.schedule.has_changes() or request.directory.asks_why_items_arrive()
-  expiries: Expiries? = if plays_again or run.stops.has_several_limits() {
-    Expiries.of(run.history)
-  } else {
-    none
-  }
-
-  finder = expiries.map(_ => StopFinder(request.directory, run.walk.was_visited, run.stops))
-
-  // It goes by the statuses at the plan's end, so with changes the second pass takes its place.
-  run.ignore_limits()
-  if expiries is none or not request.schedule.has_changes() {
-    run.finder = finder
-    run.flag_the_skipped()
-    run.resume_stopped()
-    if expiries is some(expired) { run.blame_stops(expired) }
-  }
-
-  if plays_again and expiries is some(expired) {
-    unlimited = play(request, ignores_limits: true, finder)
-    run.flag_the_rest(unlimited, expired)
-    proof nobody_is_left_out(unlimited, run.history.timeline.offers, run.unreachable.values())
-  } else {
-    proof nobody_is_left_out(run, run.history.timeline.offers, run.unreachable.values())
-  }
-
-  unreachable = run.unreachable.values()
-  prove every flag in unreachable { is_blamed(flag, run.history, ends) }
-
+  holds = run.history.lasting_holds()
+  unreachable = find_flags(edit run)
   Unfolded {
     timeline: run.history.timeline,
     skips: run.history.skips,
@@ -273,28 +227,41 @@ internal fn unfold(request: Request) -> Unfolded {
   }
 }
 
-fn play(request: Request, ignores_limits: Bool, take finder: StopFinder? = none) -> Run {
+// Plays the rules out, as if nobody answered.
+internal fn play(request: Request) -> Run {
   claim never panics except [out_of_steps]
-  claim result.is_idle() and result.outlasts_offers()
-  claim identical(result.request, request) and result.ignores_limits == ignores_limits
-  claim result.walk.was_visited[request.recipient]
-  claim if ignores_limits {
-    result.stopped.size == 0
+  claim identical(result.request, request) and result.is_played()
+  claim result.history.ends_at(result.agenda.now)
+
+  var run = run_from_the_start(request, search: none)
+  prove run.agenda.ends_by(request.item.limit)
+  prove run.agenda.now == 0s or not run.agenda.ends_by(run.agenda.now - 1us)
+  run.ended = proof_only(run.agenda.now)
+  run
+}
+
+fn run_from_the_start(request: Request, take search: Search?) -> Run {
+  proved require if search is some(fresh) { fresh.finds.size == 0 }
+
+  claim never panics except [out_of_steps]
+  claim identical(result.request, request) and result.ignores_limits() == (old search is not none)
+  claim result.is_over() and result.outlasts_offers()
+  claim if result.ignores_limits() {
+    result.stops.visits.size == 0
       and result.history.timeline.offers.size == 0
       and result.history.skips.size == 0
   }
 
-  directory = request.directory
+  parties = request.directory.parties
   var run = Run {
     request,
     walk: Walk(request),
-    was_offered: SideTable<Id, Bool>.filled(directory.parties, false),
-    rings_until: SideTable<Id, Duration>.filled(directory.parties, 0s),
-    waits_until: SideTable<Id, Duration>.filled(directory.parties, 0s),
-    has_held: SideTable<Id, Bool>.filled(directory.parties, false),
     history: History(request.situation),
-    finder,
-    ignores_limits,
+    search,
+    was_offered: SideTable<Id, Bool>.filled(parties, false),
+    rings_until: SideTable<Id, Duration>.filled(parties, 0s),
+    waits_until: SideTable<Id, Duration>.filled(parties, 0s),
+    has_held: SideTable<Id, Bool>.filled(parties, false),
   }
 
   chain = Chain.start(request.item)
@@ -303,96 +270,58 @@ fn play(request: Request, ignores_limits: Bool, take finder: StopFinder? = none)
   run
 }
 
-// From here on, the run only finds flags.
-fn Run.ignore_limits(edit self) {
-  proved require @is_idle() and not @ignores_limits
+// Runs the whole plan again with no limits, and finds everyone who would get an offer.
+internal fn replay(request: Request, take tracker: StopTracker) -> Run {
+  claim never panics except [out_of_steps]
+  claim identical(result.request, request) and result.ignores_limits()
+  claim every name: Text {
+    if is_sure_to_be_tried(request.situation, name) { result.has_found(name) }
+  }
 
-  claim @ignores_limits and @ended == @agenda.now
-
-  @ignores_limits = true
-  @ended = proof_only(@agenda.now)
+  run = run_from_the_start(request, Search { finds: Map(), tracker })
+  proof nobody_is_left_out(run)
+  run
 }
 
-// Flags whoever was skipped for too little time, and got no offer by another way.
-fn Run.flag_the_skipped(edit self) {
-  proved require @ignores_limits
+// Finds whoever had too little time, and then takes up each visit where it was stopped. The clock
+// is past the cutoff that stopped the visit, so each new hop inherits that one.
+internal fn Run.resume(edit self, take tracker: StopTracker?) {
+  proved require @is_played()
 
-  claim never panics
-  claim every skip in @history.skips {
-    if skip.why == :too_little_time {
-      @history.timeline.has(skip.name) or @unreachable.has(skip.name)
+  claim never panics except [out_of_steps]
+  claim identical(@history, old @history) and @ignores_limits()
+  claim every name: Text {
+    if is_sure_to_be_tried(@request.situation, name) {
+      @history.timeline.has(name) or @has_found(name)
     }
   }
 
-  for index in 0..@history.skips.size {
-    if @history.skips[index].why != :too_little_time { continue }
-    chain = @history.skips[index].chain
-    _ = @flag(chain, chain.last.cutoff)
-  }
-}
-
-// Finds whom the limits kept from an offer, by taking up each visit where it was stopped. The clock
-// is past the cutoff that stopped the visit, so each new hop inherits that one.
-fn Run.resume_stopped(edit self) {
-  proved require @is_idle() and @ignores_limits
-
-  claim never panics except [out_of_steps]
-  claim @keeps_the_plan(old self)
-  claim @is_idle() and @stopped.size == 0 and has_grown(old @walk.was_visited, @walk.was_visited)
-
-  while @stopped.pop_front() is some((party, visit)) {
-    invariant @is_idle() and @keeps_the_plan(old self)
-    invariant has_grown(old @walk.was_visited, @walk.was_visited)
-    decreases @stopped.size
+  @search = Search { finds: first_short_skips(@history), tracker }
+  spec searching = self
+  while @stops.take_visit() is some((party, visit)) {
+    invariant @is_over() and @keeps_the_plan(searching)
+    decreases @stops.visits.size
 
     @walk.start(party, Visit { ..visit, origin: none, is_past_members: false })
     @acting = proof_only(party)
     @go_on(party)
     @finish_agenda()
   }
+
+  proof nobody_is_left_out(self)
 }
 
-// Flags whoever has neither an offer nor a flag yet, and is reached in the run without limits.
-fn Run.flag_the_rest(edit self, unlimited: Run, take expiries: Expiries) {
-  proved require @ignores_limits and identical(unlimited.request, @request)
-  proved require @explains(expiries)
+const no_finds: Finds = Map()
 
-  claim never panics
-  claim every person, _ in unlimited.unreachable {
-    @history.timeline.has(person) or @unreachable.has(person)
-  }
-
-  if not @request.schedule.has_changes() {
-    for person, found in unlimited.unreachable {
-      invariant every name, _ in unlimited.unreachable {
-        _rest.has(name) or @history.timeline.has(name) or @unreachable.has(name)
-      }
-
-      cutoff = stop_for(person, unlimited.finder, expiries) else expiries.blame(found.chain)
-      _ = @flag(found.chain, cutoff)
-    }
-
-    return
-  }
-
-  @mark_exits(edit expiries)
-  skipped = first_short_skips(@history.skips)
-  for person, found in unlimited.unreachable {
-    invariant every name, _ in unlimited.unreachable {
-      _rest.has(name) or @history.timeline.has(name) or @unreachable.has(name)
-    }
-
-    if skipped.get(person) is some(chain) {
-      _ = @flag(chain, chain.last.cutoff)
-      continue
-    }
-
-    cutoff = stop_for(person, unlimited.finder, expiries)
-      else @blocked_exit(found.chain, expiries)
-      else expiries.first
-    if @flag(found.chain, cutoff) { expiries.block(:rules(person), cutoff) }
-  }
+internal fn Run.finds(self) -> read Finds {
+  if @search is some(search) { search.finds } else { no_finds }
 }
+
+internal fn Run.has_found(self, person: Str) -> Bool {
+  @search is some(search) and search.finds.has(person)
+}
+
+internal fn Run.ignores_limits(self) -> Bool { @search is not none }
 
 fn Run.finish_agenda(edit self) {
   proved require @acting is none
@@ -455,11 +384,11 @@ fn Run.try_person(edit self, party: Id, ringing: Ringing, chain: Chain) -> Tried
   proved require @request.party(party).kind == :person(ringing)
 
   claim never panics
-  claim if @ignores_limits { identical(@history, old @history) }
+  claim if @ignores_limits() { identical(@history, old @history) }
   claim if @request.situation.is_free(chain.last.name, @agenda.now) {
     @history.timeline.has(chain.last.name)
-      or @unreachable.has(chain.last.name)
-      or had_too_little(chain.last.name, @history.skips)
+      or @has_found(chain.last.name)
+      or (not @ignores_limits() and had_too_little(chain.last.name, @history.skips))
   }
 
   claim every index in old @history.timeline.offers.size..@history.timeline.offers.size {
@@ -470,8 +399,8 @@ fn Run.try_person(edit self, party: Id, ringing: Ringing, chain: Chain) -> Tried
     cause == @request.situation.cause(chain.last.name, @agenda.now)
   }
 
-  claim @agenda.now <= result.until and (@ignores_limits or result.until <= chain.last.cutoff.at)
-  claim @ignores_limits
+  claim @agenda.now <= result.until and (@ignores_limits() or result.until <= chain.last.cutoff.at)
+  claim @ignores_limits()
     or result.until == @agenda.now
     or any offer in @history.timeline.offers { offer.ends == result.until }
 
@@ -487,8 +416,8 @@ fn Run.try_person(edit self, party: Id, ringing: Ringing, chain: Chain) -> Tried
   }
 
   (ends, outcome) = @ring(chain, ringing.rings_for)
-  is_first = if @ignores_limits {
-    @flag(chain, chain.last.cutoff)
+  is_first = if edit @search is some(search) {
+    not @history.timeline.has(chain.last.name) and search.add(party, chain)
   } else {
     @history.add_offer(Offer { person: chain.last.name, starts: @agenda.now, ends, outcome, chain })
   }
@@ -498,7 +427,6 @@ fn Run.try_person(edit self, party: Id, ringing: Ringing, chain: Chain) -> Tried
     return Tried { cause, until: @agenda.now }
   }
 
-  if edit @finder is some(finder) { finder.flag(party, chain.last.name) }
   @was_offered[party] = true
   @rings_until[party] = ends
   Tried { cause: if outcome == :interrupted { none } else { cause }, until: ends }
@@ -519,35 +447,22 @@ fn Run.ring(self, chain: Chain, rings_for: Span) -> (Duration, Outcome) {
   (ends, if ends < rung_out { :cut_off } else { :unanswered })
 }
 
-// Returns false, and adds nothing, if the person has an offer or a flag already.
-fn Run.flag(edit self, chain: Chain, cutoff: Cutoff) -> Bool {
-  spec flag = Unreachable { person: chain.last.name, cutoff, chain }
-
-  proved require @ignores_limits and @request.situation.is_true_flag(flag)
-  proved require is_blamed(flag, @history, @ended)
-
-  person = chain.last.name
-  if @history.timeline.has(person) or @unreachable.has(person) { return false }
-  @unreachable[person] = Unreachable { person, cutoff, chain }
-  true
-}
-
 fn Run.skip(edit self, take chain: Chain, why: SkipReason) {
-  proved require if why == :passed_over and not chain.has_member and not @ignores_limits {
+  proved require if why == :passed_over and not chain.has_member and not @ignores_limits() {
     @request.situation.is_true_fallback(Fallback { name: chain.last.name, chain })
       and chain.last.at <= @agenda.now
   }
 
-  proved require if why == :in_progress and not @ignores_limits {
+  proved require if why == :in_progress and not @ignores_limits() {
     @request.is_marked(@walk.was_visited, chain.last.name)
       and is_waited_for(chain, @request, @rings_until, @waits_until)
   }
 
-  proved require if why == :too_little_time and not @ignores_limits {
+  proved require if why == :too_little_time and not @ignores_limits() {
     chain.last.at == @agenda.now and @request.situation.leaves_too_little(chain)
   }
 
-  if @ignores_limits { return }  // The plan lists only what does happen.
+  if @ignores_limits() { return }  // The plan lists only what does happen.
   @history.add_skip(chain, why, @agenda.now)
 }
 
@@ -555,7 +470,7 @@ fn Run.step(edit self, party: Id) {
   proved require @is_ready(party)
 
   // Nobody goes on while someone that they sent the item to is ringing, until a limit says so.
-  proved require @ignores_limits or not @has_to_wait(party)
+  proved require @ignores_limits() or not @has_to_wait(party)
 
   claim never panics except [out_of_steps]
   claim @acting is none and @follows(old self)
@@ -701,14 +616,14 @@ fn Run.will_send(self, party: Id, at: Duration) -> Bool {
 
 // Nothing starts at the instant that its limit runs out.
 fn Run.is_in_time(self, at: Duration, deadline: Duration) -> Bool {
-  @ignores_limits or at < deadline
+  @ignores_limits() or at < deadline
 }
 
 fn Run.has_time(self, deadline: Duration) -> Bool { @is_in_time(@agenda.now, deadline) }
 
 fn Run.has_time_for(self, ringing: Ringing, cutoff: Cutoff) -> Bool {
   shortest = ringing.shortest else return true
-  @ignores_limits or @agenda.now + shortest <= cutoff.at
+  @ignores_limits() or @agenda.now + shortest <= cutoff.at
 }
 
 // Tries the group's next member, or else whoever its hold has free. Returns false if there's
@@ -796,7 +711,7 @@ fn Run.fall_back(edit self, party: Id, index: Size, cause: Cause, name: Str) {
   proof has_member_is_true(visit.chain)
   chain = to_fallback(@request, party, visit.chain, index, cause, name, @agenda.now)
   if not visit.may_fall_back { return @skip(chain, :passed_over) }
-  if not @ignores_limits { @history.fall_back(Fallback { name, chain }) }
+  if not @ignores_limits() { @history.fall_back(Fallback { name, chain }) }
 }
 
 fn Run.follow_link(edit self, origin: Origin, target: Id, take chain: Chain, may_fall_back: Bool) {
@@ -827,8 +742,8 @@ fn Run.send(edit self, origin: Origin, target: Id, take chain: Chain, may_fall_b
     return false
   }
 
-  if edit @finder is some(finder) {
-    finder.follow(Step { from: origin.party, to: target, is_member: chain.last.reason == :member })
+  if edit @search is some(search) {
+    search.follow(Step { from: origin.party, to: target, is_member: chain.last.reason == :member })
   }
 
   proof one_more_step(@request.situation, @walk.at(origin.party).chain, chain)
@@ -873,7 +788,7 @@ fn Run.is_stopped(self, party: Id) -> Bool {
 fn Run.leave(edit self, party: Id) {
   proved require @is_ready(party) and not @queues.has(party)
   proved require if @is_stopped(party) {
-    not @ignores_limits and is_late(@request, party, @walk.at(party), @agenda.now)
+    not @ignores_limits() and is_late(@request, party, @walk.at(party), @agenda.now)
   } else {
     has_no_members_left(@request.party(party), @walk.at(party))
       and has_no_rules_left(@request.situation, @request.party(party), @walk.at(party))
@@ -884,14 +799,14 @@ fn Run.leave(edit self, party: Id) {
   claim @work_left() <= (old self).work_left()
 
   if @is_stopped(party) {
-    @stopped.push_back((party, @walk.at(party)))
+    @stops.add_visit(party, @walk.at(party))
     @walk.cut_short(party)
   } else {
     proof nothing_left_is_done(@request, @walk.was_visited, party, @walk.at(party))
   }
 
   proof none_is_beneath(@walk.visits, party)
-  above = @walk.end(party, @ignores_limits)
+  above = @walk.end(party, @ignores_limits())
   @acting = proof_only(above)
   if above is some(sender) { @go_on(sender) }
 }

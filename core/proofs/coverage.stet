@@ -22,13 +22,25 @@ spec fn had_too_little(name: Str, skips: [Skip]) -> Bool {
   any skip in skips { skip.why == :too_little_time and skip.name == name }
 }
 
-// No visit is going on, and none is still to be taken up.
+// The item has come to its recipient, and no visit is going on.
 spec fn Run.is_over(self) -> Bool {
-  @is_idle() and @stopped.size == 0 and @walk.was_visited.get(@request.recipient) == true
+  @is_idle() and @walk.was_visited.get(@request.recipient) == true
+}
+
+// The run is of the plan itself, which has just ended.
+internal spec fn Run.is_played(self) -> Bool {
+  @is_over() and not @ignores_limits() and @ended == @agenda.now
+}
+
+// The person is always free, and at the end of a sure way.
+internal spec fn is_sure_to_be_tried(situation: Situation, name: Str) -> Bool {
+  situation.is_always_free(name)
+    and any way: List<Text> { situation.is_sure_way(way) and way.last() == name }
 }
 
 proof fn sure_ways_are_visited(run: Run, way: [Text], index: Int) {
-  require run.is_over() and run.request.situation.is_sure_way(way) and 0 <= index < way.size
+  require run.is_over() and run.stops.visits.size == 0
+  require run.request.situation.is_sure_way(way) and 0 <= index < way.size
   decreases index
 
   claim run.request.is_marked(run.walk.was_visited, way[index])
@@ -36,24 +48,20 @@ proof fn sure_ways_are_visited(run: Run, way: [Text], index: Int) {
   if index > 0 { sure_ways_are_visited(run, way, index - 1) }
 }
 
-proof fn nobody_is_left_out(run: Run, offers: [Offer], flags: [Unreachable]) {
-  require run.is_over() and every name: Text {
-    if run.history.timeline.has(name)
-        or run.unreachable.has(name)
-        or had_too_little(name, run.history.skips) {
-      offers.any(offer => offer.person == name) or flags.any(flag => flag.person == name)
+proof fn nobody_is_left_out(run: Run) {
+  require run.is_over() and run.stops.visits.size == 0 and run.ignores_limits()
+
+  claim every name: Text {
+    if is_sure_to_be_tried(run.request.situation, name) {
+      run.history.timeline.has(name) or run.has_found(name)
     }
   }
-
-  claim run.request.situation.leaves_nobody_out(offers, flags)
 
   prove every way: List<Text> {
     if run.request.situation.is_sure_way(way)
         and way.last() is some(name)
         and run.request.situation.is_always_free(name) {
-      run.history.timeline.has(name)
-        or run.unreachable.has(name)
-        or had_too_little(name, run.history.skips)
+      run.history.timeline.has(name) or run.has_found(name)
     }
   } by {
     sure_ways_are_visited(run, way, way.size - 1)

@@ -43,7 +43,7 @@ spec fn last_chance(
 
 // What's done beneath this hop is over by the time that the party has to go on.
 spec fn Run.is_within(self, party: Id, hop: Hop) -> Bool {
-  @ignores_limits
+  @ignores_limits()
     or (last_chance(@request.situation, @walk.visits, @queues, party) is some(last)
       and hop.cutoff.at <= last)
 }

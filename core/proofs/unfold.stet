@@ -30,7 +30,7 @@ spec fn Run.is_idle(self) -> Bool {
 
 // The hop is happening now, and in time. Once limits are ignored, it's under one that had run out.
 spec fn Run.is_now(self, hop: Hop) -> Bool {
-  if @ignores_limits { hop.cutoff.at <= @ended } else { hop.at == @agenda.now < hop.cutoff.at }
+  if @ignores_limits() { hop.cutoff.at <= @ended } else { hop.at == @agenda.now < hop.cutoff.at }
 }
 
 // The party is acting, and has nothing to wait for.
@@ -47,7 +47,7 @@ spec fn Run.may_try_members(self, party: Id, team: Team) -> Bool {
 spec fn Run.may_end_members(self, party: Id) -> Bool {
   @walk.visits.get(party) is some(visit)
     and (has_no_members_left(@request.party(party), visit)
-      or (not @ignores_limits and is_out_of_time(@request, party, visit, @agenda.now)))
+      or (not @ignores_limits() and is_out_of_time(@request, party, visit, @agenda.now)))
 }
 
 // The group has looked through its members, and sent the item nowhere.
@@ -73,34 +73,20 @@ spec fn Run.may_send(self, origin: Origin, target: Id, chain: Chain, may_fall_ba
     and @is_within(origin.party, chain.last)
 }
 
-// The flag's limit had run out by this time, and is one above it or above an offer, or ended a
-// wait. Or else it left someone too little time.
-spec fn is_blamed(flag: Unreachable, history: History, time: Duration) -> Bool {
-  left_too_little(flag.cutoff, history.skips)
-    or (flag.cutoff.at <= time
-      and (flag.cutoff == flag.chain.last.cutoff
-        or history.cut_off_waits.has(flag.cutoff)
-        or any offer in history.timeline.offers { flag.cutoff == offer.chain.last.cutoff }))
-}
-
-// The expiries are this plan's, and all of it is over.
-spec fn Run.explains(self, expiries: Expiries) -> Bool {
-  expiries.are_from(@history)
-    and (every offer in @history.timeline.offers { offer.ends <= @ended })
-    and every cutoff, _ in @history.cut_off_waits { cutoff.at <= @ended }
-}
-
+// This is a later state of the same search.
 spec fn Run.keeps_the_plan(self, earlier: Run) -> Bool {
-  identical(@history, earlier.history)
-    and every person, _ in earlier.unreachable { @unreachable.has(person) }
+  identical(@history, earlier.history) and @ignores_limits() and every person: Text {
+    if earlier.has_found(person) { @has_found(person) }
+  }
 }
 
 // This is a later state of the same run.
 spec fn Run.follows(self, earlier: Run) -> Bool {
   @agenda.now >= earlier.agenda.now
+    and @ignores_limits() == earlier.ignores_limits()
     and has_grown(earlier.walk.was_visited, @walk.was_visited)
-    and (if @ignores_limits {
-      @keeps_the_plan(earlier) and @stopped.size == earlier.stopped.size
+    and (if @ignores_limits() {
+      @keeps_the_plan(earlier) and @stops.visits.size == earlier.stops.visits.size
     })
     and if earlier.outlasts_offers() { @outlasts_offers() }
 }
