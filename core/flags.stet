@@ -6,8 +6,8 @@ import ./agenda { out_of_steps }
 import ./blame { Blame, is_sound_flag }
 import ./expiries { has_expiries }
 import ./plan { Unreachable }
+import ./run { Run, replay }
 import ./stops { StopTracker }
-import ./unfold { Run, replay }
 
 type Method =
   | resume_plainly  // There's no choice of limits to blame, so each flag takes its own chain's.

@@ -1,6 +1,6 @@
 // Why everyone whom the rules lead to ends up with an offer or a flag.
 
-part of unfold
+part of run
 
 // All that the visit has left to try is under a limit that has run out by this time.
 spec fn is_late(request: Request, party: Id, visit: Visit, time: Duration) -> Bool {

@@ -1,6 +1,6 @@
 // Why a hold comes to an end, and does so within its limits.
 
-part of unfold
+part of run
 
 // A group that hasn't held counts for more than any queue can have left.
 spec fn tries_left(has_held: SideTable<Id, Bool>, queues: Map<Id, Queue>) -> Int {

@@ -1,6 +1,6 @@
 // Why nobody goes on while someone that they sent the item to is still ringing.
 
-part of unfold
+part of run
 
 // Returns the name before the chain's last.
 spec fn sender_of(chain: Chain) -> Text? { chain.all_hops().get(chain.length() - 2)?.name }

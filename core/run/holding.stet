@@ -1,6 +1,6 @@
 // A group that holds the item for its own people, after its members and before its rules.
 
-part of unfold
+part of run
 
 // Returns the group's hold time, unless it has held this item before.
 fn Run.unused_hold(self, party: Id, team: Team) -> Span? {

@@ -1,6 +1,6 @@
 // Records where a limit has stopped the item (stops.stet).
 
-part of unfold
+part of run
 
 // Records whom the group's limit, or one above it, has kept it from trying. If it's kept from
 // beginning a hold for someone, a later way has to be able to get back to it.
@@ -46,4 +46,17 @@ fn Run.cut_off_rules(edit self, party: Id, first: Size, cause: Cause) {
     if route.destination is :fallback(_) { return }
     if not @walk.is_closed_to(visit, route) { @stops.add_link(route.link) }
   }
+}
+
+// Returns whether a party that has nothing more to do now has members or rules left, which a limit
+// keeps it from.
+fn Run.is_stopped(self, party: Id) -> Bool {
+  proved require @is_acting(party)
+
+  claim never panics
+
+  Visit { chain, next_member, next_route, .. } = @walk.at(party)
+  Party { kind, routes, .. } = @request.party(party)
+  (kind is :group(team) and next_member < team.members.size)
+    or (next_route < routes.size and not @has_time(chain.last.cutoff.at))
 }

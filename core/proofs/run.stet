@@ -1,6 +1,6 @@
 // What holds of a run between its steps, and during one.
 
-part of unfold
+part of run
 
 // The visit's chain has come to this party by now, and its cause is one that the party has had.
 spec fn is_at(request: Request, party: Id, visit: Visit, now: Duration) -> Bool {
@@ -104,4 +104,12 @@ spec fn Run.keeps_acting(self, earlier: Run) -> Bool {
 
 spec fn Run.keeps_its_place(self, earlier: Run) -> Bool {
   if @acting is some(party) { @walk.visits.get(party) == earlier.walk.visits.get(party) }
+}
+
+// This falls with each wakeup, so the agenda runs out. Following a link, or a hold's try, adds at
+// most a visit and two wakeups, and ending a visit adds at most one.
+spec fn Run.work_left(self) -> Int {
+  3 * (@walk.links.room() + tries_left(@has_held, @queues))
+    + @walk.visits.count()
+    + @agenda.wakeups.size
 }

@@ -1,0 +1,403 @@
+// Plays the rules forward in time. Each party that has the item takes one step at a time, when the
+// agenda says so.
+
+part run/arriving
+part run/holding
+part run/searching
+part run/sending
+part run/stopping
+part proofs/coverage
+part proofs/holding
+part proofs/run
+part proofs/waiting
+
+import ./agenda { Agenda, out_of_steps }
+import ./chain { Chain, Cutoff, Hop, has_member_is_true }
+import ./deadlines { group_deadline }
+import ./directory { Id, Member, Party, Ringing, Team }
+import ./finds { Finds, Search, first_short_skips, is_overdue, is_true_find }
+import ./history { History }
+import ./plan { Fallback, Hold, Offer, Outcome, Skip, SkipReason }
+import ./queue { Awaited, Queue }
+import ./request { Request }
+import ./rules { Cause, Span, forever }
+import ./situation { Situation, has_no_member }
+import ./steps { by_rule, one_more_step, to_fallback, to_member }
+import ./stops { Step, StopTracker, Stops }
+import ./visits { Origin, Visit, Visits, none_is_beneath, someone_is_alone }
+import ./walk {
+  Walk, has_no_members_left, has_no_rules_left, has_visited, is_done, may_start,
+  next_rule_is_in_force, nothing_left_is_done,
+}
+
+// One run through the rules. It's either the plan itself, which keeps to the limits and writes the
+// history, or else a search for flags, which ignores them and only keeps whom it finds.
+internal type Run {
+  internal readonly request: read Request,
+  internal readonly walk: Walk,
+  // When each visit that has nothing to wait for takes its next step.
+  internal readonly agenda: Agenda = Agenda(),
+  internal readonly history: History,
+  internal readonly stops: Stops = Stops(),
+  search: Search?,
+  was_offered: SideTable<Id, Bool>,      // Or would have been, in a search.
+  rings_until: SideTable<Id, Duration>,  // When each person's offer ends.
+  // When each party's own offer, its waits for others' offers and any pause in its hold are over.
+  waits_until: SideTable<Id, Duration>,
+  has_held: SideTable<Id, Bool>,
+  queues: Map<Id, Queue> = Map(),  // Whom each hold that goes on has left to try.
+  internal readonly ended: ProofOnly<Duration> = proof_only(forever),  // When the plan ended.
+  acting: ProofOnly<Id?> = proof_only(none),  // The party that's in the middle of a step.
+}
+  claim identical(@walk.request, @request) and identical(@history.situation, @request.situation)
+  claim @was_offered.size == @request.directory.parties.size
+  claim @rings_until.size == @waits_until.size == @has_held.size == @request.directory.parties.size
+  // Each visit, whether it goes on or was stopped, came by a true chain and has left nothing out.
+  claim every party: Id {
+    if @walk.visits.get(party) is some(visit) { is_at(@request, party, visit, @agenda.now) }
+  }
+  claim every (party, visit) in @stops.visits.items() {
+    is_at(@request, party, visit, @agenda.now)
+      and has_visited(@request, @walk.was_visited, party, visit)
+  }
+  // A party that has had the item has been dealt with in full, or else still will be.
+  claim every party: Id {
+    if @walk.was_visited.get(party) == true {
+      is_done(@request, @walk.was_visited, party)
+        or @walk.has(party)
+        or @stops.visits.items().any(entry => entry.0 == party)
+    }
+  }
+  claim every index, party in @request.directory.parties {
+    if @walk.was_visited.items[index] and @request.situation.is_always_free(party.name) {
+      @history.timeline.has(party.name)
+        or if @search is some(search) {
+          search.finds.has(party.name)
+        } else {
+          had_too_little(party.name, @history.skips)
+        }
+    }
+  }
+  claim every party, queue in @queues { is_queue_at(@request, @walk.visits, party, queue) }
+  claim @search is not none or every party, queue in @queues {
+    is_listed(@request.situation, @walk.visits, @history.holds, party, queue)
+  }
+  claim every party, hold in @history.holds {
+    @has_held.get(party) == true
+      and (@search is not none or hold.ends <= max(@agenda.now, @waits_until[party]))
+  }
+  // No party waits, or takes a step, later than its limits allow.
+  claim @search is not none or every party: Id {
+    if @waits_until.get(party) is some(until) {
+      until <= (last_chance(@request.situation, @walk.visits, @queues, party) else @agenda.now)
+    }
+  }
+  claim @search is not none or every wakeup in @agenda.wakeups.items() {
+    last_chance(@request.situation, @walk.visits, @queues, wakeup.party) is some(last)
+      and wakeup.at <= last
+  }
+  claim @search is not none or every party: Id {
+    if @walk.visits.get(party) is some(visit) and visit.origin is some(origin) {
+      last_chance(@request.situation, @walk.visits, @queues, origin.party) is some(last)
+        and visit.chain.last.cutoff.at <= last
+    }
+  }
+  claim @search is not none
+    or if @acting is some(party) {
+      last_chance(@request.situation, @walk.visits, @queues, party) is some(last)
+        and @agenda.now <= last
+    }
+  // Time passes only during an offer or a hold.
+  claim every time: Duration {
+    if @search is none
+        and time >= 0s
+        and (every offer in @history.timeline.offers { offer.ends <= time })
+        and every _, hold in @history.holds { hold.starts == hold.ends or hold.ends <= time } {
+      @agenda.ends_by(time) and every until in @waits_until.items { until <= time }
+    }
+  }
+  claim @search is not none or are_ring_times(@rings_until, @request, @history.timeline.offers)
+  // A party that sent the item to someone who's ringing has no step to take until its wait is over.
+  claim @search is not none or every skip in @history.skips {
+    if skip.why == :in_progress {
+      skip.name == skip.chain.last.name
+        and skip.at <= @agenda.now
+        and @request.is_marked(@walk.was_visited, skip.name)
+        and if was_offered_by(@request.situation, skip, @history.timeline.offers) {
+          is_waited_for(skip.chain, @request, @rings_until, @waits_until)
+        }
+    }
+  }
+  claim every wakeup in @agenda.wakeups.items() {
+    @waits_until.get(wakeup.party) is some(until) and until <= wakeup.at
+  }
+  claim every party: Id {
+    if @walk.visits.get(party) is some(visit) and visit.is_past_members {
+      has_no_members_left(@request.party(party), visit)
+        or (@search is none and is_out_of_time(@request, party, visit, @agenda.now))
+    }
+  }
+  // A visit is stopped, and later resumed, only where a limit has run out.
+  claim every (party, visit) in @stops.visits.items() {
+    is_late(@request, party, visit, if @search is not none { @ended } else { @agenda.now })
+  }
+  claim every party: Id {
+    if @search is not none and @walk.visits.get(party) is some(visit) {
+      is_late(@request, party, visit, @ended)
+    }
+  }
+  claim @search is not none or @history.has_spares_by(@agenda.now)
+  claim if @search is some(search) {
+    every person, find in search.finds {
+      is_true_find(@request.situation, person, find)
+        and not @history.timeline.has(person)
+        and is_overdue(@history, find, @ended)
+    }
+  }
+  // A visit that has nothing to wait for has one wakeup, unless it's acting. No other has any.
+  claim every party: Id {
+    @agenda.count_for(party) == Int(@walk.visits.is_alone(party) and @acting != party)
+  }
+
+// Plays the rules out, as if nobody answered.
+internal fn play(request: Request) -> Run {
+  claim never panics except [out_of_steps]
+  claim identical(result.request, request) and result.is_played()
+  claim result.history.ends_at(result.agenda.now)
+
+  var run = run_from_the_start(request, search: none)
+  prove run.agenda.ends_by(request.item.limit)
+  prove run.agenda.now == 0s or not run.agenda.ends_by(run.agenda.now - 1us)
+  run.ended = proof_only(run.agenda.now)
+  run
+}
+
+fn run_from_the_start(request: Request, take search: Search?) -> Run {
+  proved require if search is some(fresh) { fresh.finds.size == 0 }
+
+  claim never panics except [out_of_steps]
+  claim identical(result.request, request) and result.ignores_limits() == (old search is not none)
+  claim result.is_over() and result.outlasts_offers()
+  claim if result.ignores_limits() {
+    result.stops.visits.size == 0
+      and result.history.timeline.offers.size == 0
+      and result.history.skips.size == 0
+  }
+
+  parties = request.directory.parties
+  var run = Run {
+    request,
+    walk: Walk(request),
+    history: History(request.situation),
+    search,
+    was_offered: SideTable<Id, Bool>.filled(parties, false),
+    rings_until: SideTable<Id, Duration>.filled(parties, 0s),
+    waits_until: SideTable<Id, Duration>.filled(parties, 0s),
+    has_held: SideTable<Id, Bool>.filled(parties, false),
+  }
+
+  chain = Chain.start(request.item)
+  run.arrive(request.recipient, Visit { chain, origin: none, may_fall_back: true })
+  run.finish_agenda()
+  run
+}
+
+fn Run.finish_agenda(edit self) {
+  proved require @acting is none
+
+  claim never panics except [out_of_steps]
+  claim @is_idle() and @follows(old self)
+
+  while @agenda.advance() is some(party) {
+    invariant @acting is none and @follows(old self)
+    decreases @work_left()
+
+    @acting = proof_only(party)
+    @step(party)
+  }
+
+  proof someone_is_alone(@walk.visits)
+}
+
+fn Run.step(edit self, party: Id) {
+  proved require @is_ready(party)
+
+  // Nobody goes on while someone that they sent the item to is ringing, until a limit says so.
+  proved require @ignores_limits() or not @has_to_wait(party)
+
+  claim never panics except [out_of_steps]
+  claim @acting is none and @follows(old self)
+  claim @work_left() <= (old self).work_left()
+
+  if @request.party(party).kind is :group(team) and not @walk.at(party).is_past_members {
+    if @take_group_step(party, team) is some(turn) { return @go_on(party, turn) }
+    @end_members(party)
+  }
+
+  @take_rule_step(party)
+}
+
+// Where a party's next step goes in the line of those that are due at one instant. A step that only
+// keeps a hold's books mustn't change who gets to a person first.
+type Turn =
+  | fresh  // It goes last.
+  // It stays where the last step was. A hold that looks again, after waiting for someone's ringing,
+  // has been waiting all along, and so stays ahead of the holds that began to wait since.
+  | kept
+  // A hold that begins, and has no need to pause, goes on in the group's own place. One that pauses
+  // goes behind those that are waiting already.
+  | kept_if_now
+
+// Takes a step for the group's members or its hold. Returns none if they're done, or out of time.
+fn Run.take_group_step(edit self, party: Id, team: Team) -> Turn? {
+  proved require @is_ready(party) and @request.party(party).kind == :group(team)
+  proved require not @walk.at(party).is_past_members
+
+  claim never panics except [out_of_steps]
+  claim @follows(old self) and @keeps_acting(old self)
+  claim @work_left() <= (old self).work_left()
+  claim if result is none {
+    @is_ready(party) and @may_end_members(party)
+  } else {
+    @work_left() < (old self).work_left() or (@is_ready(party) and @has_to_look(party))
+  }
+
+  if not @has_time(group_deadline(@walk.at(party).chain.last, team).at) {
+    @cut_off_members(party, team)
+    return none
+  }
+
+  if @has_to_look(party) { return :kept }
+  if @try_members(party, team) { return :fresh }
+  hold_time = try @unused_hold(party, team)
+  @begin_hold(party, team, hold_time)
+  :kept_if_now
+}
+
+// Has a group go on from its members and its hold, to its rules.
+fn Run.end_members(edit self, party: Id) {
+  proved require @is_ready(party) and @may_end_members(party)
+
+  claim never panics
+  claim @is_ready(party) and @walk.at(party).is_past_members
+  claim @follows(old self) and @work_left() <= (old self).work_left()
+
+  @queues.swap_remove(party)
+  @walk.end_members(party)
+}
+
+// Follows the party's next rule, or else ends its visit.
+fn Run.take_rule_step(edit self, party: Id) {
+  proved require @is_ready(party)
+  proved require @request.party(party).kind is :person(_) or @walk.at(party).is_past_members
+
+  claim never panics except [out_of_steps]
+  claim @acting is none and @follows(old self)
+  claim @work_left() <= (old self).work_left()
+
+  (index, cause) = @walk.find_route(party, @agenda.now) else return @leave(party)
+  if not @has_time(@walk.at(party).chain.last.cutoff.at) {
+    @cut_off_rules(party, index, cause)
+    return @leave(party)
+  }
+
+  match @request.party(party).routes[index].destination {
+    :party(target) => {
+      @forward(party, index, cause, target)
+      @go_on(party)
+    }
+    :fallback(name) => {
+      @fall_back(party, index, cause, name)
+      @leave(party)
+    }
+  }
+}
+
+// Has the party take its next step once its ringing and its waits are over, unless it has a visit
+// to wait for. A ringing person's wakeup is older than any that waits for them, so their next rule
+// is followed before a way that waited tries anyone.
+fn Run.go_on(edit self, party: Id, turn: Turn = :fresh) {
+  proved require @is_acting(party)
+
+  claim never panics except [out_of_steps]
+  claim @acting is none and @follows(old self)
+  claim @work_left() <= (old self).work_left() + Int((old @walk.visits).is_alone(party))
+  claim if (old self).has_to_look(party)
+      and old @waits_until[party] <= @agenda.now
+      and (old @walk.visits).is_alone(party)
+      and @request.party(party).kind is :group(_) {
+    @work_left() < (old self).work_left()
+  }
+
+  claim if not (old @queues).has(party) {
+    identical(@queues, old @queues)
+      and @work_left() == (old self).work_left() + Int((old @walk.visits).is_alone(party))
+  }
+
+  claim if @walk.visits.is_alone(party) { @agenda.reaches(old @waits_until[party]) }
+
+  if not @walk.visits.is_waiting(party) {
+    if @request.party(party).kind is :group(team) {
+      @hold_on(party, team, @agenda.next_place(turn == :kept))
+    }
+
+    at = max(@agenda.now, @waits_until[party])
+    keeps_turn = turn == :kept or (turn == :kept_if_now and at == @agenda.now)
+    @agenda.add(party, at, @will_send(party, at), keeps_turn)
+  }
+
+  @acting = proof_only(none)
+}
+
+// Returns whether the party's next step, at this time, will be to another party.
+fn Run.will_send(self, party: Id, at: Duration) -> Bool {
+  proved require @walk.has(party) and at >= 0s
+
+  claim never panics
+
+  Visit { chain, is_past_members, .. } = @walk.at(party)
+  if @request.party(party).kind is :group(team)
+      and not is_past_members
+      and @is_in_time(at, group_deadline(chain.last, team).at) {
+    if @walk.has_member_left(party, team, at) { return true }
+    if @unused_hold(party, team) is not none or @has_to_look(party) { return false }
+    if @queues.get(party) is some(queue) and queue.has_someone_to_try(at) { return true }
+  }
+
+  @is_in_time(at, chain.last.cutoff.at) and @walk.will_forward(party, at)
+}
+
+internal fn Run.ignores_limits(self) -> Bool { @search is not none }
+
+// Nothing starts at the instant that its limit runs out.
+fn Run.is_in_time(self, at: Duration, deadline: Duration) -> Bool {
+  @ignores_limits() or at < deadline
+}
+
+fn Run.has_time(self, deadline: Duration) -> Bool { @is_in_time(@agenda.now, deadline) }
+
+fn Run.leave(edit self, party: Id) {
+  proved require @is_ready(party) and not @queues.has(party)
+  proved require if @is_stopped(party) {
+    not @ignores_limits() and is_late(@request, party, @walk.at(party), @agenda.now)
+  } else {
+    has_no_members_left(@request.party(party), @walk.at(party))
+      and has_no_rules_left(@request.situation, @request.party(party), @walk.at(party))
+  }
+
+  claim never panics except [out_of_steps]
+  claim @acting is none and @follows(old self)
+  claim @work_left() <= (old self).work_left()
+
+  if @is_stopped(party) {
+    @stops.add_visit(party, @walk.at(party))
+    @walk.cut_short(party)
+  } else {
+    proof nothing_left_is_done(@request, @walk.was_visited, party, @walk.at(party))
+  }
+
+  proof none_is_beneath(@walk.visits, party)
+  above = @walk.end(party, @ignores_limits())
+  @acting = proof_only(above)
+  if above is some(sender) { @go_on(sender) }
+}

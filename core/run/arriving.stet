@@ -1,0 +1,134 @@
+// The item comes to a party, and a person who can have it is offered it.
+
+part of run
+
+fn Run.arrive(edit self, party: Id, take visit: Visit) {
+  proved require is_at(@request, party, visit, @agenda.now) and @is_now(visit.chain.last)
+  proved require may_start(@request, @walk.was_visited, party, visit)
+  proved require visit.next_member == 0 and visit.next_route == 0 and not visit.is_past_members
+  proved require @walk.visits.get(party) is none and @acting == visit.origin?.party
+  proved require if visit.origin is some(origin) {
+    @walk.visits.get(origin.party) is some(above)
+      and above.chain.length() < visit.chain.length()
+      and @is_within(origin.party, visit.chain.last)
+  }
+
+  claim never panics except [out_of_steps]
+  claim @follows(old self) and @keeps_acting(old self) and @keeps_its_place(old self)
+  claim @work_left() == (old self).work_left() + 2 and @walk.was_visited[party]
+  claim identical(@queues, old @queues)
+
+  tried = match @request.party(party).kind {
+    :person(ringing) => @try_person(party, ringing, visit.chain)
+    :group(_) => Tried { cause: none, until: @agenda.now }
+  }
+
+  visit.cause = tried.cause
+  @waits_until[party] = tried.until
+  @walk.start(party, visit)
+  if tried.had_too_little_time { @walk.cut_short(party) }
+  spec above = @acting
+  @acting = proof_only(party)
+  @go_on(party)
+  @acting = proof_only(above)
+}
+
+// What comes of trying a person.
+data Tried {
+  cause: Cause?,    // This is none if they're to be interrupted, since that will decide it.
+  until: Duration,  // When their rules apply.
+  had_too_little_time: Bool = false,
+}
+
+// Offers the item if the person can have it.
+fn Run.try_person(edit self, party: Id, ringing: Ringing, chain: Chain) -> Tried {
+  proved require @request.leads_to(party, chain) and @is_now(chain.last)
+  proved require @request.party(party).kind == :person(ringing)
+
+  claim never panics
+  claim if @ignores_limits() { identical(@history, old @history) }
+  claim if @request.situation.is_free(chain.last.name, @agenda.now) {
+    @history.timeline.has(chain.last.name)
+      or @has_found(chain.last.name)
+      or (not @ignores_limits() and had_too_little(chain.last.name, @history.skips))
+  }
+
+  claim every index in old @history.timeline.offers.size..@history.timeline.offers.size {
+    @history.timeline.offers[index].ends == result.until
+  }
+
+  claim if result.cause is some(cause) {
+    cause == @request.situation.cause(chain.last.name, @agenda.now)
+  }
+
+  claim @agenda.now <= result.until and (@ignores_limits() or result.until <= chain.last.cutoff.at)
+  claim @ignores_limits()
+    or result.until == @agenda.now
+    or any offer in @history.timeline.offers { offer.ends == result.until }
+
+  cause = @request.cause(party, @agenda.now)
+  if cause != :unanswered {
+    @skip(chain, if cause == :busy { :busy } else { :absent })
+    return Tried { cause, until: @agenda.now }
+  }
+
+  if not @has_time_for(ringing, chain.last.cutoff) and not @history.timeline.has(chain.last.name) {
+    @skip(chain, :too_little_time)
+    return Tried { cause, until: @agenda.now, had_too_little_time: true }
+  }
+
+  (ends, outcome) = @ring(chain, ringing.rings_for)
+  is_first = if edit @search is some(search) {
+    not @history.timeline.has(chain.last.name) and search.add(party, chain)
+  } else {
+    @history.add_offer(Offer { person: chain.last.name, starts: @agenda.now, ends, outcome, chain })
+  }
+
+  if not is_first {
+    @skip(chain, :already_offered)
+    return Tried { cause, until: @agenda.now }
+  }
+
+  @was_offered[party] = true
+  @rings_until[party] = ends
+  Tried { cause: if outcome == :interrupted { none } else { cause }, until: ends }
+}
+
+fn Run.has_time_for(self, ringing: Ringing, cutoff: Cutoff) -> Bool {
+  shortest = ringing.shortest else return true
+  @ignores_limits() or @agenda.now + shortest <= cutoff.at
+}
+
+// Returns when and how an offer that starts now would end.
+fn Run.ring(self, chain: Chain, rings_for: Span) -> (Duration, Outcome) {
+  Hop { name, cutoff, .. } = chain.last
+  rung_out = @agenda.now + rings_for
+  ends = if @is_in_time(rung_out, cutoff.at) { rung_out } else { cutoff.at }
+  if @request.schedule.time_of(:refusal, name, @agenda.now, ends) is some(at) {
+    return (
+      at,
+      if @request.schedule.cause(name, at) == :unanswered { :declined } else { :interrupted },
+    )
+  }
+
+  (ends, if ends < rung_out { :cut_off } else { :unanswered })
+}
+
+fn Run.skip(edit self, take chain: Chain, why: SkipReason) {
+  proved require if why == :passed_over and not chain.has_member and not @ignores_limits() {
+    @request.situation.is_true_fallback(Fallback { name: chain.last.name, chain })
+      and chain.last.at <= @agenda.now
+  }
+
+  proved require if why == :in_progress and not @ignores_limits() {
+    @request.is_marked(@walk.was_visited, chain.last.name)
+      and is_waited_for(chain, @request, @rings_until, @waits_until)
+  }
+
+  proved require if why == :too_little_time and not @ignores_limits() {
+    chain.last.at == @agenda.now and @request.situation.leaves_too_little(chain)
+  }
+
+  if @ignores_limits() { return }  // The plan lists only what does happen.
+  @history.add_skip(chain, why, @agenda.now)
+}
