@@ -355,16 +355,23 @@ fn Run.will_send(self, party: Id, at: Duration) -> Bool {
 
   claim never panics
 
-  Visit { chain, is_past_members, .. } = @walk.at(party)
-  if @request.party(party).kind is :group(team)
-      and not is_past_members
-      and @is_in_time(at, group_deadline(chain.last, team).at) {
-    if @walk.has_member_left(party, team, at) { return true }
+  visit = @walk.at(party)
+  Party { kind, routes, .. } = @request.party(party)
+  if kind is :group(team)
+      and not visit.is_past_members
+      and @is_in_time(at, group_deadline(visit.chain.last, team).at) {
+    if @walk.scan_members(party, team, visit, at).index < team.members.size { return true }
     if @unused_hold(party, team) is not none or @has_to_look(party) { return false }
     if @queues.get(party) is some(queue) and queue.has_someone_to_try(at) { return true }
   }
 
-  @is_in_time(at, chain.last.cutoff.at) and @walk.will_forward(party, at)
+  if not @is_in_time(at, visit.chain.last.cutoff.at) or visit.next_route >= routes.size {
+    return false
+  }
+
+  cause = visit.cause else @request.cause(party, at)
+  next = @walk.scan_routes(party, visit, visit.next_route, cause, at)
+  routes.get(next.index)?.destination is some(:party(_))
 }
 
 internal fn Run.ignores_limits(self) -> Bool { @search is not none }

@@ -55,6 +55,14 @@ internal spec fn Visits.is_alone(self, party: Id) -> Bool {
   @nodes.get(party)?.waiting_for == 0
 }
 
+// The same parties have the item and wait for the same visits, and only this one's may differ.
+internal spec fn Visits.keeps_the_rest(self, earlier: Visits, party: Id) -> Bool {
+  @count() == earlier.count() and every other: Id {
+    (other == party or @get(other) == earlier.get(other))
+      and @is_alone(other) == earlier.is_alone(other)
+  }
+}
+
 internal fn Visits.new() -> Visits {
   claim result.count() == 0 and every party: Id { result.get(party) is none }
 
@@ -145,30 +153,20 @@ internal fn Visits.cut_short(edit self, party: Id) {
   proved require @get(party) is not none
 
   claim never panics
-  claim @count() == (old self).count()
-  claim every other: Id {
-    @get(other) == (old self).get(other) and @is_alone(other) == (old self).is_alone(other)
-  }
+  claim @keeps_the_rest(old self, party) and @get(party) == (old self).get(party)
 
   @nodes[party].is_cut_short = true
   prove every other: Id { started_by(@nodes, other) == started_by(old @nodes, other) }
 }
 
-// Moves the party on in its lists of members and rules.
-internal fn Visits.move_on(edit self, party: Id, next_member: Size, next_route: Size) {
+internal fn Visits.move_to_member(edit self, party: Id, next_member: Size) {
   proved require @get(party) is not none
 
   claim never panics
-  claim @count() == (old self).count()
-  claim (old self).get(party) is some(was)
-    and @get(party) == Visit { ..was, next_member, next_route }
-  claim every other: Id {
-    (other == party or @get(other) == (old self).get(other))
-      and @is_alone(other) == (old self).is_alone(other)
-  }
+  claim @keeps_the_rest(old self, party)
+  claim (old self).get(party) is some(was) and @get(party) == Visit { ..was, next_member }
 
-  edit visit = @nodes[party].visit
-  (visit.next_member, visit.next_route) = (next_member, next_route)
+  @nodes[party].visit.next_member = next_member
   prove every other: Id { started_by(@nodes, other) == started_by(old @nodes, other) }
 }
 
@@ -176,12 +174,8 @@ internal fn Visits.end_members(edit self, party: Id) {
   proved require @get(party) is not none
 
   claim never panics
-  claim @count() == (old self).count()
+  claim @keeps_the_rest(old self, party)
   claim (old self).get(party) is some(was) and @get(party) == Visit { ..was, is_past_members: true }
-  claim every other: Id {
-    (other == party or @get(other) == (old self).get(other))
-      and @is_alone(other) == (old self).is_alone(other)
-  }
 
   @nodes[party].visit.is_past_members = true
   prove every other: Id { started_by(@nodes, other) == started_by(old @nodes, other) }
@@ -191,14 +185,21 @@ internal fn Visits.set_cause(edit self, party: Id, cause: Cause) {
   proved require @get(party) is not none
 
   claim never panics
-  claim @count() == (old self).count()
+  claim @keeps_the_rest(old self, party)
   claim (old self).get(party) is some(was) and @get(party) == Visit { ..was, cause }
-  claim every other: Id {
-    (other == party or @get(other) == (old self).get(other))
-      and @is_alone(other) == (old self).is_alone(other)
-  }
 
   @nodes[party].visit.cause = cause
+  prove every other: Id { started_by(@nodes, other) == started_by(old @nodes, other) }
+}
+
+internal fn Visits.move_to_route(edit self, party: Id, next_route: Size) {
+  proved require @get(party) is not none
+
+  claim never panics
+  claim @keeps_the_rest(old self, party)
+  claim (old self).get(party) is some(was) and @get(party) == Visit { ..was, next_route }
+
+  @nodes[party].visit.next_route = next_route
   prove every other: Id { started_by(@nodes, other) == started_by(old @nodes, other) }
 }
 

@@ -102,41 +102,33 @@ internal fn Walk.follow(edit self, link: Size, at: Duration, until: Duration, ha
   if not has_arrived { @links.close(link) }
 }
 
-// Returns the group's next member whose link is open.
-internal fn Walk.find_member(edit self, party: Id, team: Team, at: Duration) -> Member? {
+// Moves the group on to its next member whose link is open, and returns their position.
+internal fn Walk.find_member(edit self, party: Id, team: Team, at: Duration) -> Size? {
   proved require @has(party) and at >= 0s and @request.party(party).kind == :group(team)
 
+  spec was = (old self).at(party)
   claim never panics
   claim @only_moves_on(old self, party)
-  claim @at(party).next_route == (old self).at(party).next_route
-  claim @at(party).cause == (old self).at(party).cause
-  claim if result is some(member) {
-    @is_next_member(party, team, member, at)
+  claim @at(party).next_route == was.next_route and @at(party).cause == was.cause
+  claim if result is some(index) {
+    @is_next_member(party, team, index, at)
   } else {
     has_no_members_left(@request.party(party), @at(party))
   }
 
-  Visit { next_member, next_route, .. } = @at(party)
-  Scan { index, passes_a_cut_link } = @member_from(party, team, next_member, at)
-  if index > next_member { @visits.move_on(party, index, next_route) }
+  visit = @at(party)
+  Scan { index, passes_a_cut_link } = @scan_members(party, team, visit, at)
+  if index > visit.next_member { @visits.move_to_member(party, index) }
   if passes_a_cut_link { @visits.cut_short(party) }
-
-  try team.members.get(index)
+  if index < team.members.size { index } else { none }
 }
 
-internal fn Walk.has_member_left(self, party: Id, team: Team, at: Duration) -> Bool {
-  proved require @has(party) and at >= 0s and @request.party(party).kind == :group(team)
-
-  @member_from(party, team, @at(party).next_member, at).index < team.members.size
-}
-
-internal fn Walk.move_past_member(edit self, party: Id) {
-  proved require @has(party)
-    and @request.party(party).members().get(@at(party).next_member) is some(member)
+internal fn Walk.move_past_member(edit self, party: Id, index: Size) {
+  proved require @visits.get(party)?.next_member == index
+    and @request.party(party).members().get(index) is some(member)
     and @was_visited[member.party]
 
-  Visit { next_member, next_route, .. } = @at(party)
-  @visits.move_on(party, next_member + 1, next_route)
+  @visits.move_to_member(party, index + 1)
 }
 
 internal fn Walk.end_members(edit self, party: Id) {
@@ -145,16 +137,16 @@ internal fn Walk.end_members(edit self, party: Id) {
   @visits.end_members(party)
 }
 
-// Returns the position of the party's next rule that applies, and whose link is open, with the
-// cause that it applies for. A group keeps the cause that it has the first time.
+// Moves the party on to its next rule that applies, and whose link is open. Returns its position,
+// and the cause that it applies for. A group keeps the cause that it has the first time.
 internal fn Walk.find_route(edit self, party: Id, at: Duration) -> (Size, Cause)? {
   proved require @has(party) and at >= 0s
 
+  spec was = (old self).at(party)
   claim never panics
-  claim @only_moves_on(old self, party)
-  claim @at(party).next_member == (old self).at(party).next_member
-  claim @at(party).cause == (old self).at(party).cause
-    or ((old self).at(party).cause is none
+  claim @only_moves_on(old self, party) and @at(party).next_member == was.next_member
+  claim @at(party).cause == was.cause
+    or (was.cause is none
       and @at(party).cause == @request.situation.cause(@request.party(party).name, at))
   claim if result is some((index, cause)) {
     @is_next_route(party, index, cause, at)
@@ -162,114 +154,96 @@ internal fn Walk.find_route(edit self, party: Id, at: Duration) -> (Size, Cause)
     has_no_rules_left(@request.situation, @request.party(party), @at(party))
   }
 
-  Visit { cause: kept, next_member, next_route, .. } = @at(party)
+  visit = @at(party)
+  (kept, start) = (visit.cause, visit.next_route)
   count = @request.party(party).routes.size
-  if next_route >= count { return none }
+  if start >= count { return none }
 
   cause = kept else @request.cause(party, at)
+  Scan { index, passes_a_cut_link } = @scan_routes(party, visit, start, cause, at)
   if kept is none { @visits.set_cause(party, cause) }
-  Scan { index, passes_a_cut_link } = @route_from(party, next_route, cause, at)
-  if index > next_route { @visits.move_on(party, next_member, index) }
+  if index > start { @visits.move_to_route(party, index) }
   if passes_a_cut_link { @visits.cut_short(party) }
-
   if index < count { (index, cause) } else { none }
 }
 
-// Returns whether the party's next rule at this time would be one that leads to another party.
-internal fn Walk.will_forward(self, party: Id, at: Duration) -> Bool {
-  proved require @has(party) and at >= 0s
-
-  claim never panics
-
-  Visit { cause, next_route, .. } = @at(party)
-  routes = @request.party(party).routes
-  if next_route >= routes.size { return false }
-  index = @route_from(party, next_route, cause else @request.cause(party, at), at).index
-  routes.get(index)?.destination is some(:party(_))
-}
-
-internal fn Walk.is_last_route(self, party: Id, index: Size, cause: Cause, at: Duration) -> Bool {
-  proved require @has(party) and at >= 0s and index < @request.party(party).routes.size
-
-  claim never panics
-
-  @route_from(party, index + 1, cause, at).index >= @request.party(party).routes.size
-}
-
-internal fn Walk.move_past_route(edit self, party: Id) {
-  proved require @has(party)
-    and @at(party).cause is not none
-    and @request.party(party).routes.get(@at(party).next_route)?.destination is some(:party(target))
+internal fn Walk.move_past_route(edit self, party: Id, index: Size) {
+  proved require @visits.get(party)?.next_route == index and @at(party).cause is not none
+  proved require @request.party(party).routes.get(index)?.destination is some(:party(target))
     and @was_visited[target]
 
-  Visit { next_member, next_route, .. } = @at(party)
-  @visits.move_on(party, next_member, next_route + 1)
+  @visits.move_to_route(party, index + 1)
 }
 
 // Where the next link that's open is, in a party's list of members or rules.
-data Scan {
+internal data Scan {
   index: Size,  // This is past the end if there's none.
   // Whether there's one before it that a limit cut short, and that this way has no more time for.
   // Passing that cuts this visit short too.
   passes_a_cut_link: Bool,
 }
 
-fn Walk.member_from(self, party: Id, team: Team, start: Size, at: Duration) -> Scan {
-  proved require @has(party) and at >= 0s
-  proved require @request.party(party).kind == :group(team)
+internal fn Walk.scan_members(self, party: Id, team: Team, visit: Visit, at: Duration) -> Scan {
+  proved require @request.has(party) and @request.party(party).kind == :group(team) and at >= 0s
 
   claim never panics
-  claim result.index >= start
-    and if team.members.get(result.index) is some(member) {
-      @links.is_open(member.link, at, member_deadline(@at(party).chain.last, team, at).at)
-    }
+  claim result.index >= visit.next_member
+  claim if team.members.get(result.index) is some(member) {
+    @links.is_open(member.link, at, member_deadline(visit.chain.last, team, at).at)
+  }
 
-  claim every passed in start..result.index {
+  claim every passed in visit.next_member..result.index {
     passed < team.members.size and @was_visited[team.members[passed].party]
   }
 
-  var index = start, passes_a_cut_link = false
-  until = member_deadline(@at(party).chain.last, team, at).at
-  while index < team.members.size and not @links.is_open(team.members[index].link, at, until) {
-    if not @links.closed[team.members[index].link] { passes_a_cut_link = true }
-    index += 1
+  until = member_deadline(visit.chain.last, team, at).at
+  var passes_a_cut_link = false
+  for index in visit.next_member..team.members.size {
+    link = team.members[index].link
+    if @links.closed[link] { continue }
+    if @links.is_open(link, at, until) { return Scan { index, passes_a_cut_link } }
+    passes_a_cut_link = true
   }
 
-  Scan { index, passes_a_cut_link }
+  Scan { index: max(visit.next_member, team.members.size), passes_a_cut_link }
 }
 
 // This also goes past the rules that don't apply.
-fn Walk.route_from(self, party: Id, start: Size, cause: Cause, at: Duration) -> Scan {
-  proved require @has(party) and at >= 0s
+internal fn Walk.scan_routes(
+  self,
+  party: Id,
+  visit: Visit,
+  start: Size,
+  cause: Cause,
+  at: Duration,
+) -> Scan {
+  proved require @request.has(party) and at >= 0s
 
-  spec hop = @at(party).chain.last
+  spec arrived = visit.chain.last.reason
   claim never panics
   claim start <= result.index <= max(start, @request.party(party).routes.size)
-    and if @request.party(party).routes.get(result.index) is some(route) {
-      @is_open_to(@at(party), route, result.index, at)
-        and @request.situation.applies(route.rule, cause, hop.reason)
-    }
+  claim if @request.party(party).routes.get(result.index) is some(route) {
+    @is_open_to(visit, route, result.index, at)
+      and @request.situation.applies(route.rule, cause, arrived)
+  }
 
   claim every index, route in @request.party(party).routes {
     if start <= index < result.index {
-      is_behind(@request.situation, @was_visited, route, cause, hop.reason)
+      is_behind(@request.situation, @was_visited, route, cause, arrived)
     }
   }
 
   routes = @request.party(party).routes
-  visit = @at(party)
-  var index = start, passes_a_cut_link = false
-  while index < routes.size {
+  var passes_a_cut_link = false
+  for index in start..routes.size {
     route = routes[index]
-    if not @is_closed_to(visit, route) and @request.applies(route, cause, visit.chain.last.reason) {
-      if @is_open_to(visit, route, index, at) { break }
-      passes_a_cut_link = true
-    }
-
-    index += 1
+    if @is_closed_to(visit, route) { continue }
+    if not @request.applies(route, cause, visit.chain.last.reason) { continue }
+    if @is_open_to(visit, route, index, at) { return Scan { index, passes_a_cut_link } }
+    passes_a_cut_link = true
   }
 
-  Scan { index, passes_a_cut_link }
+  Scan { index: max(start, routes.size), passes_a_cut_link }
 }
 
 // What a way beneath no member has done with a rule counts against one beneath a member too.

@@ -98,11 +98,12 @@ internal spec fn Walk.is_next_member(
   self,
   party: Id,
   team: Team,
-  member: Member,
+  index: Size,
   at: Duration,
 ) -> Bool {
   @visits.get(party) is some(visit)
-    and team.members.get(visit.next_member) == member
+    and visit.next_member == index
+    and team.members.get(index) is some(member)
     and @links.is_open(member.link, at, member_deadline(visit.chain.last, team, at).at)
 }
 
@@ -126,11 +127,7 @@ internal spec fn Walk.is_next_route(
 internal spec fn Walk.only_moves_on(self, earlier: Walk, party: Id) -> Bool {
   identical(@links, earlier.links)
     and identical(@was_visited, earlier.was_visited)
-    and @visits.count() == earlier.visits.count()
-    and (every other: Id {
-      (other == party or @visits.get(other) == earlier.visits.get(other))
-        and @visits.is_alone(other) == earlier.visits.is_alone(other)
-    })
+    and @visits.keeps_the_rest(earlier.visits, party)
     and @visits.get(party) is some(visit)
     and earlier.visits.get(party) is some(was)
     and visit == Visit {

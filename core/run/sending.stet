@@ -40,15 +40,15 @@ fn Run.try_next_member(edit self, party: Id, team: Team) -> Bool {
   }
 
   listed = @walk.find_member(party, team, @agenda.now)
-  member = listed else @take_awaited(party) else return false
+  member = listed.map(index => team.members[index]) else @take_awaited(party) else return false
   origin = Origin { party, link: member.link }
   chain = to_member(@request, party, team, @walk.at(party).chain, member, @agenda.now)
-  if listed is none {
+  if listed is some(index) {
+    @follow_link(origin, member.party, chain, may_fall_back: false)
+    @walk.move_past_member(party, index)
+  } else {
     // A hold's try doesn't need its link to be open, since the queue gives each person just once.
     _ = @send(origin, member.party, chain, may_fall_back: false)
-  } else {
-    @follow_link(origin, member.party, chain, may_fall_back: false)
-    @walk.move_past_member(party)
   }
 
   true
@@ -66,12 +66,14 @@ fn Run.forward(edit self, party: Id, index: Size, cause: Cause, target: Id) {
   claim @work_left() < (old self).work_left()
 
   visit = @walk.at(party)
-  may_fall_back = visit.may_fall_back and @walk.is_last_route(party, index, cause, @agenda.now)
+  routes = @request.party(party).routes
+  may_fall_back = visit.may_fall_back
+    and @walk.scan_routes(party, visit, index + 1, cause, @agenda.now).index >= routes.size
   proof next_rule_is_in_force(@request, @walk.was_visited, party, visit, cause)
   chain = by_rule(@request, party, visit.chain, index, cause, target, @agenda.now)
-  link = visit.link_for(@request.party(party).routes[index])
+  link = visit.link_for(routes[index])
   @follow_link(Origin { party, link }, target, chain, may_fall_back)
-  @walk.move_past_route(party)
+  @walk.move_past_route(party, index)
 }
 
 // The rule's link stays open, so that it ends the list for each later visit too.
