@@ -8,6 +8,7 @@ part run/sending
 part run/stopping
 part proofs/coverage
 part proofs/holding
+part proofs/limits
 part proofs/run
 part proofs/waiting
 
@@ -49,115 +50,19 @@ internal type Run {
   internal readonly ended: ProofOnly<Duration> = proof_only(forever),  // When the plan ended.
   acting: ProofOnly<Id?> = proof_only(none),  // The party that's in the middle of a step.
 }
-  claim identical(@walk.request, @request) and identical(@history.situation, @request.situation)
-  claim @was_offered.size == @request.directory.parties.size
-  claim @rings_until.size == @waits_until.size == @has_held.size == @request.directory.parties.size
-  // Each visit, whether it goes on or was stopped, came by a true chain and has left nothing out.
-  claim every party: Id {
-    if @walk.visits.get(party) is some(visit) { is_at(@request, party, visit, @agenda.now) }
-  }
-  claim every (party, visit) in @stops.visits.items() {
-    is_at(@request, party, visit, @agenda.now)
-      and has_visited(@request, @walk.was_visited, party, visit)
-  }
-  // A party that has had the item has been dealt with in full, or else still will be.
-  claim every party: Id {
-    if @walk.was_visited.get(party) == true {
-      is_done(@request, @walk.was_visited, party)
-        or @walk.has(party)
-        or @stops.visits.items().any(entry => entry.0 == party)
-    }
-  }
-  claim every index, party in @request.directory.parties {
-    if @walk.was_visited.items[index] and @request.situation.is_always_free(party.name) {
-      @history.timeline.has(party.name)
-        or if @search is some(search) {
-          search.finds.has(party.name)
-        } else {
-          had_too_little(party.name, @history.skips)
-        }
-    }
-  }
-  claim every party, queue in @queues { is_queue_at(@request, @walk.visits, party, queue) }
-  claim @search is not none or every party, queue in @queues {
-    is_listed(@request.situation, @walk.visits, @history.holds, party, queue)
-  }
-  claim every party, hold in @history.holds {
-    @has_held.get(party) == true
-      and (@search is not none or hold.ends <= max(@agenda.now, @waits_until[party]))
-  }
-  // No party waits, or takes a step, later than its limits allow.
-  claim @search is not none or every party: Id {
-    if @waits_until.get(party) is some(until) {
-      until <= (last_chance(@request.situation, @walk.visits, @queues, party) else @agenda.now)
-    }
-  }
-  claim @search is not none or every wakeup in @agenda.wakeups.items() {
-    last_chance(@request.situation, @walk.visits, @queues, wakeup.party) is some(last)
-      and wakeup.at <= last
-  }
-  claim @search is not none or every party: Id {
-    if @walk.visits.get(party) is some(visit) and visit.origin is some(origin) {
-      last_chance(@request.situation, @walk.visits, @queues, origin.party) is some(last)
-        and visit.chain.last.cutoff.at <= last
-    }
-  }
-  claim @search is not none
-    or if @acting is some(party) {
-      last_chance(@request.situation, @walk.visits, @queues, party) is some(last)
-        and @agenda.now <= last
-    }
-  // Time passes only during an offer or a hold.
-  claim every time: Duration {
-    if @search is none
-        and time >= 0s
-        and (every offer in @history.timeline.offers { offer.ends <= time })
-        and every _, hold in @history.holds { hold.starts == hold.ends or hold.ends <= time } {
-      @agenda.ends_by(time) and every until in @waits_until.items { until <= time }
-    }
-  }
-  claim @search is not none or are_ring_times(@rings_until, @request, @history.timeline.offers)
-  // A party that sent the item to someone who's ringing has no step to take until its wait is over.
-  claim @search is not none or every skip in @history.skips {
-    if skip.why == :in_progress {
-      skip.name == skip.chain.last.name
-        and skip.at <= @agenda.now
-        and @request.is_marked(@walk.was_visited, skip.name)
-        and if was_offered_by(@request.situation, skip, @history.timeline.offers) {
-          is_waited_for(skip.chain, @request, @rings_until, @waits_until)
-        }
-    }
-  }
-  claim every wakeup in @agenda.wakeups.items() {
-    @waits_until.get(wakeup.party) is some(until) and until <= wakeup.at
-  }
-  claim every party: Id {
-    if @walk.visits.get(party) is some(visit) and visit.is_past_members {
-      has_no_members_left(@request.party(party), visit)
-        or (@search is none and is_out_of_time(@request, party, visit, @agenda.now))
-    }
-  }
-  // A visit is stopped, and later resumed, only where a limit has run out.
-  claim every (party, visit) in @stops.visits.items() {
-    is_late(@request, party, visit, if @search is not none { @ended } else { @agenda.now })
-  }
-  claim every party: Id {
-    if @search is not none and @walk.visits.get(party) is some(visit) {
-      is_late(@request, party, visit, @ended)
-    }
-  }
-  claim @search is not none or @history.has_spares_by(@agenda.now)
-  claim if @search is some(search) {
-    every person, find in search.finds {
-      is_true_find(@request.situation, person, find)
-        and not @history.timeline.has(person)
-        and is_overdue(@history, find, @ended)
-    }
-  }
-  // A visit that has nothing to wait for has one wakeup, unless it's acting. No other has any.
-  claim every party: Id {
-    @agenda.count_for(party) == Int(@walk.visits.is_alone(party) and @acting != party)
-  }
+  // These hold of every run. The files in proofs/ define them.
+  claim @fits_its_request()
+  claim @has_true_visits() and @has_true_queues()
+  claim @has_one_wakeup_each()
+  claim @passes_nobody_by()
+  // These hold of the plan itself.
+  claim @ignores_limits() or @keeps_to_its_limits()
+  claim @ignores_limits() or @stops_only_when_late()
+  claim @ignores_limits() or @lists_its_holds()
+  claim @ignores_limits() or @wastes_no_time()
+  claim @ignores_limits() or @waits_for_ringing()
+  // This holds of a search.
+  claim if @search is some(search) { @goes_on_only_from_stops(search) }
 
 // Plays the rules out, as if nobody answered.
 internal fn play(request: Request) -> Run {

@@ -2,20 +2,28 @@
 
 part of run
 
-// All that the visit has left to try is under a limit that has run out by this time.
-spec fn is_late(request: Request, party: Id, visit: Visit, time: Duration) -> Bool {
-  owner = request.directory.parties.get(Int(party)) else return false
-  hop = visit.chain.last
-  hop.cutoff.at <= time
-    or (has_no_rules_left(request.situation, owner, visit)
-      and owner.kind is :group(team)
-      and hop.at + team.limit <= time)
+// A party that has had the item has been dealt with in full, or else still will be. If they're
+// always free, they've been tried.
+spec fn Run.passes_nobody_by(self) -> Bool {
+  (every party: Id {
+    if @walk.was_visited.get(party) == true {
+      is_done(@request, @walk.was_visited, party)
+        or @walk.has(party)
+        or @stops.visits.items().any(entry => entry.0 == party)
+    }
+  })
+    and every index, party in @request.directory.parties {
+      if @walk.was_visited.items.get(index) == true
+          and @request.situation.is_always_free(party.name) {
+        @has_tried(party.name)
+      }
+    }
 }
 
-// The group's limit, or one above it, has run out by this time.
-spec fn is_out_of_time(request: Request, party: Id, visit: Visit, time: Duration) -> Bool {
-  request.directory.parties.get(Int(party))?.kind is some(:group(team))
-    and group_deadline(visit.chain.last, team).at <= time
+// A search starts by finding those whom the plan skipped for too little time.
+spec fn Run.has_tried(self, name: Str) -> Bool {
+  @history.timeline.has(name)
+    or if @ignores_limits() { @has_found(name) } else { had_too_little(name, @history.skips) }
 }
 
 spec fn had_too_little(name: Str, skips: [Skip]) -> Bool {

@@ -2,6 +2,35 @@
 
 part of run
 
+spec fn Run.fits_its_request(self) -> Bool {
+  identical(@walk.request, @request)
+    and identical(@history.situation, @request.situation)
+    and @was_offered.size == @has_held.size == @request.directory.parties.size
+    and @rings_until.size == @waits_until.size == @request.directory.parties.size
+}
+
+// Each visit, whether it goes on or was stopped, came by a true chain.
+spec fn Run.has_true_visits(self) -> Bool {
+  (every party: Id {
+    if @walk.visits.get(party) is some(visit) { is_at(@request, party, visit, @agenda.now) }
+  })
+    and every (party, visit) in @stops.visits.items() {
+      is_at(@request, party, visit, @agenda.now)
+        and has_visited(@request, @walk.was_visited, party, visit)
+    }
+}
+
+// A visit that has nothing to wait for has one wakeup, unless it's acting. No other has any, and
+// none is due before its party's waits are over.
+spec fn Run.has_one_wakeup_each(self) -> Bool {
+  (every party: Id {
+    @agenda.count_for(party) == Int(@walk.visits.is_alone(party) and @acting != party)
+  })
+    and every wakeup in @agenda.wakeups.items() {
+      @waits_until.get(wakeup.party) is some(until) and until <= wakeup.at
+    }
+}
+
 // The visit's chain has come to this party by now, and its cause is one that the party has had.
 spec fn is_at(request: Request, party: Id, visit: Visit, now: Duration) -> Bool {
   request.leads_to(party, visit.chain)
@@ -42,12 +71,6 @@ spec fn Run.may_try_members(self, party: Id, team: Team) -> Bool {
   @is_acting(party)
     and @request.party(party).kind == :group(team)
     and @has_time(group_deadline(@walk.at(party).chain.last, team).at)
-}
-
-spec fn Run.may_end_members(self, party: Id) -> Bool {
-  @walk.visits.get(party) is some(visit)
-    and (has_no_members_left(@request.party(party), visit)
-      or (not @ignores_limits() and is_out_of_time(@request, party, visit, @agenda.now)))
 }
 
 // The group has looked through its members, and sent the item nowhere.

@@ -2,6 +2,21 @@
 
 part of run
 
+// A party that sent the item to someone who's ringing has no step to take until its wait is over.
+spec fn Run.waits_for_ringing(self) -> Bool {
+  are_ring_times(@rings_until, @request, @history.timeline.offers)
+    and every skip in @history.skips {
+      if skip.why == :in_progress {
+        skip.name == skip.chain.last.name
+          and skip.at <= @agenda.now
+          and @request.is_marked(@walk.was_visited, skip.name)
+          and if was_offered_by(@request.situation, skip, @history.timeline.offers) {
+            is_waited_for(skip.chain, @request, @rings_until, @waits_until)
+          }
+      }
+    }
+}
+
 // Returns the name before the chain's last.
 spec fn sender_of(chain: Chain) -> Text? { chain.all_hops().get(chain.length() - 2)?.name }
 

@@ -47,11 +47,7 @@ fn Run.try_person(edit self, party: Id, ringing: Ringing, chain: Chain) -> Tried
 
   claim never panics
   claim if @ignores_limits() { identical(@history, old @history) }
-  claim if @request.situation.is_free(chain.last.name, @agenda.now) {
-    @history.timeline.has(chain.last.name)
-      or @has_found(chain.last.name)
-      or (not @ignores_limits() and had_too_little(chain.last.name, @history.skips))
-  }
+  claim if @request.situation.is_free(chain.last.name, @agenda.now) { @has_tried(chain.last.name) }
 
   claim every index in old @history.timeline.offers.size..@history.timeline.offers.size {
     @history.timeline.offers[index].ends == result.until
