@@ -42,13 +42,19 @@ internal fn Expiries.new(history: History) -> Expiries {
   claim result.are_from(history)
 
   var cutoffs = List<Cutoff>()
-  for offer in history.timeline.offers {
+  for index, offer in history.timeline.offers {
+    invariant cutoffs.size > 0 or every earlier in history.timeline.offers[..index] {
+      earlier.ends < earlier.chain.last.cutoff.at
+    }
+
     if offer.chain.last.cutoff.at <= offer.ends { cutoffs.push(offer.chain.last.cutoff) }
   }
 
   waits = history.cut_off_waits.entry_list().sorted_by(wait => wait.value)
   cutoffs.extend(waits.map(wait => wait.key))
-  for skip in history.skips {
+  for index, skip in history.skips {
+    invariant cutoffs.size > 0
+      or any later in history.skips[index..] { later.why == :too_little_time }
     invariant every cutoff in cutoffs { ran_out(cutoff, history) }
 
     if skip.why == :too_little_time { cutoffs.push(skip.chain.last.cutoff) }

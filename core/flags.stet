@@ -6,7 +6,7 @@ import ./agenda { out_of_steps }
 import ./blame { Blame, is_sound_flag }
 import ./expiries { has_expiries }
 import ./plan { Unreachable }
-import ./run { Run, replay }
+import ./run { Run, is_sure_to_be_tried, replay }
 import ./stops { StopTracker }
 
 type Method =
@@ -37,7 +37,11 @@ internal fn find_flags(edit run: Run) -> List<Unreachable> {
   claim never panics except [out_of_steps]
   claim identical(run.history, history)
   claim every flag in result { is_sound_flag(flag, history, ends) }
-  claim history.situation.leaves_nobody_out(history.timeline.offers, result)
+  claim every name: Text {
+    if is_sure_to_be_tried(history.situation, name) {
+      history.timeline.has(name) or result.any(flag => flag.person == name)
+    }
+  }
 
   match choose_method(run) {
     :resume_plainly => {

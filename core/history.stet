@@ -106,12 +106,22 @@ internal fn History.add_skip(edit self, take chain: Chain, why: SkipReason, at: 
 internal fn History.add_hold(edit self, group: Id, take hold: Hold) {
   proved require not @holds.has(group) and is_sound_hold(@situation, hold)
 
+  claim @holds.get(group) == old hold
+  claim every other: Id {
+    other == group or @holds.get(other) == (old @holds).get(other)
+  }
+
   @holds[group] = hold
 }
 
 internal fn History.extend_hold(edit self, group: Id, until: Duration) {
   proved require @holds.get(group) is some(hold)
     and hold.ends <= until <= @situation.group_cutoff(hold.chain.last).at
+
+  claim (old @holds).get(group) is some(was) and @holds.get(group) == Hold { ..was, ends: until }
+  claim every other: Id {
+    other == group or @holds.get(other) == (old @holds).get(other)
+  }
 
   @holds[group].ends = until
 }

@@ -50,9 +50,13 @@ internal type Run {
   internal readonly ended: ProofOnly<Duration> = proof_only(forever),  // When the plan ended.
   acting: ProofOnly<Id?> = proof_only(none),  // The party that's in the middle of a step.
 }
+  claim identical(@walk.request, @request) and identical(@history.situation, @request.situation)
+  claim @was_offered.size == @has_held.size == @request.directory.parties.size
+  claim @rings_until.size == @waits_until.size == @request.directory.parties.size
   // These hold of every run. The files in proofs/ define them.
-  claim @fits_its_request()
-  claim @has_true_visits() and @has_true_queues()
+  claim @has_true_visits()
+  claim @has_true_stops()
+  claim @has_true_queues()
   claim @has_one_wakeup_each()
   claim @passes_nobody_by()
   // These hold of the plan itself.
@@ -236,7 +240,12 @@ fn Run.go_on(edit self, party: Id, turn: Turn = :fresh) {
 
   claim if not (old @queues).has(party) {
     identical(@queues, old @queues)
+      and identical(@history, old @history)
       and @work_left() == (old self).work_left() + Int((old @walk.visits).is_alone(party))
+  }
+
+  claim every time: Duration {
+    if (old @agenda).reaches(time) { @agenda.reaches(time) }
   }
 
   claim if @walk.visits.is_alone(party) { @agenda.reaches(old @waits_until[party]) }

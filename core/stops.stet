@@ -30,6 +30,8 @@ internal fn Stops.add_link(edit self, link: Size) {
 }
 
 internal fn Stops.add_visit(edit self, party: Id, take visit: Visit) {
+  claim @visits.items() == (old @visits).items() + [(party, old visit)]
+
   @visits.push_back((party, visit))
 }
 

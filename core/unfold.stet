@@ -2,13 +2,15 @@
 // those whom a limit kept from an offer are flagged.
 
 import ./agenda { out_of_steps }
+import ./blame { is_sound_flag }
 import ./ending { choose_ending }
 import ./flags { find_flags }
+import ./history { History }
 import ./plan { Ending, Hold, Skip, Unreachable, ends_in_time, ends_with_the_last }
 import ./request { Request }
 import ./rules { forever }
-import ./run { play }
-import ./situation { wastes_no_fallback }
+import ./run { is_sure_to_be_tried, play }
+import ./situation { ended_a_wait, wastes_no_fallback }
 import ./timeline { Timeline }
 
 internal data Unfolded {
@@ -55,6 +57,8 @@ internal fn unfold(request: Request) -> Unfolded {
   ending = choose_ending(request, run.history, ends)
   holds = run.history.lasting_holds()
   unreachable = find_flags(edit run)
+  proof flags_blame_limits(run.history, holds, unreachable, ends)
+  proof flags_leave_nobody_out(run.history, unreachable)
   Unfolded {
     timeline: run.history.timeline,
     skips: run.history.skips,
@@ -63,4 +67,29 @@ internal fn unfold(request: Request) -> Unfolded {
     ends,
     unreachable,
   }
+}
+
+proof fn flags_blame_limits(history: History, holds: [Hold], flags: [Unreachable], ends: Duration) {
+  require history.ends_at(ends) and every flag in flags { is_sound_flag(flag, history, ends) }
+  require every _, hold in history.holds { hold.starts == hold.ends or holds.has(hold) }
+
+  claim every flag in flags {
+    history.situation.blames_a_limit(flag, history.timeline.offers, history.skips, holds, ends)
+  }
+
+  prove every cutoff, _ in history.cut_off_waits {
+    cutoff.at <= ends
+      and (ended_a_wait(cutoff, history.timeline.offers, history.skips)
+        or any hold in holds { history.situation.ended_a_hold(cutoff, hold) })
+  }
+}
+
+proof fn flags_leave_nobody_out(history: History, flags: [Unreachable]) {
+  require every name: Text {
+    if is_sure_to_be_tried(history.situation, name) {
+      history.timeline.has(name) or flags.any(flag => flag.person == name)
+    }
+  }
+
+  claim history.situation.leaves_nobody_out(history.timeline.offers, flags)
 }

@@ -70,6 +70,16 @@ internal fn Walk.start(edit self, party: Id, take visit: Visit) {
     @visits.get(origin.party) is some(above) and above.chain.length() < visit.chain.length()
   }
 
+  claim never panics
+  claim @visits.get(party) == old visit and @visits.is_alone(party)
+  claim @visits.count() == (old @visits).count() + 1
+  claim every other: Id {
+    other == party
+      or (@visits.get(other) == (old @visits).get(other)
+        and @visits.is_alone(other)
+          == ((old @visits).is_alone(other) and (old visit).origin?.party != other))
+  }
+
   @was_visited[party] = true
   @visits.start(party, visit)
 }
@@ -78,6 +88,16 @@ internal fn Walk.start(edit self, party: Id, take visit: Visit) {
 // the visit was cut short. Without limits none is, though it may pass links that were.
 internal fn Walk.end(edit self, party: Id, ignores_limits: Bool) -> Id? {
   proved require @visits.is_alone(party)
+
+  claim never panics
+  claim result == (old self).at(party).origin?.party and not @has(party)
+  claim @visits.count() == (old @visits).count() - 1 and @links.room() == (old @links).room()
+  claim if result is some(above) { @has(above) and not (old @visits).is_alone(above) }
+  claim every other: Id {
+    other == party
+      or (@visits.get(other) == (old @visits).get(other)
+        and (result == other or @visits.is_alone(other) == (old @visits).is_alone(other)))
+  }
 
   came_by = @at(party).origin
   was_cut_short = @visits.end(party)
@@ -88,6 +108,13 @@ internal fn Walk.end(edit self, party: Id, ignores_limits: Bool) -> Id? {
 
 internal fn Walk.cut_short(edit self, party: Id) {
   proved require @has(party)
+
+  claim never panics
+  claim @visits.count() == (old @visits).count()
+  claim every other: Id {
+    @visits.get(other) == (old @visits).get(other)
+      and @visits.is_alone(other) == (old @visits).is_alone(other)
+  }
 
   @visits.cut_short(party)
 }
@@ -128,11 +155,19 @@ internal fn Walk.move_past_member(edit self, party: Id, index: Size) {
     and @request.party(party).members().get(index) is some(member)
     and @was_visited[member.party]
 
+  claim never panics
+  claim @visits.keeps_the_rest(old @visits, party)
+  claim @visits.get(party) == Visit { ..(old self).at(party), next_member: index + 1 }
+
   @visits.move_to_member(party, index + 1)
 }
 
 internal fn Walk.end_members(edit self, party: Id) {
   proved require @has(party)
+
+  claim never panics
+  claim @visits.keeps_the_rest(old @visits, party)
+  claim @visits.get(party) == Visit { ..(old self).at(party), is_past_members: true }
 
   @visits.end_members(party)
 }
@@ -149,7 +184,7 @@ internal fn Walk.find_route(edit self, party: Id, at: Duration) -> (Size, Cause)
     or (was.cause is none
       and @at(party).cause == @request.situation.cause(@request.party(party).name, at))
   claim if result is some((index, cause)) {
-    @is_next_route(party, index, cause, at)
+    index < @request.party(party).routes.size and @is_next_route(party, index, cause, at)
   } else {
     has_no_rules_left(@request.situation, @request.party(party), @at(party))
   }
@@ -171,6 +206,10 @@ internal fn Walk.move_past_route(edit self, party: Id, index: Size) {
   proved require @visits.get(party)?.next_route == index and @at(party).cause is not none
   proved require @request.party(party).routes.get(index)?.destination is some(:party(target))
     and @was_visited[target]
+
+  claim never panics
+  claim @visits.keeps_the_rest(old @visits, party)
+  claim @visits.get(party) == Visit { ..(old self).at(party), next_route: index + 1 }
 
   @visits.move_to_route(party, index + 1)
 }

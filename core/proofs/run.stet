@@ -2,22 +2,17 @@
 
 part of run
 
-spec fn Run.fits_its_request(self) -> Bool {
-  identical(@walk.request, @request)
-    and identical(@history.situation, @request.situation)
-    and @was_offered.size == @has_held.size == @request.directory.parties.size
-    and @rings_until.size == @waits_until.size == @request.directory.parties.size
+spec fn Run.has_true_visits(self) -> Bool {
+  every party: Id {
+    if @walk.visits.get(party) is some(visit) { is_at(@request, party, visit, @agenda.now) }
+  }
 }
 
-// Each visit, whether it goes on or was stopped, came by a true chain.
-spec fn Run.has_true_visits(self) -> Bool {
-  (every party: Id {
-    if @walk.visits.get(party) is some(visit) { is_at(@request, party, visit, @agenda.now) }
-  })
-    and every (party, visit) in @stops.visits.items() {
-      is_at(@request, party, visit, @agenda.now)
-        and has_visited(@request, @walk.was_visited, party, visit)
-    }
+spec fn Run.has_true_stops(self) -> Bool {
+  every (party, visit) in @stops.visits.items() {
+    is_at(@request, party, visit, @agenda.now)
+      and has_visited(@request, @walk.was_visited, party, visit)
+  }
 }
 
 // A visit that has nothing to wait for has one wakeup, unless it's acting. No other has any, and
@@ -70,6 +65,7 @@ spec fn Run.is_ready(self, party: Id) -> Bool {
 spec fn Run.may_try_members(self, party: Id, team: Team) -> Bool {
   @is_acting(party)
     and @request.party(party).kind == :group(team)
+    and not @walk.at(party).is_past_members
     and @has_time(group_deadline(@walk.at(party).chain.last, team).at)
 }
 
@@ -79,6 +75,31 @@ spec fn Run.had_nobody_to_try(self, earlier: Run, party: Id) -> Bool {
     and has_no_members_left(@request.party(party), @walk.at(party))
     and identical(@waits_until, earlier.waits_until)
     and @work_left() <= earlier.work_left()
+}
+
+// The visit is a new one, which the acting party may start now.
+spec fn Run.may_arrive(self, party: Id, visit: Visit) -> Bool {
+  is_at(@request, party, visit, @agenda.now)
+    and @is_now(visit.chain.last)
+    and may_start(@request, @walk.was_visited, party, visit)
+    and visit.next_route == 0
+    and not visit.is_past_members
+    and not @walk.has(party)
+    and @acting == visit.origin?.party
+    and if visit.origin is some(origin) {
+      @walk.visits.get(origin.party) is some(above)
+        and above.chain.length() < visit.chain.length()
+        and @is_within(origin.party, visit.chain.last)
+    }
+}
+
+// In the plan, this time is now, or else the end of an offer that's within the chain's limits.
+spec fn Run.may_ring_until(self, chain: Chain, until: Duration) -> Bool {
+  @agenda.now <= until
+    and (@ignores_limits()
+      or (until <= chain.last.cutoff.at
+        and (until == @agenda.now
+          or any offer in @history.timeline.offers { offer.ends == until })))
 }
 
 // The acting party may send the item to the target now, by this chain.
@@ -122,6 +143,7 @@ spec fn Run.keeps_acting(self, earlier: Run) -> Bool {
       @walk.visits.get(party) is some(visit)
         and earlier.walk.visits.get(party) is some(was)
         and visit.chain == was.chain
+        and visit.is_past_members == was.is_past_members
     }
 }
 

@@ -21,9 +21,11 @@ internal spec fn may_start(
   party: Id,
   visit: Visit,
 ) -> Bool {
-  has_passed(request, was_visited, party, visit) and every hop in visit.chain.all_hops() {
-    hop.name == request.party(party).name or request.is_marked(was_visited, hop.name)
-  }
+  request.directory.parties.get(Int(party))?.name == visit.chain.last.name
+    and has_passed(request, was_visited, party, visit)
+    and every hop in visit.chain.all_hops() {
+      hop.name == visit.chain.last.name or request.is_marked(was_visited, hop.name)
+    }
 }
 
 // The visit came by a link to this party, and has passed only links to parties that have had the

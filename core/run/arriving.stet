@@ -3,30 +3,38 @@
 part of run
 
 fn Run.arrive(edit self, party: Id, take visit: Visit) {
-  proved require is_at(@request, party, visit, @agenda.now) and @is_now(visit.chain.last)
-  proved require may_start(@request, @walk.was_visited, party, visit)
-  proved require visit.next_member == 0 and visit.next_route == 0 and not visit.is_past_members
-  proved require @walk.visits.get(party) is none and @acting == visit.origin?.party
-  proved require if visit.origin is some(origin) {
-    @walk.visits.get(origin.party) is some(above)
-      and above.chain.length() < visit.chain.length()
-      and @is_within(origin.party, visit.chain.last)
-  }
+  proved require @may_arrive(party, visit)
 
   claim never panics except [out_of_steps]
   claim @follows(old self) and @keeps_acting(old self) and @keeps_its_place(old self)
   claim @work_left() == (old self).work_left() + 2 and @walk.was_visited[party]
   claim identical(@queues, old @queues)
 
-  tried = match @request.party(party).kind {
-    :person(ringing) => @try_person(party, ringing, visit.chain)
-    :group(_) => Tried { cause: none, until: @agenda.now }
+  :person(ringing) = @request.party(party).kind else return @begin_visit(party, visit, @agenda.now)
+  tried = @try_person(party, ringing, visit.chain)
+  visit.cause = tried.cause
+  @begin_visit(party, visit, tried.until)
+  if tried.had_too_little_time { @walk.cut_short(party) }
+}
+
+// Gives the party the item, and has it take its first step at this time.
+fn Run.begin_visit(edit self, party: Id, take visit: Visit, ready: Duration) {
+  proved require Int(party) < @waits_until.size and @may_arrive(party, visit)
+  proved require @may_ring_until(visit.chain, ready)
+  proved require if @request.situation.is_always_free(visit.chain.last.name) {
+    @has_tried(visit.chain.last.name)
   }
 
-  visit.cause = tried.cause
-  @waits_until[party] = tried.until
+  claim never panics except [out_of_steps]
+  claim @follows(old self) and @keeps_acting(old self) and @keeps_its_place(old self)
+  claim @work_left() == (old self).work_left() + 2 and @walk.was_visited[party] and @walk.has(party)
+  claim identical(@queues, old @queues) and identical(@history, old @history)
+  claim every time: Duration {
+    if (old @agenda).reaches(time) or time <= ready { @agenda.reaches(time) }
+  }
+
+  @waits_until[party] = ready
   @walk.start(party, visit)
-  if tried.had_too_little_time { @walk.cut_short(party) }
   spec above = @acting
   @acting = proof_only(party)
   @go_on(party)
@@ -46,7 +54,8 @@ fn Run.try_person(edit self, party: Id, ringing: Ringing, chain: Chain) -> Tried
   proved require @request.party(party).kind == :person(ringing)
 
   claim never panics
-  claim if @ignores_limits() { identical(@history, old @history) }
+  claim @ignores_limits() == (old self).ignores_limits()
+  claim if @ignores_limits() { @keeps_the_plan(old self) }
   claim if @request.situation.is_free(chain.last.name, @agenda.now) { @has_tried(chain.last.name) }
 
   claim every index in old @history.timeline.offers.size..@history.timeline.offers.size {
@@ -57,10 +66,7 @@ fn Run.try_person(edit self, party: Id, ringing: Ringing, chain: Chain) -> Tried
     cause == @request.situation.cause(chain.last.name, @agenda.now)
   }
 
-  claim @agenda.now <= result.until and (@ignores_limits() or result.until <= chain.last.cutoff.at)
-  claim @ignores_limits()
-    or result.until == @agenda.now
-    or any offer in @history.timeline.offers { offer.ends == result.until }
+  claim @may_ring_until(chain, result.until)
 
   cause = @request.cause(party, @agenda.now)
   if cause != :unanswered {

@@ -25,11 +25,12 @@ fn Run.begin_hold(edit self, party: Id, team: Team, hold_time: Span) {
   now = @agenda.now
   deadline = if @is_in_time(now + hold_time, limit) { now + hold_time } else { limit }
   queue = Queue(@awaited(team, chain), @request.schedule, now, deadline)
-  @queues[party] = queue
-  @has_held[party] = true
   if not @ignores_limits() {
     @history.add_hold(party, Hold { group: chain.last.name, starts: now, ends: now, chain })
   }
+
+  @queues[party] = queue
+  @has_held[party] = true
 }
 
 // This is one of the group's own people, who has had no offer and isn't on the chain.
@@ -73,8 +74,11 @@ fn Run.hold_on(edit self, party: Id, team: Team, place: Int) {
   }
 
   claim @waits_until[party] >= old @waits_until[party]
-  claim if not (old @queues).has(party) { identical(@queues, old @queues) }
+  claim if not (old @queues).has(party) {
+    identical(@queues, old @queues) and identical(@history, old @history)
+  }
 
+  is_listed = not @ignores_limits()
   edit queue = @queues.get(party) else return
   var until = @waits_until[party]
   if until <= @agenda.now {
@@ -82,7 +86,7 @@ fn Run.hold_on(edit self, party: Id, team: Team, place: Int) {
   }
 
   @waits_until[party] = until
-  if @ignores_limits() { return }
+  if not is_listed { return }
 
   @history.extend_hold(party, until)
   hop = @walk.at(party).chain.last

@@ -83,6 +83,7 @@ fn Run.fall_back(edit self, party: Id, index: Size, cause: Cause, name: Str) {
   proved require @has_time(@walk.at(party).chain.last.cutoff.at)
 
   claim never panics
+  claim @follows(old self)
 
   visit = @walk.at(party)
   proof next_rule_is_in_force(@request, @walk.was_visited, party, visit, cause)

@@ -53,7 +53,12 @@ fn Run.cut_off_rules(edit self, party: Id, first: Size, cause: Cause) {
 fn Run.is_stopped(self, party: Id) -> Bool {
   proved require @is_acting(party)
 
+  spec visit = @walk.at(party)
   claim never panics
+  claim result
+    == (not has_no_members_left(@request.party(party), visit)
+      or (visit.next_route < @request.party(party).routes.size
+        and not @has_time(visit.chain.last.cutoff.at)))
 
   Visit { chain, next_member, next_route, .. } = @walk.at(party)
   Party { kind, routes, .. } = @request.party(party)
