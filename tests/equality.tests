@@ -1,6 +1,6 @@
 // slow/compare.sh checks that a program outside the package can compare these at all.
 import forwarding { Chain, Hop, Plan }
-import ./worlds { make_eventful_world }
+import ./worlds { make_world }
 
 // Returns all that a user can read from a plan, with no chain left in it.
 fn reading(plan: Plan) -> (Text, List<List<Hop>>) {
@@ -17,7 +17,7 @@ fn chains(plan: Plan) -> List<Chain> {
 }
 
 test "two plans, or two chains, are equal just when all that can be read from them is" (seed: u64) {
-  var world = make_eventful_world(seed).with_shortest_rings(seed)
+  var world = make_world(seed, :eventful).with_shortest_rings()
   plan = world.plan()
   expect world.plan() == plan
   while world.changes.pop() is not none {

@@ -1,15 +1,11 @@
 // Checks the rules in NOTES.md on random directories in which things happen on the way.
 import forwarding { Change, Hop, Plan }
-import ./worlds { World, make_eventful_world, make_world }
+import ./worlds { World, draw }
 
-fn eventful(seed: u64) -> List<World> {
-  List.filled_by(20, n => make_eventful_world(seed +% u64(n)))
-}
-
-// Returns those worlds, and then each again with shortest rings.
+// Returns eventful worlds, and then each again with shortest rings.
 fn both_ways(seed: u64) -> List<World> {
-  worlds = eventful(seed)
-  worlds + List.filled_by(worlds.size, n => worlds[n].with_shortest_rings(seed +% u64(n)))
+  worlds = draw(:eventful, seed)
+  worlds + worlds.map(world => world.with_shortest_rings())
 }
 
 // Returns all that the plan has done before this time, without how what's still open then ends.
@@ -88,10 +84,9 @@ fn blame(plan: Plan) -> List<Text> {
 test "in a tree, a change that comes too late to matter leaves each flag's way and limit alone" (
   seed: u64,
 ) {
-  for n in 0..20 {
-    tree = make_world(seed +% u64(n), :tree)
+  for tree in draw(:tree, seed) {
     late = tree.people.map(person => Change { person: person.name, at: 1h, status: :absent })
-    for world in [copy tree, tree.with_shortest_rings(seed +% u64(n))] {
+    for world in [copy tree, tree.with_shortest_rings()] {
       expect blame(World { ..world, changes: late }.plan()) == blame(world.plan())
     }
   }
@@ -129,8 +124,8 @@ test "nothing outlasts a limit above it, and the item is always being offered or
 test "hold times change nothing if nobody is busy, unless a limit stops one for someone absent" (
   seed: u64,
 ) {
-  for n in 0..20 {
-    var plain = make_world(seed +% u64(n), :tangled)
+  for drawn in draw(:tangled, seed) {
+    var plain = copy drawn
     plain.statuses.retain((_, status) => status != :busy)
 
     var world = copy plain
@@ -146,7 +141,7 @@ test "hold times change nothing if nobody is busy, unless a limit stops one for 
 }
 
 test "the random directories often hold, try someone during a hold, and cut a hold off" {
-  plans = List.filled_by(500, n => make_eventful_world(u64(n)).plan())
+  plans = draw(:eventful, 0, 500).map(world => world.plan())
   expect plans.count(plan => plan.holds.size > 1) >= 10
   expect plans.count(plan => plan.holds.any(hold => hold.ends == hold.chain.last.cutoff.at)) >= 10
   expect plans.count(plan => plan.holds.any(hold => plan.offers.any(offer => {

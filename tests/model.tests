@@ -1,7 +1,7 @@
 // A slow, plain version of the rules, which calls none of the package's code. It tries each branch
 // to its end by recursion, so it's only right where branches that run together share nobody.
 import forwarding { Cause, Group, Plan, Reason, Rule, forever }
-import ./worlds { World, make_layered_world, make_world }
+import ./worlds { World, draw }
 
 pub fn model_cause(world: World, name: Str) -> Cause {
   var within_reach: List<Text> = [name], index = 0
@@ -194,41 +194,32 @@ fn expect_same_plan(world: World) {
 test "groups in turn that share people make the model's offers, and end at its fallback" (
   seed: u64,
 ) {
-  for n in 0..20 {
-    expect_same_plan(make_world(seed +% u64(n), :in_turn_without_loops).with_no_answers())
-  }
+  for world in draw(:in_turn_without_loops, seed) { expect_same_plan(world.with_no_answers()) }
 }
 
 test "a tree makes the model's offers, and ends at its fallback" (seed: u64) {
-  for n in 0..20 {
-    expect_same_plan(make_world(seed +% u64(n), :tree).with_no_answers())
-  }
+  for world in draw(:tree, seed) { expect_same_plan(world.with_no_answers()) }
 }
 
-test "so does a tree whose people have shortest rings" (seed: u64) {
-  for n in 0..20 {
-    world = make_world(seed +% u64(n), :tree)
-    expect_same_plan(world.with_no_answers().with_shortest_rings(seed +% u64(n)))
+test "a tree whose people have shortest rings gets the model's plan" (seed: u64) {
+  for world in draw(:tree, seed) {
+    expect_same_plan(world.with_no_answers().with_shortest_rings())
   }
 }
 
 // The model follows every way afresh, so this fails if an earlier way costs a later one an offer.
-test "so do groups in turn that share people who have shortest rings" (seed: u64) {
-  for n in 0..20 {
-    world = make_world(seed +% u64(n), :in_turn_without_loops)
-    expect_same_plan(world.with_no_answers().with_shortest_rings(seed +% u64(n)))
+test "groups in turn that share people who have shortest rings get the model's plan" (seed: u64) {
+  for world in draw(:in_turn_without_loops, seed) {
+    expect_same_plan(world.with_no_answers().with_shortest_rings())
   }
 }
 
 test "groups in turn that hold get the model's holds, whichever way gets to them in time" (
   seed: u64,
 ) {
-  for n in 0..20 {
-    each_seed = seed +% u64(n)
-    for plain in [make_world(each_seed, :in_turn_without_loops), make_layered_world(each_seed)] {
-      world = plain.with_no_answers().with_hold_times(each_seed)
-      expect_same_plan(world)
-      expect_same_plan(world.with_shortest_rings(each_seed))
-    }
+  for plain in draw(:in_turn_without_loops, seed) + draw(:layered, seed) {
+    world = plain.with_no_answers().with_hold_times()
+    expect_same_plan(world)
+    expect_same_plan(world.with_shortest_rings())
   }
 }

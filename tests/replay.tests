@@ -2,7 +2,7 @@
 // follows README.md and NOTES.md by names alone, and stops at an answer as that comes.
 import forwarding { Cause, Cutoff, Group, Hop, Item, Outcome, Plan, RuleId, SkipReason, forever }
 import ./model { model_cause, model_reason, model_rules }
-import ./worlds { World, make_eventful_world, make_layered_world, make_world }
+import ./worlds { World, draw }
 
 // A membership or a rule, by its position in its owner's list.
 type Link = member(Text, Size) | rule(Text, Size)
@@ -553,40 +553,35 @@ fn story_of(plan: Plan) -> Story {
   }
 }
 
+// This checks the world as it is, and then with nobody answering.
+fn expect_same_story(world: World) {
+  expect story_of(world.plan()) == replay(world)
+  expect story_of(world.with_no_answers().plan()) == replay(world.with_no_answers())
+}
+
 test "a plan full of loops has the replay's offers, skips, chains and ending" (seed: u64) {
   set_time_limit(120s)
-  for n in 0..20 {
-    world = make_world(seed +% u64(n), :tangled)
-    expect story_of(world.plan()) == replay(world)
-    expect story_of(world.with_no_answers().plan()) == replay(world.with_no_answers())
+  for world in draw(:tangled, seed) { expect_same_story(world) }
+}
+
+test "a plan with declines, changes and holds matches the replay" (seed: u64) {
+  set_time_limit(120s)
+  for world in draw(:eventful, seed) { expect_same_story(world) }
+}
+
+test "a plan in which people have shortest rings matches the replay" (seed: u64) {
+  set_time_limit(120s)
+  for world in draw(:tangled, seed, 10) + draw(:eventful, seed, 10) {
+    expect_same_story(world.with_shortest_rings())
   }
 }
 
-test "so has a plan in which things happen on the way" (seed: u64) {
+test "a plan in which the item keeps coming back under other limits matches the replay" (
+  seed: u64,
+) {
   set_time_limit(120s)
-  for n in 0..20 {
-    world = make_eventful_world(seed +% u64(n))
-    expect story_of(world.plan()) == replay(world)
-    expect story_of(world.with_no_answers().plan()) == replay(world.with_no_answers())
-  }
-}
-
-test "so has a plan in which people have shortest rings" (seed: u64) {
-  set_time_limit(120s)
-  for n in 0..10 {
-    for each_world in [make_world(seed +% u64(n), :tangled), make_eventful_world(seed +% u64(n))] {
-      world = each_world.with_shortest_rings(seed +% u64(n))
-      expect story_of(world.plan()) == replay(world)
-      expect story_of(world.with_no_answers().plan()) == replay(world.with_no_answers())
-    }
-  }
-}
-
-test "so has a plan in which the item keeps coming back under other limits" (seed: u64) {
-  set_time_limit(120s)
-  for n in 0..10 {
-    plain = make_layered_world(seed +% u64(n))
-    for world in [plain.with_hold_times(seed), plain.with_shortest_rings(seed), plain] {
+  for plain in draw(:layered, seed, 10) {
+    for world in [plain.with_hold_times(), plain.with_shortest_rings(), plain] {
       expect story_of(world.plan()) == replay(world)
     }
   }
@@ -623,15 +618,8 @@ test "a flag blames the limit that last stopped the item on its chain, with or w
   seed: u64,
 ) {
   set_time_limit(120s)
-  for n in 0..10 {
-    each_seed = seed +% u64(n)
-    for world in [
-      make_world(each_seed, :tangled),
-      make_eventful_world(each_seed),
-      make_layered_world(each_seed),
-    ] {
-      expect_right_blame(world)
-      expect_right_blame(world.with_shortest_rings(each_seed))
-    }
+  for world in draw(:tangled, seed, 10) + draw(:eventful, seed, 10) + draw(:layered, seed, 10) {
+    expect_right_blame(world)
+    expect_right_blame(world.with_shortest_rings())
   }
 }

@@ -3,11 +3,7 @@
 import forwarding { Chain, Hop, Plan, Reason, Rule, Skip }
 import random
 import ./model { model_cause, model_going_back, model_reason, model_rules }
-import ./worlds { World, make_eventful_world, make_world }
-
-fn tangled(seed: u64) -> List<World> {
-  List.filled_by(20, n => make_world(seed +% u64(n), :tangled))
-}
+import ./worlds { World, draw }
 
 // Returns the cutoffs that a step could have, with one for each membership or rule that allows it.
 fn allowed_cutoffs(world: World, from: Hop, to: Hop) -> List<Duration> {
@@ -47,7 +43,7 @@ fn expect_in_time(world: World, chain: Chain) {
 test "each offer is to a different free person, by a true chain, and within its limits" (
   seed: u64,
 ) {
-  for world in tangled(seed) {
+  for world in draw(:tangled, seed) {
     plan = world.plan()
     expect Set.of(plan.offers.map(offer => offer.person)).size == plan.offers.size
     expect plan.offers.map(offer => offer.starts).is_sorted()
@@ -66,7 +62,7 @@ test "each offer is to a different free person, by a true chain, and within its 
 }
 
 test "the item never waits with nobody being tried" (seed: u64) {
-  for world in tangled(seed) {
+  for world in draw(:tangled, seed) {
     plan = world.plan()
     var covered = 0s
     for offer in plan.offers {
@@ -91,7 +87,7 @@ fn end_of_wait(plan: Plan, skip: Skip) -> Duration? {
 test "whoever sends the item to someone who's ringing tries nobody else until that, or a limit, ends" (
   seed: u64,
 ) {
-  for world in tangled(seed) {
+  for world in draw(:tangled, seed) {
     plan = world.with_no_answers().plan()
     for index, skip in plan.skips {
       until = end_of_wait(plan, skip) else continue
@@ -113,7 +109,7 @@ test "whoever sends the item to someone who's ringing tries nobody else until th
 }
 
 test "a plan ends at the first answer, or else at a fallback or a failure" (seed: u64) {
-  for world in tangled(seed) {
+  for world in draw(:tangled, seed) {
     plan = world.plan()
     answers = world.with_no_answers().plan().offers.filter_map(offer => {
       :answers_after(delay) = try world.statuses.get(offer.person) else return none
@@ -166,7 +162,7 @@ fn last_resort(world: World) -> Text? {
 test "given time, an item ends at the fallback that the last rules lead to, whatever came before" (
   seed: u64,
 ) {
-  for each_world in tangled(seed) {
+  for each_world in draw(:tangled, seed) {
     world = each_world.with_no_answers().with_no_limits()
     plan = world.plan()
     taken_by: Text? = if plan.ending is :fallback(found) { found.name } else { none }
@@ -192,7 +188,7 @@ fn expect_true_flags(world: World) {
 test "a flagged person is free, gets no offer, and has a true chain with a limit that ran out" (
   seed: u64,
 ) {
-  for world in tangled(seed) { expect_true_flags(world) }
+  for world in draw(:tangled, seed) { expect_true_flags(world) }
 }
 
 // Which way the item first comes to a party doesn't matter once no rule asks why it arrived.
@@ -228,9 +224,9 @@ fn free_people_in_reach(world: World) -> List<Text> {
 }
 
 test "every free person that the rules lead to is offered the item or flagged, once" (seed: u64) {
-  for each_world in tangled(seed) {
+  for each_world in draw(:tangled, seed) {
     world = for_any_reason(each_world.with_no_answers())
-    for plan in [world.plan(), world.with_shortest_rings(seed).plan()] {
+    for plan in [world.plan(), world.with_shortest_rings().plan()] {
       listed = plan.offers.map(offer => offer.person) + plan.unreachable.map(flag => flag.person)
       expect listed.sorted() == free_people_in_reach(world).sorted()
     }
@@ -260,7 +256,7 @@ fn order_matters(take world: World, edit rng: random.Rng) -> World {
 
 test "whoever would get an offer if there were no limits gets one or is flagged" (seed: u64) {
   var rng = random.new(~seed)
-  for each_world in tangled(seed) {
+  for each_world in draw(:tangled, seed) {
     for world in [each_world.with_no_answers(), order_matters(copy each_world, edit rng)] {
       plan = world.plan()
       listed = plan.offers.map(offer => offer.person) + plan.unreachable.map(flag => flag.person)
@@ -273,10 +269,10 @@ test "whoever would get an offer if there were no limits gets one or is flagged"
   }
 }
 
-test "so does whoever a shortest ring keeps from one" (seed: u64) {
+test "whoever a shortest ring keeps from an offer is flagged" (seed: u64) {
   var rng = random.new(~seed)
-  for each_world in tangled(seed) {
-    choosy = each_world.with_no_answers().with_shortest_rings(u64(rng.below(1000)))
+  for each_world in draw(:tangled, seed) {
+    choosy = each_world.with_no_answers().with_shortest_rings()
     for world in [copy choosy, order_matters(copy choosy, edit rng)] {
       plan = world.plan()
       listed = plan.offers.map(offer => offer.person) + plan.unreachable.map(flag => flag.person)
@@ -291,8 +287,8 @@ test "so does whoever a shortest ring keeps from one" (seed: u64) {
 test "in a tree, the flags are for just those who would get an offer if there were no limits" (
   seed: u64,
 ) {
-  for n in 0..20 {
-    world = make_world(seed +% u64(n), :tree).with_no_answers()
+  for tree in draw(:tree, seed) {
+    world = tree.with_no_answers()
     plan = world.plan()
     listed =
       plan.offers.map(offer => "{offer.chain}") + plan.unreachable.map(flag => "{flag.chain}")
@@ -305,14 +301,14 @@ test "in a tree, the flags are for just those who would get an offer if there we
 }
 
 test "the random directories reach every kind of outcome, skip and ending" {
-  plans = List.filled_by(500, n => make_world(u64(n), :tangled).plan())
-  eventful = List.filled_by(500, n => make_eventful_world(u64(n)).plan())
+  plans = draw(:tangled, 0, 500).map(world => world.plan())
+  eventful = draw(:eventful, 0, 500).map(world => world.plan())
   for outcome in forwarding.Outcome.all {
     among = if outcome is :declined | :interrupted { eventful } else { plans }
     expect among.count(plan => plan.offers.any(offer => offer.outcome == outcome)) >= 10
   }
 
-  choosy = List.filled_by(500, n => make_world(u64(n), :tangled).with_shortest_rings(u64(n)).plan())
+  choosy = draw(:tangled, 0, 500).map(world => world.with_shortest_rings().plan())
   for why in forwarding.SkipReason.all {
     among = if why == :too_little_time { choosy } else { plans }
     expect among.count(plan => plan.skips.any(skip => skip.why == why)) >= 10

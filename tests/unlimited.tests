@@ -2,19 +2,15 @@
 // without loops, changes or groups that try together, in which nobody answers.
 import forwarding { forever }
 import ./model { model_cause, unlimited_arrivals, unlimited_fallbacks }
-import ./worlds { World, make_layered_world, make_world }
+import ./worlds { World, draw }
 
 fn orderly(seed: u64) -> List<World> {
-  List.filled_by(80, n => {
-    var world = if n < 40 {
-      make_world(seed +% u64(n), :in_turn_without_loops).with_no_answers()
-    } else {
-      make_layered_world(seed +% u64(n))
-    }
-
+  drawn = draw(:in_turn_without_loops, seed, 40) + draw(:layered, seed, 40)
+  List.filled_by(drawn.size, n => {
+    var world = drawn[n].with_no_answers()
     (world.item.limit, world.item.fallback) = (forever, none)
-    if n % 3 == 0 { world = world.with_hold_times(seed +% u64(n)) }
-    if n % 2 == 0 { world } else { world.with_shortest_rings(seed +% u64(n)) }
+    if n % 3 == 0 { world = world.with_hold_times() }
+    if n % 2 == 0 { world } else { world.with_shortest_rings() }
   })
 }
 

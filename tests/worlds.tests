@@ -5,6 +5,7 @@ import forwarding {
 import random
 
 pub data World {
+  seed: u64,  // What it was drawn from, and so what more is drawn for it.
   people: List<Person>,
   groups: List<Group>,
   item: Item,
@@ -13,9 +14,24 @@ pub data World {
 }
 
 pub type Shape =
-  | tangled                // Anyone can lead to anyone.
+  | tangled  // Anyone can lead to anyone.
   | in_turn_without_loops  // Many ways can lead to one party.
-  | tree                   // One way at most leads to each party.
+  | tree  // One way at most leads to each party.
+  | layered  // It's in turn and without loops, and the item keeps coming back under other limits.
+  | eventful  // It's tangled, with declines, changes and holds.
+
+// Returns a world for this seed, and for each of those that follow it.
+pub fn draw(shape: Shape, first_seed: u64, count: Size = 20) -> List<World> {
+  List.filled_by(count, n => make_world(first_seed +% u64(n), shape))
+}
+
+pub fn make_world(seed: u64, shape: Shape) -> World {
+  match shape {
+    :tangled | :in_turn_without_loops | :tree => make_numbered_world(seed, shape)
+    :layered => make_layered_world(seed)
+    :eventful => make_eventful_world(seed)
+  }
+}
 
 pub fn World.plan(self) -> Plan {
   forwarding.plan(Directory(@people, @groups), @item, @statuses, @changes)
@@ -77,8 +93,8 @@ pub fn World.with_no_limits(self) -> World {
 }
 
 // Most people get a shortest ring, and some ring for longer, so that limits often leave too little.
-pub fn World.with_shortest_rings(self, seed: u64) -> World {
-  var world = copy self, maker = Maker { rng: random.new(seed *% 31), shape: :tangled }
+pub fn World.with_shortest_rings(self) -> World {
+  var world = copy self, maker = Maker { rng: random.new(@seed *% 31), shape: :tangled }
   for edit person in world.people {
     if maker.one_in(3) { continue }
     shortest = maker.span(4)
@@ -89,8 +105,8 @@ pub fn World.with_shortest_rings(self, seed: u64) -> World {
 }
 
 // Most groups get a hold time, and more people are busy, so that there's often someone to hold for.
-pub fn World.with_hold_times(self, seed: u64) -> World {
-  var world = copy self, maker = Maker { rng: random.new(seed *% 37), shape: :tangled }
+pub fn World.with_hold_times(self) -> World {
+  var world = copy self, maker = Maker { rng: random.new(@seed *% 37), shape: :tangled }
   for edit group in world.groups {
     if not maker.one_in(4) { group.hold_time = maker.span(4) }
   }
@@ -106,7 +122,7 @@ const party_count = 10
 
 type Maker { rng: random.Rng, shape: Shape, used: Set<Int> = Set() }
 
-pub fn make_world(seed: u64, shape: Shape) -> World {
+fn make_numbered_world(seed: u64, shape: Shape) -> World {
   var maker = Maker { rng: random.new(seed), shape }
   var people = List<Person>(), groups = List<Group>(), statuses = Map<Text, Status>()
   for index in 0..party_count {
@@ -138,7 +154,7 @@ pub fn make_world(seed: u64, shape: Shape) -> World {
     fallback: if maker.one_in(4) { "last resort" } else { none },
   }
 
-  World { people, groups, item, statuses }
+  World { seed, people, groups, item, statuses }
 }
 
 // Each layer's names, and the most members or rules that one of its parties has.
@@ -151,7 +167,7 @@ const layers: List<(List<Text>, Int)> = [
 
 // Returns a world in turn and without loops, in which nobody answers. Each party leads only to the
 // next layer, so the item keeps coming back by ways that have other limits.
-pub fn make_layered_world(seed: u64) -> World {
+fn make_layered_world(seed: u64) -> World {
   var maker = Maker { rng: random.new(seed), shape: :in_turn_without_loops }
   var people = List<Person>(), groups = List<Group>(), statuses = Map<Text, Status>()
   for depth, (names, most) in layers {
@@ -171,7 +187,7 @@ pub fn make_layered_world(seed: u64) -> World {
     }
   }
 
-  World { people, groups, item: Item { to: "top", from: none }, statuses }
+  World { seed, people, groups, item: Item { to: "top", from: none }, statuses }
 }
 
 fn Maker.some_of(edit self, names: [Text], most: Int) -> List<Text> {
@@ -180,7 +196,7 @@ fn Maker.some_of(edit self, names: [Text], most: Int) -> List<Text> {
 }
 
 // Returns a tangled world in which things happen on the way.
-pub fn make_eventful_world(seed: u64) -> World {
+fn make_eventful_world(seed: u64) -> World {
   var world = make_world(seed, :tangled), maker = Maker { rng: random.new(~seed), shape: :tangled }
   is_crowded = maker.one_in(2)  // Holds matter most where everyone starts out busy.
   for person in world.people {
@@ -238,8 +254,8 @@ fn Maker.targets(edit self, owner: Int, most: Int) -> List<Text> {
   var names = List<Text>()
   for _ in 0..if @one_in(8) { 0 } else { 1 + @rng.below(most) } {
     target = match @shape {
-      :tangled => @rng.below(party_count)
-      :in_turn_without_loops => owner + 1 + @rng.below(4)
+      :tangled | :eventful => @rng.below(party_count)
+      :in_turn_without_loops | :layered => owner + 1 + @rng.below(4)
       :tree => max(owner, @used.size) + 1
     }
 
