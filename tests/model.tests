@@ -1,95 +1,8 @@
 // A slow, plain version of the rules, which calls none of the package's code. It tries each branch
 // to its end by recursion, so it's only right where branches that run together share nobody.
-import forwarding { Cause, Group, Plan, Reason, Rule, forever }
+import forwarding { Group, Reason }
+import ./plain { plain_cause, plain_going_back, plain_reason, plain_rules, unlimited_fallbacks }
 import ./worlds { World, draw }
-
-pub fn model_cause(world: World, name: Str) -> Cause {
-  var within_reach: List<Text> = [name], index = 0
-  while index < within_reach.size {
-    if world.group(within_reach[index]) is some(group) {
-      for member in group.members { within_reach.push_unique(member) }
-    }
-
-    index += 1
-  }
-
-  statuses = within_reach
-    .filter(each => world.person(each) is not none)
-    .map(person => world.statuses.get(person) else :no_answer)
-
-  if statuses.all(status => status == :absent) { return :absent }
-  if statuses.all(status => status is :absent | :busy) { :busy } else { :unanswered }
-}
-
-pub fn model_reason(world: World, name: Str) -> Reason {
-  Reason.from_name(model_cause(world, name).name) else panic("each cause is a reason")
-}
-
-// Returns the party's rules that apply, as far as the first fallback.
-pub fn model_rules(world: World, name: Str, reason: Reason) -> List<Rule> {
-  var rules = List<Rule>()
-  for rule in world.rules(name) {
-    is_sender = match rule.from {
-      :anyone => true
-      :only(names) => names.any(each => world.item.from == some(each))
-      :except(names) => names.all(each => world.item.from != some(each))
-    }
-
-    if is_sender and rule.arrived.has(reason) and rule.when.has(model_cause(world, name)) {
-      rules.push(rule)
-      if rule.to is :fallback(_) { break }
-    }
-  }
-
-  rules
-}
-
-// Returns the last fallback that the plan lists as passed over, beneath no member and still in
-// time. Which ones it lists is for the replay to check, since that depends on what was followed
-// before.
-pub fn model_going_back(plan: Plan) -> Text? {
-  plan.skips.last_where(skip => {
-    hops = skip.chain.hops()
-    skip.why == :passed_over
-      and hops[1..].all(hop => hop.reason != :member)
-      and hops.all(hop => plan.ends < hop.cutoff.at)
-  })?.name
-}
-
-// Where a way with no limits leads.
-pub data Arrival { name: Text, reason: Reason, has_member: Bool = false }
-
-pub fn unlimited_arrivals(world: World) -> List<Arrival> {
-  if world.item.limit < forever { return [] }
-  var found: List<Arrival> = [Arrival { name: world.item.to, reason: world.item.reason }]
-  var index = 0
-  while index < found.size {
-    from = copy found[index]
-    if world.group(from.name) is some(group) and min(group.limit, group.member_limit) == forever {
-      for name in group.members {
-        found.push_unique(Arrival { name, reason: :member, has_member: true })
-      }
-    }
-
-    for rule in model_rules(world, from.name, from.reason) {
-      if rule.to is :party(name) and rule.limit == forever {
-        found.push_unique(Arrival { ..from, name, reason: model_reason(world, from.name) })
-      }
-    }
-
-    index += 1
-  }
-
-  found
-}
-
-// Returns the fallbacks that such ways lead to, beneath no member.
-pub fn unlimited_fallbacks(world: World) -> List<Text> {
-  unlimited_arrivals(world)
-    .filter(arrival => not arrival.has_member)
-    .flat_map(arrival => model_rules(world, arrival.name, arrival.reason))
-    .filter_map(rule => if rule.to is :fallback(box) { some(box) } else { none })
-}
 
 type Model {
   world: World,
@@ -111,12 +24,12 @@ fn Model.hold(edit self, group: Group, start: Duration, stop: Duration) -> Durat
     .filter(name => @world.person(name) is not none and not @has_had_offer(name))
   var now = start
   for name in people {
-    if model_cause(@world, name) == :unanswered and now < deadline {
+    if plain_cause(@world, name) == :unanswered and now < deadline {
       now = @try_party(name, :member, now, min(stop, now + group.member_limit), false)
     }
   }
 
-  if people.any(name => model_cause(@world, name) == :busy) { now = max(now, deadline) }
+  if people.any(name => plain_cause(@world, name) == :busy) { now = max(now, deadline) }
   @holds.push((group.name, start, now))
   now
 }
@@ -134,7 +47,7 @@ fn Model.try_party(
 
   var now = start
   if @world.person(name) is some(person) {
-    if model_cause(@world, name) == :unanswered
+    if plain_cause(@world, name) == :unanswered
         and not @has_had_offer(name)
         and stop - start >= (person.shortest_ring else 0s) {
       now = min(start + person.rings_for, stop)
@@ -152,14 +65,14 @@ fn Model.try_party(
     now = @hold(group, now, min(stop, start + group.limit))
   }
 
-  rules = model_rules(@world, name, reason)
+  rules = plain_rules(@world, name, reason)
   for index, rule in rules {
     match rule.to {
       :party(target) => {
         until = min(stop, now + rule.limit)
         now = @try_party(
           target,
-          model_reason(@world, name),
+          plain_reason(@world, name),
           now,
           until,
           is_last and index == rules.size - 1,
@@ -183,7 +96,7 @@ fn expect_same_plan(world: World) {
   expect plan.ends == ends
 
   taken_by: Text? = if plan.ending is :fallback(found) { found.name } else { none }
-  due = model.fallback else model_going_back(plan) else world.item.fallback
+  due = model.fallback else plain_going_back(plan) else world.item.fallback
   if due is none and not unlimited_fallbacks(world).is_empty() {
     expect taken_by is some(box) and unlimited_fallbacks(world).has(box)  // The replay says which.
   } else {
@@ -217,8 +130,8 @@ test "groups in turn that share people who have shortest rings get the model's p
 test "groups in turn that hold get the model's holds, whichever way gets to them in time" (
   seed: u64,
 ) {
-  for plain in draw(:in_turn_without_loops, seed) + draw(:layered, seed) {
-    world = plain.with_no_answers().with_hold_times()
+  for drawn in draw(:in_turn_without_loops, seed) + draw(:layered, seed) {
+    world = drawn.with_no_answers().with_hold_times()
     expect_same_plan(world)
     expect_same_plan(world.with_shortest_rings())
   }

@@ -1,7 +1,7 @@
 // A slow, plain model for directories of any shape, which calls none of the package's code. It
 // follows README.md and NOTES.md by names alone, and stops at an answer as that comes.
 import forwarding { Cause, Cutoff, Group, Hop, Item, Outcome, Plan, RuleId, SkipReason, forever }
-import ./model { model_cause, model_reason, model_rules }
+import ./plain { plain_cause, plain_reason, plain_rules }
 import ./worlds { World, draw }
 
 // A membership or a rule, by its position in its owner's list.
@@ -91,7 +91,7 @@ fn Replay.links(self, hops: [Hop], may_fall_back: Bool, cause_time: Duration) ->
   hop = hops[hops.size - 1]
   members = (@world.group(hop.name)?.members else []).size
   var links = List.filled_by(members, index => Link.member(hop.name, index))
-  var rules = model_rules(@world.frozen_at(cause_time), hop.name, hop.reason)
+  var rules = plain_rules(@world.frozen_at(cause_time), hop.name, hop.reason)
   for index, rule in @world.rules(hop.name) {
     if rules.first() == some(rule) {
       links.push(:rule(hop.name, index))
@@ -195,7 +195,7 @@ fn Replay.next_hop(self, link: Link) -> Hop {
         :fallback(box) => (box, from.cutoff)
       }
 
-      reason = model_reason(@world.frozen_at(@visits[name].cause_time), name)
+      reason = plain_reason(@world.frozen_at(@visits[name].cause_time), name)
       Hop { name: target, reason, at: @now, cutoff }
     }
   }
@@ -287,7 +287,7 @@ fn Replay.left_with(self, name: Str, cause: Cause) -> List<Size> {
   holding = @visits[name].holding else return []
   if @now >= holding.until { return [] }
   holding.left.filter(
-    index => model_cause(@world.frozen_at(@now), @team(name).members[index]) == cause
+    index => plain_cause(@world.frozen_at(@now), @team(name).members[index]) == cause
   )
 }
 
@@ -455,10 +455,10 @@ fn Story.go_round(edit self, world: World, start: Hop) {
   ways.push_back([start])
   while ways.pop_front() is some(hops) {
     from = hops[hops.size - 1]
-    for rule in model_rules(now, from.name, from.reason) {
+    for rule in plain_rules(now, from.name, from.reason) {
       :party(name) | :fallback(name) = rule.to
       way = hops
-        + [Hop { name, reason: model_reason(now, from.name), at: @ends, cutoff: start.cutoff }]
+        + [Hop { name, reason: plain_reason(now, from.name), at: @ends, cutoff: start.cutoff }]
       if rule.to is :fallback(_) {
         if passed.has(name) {
           @fallback = way
@@ -580,8 +580,8 @@ test "a plan in which the item keeps coming back under other limits matches the 
   seed: u64,
 ) {
   set_time_limit(120s)
-  for plain in draw(:layered, seed, 10) {
-    for world in [plain.with_hold_times(), plain.with_shortest_rings(), plain] {
+  for drawn in draw(:layered, seed, 10) {
+    for world in [drawn.with_hold_times(), drawn.with_shortest_rings(), drawn] {
       expect story_of(world.plan()) == replay(world)
     }
   }

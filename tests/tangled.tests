@@ -2,7 +2,7 @@
 // worked out from the people and groups that went in.
 import forwarding { Chain, Hop, Plan, Reason, Rule, Skip }
 import random
-import ./model { model_cause, model_going_back, model_reason, model_rules }
+import ./plain { plain_cause, plain_going_back, plain_reason, plain_rules }
 import ./worlds { World, draw }
 
 // Returns the cutoffs that a step could have, with one for each membership or rule that allows it.
@@ -13,8 +13,8 @@ fn allowed_cutoffs(world: World, from: Hop, to: Hop) -> List<Duration> {
     return [min(from.cutoff.at, min(from.at + group.limit, to.at + group.member_limit))]
   }
 
-  if to.reason != model_reason(world, from.name) { return [] }
-  model_rules(world, from.name, from.reason)
+  if to.reason != plain_reason(world, from.name) { return [] }
+  plain_rules(world, from.name, from.reason)
     .filter(rule => rule.to == :party(to.name) or rule.to == :fallback(to.name))
     .map(rule => min(from.cutoff.at, to.at + rule.limit))
 }
@@ -50,7 +50,7 @@ test "each offer is to a different free person, by a true chain, and within its 
     for offer in plan.offers {
       expect_true_chain(world, offer.chain, offer.person)
       expect_in_time(world, offer.chain)
-      expect model_cause(world, offer.person) == :unanswered
+      expect plain_cause(world, offer.person) == :unanswered
 
       rung_out =
         offer.starts + (world.person(offer.person) else panic("a group got an offer")).rings_for
@@ -148,8 +148,8 @@ fn last_resort(world: World) -> Text? {
   var way: List<Text> = [], name = world.item.to, reason = world.item.reason
   while not way.has(name) {
     way.push(name)
-    rules = model_rules(world, name, reason)
-    reason = model_reason(world, name)
+    rules = plain_rules(world, name, reason)
+    reason = plain_reason(world, name)
     match (try rules.last()).to {
       :party(target) => name = target
       :fallback(box) => return box
@@ -166,7 +166,7 @@ test "given time, an item ends at the fallback that the last rules lead to, what
     world = each_world.with_no_answers().with_no_limits()
     plan = world.plan()
     taken_by: Text? = if plan.ending is :fallback(found) { found.name } else { none }
-    expect taken_by == (last_resort(world) else model_going_back(plan) else world.item.fallback)
+    expect taken_by == (last_resort(world) else plain_going_back(plan) else world.item.fallback)
   }
 }
 
@@ -175,7 +175,7 @@ fn expect_true_flags(world: World) {
   expect world.plan().unreachable == unanswered.unreachable
   for flag in unanswered.unreachable {
     expect_true_chain(world, flag.chain, flag.person)
-    expect model_cause(world, flag.person) == :unanswered
+    expect plain_cause(world, flag.person) == :unanswered
     expect not unanswered.offers.any(offer => offer.person == flag.person)
     expect flag.cutoff.at <= unanswered.ends
     expect unanswered.offers.any(offer => offer.ends == flag.cutoff.at)
@@ -213,14 +213,14 @@ fn free_people_in_reach(world: World) -> List<Text> {
       for member in group.members { found.push_unique(member) }
     }
 
-    for rule in model_rules(world, name, :direct) {
+    for rule in plain_rules(world, name, :direct) {
       if rule.to is :party(target) { found.push_unique(target) }
     }
 
     index += 1
   }
 
-  found.filter(name => world.person(name) is not none and model_cause(world, name) == :unanswered)
+  found.filter(name => world.person(name) is not none and plain_cause(world, name) == :unanswered)
 }
 
 test "every free person that the rules lead to is offered the item or flagged, once" (seed: u64) {

@@ -1,7 +1,7 @@
 // What a way with no limits is sure of, whatever other ways did before it. That takes a directory
 // without loops, changes or groups that try together, in which nobody answers.
 import forwarding { forever }
-import ./model { model_cause, unlimited_arrivals, unlimited_fallbacks }
+import ./plain { plain_cause, unlimited_arrivals, unlimited_fallbacks }
 import ./worlds { World, draw }
 
 fn orderly(seed: u64) -> List<World> {
@@ -19,7 +19,7 @@ test "every free person whom a way with no limits leads to gets an offer" (seed:
     offered = world.plan().offers.map(offer => offer.person)
     for arrival in unlimited_arrivals(world) {
       if world.person(arrival.name) is not none
-          and model_cause(world, arrival.name) == :unanswered {
+          and plain_cause(world, arrival.name) == :unanswered {
         expect offered.has(arrival.name)
       }
     }
