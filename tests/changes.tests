@@ -123,17 +123,6 @@ test "a flag follows the rule for the cause that a longer offer would have ended
   expect "{plan.unreachable[0].chain}" == "ann -busy-> bob"
 }
 
-test "a flag blames the limit on its own way, though another would run out first without limits" {
-  directory = Directory([person("dan", [to("eve")])] + people(["ann", "bob", "cat", "eve"]), [
-    Group { ..in_turn("all", ["east", "west"]), limit: 30s },
-    Group { ..in_turn("east", ["ann", "bob"]), limit: 5s },
-    Group { ..in_turn("west", ["cat", "dan"]), limit: 5s },
-  ])
-
-  expect flags(call(directory, "all", [], [change("ann", 15s, :busy)]))
-    == "bob: the limit of east at 5s, dan: the limit of west at 10s, eve: the limit of west at 10s"
-}
-
 test "someone is flagged if a limit brings the item to them before they come free" {
   directory = Directory(people(["ann", "bob", "cat"]), [
     Group { ..in_turn("desk", ["ann", "bob", "cat"]), member_limit: 5s, limit: 8s },

@@ -120,7 +120,7 @@ test "a plan goes back to the last fallback whose limits haven't run out" {
   expect taken_by(plan) == "ann -unanswered-> {owner} -unanswered-> {owner}_vm at 80s"
 }
 
-test "the fallback keeps its chain, but its own step is at the plan's end" {
+test "a fallback that's gone back to keeps its chain, but its own step is at the plan's end" {
   plan = past_two_voicemails(41s)
   passed = plan.skips[1].chain.hops()
   expect passed.map(hop => hop.at) == [0s, 40s, 60s]
@@ -159,7 +159,7 @@ test "a rule that was followed only beneath a member is tried again, for the fal
   expect offers(later) == "bob 0s-20s, cat 20s-40s, dan 40s-60s" and ending(later) == "vm at 60s"
 }
 
-test "that fallback isn't used once its limit has run out, or if it's only beneath a member" {
+test "a stand-in's fallback isn't used once its limit has run out, or if it's only beneath a member" {
   briefly = Rule { to: :party("bob"), limit: 10s }
   expect ending(desk_of_bob([briefly, to("dan")], :no_answer)) == "nobody_left at 60s"
   expect ending(desk_of_bob([to("dan")], :absent)) == "nobody_left at 40s"
@@ -201,7 +201,7 @@ test "a way with no limits gets to a fallback that was passed over only under on
     and chain.last.cutoff.at == forever
 }
 
-test "so it does where another way with a limit came to the first one's rule in between" {
+test "a way with no limits gets to a fallback, though one with a limit took its rule in between" {
   directory = Directory([
     person("ann", [
       Rule { to: :party("bob"), limit: 50s },
@@ -218,7 +218,7 @@ test "so it does where another way with a limit came to the first one's rule in 
   expect ending(call(directory, "ann", [("ann", :absent), ("pa", :absent)])) == "vm at 60s"
 }
 
-test "that way may have to come to someone twice, for a rule that asks why, and it has no loop" {
+test "the last look can come to someone twice, for a rule that asks why, and its way has no loop" {
   directory = Directory([
     person("ann", [to("bob"), Rule { to: :party("pa"), limit: 30s }, to("pa"), to("dan")]),
     person("pa", [to("bob")]),
@@ -231,7 +231,7 @@ test "that way may have to come to someone twice, for a rule that asks why, and 
   expect taken_by(plan) == "ann -absent-> pa -busy-> bob -unanswered-> cat -unanswered-> vm at 60s"
 }
 
-test "the plan still fails if each way to that fallback has a limit" {
+test "a plan fails if a fallback's first way has run out, and each other way has a limit" {
   for plan in [twice_to_bob(1h), twice_to_bob(forever, 1h)] {
     expect skips(plan) == "ann 0s absent, vm 40s passed_over, bob 40s already_offered"
     expect ending(plan) == "nobody_left at 60s"

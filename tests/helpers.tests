@@ -29,7 +29,16 @@ pub fn change(name: Str, at: Delay, status: Status) -> Change {
   Change { person: name, at, status }
 }
 
+// Flags are found differently once there's any change. So a test that calls this runs once with no
+// changes, and once with one for this person that comes too late to matter.
+pub fn no_real_change(name: Str) -> List<Change> {
+  if each(true, false) { [] } else { [change(name, 1h, :busy)] }
+}
+
 pub fn on(cause: Cause, take rule: Rule) -> Rule { Rule { ..rule, when: [cause] } }
+
+// This rule applies only if the item came to its owner because someone didn't answer.
+pub fn unanswered_to(name: Str) -> Rule { Rule { arrived: [:unanswered], to: :party(name) } }
 
 // The fallback says what the group's cause was.
 pub fn voicemails() -> List<Rule> {

@@ -216,12 +216,12 @@ test "a hold that has begun is still the group's only one" {
   expect ending(plan) == "vm at 21s"
 }
 
-test "the way stays open for someone who's absent, since they may be back by then" {
+test "a way to a hold that couldn't begin stays open for someone absent, who may be back" {
   plan = call_by_pa(twice_by_pa(20s, [to("dan")]), :absent, [free("bob", 30s)])
   expect offers(plan) == "cat 0s-20s, dan 20s-40s, bob 40s-60s" and holds(plan) == "desk 40s-60s"
 }
 
-test "the way isn't followed again if the hold would have been for nobody" {
+test "a way to a hold that couldn't begin isn't followed again if that was for nobody" {
   directory = Directory(
     [
       person("ann", [to("pa"), to("pa"), fallback("vm")]),

@@ -1,8 +1,8 @@
 // Someone who isn't rung for just a moment.
-import forwarding { Change, Directory, Group, Item, Person, Rule, Span, forever }
+import forwarding { Directory, Group, Item, Person, Rule, Span, forever }
 import ./helpers {
-  call, change, ending, fallback, flags, holds, in_turn, offers, on, outcomes, people, person,
-  skips, to, together, voicemails,
+  call, change, ending, fallback, flags, holds, in_turn, no_real_change, offers, on, outcomes,
+  people, person, skips, to, together, voicemails,
 }
 
 fn boss(rules: [Rule] = []) -> Person { Person { ..person("boss", rules), shortest_ring: 5s } }
@@ -24,7 +24,7 @@ test "someone with too little time is skipped, and another way can still make th
   ]
 }
 
-test "how soon they would answer makes no difference" {
+test "someone is skipped for too little time however soon they would answer" {
   plan = call(office(desk(21s)), "desk", [("boss", :answers_after(500ms))])
   expect skips(plan) == "boss 20s too_little_time" and ending(plan) == "boss at 20.5s"
   expect "{plan.offers[1].chain}" == "desk -unanswered-> boss"
@@ -95,7 +95,7 @@ test "an offer that's made can still end sooner" {
   expect ending(call(directory, "desk", [("boss", :answers_after(1s))])) == "boss at 21s"
 }
 
-test "the other reasons for a skip come first" {
+test "the other reasons for a skip come before too little time" {
   expect skips(call(office(desk(21s)), "desk", [("boss", :busy)])).starts_with("boss 20s busy")
   expect skips(call(office(desk(21s)), "desk", [("boss", :absent)])).starts_with("boss 20s absent")
 
@@ -142,7 +142,7 @@ test "an overflow that leaves more time rings the people who were just skipped" 
   expect ending(unanswered) == "vm at 80s"
 }
 
-test "they're skipped again if that's still too little, and not tried if it's no more" {
+test "an overflow that leaves too little time skips people again, but only if it leaves more" {
   limit = each(3s, 1s + 1us, 1s, 500ms)
   plan = call(front_and_desk(limit), "front", [("cat", :answers_after(6s))])
   expect offers(plan) == "ann 0s-20s" and ending(plan) == "vm at 20s"
@@ -209,14 +209,9 @@ test "the item's limit can leave too little time, and having no limit never does
   expect call(office(desk(), patient), "desk").offers[1].starts == 20s
 }
 
-// Flags are found differently once there's any change, even one that doesn't matter.
-fn no_real_change() -> List<Change> {
-  if each(true, false) { [] } else { [change("pa", 1h, :absent)] }
-}
-
 test "someone who only ever has too little time is flagged, though the limit never runs out" {
   directory = office(Group { ..desk(21s), rules: [fallback("vm")] })
-  changes = no_real_change()
+  changes = no_real_change("pa")
   plan = call(directory, "desk", [], changes)
   expect "{plan}".lines()[2..] == [
     "  20s  falls back to vm [desk -unanswered-> vm]",
@@ -228,13 +223,13 @@ test "someone who only ever has too little time is flagged, though the limit nev
   expect flags(call(office(desk(21s)), "desk", [], changes)) == ""
 }
 
-test "the flag is for their first such skip" {
+test "the flag of someone who had too little time is for their first such skip" {
   group = Group { ..desk(22s), rules: [Rule { to: :party("boss"), limit: 1s }] }
-  expect flags(call(office(group), "desk", [], no_real_change()))
+  expect flags(call(office(group), "desk", [], no_real_change("pa")))
     == "boss: the limit of desk at 22s"
 }
 
-test "they aren't flagged if they'd be busy when the item came without the limits" {
+test "someone with too little time isn't flagged if they'd be busy without the limits" {
   directory = office(Group { ..desk(), member_limit: 3s, rules: [] })
   plan = call(directory, "desk", [], [change("boss", 10s, :busy)])
   expect skips(plan) == "boss 3s too_little_time" and flags(plan) == ""

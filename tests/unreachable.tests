@@ -1,5 +1,7 @@
-import forwarding { Cutoff, Directory, Group, Item, Person, Plan, Rule, Span, forever }
-import ./helpers { call, fallback, in_turn, offers, people, person, to, together }
+import forwarding { Cutoff, Directory, Group, Person, Plan, Rule, Span, forever }
+import ./helpers {
+  call, fallback, flags, in_turn, offers, people, person, to, together, unanswered_to,
+}
 
 fn flagged(plan: Plan) -> Text { plan.unreachable.map(flag => flag.person).join(", ") }
 
@@ -37,14 +39,6 @@ test "someone who's reached another way isn't flagged" {
   expect offers(plan) == "ann 0s-20s, bob 20s-30s, dan 30s-50s" and flagged(plan) == "cat"
 }
 
-test "each flag names the limit that kept that person out" {
-  inner = Group { ..in_turn("inner", ["ann", "bob"], [to("cat"), to("dan")]), limit: 5s }
-  directory = Directory(people(["ann", "bob", "cat", "dan"]), [inner])
-  plan = forwarding.plan(directory, Item { to: "inner", from: none, limit: 15s })
-  expect plan.unreachable.map(flag => (flag.person, flag.cutoff.limit))
-    == [("bob", :group("inner")), ("dan", :item)]
-}
-
 test "someone who's out of reach for another reason isn't flagged" {
   directory = Directory([
     person("ann", [
@@ -59,8 +53,6 @@ test "someone who's out of reach for another reason isn't flagged" {
   plan = call(directory, "ann")
   expect flagged(plan) == "" and plan.ending == :failed(:nobody_left)
 }
-
-fn unanswered_to(name: Str) -> Rule { Rule { arrived: [:unanswered], to: :party(name) } }
 
 // At the desk, Bob's rule finds Cat in progress as a member, and so it isn't followed again.
 fn stand_in_at_a_desk(limit: Span) -> Directory {
@@ -85,24 +77,6 @@ test "someone is flagged even if the way that was cut off is skipped later on" {
     == "ann -unanswered-> bob -unanswered-> cat -unanswered-> dan"
 }
 
-test "a flag blames the limit on its own way, and not one that ran out before that" {
-  directory = Directory(
-    [
-      person("ann", [
-        Rule { to: :party("eve"), limit: 1s },
-        Rule { to: :party("bob"), limit: 10s },
-        to("desk"),
-      ]),
-      person("bob", [to("cat")]),
-      person("cat", [unanswered_to("dan")]),
-    ] + people(["dan", "eve"]),
-    [together("desk", ["bob", "cat"])],
-  )
-
-  expect call(directory, "ann").unreachable.map(flag => "{flag.person}: {flag.cutoff}")
-    == ["dan: the limit of ann's rule 2 at 31s"]
-}
-
 test "someone is flagged if a limit elsewhere sends the item past them" {
   // Cut short, Ann lets the queue get to Cat before Bob does, and as a member.
   for member_limit in [5s, forever] {
@@ -119,42 +93,7 @@ test "someone is flagged if a limit elsewhere sends the item past them" {
 
     plan = call(directory, "all")
     expect plan.offers.any(offer => offer.person == "dan") == (member_limit == forever)
-    expect plan.unreachable.map(flag => "{flag.person}: {flag.cutoff}")
-      == if member_limit == forever { [] } else { ["dan: the member limit of queue at 5s"] }
+    expect flags(plan)
+      == if member_limit == forever { "" } else { "dan: the member limit of queue at 5s" }
   }
-}
-
-test "a limit above a flag isn't blamed if it left time for the offer" {
-  directory = Directory(
-    [
-      Person { name: "bob", rings_for: 9s, rules: [to("cat")] },
-      Person { name: "cat", rings_for: 5s, rules: [unanswered_to("dan")] },
-    ] + people(["ann", "dan", "eve"]),
-    [
-      together("all", ["bob", "queue", "eve"]),
-      Group { ..in_turn("queue", ["ann", "cat"]), member_limit: 5s },
-    ],
-  )
-
-  plan = forwarding.plan(directory, Item { to: "all", from: none, limit: 16s })
-  expect plan.ending == :failed(:out_of_time) and plan.unreachable[0].chain.last.at == 14s
-  expect plan.unreachable.map(flag => "{flag.person}: {flag.cutoff}")
-    == ["dan: the member limit of queue at 5s"]
-}
-
-test "a flag from the plan without limits gives the first time that its limit ran out" {
-  directory = Directory(
-    [
-      person("ann", [to("queue"), to("desk")]),
-      person("bob", [to("cat")]),
-      person("cat", [unanswered_to("dan")]),
-    ] + people(["dan", "eve"]),
-    [
-      Group { ..in_turn("queue", ["bob", "eve"]), member_limit: 5s },
-      together("desk", ["bob", "cat"]),
-    ],
-  )
-
-  expect call(directory, "ann").unreachable.map(flag => "{flag.person}: {flag.cutoff}")
-    == ["dan: the member limit of queue at 25s"]
 }

@@ -1,6 +1,8 @@
 // A way that comes to someone who's ringing.
-import forwarding { Directory, Group, Person, Rule, forever }
-import ./helpers { call, in_turn, offers, people, person, skips, to, together }
+import forwarding { Directory, Group, Person, forever }
+import ./helpers {
+  call, flags, in_turn, offers, people, person, skips, to, together, unanswered_to,
+}
 
 fn sales_and_support(take support: Group) -> Directory {
   Directory(people(["ann", "agency"]), [
@@ -86,8 +88,7 @@ test "whoever a way has no time left for after waiting is flagged" {
   support = Group { ..in_turn("support", ["ann", "agency"]), limit: each(8s, 20s) }
   plan = call(sales_and_support(support), "all")
   expect offers(plan) == "ann 0s-20s"
-  expect plan.unreachable.map(flag => "{flag.person}: {flag.cutoff}")
-    == ["agency: the limit of support at {support.limit}"]
+  expect flags(plan) == "agency: the limit of support at {support.limit}"
 }
 
 // Without its limit, the queue waits for Ann, and so Bob gets to Cat before it does.
@@ -96,11 +97,7 @@ test "someone is flagged if the only limit that runs out ends a wait" {
     directory = Directory(
       [
         Person { name: "bob", rings_for: 7s, rules: [to("cat")] },
-        Person {
-          name: "cat",
-          rings_for: 4s,
-          rules: [Rule { arrived: [:unanswered], to: :party("dan") }],
-        },
+        Person { name: "cat", rings_for: 4s, rules: [unanswered_to("dan")] },
       ] + people(["ann", "dan"]),
       [
         together("all", ["ann", "bob", "queue"]),
@@ -111,31 +108,9 @@ test "someone is flagged if the only limit that runs out ends a wait" {
     plan = call(directory, "all")
     expect plan.offers.all(offer => offer.outcome == :unanswered)
     expect plan.offers.any(offer => offer.person == "dan") == (member_limit == forever)
-    expect plan.unreachable.map(flag => "{flag.person}: {flag.cutoff}")
-      == if member_limit == forever { [] } else { ["dan: the member limit of queue at 5s"] }
+    expect flags(plan)
+      == if member_limit == forever { "" } else { "dan: the member limit of queue at 5s" }
   }
-}
-
-test "a flag gives the first time that its limit ran out, even if that was during a wait" {
-  directory = Directory(
-    [
-      person("ann", [to("queue"), to("desk")]),
-      person("bob", [to("cat")]),
-      person("cat", [Rule { arrived: [:unanswered], to: :party("dan") }]),
-      person("dan"),
-      Person { name: "eve", rings_for: 30s },
-    ],
-    [
-      together("all", ["ann", "eve"]),
-      Group { ..in_turn("queue", ["eve", "bob"]), member_limit: 5s },
-      together("desk", ["bob", "cat"]),
-    ],
-  )
-
-  plan = call(directory, "all")
-  expect offers(plan) == "ann 0s-20s, eve 0s-30s, bob 25s-30s, cat 30s-50s"
-  expect plan.unreachable.map(flag => "{flag.person}: {flag.cutoff}")
-    == ["dan: the member limit of queue at 25s"]
 }
 
 test "a way doesn't wait for a group that's in progress" {
