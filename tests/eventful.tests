@@ -1,4 +1,5 @@
-// Checks the rules in NOTES.md on random directories in which things happen on the way.
+// Checks the rules in README.md and NOTES.md on random directories in which things happen on the
+// way.
 import forwarding { Change, Hop, Plan }
 import ./worlds { World, draw }
 

@@ -1,5 +1,5 @@
-// Checks the rules in NOTES.md on directories where anyone can lead to anyone. What's expected is
-// worked out from the people and groups that went in.
+// Checks the rules in README.md and NOTES.md on directories where anyone can lead to anyone. What's
+// expected is worked out from the people and groups that went in.
 import forwarding { Chain, Hop, Plan, Reason, Rule, Skip }
 import random
 import ./plain { plain_cause, plain_going_back, plain_reason, plain_rules }

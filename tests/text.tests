@@ -1,4 +1,4 @@
-import forwarding { Directory, Group, Item, Person, Rule }
+import forwarding { Change, Directory, Group, Item, Person, Rule }
 import ./helpers { call, change, fallback, in_turn, people, person, to, together }
 
 test "a plan prints its events in order, then its ending, and then its flags" {
@@ -47,17 +47,30 @@ test "a rule is numbered from 1 in text" {
     == "the limit of ann's rule 1 at 25s"
 }
 
-test "planning again after a decline prints as the README shows" {
+fn readme_example(changes: [Change]) -> Text {
   ann = Person { name: "ann", rings_for: 15s, rules: [Rule { when: [:busy], to: :party("desk") }] }
   desk = Group { ..in_turn("desk", ["bob", "cat", "dan"], [fallback("voicemail")]), limit: 30s }
   directory = Directory([ann, person("bob", [to("ann")])] + people(["cat", "dan"]), [desk])
-  changes = [change("bob", 3s, :declines_after(0s))]
-  expect "{call(directory, "ann", [("ann", :busy), ("cat", :answers_after(12s))], changes)}".lines()
-    == [
-      "   0s  skip ann: busy [ann]",
-      "   0s  offer to bob: declined at 3s [ann -busy-> desk -member-> bob]",
-      "   3s  skip ann: circular [ann -busy-> desk -member-> bob -unanswered-> ann]",
-      "   3s  offer to cat: accepted at 15s [ann -busy-> desk -member-> cat]",
-      "  15s  accepted by cat",
-    ]
+  "{call(directory, "ann", [("ann", :busy), ("cat", :answers_after(12s))], changes)}"
+}
+
+test "the README's first example prints as it shows" {
+  expect readme_example([]).lines() == [
+    "   0s  skip ann: busy [ann]",
+    "   0s  offer to bob: unanswered at 20s [ann -busy-> desk -member-> bob]",
+    "  20s  skip ann: circular [ann -busy-> desk -member-> bob -unanswered-> ann]",
+    "  20s  offer to cat: cut off by the limit of desk at 30s [ann -busy-> desk -member-> cat]",
+    "  30s  falls back to voicemail [ann -busy-> desk -unanswered-> voicemail]",
+    "never reached: dan, because of the limit of desk at 30s [ann -busy-> desk -member-> dan]",
+  ]
+}
+
+test "planning again after a decline prints as the README shows" {
+  expect readme_example([change("bob", 3s, :declines_after(0s))]).lines() == [
+    "   0s  skip ann: busy [ann]",
+    "   0s  offer to bob: declined at 3s [ann -busy-> desk -member-> bob]",
+    "   3s  skip ann: circular [ann -busy-> desk -member-> bob -unanswered-> ann]",
+    "   3s  offer to cat: accepted at 15s [ann -busy-> desk -member-> cat]",
+    "  15s  accepted by cat",
+  ]
 }
