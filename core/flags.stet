@@ -15,9 +15,11 @@ type Method =
   | replay
   | resume_and_replay
 
+// This is the one place that says which search runs when.
 fn choose_method(run: Run) -> Method {
   claim result == :resume_plainly or has_expiries(run.history)
 
+  // If no limit ran out, there's nothing to resume, and so this costs nothing.
   if not has_expiries(run.history) { return :resume_plainly }
 
   // Resuming would go by the statuses at the plan's end, and not those of when the item would come.

@@ -53,19 +53,19 @@ internal type Run {
   claim identical(@walk.request, @request) and identical(@history.situation, @request.situation)
   claim @was_offered.size == @has_held.size == @request.directory.parties.size
   claim @rings_until.size == @waits_until.size == @request.directory.parties.size
-  // These hold of every run. The files in proofs/ define them.
+  // These are true of every run. The files in proofs/ define them.
   claim @has_true_visits()
   claim @has_true_stops()
   claim @has_true_queues()
   claim @has_one_wakeup_each()
   claim @passes_nobody_by()
-  // These hold of the plan itself.
+  // These are true of the plan itself.
   claim @ignores_limits() or @keeps_to_its_limits()
   claim @ignores_limits() or @stops_only_when_late()
   claim @ignores_limits() or @lists_its_holds()
   claim @ignores_limits() or @wastes_no_time()
   claim @ignores_limits() or @waits_for_ringing()
-  // This holds of a search.
+  // This is true of a search.
   claim if @search is some(search) { @goes_on_only_from_stops(search) }
 
 // Plays the rules out, as if nobody answered.

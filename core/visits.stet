@@ -147,8 +147,6 @@ internal fn Visits.end(edit self, party: Id) -> Bool {
   is_cut_short
 }
 
-// Records that a limit has cost this visit something, so that a way with more time could do more
-// here. The links that led to it then stay open (links.stet).
 internal fn Visits.cut_short(edit self, party: Id) {
   proved require @get(party) is not none
 

@@ -106,6 +106,12 @@ internal fn Walk.end(edit self, party: Id, ignores_limits: Bool) -> Id? {
   origin.party
 }
 
+// A visit is cut short if a limit has cost it something that a way with more time could do. The
+// link that led to it then stays open, and the visit above is cut short too. A limit can cost it:
+// - its offer, by leaving the person too little time
+// - its hold, by keeping that from beginning for someone
+// - the members or rules that it has left, by running out
+// - a link that was itself cut short, by leaving no more time for it than before
 internal fn Walk.cut_short(edit self, party: Id) {
   proved require @has(party)
 
@@ -218,7 +224,6 @@ internal fn Walk.move_past_route(edit self, party: Id, index: Size) {
 internal data Scan {
   index: Size,  // This is past the end if there's none.
   // Whether there's one before it that a limit cut short, and that this way has no more time for.
-  // Passing that cuts this visit short too.
   passes_a_cut_link: Bool,
 }
 

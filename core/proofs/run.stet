@@ -1,4 +1,4 @@
-// What holds of a run between its steps, and during one.
+// What's true of a run between its steps, and during one.
 
 part of run
 

@@ -94,6 +94,7 @@ fn Run.hold_on(edit self, party: Id, team: Team, place: Int) {
   if limit.at <= until { @history.add_cut_off_wait(limit.cutoff(hop), place) }
 }
 
+// After a try, the hold has to look again before it knows when it can try anyone else.
 fn Run.has_to_look(self, party: Id) -> Bool { @queues.get(party)?.has_to_look == true }
 
 fn Run.take_awaited(edit self, party: Id) -> Member? {

@@ -10,6 +10,7 @@ fn Run.cut_off_members(edit self, party: Id, team: Team) {
   claim never panics
   claim @walk.only_moves_on(old @walk, party)
 
+  // Members whose links are used up don't count as left to try.
   _ = @walk.find_member(party, team, @agenda.now)
   Visit { chain, next_member, .. } = @walk.at(party)
   cutoff = group_deadline(chain.last, team).cutoff(chain.last)
