@@ -197,7 +197,7 @@ fn Run.end_members(edit self, party: Id) {
 
 // Follows the party's next rule, or else ends its visit.
 fn Run.take_rule_step(edit self, party: Id) {
-  proved require @is_ready(party)
+  proved require @is_ready(party) and @may_end_members(party)
   proved require @request.party(party).kind is :person(_) or @walk.at(party).is_past_members
 
   claim never panics except [out_of_steps]

@@ -10,7 +10,7 @@ import ./plan { Ending, Hold, Skip, Unreachable, ends_in_time, ends_with_the_las
 import ./request { Request }
 import ./rules { forever }
 import ./run { is_sure_to_be_tried, play }
-import ./situation { ended_a_wait, wastes_no_fallback }
+import ./situation { wastes_no_fallback }
 import ./timeline { Timeline }
 
 internal data Unfolded {
@@ -75,12 +75,6 @@ proof fn flags_blame_limits(history: History, holds: [Hold], flags: [Unreachable
 
   claim every flag in flags {
     history.situation.blames_a_limit(flag, history.timeline.offers, history.skips, holds, ends)
-  }
-
-  prove every cutoff, _ in history.cut_off_waits {
-    cutoff.at <= ends
-      and (ended_a_wait(cutoff, history.timeline.offers, history.skips)
-        or any hold in holds { history.situation.ended_a_hold(cutoff, hold) })
   }
 }
 

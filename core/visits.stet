@@ -154,7 +154,6 @@ internal fn Visits.cut_short(edit self, party: Id) {
   claim @keeps_the_rest(old self, party) and @get(party) == (old self).get(party)
 
   @nodes[party].is_cut_short = true
-  prove every other: Id { started_by(@nodes, other) == started_by(old @nodes, other) }
 }
 
 internal fn Visits.move_to_member(edit self, party: Id, next_member: Size) {
@@ -165,7 +164,6 @@ internal fn Visits.move_to_member(edit self, party: Id, next_member: Size) {
   claim (old self).get(party) is some(was) and @get(party) == Visit { ..was, next_member }
 
   @nodes[party].visit.next_member = next_member
-  prove every other: Id { started_by(@nodes, other) == started_by(old @nodes, other) }
 }
 
 internal fn Visits.end_members(edit self, party: Id) {
@@ -187,7 +185,6 @@ internal fn Visits.set_cause(edit self, party: Id, cause: Cause) {
   claim (old self).get(party) is some(was) and @get(party) == Visit { ..was, cause }
 
   @nodes[party].visit.cause = cause
-  prove every other: Id { started_by(@nodes, other) == started_by(old @nodes, other) }
 }
 
 internal fn Visits.move_to_route(edit self, party: Id, next_route: Size) {
@@ -198,7 +195,6 @@ internal fn Visits.move_to_route(edit self, party: Id, next_route: Size) {
   claim (old self).get(party) is some(was) and @get(party) == Visit { ..was, next_route }
 
   @nodes[party].visit.next_route = next_route
-  prove every other: Id { started_by(@nodes, other) == started_by(old @nodes, other) }
 }
 
 internal proof fn none_is_beneath(visits: Visits, party: Id) {

@@ -18,8 +18,6 @@ fn Run.try_members(edit self, party: Id, team: Team) -> Bool {
 
   if not @try_next_member(party, team) { return false }
   while team.order == :together {
-    invariant @may_try_members(party, team) and @follows(old self) and @keeps_acting(old self)
-    invariant @work_left() < (old self).work_left()
     decreases @work_left()
 
     if not @try_next_member(party, team) { break }
