@@ -275,8 +275,11 @@ fn Run.will_send(self, party: Id, at: Duration) -> Bool {
       and not visit.is_past_members
       and @is_in_time(at, group_deadline(visit.chain.last, team).at) {
     if @walk.scan_members(party, team, visit, at).index < team.members.size { return true }
-    if @unused_hold(party, team) is not none or @has_to_look(party) { return false }
-    if @queues.get(party) is some(queue) and queue.has_someone_to_try(at) { return true }
+    if @unused_hold(party, team) is not none { return false }
+    if @queues.get(party) is some(queue) {
+      if queue.has_to_look { return false }
+      if queue.has_someone_to_try(at) { return true }
+    }
   }
 
   if not @is_in_time(at, visit.chain.last.cutoff.at) or visit.next_route >= routes.size {

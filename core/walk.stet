@@ -150,6 +150,8 @@ internal fn Walk.find_member(edit self, party: Id, team: Team, at: Duration) -> 
   }
 
   visit = @at(party)
+  if visit.next_member >= team.members.size { return none }
+
   Scan { index, passes_a_cut_link } = @scan_members(party, team, visit, at)
   if index > visit.next_member { @visits.move_to_member(party, index) }
   if passes_a_cut_link { @visits.cut_short(party) }
