@@ -25,7 +25,7 @@ import ./rules { Cause, Span, forever }
 import ./situation { Situation, has_no_member }
 import ./steps { by_rule, one_more_step, to_fallback, to_member }
 import ./stops { Step, StopTracker, Stops }
-import ./visits { Origin, Visit, Visits, none_is_beneath, someone_is_alone }
+import ./visits { Origin, Visit, none_is_beneath, someone_is_alone }
 import ./walk {
   Walk, has_no_members_left, has_no_rules_left, has_visited, is_done, may_start,
   next_rule_is_in_force, nothing_left_is_done,

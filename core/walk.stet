@@ -6,9 +6,8 @@
 
 part proofs/walk
 
-import ./chain { Chain }
 import ./deadlines { member_deadline, rule_deadline }
-import ./directory { Id, Member, Party, Route, Team }
+import ./directory { Id, Party, Route, Team }
 import ./links { Links }
 import ./plan { SkipReason }
 import ./request { Request }

@@ -1,5 +1,5 @@
 // Statuses that change on the way.
-import forwarding { Change, Directory, Group, Item, Rule }
+import forwarding { Change, Directory, Group, Item }
 import ./helpers {
   call, change, ending, flags, in_turn, offers, on, outcomes, people, person, skips, to, together,
   voicemails,

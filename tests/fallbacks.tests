@@ -1,4 +1,4 @@
-import forwarding { Directory, Fallback, Group, Hop, Item, Plan, Rule, Span, Status, forever }
+import forwarding { Directory, Group, Hop, Item, Plan, Rule, Span, Status, forever }
 import ./helpers { call, ending, fallback, in_turn, offers, people, person, skips, to, together }
 
 fn taken_by(plan: Plan) -> Text {
